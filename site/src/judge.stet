@@ -1,0 +1,99 @@
+// Judges one step of a record against the drill.
+import ./cue { Gate, canceled_at, cue, gate, is_uncalled }
+import ./drill { Plan, Step, StepId }
+import ./record { Record, Time, tenths_a_second }
+
+// Something that is the trainee's own doing.
+pub type Mistake =
+  | out_of_order(before: StepId)
+  | late(by: Int)
+  | missed
+  | forbidden  // Done after a complication had ruled it out.
+  | uncalled   // Done in answer to a complication that hadn't been called.
+
+// A reason that a step counts neither for nor against the trainee.
+pub type Doubt =
+  | unmarked
+  | unseen
+  | cue_unseen(StepId)   // The record doesn't say when, or whether, this earlier step was done.
+  | blocked(by: StepId)  // A colleague never did this earlier step.
+  | cut_short            // The clock was stopped while the trainee still had time.
+
+pub type Outcome = correct | not_needed | mistake(Mistake) | doubt(Doubt)
+
+pub fn judge(plan: Plan, record: Record, step: Step) -> Outcome {
+  mark = record.marks.get(step.id)
+  if mark is some(:done(at)) { return judge_done(plan, record, step, at) }
+  if mark is some(:unseen) { return :doubt(:unseen) }
+  if not is_required(record, step) { return :not_needed }
+  if mark is none { return :doubt(:unmarked) }
+
+  if excuse(plan, record, step) is some(doubt) { :doubt(doubt) } else { :mistake(:missed) }
+}
+
+// Whether the drill asks for a step, given the complications that were called.
+pub fn is_required(record: Record, step: Step) -> Bool {
+  canceled_at(record, step) is none and not is_uncalled(record, step, record.length)
+}
+
+// The last moment at which a step is on time, if it has a deadline and that has started.
+pub fn due(plan: Plan, record: Record, step: Step) -> Int? {
+  (try cue(plan, record, step)) + (try step.within) * tenths_a_second
+}
+
+fn judge_done(plan: Plan, record: Record, step: Step, at: Time) -> Outcome {
+  if canceled_at(record, step) is some(canceled) and canceled < at { return :mistake(:forbidden) }
+  if is_uncalled(record, step, at) { return :mistake(:uncalled) }
+
+  earlier = plan.prerequisites(step)
+  if earlier.first_where(other => is_jumped(gate(record, other, at), at)) is some(jumped) {
+    return :mistake(:out_of_order(jumped.id))
+  }
+
+  if earlier.first_where(other => gate(record, other, at) is :unknown) is some(unknown) {
+    return :doubt(:cue_unseen(unknown.id))
+  }
+
+  if due(plan, record, step) is some(last) and at > last { return :mistake(:late(at - last)) }
+
+  :correct
+}
+
+// Two steps in the same tenth of a second may have come in either order, so a tie is accepted.
+fn is_jumped(earlier: Gate, at: Time) -> Bool {
+  earlier is :shut or (earlier is :open(opened) and opened > at)
+}
+
+// Why a step that was never done may not be the trainee's fault.
+fn excuse(plan: Plan, record: Record, step: Step) -> Doubt? {
+  causes = undone_chain(plan, record, step).filter(link => was_free(plan, record, link))
+  theirs = causes.filter(cause => cause.station != step.station)
+  if theirs.first_where(cause => is_shut(record, cause)) is some(cause) {
+    return :blocked(cause.id)
+  }
+
+  if theirs.first() is some(cause) { return :cue_unseen(cause.id) }
+  if causes.any(cause => due(plan, record, cause) is some(last) and last > record.length) {
+    return :cut_short
+  }
+
+  none
+}
+
+// A step, and all that it waits for through steps that aren't known to be done.
+fn undone_chain(plan: Plan, record: Record, step: Step) -> List<Step> {
+  var chain: List<Step> = [step]
+  for earlier in reverse plan.steps {
+    is_undone = gate(record, earlier, record.length) is :shut | :unknown
+    if is_undone and chain.any(link => link.after.has(earlier.id)) { chain.push(earlier) }
+  }
+
+  chain
+}
+
+// Whether a step may have been free to go ahead, and so may be where a chain broke.
+fn was_free(plan: Plan, record: Record, step: Step) -> Bool {
+  not plan.prerequisites(step).any(earlier => is_shut(record, earlier))
+}
+
+fn is_shut(record: Record, step: Step) -> Bool { gate(record, step, record.length) is :shut }

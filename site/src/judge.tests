@@ -1,0 +1,88 @@
+import ./fixtures { ana, ben, cat, drill_of, fire, record_of, step }
+
+fn outcomes(steps: List<Step>, record: Record) -> List<Outcome> {
+  plan = drill_of(steps)
+  steps.map(each_step => judge(plan, record, each_step))
+}
+
+fn last(steps: List<Step>, record: Record) -> Outcome { outcomes(steps, record)[steps.size - 1] }
+
+test "steps that don't wait for each other may come in either order" {
+  steps: List<Step> = [step(1, ana), step(2, ana), step(3, ana, after: [1, 2])]
+  for (first, second) in [(10, 20), (20, 10), (30, 30)] {
+    record = record_of([:done(first), :done(second), :done(30)])
+    expect outcomes(steps, record) == [:correct, :correct, :correct]
+  }
+}
+
+test "going ahead of a step, or without it, is out of order" {
+  steps: List<Step> = [step(1, ana), step(2, ben, after: [1])]
+  jumped = Outcome.mistake(:out_of_order(StepId(1)))
+  expect outcomes(steps, record_of([:done(31), :done(30)])) == [:correct, jumped]
+  expect outcomes(steps, record_of([:missed, :done(30)])) == [:mistake(:missed), jumped]
+}
+
+test "a deadline starts when the colleague acts, however late that is" {
+  steps: List<Step> = [step(1, ana, within: 5), step(2, ben, after: [1], within: 3)]
+  expect outcomes(steps, record_of([:done(400), :done(430)])) == [:mistake(:late(350)), :correct]
+  expect outcomes(steps, record_of([:done(50), :done(81)])) == [:correct, :mistake(:late(1))]
+}
+
+test "a step can't be timed or ordered against one that wasn't seen" {
+  steps: List<Step> = [step(1, ana), step(2, ben, after: [1], within: 3)]
+  unsure = Outcome.doubt(:cue_unseen(StepId(1)))
+  expect outcomes(steps, record_of([:unseen, :done(400)])) == [:doubt(:unseen), unsure]
+  expect outcomes(steps, record_of([none, :missed])) == [:doubt(:unmarked), unsure]
+}
+
+test "a known mistake isn't hidden by another step that wasn't seen" {
+  steps: List<Step> = [step(1, ana), step(2, cat), step(3, ben, after: [1, 2])]
+  expect last(steps, record_of([:unseen, :done(50), :done(40)]))
+    == :mistake(:out_of_order(StepId(2)))
+}
+
+test "a colleague's omission excuses all that waited for it" {
+  steps: List<Step> = [step(1, ana), step(2, ben, after: [1]), step(3, ben, after: [2])]
+  blocked = Outcome.doubt(:blocked(StepId(1)))
+  expect outcomes(steps, record_of([:missed, :missed, :missed]))
+    == [:mistake(:missed), blocked, blocked]
+}
+
+test "a trainee's own omission excuses nothing, even by way of a colleague" {
+  steps: List<Step> = [step(1, ana), step(2, ben, after: [1]), step(3, ana, after: [2])]
+  expect outcomes(steps, record_of([:missed, :missed, :missed]))
+    == [:mistake(:missed), :doubt(:blocked(StepId(1))), :mistake(:missed)]
+}
+
+test "an omission that somebody went past no longer excuses the next step" {
+  steps: List<Step> = [step(1, ana), step(2, ben, after: [1]), step(3, cat, after: [2])]
+  expect last(steps, record_of([:missed, :done(40), :missed])) == :mistake(:missed)
+}
+
+test "stopping the clock while a trainee has time left isn't their mistake" {
+  steps: List<Step> = [step(1, ana), step(2, ben, after: [1], within: 5), step(3, ben, after: [2])]
+  marks: List<record.Mark?> = [:done(870), :missed, :missed]
+  expect outcomes(steps, record_of(marks, length: 919))[1..]
+    == [:doubt(:cut_short), :doubt(:cut_short)]
+  expect outcomes(steps, record_of(marks, length: 920))[1..]
+    == [:mistake(:missed), :mistake(:missed)]
+}
+
+test "a canceled step is a mistake only if it's done after the call" {
+  steps: List<Step> = [step(1, ana, condition: :unless_called(fire))]
+  expect last(steps, record_of([:done(51)], fire_at: 50)) == :mistake(:forbidden)
+  expect last(steps, record_of([:done(50)], fire_at: 50)) == :correct
+  expect last(steps, record_of([:missed], fire_at: 50)) == :not_needed
+  expect last(steps, record_of([none], fire_at: 50)) == :not_needed
+  expect last(steps, record_of([:missed])) == :mistake(:missed)
+}
+
+test "a response is needed, and timed, from its call" {
+  steps: List<Step> = [step(1, ana, within: 4, condition: :if_called(fire))]
+  expect last(steps, record_of([none])) == :not_needed
+  expect last(steps, record_of([:done(40)])) == :mistake(:uncalled)
+  expect last(steps, record_of([:done(49)], fire_at: 50)) == :mistake(:uncalled)
+  expect last(steps, record_of([:done(90)], fire_at: 50)) == :correct
+  expect last(steps, record_of([:done(92)], fire_at: 50)) == :mistake(:late(2))
+  expect last(steps, record_of([:missed], fire_at: 50)) == :mistake(:missed)
+}
