@@ -1,0 +1,64 @@
+// Adds up the steps into a result for each trainee, and one for the crew.
+import ./drill { Plan, StationId, Step }
+import ./judge { judge }
+import ./record { Record, Time, tenths_a_second }
+
+pub table Verdict | label: Str {
+  pass            | "Pass"
+  not_passed      | "Not passed"
+  incomplete      | "Incomplete"
+}
+
+// What decided a trainee's result. The first of these that applies is the one that's given.
+pub table Reason    | verdict: Verdict {
+  critical_unseen   | :incomplete
+  record_unfinished | :incomplete
+  critical_mistake  | :not_passed
+  too_many_slips    | :not_passed
+  critical_in_doubt | :incomplete
+  nothing_seen      | :incomplete
+  met_the_standard  | :pass
+}
+
+pub fn reason(plan: Plan, record: Record, station: StationId) -> Reason {
+  own = plan.steps_of(station)
+  critical = own.filter(step => step.is_critical)
+  if critical.any(step => judge(plan, record, step) is :doubt(:unseen)) { return :critical_unseen }
+  if own.any(step => judge(plan, record, step) is :doubt(:unmarked)) { return :record_unfinished }
+  if critical.any(step => is_mistake(plan, record, step)) { return :critical_mistake }
+  if own.count(step => is_mistake(plan, record, step)) > plan.allowed_slips {
+    return :too_many_slips
+  }
+
+  if critical.any(step => judge(plan, record, step) is :doubt(_)) { return :critical_in_doubt }
+  if own.all(step => record.done_at(step.id) is none) { return :nothing_seen }
+
+  :met_the_standard
+}
+
+pub fn verdict(plan: Plan, record: Record, station: StationId) -> Verdict {
+  reason(plan, record, station).verdict
+}
+
+pub fn is_mistake(plan: Plan, record: Record, step: Step) -> Bool {
+  judge(plan, record, step) is :mistake(_)
+}
+
+// The drill's overall limit is the crew's to meet together, so it's in nobody's own result.
+pub fn crew_verdict(plan: Plan, record: Record) -> Verdict {
+  if plan.stations.any(station => verdict(plan, record, station.id) is :incomplete) {
+    return :incomplete
+  }
+
+  all_passed = plan.stations.all(station => verdict(plan, record, station.id) is :pass)
+  if all_passed and time_over_limit(plan, record) == 0 { :pass } else { :not_passed }
+}
+
+// When the crew's last step was done.
+pub fn crew_time(plan: Plan, record: Record) -> Time {
+  plan.steps.map(step => record.done_at(step.id) else 0).max() else 0
+}
+
+pub fn time_over_limit(plan: Plan, record: Record) -> Int {
+  max(0, crew_time(plan, record) - plan.limit * tenths_a_second)
+}
