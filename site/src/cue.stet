@@ -45,19 +45,35 @@ pub fn moment_of(record: Record, step: Step) -> Time { record.done_at(step.id) e
 // When the last thing that a step waits for happened. That's the start of the drill if it waits for
 // nothing, and none if it waits for something that isn't known to have happened.
 pub fn cue(plan: Plan, record: Record, step: Step) -> Time? {
-  if step.after.is_empty() and step.condition is not :if_called(_) { return 0 }
-
   now = moment_of(record, step)
+  if step.after.is_empty() and step.condition is not :if_called(_) { return 0 }
   if is_uncalled(record, step, now) { return none }
 
-  var latest = called_at(record, step)
-  for earlier in plan.prerequisites(step) {
-    match gate(record, earlier, now) {
-      :open(at) => latest = max(at, latest else 0)
-      :shut | :unknown => return none
-      :absent => {}
-    }
+  gates = plan.prerequisites(step).map(earlier => gate(record, earlier, now))
+  if gates.any(each_gate => each_gate is :shut | :unknown) { return none }
+
+  last_opening(gates, called_at(record, step))
+}
+
+// The latest time at which one of these gates opened, or `earliest` if that's later.
+fn last_opening(gates: [Gate], earliest: Time?) -> Time? {
+  claim is_last_opening(result, gates, earliest)
+
+  var latest = earliest
+  for index, each_gate in gates {
+    invariant is_last_opening(latest, gates[..index], earliest)
+
+    if each_gate is :open(at) { latest = max(at, latest else 0) }
   }
 
   latest
+}
+
+spec fn is_last_opening(latest: Time?, gates: [Gate], earliest: Time?) -> Bool {
+  last = latest else return earliest is none and gates.all(each_gate => each_gate is not :open(_))
+  (earliest == last or gates.has(:open(last)))
+    and (earliest else 0) <= last
+    and (every each_gate in gates {
+      if each_gate is :open(at) { at <= last }
+    })
 }
