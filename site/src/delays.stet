@@ -1,0 +1,88 @@
+// Traces the time that a trainee lost because colleagues overran their deadlines.
+import ./cue { called_at, cue, gate, moment_of }
+import ./drill { Drill, Plan, StationId, Step, StepId }
+import ./judge { Outcome, judge }
+import ./record { Record }
+
+// A delay, at the step where a colleague passed it on. Its sources are the colleagues' late steps
+// that led up to it, earliest first.
+pub data Holdup { step: Step, length: Int, sources: List<Overrun> }
+pub data Overrun { step: Step, by: Int }
+
+// For each step, how much sooner its cue would have come if this station's colleagues had all met
+// their deadlines. A late colleague costs nothing while the step is waiting for something else too.
+pub fn time_lost(plan: Plan, record: Record, station: StationId) -> Map<StepId, Int> {
+  var lost = Map<StepId, Int>()
+  var could_be_sooner = Map<StepId, Int>()
+  for step in plan.steps {
+    outcome = judge(plan, record, step)
+    cued = cue(plan, record, step) else continue
+    if not has_waited(outcome) { continue }
+
+    wait = cued - soonest_cue(plan, record, step, could_be_sooner)
+    lost[step.id] = wait
+    could_be_sooner[step.id] = wait + (if step.station == station { 0 } else { overrun(outcome) })
+  }
+
+  lost
+}
+
+pub fn holdups(plan: Drill, record: Record, station: StationId) -> List<Holdup> {
+  lost = time_lost(plan, record, station)
+  var found = List<Holdup>()
+  for step in plan.steps_of(station) {
+    length = lost.get(step.id) else 0
+
+    // A delay that only carries on from the trainee's own last step has been listed already.
+    if length > 0 and cue_giver(plan, record, step) is some(giver) and giver.station != station {
+      found.push(Holdup { step, length, sources: overruns_before(plan, record, step) })
+    }
+  }
+
+  found
+}
+
+// The earlier step that was the last to be done, and so gave this one its cue. In a tie, it's a
+// colleague's.
+pub fn cue_giver(plan: Plan, record: Record, step: Step) -> Step? {
+  cued = try cue(plan, record, step)
+  givers = plan.prerequisites(step).filter(earlier => record.done_at(earlier.id) == cued)
+  givers.min_by(giver => giver.station == step.station)
+}
+
+// Someone who went ahead without their cue, or had no need of it, lost no time by it.
+fn has_waited(outcome: Outcome) -> Bool {
+  outcome is :correct | :mistake(:late(_) | :missed) | :doubt(:cut_short)
+}
+
+fn overrun(outcome: Outcome) -> Int {
+  if outcome is :mistake(:late(by)) { by } else { 0 }
+}
+
+fn soonest_cue(plan: Plan, record: Record, step: Step, could_be_sooner: Map<StepId, Int>) -> Int {
+  var soonest: Int = called_at(record, step) else 0
+  for earlier in plan.prerequisites(step) {
+    if gate(record, earlier, moment_of(record, step)) is :open(at) {
+      soonest = max(soonest, at - (could_be_sooner.get(earlier.id) else 0))
+    }
+  }
+
+  soonest
+}
+
+// Follows the cues back from a step, and collects the colleagues' steps that were late.
+fn overruns_before(plan: Drill, record: Record, step: Step) -> List<Overrun> {
+  var found = List<Overrun>()
+  var giver = cue_giver(plan, record, step)
+  while giver is some(link) {
+    outcome = judge(plan, record, link)
+    if not has_waited(outcome) { break }
+    if link.station != step.station and overrun(outcome) > 0 {
+      found.push(Overrun { step: link, by: overrun(outcome) })
+    }
+
+    giver = cue_giver(plan, record, link)
+  }
+
+  found.reversed()
+}
