@@ -103,3 +103,7 @@ pub fn Plan.steps_of(self, station: StationId) -> List<Step> {
 pub fn Plan.prerequisites(self, step: Step) -> List<Step> {
   @steps.filter(other => step.after.has(other.id))
 }
+
+pub fn Plan.station_name(self, id: StationId) -> Text {
+  @stations.first_where(station => station.id == id)?.name else panic("no station has this id")
+}

@@ -1,0 +1,67 @@
+// One assessment: a drill, the crew that took it, the stopwatch and the record.
+import json { Json }
+import ./drill { ComplicationId, Drill, Station, StationId, StepId }
+import ./record { Mark, Record, Time, max_time }
+
+const ms_a_tenth = 100
+
+// A running stopwatch keeps the moment at which it read zero, so it runs on through a reload.
+pub type Stopwatch = ready | running(zero: Moment) | stopped
+
+pub data Session {
+  // This is a copy, so that editing a drill later can't change a result that has been given.
+  drill: Drill,
+  created: Moment,
+  trainees: Map<StationId, Text> = Map(),
+  notes: Map<StationId, Text> = Map(),
+  stopwatch: Stopwatch = :ready,
+  record: Record = Record {},
+}
+
+pub Session is Json
+
+// A trainee whose name wasn't given goes by their station's.
+pub fn Session.name_at(self, station: StationId) -> Text {
+  name = (@trainees.get(station) else "").trim()
+  if name.is_empty() { @drill.station_name(station) } else { name }
+}
+
+pub fn Session.is_running(self) -> Bool { @stopwatch is :running(_) }
+
+// What the stopwatch reads. It's never less than at the last tap, even if the device's clock is
+// set back, so a later tap is never recorded as an earlier one.
+pub fn Session.elapsed(self, now: Moment) -> Time {
+  claim result >= @record.length
+
+  :running(zero) = @stopwatch else return @record.length
+  ((now - zero).ms() / ms_a_tenth).clamp(@record.length, max_time)
+}
+
+// Starts the stopwatch, or resumes it from where it was stopped.
+pub fn Session.start(edit self, now: Moment) {
+  if @is_running() { return }
+  @stopwatch = :running(now - Duration.from_ms(@record.length * ms_a_tenth))
+}
+
+pub fn Session.stop(edit self, now: Moment) {
+  if not @is_running() { return }
+  @record.length = @elapsed(now)
+  @stopwatch = :stopped
+}
+
+pub fn Session.tap(edit self, step: StepId, now: Moment) {
+  if not @is_running() { return }
+  @record.length = @elapsed(now)
+  @record.tap(step, @record.length)
+}
+
+pub fn Session.call(edit self, complication: ComplicationId, now: Moment) {
+  if not @is_running() { return }
+  @record.length = @elapsed(now)
+  @record.call(complication, @record.length)
+}
+
+// Puts back the marks and calls of an earlier record. The time that has passed stays passed.
+pub fn Session.restore(edit self, earlier: Record) {
+  @record = Record { ..earlier, length: max(earlier.length, @record.length) }
+}

@@ -1,0 +1,58 @@
+import ./fixtures { ana, ben, drill_of, fire, step }
+
+fn at(ms: Int) -> Moment {
+  Moment.checked_from_ms(1_800_000_000_000 + ms) else panic("in range")
+}
+
+fn new_session() -> Session {
+  Session { drill: drill_of([step(1, ana), step(2, ben)]), created: at(0) }
+}
+
+test "the stopwatch leaves out the time that it was stopped for" {
+  var session = new_session()
+  session.start(at(1000))
+  session.start(at(2000))
+  session.stop(at(5260))
+  expect session.elapsed(at(9000)) == 42
+  session.start(at(60_000))
+  session.tap(StepId(1), at(61_000))
+  expect session.record.done_at(StepId(1)) == 52
+}
+
+test "taps and calls count only while the stopwatch runs" {
+  var session = new_session()
+  session.tap(StepId(1), at(500))
+  session.start(at(1000))
+  session.stop(at(2000))
+  session.call(fire, at(3000))
+  expect session.record == Record { length: 10 }
+}
+
+test "a clock that's set back can't put a tap before an earlier one" {
+  var session = new_session()
+  session.start(at(0))
+  session.tap(StepId(1), at(5000))
+  session.tap(StepId(2), at(-90_000))
+  expect session.record.done_at(StepId(2)) == 50
+}
+
+test "a stopwatch that's left for a week stays at an hour" {
+  var session = new_session()
+  session.start(at(0))
+  expect session.elapsed(at(7 * 24 * 3_600_000)) == max_time
+}
+
+test "restoring an earlier record doesn't turn the stopwatch back" {
+  var session = new_session()
+  session.start(at(0))
+  session.tap(StepId(1), at(5000))
+  session.restore(Record {})
+  expect session.record == Record { length: 50 }
+}
+
+test "a trainee with no name goes by their station's" {
+  var session = new_session()
+  session.trainees[ana] = " Ana "
+  session.trainees[ben] = " "
+  expect [session.name_at(ana), session.name_at(ben)] == ["Ana", "Door 2"]
+}
