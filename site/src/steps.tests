@@ -1,0 +1,13 @@
+// What the page tests do again and again.
+import test_tabs { BrowserTab, open_tab }
+
+// Opens the evacuation drill's tap sheet for a crew of four.
+pub fn open_sheet() -> BrowserTab {
+  tab = open_tab("/")
+  for (door, name) in [("L1", "Amara"), ("R1", "Ben"), ("L2", "Chloe"), ("R2", "Dev")] {
+    tab.type("Door {door}", name)
+  }
+
+  tab.click("Open the tap sheet")
+  tab
+}

@@ -1,0 +1,20 @@
+// The assessments that are saved in this browser. Every change is saved as it's made.
+import page
+import storage
+import ../session { Session }
+
+live store = storage.records<Session>("sessions")
+
+pub live sessions = @store.all
+pub live is_loading = @store.is_loading
+
+// Returns the new session's id.
+pub fn add(session: Session) -> Text {
+  id = page.uuid()
+  @store.set(id, session)
+  id
+}
+
+pub fn change(id: Str, make_change: fn(edit Session)) {
+  @store.change(id, session => make_change(edit session))
+}

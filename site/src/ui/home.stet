@@ -1,0 +1,71 @@
+// The first screen, where the assessor picks a drill and names its crew.
+import icons { Icon }
+import router
+import ../drill { Drill, StationId }
+import ../session { Session }
+import ./archive
+import ./cabin { Cabin }
+import ./frame { Frame }
+import ./library
+
+view Home() at "/" in Frame {
+  var chosen = ""
+  live drill_id = if library.drills.has(@chosen) {
+    @chosen
+  } else {
+    library.drills.keys().first() else ""
+  }
+
+  <title>"Cabin Drill Assessor"</title>
+  <main class="flow">
+    <div class="hero">
+      <div class="pitch">
+        <h1>"Watch the whole crew. Debrief each one fairly."</h1>
+        <p>
+          "Tap each action as it happens, and call complications as you please. "
+          "The debrief tells a trainee's own mistakes from delays that a colleague passed on."
+        </p>
+      </div>
+      if library.drills.get(@drill_id) is some(plan) {
+        <CrewForm drill={plan}>
+          <label>
+            "Drill"
+            <select id="drill" value={@drill_id} on.change={@chosen = value}>
+              for id, choice in library.drills key id { <option value={id}>{choice.name}</option> }
+            </select>
+          </label>
+        </CrewForm>
+      }
+    </div>
+  </main>
+}
+
+view CrewForm(drill: Drill, children: view()) {
+  var trainees = Map<StationId, Text>()
+
+  fn open_sheet() {
+    id = archive.add(Session { drill, created: Clock.now(), trainees: @trainees })
+    router.push("/sheet/{id}")
+  }
+
+  <div class="plan"><Cabin stations={drill.stations} trainees={@trainees}/></div>
+  <form class="card" on.submit={open_sheet()}>
+    <h2>"New assessment"</h2>
+    children()
+    <div class="crew">
+      for station in drill.stations {
+        <label>
+          {station.name}
+          <input
+            placeholder="Trainee's name"
+            maxlength="40"
+            autocomplete="off"
+            value={@trainees.get(station.id) else ""}
+            on.input={@trainees[station.id] = value}
+          />
+        </label>
+      }
+    </div>
+    <button class="primary">"Open the tap sheet" <Icon name={icons.arrow_right}/></button>
+  </form>
+}
