@@ -5,6 +5,8 @@
 
 :root {
   --night: #0b1c33;
+  --unsure: light-dark(#6440b5, #c4b0f7);
+  --unsure-soft: light-dark(#eee8fc, #2c2347);
   --radius: 0.6rem;
   --font-size: 15px;
 }

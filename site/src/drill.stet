@@ -107,3 +107,8 @@ pub fn Plan.prerequisites(self, step: Step) -> List<Step> {
 pub fn Plan.station_name(self, id: StationId) -> Text {
   @stations.first_where(station => station.id == id)?.name else panic("no station has this id")
 }
+
+pub fn Plan.complication_name(self, id: ComplicationId) -> Text {
+  found = @complications.first_where(complication => complication.id == id)
+  found?.name else panic("no complication has this id")
+}

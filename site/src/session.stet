@@ -65,3 +65,8 @@ pub fn Session.call(edit self, complication: ComplicationId, now: Moment) {
 pub fn Session.restore(edit self, earlier: Record) {
   @record = Record { ..earlier, length: max(earlier.length, @record.length) }
 }
+
+// The session as it stands at this moment, for showing the deadlines that are running.
+pub fn Session.as_of(self, now: Moment) -> Session {
+  Session { ..self, record: Record { ..@record, length: @elapsed(now) } }
+}

@@ -11,3 +11,9 @@ pub fn open_sheet() -> BrowserTab {
   tab.click("Open the tap sheet")
   tab
 }
+
+pub fn start_drill() -> BrowserTab {
+  tab = open_sheet()
+  tab.click("Start drill")
+  tab
+}

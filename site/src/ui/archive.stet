@@ -3,7 +3,10 @@ import page
 import storage
 import ../session { Session }
 
-live store = storage.records<Session>("sessions")
+// Counts the times that another tab has changed an assessment.
+pub var outside_changes = 0
+
+live store = storage.records<Session>("sessions", on.outside_change: @outside_changes += 1)
 
 pub live sessions = @store.all
 pub live is_loading = @store.is_loading

@@ -1,5 +1,5 @@
-import test_tabs { role, wait }
-import ../steps { open_sheet }
+import test_tabs { BrowserTab, css, open_tab, role, wait }
+import ../steps { open_sheet, start_drill }
 
 with test_tabs
 
@@ -17,4 +17,86 @@ test "the stopwatch runs through a reload, and not while it's stopped" {
   tab.click("Resume")
   wait(1s)
   expect tab.texts(role(:timer)) == ["4.5 of 90 s"]
+}
+
+fn note(tab: BrowserTab, tile: Str) -> Text {
+  tab.texts(css("[aria-label='{tile}'] small")).join("")
+}
+
+test "a deadline counts down from the colleague's action" {
+  tab = start_drill()
+  wait(9s)
+  expect note(tab, "Amara: Order evacuation") == "3.0 s over"
+  expect note(tab, "Ben: Shout commands") == "After Amara: Order evacuation"
+  tab.click("Amara: Order evacuation")
+  wait(1s)
+  expect note(tab, "Amara: Order evacuation") == "9.0 s · 3.0 s late"
+  expect note(tab, "Ben: Shout commands") == "3.0 s left"
+  tab.click("Ben: Shout commands")
+  expect note(tab, "Ben: Shout commands") == "10.0 s"
+  expect note(tab, "Ben: Open door") == "After Check outside"
+}
+
+test "a complication rules out one action and starts the clock on another" {
+  tab = start_drill()
+  expect note(tab, "Ben: Call exit blocked") == "If R1 blocked"
+  wait(2s)
+  tab.click("Announce R1 blocked")
+  wait(1s)
+  tab.click("Announce R1 blocked")
+  expect tab.texts(css(".called b")) == ["R1 blocked at 2.0 s"]
+  expect note(tab, "Ben: Call exit blocked") == "4.0 s left"
+  expect note(tab, "Ben: Open door") == "Must not: R1 blocked"
+  tab.click("Ben: Open door")
+  expect note(tab, "Ben: Open door") == "3.0 s · ruled out"
+}
+
+test "a second tap changes nothing, and one Undo takes the first back" {
+  tab = start_drill()
+  wait(1s)
+  tab.click("Amara: Order evacuation")
+  wait(1s)
+  tab.click("Amara: Order evacuation")
+  expect note(tab, "Amara: Order evacuation") == "1.0 s"
+  tab.press("control+z")
+  expect note(tab, "Amara: Order evacuation") == "4.0 s left"
+  expect tab.is_disabled("Undo")
+}
+
+test "an action can be marked unseen, and the mark cleared" {
+  tab = start_drill()
+  tab.click("Unseen Chloe: Check outside")
+  expect [note(tab, "Chloe: Check outside"), note(tab, "Chloe: Open door")] == ["Unseen", "Ready"]
+  tab.click("Chloe: Open door")
+  expect note(tab, "Chloe: Open door") == "0.0 s · cue unknown"
+  tab.click("Clear Chloe: Check outside")
+  expect note(tab, "Chloe: Check outside") == "After Amara: Order evacuation"
+}
+
+test "nothing can be tapped before the drill starts" {
+  tab = open_sheet()
+  expect tab.is_disabled("Amara: Order evacuation") and tab.is_disabled("Announce R1 blocked")
+}
+
+test "two tabs share a sheet, and neither undoes the other's taps" {
+  first = start_drill()
+  second = open_tab(first.address())
+  first.click("Amara: Order evacuation")
+  wait(1s)
+  second.click("Ben: Shout commands")
+  wait(1s)
+  expect note(first, "Ben: Shout commands") == "1.0 s"
+  expect note(second, "Amara: Order evacuation") == "0.0 s"
+  expect first.is_disabled("Undo") and second.is_enabled("Undo")
+}
+
+test "two fingers can tap two trainees at once" {
+  tab = start_drill()
+  tab.click("Amara: Order evacuation")
+  wait(1s)
+  tab.finger_down("Ben: Shout commands", 20.0, 20.0, finger: 1)
+  tab.finger_down("Dev: Shout commands", 20.0, 20.0, finger: 2)
+  tab.finger_up(finger: 1)
+  tab.finger_up(finger: 2)
+  expect [note(tab, "Ben: Shout commands"), note(tab, "Dev: Shout commands")] == ["1.0 s", "1.0 s"]
 }

@@ -1,0 +1,83 @@
+// What each step's tile on the tap sheet says, in as few words as can be read at a glance.
+import ./cue { gate }
+import ./drill { Condition, Plan, Step }
+import ./judge { Mistake, Outcome, due, is_required, judge }
+import ./record { Time, tenths_a_second }
+import ./session { Session }
+import ./words { seconds }
+
+pub type Look = idle | waiting | ready | overdue | done | faulty | unseen | unmarked | ruled_out
+
+// `percent_left` is how much of a running deadline remains.
+pub data Tile { look: Look, note: Text, percent_left: Int? = none }
+
+// The record's length is taken as the present moment.
+pub fn tile(session: Session, step: Step) -> Tile {
+  outcome = judge(session.drill, session.record, step)
+  match session.record.marks.get(step.id) {
+    some(:done(at)) => done_tile(outcome, at)
+    some(:unseen) => Tile { look: :unseen, note: "Unseen" }
+    _ if not is_required(session.record, step) => spare_tile(session.drill, step.condition)
+    some(:missed) => Tile {
+      look: if outcome is :mistake(_) { :faulty } else { :unseen },
+      note: "Not done",
+    }
+    none if session.stopwatch is :stopped => Tile { look: :unmarked, note: "Needs a mark" }
+    none => pending_tile(session, step)
+  }
+}
+
+fn done_tile(outcome: Outcome, at: Time) -> Tile {
+  match outcome {
+    :mistake(mistake) => Tile { look: :faulty, note: "{seconds(at)} · {fault(mistake)}" }
+    :doubt(_) => Tile { look: :unseen, note: "{seconds(at)} · cue unknown" }
+    :correct | :not_needed => Tile { look: :done, note: seconds(at) }
+  }
+}
+
+pub table fault(mistake: Mistake) -> Text {
+  :out_of_order(_) => "out of order"
+  :late(by)        => "{seconds(by)} late"
+  :missed          => "not done"
+  :forbidden       => "ruled out"
+  :uncalled        => "not called for"
+}
+
+// A step that isn't required keeps its place, so that no tile moves under the assessor's finger.
+fn spare_tile(plan: Plan, condition: Condition) -> Tile {
+  match condition {
+    :if_called(id) => Tile { look: :idle, note: "If {plan.complication_name(id)}" }
+    :unless_called(id) => Tile { look: :ruled_out, note: "Must not: {plan.complication_name(id)}" }
+    :always => panic("this step is always required")
+  }
+}
+
+fn pending_tile(session: Session, step: Step) -> Tile {
+  now = session.record.length
+  if awaited(session, step) is some(earlier) {
+    whose = if earlier.station == step.station {
+      ""
+    } else {
+      "{session.name_at(earlier.station)}: "
+    }
+
+    return Tile { look: :waiting, note: "After {whose}{earlier.title}" }
+  }
+
+  left = (due(session.drill, session.record, step) else return Tile { look: :ready, note: "Ready" })
+    - now
+  if left < 0 {
+    return Tile { look: :overdue, note: "{seconds(-left)} over" }
+  }
+
+  percent_left = step.within.map(allowed => left * 100 / (allowed * tenths_a_second))
+  Tile { look: :ready, note: "{seconds(left)} left", percent_left }
+}
+
+// The first step that this one is still waiting for. One that went unseen may well be done.
+fn awaited(session: Session, step: Step) -> Step? {
+  session.drill.prerequisites(step).first_where(earlier => {
+    gate(session.record, earlier, session.record.length) is :shut | :unknown
+      and session.record.marks.get(earlier.id) is not some(:unseen)
+  })
+}

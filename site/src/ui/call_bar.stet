@@ -1,0 +1,28 @@
+// The row of complications that the assessor can announce.
+import icons { Icon }
+import ../drill { ComplicationId }
+import ../session { Session }
+import ../words { seconds }
+
+pub view CallBar(session: Session, on.call: ComplicationId) {
+  <div class="calls" role="group" aria-label="Complications">
+    for complication in session.drill.complications {
+      called = session.record.calls.get(complication.id)
+      <button
+        class="plain call"
+        class.called={called is not none}
+        aria-label="Announce {complication.name}"
+        disabled={session.stopwatch is :ready}
+        on.click={on.call(complication.id)}
+      >
+        <Icon name={icons.megaphone}/>
+        <span>
+          <b>
+            {complication.name} if called is some(at) { " at {seconds(at)}" }
+          </b>
+          if not complication.script.is_blank() { <q>{complication.script}</q> }
+        </span>
+      </button>
+    }
+  </div>
+}

@@ -1,0 +1,87 @@
+// One trainee's column of the tap sheet.
+import avatar { Avatar }
+import icons { Icon }
+import ../drill { Station, Step, StepId }
+import ../record { Mark }
+import ../session { Session }
+import ../tiles { Look, tile }
+
+pub view Lane(session: Session, station: Station, on.tap: StepId, on.mark: (StepId, Mark?)) {
+  name = session.name_at(station.id)
+
+  <section aria-label={name}>
+    <h2>
+      <Avatar name={name} aria-hidden="true"/>
+      <span>{name}</span>
+      if name != station.name { <small>{station.name}</small> }
+    </h2>
+    <ul>
+      for step in session.drill.steps_of(station.id) {
+        <StepTile
+          session={session}
+          step={step}
+          on.tap={on.tap(step.id)}
+          on.mark={on.mark((step.id, value))}
+        />
+      }
+    </ul>
+  </section>
+}
+
+view StepTile(session: Session, step: Step, on.tap, on.mark: Mark?) {
+  shown = tile(session, step)
+  label = "{session.name_at(step.station)}: {step.title}"
+
+  <li class="tile" data-look={shown.look.name}>
+    // Two fingers that tap at once make no click, so each is heard as it lifts.
+    <button
+      class="plain face"
+      aria-label={label}
+      aria-describedby="note-{Int(step.id)}"
+      disabled={session.stopwatch is :ready}
+      on.click={on.tap()}
+      on.pointerup={if event.touch and session.is_running() { on.tap() }}
+    >
+      <b>
+        {step.title} if step.is_critical { <CriticalMark/> }
+      </b>
+      <small id="note-{Int(step.id)}"><LookIcon look={shown.look}/><span>{shown.note}</span></small>
+    </button>
+    if session.record.marks.has(step.id) {
+      <button
+        class="plain side"
+        aria-label="Clear {label}"
+        data-tip="Clear"
+        on.click={on.mark(none)}
+      >
+        <Icon name={icons.eraser}/>
+      </button>
+    } else {
+      <button
+        class="plain side"
+        aria-label="Unseen {label}"
+        data-tip="I didn't see"
+        disabled={session.stopwatch is :ready}
+        on.click={on.mark(:unseen)}
+      >
+        <Icon name={icons.eye_off}/>
+      </button>
+    }
+    if shown.percent_left is some(percent) { <div class="fuse" style.width="{percent}%"></div> }
+  </li>
+}
+
+view LookIcon(look: Look) {
+  match look {
+    :done => <Icon name={icons.check}/>
+    :faulty => <Icon name={icons.x}/>
+    :unseen => <Icon name={icons.eye_off}/>
+    :ruled_out => <Icon name={icons.ban}/>
+    :overdue => <Icon name={icons.alarm_clock}/>
+    :idle | :waiting | :ready | :unmarked => {}
+  }
+}
+
+pub view CriticalMark() {
+  <span class="critical" role="img" aria-label="critical">"◆"</span>
+}
