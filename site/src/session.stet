@@ -1,7 +1,8 @@
 // One assessment: a drill, the crew that took it, the stopwatch and the record.
 import json { Json }
-import ./drill { ComplicationId, Drill, Station, StationId, StepId }
-import ./record { Mark, Record, Time, max_time }
+import ./drill { ComplicationId, Drill, Station, StationId, Step, StepId }
+import ./judge { judge }
+import ./record { Mark, Mark, Record, Time, max_time }
 
 const ms_a_tenth = 100
 
@@ -59,6 +60,15 @@ pub fn Session.call(edit self, complication: ComplicationId, now: Moment) {
   if not @is_running() { return }
   @record.length = @elapsed(now)
   @record.call(complication, @record.length)
+}
+
+// The steps that the drill asks for, and that the assessor has yet to mark.
+pub fn Session.unmarked(self) -> List<Step> {
+  @drill.steps.filter(step => judge(@drill, @record, step) is :doubt(:unmarked))
+}
+
+pub fn Session.mark_rest(edit self, mark: Mark) {
+  for step in @unmarked() { @record.set_mark(step.id, mark) }
 }
 
 // Puts back the marks and calls of an earlier record. The time that has passed stays passed.

@@ -1,5 +1,5 @@
 // What the page tests do again and again.
-import test_tabs { BrowserTab, open_tab }
+import test_tabs { BrowserTab, css, open_tab }
 
 // Opens the evacuation drill's tap sheet for a crew of four.
 pub fn open_sheet() -> BrowserTab {
@@ -16,4 +16,9 @@ pub fn start_drill() -> BrowserTab {
   tab = open_sheet()
   tab.click("Start drill")
   tab
+}
+
+// What a tile says under its title.
+pub fn note(tab: BrowserTab, tile: Str) -> Text {
+  tab.texts(css("button[aria-label='{tile}'] small")).join("")
 }

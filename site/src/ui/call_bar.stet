@@ -1,10 +1,10 @@
 // The row of complications that the assessor can announce.
 import icons { Icon }
-import ../drill { ComplicationId }
+import ../drill { Complication }
 import ../session { Session }
 import ../words { seconds }
 
-pub view CallBar(session: Session, on.call: ComplicationId) {
+pub view CallBar(session: Session, on.call: Complication) {
   <div class="calls" role="group" aria-label="Complications">
     for complication in session.drill.complications {
       called = session.record.calls.get(complication.id)
@@ -13,7 +13,7 @@ pub view CallBar(session: Session, on.call: ComplicationId) {
         class.called={called is not none}
         aria-label="Announce {complication.name}"
         disabled={session.stopwatch is :ready}
-        on.click={on.call(complication.id)}
+        on.click={on.call(complication)}
       >
         <Icon name={icons.megaphone}/>
         <span>

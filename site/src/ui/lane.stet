@@ -6,7 +6,7 @@ import ../record { Mark }
 import ../session { Session }
 import ../tiles { Look, tile }
 
-pub view Lane(session: Session, station: Station, on.tap: StepId, on.mark: (StepId, Mark?)) {
+pub view Lane(session: Session, station: Station, on.tap: Step, on.mark: (StepId, Mark?)) {
   name = session.name_at(station.id)
 
   <section aria-label={name}>
@@ -20,7 +20,7 @@ pub view Lane(session: Session, station: Station, on.tap: StepId, on.mark: (Step
         <StepTile
           session={session}
           step={step}
-          on.tap={on.tap(step.id)}
+          on.tap={on.tap(step)}
           on.mark={on.mark((step.id, value))}
         />
       }

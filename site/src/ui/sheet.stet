@@ -3,16 +3,20 @@ import icons { Icon }
 import extra/undo
 import widgets/shortcuts
 import widgets/tooltips
-import ../drill
-import ../record { Record, Time, max_time, tenths_a_second }
+import ../drill { Complication, Step }
+import ../record { Record, max_time }
 import ../session { Session }
-import ../words
 import ./archive
 import ./call_bar { CallBar }
+import ./correction { CallDialog, MarkDialog }
 import ./frame { NotFound }
-import ./lane { CriticalMark, Lane }
+import ./hint { Hint }
+import ./lane { Lane }
+import ./stopwatch { Reading, StartStop }
 
 const undo_key = shortcuts.Command { id: "undo", label: "Undo", keys: "mod+z" }
+
+type Correcting = nothing | mark(Step) | call(Complication)
 
 view SheetScreen(id: Text) at "/sheet/{id}" {
   if archive.sessions.get(id) is some(found) {
@@ -25,6 +29,7 @@ view SheetScreen(id: Text) at "/sheet/{id}" {
 view Sheet(id: Text, session: Session) {
   var now = Clock.now()
   var history = undo.History<Record>.new()
+  var correcting = Correcting.nothing
   var keys = shortcuts.Listener()
   live shown = session.as_of(@now)
 
@@ -45,10 +50,27 @@ view Sheet(id: Text, session: Session) {
 
   fn stop() { archive.change(id, it => it.stop(Clock.now())) }
 
+  fn tap(step: Step) {
+    if session.is_running() {
+      note(it => it.tap(step.id, Clock.now()))
+    } else {
+      @correcting = :mark(step)
+    }
+  }
+
+  fn announce(complication: Complication) {
+    if session.is_running() {
+      note(it => it.call(complication.id, Clock.now()))
+    } else {
+      @correcting = :call(complication)
+    }
+  }
+
   // Makes a change to the marks or the calls, as one step for Undo.
   fn note(make_change: fn(edit Session)) {
     before = copy (archive.sessions.get(id) else return).record
     archive.change(id, it => make_change(edit it))
+    @correcting = :nothing
     after = (archive.sessions.get(id) else return).record
     if after.marks != before.marks or after.calls != before.calls { @history.record(before) }
   }
@@ -76,49 +98,41 @@ view Sheet(id: Text, session: Session) {
         </a>
         <h1>{session.drill.name}</h1>
       </div>
-      <Stopwatch elapsed={@shown.record.length} limit={session.drill.limit}/>
+      <Reading elapsed={@shown.record.length} limit={session.drill.limit}/>
       <div class="controls">
         <button aria-label="Undo" disabled={not @history.can_undo()} on.click={undo_last()}>
           <Icon name={icons.undo_2}/><span class="wide-only">"Undo"</span>
         </button>
-        match session.stopwatch {
-          :ready => <button class="go" on.click={start()}>
-            <Icon name={icons.play}/>"Start drill"
-          </button>
-          :running(_) => <button class="halt" on.click={stop()}>
-            <Icon name={icons.square}/>"Stop"
-          </button>
-          :stopped => <button on.click={start()}><Icon name={icons.play}/>"Resume"</button>
-        }
+        <StartStop stopwatch={session.stopwatch} on.start={start()} on.stop={stop()}/>
       </div>
     </header>
-    <p class="hint">
-      <span>
-        "Tap each action as it happens. Tap "
-        <Icon name={icons.eye_off} aria-label="the crossed eye"/>
-        " if you couldn't see."<CriticalMark/>" is critical."
-      </span>
-    </p>
+    <Hint session={session} on.mark_rest={note(it => it.mark_rest(value))}/>
     <div class="lanes">
       for station in session.drill.stations {
         <Lane
           session={@shown}
           station={station}
-          on.tap={note(it => it.tap(value, Clock.now()))}
+          on.tap={tap(value)}
           on.mark={note(it => it.record.set_mark(value.0, value.1))}
         />
       }
     </div>
-    <CallBar session={session} on.call={note(it => it.call(value, Clock.now()))}/>
+    <CallBar session={session} on.call={announce(value)}/>
+    match @correcting {
+      :nothing => {}
+      :mark(step) => <MarkDialog
+        session={session}
+        step={step}
+        on.mark={note(it => it.record.set_mark(step.id, value))}
+        on.close={@correcting = :nothing}
+      />
+      :call(complication) => <CallDialog
+        session={session}
+        complication={complication}
+        on.call={note(it => it.record.set_call(complication.id, value))}
+        on.close={@correcting = :nothing}
+      />
+    }
     <tooltips.Tooltips/>
   </main>
-}
-
-view Stopwatch(elapsed: Time, limit: drill.Seconds) {
-  allowed = limit * tenths_a_second
-
-  <div class="stopwatch" class.over={elapsed > allowed}>
-    <p role="timer"><b>{words.tenths(elapsed)}</b>" of {limit} s"</p>
-    <div class="gauge" style.width="{min(100.0, F64(elapsed) * 100.0 / F64(allowed))}%"></div>
-  </div>
 }

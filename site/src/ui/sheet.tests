@@ -1,5 +1,5 @@
-import test_tabs { BrowserTab, css, open_tab, role, wait }
-import ../steps { open_sheet, start_drill }
+import test_tabs { css, open_tab, role, wait }
+import ../steps { note, open_sheet, start_drill }
 
 with test_tabs
 
@@ -17,10 +17,6 @@ test "the stopwatch runs through a reload, and not while it's stopped" {
   tab.click("Resume")
   wait(1s)
   expect tab.texts(role(:timer)) == ["4.5 of 90 s"]
-}
-
-fn note(tab: BrowserTab, tile: Str) -> Text {
-  tab.texts(css("[aria-label='{tile}'] small")).join("")
 }
 
 test "a deadline counts down from the colleague's action" {
@@ -99,4 +95,20 @@ test "two fingers can tap two trainees at once" {
   tab.finger_up(finger: 1)
   tab.finger_up(finger: 2)
   expect [note(tab, "Ben: Shout commands"), note(tab, "Dev: Shout commands")] == ["1.0 s", "1.0 s"]
+}
+
+test "a double tap on Start leaves the stopwatch running" {
+  tab = open_sheet()
+  tab.double_click(css(".controls button:nth-of-type(2)"))
+  wait(1s)
+  expect tab.texts(role(:timer)) == ["1.0 of 90 s"]
+}
+
+test "a stopwatch that's forgotten stops after an hour" {
+  tab = start_drill()
+  address = tab.address()
+  tab.visit("/")
+  wait(2h)
+  tab.visit(address)
+  expect tab.texts(role(:timer)) == ["3600.0 of 90 s"] and tab.is_visible("Resume")
 }

@@ -1,0 +1,59 @@
+import test_tabs { BrowserTab, css, role, wait }
+import ../steps { note, start_drill }
+
+with test_tabs
+
+// The order was tapped at 8 s, and the clock was stopped at 20 s.
+fn stopped_sheet() -> BrowserTab {
+  tab = start_drill()
+  wait(8s)
+  tab.click("Amara: Order evacuation")
+  wait(12s)
+  tab.click("Stop")
+  tab
+}
+
+test "a tap that came late can be given its real time, and that can be undone" {
+  tab = stopped_sheet()
+  tab.click("Amara: Order evacuation")
+  expect tab.value("Done at (seconds)") == "8.0"
+  tab.type("Done at (seconds)", "5.5")
+  tab.click("Save time")
+  expect note(tab, "Amara: Order evacuation") == "5.5 s"
+  tab.click("Undo")
+  expect note(tab, "Amara: Order evacuation") == "8.0 s · 2.0 s late"
+}
+
+test "a time outside the drill is refused, and canceling keeps the old one" {
+  tab = stopped_sheet()
+  for typed in ["", "-1", "20.1", "99999"] {
+    tab.click("Amara: Order evacuation")
+    tab.type("Done at (seconds)", typed)
+    tab.click("Save time")
+    expect tab.texts(role(:alert)) == ["Give a time from 0 to 20.0 s, when the clock was stopped."]
+    tab.click("Cancel")
+  }
+
+  expect note(tab, "Amara: Order evacuation") == "8.0 s · 2.0 s late"
+}
+
+test "the actions left over can be marked singly or all at once" {
+  tab = stopped_sheet()
+  expect tab.texts(css(".hint b")) == ["17 actions need a mark."]
+  tab.click("Ben: Shout commands")
+  tab.click(css("dialog button", text: "Unseen"))
+  expect tab.texts(css(".hint b")) == ["16 actions need a mark."]
+  tab.click("All not done")
+  expect [note(tab, "Ben: Shout commands"), note(tab, "Ben: Open door")] == ["Unseen", "Not done"]
+  expect note(tab, "Amara: Order evacuation") == "8.0 s · 2.0 s late"
+  expect tab.has_text(css(".hint"), "The record is finished.")
+
+  // Those that weren't called for got no mark, so they need one if the call is added.
+  tab.click("Announce L2 slide fails")
+  tab.type("Announced at (seconds)", "12")
+  tab.click("Save time")
+  expect tab.texts(css(".hint b")) == ["1 action needs a mark."]
+  tab.click("Announce L2 slide fails")
+  tab.click("Not announced")
+  expect note(tab, "Chloe: Inflate by hand") == "If L2 slide fails"
+}

@@ -1,0 +1,35 @@
+// The sheet's clock, and its buttons.
+import icons { Icon }
+import ../drill { Seconds }
+import ../record { Time, tenths_a_second }
+import ../session { Stopwatch }
+import ../words
+
+pub view Reading(elapsed: Time, limit: Seconds) {
+  allowed = limit * tenths_a_second
+
+  <div class="reading" class.over={elapsed > allowed}>
+    <p role="timer"><b>{words.tenths(elapsed)}</b>" of {limit} s"</p>
+    <div class="gauge" style.width="{min(100.0, F64(elapsed) * 100.0 / F64(allowed))}%"></div>
+  </div>
+}
+
+pub view StartStop(stopwatch: Stopwatch, on.start, on.stop) {
+  // The second half of a double tap would otherwise stop a drill that had only just begun.
+  fn press(click: PointerEvent) {
+    if click.click_count > 1 { return }
+    if stopwatch is :running(_) { on.stop() } else { on.start() }
+  }
+
+  <button
+    class.go={stopwatch is :ready}
+    class.halt={stopwatch is :running(_)}
+    on.click={press(event)}
+  >
+    match stopwatch {
+      :ready => { <Icon name={icons.play}/>"Start drill" }
+      :running(_) => { <Icon name={icons.square}/>"Stop" }
+      :stopped => "Resume"
+    }
+  </button>
+}
