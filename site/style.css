@@ -10,3 +10,8 @@
   --radius: 0.6rem;
   --font-size: 15px;
 }
+
+@media print {
+  * { print-color-adjust: exact; }
+  .screen-only { display: none; }
+}

@@ -2,6 +2,7 @@
 import calls { CallError }
 import ./ui/frame { Frame, NotFound }
 import ./ui/home
+import ./ui/results
 import ./ui/sheet
 
 view Missing(_error: CallError) at else in Frame { <NotFound what="page"/> }

@@ -32,11 +32,12 @@ pub fn holdups(plan: Drill, record: Record, station: StationId) -> List<Holdup> 
   var found = List<Holdup>()
   for step in plan.steps_of(station) {
     length = lost.get(step.id) else 0
+    if length == 0 or cue_giver(plan, record, step)?.station == station { continue }
 
-    // A delay that only carries on from the trainee's own last step has been listed already.
-    if length > 0 and cue_giver(plan, record, step) is some(giver) and giver.station != station {
-      found.push(Holdup { step, length, sources: overruns_before(plan, record, step) })
-    }
+    // One delay can reach a trainee at several steps, and listing each would make it look longer.
+    sources = overruns_before(plan, record, step)
+    if found.any(listed => listed.sources == sources and listed.length >= length) { continue }
+    found.push(Holdup { step, length, sources })
   }
 
   found

@@ -40,6 +40,17 @@ test "a trainee's own delay that comes back to them isn't a colleague's" {
   expect traced(steps, record_of([:done(100), :done(110), :done(120)]), ana) == []
 }
 
+test "a delay that comes round again is listed once" {
+  steps: List<Step> = [
+    step(1, ana, within: 5),
+    step(2, ben, after: [1]),
+    step(3, ana, after: [2]),
+    step(4, ben, after: [3]),
+  ]
+  record = record_of([:done(80), :done(100), :done(110), :done(120)])
+  expect traced(steps, record, ben) == [(2, 30, [1])]
+}
+
 test "someone who didn't wait wasn't held up" {
   steps: List<Step> = [step(1, ana, within: 5), step(2, ben, after: [1])]
   expect traced(steps, record_of([:done(100), :done(90)]), ben) == []

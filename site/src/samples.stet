@@ -106,7 +106,7 @@ pub fn oven_fire() -> Drill {
 // Ben is slow to call his exit blocked, which holds up Amara. Dev is slow to call for help, which
 // holds up Chloe, and the assessor didn't see whether Chloe checked outside.
 pub fn example(created: Moment) -> Session {
-  plan = evacuation()
+  plan = Plan { ..evacuation(), name: "Land evacuation (example)" }
   times: List<(Int, Time)> = [
     (1, 32), (2, 71), (3, 134), (4, 55), (5, 80), (7, 218), (8, 257), (9, 301), (10, 60),
     (12, 146), (14, 49), (15, 76), (16, 128), (17, 465), (18, 562), (19, 604), (20, 488),

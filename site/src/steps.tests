@@ -22,3 +22,9 @@ pub fn start_drill() -> BrowserTab {
 pub fn note(tab: BrowserTab, tile: Str) -> Text {
   tab.texts(css("button[aria-label='{tile}'] small")).join("")
 }
+
+pub fn open_example() -> BrowserTab {
+  tab = open_tab("/")
+  tab.click("See an example debrief")
+  tab
+}

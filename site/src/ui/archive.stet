@@ -1,7 +1,10 @@
 // The assessments that are saved in this browser. Every change is saved as it's made.
 import page
 import storage
+import ../samples
 import ../session { Session }
+
+const example_id = "example"
 
 // Counts the times that another tab has changed an assessment.
 pub var outside_changes = 0
@@ -16,6 +19,12 @@ pub fn add(session: Session) -> Text {
   id = page.uuid()
   @store.set(id, session)
   id
+}
+
+// Adds the example unless it's there already, and returns its id.
+pub fn add_example() -> Text {
+  if not @sessions.has(example_id) { @store.set(example_id, samples.example(Clock.now())) }
+  example_id
 }
 
 pub fn change(id: Str, make_change: fn(edit Session)) {

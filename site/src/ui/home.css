@@ -10,6 +10,8 @@
 .pitch { grid-area: pitch; color: white; }
 .pitch h1 { max-width: 13em; font-size: clamp(1.6rem, 3.4vw, 2.5rem); line-height: 1.1; }
 .pitch p { max-width: 34em; margin-block: 1rem; color: #c9d9ef; font-size: 1.05rem; }
+.example { border: 1px solid #6d93c4; background: #ffffff14; color: white; }
+.example:hover { background: #ffffff29; }
 .plan { grid-area: plan; align-self: center; }
 
 form { grid-area: form; align-self: center; display: grid; gap: 1rem; padding: 1.5rem; }

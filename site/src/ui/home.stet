@@ -25,6 +25,9 @@ view Home() at "/" in Frame {
           "Tap each action as it happens, and call complications as you please. "
           "The debrief tells a trainee's own mistakes from delays that a colleague passed on."
         </p>
+        <button class="example" on.click={router.push("/debrief/{archive.add_example()}")}>
+          <Icon name={icons.chart_gantt}/>"See an example debrief"
+        </button>
       </div>
       if library.drills.get(@drill_id) is some(plan) {
         <CrewForm drill={plan}>

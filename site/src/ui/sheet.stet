@@ -104,6 +104,9 @@ view Sheet(id: Text, session: Session) {
           <Icon name={icons.undo_2}/><span class="wide-only">"Undo"</span>
         </button>
         <StartStop stopwatch={session.stopwatch} on.start={start()} on.stop={stop()}/>
+        if session.stopwatch is :stopped {
+          <a class="button primary" href="/debrief/{id}">"Debrief"</a>
+        }
       </div>
     </header>
     <Hint session={session} on.mark_rest={note(it => it.mark_rest(value))}/>

@@ -1,0 +1,159 @@
+// Puts one trainee's findings into sentences, with their own mistakes kept apart from the rest.
+import ./cue { called_at, canceled_at, cue }
+import ./delays { Holdup, cue_giver, holdups }
+import ./drill { Station, Step, StepId }
+import ./judge { Doubt, Mistake, judge }
+import ./session { Session }
+import ./verdict { Reason, Verdict, is_mistake, reason }
+import ./words { seconds }
+
+// Something to say about one of the trainee's steps.
+pub data Point { step: Step, text: Text }
+
+pub data Debrief {
+  station: Station,
+  name: Text,
+  verdict: Verdict,
+  summary: Text,
+  mistakes: List<Point> = [],
+  // What colleagues' mistakes cost this trainee, and what this trainee's cost them.
+  received: List<Point> = [],
+  caused: List<Point> = [],
+  doubts: List<Point> = [],
+}
+
+pub fn debrief(session: Session, station: Station) -> Debrief {
+  why = reason(session.drill, session.record, station.id)
+  var report = Debrief {
+    station,
+    name: session.name_at(station.id),
+    verdict: why.verdict,
+    summary: summary(session, station, why),
+    caused: effects_on_colleagues(session, station),
+  }
+
+  for holdup in holdups(session.drill, session.record, station.id) {
+    report.received.push(Point { step: holdup.step, text: holdup_text(session, holdup) })
+  }
+
+  for step in session.drill.steps_of(station.id) {
+    match judge(session.drill, session.record, step) {
+      :mistake(mistake) =>
+        report.mistakes.push(Point { step, text: mistake_text(session, step, mistake) })
+      :doubt(doubt) => {
+        point = Point { step, text: doubt_text(session, step, doubt) }
+        if doubt is :blocked(_) { report.received.push(point) } else { report.doubts.push(point) }
+      }
+      :correct | :not_needed => {}
+    }
+  }
+
+  report
+}
+
+fn summary(session: Session, station: Station, why: Reason) -> Text {
+  count = session.drill.steps_of(station.id)
+    .count(step => is_mistake(session.drill, session.record, step))
+  slips = "{count.with_noun("minor mistake", "minor mistakes")}, where the drill allows {session.drill.allowed_slips}."
+  match why {
+    :critical_unseen => "A critical action went unseen, so there can be no pass."
+    :record_unfinished => "Some actions have no mark yet. Finish the record on the tap sheet."
+    :critical_mistake => "There was a mistake in a critical action."
+    :too_many_slips => slips
+    :critical_in_doubt => "A critical action couldn't be judged, so there can be no pass."
+    :nothing_seen => "No action was seen to be done, so there can be no pass."
+    :met_the_standard => if count == 0 { "No mistakes of their own." } else { slips }
+  }
+}
+
+fn mistake_text(session: Session, step: Step, mistake: Mistake) -> Text {
+  record = session.record
+  at = record.done_at(step.id) else 0
+  match mistake {
+    :missed => "Not done."
+    :late(by) => {
+      took = at - (cue(session.drill, record, step) else panic("a late step has a cue"))
+      "{seconds(by)} late. It took {seconds(took)} from {cue_text(session, step)}, and {seconds(took - by)} is allowed."
+    }
+    :out_of_order(earlier) => match record.done_at(earlier) {
+      some(later) =>
+        "Done at {seconds(at)}, before {mention(session, step, earlier)} at {seconds(later)}."
+      none =>
+        "Done at {seconds(at)} without {mention(session, step, earlier)}, which has to come first."
+    }
+    :forbidden => "Done at {seconds(at)}, after {call_text(session, step)} had ruled it out."
+    :uncalled => "Done at {seconds(at)}, ahead of {call_text(session, step)}."
+  }
+}
+
+fn doubt_text(session: Session, step: Step, doubt: Doubt) -> Text {
+  match doubt {
+    :unmarked => "This has no mark yet."
+    :unseen => "The assessor didn't see this."
+    :cue_unseen(earlier) =>
+      "This can't be judged, since the record has no time for {mention(session, step, earlier)}."
+    :blocked(earlier) => "The cue never came, since {mention(session, step, earlier)} wasn't done."
+    :cut_short => "The clock was stopped while there was still time."
+  }
+}
+
+fn holdup_text(session: Session, holdup: Holdup) -> Text {
+  sources = holdup.sources.map(source => {
+    "{mention(session, holdup.step, source.step.id)} was {seconds(source.by)} late."
+  })
+
+  "Held up by {seconds(holdup.length)}. {sources.join(" ")}"
+}
+
+fn effects_on_colleagues(session: Session, station: Station) -> List<Point> {
+  var points = List<Point>()
+  for colleague in session.drill.stations {
+    for holdup in holdups(session.drill, session.record, colleague.id) {
+      for source in holdup.sources.filter(source => source.step.station == station.id) {
+        waiting = mention(session, source.step, holdup.step.id)
+        share = if holdup.sources.size > 1 { "Helped to hold" } else { "Held" }
+        points.push(Point {
+          step: source.step,
+          text: "{share} up {waiting} by {seconds(holdup.length)}.",
+        })
+      }
+    }
+  }
+
+  for step in session.drill.steps {
+    :doubt(:blocked(id)) = judge(session.drill, session.record, step) else continue
+    if session.drill.step(id) is some(cause) and cause.station == station.id {
+      points.push(Point {
+        step: cause,
+        text: "Left {mention(session, cause, step.id)} with no cue.",
+      })
+    }
+  }
+
+  points
+}
+
+// What started a step's deadline.
+fn cue_text(session: Session, step: Step) -> Text {
+  if cue_giver(session.drill, session.record, step) is some(giver) {
+    return mention(session, step, giver.id)
+  }
+
+  if step.after.is_empty() and step.condition is not :if_called(_) {
+    "the start"
+  } else {
+    "the call"
+  }
+}
+
+fn call_text(session: Session, step: Step) -> Text {
+  id = step.condition.complication() else panic("only a conditional step has a call")
+  "the call “{session.drill.complication_name(id)}”"
+}
+
+// Names another step in a sentence about `subject`, and says whose it is if it's a colleague's.
+fn mention(session: Session, subject: Step, id: StepId) -> Text {
+  other = session.drill.step(id) else panic("a sound drill has every step that it names")
+  whose = if other.station == subject.station { "" } else { "{session.name_at(other.station)}'s " }
+  "{whose}“{other.title}”"
+}

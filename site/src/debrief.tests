@@ -1,0 +1,60 @@
+import ./fixtures { ana, ben, cat, drill_of, fire, record_of, step }
+import ./record { Record }
+
+fn debriefs(steps: List<Step>, record: Record) -> List<Debrief> {
+  session = Session { drill: drill_of(steps), created: Clock.now(), record }
+  session.drill.stations.map(station => debrief(session, station))
+}
+
+fn said(points: [Point]) -> List<Text> { points.map(point => "{point.step.title}: {point.text}") }
+
+test "a trainee who was held up and then late is told of each separately" {
+  steps: List<Step> = [
+    step(1, ana, within: 5),
+    step(2, ben, after: [1], within: 3),
+    step(3, cat, after: [2]),
+  ]
+  reports = debriefs(steps, record_of([:done(90), :done(135), :done(140)]))
+  expect said(reports[0].mistakes)
+    == ["Step 1: 4.0 s late. It took 9.0 s from the start, and 5.0 s is allowed."]
+  expect said(reports[1].mistakes)
+    == ["Step 2: 1.5 s late. It took 4.5 s from Door 1's “Step 1”, and 3.0 s is allowed."]
+  expect said(reports[1].received)
+    == ["Step 2: Held up by 4.0 s. Door 1's “Step 1” was 4.0 s late."]
+  expect said(reports[2].received) == [
+    "Step 3: Held up by 5.5 s. Door 1's “Step 1” was 4.0 s late. Door 2's “Step 2” was 1.5 s late.",
+  ]
+  expect said(reports[0].caused) == [
+    "Step 1: Held up Door 2's “Step 2” by 4.0 s.",
+    "Step 1: Helped to hold up Door 3's “Step 3” by 5.5 s.",
+  ]
+  expect reports[2].mistakes.is_empty() and reports[2].summary == "No mistakes of their own."
+}
+
+test "an omission is one trainee's mistake, and is passed on to the one who waited" {
+  steps: List<Step> = [step(1, ana), step(2, ben, after: [1]), step(3, cat, after: [1])]
+  reports = debriefs(steps, record_of([:missed, :missed, :done(40)]))
+  expect said(reports[0].mistakes) == ["Step 1: Not done."]
+  expect said(reports[0].caused) == ["Step 1: Left Door 2's “Step 2” with no cue."]
+  expect reports[1].mistakes.is_empty()
+  expect said(reports[1].received)
+    == ["Step 2: The cue never came, since Door 1's “Step 1” wasn't done."]
+  expect said(reports[2].mistakes)
+    == ["Step 3: Done at 4.0 s without Door 1's “Step 1”, which has to come first."]
+}
+
+test "mistakes of order, and against a call, give their times" {
+  steps: List<Step> = [
+    step(1, ana, condition: :unless_called(fire)),
+    step(2, ana, condition: :if_called(fire)),
+    step(3, ana),
+    step(4, ana, after: [3]),
+  ]
+  report = debriefs(steps, record_of([:done(60), :done(40), :done(30), :done(20)], fire_at: 50))[0]
+  expect said(report.mistakes) == [
+    "Step 1: Done at 6.0 s, after the call “Fire” had ruled it out.",
+    "Step 2: Done at 4.0 s, ahead of the call “Fire”.",
+    "Step 4: Done at 2.0 s, before “Step 3” at 3.0 s.",
+  ]
+  expect report.summary == "3 minor mistakes, where the drill allows 1."
+}

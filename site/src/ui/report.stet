@@ -1,0 +1,84 @@
+// One trainee's debrief.
+import avatar { Avatar }
+import icons { Icon }
+import ../debrief { Debrief, Point }
+import ../verdict { Verdict }
+import ./lane { CriticalMark }
+
+pub view Report(report: Debrief, note: Str, on.note: Text, children: view()) {
+  <article>
+    <header>
+      <Avatar name={report.name} aria-hidden="true"/>
+      <hgroup>
+        <h2>
+          {report.name} if report.name != report.station.name {
+            <small>{report.station.name}</small>
+          }
+        </h2>
+        <p class="summary">{report.summary}</p>
+      </hgroup>
+      <VerdictBadge verdict={report.verdict}/>
+    </header>
+    <div class="points">
+      <Points kind="own" title="Own mistakes" icon={icons.user_x} points={report.mistakes}/>
+      <Points
+        kind="received"
+        title="Passed on by colleagues"
+        icon={icons.hourglass}
+        points={report.received}
+      />
+      if not report.doubts.is_empty() {
+        <Points
+          kind="doubts"
+          title="Couldn't be judged"
+          icon={icons.eye_off}
+          points={report.doubts}
+        />
+      }
+      if not report.caused.is_empty() {
+        <Points
+          kind="caused"
+          title="Effect on colleagues"
+          icon={icons.users}
+          points={report.caused}
+        />
+      }
+    </div>
+    children()
+    <label class="note">
+      "Assessor's note"
+      <textarea rows="3" value={note} on.input={on.note(value)}></textarea>
+    </label>
+  </article>
+}
+
+view Points(kind: Literal, title: Str, icon: icons.Drawing, points: [Point]) {
+  <div class="kind {kind}" class.clear={points.is_empty()}>
+    <h3><Icon name={icon}/>{title}</h3>
+    if points.is_empty() {
+      <p class="muted">"None."</p>
+    } else {
+      <ul>
+        for at, point in points key at {
+          <li>
+            <b>
+              {point.step.title} if point.step.is_critical { <CriticalMark/> }
+            </b>
+            <p>{point.text}</p>
+          </li>
+        }
+      </ul>
+    }
+  </div>
+}
+
+pub view VerdictBadge(verdict: Verdict) {
+  <span class="verdict" data-verdict={verdict.name}>
+    match verdict {
+      :pass => <Icon name={icons.circle_check}/>
+      :not_passed => <Icon name={icons.circle_x}/>
+      :incomplete => <Icon name={icons.circle_dashed}/>
+    }
+    {verdict.label}
+  </span>
+}

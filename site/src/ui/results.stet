@@ -1,0 +1,106 @@
+// The debrief screen, which has a tab for the crew and one for each trainee.
+import avatar { Avatar }
+import icons { Icon }
+import locale
+import widgets/tabs
+import ../debrief { Debrief, debrief }
+import ../session { Session }
+import ../verdict { crew_time, crew_verdict, time_over_limit }
+import ../words { seconds }
+import ./archive
+import ./frame { Frame, NotFound }
+import ./report { Report, VerdictBadge }
+
+// `trainee` counts from 1, and any other number shows the whole crew.
+view DebriefScreen(id: Text, edit trainee: Int = 0) at "/debrief/{id}" in Frame {
+  if archive.sessions.get(id) is some(found) {
+    <title>"Debrief: {found.drill.name}"</title>
+    <main class="flow">
+      <header>
+        <hgroup><h1>{found.drill.name}</h1><p>{locale.date_time(found.created)}</p></hgroup>
+        <div class="row screen-only">
+          <a class="button" href="/sheet/{id}"><Icon name={icons.pencil}/>"Tap sheet"</a>
+          <button on.click={Window.print()}><Icon name={icons.printer}/>"Print"</button>
+        </div>
+      </header>
+      if found.stopwatch is :stopped {
+        <Results id={id} session={found} trainee={edit @trainee}/>
+      } else {
+        <p class="empty">
+          "This drill isn't over. Run it on the tap sheet, and then stop the clock."
+        </p>
+      }
+    </main>
+  } else if not archive.is_loading {
+    <NotFound what="assessment"/>
+  }
+}
+
+view Results(id: Text, session: Session, edit trainee: Int) {
+  live reports = session.drill.stations.map(station => debrief(session, station))
+  live selected = @trainee.clamp(0, @reports.size + 1) % (@reports.size + 1)
+
+  <tabs.Tabs
+    id="debriefs"
+    class="screen-only"
+    aria-label="Debriefs"
+    items={List.filled_by(@reports.size + 1, number => Int(number))}
+    selected={@selected}
+    on.select={@trainee = value}
+  >
+    view label(number) {
+      if number == 0 { "Whole crew" } else { {@reports[number - 1].name} }
+    }
+  </tabs.Tabs>
+  <tabs.Panel id="debriefs">
+    if @reports.get(@selected - 1) is some(report) {
+      station = report.station.id
+      <Report
+        key={Int(station)}
+        report={report}
+        note={session.notes.get(station) else ""}
+        on.note={archive.change(id, it => it.notes[station] = copy value)}
+      ></Report>
+    } else {
+      <div class="crew">
+        <CrewResult session={session}/>
+        <div class="trainees">
+          for at, report in @reports key at {
+            <TraineeCard report={report} on.open={@trainee = at + 1}/>
+          }
+        </div>
+      </div>
+    }
+  </tabs.Panel>
+}
+
+view CrewResult(session: Session) {
+  over = time_over_limit(session.drill, session.record)
+  margin = if over > 0 { "{seconds(over)} over" } else { "within" }
+
+  <p class="crew-result">
+    <b>"Crew result"</b>
+    <VerdictBadge verdict={crew_verdict(session.drill, session.record)}/>
+    <span class="timing" class.danger={over > 0}>
+      "Last action at {seconds(crew_time(session.drill, session.record))}, {margin} the {session.drill.limit} s limit."
+    </span>
+  </p>
+}
+
+view TraineeCard(report: Debrief, on.open) {
+  <button class="plain trainee" on.click={on.open()}>
+    <span class="who">
+      <Avatar name={report.name} aria-hidden="true"/>
+      <span><b>{report.name}</b><small>{report.station.name}</small></span>
+    </span>
+    <VerdictBadge verdict={report.verdict}/>
+    <span class="counts">
+      <span class.danger={not report.mistakes.is_empty()}>
+        {report.mistakes.size.with_noun("own mistake", "own mistakes")}
+      </span>
+      <span class.warning={not report.received.is_empty()}>
+        "{report.received.size} passed on by colleagues"
+      </span>
+    </span>
+  </button>
+}
