@@ -1,5 +1,6 @@
 // A plan of an aircraft, with the crew spread along it in pairs.
 import ../drill { Station, StationId }
+import ../words { shortened }
 
 const first_door = 130
 const last_door = 500
@@ -43,14 +44,10 @@ view Post(x: Int, is_left: Bool, station: Str, trainee: Str) {
     <path class="exit" d="M-11 {side * 46}h22M-7 {side * 54}l7 {side * 7} 7 {side * -7}"/>
     <circle class="member" cy={side * 25} r="10"/>
     <text class="station" y={if is_left { 82 } else { -72 }}>
-      {shortened(station)}
+      {shortened(station, 18)}
     </text>
     <text class="trainee" y={if is_left { 102 } else { -90 }}>
-      {shortened(trainee)}
+      {shortened(trainee, 18)}
     </text>
   </g>
-}
-
-fn shortened(name: Str) -> Text {
-  if name.size > 20 { "{name.first_bytes(18)}…" } else { name }
 }

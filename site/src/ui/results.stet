@@ -10,6 +10,8 @@ import ../words { seconds }
 import ./archive
 import ./frame { Frame, NotFound }
 import ./report { Report, VerdictBadge }
+import ./step_table { StepTable }
+import ./timeline { Timeline }
 
 // `trainee` counts from 1, and any other number shows the whole crew.
 view DebriefScreen(id: Text, edit trainee: Int = 0) at "/debrief/{id}" in Frame {
@@ -60,7 +62,10 @@ view Results(id: Text, session: Session, edit trainee: Int) {
         report={report}
         note={session.notes.get(station) else ""}
         on.note={archive.change(id, it => it.notes[station] = copy value)}
-      ></Report>
+      >
+        <Timeline session={session} stations={[report.station]}/>
+        <StepTable session={session} station={report.station}/>
+      </Report>
     } else {
       <div class="crew">
         <CrewResult session={session}/>
@@ -69,6 +74,7 @@ view Results(id: Text, session: Session, edit trainee: Int) {
             <TraineeCard report={report} on.open={@trainee = at + 1}/>
           }
         </div>
+        <Timeline session={session} stations={session.drill.stations}/>
       </div>
     }
   </tabs.Panel>
@@ -99,7 +105,7 @@ view TraineeCard(report: Debrief, on.open) {
         {report.mistakes.size.with_noun("own mistake", "own mistakes")}
       </span>
       <span class.warning={not report.received.is_empty()}>
-        "{report.received.size} passed on by colleagues"
+        "{report.received.size.with_noun("delay", "delays")} from colleagues"
       </span>
     </span>
   </button>

@@ -1,0 +1,71 @@
+// Lays a record out along a line of time. Everything here is in tenths of a second, and in rows.
+import ./cue { cue }
+import ./delays { cue_giver, time_lost }
+import ./drill { Station, Step }
+import ./judge { Outcome, due, judge }
+import ./record { Time, tenths_a_second }
+import ./session { Session }
+import ./verdict { crew_time }
+
+pub data Span { from: Int, to: Int }
+
+pub data Row {
+  step: Step,
+  outcome: Outcome,
+  cued: Time?,
+  done: Time?,
+  // The wait that colleagues caused, which ends at the cue.
+  held_up: Span?,
+  // These begin at the cue, and `taken` stops at the deadline, where `overrun` begins.
+  allowed: Span?,
+  taken: Span?,
+  overrun: Span?,
+}
+
+// A station's steps, leaving out those that weren't needed.
+pub fn rows(session: Session, station: Station) -> List<Row> {
+  lost = time_lost(session.drill, session.record, station.id)
+  all = session.drill.steps_of(station.id).map(step => row(session, step, lost.get(step.id) else 0))
+  all.filter(it => it.outcome is not :not_needed)
+}
+
+fn row(session: Session, step: Step, lost: Int) -> Row {
+  outcome = judge(session.drill, session.record, step)
+  cued = cue(session.drill, session.record, step)
+  done = session.record.done_at(step.id)
+  last = due(session.drill, session.record, step)
+  is_timed = outcome is :correct | :mistake(:late(_))
+  Row {
+    step,
+    outcome,
+    cued,
+    done,
+    held_up: span(cued.map(at => at - lost), cued),
+    allowed: span(cued, last),
+    taken: if is_timed { span(cued, done.map(at => min(at, last else at))) } else { none },
+    overrun: if is_timed { span(last, done) } else { none },
+  }
+}
+
+fn span(from: Int?, to: Int?) -> Span? {
+  found = Span { from: try from, to: try to }
+  if found.from < found.to { found } else { none }
+}
+
+// The colleague's step that gave this one its cue, if it was a colleague's.
+pub fn handed_over_by(session: Session, step: Step) -> Step? {
+  giver = try cue_giver(session.drill, session.record, step)
+  if giver.station == step.station { none } else { giver }
+}
+
+// The axis runs from 0 to `end`, with a label every `interval`.
+pub data Axis { end: Int, interval: Int }
+
+// The axis fits what happened, and so may stop short of the drill's limit.
+pub fn axis(session: Session) -> Axis {
+  last_call = session.record.calls.values().max() else 0
+  latest = max(crew_time(session.drill, session.record), last_call)
+  choices = [1, 2, 5, 10, 20, 30, 60, 120].map(whole => whole * tenths_a_second)
+  interval = choices.first_where(choice => choice * 12 > latest) else (600 * tenths_a_second)
+  Axis { end: (latest / interval + 1) * interval, interval }
+}

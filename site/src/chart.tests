@@ -1,0 +1,32 @@
+import ./fixtures { ana, ben, drill_of, fire, record_of, step }
+
+fn session_of(steps: List<Step>, record: record.Record) -> Session {
+  Session { drill: drill_of(steps), created: Clock.now(), record }
+}
+
+test "a late step's row has the wait, the time allowed and the overrun, end to end" {
+  steps: List<Step> = [step(1, ana, within: 5), step(2, ben, after: [1], within: 3)]
+  session = session_of(steps, record_of([:done(90), :done(135)]))
+  late = rows(session, session.drill.stations[1])[0]
+  expect late.held_up == Span { from: 50, to: 90 }
+  expect late.taken == Span { from: 90, to: 120 } and late.allowed == late.taken
+  expect late.overrun == Span { from: 120, to: 135 }
+}
+
+test "a step that wasn't needed has no row, and one that was forbidden has no bar" {
+  steps: List<Step> = [
+    step(1, ana, condition: :unless_called(fire)),
+    step(2, ana, within: 1, condition: :unless_called(fire)),
+  ]
+  session = session_of(steps, record_of([none, :done(70)], fire_at: 50))
+  [only] = rows(session, session.drill.stations[0]) else panic("expected one row")
+  expect only.done == 70 and only.taken is none and only.overrun is none
+}
+
+test "the axis covers every action and call, with at most twelve labels after 0" (
+  at: Time,
+  call: Time,
+) {
+  found = axis(session_of([step(1, ana)], record_of([:done(at)], fire_at: call)))
+  expect found.end > max(at, call) and found.end / found.interval <= 12
+}

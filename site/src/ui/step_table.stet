@@ -1,0 +1,60 @@
+// One trainee's actions, with the figures behind the chart.
+import fields
+import extra/data_table { column }
+import ../chart { Row }
+import ../drill { Station }
+import ../judge { Outcome }
+import ../session { Session }
+import ../tiles { fault }
+
+type Tenths = Decimal(1)
+
+data Line {
+  id: Int,
+  title: Text,
+  cued: Tenths?,
+  done: Tenths?,
+  allowed: Int?,
+  held_up: Tenths?,
+  finding: Text,
+}
+
+Line is fields.Fields
+
+fn line(row: Row) -> Line {
+  Line {
+    id: Int(row.step.id),
+    title: if row.step.is_critical { "{row.step.title} (critical)" } else { row.step.title },
+    cued: row.cued.map(at => Tenths.units(at)),
+    done: row.done.map(at => Tenths.units(at)),
+    allowed: row.step.within,
+    held_up: row.held_up.map(span => Tenths.units(span.to - span.from)),
+    finding: finding(row.outcome),
+  }
+}
+
+table finding(outcome: Outcome) -> Text {
+  :correct               => "Correct"
+  :not_needed            => "Not needed"
+  :mistake(mistake)      => "Mistake: {fault(mistake)}"
+  :doubt(:unmarked)      => "No mark"
+  :doubt(:unseen)        => "Unseen"
+  :doubt(:cue_unseen(_)) => "Cue unknown"
+  :doubt(:blocked(_))    => "Never cued"
+  :doubt(:cut_short)     => "Clock stopped early"
+}
+
+pub view StepTable(session: Session, station: Station) {
+  live lines = chart.rows(session, station).map(line)
+  live columns = [
+    column("title", "Action"),
+    column("cued", "Cued at (s)", numeric: true),
+    column("done", "Done at (s)", numeric: true),
+    column("allowed", "Allowed (s)", numeric: true),
+    column("held_up", "Held up (s)", numeric: true),
+    column("finding", "Finding"),
+  ]
+  live table = data_table.table(@lines, it => "{it.id}", @columns, is_paged: false)
+
+  <data_table.Table table={@table} label="Actions" empty="This station had nothing to do."/>
+}

@@ -1,0 +1,43 @@
+import test_tabs { BrowserTab, css, role }
+import ../steps { open_example }
+
+with test_tabs
+
+// The example's axis has 80 seconds across 790 units, and starts 180 units in.
+fn tenths_at(x: F64) -> Int {
+  ((x - 180.0) * 800.0 / 790.0).round().to_int_clamped(-1, 9999)
+}
+
+fn number(tab: BrowserTab, selector: Str, name: Str) -> F64 {
+  tab.attribute(css(selector), name)?.to_float() else panic("{selector} has no {name}")
+}
+
+fn bar(tab: BrowserTab, step: Int, kind: Str) -> (Int, Int) {
+  selector = "[data-step='{step}'] .{kind}"
+  x = number(tab, selector, "x")
+  (tenths_at(x), tenths_at(x + number(tab, selector, "width")))
+}
+
+test "the chart shows Ben's lateness, and the same time lost by Amara" {
+  tab = open_example()
+  expect tab.texts(css(".tick")) == List.filled_by(9, n => "{n * 10} s")
+  expect [bar(tab, 7, "taken"), bar(tab, 7, "overrun")] == [(105, 155), (155, 218)]
+  expect [bar(tab, 9, "held-up"), bar(tab, 9, "taken"), bar(tab, 9, "allowed")]
+    == [(194, 257), (257, 301), (257, 317)]
+  expect tenths_at(number(tab, "[data-step='9'] circle", "cx")) == 301
+  expect tab.count(css("svg .overrun")) == 2
+  expect tab.texts(css(".call-name")) == ["R1 blocked", "Injured passenger"]
+  expect tab.count(css("svg .handover")) == 11
+}
+
+test "a trainee's own chart and table have only their actions" {
+  tab = open_example()
+  tab.click(role(:tab, "Ben"))
+  expect tab.texts(css("svg .name")) == ["Ben"]
+  expect tab.texts(css("svg .note"))
+    == ["5.5 s", "8.0 s", "21.8 s · 6.3 s late", "25.7 s", "60.4 s"]
+  expect tab.texts(css("tbody tr"))[2].words().list()
+    == "Call exit blocked (critical) 10.5 21.8 5 Mistake: 6.3 s late".words().list()
+  tab.click(role(:tab, "Amara"))
+  expect tab.texts(css("tbody tr"))[3] == "Start dual lane 25.7 30.1 6 6.3 Correct"
+}
