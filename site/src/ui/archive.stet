@@ -27,6 +27,14 @@ pub fn add_example() -> Text {
   example_id
 }
 
+pub fn remove(id: Str) -> Session? {
+  removed = copy (try @sessions.get(id))
+  @store.remove(id)
+  removed
+}
+
+pub fn put_back(id: Str, session: Session) { @store.set(id, session) }
+
 pub fn change(id: Str, make_change: fn(edit Session)) {
   @store.change(id, session => make_change(edit session))
 }

@@ -1,5 +1,6 @@
 import icons { Icon }
 import router
+import widgets/toasts
 
 pub view Frame(children: view()) {
   live is_in_drills = router.segments().first() == "drills"
@@ -14,6 +15,7 @@ pub view Frame(children: view()) {
       </nav>
     </header>
     children()
+    <toasts.ToastList/>
   </div>
 }
 

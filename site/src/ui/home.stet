@@ -6,6 +6,7 @@ import ../session { Session }
 import ./archive
 import ./cabin { Cabin }
 import ./frame { Frame }
+import ./history { History }
 import ./library
 
 view Home() at "/" in Frame {
@@ -40,6 +41,7 @@ view Home() at "/" in Frame {
         </CrewForm>
       }
     </div>
+    if not archive.is_loading { <History/> }
   </main>
 }
 

@@ -1,0 +1,67 @@
+import ./fixtures { ana, ben, cat, drill_of, fire, step }
+import ./samples
+
+fn ids(steps: [Step]) -> List<Int> { steps.map(it => Int(it.id)) }
+
+fn chain() -> Drill {
+  drill_of([step(1, ana), step(2, ben, after: [1]), step(3, ana, after: [2])])
+}
+
+test "a step that's made to wait for a later one moves down" {
+  edited = with_step(drill_of([step(1, ana), step(2, ana)]), step(1, ana, after: [2]))
+  expect edited.map(plan => ids(plan.steps)) == [2, 1]
+}
+
+test "a circle is refused, and isn't offered" {
+  expect with_step(chain(), step(1, ana, after: [3])) is none
+  expect ids(possible_prerequisites(chain(), StepId(1))) == []
+  expect ids(possible_prerequisites(chain(), StepId(2))) == [1]
+  expect ids(possible_prerequisites(chain(), StepId(9))) == [1, 2, 3]
+}
+
+test "a step can be moved up, but not above one that it depends on" {
+  plan = drill_of([step(1, ana), step(2, ben), step(3, ben), step(4, ana, after: [3])])
+  expect with_step_moved(plan, StepId(4), ana, StepId(1)).map(it => ids(it.steps)) == [2, 3, 4, 1]
+  expect with_step_moved(chain(), StepId(3), ana, StepId(1)) == chain()
+}
+
+test "removing a step, or its station, keeps the order of those around it" {
+  bridged: List<Step> = [step(1, ana), step(3, ana, after: [1])]
+  expect without_step(chain(), StepId(2)).steps == bridged
+  expect without_station(chain(), ben)?.steps == bridged
+}
+
+test "the last station can't be removed" {
+  alone = without_station(without_station(chain(), ben) else panic("two remain"), cat)
+  expect without_station(alone else panic("one remains"), ana) is none
+}
+
+test "removing a complication removes its responses, and lifts its bans" {
+  plan = drill_of([
+    step(1, ana, condition: :unless_called(fire)),
+    step(2, ana, condition: :if_called(fire)),
+  ])
+  expect without_complication(plan, fire).steps == [step(1, ana)]
+}
+
+type Number = Int where 1 <= it <= 24
+
+test "just the offered prerequisites are accepted, and no step is lost" (
+  id: Number,
+  other: Number,
+) {
+  plan = samples.evacuation()
+  changed = Step { ..(plan.step(StepId(id)) else panic("ids run to 24")), after: [StepId(other)] }
+  edited = with_step(plan, changed)
+  expect (edited is not none) == ids(possible_prerequisites(plan, changed.id)).has(other)
+  if edited is some(sound) {
+    expect sound.steps.size == 24
+    expect plan.steps.all(it => sound.step(it.id) == if it.id == changed.id { changed } else { it })
+  }
+}
+
+test "any steps can be removed in any order" (removals: List<Number>) {
+  var plan = samples.evacuation()
+  for id in removals { plan = without_step(plan, StepId(id)) }
+  expect plan.steps.size == 24 - Set.of(removals).size
+}
