@@ -35,6 +35,10 @@ fn complication(id: Int, name: Str, script: Str) -> Complication {
   Complication { id: ComplicationId(id), name, script }
 }
 
+pub fn blank() -> Drill {
+  Plan { name: "New drill", stations: [station(1, "Station 1"), station(2, "Station 2")] }
+}
+
 pub fn evacuation() -> Drill {
   (l1, r1) = (station(1, "Door L1"), station(2, "Door R1"))
   (l2, r2) = (station(3, "Door L2"), station(4, "Door R2"))

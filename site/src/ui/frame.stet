@@ -12,6 +12,9 @@ pub view Frame(children: view()) {
         <a href="/" aria-current={if not @is_in_drills { "page" }}>
           <Icon name={icons.clipboard_check}/>"Assessments"
         </a>
+        <a href="/drills" aria-current={if @is_in_drills { "page" }}>
+          <Icon name={icons.list_checks}/>"Drills"
+        </a>
       </nav>
     </header>
     children()

@@ -14,7 +14,7 @@
 .example:hover { background: #ffffff29; }
 .plan { grid-area: plan; align-self: center; }
 
-form { grid-area: form; align-self: center; display: grid; gap: 1rem; padding: 1.5rem; }
+form, .no-drills { grid-area: form; align-self: center; display: grid; gap: 1rem; padding: 1.5rem; }
 .crew { display: grid; grid-template-columns: 1fr 1fr; gap: 0.75rem; }
 .crew label { overflow-wrap: anywhere; align-content: end; }
 .crew input { width: 100%; min-width: 0; }

@@ -9,10 +9,9 @@ import ./frame { Frame }
 import ./history { History }
 import ./library
 
-view Home() at "/" in Frame {
-  var chosen = ""
-  live drill_id = if library.drills.has(@chosen) {
-    @chosen
+view Home(edit drill: Text = "") at "/" in Frame {
+  live drill_id = if library.drills.has(@drill) {
+    @drill
   } else {
     library.drills.keys().first() else ""
   }
@@ -34,11 +33,16 @@ view Home() at "/" in Frame {
         <CrewForm drill={plan}>
           <label>
             "Drill"
-            <select id="drill" value={@drill_id} on.change={@chosen = value}>
+            <select id="drill" value={@drill_id} on.change={@drill = value}>
               for id, choice in library.drills key id { <option value={id}>{choice.name}</option> }
             </select>
           </label>
         </CrewForm>
+      } else {
+        <div class="card no-drills">
+          <p>"There are no drills to assess against."</p>
+          <a class="button primary" href="/drills">"Make a drill"</a>
+        </div>
       }
     </div>
     if not archive.is_loading { <History/> }

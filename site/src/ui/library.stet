@@ -1,5 +1,6 @@
 // The drills that are saved in this browser.
 import json { Json }
+import page
 import storage
 import ../drill { Drill }
 import ../samples
@@ -7,7 +8,11 @@ import ../samples
 data Library { drills: Map<Text, Drill> }
 Library is Json
 
-live store = storage.slot("drills", sample_library(), area: :unsent)
+// Counts the times that another tab has changed a drill.
+pub var outside_changes = 0
+
+live store =
+  storage.slot("drills", sample_library(), area: :unsent, on.outside_change: @outside_changes += 1)
 
 pub live drills = @store.value.drills
 
@@ -16,4 +21,17 @@ fn sample_library() -> Library {
   samples_by_id["evacuation"] = samples.evacuation()
   samples_by_id["oven-fire"] = samples.oven_fire()
   Library { drills: samples_by_id }
+}
+
+// Returns the new drill's id.
+pub fn add(plan: Drill) -> Text {
+  id = page.uuid()
+  save(id, plan)
+  id
+}
+
+pub fn save(id: Str, plan: Drill) { @store.change(it => it.drills[id] = copy plan) }
+
+pub fn remove(id: Str) {
+  @store.change(it => it.drills.retain((other, _) => other != id))
 }

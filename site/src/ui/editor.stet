@@ -1,0 +1,79 @@
+// The screen for editing a drill. Each change is saved at once, and can be undone.
+import icons { Icon }
+import extra/undo
+import ../drill { Drill, Plan, Seconds }
+import ./frame { Frame, NotFound }
+import ./library
+
+view EditorScreen(id: Text) at "/drills/{id}" in Frame {
+  if library.drills.get(id) is some(found) {
+    <Editor id={id} plan={found}/>
+  } else {
+    <NotFound what="drill"/>
+  }
+}
+
+view Editor(id: Text, plan: Drill) {
+  var history = undo.History<Drill>.new()
+
+  fn save(edited: Drill) {
+    if edited == plan { return }
+    @history.record(plan)
+    library.save(id, edited)
+  }
+
+  fn step_back() {
+    var current: Drill = copy plan
+    if @history.undo(edit current) { library.save(id, current) }
+  }
+
+  // What another tab has changed isn't this one's to undo.
+  task forget_history {
+    restart on library.outside_changes
+
+    @history.clear()
+  }
+
+  <title>"Edit {plan.name}"</title>
+  <main class="flow">
+    <header>
+      <hgroup>
+        <h1>{plan.name}</h1>
+        <p>"Changes are saved as you go, and apply to new assessments only."</p>
+      </hgroup>
+      <div class="row">
+        <button disabled={not @history.can_undo()} on.click={step_back()}>
+          <Icon name={icons.undo_2}/>"Undo"
+        </button>
+        <a class="button primary" href="/?drill={id}">"Assess a crew"</a>
+      </div>
+    </header>
+    <Settings plan={plan} on.save={save(value)}/>
+  </main>
+}
+
+view Settings(plan: Drill, on.save: Drill) {
+  fn rename(name: Str) {
+    if not name.is_blank() { on.save(Plan { ..plan, name: name.trim() }) }
+  }
+
+  <div class="settings">
+    <label>"Name" <input maxlength="60" value={plan.name[..]} on.change={rename(value)}/></label>
+    <label>
+      "Crew's time limit (seconds)"
+      <input
+        inputmode="numeric"
+        value={plan.limit}
+        on.change={on.save(Plan { ..plan, limit: value })}
+      />
+    </label>
+    <label>
+      "Minor mistakes allowed each"
+      <input
+        inputmode="numeric"
+        value={plan.allowed_slips}
+        on.change={on.save(Plan { ..plan, allowed_slips: value })}
+      />
+    </label>
+  </div>
+}
