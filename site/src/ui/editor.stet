@@ -2,6 +2,7 @@
 import icons { Icon }
 import extra/undo
 import ../drill { Drill, Plan, Seconds }
+import ./board { Board }
 import ./frame { Frame, NotFound }
 import ./library
 
@@ -49,6 +50,13 @@ view Editor(id: Text, plan: Drill) {
       </div>
     </header>
     <Settings plan={plan} on.save={save(value)}/>
+    <section>
+      <hgroup>
+        <h2>"Actions"</h2>
+        <p>"Any order is accepted, as long as each action comes after those that it waits for."</p>
+      </hgroup>
+      <Board plan={plan} on.save={save(value)}/>
+    </section>
   </main>
 }
 

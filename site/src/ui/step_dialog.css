@@ -1,0 +1,2 @@
+.prerequisites { display: grid; gap: 0.35rem; }
+.prerequisites > * { margin: 0; }
