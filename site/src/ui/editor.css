@@ -1,4 +1,4 @@
 h1 { overflow-wrap: anywhere; }
 .settings { display: flex; flex-wrap: wrap; gap: 1rem; }
 .settings label { flex: 1 1 13rem; margin: 0; }
-.settings input { width: 100%; }
+.settings :global(input) { width: 100%; }

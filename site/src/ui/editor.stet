@@ -1,10 +1,11 @@
 // The screen for editing a drill. Each change is saved at once, and can be undone.
 import icons { Icon }
 import extra/undo
-import ../drill { Drill, Plan, Seconds }
+import ../drill { Drill, Plan, max_stations, Seconds }
 import ./board { Board }
 import ./frame { Frame, NotFound }
 import ./library
+import ./parts { Complications, NameField, Stations }
 
 view EditorScreen(id: Text) at "/drills/{id}" in Frame {
   if library.drills.get(id) is some(found) {
@@ -57,16 +58,27 @@ view Editor(id: Text, plan: Drill) {
       </hgroup>
       <Board plan={plan} on.save={save(value)}/>
     </section>
+    <div class="columns">
+      <section>
+        <hgroup><h2>"Stations"</h2><p>"One for each trainee, up to {max_stations}."</p></hgroup>
+        <Stations plan={plan} on.save={save(value)}/>
+      </section>
+      <section class="wide">
+        <hgroup>
+          <h2>"Complications"</h2>
+          <p>"What you may announce. An action can answer one, or be forbidden by one."</p>
+        </hgroup>
+        <Complications plan={plan} on.save={save(value)}/>
+      </section>
+    </div>
   </main>
 }
 
 view Settings(plan: Drill, on.save: Drill) {
-  fn rename(name: Str) {
-    if not name.is_blank() { on.save(Plan { ..plan, name: name.trim() }) }
-  }
-
   <div class="settings">
-    <label>"Name" <input maxlength="60" value={plan.name[..]} on.change={rename(value)}/></label>
+    <label>
+      "Name" <NameField name={plan.name} on.rename={on.save(Plan { ..plan, name: value })}/>
+    </label>
     <label>
       "Crew's time limit (seconds)"
       <input

@@ -1,5 +1,6 @@
 import icons { Icon }
 import router
+import widgets/dialog
 import widgets/toasts
 
 pub view Frame(children: view()) {
@@ -18,6 +19,7 @@ pub view Frame(children: view()) {
       </nav>
     </header>
     children()
+    <dialog.ConfirmDialog/>
     <toasts.ToastList/>
   </div>
 }
