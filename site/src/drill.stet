@@ -43,7 +43,7 @@ pub data Plan {
   steps: List<Step> = [],
 }
 
-pub Plan is Json
+pub Plan is Json { is_saved = true }
 
 // The only kind of plan that's saved or assessed. Its steps are listed in an order that satisfies
 // every dependency, so they can't wait for each other in a circle.

@@ -5,6 +5,7 @@ import widgets/menus
 import widgets/toasts
 import ../drill { Drill, Plan }
 import ../samples
+import ./drill_files { ImportButton }
 import ./frame { Frame }
 import ./library
 
@@ -26,6 +27,7 @@ view Drills() at "/drills" in Frame {
         <p>"The samples are only illustrations. Edit them to match your airline's manual."</p>
       </hgroup>
       <div class="row">
+        <ImportButton/>
         <menus.Menu class="primary">
           view label() { <Icon name={icons.plus}/>"New drill" }
           <menus.MenuItem on.click={create(samples.blank())}>"Blank"</menus.MenuItem>
@@ -67,6 +69,9 @@ view DrillCard(id: Text, plan: Drill) {
         on.click={create(Plan { ..plan, name: "{plan.name} (copy)" })}
       >
         "Copy"
+      </button>
+      <button class="ghost" aria-label="Export {plan.name}" on.click={drill_files.download(plan)}>
+        "Export"
       </button>
       <button class="ghost icon" aria-label="Delete {plan.name}" on.click={delete(id, plan)}>
         <Icon name={icons.trash_2}/>
