@@ -16,8 +16,6 @@ h2 small { margin-inline-start: 0.6rem; color: var(--muted-foreground); font-siz
 .own:not(.clear) { background: var(--destructive-soft); h3 { color: var(--destructive); } }
 .received:not(.clear) { background: var(--warning-soft); h3 { color: var(--warning); } }
 .doubts { background: var(--unsure-soft); h3 { color: var(--unsure); } }
-.note { max-width: none; break-inside: avoid; font-weight: 600; }
-.note textarea { width: 100%; max-width: none; font-weight: 400; }
 
 .verdict { display: inline-flex; align-items: center; gap: 0.35em; padding: 0.2em 0.75em 0.2em 0.55em; border-radius: 2em; font-weight: 650; white-space: nowrap; }
 [data-verdict=pass] { background: var(--success-soft); color: var(--success); }

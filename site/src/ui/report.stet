@@ -5,7 +5,7 @@ import ../debrief { Debrief, Point }
 import ../verdict { Verdict }
 import ./lane { CriticalMark }
 
-pub view Report(report: Debrief, note: Str, on.note: Text, children: view()) {
+pub view Report(report: Debrief, children: view()) {
   <article>
     <header>
       <Avatar name={report.name} aria-hidden="true"/>
@@ -45,10 +45,6 @@ pub view Report(report: Debrief, note: Str, on.note: Text, children: view()) {
       }
     </div>
     children()
-    <label class="note">
-      "Assessor's note"
-      <textarea rows="3" value={note} on.input={on.note(value)}></textarea>
-    </label>
   </article>
 }
 

@@ -24,3 +24,8 @@
 .who small, .counts { color: var(--muted-foreground); font-size: 0.87rem; }
 .danger { color: var(--destructive); }
 .warning { color: var(--warning); }
+
+.remarks { display: flex; flex-wrap: wrap; align-items: start; gap: 1rem; break-inside: avoid; }
+.remarks label { flex: 1 1 12rem; max-width: none; margin: 0; }
+.remarks .note { flex: 4 1 20rem; }
+.remarks :is(input, textarea) { width: 100%; max-width: none; }

@@ -4,6 +4,7 @@ import icons { Icon }
 import locale
 import widgets/tabs
 import ../debrief { Debrief, debrief }
+import ../drill { StationId }
 import ../session { Session }
 import ../verdict { crew_time, crew_verdict, time_over_limit }
 import ../words { seconds }
@@ -40,7 +41,7 @@ view DebriefScreen(id: Text, edit trainee: Int = 0) at "/debrief/{id}" in Frame 
 
 view Results(id: Text, session: Session, edit trainee: Int) {
   live reports = session.drill.stations.map(station => debrief(session, station))
-  live selected = @trainee.clamp(0, @reports.size + 1) % (@reports.size + 1)
+  live selected = if 1 <= @trainee <= @reports.size { @trainee } else { 0 }
 
   <tabs.Tabs
     id="debriefs"
@@ -56,15 +57,10 @@ view Results(id: Text, session: Session, edit trainee: Int) {
   </tabs.Tabs>
   <tabs.Panel id="debriefs">
     if @reports.get(@selected - 1) is some(report) {
-      station = report.station.id
-      <Report
-        key={Int(station)}
-        report={report}
-        note={session.notes.get(station) else ""}
-        on.note={archive.change(id, it => it.notes[station] = copy value)}
-      >
+      <Report key={report.station.id} report={report}>
         <Timeline session={session} stations={[report.station]}/>
         <StepTable session={session} station={report.station}/>
+        <Remarks id={id} session={session} station={report.station.id}/>
       </Report>
     } else {
       <div class="crew">
@@ -78,6 +74,26 @@ view Results(id: Text, session: Session, edit trainee: Int) {
       </div>
     }
   </tabs.Panel>
+}
+
+view Remarks(id: Text, session: Session, station: StationId) {
+  <div class="remarks">
+    <label class="screen-only">
+      "Trainee's name"
+      <input
+        maxlength="40"
+        value={session.trainees.get(station) else ""}
+        on.input={archive.change(id, it => it.trainees[station] = copy value)}
+      />
+    </label>
+    <label class="note">
+      "Assessor's note"
+      <textarea
+        value={session.notes.get(station) else ""}
+        on.input={archive.change(id, it => it.notes[station] = copy value)}
+      ></textarea>
+    </label>
+  </div>
 }
 
 view CrewResult(session: Session) {

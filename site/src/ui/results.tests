@@ -68,3 +68,11 @@ test "there's no result while the clock runs, and no pass from an unfinished rec
   expect tab.texts(css(".verdict")) == List.filled(5, "Incomplete")
   expect tab.texts(css(".timing")) == ["Last action at 93.0 s, 3.0 s over the 90 s limit."]
 }
+
+test "a misspelled name can be put right, in colleagues' debriefs too" {
+  tab = open_example()
+  tab.click(role(:tab, "Ben"))
+  tab.type("Trainee's name", "Benoît")
+  tab.click(role(:tab, "Amara"))
+  expect tab.has_text(css(".received"), "Benoît's “Call exit blocked” was 6.3 s late.")
+}
