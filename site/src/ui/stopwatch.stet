@@ -1,4 +1,5 @@
 // The sheet's clock, and its buttons.
+import browser
 import icons { Icon }
 import ../drill { Seconds }
 import ../record { Time, tenths_a_second }
@@ -15,6 +16,12 @@ pub view Reading(elapsed: Time, limit: Seconds) {
 }
 
 pub view StartStop(stopwatch: Stopwatch, on.start, on.stop) {
+  task stay_awake {
+    run while stopwatch is :running(_)
+
+    await keep_screen_on()
+  }
+
   // The second half of a double tap would otherwise stop a drill that had only just begun.
   fn press(click: PointerEvent) {
     if click.click_count > 1 { return }
@@ -32,4 +39,20 @@ pub view StartStop(stopwatch: Stopwatch, on.start, on.stop) {
       :stopped => "Resume"
     }
   </button>
+}
+
+unique type Awake { lock: WakeLockSentinel } cleanup let_sleep(lock)
+
+action let_sleep(lock: WakeLockSentinel) {
+  overlap if running
+
+  await lock.release() catch _ {}
+}
+
+// Stops a tablet from locking while the assessor is watching the crew, where the browser can.
+fn keep_screen_on() {
+  if not navigator.supports("wakeLock") { return }
+  lock = await navigator.wake_lock.request(type: :screen) catch _ { return }
+  awake = Awake { lock }
+  _ = await awake.lock.next_release()
 }
