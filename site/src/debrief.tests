@@ -1,5 +1,6 @@
 import ./fixtures { ana, ben, cat, drill_of, fire, record_of, step }
-import ./record { Record }
+import ./record { Mark, Record }
+import ./samples
 
 fn debriefs(steps: List<Step>, record: Record) -> List<Debrief> {
   session = Session { drill: drill_of(steps), created: Clock.now(), record }
@@ -57,4 +58,47 @@ test "mistakes of order, and against a call, give their times" {
     "Step 4: Done at 2.0 s, before “Step 3” at 3.0 s.",
   ]
   expect report.summary == "3 minor mistakes, where the drill allows 1."
+}
+
+// With so few times, many marks and calls tie or come in the wrong order.
+type Beat = Int where 0 <= it <= 12
+type Sighting = done(Beat) | on_cue(Beat) | missed | unseen | unmarked
+
+fn any_session(sightings: [Sighting], calls: [Beat?]) -> Session {
+  plan = samples.evacuation()
+  var record = Record { length: 9000 }
+  for at, complication in plan.complications {
+    if calls.get(at) is some(some(beat)) { record.call(complication.id, beat * 30) }
+  }
+
+  for at, each_step in plan.steps {
+    mark: Mark? = match sightings.get(at) else Sighting.on_cue(at % 13) {
+      :done(beat) => :done(beat * 30)
+      :on_cue(beat) => :done((cue(plan, record, each_step) else 0) + beat * 10)
+      :missed => :missed
+      :unseen => :unseen
+      :unmarked => none
+    }
+
+    record.set_mark(each_step.id, mark)
+  }
+
+  Session { drill: plan, created: Clock.now(), stopwatch: :stopped, record }
+}
+
+test "any record's debrief has just own mistakes, and a colleague behind each delay" (
+  sightings: List<Sighting>,
+  calls: [Beat?; 3],
+) {
+  session = any_session(sightings, calls)
+  (plan, record) = (session.drill, session.record)
+  for station in plan.stations {
+    report = debrief(session, station)
+    expect report.mistakes.map(point => point.step)
+      == plan.steps_of(station.id).filter(own => is_mistake(plan, record, own))
+    for holdup in holdups(plan, record, station.id) {
+      expect holdup.sources.all(source => source.step.station != station.id)
+      expect holdup.sources.sum(source => source.by) >= holdup.length
+    }
+  }
 }

@@ -47,7 +47,11 @@ pub fn holdups(plan: Drill, record: Record, station: StationId) -> List<Holdup> 
 // colleague's.
 pub fn cue_giver(plan: Plan, record: Record, step: Step) -> Step? {
   cued = try cue(plan, record, step)
-  givers = plan.prerequisites(step).filter(earlier => record.done_at(earlier.id) == cued)
+  givers = plan.prerequisites(step).filter(earlier => {
+    record.done_at(earlier.id) == cued
+      and gate(record, earlier, moment_of(record, step)) is :open(_)
+  })
+
   givers.min_by(giver => giver.station == step.station)
 }
 

@@ -51,6 +51,17 @@ test "a delay that comes round again is listed once" {
   expect traced(steps, record, ben) == [(2, 30, [1])]
 }
 
+test "a response that nobody called for gives no cue, even in a tie" {
+  steps: List<Step> = [
+    step(1, ana, within: 5),
+    step(2, ben, after: [1]),
+    step(3, cat, condition: :if_called(fire)),
+    step(4, ben, after: [2, 3]),
+  ]
+  record = record_of([:done(80), :done(100), :done(100), :done(120)])
+  expect traced(steps, record, ben) == [(2, 30, [1])]
+}
+
 test "someone who didn't wait wasn't held up" {
   steps: List<Step> = [step(1, ana, within: 5), step(2, ben, after: [1])]
   expect traced(steps, record_of([:done(100), :done(90)]), ben) == []

@@ -52,7 +52,7 @@ pub proof fn any_order_that_satisfies_the_drill_is_accepted(
 }
 
 // Where `last` is the last to be done of the steps that this one waits for, the deadline runs from
-// exactly then.
+// exactly then, unless a complication is called between the two.
 pub proof fn a_deadline_starts_when_the_colleague_acts(
   plan: Plan,
   record: Record,
@@ -62,11 +62,11 @@ pub proof fn a_deadline_starts_when_the_colleague_acts(
   acted: Time,
   seconds: drill.Seconds,
 ) {
-  require plan.steps.has(last) and step.after.has(last.id) and last.condition is :always
-  require record.marks.get(last.id) == some(Mark.done(acted))
+  require plan.steps.has(last) and step.after.has(last.id)
+  require record.marks.get(last.id) == some(Mark.done(acted)) and was_allowed(record, last, acted)
   require record.marks.get(step.id) == some(Mark.done(at)) and acted <= at
-  require step.condition is :always and step.within == some(seconds)
-  require was_in_order(plan, record, step, acted) and was_in_order(plan, record, step, at)
+  require step.within == some(seconds) and was_allowed(record, step, at)
+  require was_in_order(plan, record, step, acted)
   require every _, called in record.calls { called <= acted or called > at }
 
   spec outcome = judge(plan, record, step)
