@@ -11,7 +11,11 @@
   --font-size: 15px;
 }
 
+/* Six long names are wider than a phone. */
+[role=tablist] { overflow-x: auto; }
+
 @media print {
+  :root { color-scheme: light; }
   * { print-color-adjust: exact; }
   .screen-only { display: none; }
 }

@@ -6,7 +6,17 @@ import ./record { Time, tenths_a_second }
 import ./session { Session }
 import ./words { seconds }
 
-pub type Look = idle | waiting | ready | overdue | done | faulty | unseen | unmarked | ruled_out
+pub type Look =
+  | idle
+  | waiting
+  | ready
+  | overdue
+  | done
+  | faulty
+  | unseen
+  | unsure
+  | unmarked
+  | ruled_out
 
 // `percent_left` is how much of a running deadline remains.
 pub data Tile { look: Look, note: Text, percent_left: Int? = none }
@@ -18,10 +28,7 @@ pub fn tile(session: Session, step: Step) -> Tile {
     some(:done(at)) => done_tile(outcome, at)
     some(:unseen) => Tile { look: :unseen, note: "Unseen" }
     _ if not is_required(session.record, step) => spare_tile(session.drill, step.condition)
-    some(:missed) => Tile {
-      look: if outcome is :mistake(_) { :faulty } else { :unseen },
-      note: "Not done",
-    }
+    some(:missed) => missed_tile(outcome)
     none if session.stopwatch is :stopped => Tile { look: :unmarked, note: "Needs a mark" }
     none => pending_tile(session, step)
   }
@@ -30,8 +37,17 @@ pub fn tile(session: Session, step: Step) -> Tile {
 fn done_tile(outcome: Outcome, at: Time) -> Tile {
   match outcome {
     :mistake(mistake) => Tile { look: :faulty, note: "{seconds(at)} · {fault(mistake)}" }
-    :doubt(_) => Tile { look: :unseen, note: "{seconds(at)} · cue unknown" }
+    :doubt(_) => Tile { look: :unsure, note: "{seconds(at)} · cue unknown" }
     :correct | :not_needed => Tile { look: :done, note: seconds(at) }
+  }
+}
+
+fn missed_tile(outcome: Outcome) -> Tile {
+  match outcome {
+    :doubt(:blocked(_)) => Tile { look: :unsure, note: "Not done · never cued" }
+    :doubt(:cut_short) => Tile { look: :unsure, note: "Not done · had time left" }
+    :doubt(_) => Tile { look: :unsure, note: "Not done · cue unknown" }
+    else => Tile { look: :faulty, note: "Not done" }
   }
 }
 

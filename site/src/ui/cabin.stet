@@ -46,7 +46,7 @@ view Post(x: Int, is_left: Bool, station: Str, trainee: Str) {
     <text class="station" y={if is_left { 82 } else { -72 }}>
       {shortened(station, 18)}
     </text>
-    <text class="trainee" y={if is_left { 102 } else { -90 }}>
+    <text class="trainee" y={if is_left { 104 } else { -93 }}>
       {shortened(trainee, 18)}
     </text>
   </g>

@@ -1,4 +1,13 @@
-.calls { display: flex; gap: 0.6rem; padding: 0.6rem 0.75rem; overflow-x: auto; border-top: 1px solid var(--border); background: var(--card); flex: none; }
+.calls {
+  display: flex;
+  gap: 0.6rem;
+  padding: 0.6rem 0.75rem;
+  overflow-x: auto;
+  border-top: 1px solid var(--border);
+  background: var(--card);
+  flex: none;
+}
+
 .calls:empty { display: none; }
 
 .call {

@@ -45,6 +45,7 @@ test "the actions left over can be marked singly or all at once" {
   expect tab.texts(css(".hint b")) == ["16 actions need a mark."]
   tab.click("All not done")
   expect [note(tab, "Ben: Shout commands"), note(tab, "Ben: Open door")] == ["Unseen", "Not done"]
+  expect note(tab, "Chloe: Report rear clear") == "Not done · never cued"
   expect note(tab, "Amara: Order evacuation") == "8.0 s · 2.0 s late"
   expect tab.has_text(css(".hint"), "The record is finished.")
 

@@ -1,4 +1,9 @@
-.drills { display: grid; grid-template-columns: repeat(auto-fill, minmax(min(100%, 21rem), 1fr)); gap: 1rem; }
+.drills {
+  display: grid;
+  grid-template-columns: repeat(auto-fill, minmax(min(100%, 21rem), 1fr));
+  gap: 1rem;
+}
+
 article { display: flex; flex-direction: column; gap: 0.6rem; overflow-wrap: anywhere; }
 article > * { margin: 0; }
 .facts { color: var(--muted-foreground); }

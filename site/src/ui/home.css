@@ -21,5 +21,7 @@ form, .no-drills { grid-area: form; align-self: center; display: grid; gap: 1rem
 form > button { width: 100%; min-height: 2.9rem; font-size: 1rem; }
 
 @media (width < 54rem) {
-  .hero { grid-template: "pitch" "plan" "form" / minmax(0, 1fr); padding: 1.25rem; }
+  .pitch p { font-size: 0.95rem; }
+  form { padding: 1rem; }
+  .hero { grid-template: "pitch" "plan" "form" / minmax(0, 1fr); gap: 0.25rem; padding: 1.25rem; }
 }

@@ -76,6 +76,7 @@ view LookIcon(look: Look) {
     :done => <Icon name={icons.check}/>
     :faulty => <Icon name={icons.x}/>
     :unseen => <Icon name={icons.eye_off}/>
+    :unsure => <Icon name={icons.circle_dashed}/>
     :ruled_out => <Icon name={icons.ban}/>
     :overdue => <Icon name={icons.alarm_clock}/>
     :idle | :waiting | :ready | :unmarked => {}

@@ -1,7 +1,19 @@
 .crew { display: grid; grid-template-columns: minmax(0, 1fr); gap: 1.25rem; }
-.crew-result { display: flex; flex-wrap: wrap; align-items: center; gap: 0.4rem 0.75rem; max-width: none; margin: 0; }
 
-.trainees { display: grid; grid-template-columns: repeat(auto-fit, minmax(10rem, 1fr)); gap: 0.75rem; }
+.crew-result {
+  display: flex;
+  flex-wrap: wrap;
+  align-items: center;
+  gap: 0.4rem 0.75rem;
+  max-width: none;
+  margin: 0;
+}
+
+.trainees {
+  display: grid;
+  grid-template-columns: repeat(auto-fit, minmax(10rem, 1fr));
+  gap: 0.75rem;
+}
 
 .trainee {
   display: grid;
@@ -29,3 +41,7 @@
 .remarks label { flex: 1 1 12rem; max-width: none; margin: 0; }
 .remarks .note { flex: 4 1 20rem; }
 .remarks :is(input, textarea) { width: 100%; max-width: none; }
+
+@media (width < 44rem) {
+  .who > :global(:first-child) { display: none; }
+}

@@ -7,7 +7,7 @@ import ../debrief { Debrief, debrief }
 import ../drill { StationId }
 import ../session { Session }
 import ../verdict { crew_time, crew_verdict, time_over_limit }
-import ../words { seconds }
+import ../words { seconds, shortened }
 import ./archive
 import ./frame { Frame, NotFound }
 import ./report { Report, VerdictBadge }
@@ -52,7 +52,7 @@ view Results(id: Text, session: Session, edit trainee: Int) {
     on.select={@trainee = value}
   >
     view label(number) {
-      if number == 0 { "Whole crew" } else { {@reports[number - 1].name} }
+      if number == 0 { "Whole crew" } else { {shortened(@reports[number - 1].name, 18)} }
     }
   </tabs.Tabs>
   <tabs.Panel id="debriefs">
@@ -113,7 +113,10 @@ view TraineeCard(report: Debrief, on.open) {
   <button class="plain trainee" on.click={on.open()}>
     <span class="who">
       <Avatar name={report.name} aria-hidden="true"/>
-      <span><b>{report.name}</b><small>{report.station.name}</small></span>
+      <span>
+        <b>{report.name}</b>
+        if report.name != report.station.name { <small>{report.station.name}</small> }
+      </span>
     </span>
     <VerdictBadge verdict={report.verdict}/>
     <span class="counts">

@@ -12,12 +12,27 @@ header {
 }
 
 .heading { display: flex; align-items: center; gap: 0.5rem; min-width: 0; }
-h1 { margin: 0; overflow: hidden; font-size: 1.05rem; text-overflow: ellipsis; white-space: nowrap; }
+
+h1 {
+  margin: 0;
+  overflow: hidden;
+  font-size: 1.05rem;
+  text-overflow: ellipsis;
+  white-space: nowrap;
+}
 
 .controls { display: flex; justify-content: end; gap: 0.5rem; }
 .controls > :global(*) { min-height: 2.75rem; }
 
-.lanes { display: grid; flex: 1; grid-auto-columns: minmax(5.4rem, 1fr); grid-auto-flow: column; gap: 0.75rem; padding: 0 0.75rem 0.75rem; overflow: auto; }
+.lanes {
+  display: grid;
+  flex: 1;
+  grid-auto-columns: minmax(5.4rem, 1fr);
+  grid-auto-flow: column;
+  gap: 0.75rem;
+  padding: 0 0.75rem 0.75rem;
+  overflow: auto;
+}
 
 @media (width < 44rem) {
   header { grid-template-columns: auto 1fr auto; gap: 0.4rem; padding-inline: 0.4rem; }

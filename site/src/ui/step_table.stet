@@ -47,12 +47,12 @@ table finding(outcome: Outcome) -> Text {
 pub view StepTable(session: Session, station: Station) {
   live lines = chart.rows(session, station).map(line)
   live columns = [
-    column("title", "Action"),
+    column("title", "Action", width: 240),
     column("cued", "Cued at (s)", numeric: true),
     column("done", "Done at (s)", numeric: true),
     column("allowed", "Allowed (s)", numeric: true),
     column("held_up", "Held up (s)", numeric: true),
-    column("finding", "Finding"),
+    column("finding", "Finding", width: 200),
   ]
   live table = data_table.table(@lines, it => "{it.id}", @columns, is_paged: false)
 

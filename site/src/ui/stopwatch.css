@@ -9,7 +9,7 @@ b { color: white; font-size: 2.4rem; line-height: 1; }
 .halt { background: #c9342a; color: white; }
 
 @media (width < 44rem) {
-  p { font-size: 0.75rem; }
+  p { display: grid; font-size: 0.75rem; line-height: 1.2; }
   b { font-size: 1.6rem; }
   .go, .halt { min-width: 0; }
 }

@@ -26,12 +26,28 @@ text { dominant-baseline: central; fill: var(--foreground); }
 g rect { fill: var(--paint); }
 
 circle { fill: var(--card); stroke: var(--ink, var(--ring)); stroke-width: 2.5; }
-.note { fill: var(--ink, var(--muted-foreground)); stroke: var(--muted); stroke-width: 4; paint-order: stroke; font-size: 12px; }
+
+.note {
+  fill: var(--ink, var(--muted-foreground));
+  stroke: var(--muted);
+  stroke-width: 4;
+  paint-order: stroke;
+  font-size: 12px;
+}
+
 [data-look=faulty] { --ink: var(--destructive); }
-[data-look=unseen] { --ink: var(--unsure); }
+[data-look=unseen], [data-look=unsure] { --ink: var(--unsure); }
 [data-look=unmarked] { --ink: var(--warning); }
 
-figcaption { display: flex; flex-wrap: wrap; gap: 0.25rem 1.25rem; margin-top: 0.5rem; color: var(--muted-foreground); font-size: 0.85rem; }
+figcaption {
+  display: flex;
+  flex-wrap: wrap;
+  gap: 0.25rem 1.25rem;
+  margin-top: 0.5rem;
+  color: var(--muted-foreground);
+  font-size: 0.85rem;
+}
+
 figcaption span { display: inline-flex; align-items: center; gap: 0.4rem; }
 i { width: 1.4rem; height: 0.65rem; background: var(--paint); }
 i.handover { width: 1px; height: 1rem; }
