@@ -1,4 +1,4 @@
-import test_tabs { css, open_tab, role }
+import test_tabs { BrowserTab, css, open_tab, role, wait }
 
 with test_tabs
 
@@ -24,4 +24,38 @@ test "a change can be undone, and the drill can be taken straight to a crew" {
   tab.click("Assess a crew")
   tab.click("Open the tap sheet")
   expect tab.texts(css("h1")) == ["Lavatory fire"]
+}
+
+// Makes a drill with one action, and returns what's said of a trainee who leaves it out.
+fn summary_of_an_omission(tab: BrowserTab, is_critical: Bool, allowed: Int) -> List<Text> {
+  tab.visit("/drills")
+  tab.click("New drill")
+  tab.click("Blank")
+  tab.type("Minor mistakes allowed each", "{allowed}")
+  tab.click("Add an action to Station 1")
+  tab.type("Action", "Arm the door")
+  if is_critical { tab.click(role(:checkbox)) }
+  for control in ["Save", "Assess a crew", "Open the tap sheet", "Start drill"] {
+    tab.click(control)
+  }
+
+  wait(1s)
+  for control in ["Stop", "All not done", "Debrief"] { tab.click(control) }
+  tab.click(role(:tab, "Station 1"))
+  tab.texts(css(".summary"))
+}
+
+test "what's critical, and how many slips are allowed, decide the result" {
+  tab = open_tab("/")
+  expect summary_of_an_omission(tab, true, 3) == ["There was a mistake in a critical action."]
+  expect summary_of_an_omission(tab, false, 0) == ["1 minor mistake, where the drill allows 0."]
+}
+
+test "Undo doesn't take back another tab's work" {
+  (first, second) = (open_tab("/drills/oven-fire"), open_tab("/drills/oven-fire"))
+  first.click("Add a station")
+  expect first.is_enabled("Undo")
+  second.click("Add a complication")
+  expect first.is_visible("Delete Complication 3") and second.is_visible("Delete Station 4")
+  expect first.is_disabled("Undo")
 }

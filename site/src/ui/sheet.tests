@@ -112,3 +112,10 @@ test "a stopwatch that's forgotten stops after an hour" {
   tab.visit(address)
   expect tab.texts(role(:timer)) == ["3600.0 of 90 s"] and tab.is_visible("Resume")
 }
+
+test "the bars show how much of a deadline is left, and how much of the limit has gone" {
+  tab = start_drill()
+  wait(4500ms)
+  expect tab.attribute(css(".fuse"), "style") == "width: 25%;"
+  expect tab.attribute(css(".gauge"), "style") == "width: 5%;"
+}

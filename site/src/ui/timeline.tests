@@ -41,3 +41,23 @@ test "a trainee's own chart and table have only their actions" {
   tab.click(role(:tab, "Amara"))
   expect tab.texts(css("tbody tr"))[3] == "Start dual lane 25.7 30.1 6 6.3 Correct"
 }
+
+test "a cue's line runs from the colleague's action to the row that waited" {
+  tab = open_example()
+  expect tab.attribute(css("[data-step='8']"), "transform") == "translate(0 321)"
+  expect tab.attribute(css("[data-step='9']"), "transform") == "translate(0 161)"
+  x = number(tab, "[data-step='8'] circle", "cx")
+  expect tab.count(css(".handover[d='M{x} 321V161']")) == 1
+}
+
+test "the limit is drawn at its time, once the axis reaches it" {
+  tab = open_example()
+  expect tab.count(css(".limit")) == 0
+  tab.click("Tap sheet")
+  tab.click("Amara: Order crew out")
+  tab.type("Done at (seconds)", "82")
+  tab.click("Save time")
+  tab.click("Debrief")
+  expect tab.texts(css(".tick")).last() == "90 s"
+  expect tab.attribute(css(".limit"), "d")?.starts_with("M970") == true
+}
