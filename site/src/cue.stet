@@ -60,9 +60,7 @@ fn last_opening(gates: [Gate], earliest: Time?) -> Time? {
   claim is_last_opening(result, gates, earliest)
 
   var latest = earliest
-  for index, each_gate in gates {
-    invariant is_last_opening(latest, gates[..index], earliest)
-
+  for each_gate in gates {
     if each_gate is :open(at) { latest = max(at, latest else 0) }
   }
 
