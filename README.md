@@ -47,9 +47,9 @@ The brief leaves these open. Each is decided here, and an airline might decide o
 - A trainee's own mistakes are being late, going ahead of or without an earlier action, leaving an
   action out, doing one that a complication has forbidden, and answering one that hasn't been called.
 - One mistake in a critical action means *not passed*. So do more minor ones than the drill allows.
-- An action counts neither way if it, or one that it waits for, went unseen. Nor does one that's left
-  out because a colleague never gave its cue, or because the clock was stopped before its deadline.
-  If it's critical, there can be no pass.
+- An action counts neither way if it went unseen, or can't be judged without one that did. Nor does
+  one that's left out because a colleague never gave its cue, or because the clock was stopped before
+  its deadline. If it's critical, there can be no pass.
 - The result is also incomplete while a required action has no mark, or if the trainee was seen to do
   nothing.
 - A complication that forbids an action also excuses it, even if it was overdue, and releases those
@@ -65,7 +65,7 @@ These hold for every drill and every record. The claims are in
 [promises.stet](site/src/promises.stet).
 
 - An action that was done is accepted, apart from its deadline, exactly when all that it waits for
-  came first and the complications allowed it.
+  had been done, canceled or not yet called for, and the complications allowed it.
 - Take an action that's accepted, where the last thing that it waits for is another action, properly
   called for, and no complication is called between the two. It's late exactly when it takes longer
   than it's allowed from that action, and by exactly the excess.
