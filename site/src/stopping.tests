@@ -1,0 +1,88 @@
+// A run of the evacuation drill that is stopped at ninety seconds, and its variations.
+import ./debrief { Debrief, Point, debrief }
+import ./drill { ComplicationId, StepId }
+import ./judge { judge }
+import ./record { Record, Time }
+import ./samples
+import ./session { Session }
+import ./verdict { Verdict, crew_verdict }
+
+const injury = ComplicationId(3)
+const call_for_help = StepId(17)
+const carry = StepId(18)
+const sweep = StepId(21)
+const report_rear = StepId(23)
+const order_out = StepId(24)
+
+// Chloe carries the passenger at 89.0 s, which is 33 s late, and the rest is marked not done.
+fn run(changes: List<(StepId, Time)> = [], injured: Time = 400, stopped: Time = 900) -> Session {
+  times: List<(List<Int>, Time)> = [
+    ([1], 30), ([4, 10, 14], 50), ([2, 5, 11, 15], 70), ([3, 6, 12, 16], 120), ([19, 20, 22], 300),
+    ([17], 440), ([18], 890),
+  ]
+  var record = Record { length: stopped }
+  record.call(injury, injured)
+  for (ids, at) in times {
+    for id in ids { record.tap(StepId(id), at) }
+  }
+
+  for (id, at) in changes { record.set_mark(id, :done(at)) }
+
+  var session = Session { ..samples.example(Clock.now()), record }
+  session.mark_rest(:missed)
+  session
+}
+
+fn debriefs(session: Session) -> List<Debrief> {
+  session.drill.stations.map(station => debrief(session, station))
+}
+
+fn debrief_of(session: Session, name: Str) -> Debrief {
+  debriefs(session).first_where(report => report.name == name) else panic("no such trainee")
+}
+
+// The results of Amara, Ben, Chloe and Dev, and then the crew's.
+fn results(session: Session) -> List<Verdict> {
+  debriefs(session).map(report => report.verdict) + [crew_verdict(session.drill, session.record)]
+}
+
+fn said(points: [Point]) -> List<Text> { points.map(point => "{point.step.title}: {point.text}") }
+
+const had_time = "The clock was stopped while there was still time."
+const two_incomplete: List<Verdict> = [:incomplete, :pass, :pass, :incomplete, :incomplete]
+
+test "a trainee who was left one second isn't failed, and is still told of the delay" {
+  expect results(run()) == two_incomplete
+
+  dev = debrief_of(run(), "Dev")
+  expect dev.mistakes.is_empty()
+  expect said(dev.doubts) == ["Sweep rear cabin: {had_time}"]
+  expect said(dev.received)
+    == ["Sweep rear cabin: Held up by 33.0 s. Chloe's “Carry passenger” was 33.0 s late."]
+}
+
+test "14.9 s is too little for an action with no deadline" {
+  expect results(run(changes: [(carry, 751)])) == two_incomplete
+}
+
+test "after 15.0 s, an action with no deadline is the trainee's own omission" {
+  dev = debrief_of(run(changes: [(carry, 750)]), "Dev")
+  expect dev.verdict == :not_passed
+  expect said(dev.mistakes) == ["Sweep rear cabin: Not done."]
+  expect said(dev.caused) == [
+    "Sweep rear cabin: Left Chloe's “Report rear clear” with no cue.",
+    "Sweep rear cabin: Left Amara's “Order crew out” with no cue.",
+  ]
+}
+
+test "a late cue excuses an omission even if nobody was late" {
+  session = run(changes: [(call_for_help, 770), (carry, 880)], injured: 720)
+  expect results(session) == two_incomplete
+  expect debriefs(session).all(report => report.mistakes.is_empty())
+}
+
+test "if the clock runs on, an action with no deadline is never late" {
+  session = run(changes: [(sweep, 1100), (report_rear, 1130), (order_out, 1160)], stopped: 1180)
+  expect session.drill.step(sweep).map(it => judge(session.drill, session.record, it)) == :correct
+  expect results(session) == [:pass, :pass, :pass, :pass, :not_passed]
+}
