@@ -1,5 +1,6 @@
 // The rules that an assessor and her trainees rely on. Each is proved for every drill and record,
 // and is worded in terms of the marks themselves, so that it doesn't share a slip with the judge.
+import ./cue { cue }
 import ./drill { Plan, StationId, Step }
 import ./judge { Mistake, Outcome, judge }
 import ./record { Mark, Record, Time }
@@ -33,6 +34,49 @@ spec fn was_allowed(record: Record, step: Step, at: Int) -> Bool {
     :if_called(id) => was_called(record, id, at)
     :unless_called(id) => not was_called(record, id, at - 1)
   }
+}
+
+// Whether the drill asked for a step, given all the complications that were called.
+spec fn was_required(record: Record, step: Step) -> Bool {
+  match step.condition {
+    :always => true
+    :if_called(id) => was_called(record, id, record.length)
+    :unless_called(id) => not record.calls.has(id)
+  }
+}
+
+// When a step was done or canceled, whichever came first. A response that wasn't called for
+// releases nobody.
+spec fn released_at(record: Record, step: Step) -> Time? {
+  done: Time? = if record.marks.get(step.id) is some(:done(at)) { at } else { none }
+  match step.condition {
+    :always => done
+    :if_called(id) => if was_called(record, id, record.length) { done } else { none }
+    :unless_called(id) => if record.calls.get(id) is some(called) {
+      min(called, done else called)
+    } else {
+      done
+    }
+  }
+}
+
+// Whether this is when the last thing that a step waits for happened, be that an earlier step, a
+// call or the start of the drill.
+spec fn was_cued_at(plan: Plan, record: Record, step: Step, cued: Time) -> Bool {
+  own_start: Time? = match step.condition {
+    :if_called(id) => record.calls.get(id)
+    else => if step.after.is_empty() { 0 } else { none }
+  }
+
+  was_in_order(plan, record, step, record.length)
+    and (own_start else 0) <= cued
+    and (every earlier in plan.steps {
+      if step.after.has(earlier.id) { (released_at(record, earlier) else 0) <= cued }
+    })
+    and (own_start == cued
+      or (any earlier in plan.steps {
+        step.after.has(earlier.id) and released_at(record, earlier) == cued
+      }))
 }
 
 // A step that comes after all that it waits for is accepted, whatever the order of the rest, and
@@ -94,6 +138,24 @@ pub proof fn nobody_is_late_for_waiting(
   require step.within is some(seconds) and at - acted <= seconds * 10
 
   claim judge(plan, record, step) is not :mistake(:late(_))
+}
+
+// Whoever or whatever gave the cue, a step that wasn't done is excused if the clock was stopped
+// before its deadline, or within 15 seconds if it has none. Otherwise it's the trainee's mistake.
+pub proof fn nobody_is_charged_while_they_had_time(
+  plan: Plan,
+  record: Record,
+  step: Step,
+  cued: Time,
+) {
+  require record.marks.get(step.id) == some(Mark.missed) and was_required(record, step)
+  require was_cued_at(plan, record, step, cued)
+
+  spec had_time = record.length - cued < (step.within else 15) * 10
+  claim if had_time { judge(plan, record, step) is :doubt(:cut_short) }
+  claim if not had_time { judge(plan, record, step) is :mistake(:missed) }
+
+  prove cue(plan, record, step) == cued
 }
 
 pub proof fn an_unseen_critical_step_never_passes(plan: Plan, record: Record, step: Step) {
