@@ -50,6 +50,10 @@ The brief leaves these open. Each is decided here, and an airline might decide o
 - An action counts neither way if it went unseen, or can't be judged without one that did. Nor does
   one that's left out because a colleague never gave its cue, or because the clock was stopped before
   its deadline. If it's critical, there can be no pass.
+- An action with no deadline that's marked not done is excused in the same way if the clock was
+  stopped less than 15.0 s after its cue, whoever or whatever gave that. This isn't a deadline: there's
+  no countdown, and doing the action is never late. An action that needs longer should have a deadline
+  of its own.
 - The result is also incomplete while a required action has no mark, or if the trainee was seen to do
   nothing.
 - A complication that forbids an action also excuses it, even if it was overdue, and releases those
@@ -71,6 +75,9 @@ These hold for every drill and every record. The claims are in
   than it's allowed from that action, and by exactly the excess.
 - Whoever follows an action that they wait for within the time allowed is never called late, however
   late that action was. This leaves out an action that was itself forbidden or not called for.
+- Take a required action that was cued, and is marked not done. It's excused if the clock was stopped
+  before its deadline, or less than 15.0 s after the cue if it has none. Otherwise it's the trainee's
+  own mistake.
 - An unseen critical action makes its trainee's result, and the crew's, incomplete.
 - A trainee who passes was seen to do each critical action that the complications required, and each
   was judged correct.
@@ -86,8 +93,8 @@ imported or loaded.
 ## What's only tested
 
 - Deadlines that run from the start or from a call, the count of minor mistakes, and the crew's limit.
-- Which omissions are excused, and how delays are traced. Delays are also compared with random drills
-  that are played twice, once with punctual colleagues.
+- Which omissions are excused when their cue never came, and how delays are traced. Delays are also
+  compared with random drills that are played twice, once with punctual colleagues.
 - Editing a drill, the stopwatch, saving, two tabs at once, and all that the page shows. Page tests read
   back the tiles, the debriefs, the tables and the chart.
 

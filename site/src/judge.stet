@@ -3,6 +3,10 @@ import ./cue { Gate, canceled_at, cue, gate, is_uncalled }
 import ./drill { Plan, Step, StepId }
 import ./record { Record, Time, tenths_a_second }
 
+// A record can't say how long a step with no deadline needs, so it's taken to need this long once
+// it's cued. That only excuses an omission, and is never a deadline.
+const grace = 15 * tenths_a_second
+
 // Something that is the trainee's own doing.
 pub type Mistake =
   | out_of_order(before: StepId)
@@ -73,17 +77,31 @@ fn excuse(plan: Plan, record: Record, step: Step) -> Doubt? {
   }
 
   if theirs.first() is some(cause) { return :cue_unseen(cause.id) }
-  if causes.any(cause => due(plan, record, cause) is some(last) and last > record.length) {
-    return :cut_short
-  }
+  if causes.any(cause => had_time(plan, record, cause)) { return :cut_short }
 
   none
 }
 
+// Whether the clock was stopped before a step's deadline, or within the grace of one that has no
+// deadline and is marked not done.
+fn had_time(plan: Plan, record: Record, step: Step) -> Bool {
+  if due(plan, record, step) is some(last) { return last > record.length }
+
+  is_shut(record, step) and cue(plan, record, step) is some(cued) and cued + grace > record.length
+}
+
 // A step, and all that it waits for through steps that aren't known to be done.
 fn undone_chain(plan: Plan, record: Record, step: Step) -> List<Step> {
+  spec is_cued = every earlier in plan.steps {
+    if step.after.has(earlier.id) { gate(record, earlier, record.length) is :open(_) | :absent }
+  }
+
+  claim if is_cued { result == [step] }
+
   var chain: List<Step> = [step]
   for earlier in reverse plan.steps {
+    invariant if is_cued { chain == [step] }
+
     is_undone = gate(record, earlier, record.length) is :shut | :unknown
     if is_undone and chain.any(link => link.after.has(earlier.id)) { chain.push(earlier) }
   }

@@ -68,6 +68,33 @@ test "stopping the clock while a trainee has time left isn't their mistake" {
     == [:mistake(:missed), :mistake(:missed)]
 }
 
+test "a step with no deadline has 15 seconds, whoever or whatever gave its cue" {
+  cases: List<(List<Step>, List<record.Mark?>, Time)> = [
+    ([step(1, ana)], [:missed], 0),
+    ([step(1, ana, condition: :if_called(fire))], [:missed], 50),
+    ([step(1, ana), step(2, ana, after: [1])], [:done(70), :missed], 70),
+    ([step(1, ben), step(2, ana, after: [1])], [:done(70), :missed], 70),
+    (
+      [step(1, ben, condition: :unless_called(fire)), step(2, ana, after: [1])],
+      [none, :missed],
+      50,
+    ),
+  ]
+  for (steps, marks, cued) in cases {
+    expect last(steps, record_of(marks, fire_at: 50, length: cued + 149)) == :doubt(:cut_short)
+    expect last(steps, record_of(marks, fire_at: 50, length: cued + 150)) == :mistake(:missed)
+  }
+}
+
+test "the 15 seconds are only for a step that's marked not done, and has a cue" {
+  own: List<Step> = [step(1, ana), step(2, ana, after: [1])]
+  expect outcomes(own, record_of([:unseen, :missed], length: 10))
+    == [:doubt(:unseen), :mistake(:missed)]
+
+  never_cued: List<Step> = [step(1, ben, condition: :if_called(fire)), step(2, ana, after: [1])]
+  expect last(never_cued, record_of([none, :missed], length: 10)) == :mistake(:missed)
+}
+
 test "a canceled step is a mistake only if it's done after the call" {
   steps: List<Step> = [step(1, ana, condition: :unless_called(fire))]
   expect last(steps, record_of([:done(51)], fire_at: 50)) == :mistake(:forbidden)

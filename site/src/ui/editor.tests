@@ -39,7 +39,7 @@ fn summary_of_an_omission(tab: BrowserTab, is_critical: Bool, allowed: Int) -> L
     tab.click(control)
   }
 
-  wait(1s)
+  wait(15s)  // Any less would excuse the omission.
   for control in ["Stop", "All not done", "Debrief"] { tab.click(control) }
   tab.click(role(:tab, "Station 1"))
   tab.texts(css(".summary"))
