@@ -10,6 +10,7 @@ import ./verdict { Verdict, crew_verdict }
 const injury = ComplicationId(3)
 const call_for_help = StepId(17)
 const carry = StepId(18)
+const report_front = StepId(19)
 const sweep = StepId(21)
 const report_rear = StepId(23)
 const order_out = StepId(24)
@@ -62,7 +63,9 @@ test "a trainee who was left one second isn't failed, and is still told of the d
 }
 
 test "14.9 s is too little for an action with no deadline" {
-  expect results(run(changes: [(carry, 751)])) == two_incomplete
+  session = run(changes: [(carry, 751)])
+  expect results(session) == two_incomplete
+  expect debrief_of(session, "Dev").caused.is_empty()
 }
 
 test "after 15.0 s, an action with no deadline is the trainee's own omission" {
@@ -79,10 +82,40 @@ test "a late cue excuses an omission even if nobody was late" {
   session = run(changes: [(call_for_help, 770), (carry, 880)], injured: 720)
   expect results(session) == two_incomplete
   expect debriefs(session).all(report => report.mistakes.is_empty())
+  expect debriefs(session).all(report => report.received.is_empty() and report.caused.is_empty())
 }
 
 test "if the clock runs on, an action with no deadline is never late" {
   session = run(changes: [(sweep, 1100), (report_rear, 1130), (order_out, 1160)], stopped: 1180)
   expect session.drill.step(sweep).map(it => judge(session.drill, session.record, it)) == :correct
   expect results(session) == [:pass, :pass, :pass, :pass, :not_passed]
+}
+
+test "an omission that the clock excuses is laid at nobody's door" {
+  expect debrief_of(run(), "Dev").caused.is_empty()
+
+  (amara, chloe) = (debrief_of(run(), "Amara"), debrief_of(run(), "Chloe"))
+  expect said(amara.doubts) == ["Order crew out: {had_time}"]
+  expect said(chloe.doubts) == ["Report rear clear: {had_time}"]
+  expect amara.received.is_empty() and chloe.received.is_empty()
+  expect chloe.mistakes.map(point => point.step.id) == [carry]
+}
+
+test "nor is one whose deadline hadn't come" {
+  session = run(changes: [(carry, 540), (sweep, 870)])
+  expect results(session) == [:incomplete, :pass, :pass, :pass, :incomplete]
+  expect debrief_of(session, "Chloe").caused.is_empty()
+  expect debrief_of(session, "Amara").received.is_empty()
+}
+
+test "a colleague's real omission is still named, beside one that's excused" {
+  var session = run()
+  session.record.set_mark(report_front, :missed)
+
+  ben = debrief_of(session, "Ben")
+  expect ben.verdict == :pass and said(ben.mistakes) == ["Report front clear: Not done."]
+  expect said(ben.caused) == ["Report front clear: Left Amara's “Order crew out” with no cue."]
+  expect said(debrief_of(session, "Amara").received)
+    == ["Order crew out: The cue never came, since Ben's “Report front clear” wasn't done."]
+  expect debrief_of(session, "Dev") == debrief_of(run(), "Dev")
 }
