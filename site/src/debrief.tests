@@ -102,3 +102,66 @@ test "any record's debrief has just own mistakes, and a colleague behind each de
     }
   }
 }
+
+// The tests below stop a random drill at 20 s, when some of its steps still have time.
+type Small = Int where 0 <= it <= 5
+data Part { who: Small, waits_for: List<Small>, allowed: Small, seen: Small, done_at: Small }
+type Parts = List<Part> where it.size <= 8
+
+fn stopped_early(parts: Parts) -> (List<Step>, Record) {
+  var steps = List<Step>(), marks = List<Mark?>()
+  for at, part in parts {
+    backs = [1, 2, 3].filter(back => back <= at and part.waits_for.any(it => it % 3 + 1 == back))
+    steps.push(
+      step(
+        at + 1,
+        [ana, ben, cat][part.who % 3],
+        after: backs.map(back => at + 1 - back),
+        within: drill.Seconds.of(part.allowed * 6),
+      )
+    )
+    marks.push(match part.seen {
+      4 => :done(part.done_at * 40)
+      5 => :unseen
+      else => :missed
+    })
+  }
+
+  (steps, record_of(marks, length: 200))
+}
+
+// All that a step waited for in vain, directly or through others.
+fn awaited(plan: drill.Plan, record: Record, waiting: Step) -> List<Step> {
+  undone = plan.prerequisites(waiting).filter(earlier => record.done_at(earlier.id) is none)
+  undone + undone.flat_map(earlier => awaited(plan, record, earlier))
+}
+
+test "no debrief blames an omission that the clock excuses" (parts: Parts) {
+  (steps, record) = stopped_early(parts)
+  for report in debriefs(steps, record) {
+    for point in report.caused {
+      expect judge(drill_of(steps), record, point.step) is not :doubt(:cut_short)
+    }
+  }
+}
+
+test "what waited for such an omission is cut short too, unless a colleague really left it waiting" (
+  parts: Parts,
+) {
+  (steps, record) = stopped_early(parts)
+  plan = drill_of(steps)
+  for waiting in steps.filter(it => record.marks.get(it.id) == some(Mark.missed)) {
+    earlier = awaited(plan, record, waiting)
+    if not earlier.any(it => judge(plan, record, it) is :doubt(:cut_short)) { continue }
+
+    theirs = earlier.filter(it => it.station != waiting.station)
+    outcome = judge(plan, record, waiting)
+    if theirs.any(it => judge(plan, record, it) is :mistake(:missed)) {
+      expect outcome is :doubt(:blocked(_))
+    } else if earlier.any(it => record.marks.get(it.id) == some(Mark.unseen)) {
+      expect outcome is :doubt(_)
+    } else {
+      expect outcome is :doubt(:cut_short)
+    }
+  }
+}

@@ -1,7 +1,7 @@
 // The rules that an assessor and her trainees rely on. Each is proved for every drill and record,
 // and is worded in terms of the marks themselves, so that it doesn't share a slip with the judge.
 import ./cue { cue }
-import ./drill { Plan, StationId, Step }
+import ./drill { Plan, StationId, Step, StepId }
 import ./judge { Mistake, Outcome, judge }
 import ./record { Mark, Record, Time }
 import ./verdict { crew_verdict, verdict }
@@ -156,6 +156,24 @@ pub proof fn nobody_is_charged_while_they_had_time(
   claim if not had_time { judge(plan, record, step) is :mistake(:missed) }
 
   prove cue(plan, record, step) == cued
+}
+
+// A debrief says that somebody left a colleague with no cue only where that step is judged blocked.
+// What it then names is that trainee's omission, and never one that the clock excuses.
+pub proof fn nobody_is_blamed_while_they_had_time(
+  plan: Plan,
+  record: Record,
+  step: Step,
+  blamed: StepId,
+) {
+  require judge(plan, record, step) == Outcome.doubt(:blocked(blamed))
+
+  claim any cause in plan.steps {
+    cause.id == blamed
+      and cause.station != step.station
+      and record.marks.get(blamed) == some(Mark.missed)
+      and judge(plan, record, cause) is not :doubt(:cut_short)
+  }
 }
 
 pub proof fn an_unseen_critical_step_never_passes(plan: Plan, record: Record, step: Step) {
