@@ -54,6 +54,9 @@ The brief leaves these open. Each is decided here, and an airline might decide o
   stopped less than 15.0 s after its cue, whoever or whatever gave that. This isn't a deadline: there's
   no countdown, and doing the action is never late. An action that needs longer should have a deadline
   of its own.
+- An omission that's excused by the clock is blamed on nobody, in any debrief. The undone actions that
+  waited for it, directly or through others, are excused in the same way. If one also waited for a
+  colleague's real omission, that one is named.
 - The result is also incomplete while a required action has no mark, or if the trainee was seen to do
   nothing.
 - A complication that forbids an action also excuses it, even if it was overdue, and releases those
@@ -78,6 +81,8 @@ These hold for every drill and every record. The claims are in
 - Take a required action that was cued, and is marked not done. It's excused if the clock was stopped
   before its deadline, or less than 15.0 s after the cue if it has none. Otherwise it's the trainee's
   own mistake.
+- When a missing cue is put down to a colleague, the action that's named is that colleague's, is marked
+  not done, and isn't one that the clock excuses.
 - An unseen critical action makes its trainee's result, and the crew's, incomplete.
 - A trainee who passes was seen to do each critical action that the complications required, and each
   was judged correct.

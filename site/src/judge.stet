@@ -20,8 +20,8 @@ pub type Doubt =
   | unmarked
   | unseen
   | cue_unseen(StepId)   // The record doesn't say when, or whether, this earlier step was done.
-  | blocked(by: StepId)  // A colleague never did this earlier step.
-  | cut_short            // The clock was stopped while the trainee still had time.
+  | blocked(by: StepId)  // A colleague left out this earlier step, and not for lack of time.
+  | cut_short            // The clock was stopped with time left for this, or an earlier step.
 
 pub type Outcome = correct | not_needed | mistake(Mistake) | doubt(Doubt)
 
@@ -70,16 +70,37 @@ fn is_jumped(earlier: Gate, at: Time) -> Bool {
 
 // Why a step that was never done may not be the trainee's fault.
 fn excuse(plan: Plan, record: Record, step: Step) -> Doubt? {
-  causes = undone_chain(plan, record, step).filter(link => was_free(plan, record, link))
+  claim if result is some(:blocked(id)) {
+    any cause in plan.steps {
+      cause.id == id
+        and cause.station != step.station
+        and is_shut(record, cause)
+        and not was_cut_short(plan, record, cause)
+    }
+  }
+
+  causes = causes_of(plan, record, step)
   theirs = causes.filter(cause => cause.station != step.station)
-  if theirs.first_where(cause => is_shut(record, cause)) is some(cause) {
+  omitted = theirs.filter(cause => is_shut(record, cause))
+  if omitted.first_where(cause => not was_cut_short(plan, record, cause)) is some(cause) {
+    prove theirs.has(cause) and is_shut(record, cause)
+    prove causes.has(cause) and cause.station != step.station
+    prove plan.steps.has(cause)
+    prove not was_cut_short(plan, record, cause)
     return :blocked(cause.id)
   }
 
-  if theirs.first() is some(cause) { return :cue_unseen(cause.id) }
-  if causes.any(cause => had_time(plan, record, cause)) { return :cut_short }
+  // An omission that the clock excuses would have held this step back, whatever went unseen.
+  is_held_back = not omitted.is_empty()
+    or causes.any(cause => is_shut(record, cause) and had_time(plan, record, cause))
+  if not is_held_back and theirs.first() is some(cause) { return :cue_unseen(cause.id) }
 
-  none
+  if was_cut_short(plan, record, step) { :cut_short } else { none }
+}
+
+// Whether there was still time for a step, or for one that it was waiting for.
+fn was_cut_short(plan: Plan, record: Record, step: Step) -> Bool {
+  causes_of(plan, record, step).any(cause => had_time(plan, record, cause))
 }
 
 // Whether the clock was stopped before a step's deadline, or within the grace of one that has no
@@ -90,6 +111,11 @@ fn had_time(plan: Plan, record: Record, step: Step) -> Bool {
   is_shut(record, step) and cue(plan, record, step) is some(cued) and cued + grace > record.length
 }
 
+// The places where the chain that leads to an undone step may have broken.
+fn causes_of(plan: Plan, record: Record, step: Step) -> List<Step> {
+  undone_chain(plan, record, step).filter(link => was_free(plan, record, link))
+}
+
 // A step, and all that it waits for through steps that aren't known to be done.
 fn undone_chain(plan: Plan, record: Record, step: Step) -> List<Step> {
   spec is_cued = every earlier in plan.steps {
@@ -97,6 +123,7 @@ fn undone_chain(plan: Plan, record: Record, step: Step) -> List<Step> {
   }
 
   claim if is_cued { result == [step] }
+  claim every link in result { link == step or plan.steps.has(link) }
 
   var chain: List<Step> = [step]
   for earlier in reverse plan.steps {

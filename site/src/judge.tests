@@ -95,6 +95,44 @@ test "the 15 seconds are only for a step that's marked not done, and has a cue" 
   expect last(never_cued, record_of([none, :missed], length: 10)) == :mistake(:missed)
 }
 
+test "what waits for an omission that had time is cut short, despite an unseen or own one" {
+  for who in [ana, ben] {
+    steps: List<Step> = [
+      step(1, who, within: 99),
+      step(2, cat),
+      step(3, ben),
+      step(4, ben, after: [1, 2, 3]),
+    ]
+    expect last(steps, record_of([:missed, :unseen, :missed, :missed])) == :doubt(:cut_short)
+  }
+}
+
+test "an omission that had time isn't blamed even where an unseen step comes before it" {
+  steps: List<Step> = [
+    step(1, ana, within: 99),
+    step(2, ana, after: [1]),
+    step(3, ben, after: [2]),
+    step(4, cat, after: [3]),
+  ]
+  cut_short = Outcome.doubt(:cut_short)
+  expect outcomes(steps, record_of([:missed, :unseen, :missed, :missed]))[2..]
+    == [cut_short, cut_short]
+  expect outcomes(steps, record_of([:unseen, :missed, :missed, :missed]))[1..]
+    == [cut_short, cut_short, cut_short]
+}
+
+test "a colleague's unseen step leaves a cue unknown, even if it had time" {
+  steps: List<Step> = [
+    step(1, ana, within: 99),
+    step(2, ben, after: [1]),
+    step(3, ben, after: [2]),
+    step(4, cat, after: [3]),
+  ]
+  unsure = Outcome.doubt(:cue_unseen(StepId(1)))
+  expect outcomes(steps, record_of([:unseen, :missed, :missed, :missed]))[1..]
+    == [unsure, unsure, :doubt(:cut_short)]
+}
+
 test "a canceled step is a mistake only if it's done after the call" {
   steps: List<Step> = [step(1, ana, condition: :unless_called(fire))]
   expect last(steps, record_of([:done(51)], fire_at: 50)) == :mistake(:forbidden)

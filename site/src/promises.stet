@@ -172,7 +172,7 @@ pub proof fn nobody_is_blamed_while_they_had_time(
     cause.id == blamed
       and cause.station != step.station
       and record.marks.get(blamed) == some(Mark.missed)
-      and judge(plan, record, cause) is not :doubt(:cut_short)
+      and (if judge(plan, record, cause) returns outcome { outcome is not :doubt(:cut_short) })
   }
 }
 
