@@ -1,5 +1,5 @@
-import test_tabs { css, open_tab, role, wait }
-import ../steps { open_example, start_drill }
+import test_tabs { BrowserTab, css, open_tab, role, wait }
+import ../steps { note, open_example, start_drill }
 
 with test_tabs
 
@@ -75,4 +75,94 @@ test "a misspelled name can be put right, in colleagues' debriefs too" {
   tab.type("Trainee's name", "Benoît")
   tab.click(role(:tab, "Amara"))
   expect tab.has_text(css(".received"), "Benoît's “Call exit blocked” was 6.3 s late.")
+}
+
+// Taps the evacuation up to Dev's call for help with the injured passenger, at 44 s.
+fn run_to_the_injury() -> BrowserTab {
+  tab = start_drill()
+  everyone = ["Amara", "Ben", "Chloe", "Dev"]
+  taps: List<(Duration, List<Text>)> = [
+    (3s, ["Amara: Order evacuation"]),
+    (2s, everyone[1..].map(name => "{name}: Shout commands")),
+    (2s, everyone.map(name => "{name}: Check outside")),
+    (5s, everyone.map(name => "{name}: Open door")),
+    (18s, ["Amara: Check flight deck", "Ben: Report front clear", "Dev: Take survival kit"]),
+    (10s, ["Announce Injured passenger"]),
+    (4s, ["Dev: Call for help"]),
+  ]
+  for (pause, tiles) in taps {
+    wait(pause)
+    for tile in tiles { tab.click(tile) }
+  }
+
+  tab
+}
+
+fn tap_after(tab: BrowserTab, pause: Duration, control: Str) {
+  wait(pause)
+  tab.click(control)
+}
+
+test "stopping at ninety seconds blames nobody who had time, and says what wasn't done" {
+  set_time_limit(120s)
+  tab = run_to_the_injury()
+  tap_after(tab, 45s, "Chloe: Carry passenger")
+  expect note(tab, "Dev: Sweep rear cabin") == "Ready"
+  tap_after(tab, 1s, "Stop")
+  tab.click("All not done")
+  expect note(tab, "Dev: Sweep rear cabin") == "Not done · had time left"
+
+  tab.click("Debrief")
+  expect tab.texts(css(".verdict")) == ["Incomplete", "Incomplete", "Pass", "Pass", "Incomplete"]
+  expect tab.texts(css(".timing"))
+    == ["Last action at 89.0 s, within the 90 s limit. 3 actions weren't done."]
+  for name in ["Amara", "Chloe", "Dev"] {
+    tab.click(role(:tab, name))
+    expect tab.texts(css(".doubts p")) == ["The clock was stopped while there was still time."]
+  }
+
+  expect tab.texts(css(".own p")) == ["None."] and tab.count(css(".caused")) == 0
+  expect tab.texts(css(".received p"))
+    == ["Held up by 33.0 s. Chloe's “Carry passenger” was 33.0 s late."]
+
+  for control in ["Tap sheet", "Ben: Report front clear", "Not done", "Debrief"] {
+    tab.click(control)
+  }
+
+  expect tab.texts(css(".timing"))
+    == ["Last action at 89.0 s, within the 90 s limit. 4 actions weren't done."]
+}
+
+test "a crew that finishes after the limit is told only by how much" {
+  set_time_limit(120s)
+  tab = run_to_the_injury()
+  tap_after(tab, 45s, "Chloe: Carry passenger")
+  tap_after(tab, 21s, "Dev: Sweep rear cabin")
+  tap_after(tab, 3s, "Chloe: Report rear clear")
+  tap_after(tab, 3s, "Amara: Order crew out")
+  tap_after(tab, 2s, "Stop")
+  tab.click("Debrief")
+  expect tab.texts(css(".verdict")) == ["Not passed", "Pass", "Pass", "Pass", "Pass"]
+  expect tab.texts(css(".timing")) == ["Last action at 116.0 s, 26.0 s over the 90 s limit."]
+}
+
+test "the crew's line counts down what wasn't done, and says nothing once all is done" {
+  set_time_limit(120s)
+  tab = run_to_the_injury()
+  tap_after(tab, 10s, "Chloe: Carry passenger")
+  tap_after(tab, 33s, "Dev: Sweep rear cabin")
+  tap_after(tab, 3s, "Stop")
+  for control in ["All not done", "Debrief"] { tab.click(control) }
+  expect tab.texts(css(".timing"))
+    == ["Last action at 87.0 s, within the 90 s limit. 2 actions weren't done."]
+
+  for (tile, line) in [
+    ("Chloe: Report rear clear", "93.0 s, 3.0 s over the 90 s limit. 1 action wasn't done."),
+    ("Amara: Order crew out", "96.0 s, 6.0 s over the 90 s limit."),
+  ] {
+    for control in ["Tap sheet", "Resume"] { tab.click(control) }
+    tap_after(tab, 3s, tile)
+    for control in ["Stop", "Debrief"] { tab.click(control) }
+    expect tab.texts(css(".timing")) == ["Last action at {line}"]
+  }
 }
