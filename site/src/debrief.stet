@@ -1,10 +1,10 @@
-// Puts one trainee's findings into sentences, with their own mistakes kept apart from the rest.
+// Puts the findings into sentences, with each trainee's own mistakes kept apart from the rest.
 import ./cue { called_at, canceled_at, cue }
 import ./delays { Holdup, cue_giver, holdups }
 import ./drill { Station, Step, StepId }
 import ./judge { Doubt, Mistake, judge }
 import ./session { Session }
-import ./verdict { Reason, Verdict, is_mistake, reason }
+import ./verdict { Reason, Verdict, crew_time, is_mistake, reason, time_over_limit }
 import ./words { seconds }
 
 // Something to say about one of the trainee's steps.
@@ -49,6 +49,14 @@ pub fn debrief(session: Session, station: Station) -> Debrief {
   }
 
   report
+}
+
+// How the crew did against the drill's limit.
+pub fn crew_line(session: Session) -> Text {
+  (plan, record) = (session.drill, session.record)
+  over = time_over_limit(plan, record)
+  margin = if over > 0 { "{seconds(over)} over" } else { "within" }
+  "Last action at {seconds(crew_time(plan, record))}, {margin} the {plan.limit} s limit."
 }
 
 fn summary(session: Session, station: Station, why: Reason) -> Text {

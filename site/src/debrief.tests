@@ -103,6 +103,25 @@ test "any record's debrief has just own mistakes, and a colleague behind each de
   }
 }
 
+test "the crew's line counts every required action that's marked not done, and no other" (
+  sightings: List<Sighting>,
+  calls: [Beat?; 3],
+) {
+  session = any_session(sightings, calls)
+  marked = session.drill.steps.filter(it => session.record.marks.get(it.id) == some(Mark.missed))
+  undone = marked.count(it => match it.condition {
+    :always => true
+    :if_called(id) => session.record.calls.has(id)
+    :unless_called(id) => not session.record.calls.has(id)
+  })
+
+  expect crew_line(session).cut_text("s limit.").1 == match undone {
+    0 => ""
+    1 => " 1 action wasn't done."
+    else => " {undone} actions weren't done."
+  }
+}
+
 // The tests below stop a random drill at 20 s, when some of its steps still have time.
 type Small = Int where 0 <= it <= 5
 data Part { who: Small, waits_for: List<Small>, allowed: Small, seen: Small, done_at: Small }

@@ -3,11 +3,11 @@ import avatar { Avatar }
 import icons { Icon }
 import locale
 import widgets/tabs
-import ../debrief { Debrief, debrief }
+import ../debrief { Debrief, crew_line, debrief }
 import ../drill { StationId }
 import ../session { Session }
-import ../verdict { crew_time, crew_verdict, time_over_limit }
-import ../words { seconds, shortened }
+import ../verdict { crew_verdict, time_over_limit }
+import ../words { shortened }
 import ./archive
 import ./frame { Frame, NotFound }
 import ./report { Report, VerdictBadge }
@@ -98,14 +98,11 @@ view Remarks(id: Text, session: Session, station: StationId) {
 
 view CrewResult(session: Session) {
   over = time_over_limit(session.drill, session.record)
-  margin = if over > 0 { "{seconds(over)} over" } else { "within" }
 
   <p class="crew-result">
     <b>"Crew result"</b>
     <VerdictBadge verdict={crew_verdict(session.drill, session.record)}/>
-    <span class="timing" class.danger={over > 0}>
-      "Last action at {seconds(crew_time(session.drill, session.record))}, {margin} the {session.drill.limit} s limit."
-    </span>
+    <span class="timing" class.danger={over > 0}>{crew_line(session)}</span>
   </p>
 }
 
