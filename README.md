@@ -64,6 +64,7 @@ The brief leaves these open. Each is decided here, and an airline might decide o
   and an action that waits for nothing else then has no deadline.
 - A delay that's passed on is the time by which a cue would have come sooner if colleagues had met
   their deadlines. So a slow action with no deadline passes on no delay.
+- The crew's result says how many required actions are marked not done, whether excused or not.
 - A drill has one to six stations, and the clock stops by itself after an hour.
 
 ## What's proved
@@ -97,7 +98,8 @@ imported or loaded.
 
 ## What's only tested
 
-- Deadlines that run from the start or from a call, the count of minor mistakes, and the crew's limit.
+- Lateness where a deadline runs from the start or from a call, the count of minor mistakes, the
+  crew's limit, and the count of actions that weren't done.
 - Which omissions are excused when their cue never came, and how delays are traced. Delays are also
   compared with random drills that are played twice, once with punctual colleagues.
 - Editing a drill, the stopwatch, saving, two tabs at once, and all that the page shows. Page tests read

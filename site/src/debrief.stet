@@ -2,7 +2,7 @@
 import ./cue { called_at, canceled_at, cue }
 import ./delays { Holdup, cue_giver, holdups }
 import ./drill { Station, Step, StepId }
-import ./judge { Doubt, Mistake, judge }
+import ./judge { Doubt, Mistake, is_required, judge }
 import ./session { Session }
 import ./verdict { Reason, Verdict, crew_time, is_mistake, reason, time_over_limit }
 import ./words { seconds }
@@ -51,12 +51,19 @@ pub fn debrief(session: Session, station: Station) -> Debrief {
   report
 }
 
-// How the crew did against the drill's limit.
+// How the crew did against the drill's limit, and what they left undone, whether excused or not.
 pub fn crew_line(session: Session) -> Text {
   (plan, record) = (session.drill, session.record)
   over = time_over_limit(plan, record)
   margin = if over > 0 { "{seconds(over)} over" } else { "within" }
-  "Last action at {seconds(crew_time(plan, record))}, {margin} the {plan.limit} s limit."
+  timing = "Last action at {seconds(crew_time(plan, record))}, {margin} the {plan.limit} s limit."
+  undone = plan.steps.count(step => {
+    record.marks.get(step.id) is some(:missed) and is_required(record, step)
+  })
+
+  if undone == 0 { return timing }
+
+  "{timing} {undone.with_noun("action wasn't", "actions weren't")} done."
 }
 
 fn summary(session: Session, station: Station, why: Reason) -> Text {
