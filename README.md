@@ -85,6 +85,8 @@ These hold for every drill and every record. The claims are in
 - When a missing cue is put down to a colleague, the action that's named is that colleague's, is marked
   not done, and isn't one that the clock excuses.
 - An unseen critical action makes its trainee's result, and the crew's, incomplete.
+- A required critical action that wasn't done never yields a pass, for its trainee or for the crew,
+  whatever the excuse.
 - A trainee who passes was seen to do each critical action that the complications required, and each
   was judged correct.
 - Nobody is *not passed* without a mistake in one of their own actions, and a trainee whose required

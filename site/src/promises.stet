@@ -186,6 +186,17 @@ pub proof fn an_unseen_critical_step_never_passes(plan: Plan, record: Record, st
   }
 }
 
+// No excuse turns a critical step that wasn't done into a pass, for its trainee or for the crew.
+pub proof fn an_undone_critical_step_never_passes(plan: Plan, record: Record, step: Step) {
+  require plan.steps.has(step) and step.is_critical and was_required(record, step)
+  require record.marks.get(step.id) is not some(:done(_))
+
+  claim verdict(plan, record, step.station) is not :pass
+  claim if plan.stations.any(station => station.id == step.station) {
+    crew_verdict(plan, record) is not :pass
+  }
+}
+
 // A trainee who passes was seen to do each of their critical steps, in order.
 pub proof fn a_pass_rests_on_what_was_seen(plan: Plan, record: Record, step: Step) {
   require plan.steps.has(step) and step.is_critical
