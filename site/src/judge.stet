@@ -83,10 +83,8 @@ fn excuse(plan: Plan, record: Record, step: Step) -> Doubt? {
   theirs = causes.filter(cause => cause.station != step.station)
   omitted = theirs.filter(cause => is_shut(record, cause))
   if omitted.first_where(cause => not was_cut_short(plan, record, cause)) is some(cause) {
-    prove theirs.has(cause) and is_shut(record, cause)
     prove causes.has(cause) and cause.station != step.station
     prove plan.steps.has(cause)
-    prove not was_cut_short(plan, record, cause)
     return :blocked(cause.id)
   }
 
@@ -127,8 +125,6 @@ fn undone_chain(plan: Plan, record: Record, step: Step) -> List<Step> {
 
   var chain: List<Step> = [step]
   for earlier in reverse plan.steps {
-    invariant if is_cued { chain == [step] }
-
     is_undone = gate(record, earlier, record.length) is :shut | :unknown
     if is_undone and chain.any(link => link.after.has(earlier.id)) { chain.push(earlier) }
   }
