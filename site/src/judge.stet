@@ -93,7 +93,7 @@ fn excuse(plan: Plan, record: Record, step: Step) -> Doubt? {
     or causes.any(cause => is_shut(record, cause) and had_time(plan, record, cause))
   if not is_held_back and theirs.first() is some(cause) { return :cue_unseen(cause.id) }
 
-  if was_cut_short(plan, record, step) { :cut_short } else { none }
+  if causes.any(cause => had_time(plan, record, cause)) { :cut_short } else { none }
 }
 
 // Whether there was still time for a step, or for one that it was waiting for.
