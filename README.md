@@ -26,24 +26,26 @@ saved only in this browser, so print any that you must keep.
 
 Serve site/dist at the top of a site, with index.html for any address that isn't a file.
 
-## Open questions
+## Open question
 
-The brief leaves these open. Each is decided here, and an airline might decide otherwise.
-
-- **When does a deadline start if an action waits for several things?** At the last of them, even if
-  that's the trainee's own earlier action, or the call of a complication.
-- **Whose assessment does an unseen critical action make incomplete?** That trainee's and the
-  crew's, even if there were also mistakes enough to fail, or a complication made the action needless.
-  A colleague's is incomplete too if a critical action of theirs can't be judged without it.
-- **Who answers for the ninety seconds?** The crew together. The clock runs on past the limit, and
-  an action after it fails the crew, but no one trainee.
+**Should the clock excuse an omission whose cue went unseen?** The 15.0 s below need a cue with a time,
+so it does only if the unseen action's own deadline hadn't come. Otherwise, an omission that follows the
+trainee's own unseen action is their mistake. One that follows a colleague's can't be judged, but is
+still named as leaving others with no cue.
 
 ## The rules
 
 - Any order that satisfies the drill's dependencies is accepted. Times are in tenths of a second, and
   a tie is accepted, as is an action right on its deadline.
-- A deadline that depends on a colleague starts when that colleague acts.
-- A critical action that's marked unseen makes the result incomplete, and never a pass.
+- A deadline that depends on a colleague starts when that colleague acts. If an action waits for several
+  things, it starts at the last of them, even if that's the trainee's own earlier action, or the call of
+  a complication.
+- A critical action that's marked unseen makes the result incomplete, and never a pass. That's the
+  trainee's result and the crew's, even if there were also mistakes enough to fail, or a complication
+  made the action needless. A colleague's is incomplete too if a critical action of theirs can't be
+  judged without it.
+- The crew answers for the ninety seconds together. The clock runs on past the limit, and an action
+  after it fails the crew, but no one trainee.
 - A trainee's own mistakes are being late, going ahead of or without an earlier action, leaving an
   action out, doing one that a complication has forbidden, and answering one that hasn't been called.
 - One mistake in a critical action means *not passed*. So do more minor ones than the drill allows.
