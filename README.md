@@ -81,9 +81,9 @@ These hold for every drill and every record. The claims are in
   than it's allowed from that action, and by exactly the excess.
 - Whoever follows an action that they wait for within the time allowed is never called late, however
   late that action was. This leaves out an action that was itself forbidden or not called for.
-- Take a required action that was cued, and is marked not done. It's excused if the clock was stopped
-  before its deadline, or less than 15.0 s after the cue if it has none. Otherwise it's the trainee's
-  own mistake.
+- Take a required action that's marked not done, and whose cue has a time in the record. It's excused if
+  the clock was stopped before its deadline, or less than 15.0 s after the cue if it has none. Otherwise
+  it's the trainee's own mistake.
 - When a missing cue is put down to a colleague, the action that's named is that colleague's, is marked
   not done, and isn't one that the clock excuses.
 - An unseen critical action makes its trainee's result, and the crew's, incomplete.
@@ -104,8 +104,9 @@ imported or loaded.
 
 - Lateness where a deadline runs from the start or from a call, the count of minor mistakes, the
   crew's limit, and the count of actions that weren't done.
-- Which omissions are excused when their cue never came, and how delays are traced. Delays are also
-  compared with random drills that are played twice, once with punctual colleagues.
+- Which omissions are excused when their cue never came or went unseen, and how delays are traced.
+  Delays are also compared with random drills that are played twice, once with punctual
+  colleagues.
 - Editing a drill, the stopwatch, saving, two tabs at once, and all that the page shows. Page tests read
   back the tiles, the debriefs, the tables and the chart.
 
