@@ -64,6 +64,9 @@ still named as leaving others with no cue.
 - A complication that forbids an action also excuses it, even if it was overdue, and releases those
   that waited for it. Nobody has to wait for the response to a complication that hasn't been called,
   and an action that waits for nothing else then has no deadline.
+- The call releases them even if the forbidden action went unseen. It may have been done sooner, so a
+  deadline that waits for it is missed if it's missed from the call, and met if it's met however early
+  that was. In between, the action is in order but can't be timed, and counts neither way.
 - A delay that's passed on is the time by which a cue would have come sooner if colleagues had met
   their deadlines. So a slow action with no deadline passes on no delay.
 - The crew's result says how many required actions are marked not done, whether excused or not.

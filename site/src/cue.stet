@@ -17,7 +17,8 @@ pub fn gate(record: Record, earlier: Step, now: Time) -> Gate {
   canceled = canceled_at(record, earlier)
   match record.marks.get(earlier.id) {
     some(:done(at)) => :open(min(at, canceled else at))
-    some(:unseen) => :unknown
+    // An unseen step may have been done at any time, until a call makes that needless.
+    some(:unseen) => if canceled is some(at) and at <= now { :open(at) } else { :unknown }
     _ if canceled is some(at) => :open(at)
     some(:missed) => :shut
     none => :unknown
@@ -53,6 +54,14 @@ pub fn cue(plan: Plan, record: Record, step: Step) -> Time? {
   if gates.any(each_gate => each_gate is :shut | :unknown) { return none }
 
   last_opening(gates, called_at(record, step))
+}
+
+// A canceled step that went unseen may have been done before the call. This is the earliest that a
+// cue can then have come, where `cue` gives the latest.
+pub fn earliest_cue(plan: Plan, record: Record, step: Step) -> Time {
+  seen = plan.prerequisites(step).filter(earlier => not record.is_unseen(earlier.id))
+  gates = seen.map(earlier => gate(record, earlier, moment_of(record, step)))
+  last_opening(gates, called_at(record, step)) else 0
 }
 
 // The latest time at which one of these gates opened, or `earliest` if that's later.

@@ -107,6 +107,7 @@ fn doubt_text(session: Session, step: Step, doubt: Doubt) -> Text {
     :unseen => "The assessor didn't see this."
     :cue_unseen(earlier) =>
       "This can't be judged, since the record has no time for {mention(session, step, earlier)}."
+    :untimed(earlier) => "This was in order, but can't be timed, since the record has no time for {mention(session, step, earlier)}."
     :blocked(earlier) => "The cue never came, since {mention(session, step, earlier)} wasn't done."
     :cut_short => "The clock was stopped while there was still time."
   }

@@ -60,6 +60,18 @@ test "mistakes of order, and against a call, give their times" {
   expect report.summary == "3 minor mistakes, where the drill allows 1."
 }
 
+test "a critical action that may have been late is said to be in order, and yields no pass" {
+  steps: List<Step> = [
+    step(1, ana, condition: :unless_called(fire)),
+    step(2, ben, after: [1], within: 3, is_critical: true),
+  ]
+  report = debriefs(steps, record_of([:unseen, :done(60)], fire_at: 50))[1]
+  expect report.verdict == :incomplete and report.mistakes.is_empty()
+  expect said(report.doubts) == [
+    "Step 2: This was in order, but can't be timed, since the record has no time for Door 1's “Step 1”.",
+  ]
+}
+
 // With so few times, many marks and calls tie or come in the wrong order.
 type Beat = Int where 0 <= it <= 12
 type Sighting = done(Beat) | on_cue(Beat) | missed | unseen | unmarked

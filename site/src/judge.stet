@@ -1,5 +1,5 @@
 // Judges one step of a record against the drill.
-import ./cue { Gate, canceled_at, cue, gate, is_uncalled }
+import ./cue { Gate, canceled_at, cue, earliest_cue, gate, is_uncalled }
 import ./drill { Plan, Step, StepId }
 import ./record { Record, Time, tenths_a_second }
 
@@ -20,6 +20,7 @@ pub type Doubt =
   | unmarked
   | unseen
   | cue_unseen(StepId)   // The record doesn't say when, or whether, this earlier step was done.
+  | untimed(StepId)      // It was in order, but is late if this unseen step was done early.
   | blocked(by: StepId)  // A colleague left out this earlier step, and not for lack of time.
   | cut_short            // The clock was stopped with time left for this, or an earlier step.
 
@@ -60,7 +61,13 @@ fn judge_done(plan: Plan, record: Record, step: Step, at: Time) -> Outcome {
 
   if due(plan, record, step) is some(last) and at > last { return :mistake(:late(at - last)) }
 
-  :correct
+  allowed = step.within else return :correct
+  unseen = earlier.first_where(other => {
+    record.is_unseen(other.id) and gate(record, other, at) is :open(_)
+  }) else return :correct
+
+  may_be_late = at > earliest_cue(plan, record, step) + allowed * tenths_a_second
+  if may_be_late { :doubt(:untimed(unseen.id)) } else { :correct }
 }
 
 // Two steps in the same tenth of a second may have come in either order, so a tie is accepted.

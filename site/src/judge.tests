@@ -151,3 +151,37 @@ test "a response is needed, and timed, from its call" {
   expect last(steps, record_of([:done(92)], fire_at: 50)) == :mistake(:late(2))
   expect last(steps, record_of([:missed], fire_at: 50)) == :mistake(:missed)
 }
+
+// Step 1 goes unseen, and is canceled at 5.0 s.
+fn after_an_unseen_ban(mark: record.Mark, within: drill.Seconds?, length: Time = 900) -> Outcome {
+  steps: List<Step> = [
+    step(1, ana, condition: :unless_called(fire)),
+    step(2, ben, after: [1], within: within),
+  ]
+  last(steps, record_of([:unseen, mark], fire_at: 50, length: length))
+}
+
+test "a call releases those that waited for a step, even if it went unseen" {
+  expect after_an_unseen_ban(:done(49), none) == :doubt(:cue_unseen(StepId(1)))
+  expect after_an_unseen_ban(:done(50), none) == :correct
+  expect after_an_unseen_ban(:missed, none, length: 199) == :doubt(:cut_short)
+  expect after_an_unseen_ban(:missed, none, length: 200) == :mistake(:missed)
+}
+
+test "a deadline is then met or missed only if it would be whenever the unseen step was done" {
+  untimed = Outcome.doubt(:untimed(StepId(1)))
+  expect after_an_unseen_ban(:done(60), 6) == :correct
+  expect after_an_unseen_ban(:done(61), 6) == untimed
+  expect after_an_unseen_ban(:done(110), 6) == untimed
+  expect after_an_unseen_ban(:done(111), 6) == :mistake(:late(1))
+}
+
+test "a cue that comes after the call leaves no doubt about the unseen step" {
+  steps: List<Step> = [
+    step(1, ben, condition: :unless_called(fire)),
+    step(2, ana),
+    step(3, ben, after: [1, 2], within: 3),
+  ]
+  expect last(steps, record_of([:unseen, :done(200), :done(230)], fire_at: 50)) == :correct
+  expect last(steps, record_of([:unseen, :done(890), :missed], fire_at: 50)) == :doubt(:cut_short)
+}

@@ -12,8 +12,7 @@ spec fn was_cleared(record: Record, step: Step, at: Int) -> Bool {
   match step.condition {
     :always => is_done
     :if_called(id) => is_done or not was_called(record, id, at)
-    :unless_called(id) =>
-      is_done or (was_called(record, id, at) and record.marks.get(step.id) is not some(:unseen))
+    :unless_called(id) => is_done or was_called(record, id, at)
   }
 }
 
@@ -90,9 +89,9 @@ pub proof fn any_order_that_satisfies_the_drill_is_accepted(
   require record.marks.get(step.id) == some(Mark.done(at))
 
   spec outcome = judge(plan, record, step)
-  spec is_accepted = outcome is :correct | :mistake(:late(_))
+  spec is_accepted = outcome is :correct | :mistake(:late(_)) | :doubt(:untimed(_))
   claim is_accepted == (was_in_order(plan, record, step, at) and was_allowed(record, step, at))
-  claim if step.within is none { outcome is not :mistake(:late(_)) }
+  claim if step.within is none { is_accepted == (outcome is :correct) }
 }
 
 // Where `last` is the last to be done of the steps that this one waits for, the deadline runs from

@@ -31,6 +31,8 @@ pub fn Record.done_at(self, step: StepId) -> Time? {
   if @marks.get(step) is some(:done(at)) { at } else { none }
 }
 
+pub fn Record.is_unseen(self, step: StepId) -> Bool { @marks.get(step) is some(:unseen) }
+
 // Notes that a step was done just now. A second tap is a slip of the finger, so the first stands.
 pub fn Record.tap(edit self, step: StepId, now: Time) {
   claim @done_at(step) == some((old @done_at(step)) else now)

@@ -40,6 +40,7 @@ table finding(outcome: Outcome) -> Text {
   :doubt(:unmarked)      => "No mark"
   :doubt(:unseen)        => "Unseen"
   :doubt(:cue_unseen(_)) => "Cue unknown"
+  :doubt(:untimed(_))    => "Cue unknown"
   :doubt(:blocked(_))    => "Never cued"
   :doubt(:cut_short)     => "Clock stopped early"
 }
