@@ -79,9 +79,10 @@ These hold for every drill and every record. The claims are in
 
 - An action that was done is accepted, apart from its deadline, exactly when all that it waits for
   had been done, canceled or not yet called for, and the complications allowed it.
-- Take an action that's accepted, where the last thing that it waits for is another action, properly
-  called for, and no complication is called between the two. It's late exactly when it takes longer
-  than it's allowed from that action, and by exactly the excess.
+- An accepted action is late exactly when it takes longer than it's allowed from its cue, and by exactly
+  the excess. That holds whether the cue was the start, a call, the trainee's own action or a
+  colleague's. It's correct only if it was in time however early an unseen action was done. One with no
+  deadline is correct, as is one that waits only for responses that hadn't been called for.
 - Whoever follows an action that they wait for within the time allowed is never called late, however
   late that action was. This leaves out an action that was itself forbidden or not called for.
 - Take a required action that's marked not done, and whose cue has a time in the record. It's excused if
@@ -105,8 +106,7 @@ imported or loaded.
 
 ## What's only tested
 
-- Lateness where a deadline runs from the start or from a call, the count of minor mistakes, the
-  crew's limit, and the count of actions that weren't done.
+- The count of minor mistakes, the crew's limit, and the count of actions that weren't done.
 - Which omissions are excused when their cue never came or went unseen, and how delays are traced.
   Delays are also compared with random drills that are played twice, once with punctual
   colleagues.

@@ -1,82 +1,13 @@
 // The rules that an assessor and her trainees rely on. Each is proved for every drill and record,
 // and is worded in terms of the marks themselves, so that it doesn't share a slip with the judge.
-import ./cue { cue }
+import ./cue { cue, earliest_cue, moment_of }
 import ./drill { Plan, StationId, Step, StepId }
+import ./facts { was_allowed, was_called, was_cued_at, was_cued_since, was_in_order, was_required }
 import ./judge { Mistake, Outcome, judge }
 import ./record { Mark, Record, Time }
 import ./verdict { crew_verdict, verdict }
 
-// Whether a step had been done, or canceled by a call, or not yet asked for, at this time.
-spec fn was_cleared(record: Record, step: Step, at: Int) -> Bool {
-  is_done = record.marks.get(step.id) is some(:done(done)) and done <= at
-  match step.condition {
-    :always => is_done
-    :if_called(id) => is_done or not was_called(record, id, at)
-    :unless_called(id) => is_done or was_called(record, id, at)
-  }
-}
-
-spec fn was_called(record: Record, id: drill.ComplicationId, at: Int) -> Bool {
-  record.calls.get(id) is some(called) and called <= at
-}
-
-spec fn was_in_order(plan: Plan, record: Record, step: Step, at: Int) -> Bool {
-  every earlier in plan.steps {
-    if step.after.has(earlier.id) { was_cleared(record, earlier, at) }
-  }
-}
-
-// Whether the complications that had been called by this time allowed the step.
-spec fn was_allowed(record: Record, step: Step, at: Int) -> Bool {
-  match step.condition {
-    :always => true
-    :if_called(id) => was_called(record, id, at)
-    :unless_called(id) => not was_called(record, id, at - 1)
-  }
-}
-
-// Whether the drill asked for a step, given all the complications that were called.
-spec fn was_required(record: Record, step: Step) -> Bool {
-  match step.condition {
-    :always => true
-    :if_called(id) => was_called(record, id, record.length)
-    :unless_called(id) => not record.calls.has(id)
-  }
-}
-
-// When a step was done or canceled, whichever came first. A response that wasn't called for
-// releases nobody.
-spec fn released_at(record: Record, step: Step) -> Time? {
-  done: Time? = if record.marks.get(step.id) is some(:done(at)) { at } else { none }
-  match step.condition {
-    :always => done
-    :if_called(id) => if was_called(record, id, record.length) { done } else { none }
-    :unless_called(id) => if record.calls.get(id) is some(called) {
-      min(called, done else called)
-    } else {
-      done
-    }
-  }
-}
-
-// Whether this is when the last thing that a step waits for happened, be that an earlier step, a
-// call or the start of the drill.
-spec fn was_cued_at(plan: Plan, record: Record, step: Step, cued: Time) -> Bool {
-  own_start: Time? = match step.condition {
-    :if_called(id) => record.calls.get(id)
-    else => if step.after.is_empty() { 0 } else { none }
-  }
-
-  was_in_order(plan, record, step, record.length)
-    and (own_start else 0) <= cued
-    and (every earlier in plan.steps {
-      if step.after.has(earlier.id) { (released_at(record, earlier) else 0) <= cued }
-    })
-    and (own_start == cued
-      or (any earlier in plan.steps {
-        step.after.has(earlier.id) and released_at(record, earlier) == cued
-      }))
-}
+part lemmas/promises
 
 // A step that comes after all that it waits for is accepted, whatever the order of the rest, and
 // only its deadline can count against it. No other step is ever called correct.
@@ -92,6 +23,80 @@ pub proof fn any_order_that_satisfies_the_drill_is_accepted(
   spec is_accepted = outcome is :correct | :mistake(:late(_)) | :doubt(:untimed(_))
   claim is_accepted == (was_in_order(plan, record, step, at) and was_allowed(record, step, at))
   claim if step.within is none { is_accepted == (outcome is :correct) }
+}
+
+// Whoever or whatever gave the cue, a step is late exactly when it takes longer than it's allowed,
+// and by the excess. It's correct only if it was in time whenever an unseen step was done.
+pub proof fn a_deadline_runs_from_the_cue(
+  plan: Plan,
+  record: Record,
+  step: Step,
+  at: Time,
+  cued: Time,
+  seconds: drill.Seconds,
+) {
+  require record.marks.get(step.id) == some(Mark.done(at)) and was_allowed(record, step, at)
+  require step.within == some(seconds) and was_cued_at(plan, record, step, cued, at)
+
+  spec outcome = judge(plan, record, step)
+  spec overrun = at - cued - seconds * 10
+  claim if overrun > 0 {
+    outcome is :mistake(:late(by)) and by == overrun
+  } else if was_cued_since(plan, record, step, at - seconds * 10, at) {
+    outcome is :correct
+  } else {
+    outcome is :doubt(:untimed(_))
+  }
+
+  any_order_that_satisfies_the_drill_is_accepted(plan, record, step, at)
+  cue_is_found(plan, record, step, cued)
+  earliest_cue_is_found(plan, record, step, at - seconds * 10)
+  prove if overrun <= 0 and not was_cued_since(plan, record, step, at - seconds * 10, at) {
+    any earlier in plan.steps {
+      step.after.has(earlier.id)
+        and facts.is_unseen(record, earlier)
+        and facts.released_at(record, earlier, at) == cued
+    }
+  }
+}
+
+// A step that waits for no other is timed from the start, or from the call that asks for it.
+pub proof fn a_first_step_is_timed_from_the_start_or_its_call(
+  plan: Plan,
+  record: Record,
+  step: Step,
+  at: Time,
+  seconds: drill.Seconds,
+) {
+  require step.after.is_empty() and step.within == some(seconds)
+  require record.marks.get(step.id) == some(Mark.done(at)) and was_allowed(record, step, at)
+
+  spec outcome = judge(plan, record, step)
+  spec start = if step.condition is :if_called(id) { record.calls.get(id) else 0 } else { 0 }
+  spec overrun = at - start - seconds * 10
+  claim if overrun <= 0 {
+    outcome is :correct
+  } else {
+    outcome is :mistake(:late(by)) and by == overrun
+  }
+}
+
+// A step has no deadline while all that it waits for are responses that haven't been called for.
+pub proof fn an_uncalled_response_starts_no_deadline(
+  plan: Plan,
+  record: Record,
+  step: Step,
+  at: Time,
+) {
+  require record.marks.get(step.id) == some(Mark.done(at)) and was_allowed(record, step, at)
+  require not step.after.is_empty() and step.condition is not :if_called(_)
+  require every earlier in plan.steps {
+    if step.after.has(earlier.id) {
+      earlier.condition is :if_called(id) and not was_called(record, id, at)
+    }
+  }
+
+  claim judge(plan, record, step) is :correct
 }
 
 // Where `last` is the last to be done of the steps that this one waits for, the deadline runs from
@@ -119,6 +124,11 @@ pub proof fn a_deadline_starts_when_the_colleague_acts(
   } else {
     outcome is :mistake(:late(by)) and by == overrun
   }
+
+  // This is a case of the general rule, in which the cue was seen.
+  prove facts.released_at(record, last, at) == acted
+  prove was_cued_at(plan, record, step, acted, at)
+  a_deadline_runs_from_the_cue(plan, record, step, at, acted, seconds)
 }
 
 // However late a colleague is, whoever follows within their own allowance isn't called late.
@@ -148,13 +158,13 @@ pub proof fn nobody_is_charged_while_they_had_time(
   cued: Time,
 ) {
   require record.marks.get(step.id) == some(Mark.missed) and was_required(record, step)
-  require was_cued_at(plan, record, step, cued)
+  require was_cued_at(plan, record, step, cued, record.length)
 
   spec had_time = record.length - cued < (step.within else 15) * 10
   claim if had_time { judge(plan, record, step) is :doubt(:cut_short) }
   claim if not had_time { judge(plan, record, step) is :mistake(:missed) }
 
-  prove cue(plan, record, step) == cued
+  cue_is_found(plan, record, step, cued)
 }
 
 // A debrief says that somebody left a colleague with no cue only where that step is judged blocked.

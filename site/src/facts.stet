@@ -1,0 +1,91 @@
+// What a record says, in the words that the claims use. These read only the marks and the calls, so
+// that they can't share a slip with the judge. None of them runs in the page.
+import ./drill { ComplicationId, Plan, Step }
+import ./record { Mark, Record, Time }
+
+// Whether a step had been done, or canceled by a call, or not yet asked for, at this time.
+pub spec fn was_cleared(record: Record, step: Step, at: Int) -> Bool {
+  is_done = record.marks.get(step.id) is some(:done(done)) and done <= at
+  match step.condition {
+    :always => is_done
+    :if_called(id) => is_done or not was_called(record, id, at)
+    :unless_called(id) => is_done or was_called(record, id, at)
+  }
+}
+
+pub spec fn was_called(record: Record, id: ComplicationId, at: Int) -> Bool {
+  record.calls.get(id) is some(called) and called <= at
+}
+
+pub spec fn was_in_order(plan: Plan, record: Record, step: Step, at: Int) -> Bool {
+  every earlier in plan.steps {
+    if step.after.has(earlier.id) { was_cleared(record, earlier, at) }
+  }
+}
+
+// Whether the complications that had been called by this time allowed the step.
+pub spec fn was_allowed(record: Record, step: Step, at: Int) -> Bool {
+  match step.condition {
+    :always => true
+    :if_called(id) => was_called(record, id, at)
+    :unless_called(id) => not was_called(record, id, at - 1)
+  }
+}
+
+// Whether the drill asked for a step, given all the complications that were called.
+pub spec fn was_required(record: Record, step: Step) -> Bool {
+  match step.condition {
+    :always => true
+    :if_called(id) => was_called(record, id, record.length)
+    :unless_called(id) => not record.calls.has(id)
+  }
+}
+
+// When a step was done or canceled, whichever came first. A response that hadn't been called for by
+// `now` releases nobody.
+pub spec fn released_at(record: Record, step: Step, now: Time) -> Time? {
+  done: Time? = if record.marks.get(step.id) is some(:done(at)) { at } else { none }
+  match step.condition {
+    :always => done
+    :if_called(id) => if was_called(record, id, now) { done } else { none }
+    :unless_called(id) => if record.calls.get(id) is some(called) {
+      min(called, done else called)
+    } else {
+      done
+    }
+  }
+}
+
+// Whether, as things stood at `now`, the last thing that a step waits for happened at `cued`, be
+// that an earlier step, a call or the start of the drill.
+pub spec fn was_cued_at(plan: Plan, record: Record, step: Step, cued: Time, now: Time) -> Bool {
+  own_start: Time? = match step.condition {
+    :if_called(id) => record.calls.get(id)
+    else => if step.after.is_empty() { 0 } else { none }
+  }
+
+  was_in_order(plan, record, step, now)
+    and (own_start else 0) <= cued
+    and (every earlier in plan.steps {
+      if step.after.has(earlier.id) { (released_at(record, earlier, now) else 0) <= cued }
+    })
+    and (own_start == cued
+      or (any earlier in plan.steps {
+        step.after.has(earlier.id) and released_at(record, earlier, now) == cued
+      }))
+}
+
+pub spec fn is_unseen(record: Record, step: Step) -> Bool {
+  record.marks.get(step.id) == some(Mark.unseen)
+}
+
+// Whether the record shows that a step's cue came no sooner than this. Only what was seen counts.
+pub spec fn was_cued_since(plan: Plan, record: Record, step: Step, since: Int, now: Time) -> Bool {
+  since <= 0
+    or (step.condition is :if_called(id) and not was_called(record, id, since - 1))
+    or (any earlier in plan.steps {
+      step.after.has(earlier.id)
+        and not is_unseen(record, earlier)
+        and (released_at(record, earlier, now) else 0) >= since
+    })
+}
