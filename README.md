@@ -79,6 +79,10 @@ These hold for every drill and every record. The claims are in
 
 - An action that was done is accepted, apart from its deadline, exactly when all that it waits for
   had been done, canceled or not yet called for, and the complications allowed it.
+- Any other action that was done is the trainee's mistake if it was forbidden, wasn't called for, or went
+  ahead of an action that the record shows was still to do. Otherwise it can't be judged.
+- An action that's unseen, unmarked or not asked for is found to be just that, and is never a mistake
+  unless it's marked done.
 - An accepted action is late exactly when it takes longer than it's allowed from its cue, and by exactly
   the excess. That holds whether the cue was the start, a call, the trainee's own action or a
   colleague's. It's correct only if it was in time however early an unseen action was done. One with no

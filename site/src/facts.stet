@@ -89,3 +89,16 @@ pub spec fn was_cued_since(plan: Plan, record: Record, step: Step, since: Int, n
         and (released_at(record, earlier, now) else 0) >= since
     })
 }
+
+// Whether the record shows that a step hadn't been done by this time, though it had to be waited
+// for.
+pub spec fn was_still_to_do(record: Record, step: Step, at: Int) -> Bool {
+  is_known = match record.marks.get(step.id) {
+    some(:done(_) | :missed) => true
+    some(:unseen) => false
+    // A canceled step needs no mark, and is then taken not to have been done.
+    none => step.condition is :unless_called(id) and record.calls.has(id)
+  }
+
+  is_known and not was_cleared(record, step, at)
+}

@@ -3,6 +3,7 @@
 import ./cue { cue, earliest_cue, moment_of }
 import ./drill { Plan, StationId, Step, StepId }
 import ./facts { was_allowed, was_called, was_cued_at, was_cued_since, was_in_order, was_required }
+import ./facts { was_still_to_do }
 import ./judge { Mistake, Outcome, judge }
 import ./record { Mark, Record, Time }
 import ./verdict { crew_verdict, verdict }
@@ -23,6 +24,47 @@ pub proof fn any_order_that_satisfies_the_drill_is_accepted(
   spec is_accepted = outcome is :correct | :mistake(:late(_)) | :doubt(:untimed(_))
   claim is_accepted == (was_in_order(plan, record, step, at) and was_allowed(record, step, at))
   claim if step.within is none { is_accepted == (outcome is :correct) }
+}
+
+// A step that isn't accepted is the trainee's mistake, unless only a gap in the record stands in
+// its way. If it's said to have gone ahead of another, then it did.
+pub proof fn a_step_that_breaks_the_order_or_a_call_is_a_mistake(
+  plan: Plan,
+  record: Record,
+  step: Step,
+  at: Time,
+) {
+  require record.marks.get(step.id) == some(Mark.done(at))
+
+  spec outcome = judge(plan, record, step)
+  spec is_allowed = was_allowed(record, step, at)
+  spec jumped = plan.steps.filter(
+    earlier => step.after.has(earlier.id) and was_still_to_do(record, earlier, at)
+  )
+  claim (outcome is :mistake(:forbidden))
+    == (not is_allowed and step.condition is :unless_called(_))
+  claim (outcome is :mistake(:uncalled)) == (not is_allowed and step.condition is :if_called(_))
+  claim (outcome is :mistake(:out_of_order(_))) == (is_allowed and not jumped.is_empty())
+  claim if outcome is :mistake(:out_of_order(id)) {
+    any earlier in jumped { earlier.id == id }
+  }
+
+  claim if is_allowed and jumped.is_empty() and not was_in_order(plan, record, step, at) {
+    outcome is :doubt(:cue_unseen(_))
+  }
+}
+
+// A step that went unseen, wasn't asked for or has no mark yet is found to be just that. So only
+// one that's marked done can be correct, and only one that's marked not done can be an omission.
+pub proof fn nothing_is_found_without_a_mark(plan: Plan, record: Record, step: Step) {
+  spec outcome = judge(plan, record, step)
+  spec mark = record.marks.get(step.id)
+  spec is_required = was_required(record, step)
+  claim (outcome is :doubt(:unseen)) == (mark is some(:unseen))
+  claim (outcome is :doubt(:unmarked)) == (mark is none and is_required)
+  claim (outcome is :not_needed) == (mark is none | some(:missed) and not is_required)
+  claim if outcome is :correct { mark is some(:done(_)) }
+  claim if outcome is :mistake(:missed) { mark is some(:missed) }
 }
 
 // Whoever or whatever gave the cue, a step is late exactly when it takes longer than it's allowed,
