@@ -48,7 +48,9 @@ still named as leaving others with no cue.
   after it fails the crew, but no one trainee.
 - A trainee's own mistakes are being late, going ahead of or without an earlier action, leaving an
   action out, doing one that a complication has forbidden, and answering one that hasn't been called.
-- One mistake in a critical action means *not passed*. So do more minor ones than the drill allows.
+- One mistake in a critical action means *not passed*. So do more minor ones than the drill allows. Only
+  a gap in the trainee's own marks comes ahead of that: an unseen critical action, or a required one
+  with no mark.
 - An action counts neither way if it went unseen, or can't be judged without one that did. Nor does
   one that's left out because a colleague never gave its cue, or because the clock was stopped before
   its deadline. If it's critical, there can be no pass.
@@ -99,8 +101,12 @@ These hold for every drill and every record. The claims are in
   whatever the excuse.
 - A trainee who passes was seen to do each critical action that the complications required, and each
   was judged correct.
-- Nobody is *not passed* without a mistake in one of their own actions, and a trainee whose required
-  actions are all correct, with at least one done and none unseen, passes.
+- A trainee is incomplete while a required action of theirs has no mark. Once all have one, and no
+  critical one is unseen, they're *not passed* exactly when they made a critical mistake, or more minor
+  ones than the drill allows. Otherwise they pass, if each critical action is correct or wasn't needed
+  and they were seen to do something.
+- The crew passes exactly when every trainee does and no action came after the limit. It's incomplete
+  exactly when a trainee is. The limit changes no trainee's own result.
 
 It's also proved, in [record.stet](site/src/record.stet), that a second tap or call doesn't move the
 first.
@@ -110,7 +116,7 @@ imported or loaded.
 
 ## What's only tested
 
-- The count of minor mistakes, the crew's limit, and the count of actions that weren't done.
+- The count of actions that weren't done.
 - Which omissions are excused when their cue never came or went unseen, and how delays are traced.
   Delays are also compared with random drills that are played twice, once with punctual
   colleagues.

@@ -3,12 +3,13 @@
 import ./cue { cue, earliest_cue, moment_of }
 import ./drill { Plan, StationId, Step, StepId }
 import ./facts { was_allowed, was_called, was_cued_at, was_cued_since, was_in_order, was_required }
-import ./facts { was_still_to_do }
+import ./facts { is_unseen, was_still_to_do }
 import ./judge { Mistake, Outcome, judge }
 import ./record { Mark, Record, Time }
-import ./verdict { crew_verdict, verdict }
+import ./verdict { crew_verdict, is_mistake, reason, verdict }
 
-part lemmas/promises
+part promises/lemmas
+part promises/results
 
 // A step that comes after all that it waits for is accepted, whatever the order of the rest, and
 // only its deadline can count against it. No other step is ever called correct.
@@ -225,65 +226,4 @@ pub proof fn nobody_is_blamed_while_they_had_time(
       and record.marks.get(blamed) == some(Mark.missed)
       and (if judge(plan, record, cause) returns outcome { outcome is not :doubt(:cut_short) })
   }
-}
-
-pub proof fn an_unseen_critical_step_never_passes(plan: Plan, record: Record, step: Step) {
-  require plan.steps.has(step) and step.is_critical
-  require record.marks.get(step.id) == some(Mark.unseen)
-
-  claim verdict(plan, record, step.station) is :incomplete
-  claim if plan.stations.any(station => station.id == step.station) {
-    crew_verdict(plan, record) is :incomplete
-  }
-}
-
-// No excuse turns a critical step that wasn't done into a pass, for its trainee or for the crew.
-pub proof fn an_undone_critical_step_never_passes(plan: Plan, record: Record, step: Step) {
-  require plan.steps.has(step) and step.is_critical and was_required(record, step)
-  require record.marks.get(step.id) is not some(:done(_))
-
-  claim verdict(plan, record, step.station) is not :pass
-  claim if plan.stations.any(station => station.id == step.station) {
-    crew_verdict(plan, record) is not :pass
-  }
-}
-
-// A trainee who passes was seen to do each of their critical steps, in order.
-pub proof fn a_pass_rests_on_what_was_seen(plan: Plan, record: Record, step: Step) {
-  require plan.steps.has(step) and step.is_critical
-  require verdict(plan, record, step.station) is :pass
-
-  claim match record.marks.get(step.id) {
-    some(:done(at)) => was_in_order(plan, record, step, at) and was_allowed(record, step, at)
-    else => match step.condition {
-      :always => false
-      :if_called(id) => not was_called(record, id, record.length)
-      :unless_called(id) => record.calls.has(id)
-    }
-  }
-
-  claim judge(plan, record, step) is :correct | :not_needed
-
-  prove judge(plan, record, step) is :correct | :not_needed
-
-  if record.done_at(step.id) is some(at) {
-    any_order_that_satisfies_the_drill_is_accepted(plan, record, step, at)
-  }
-}
-
-pub proof fn only_own_mistakes_fail_a_trainee(plan: Plan, record: Record, station: StationId) {
-  require verdict(plan, record, station) is :not_passed
-
-  claim any step in plan.steps {
-    step.station == station and judge(plan, record, step) is :mistake(_)
-  }
-}
-
-pub proof fn a_faultless_trainee_passes(plan: Plan, record: Record, done: Step) {
-  require plan.steps.has(done) and judge(plan, record, done) is :correct
-  require every step in plan.steps {
-    step.station != done.station or judge(plan, record, step) is :correct | :not_needed
-  }
-
-  claim verdict(plan, record, done.station) is :pass
 }

@@ -1,0 +1,183 @@
+// How the findings add up to each trainee's result, and the crew's.
+part of promises
+
+pub proof fn an_unseen_critical_step_never_passes(plan: Plan, record: Record, step: Step) {
+  require plan.steps.has(step) and step.is_critical
+  require record.marks.get(step.id) == some(Mark.unseen)
+
+  claim verdict(plan, record, step.station) is :incomplete
+  claim if plan.stations.any(station => station.id == step.station) {
+    crew_verdict(plan, record) is :incomplete
+  }
+}
+
+// No excuse turns a critical step that wasn't done into a pass, for its trainee or for the crew.
+pub proof fn an_undone_critical_step_never_passes(plan: Plan, record: Record, step: Step) {
+  require plan.steps.has(step) and step.is_critical and was_required(record, step)
+  require record.marks.get(step.id) is not some(:done(_))
+
+  claim verdict(plan, record, step.station) is not :pass
+  claim if plan.stations.any(station => station.id == step.station) {
+    crew_verdict(plan, record) is not :pass
+  }
+}
+
+// A trainee who passes was seen to do each of their critical steps, in order.
+pub proof fn a_pass_rests_on_what_was_seen(plan: Plan, record: Record, step: Step) {
+  require plan.steps.has(step) and step.is_critical
+  require verdict(plan, record, step.station) is :pass
+
+  claim match record.marks.get(step.id) {
+    some(:done(at)) => was_in_order(plan, record, step, at) and was_allowed(record, step, at)
+    else => match step.condition {
+      :always => false
+      :if_called(id) => not was_called(record, id, record.length)
+      :unless_called(id) => record.calls.has(id)
+    }
+  }
+
+  claim judge(plan, record, step) is :correct | :not_needed
+
+  prove judge(plan, record, step) is :correct | :not_needed
+
+  if record.done_at(step.id) is some(at) {
+    any_order_that_satisfies_the_drill_is_accepted(plan, record, step, at)
+  }
+}
+
+pub proof fn only_own_mistakes_fail_a_trainee(plan: Plan, record: Record, station: StationId) {
+  require verdict(plan, record, station) is :not_passed
+
+  claim any step in plan.steps {
+    step.station == station and judge(plan, record, step) is :mistake(_)
+  }
+}
+
+pub proof fn a_faultless_trainee_passes(plan: Plan, record: Record, done: Step) {
+  require plan.steps.has(done) and judge(plan, record, done) is :correct
+  require every step in plan.steps {
+    step.station != done.station or judge(plan, record, step) is :correct | :not_needed
+  }
+
+  claim verdict(plan, record, done.station) is :pass
+}
+
+// Whether each of a trainee's required steps has a mark, and none that's critical went unseen.
+spec fn is_fully_marked(plan: Plan, record: Record, station: StationId) -> Bool {
+  every step in plan.steps {
+    if step.station == station {
+      (record.marks.has(step.id) or not was_required(record, step))
+        and not (step.is_critical and is_unseen(record, step))
+    }
+  }
+}
+
+spec fn minor_mistakes(plan: Plan, record: Record, station: StationId) -> Int {
+  plan.steps
+    .filter(step => step.station == station)
+    .count(step => not step.is_critical and judge(plan, record, step) is :mistake(_))
+}
+
+// A critical mistake means Not passed, unless a gap in the record makes the result incomplete.
+pub proof fn a_critical_mistake_fails_a_trainee(plan: Plan, record: Record, step: Step) {
+  require plan.steps.has(step) and step.is_critical and judge(plan, record, step) is :mistake(_)
+
+  spec given = verdict(plan, record, step.station)
+  claim if is_fully_marked(plan, record, step.station) {
+    given is :not_passed
+  } else {
+    given is :incomplete
+  }
+}
+
+// Where there's no critical mistake, the drill's allowance alone decides who is Not passed.
+pub proof fn too_many_minor_mistakes_fail_a_trainee(
+  plan: Plan,
+  record: Record,
+  station: StationId,
+) {
+  require is_fully_marked(plan, record, station)
+  require every step in plan.steps {
+    if step.station == station and step.is_critical { judge(plan, record, step) is not :mistake(_) }
+  }
+
+  claim (verdict(plan, record, station) is :not_passed)
+    == (minor_mistakes(plan, record, station) > plan.allowed_slips)
+
+  spec own = plan.steps.filter(step => step.station == station)
+  prove every step in own { judge(plan, record, step) is not :doubt(:unmarked) }
+  prove every step in own {
+    not step.is_critical or judge(plan, record, step) is not :doubt(:unseen)
+  }
+
+  prove reason(plan, record, station) is not :critical_unseen | :record_unfinished
+    | :critical_mistake
+  count_same(
+    own,
+    step => is_mistake(plan, record, step),
+    step => not step.is_critical and judge(plan, record, step) is :mistake(_),
+  )
+  prove own.count(step => is_mistake(plan, record, step)) == minor_mistakes(plan, record, station)
+}
+
+pub proof fn a_trainee_passes_exactly_when_they_meet_the_standard(
+  plan: Plan,
+  record: Record,
+  station: StationId,
+) {
+  spec did_what_is_critical = every step in plan.steps {
+    if step.station == station and step.is_critical {
+      judge(plan, record, step) is :correct | :not_needed
+    }
+  }
+
+  spec was_seen_to_act = any step in plan.steps {
+    step.station == station and record.marks.get(step.id) is some(:done(_))
+  }
+
+  claim (verdict(plan, record, station) is :pass)
+    == (is_fully_marked(plan, record, station)
+      and did_what_is_critical
+      and was_seen_to_act
+      and minor_mistakes(plan, record, station) <= plan.allowed_slips)
+
+  a_gap_in_the_record_leaves_the_result_incomplete(plan, record, station)
+  if is_fully_marked(plan, record, station) and did_what_is_critical {
+    too_many_minor_mistakes_fail_a_trainee(plan, record, station)
+  }
+}
+
+pub proof fn a_gap_in_the_record_leaves_the_result_incomplete(
+  plan: Plan,
+  record: Record,
+  station: StationId,
+) {
+  claim (reason(plan, record, station) is :critical_unseen | :record_unfinished)
+    == not is_fully_marked(plan, record, station)
+  claim if not is_fully_marked(plan, record, station) {
+    verdict(plan, record, station) is :incomplete
+  }
+}
+
+// An action right on the limit is in time.
+pub proof fn the_crew_passes_if_everyone_does_within_the_limit(plan: Plan, record: Record) {
+  spec is_in_time = every step in plan.steps {
+    if record.marks.get(step.id) is some(:done(at)) { at <= plan.limit * 10 }
+  }
+
+  spec given = crew_verdict(plan, record)
+  claim (given is :pass)
+    == (is_in_time
+      and every station in plan.stations { verdict(plan, record, station.id) is :pass })
+  claim (given is :incomplete)
+    == (any station in plan.stations { verdict(plan, record, station.id) is :incomplete })
+}
+
+pub proof fn the_crews_limit_fails_no_one_trainee(
+  plan: Plan,
+  record: Record,
+  station: StationId,
+  limit: drill.Seconds,
+) {
+  claim verdict(Plan { ..plan, limit }, record, station) == verdict(plan, record, station)
+}
