@@ -54,6 +54,9 @@ still named as leaving others with no cue.
 - An action counts neither way if it went unseen, or can't be judged without one that did. Nor does
   one that's left out because a colleague never gave its cue, or because the clock was stopped before
   its deadline. If it's critical, there can be no pass.
+- A trainee's own omission excuses none of their later ones, even if it reaches them through a colleague.
+- A missing cue is put down to one omission. If there's a choice, it's one that was a colleague's own
+  mistake.
 - An action with no deadline that's marked not done is excused in the same way if the clock was
   stopped less than 15.0 s after its cue, whoever or whatever gave that. This isn't a deadline: there's
   no countdown, and doing the action is never late. An action that needs longer should have a deadline
@@ -94,8 +97,11 @@ These hold for every drill and every record. The claims are in
 - Take a required action that's marked not done, and whose cue has a time in the record. It's excused if
   the clock was stopped before its deadline, or less than 15.0 s after the cue if it has none. Otherwise
   it's the trainee's own mistake.
-- When a missing cue is put down to a colleague, the action that's named is that colleague's, is marked
-  not done, and isn't one that the clock excuses.
+- An action that's left out while it waits for a colleague's, directly or through other undone ones, is
+  never the trainee's mistake, unless that colleague was in turn waiting for one that the trainee left out.
+- If it waited in that way for a colleague's own omission, then such an omission is named.
+- Whatever is named is a colleague's action that it waited for, is marked not done, and isn't one that the
+  clock excuses. It's that colleague's own mistake, unless it follows an unseen or unmarked action.
 - An unseen critical action makes its trainee's result, and the crew's, incomplete.
 - A required critical action that wasn't done never yields a pass, for its trainee or for the crew,
   whatever the excuse.

@@ -50,6 +50,8 @@ pub Plan is Json { is_saved = true }
 pub type Drill = Plan where is_sound(it), "has actions that don't fit together"
 
 pub fn is_sound(plan: Plan) -> Bool {
+  claim if result { waits_only_for_earlier(plan.steps) }
+
   1 <= plan.stations.size <= max_stations
     and are_distinct(plan.stations.map(station => Int(station.id)))
     and are_distinct(plan.complications.map(complication => Int(complication.id)))
@@ -58,7 +60,20 @@ pub fn is_sound(plan: Plan) -> Bool {
     and is_in_order(plan.steps)
 }
 
-fn are_distinct(ids: [Int]) -> Bool { Set.of(ids).size == ids.size }
+// Whether each step is listed after every one that it waits for, which rules out a circle.
+pub spec fn waits_only_for_earlier(steps: [Step]) -> Bool {
+  every later in 0..steps.size {
+    every earlier in 0..steps.size {
+      if steps[later].after.has(steps[earlier].id) { earlier < later }
+    }
+  }
+}
+
+fn are_distinct(ids: [Int]) -> Bool {
+  claim if result { ids.all_distinct(id => id) }
+
+  Set.of(ids).size == ids.size
+}
 
 fn Plan.has_parts_for(self, step: Step) -> Bool {
   has_complication = if step.condition.complication() is some(id) {

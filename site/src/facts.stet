@@ -102,3 +102,30 @@ pub spec fn was_still_to_do(record: Record, step: Step, at: Int) -> Bool {
 
   is_known and not was_cleared(record, step, at)
 }
+
+// Whether the drill asked for a step, and it's marked not done.
+pub spec fn was_left_out(record: Record, step: Step) -> Bool {
+  record.marks.get(step.id) == some(Mark.missed) and was_required(record, step)
+}
+
+// Whether, for all that the record shows, a step still had to be waited for at the end.
+pub spec fn is_outstanding(record: Record, step: Step) -> Bool {
+  match record.marks.get(step.id) {
+    some(:done(_)) => false
+    some(:unseen) => not was_cleared(record, step, record.length)
+    some(:missed) | none => was_required(record, step)
+  }
+}
+
+// Whether a step was left waiting for an outstanding one, directly or through others that are.
+// `steps` are a drill's, which lists each after those that it waits for.
+pub spec fn waited_for(steps: [Step], record: Record, waiting: Step, earlier: Step) -> Bool {
+  claim if result { steps.has(earlier) and is_outstanding(record, earlier) }
+
+  last = steps.last() else return false
+  rest = steps[..steps.size - 1]
+  waited_for(rest, record, waiting, earlier)
+    or (waiting.after.has(last.id)
+      and is_outstanding(record, last)
+      and (last == earlier or waited_for(rest, record, last, earlier)))
+}

@@ -1,7 +1,11 @@
 // Judges one step of a record against the drill.
 import ./cue { Gate, canceled_at, cue, earliest_cue, gate, is_uncalled }
-import ./drill { Plan, Step, StepId }
+import ./drill { Drill, Plan, Step, StepId, waits_only_for_earlier }
+import ./facts { is_outstanding, waited_for, was_left_out }
 import ./record { Record, Time, tenths_a_second }
+
+part promises/blame
+part promises/blame_lemmas
 
 // A record can't say how long a step with no deadline needs, so it's taken to need this long once
 // it's cued. That only excuses an omission, and is never a deadline.
@@ -79,19 +83,21 @@ fn is_jumped(earlier: Gate, at: Time) -> Bool {
 fn excuse(plan: Plan, record: Record, step: Step) -> Doubt? {
   claim if result is some(:blocked(id)) {
     any cause in plan.steps {
-      cause.id == id
-        and cause.station != step.station
-        and is_shut(record, cause)
-        and not was_cut_short(plan, record, cause)
+      cause.id == id and is_fair_to_name(plan, record, step, cause)
     }
   }
 
   causes = causes_of(plan, record, step)
   theirs = causes.filter(cause => cause.station != step.station)
   omitted = theirs.filter(cause => is_shut(record, cause))
-  if omitted.first_where(cause => not was_cut_short(plan, record, cause)) is some(cause) {
+  if to_blame(plan, record, omitted) is some(cause) {
     prove causes.has(cause) and cause.station != step.station
     prove plan.steps.has(cause)
+    prove every other: Step {
+      omitted.has(other) == is_their_omission(plan, record, step, other)
+    }
+
+    prove is_fair_to_name(plan, record, step, cause)
     return :blocked(cause.id)
   }
 
@@ -103,9 +109,23 @@ fn excuse(plan: Plan, record: Record, step: Step) -> Doubt? {
   if causes.any(cause => had_time(plan, record, cause)) { :cut_short } else { none }
 }
 
-// Whether there was still time for a step, or for one that it was waiting for.
-fn was_cut_short(plan: Plan, record: Record, step: Step) -> Bool {
-  causes_of(plan, record, step).any(cause => had_time(plan, record, cause))
+// The omission to name. One that was its trainee's own mistake comes ahead of one that may have had
+// no cue itself, and one that the clock excuses is never named.
+fn to_blame(plan: Plan, record: Record, omitted: [Step]) -> Step? {
+  claim is_best_to_blame(plan, record, omitted, result)
+
+  var doubtful: Step? = none
+  for at, cause in omitted {
+    invariant is_best_to_blame(plan, record, omitted[..at], doubtful)
+    invariant every other in omitted[..at] { not is_own_doing(plan, record, other) }
+
+    its_causes = causes_of(plan, record, cause)
+    if its_causes.any(link => had_time(plan, record, link)) { continue }
+    if its_causes.all(link => link.station == cause.station) { return cause }
+    if doubtful is none { doubtful = cause }
+  }
+
+  doubtful
 }
 
 // Whether the clock was stopped before a step's deadline, or within the grace of one that has no
@@ -118,6 +138,8 @@ fn had_time(plan: Plan, record: Record, step: Step) -> Bool {
 
 // The places where the chain that leads to an undone step may have broken.
 fn causes_of(plan: Plan, record: Record, step: Step) -> List<Step> {
+  claim every link: Step { result.has(link) == is_cause(plan, record, step, link) }
+
   undone_chain(plan, record, step).filter(link => was_free(plan, record, link))
 }
 
@@ -128,10 +150,18 @@ fn undone_chain(plan: Plan, record: Record, step: Step) -> List<Step> {
   }
 
   claim if is_cued { result == [step] }
-  claim every link in result { link == step or plan.steps.has(link) }
+  claim every link: Step {
+    result.has(link) == (link == step or waited_for(plan.steps, record, step, link))
+  }
 
   var chain: List<Step> = [step]
-  for earlier in reverse plan.steps {
+  for at, earlier in reverse plan.steps {
+    invariant every found: Step {
+      (found == step or waited_for(plan.steps, record, step, found))
+        == (chain.has(found)
+          or any link in chain { waited_for(plan.steps[..at], record, link, found) })
+    }
+
     is_undone = gate(record, earlier, record.length) is :shut | :unknown
     if is_undone and chain.any(link => link.after.has(earlier.id)) { chain.push(earlier) }
   }
@@ -141,7 +171,13 @@ fn undone_chain(plan: Plan, record: Record, step: Step) -> List<Step> {
 
 // Whether a step may have been free to go ahead, and so may be where a chain broke.
 fn was_free(plan: Plan, record: Record, step: Step) -> Bool {
+  claim result == is_free(plan, record, step)
+
   not plan.prerequisites(step).any(earlier => is_shut(record, earlier))
 }
 
-fn is_shut(record: Record, step: Step) -> Bool { gate(record, step, record.length) is :shut }
+fn is_shut(record: Record, step: Step) -> Bool {
+  claim result == was_left_out(record, step)
+
+  gate(record, step, record.length) is :shut
+}

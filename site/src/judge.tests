@@ -185,3 +185,34 @@ test "a cue that comes after the call leaves no doubt about the unseen step" {
   expect last(steps, record_of([:unseen, :done(200), :done(230)], fire_at: 50)) == :correct
   expect last(steps, record_of([:unseen, :done(890), :missed], fire_at: 50)) == :doubt(:cut_short)
 }
+
+test "a real omission is named ahead of one that can't be judged, whichever is listed first" {
+  real_first: List<Step> = [
+    step(1, ana),
+    step(2, ana),
+    step(3, cat, after: [2]),
+    step(4, ben, after: [1, 3]),
+  ]
+  expect last(real_first, record_of([:missed, :unseen, :missed, :missed]))
+    == :doubt(:blocked(StepId(1)))
+
+  real_last: List<Step> = [
+    step(1, ana),
+    step(2, cat, after: [1]),
+    step(3, ana),
+    step(4, ben, after: [2, 3]),
+  ]
+  expect last(real_last, record_of([:unseen, :missed, :missed, :missed]))
+    == :doubt(:blocked(StepId(3)))
+}
+
+test "an omission is traced to its source through an unseen step" {
+  steps: List<Step> = [
+    step(1, ana),
+    step(2, ana, after: [1]),
+    step(3, ben, after: [2]),
+    step(4, cat, after: [3]),
+  ]
+  blocked = Outcome.doubt(:blocked(StepId(1)))
+  expect outcomes(steps, record_of([:missed, :unseen, :missed, :missed]))[2..] == [blocked, blocked]
+}

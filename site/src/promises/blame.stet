@@ -1,0 +1,101 @@
+// Whose fault it is that a step wasn't done.
+part of judge
+
+// Whoever is left waiting by a colleague makes no mistake by not acting, however long the chain is.
+// That stops only where the colleague was in turn waiting for a step that this trainee left out.
+pub proof fn nobody_is_charged_for_want_of_a_cue(
+  plan: Drill,
+  record: Record,
+  step: Step,
+  theirs: Step,
+) {
+  require was_left_out(record, step)
+  require waited_for(plan.steps, record, step, theirs) and theirs.station != step.station
+  require every own in plan.steps {
+    if own.station == step.station and was_left_out(record, own) {
+      not waited_for(plan.steps, record, theirs, own)
+    }
+  }
+
+  claim judge(plan, record, step) is :doubt(_)
+
+  an_omission_is_judged_by_its_causes(plan, record, step)
+  causes_carry_over(plan, record, step, theirs)
+  spec first = first_omission(plan, record, plan.steps.find(theirs) else 0)
+  prove is_cause(plan, record, step, first) and first.station != step.station
+}
+
+// If a step waited for any colleague's own omission, it's put down to just such an omission.
+pub proof fn a_colleagues_real_omission_is_named(
+  plan: Drill,
+  record: Record,
+  step: Step,
+  theirs: Step,
+) {
+  require was_left_out(record, step)
+  require waited_for(plan.steps, record, step, theirs) and theirs.station != step.station
+  require judge(plan, record, theirs) is :mistake(:missed)
+
+  claim judge(plan, record, step) is :doubt(:blocked(_))
+  claim every named in plan.steps {
+    if judge(plan, record, step) == Outcome.doubt(:blocked(named.id)) {
+      judge(plan, record, named) is :mistake(:missed)
+    }
+  }
+
+  prove was_left_out(record, theirs)
+
+  an_omission_is_judged_by_its_causes(plan, record, theirs)
+  causes_carry_over(plan, record, step, theirs)
+  spec first = first_omission(plan, record, plan.steps.find(theirs) else 0)
+  if first != theirs { causes_carry_over(plan, record, theirs, first) }
+  prove is_own_doing(plan, record, first)
+  prove is_cause(plan, record, step, first)
+    and first.station != step.station
+    and was_left_out(record, first)
+  prove judge(plan, record, step) is :doubt(:blocked(_))
+  prove every named in plan.steps {
+    if judge(plan, record, step) == Outcome.doubt(:blocked(named.id)) {
+      judge(plan, record, named) is :mistake(:missed)
+    }
+  } by {
+    what_is_named(plan, record, step, named)
+    prove is_own_doing(plan, record, named)
+    an_omission_is_judged_by_its_causes(plan, record, named)
+  }
+}
+
+// What's named is a step that a colleague left out, and that this one waited for. It's that
+// colleague's own mistake, unless it waited in turn for a step that's unseen or has no mark.
+pub proof fn nobody_is_blamed_for_what_they_could_not_help(
+  plan: Drill,
+  record: Record,
+  step: Step,
+  named: Step,
+) {
+  require plan.steps.has(named) and judge(plan, record, step) == Outcome.doubt(:blocked(named.id))
+
+  claim waited_for(plan.steps, record, step, named) and named.station != step.station
+  claim was_left_out(record, named)
+  claim if not follows_a_gap(plan, record, named) {
+    judge(plan, record, named) is :mistake(:missed)
+  }
+
+  what_is_named(plan, record, step, named)
+  an_omission_is_judged_by_its_causes(plan, record, named)
+  prove if not follows_a_gap(plan, record, named) { is_own_doing(plan, record, named) } by {
+    prove every link: Step { not waited_for(plan.steps, record, named, link) } by {
+      if waited_for(plan.steps, record, named, link) {
+        waits_for_one_directly(plan.steps, record, named, link)
+      }
+    }
+  }
+}
+
+spec fn follows_a_gap(plan: Plan, record: Record, step: Step) -> Bool {
+  any earlier in plan.steps {
+    step.after.has(earlier.id)
+      and is_outstanding(record, earlier)
+      and not was_left_out(record, earlier)
+  }
+}
