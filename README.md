@@ -102,6 +102,11 @@ These hold for every drill and every record. The claims are in
 - If it waited in that way for a colleague's own omission, then such an omission is named.
 - Whatever is named is a colleague's action that it waited for, is marked not done, and isn't one that the
   clock excuses. It's that colleague's own mistake, unless it follows an unseen or unmarked action.
+- An omission that waited for one which the clock excuses is never a mistake. It's excused too, or put
+  down to a colleague, unless it also waited for an unseen or unmarked action.
+- An omission is let off only if there was time left for it or for an action that it waited for, or if it
+  waited for a colleague's. This takes it that nothing is timed after the clock stopped. Taps, calls and
+  Undo are proved to keep that, and the dialog for correcting a time is only tested.
 - An unseen critical action makes its trainee's result, and the crew's, incomplete.
 - A required critical action that wasn't done never yields a pass, for its trainee or for the crew,
   whatever the excuse.

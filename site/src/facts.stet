@@ -129,3 +129,19 @@ pub spec fn waited_for(steps: [Step], record: Record, waiting: Step, earlier: St
       and is_outstanding(record, last)
       and (last == earlier or waited_for(rest, record, last, earlier)))
 }
+
+// Whether a step had its cue, and the clock was stopped before its deadline, or within 15 seconds
+// if it has none.
+pub spec fn had_time_left(plan: Plan, record: Record, step: Step) -> Bool {
+  any cued: Time {
+    was_cued_at(plan, record, step, cued, record.length)
+      and record.length - cued < (step.within else 15) * 10
+  }
+}
+
+// Whether nothing in a record is timed after the clock's last reading.
+pub spec fn fits_the_clock(record: Record) -> Bool {
+  (every _, mark in record.marks {
+    if mark is :done(at) { at <= record.length }
+  }) and (every _, called in record.calls { called <= record.length })
+}

@@ -1,7 +1,7 @@
 // Judges one step of a record against the drill.
 import ./cue { Gate, canceled_at, cue, earliest_cue, gate, is_uncalled }
 import ./drill { Drill, Plan, Step, StepId, waits_only_for_earlier }
-import ./facts { is_outstanding, waited_for, was_left_out }
+import ./facts { fits_the_clock, had_time_left, is_outstanding, waited_for, was_left_out }
 import ./record { Record, Time, tenths_a_second }
 
 part promises/blame

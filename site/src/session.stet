@@ -1,6 +1,7 @@
 // One assessment: a drill, the crew that took it, the stopwatch and the record.
 import json { Json }
 import ./drill { ComplicationId, Drill, Station, StationId, Step, StepId }
+import ./facts { fits_the_clock }
 import ./judge { judge }
 import ./record { Mark, Mark, Record, Time, max_time }
 
@@ -45,18 +46,24 @@ pub fn Session.start(edit self, now: Moment) {
 }
 
 pub fn Session.stop(edit self, now: Moment) {
+  claim if fits_the_clock(old @record) { fits_the_clock(@record) }
+
   if not @is_running() { return }
   @record.length = @elapsed(now)
   @stopwatch = :stopped
 }
 
 pub fn Session.tap(edit self, step: StepId, now: Moment) {
+  claim if fits_the_clock(old @record) { fits_the_clock(@record) }
+
   if not @is_running() { return }
   @record.length = @elapsed(now)
   @record.tap(step, @record.length)
 }
 
 pub fn Session.call(edit self, complication: ComplicationId, now: Moment) {
+  claim if fits_the_clock(old @record) { fits_the_clock(@record) }
+
   if not @is_running() { return }
   @record.length = @elapsed(now)
   @record.call(complication, @record.length)
@@ -73,6 +80,8 @@ pub fn Session.mark_rest(edit self, mark: Mark) {
 
 // Puts back the marks and calls of an earlier record. The time that has passed stays passed.
 pub fn Session.restore(edit self, earlier: Record) {
+  claim if fits_the_clock(earlier) { fits_the_clock(@record) }
+
   @record = Record { ..earlier, length: max(earlier.length, @record.length) }
 }
 

@@ -99,3 +99,65 @@ spec fn follows_a_gap(plan: Plan, record: Record, step: Step) -> Bool {
       and not was_left_out(record, earlier)
   }
 }
+
+// The clock's excuse passes down a chain, unless a colleague's omission is named instead. Where the
+// record has gaps, the step may only be left in doubt.
+pub proof fn what_waited_for_an_excused_step_is_excused(
+  plan: Drill,
+  record: Record,
+  step: Step,
+  earlier: Step,
+) {
+  require was_left_out(record, step) and waited_for(plan.steps, record, step, earlier)
+  require judge(plan, record, earlier) is :doubt(:cut_short)
+
+  claim judge(plan, record, step) is :doubt(_)
+  claim if not waited_for_a_gap(plan, record, step) {
+    judge(plan, record, step) is :doubt(:cut_short | :blocked(_))
+  }
+
+  prove was_left_out(record, earlier)
+
+  an_omission_is_judged_by_its_causes(plan, record, earlier)
+  an_omission_is_judged_by_its_causes(plan, record, step)
+  causes_carry_over(plan, record, step, earlier)
+}
+
+spec fn waited_for_a_gap(plan: Plan, record: Record, step: Step) -> Bool {
+  any earlier in plan.steps {
+    waited_for(plan.steps, record, step, earlier) and not was_left_out(record, earlier)
+  }
+}
+
+// An omission is let off only for a reason that's in the record: time was left, for this step or
+// one that it waited for, or it waited for a colleague.
+pub proof fn no_omission_is_excused_without_cause(plan: Drill, record: Record, step: Step) {
+  require was_left_out(record, step) and fits_the_clock(record)
+
+  spec outcome = judge(plan, record, step)
+  claim outcome is :mistake(:missed) | :doubt(:cut_short | :cue_unseen(_) | :blocked(_))
+  claim if outcome is :doubt(:cut_short) {
+    any link: Step {
+      (link == step or waited_for(plan.steps, record, step, link))
+        and had_time_left(plan, record, link)
+    }
+  }
+
+  claim if outcome is :doubt(:cue_unseen(id)) {
+    any theirs in plan.steps {
+      theirs.id == id
+        and theirs.station != step.station
+        and waited_for(plan.steps, record, step, theirs)
+        and not was_left_out(record, theirs)
+    }
+  }
+
+  an_omission_is_judged_by_its_causes(plan, record, step)
+  prove every link: Step {
+    if is_cause(plan, record, step, link) and had_time(plan, record, link) {
+      had_time_left(plan, record, link)
+    }
+  } by {
+    time_left_is_in_the_record(plan, record, link)
+  }
+}

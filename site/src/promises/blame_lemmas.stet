@@ -145,3 +145,12 @@ proof fn what_is_named(plan: Drill, record: Record, step: Step, named: Step) {
     if other.id == named.id { other == named }
   }
 }
+
+proof fn time_left_is_in_the_record(plan: Plan, record: Record, step: Step) {
+  require fits_the_clock(record) and is_outstanding(record, step) and had_time(plan, record, step)
+
+  claim had_time_left(plan, record, step)
+
+  spec cued = cue(plan, record, step) else 0
+  prove facts.was_cued_at(plan, record, step, cued, record.length)
+}
