@@ -49,7 +49,7 @@ pub fn cue_giver(plan: Plan, record: Record, step: Step) -> Step? {
   cued = try cue(plan, record, step)
   givers = plan.prerequisites(step).filter(earlier => {
     record.done_at(earlier.id) == cued
-      and gate(record, earlier, moment_of(record, step)) is :open(_)
+      and gate(record, earlier, moment_of(record, step)) == :open(cued)
   })
 
   givers.min_by(giver => giver.station == step.station)

@@ -1,4 +1,5 @@
 import ./fixtures { ana, ben, cat, drill_of, fire, record_of, step }
+import ./rehearsal { Fate, Script, banned_at, beat, draw_scripts, has_signal, record_of_play }
 import ./verdict { verdict }
 
 // Each holdup as its step, its length and its sources' steps.
@@ -131,4 +132,163 @@ test "slow colleagues change none of a trainee's findings, nor their result" (pa
   for own in plan.steps_of(ben) {
     expect judge(plan, actual, own) == judge(plan, punctual, own)
   }
+}
+
+test "a forbidden step gives no cue, even if it's done at the same moment as the one that does" {
+  steps: List<Step> = [
+    step(1, cat, condition: :unless_called(fire)),
+    step(2, ana, within: 5),
+    step(3, ben, after: [1, 2]),
+  ]
+  record = record_of([:done(80), :done(80), :done(90)], fire_at: 20)
+  expect traced(steps, record, ben) == [(3, 30, [2])]
+}
+
+// The tests below add complications, omissions, unseen marks and an early stop.
+
+// Whether hurrying put a step on the other side of a call, which changes who waits for what.
+fn crosses_a_call(script: Script, actual: [Fate], punctual: [Fate]) -> Bool {
+  for at, fate in actual {
+    sooner = punctual[at].done else continue
+    done = fate.done else script.stop + 1
+    if sooner < done and script.calls.any((_, called) => sooner <= called <= done) { return true }
+  }
+
+  false
+}
+
+test "no more time is said to be lost than punctual colleagues would have saved" (seed: u64) {
+  for script in draw_scripts(seed) {
+    (actual, punctual) = (rehearsal.play(script), rehearsal.play(script, punctual_but: ben))
+    lost = time_lost(script.plan, record_of_play(script, actual), ben)
+    is_plain =
+      not script.parts.any(part => part.is_unseen) and not crosses_a_call(script, actual, punctual)
+    for at, part in script.parts {
+      said = lost.get(part.step.id) else 0
+      saved = (actual[at].cued else 0) - (punctual[at].cued else 0)
+      expect 0 <= said <= max(saved, 0)
+
+      // Whoever never had a cue, or shouldn't have acted on it, lost nothing by waiting.
+      banned = banned_at(script, part.step)
+      was_needless = banned is some(call) and call < (actual[at].done else call + 1)
+      if is_plain {
+        expect said == if actual[at].cued is none or was_needless { 0 } else { saved }
+      }
+    }
+  }
+}
+
+test "each delay is listed, and put down to colleagues who really were that late" (seed: u64) {
+  for script in draw_scripts(seed) {
+    record = record_of_play(script, rehearsal.play(script))
+    for who in [ana, ben, cat] {
+      (listed, lost) = (holdups(script.plan, record, who), time_lost(script.plan, record, who))
+      for own in script.plan.steps_of(who) {
+        length = lost.get(own.id) else 0
+        expect length == 0 or listed.any(holdup => holdup.length >= length)
+      }
+
+      for holdup in listed {
+        expect holdup.step.station == who and lost.get(holdup.step.id) == holdup.length
+        expect 0 < holdup.length <= holdup.sources.sum(source => source.by)
+        for source in holdup.sources {
+          part = script.parts[Int(source.step.id) - 1]
+          expect part.step.station != who and not part.is_unseen
+          expect part.step.within is some(allowed)
+            and 0 < source.by <= part.beats * beat - allowed * 10
+        }
+      }
+    }
+  }
+}
+
+// How much the record shows after such a step depends on how soon the call came, so what follows
+// one is checked against what really happened instead.
+fn follows_an_unseen_ban(script: Script, own: Step) -> Bool {
+  script.parts.any(part => {
+    part.is_unseen and own.after.has(part.step.id) and banned_at(script, part.step) is not none
+  })
+}
+
+test "slow colleagues put nobody at fault, and change no finding if the clock runs on" (seed: u64) {
+  for script in draw_scripts(seed) {
+    (actual, punctual) = (rehearsal.play(script), rehearsal.play(script, punctual_but: ben))
+    if crosses_a_call(script, actual, punctual) { continue }
+
+    (slow, brisk) = (record_of_play(script, actual), record_of_play(script, punctual))
+    for own in script.plan.steps_of(ben).filter(it => not follows_an_unseen_ban(script, it)) {
+      (found, otherwise) = (judge(script.plan, slow, own), judge(script.plan, brisk, own))
+      if script.stop == rehearsal.full_length { expect found == otherwise }
+      if found is not :mistake(_) or otherwise is :mistake(_) { continue }
+
+      // The clock doesn't excuse an omission after the trainee's own, nor after their own unseen
+      // step, which is README.md's open question.
+      expect found is :mistake(:missed)
+      expect script.plan.steps_of(ben).any(earlier => {
+        earlier.id < own.id
+          and judge(script.plan, slow, earlier) is :mistake(:missed) | :doubt(:unseen)
+      })
+    }
+  }
+}
+
+test "whatever went unseen, a step is called late or correct only if it really was" (seed: u64) {
+  for script in draw_scripts(seed) {
+    fates = rehearsal.play(script)
+    record = record_of_play(script, fates)
+    for at, part in script.parts {
+      done = fates[at].done else continue
+      allowed = if has_signal(script, part.step, done) { part.step.within } else { none }
+      over = part.beats * beat - (allowed else part.beats) * 10
+      match judge(script.plan, record, part.step) {
+        :correct => expect over <= 0
+        :mistake(:late(by)) => expect by <= over
+        :mistake(mistake) => expect mistake is :forbidden and part.conduct is :ignores_ban
+        else => expect script.parts.any(
+          other => other.is_unseen and (other == part or part.step.after.has(other.step.id))
+        )
+      }
+    }
+  }
+}
+
+test "a trainee who does everything right makes no mistake, whatever colleagues do" (seed: u64) {
+  for drawn in draw_scripts(seed) {
+    var script = copy drawn
+    for edit part in script.parts {
+      if part.step.station != ben { continue }
+      beats = min(part.beats, part.step.within else part.beats)
+      part = rehearsal.Part { step: part.step, beats, conduct: :follows, is_unseen: false }
+    }
+
+    fates = rehearsal.play(script)
+    record = record_of_play(script, fates)
+    own = script.plan.steps_of(ben)
+
+    // The clock excuses only an omission that has a cue, as README.md's open question says.
+    if own.any(it => record.done_at(it.id) is none and not has_signal(script, it, script.stop)) {
+      continue
+    }
+
+    expect own.all(it => judge(script.plan, record, it) is not :mistake(_))
+  }
+}
+
+test "the drawn drills often have a delay beside each kind of trouble" {
+  var troubles = List<Outcome>()
+  for script in draw_scripts(0) {
+    record = record_of_play(script, rehearsal.play(script))
+    if [ana, ben, cat].all(who => holdups(script.plan, record, who).is_empty()) { continue }
+    troubles.extend(script.plan.steps.map(each_step => judge(script.plan, record, each_step)))
+  }
+
+  counts = [
+    troubles.count(it => it is :not_needed),
+    troubles.count(it => it is :mistake(:forbidden)),
+    troubles.count(it => it is :mistake(:missed)),
+    troubles.count(it => it is :doubt(:blocked(_))),
+    troubles.count(it => it is :doubt(:cue_unseen(_))),
+    troubles.count(it => it is :doubt(:cut_short)),
+  ]
+  expect counts.all(count => count >= 5)
 }
