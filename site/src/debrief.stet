@@ -4,7 +4,7 @@ import ./delays { Holdup, cue_giver, holdups }
 import ./drill { Station, Step, StepId }
 import ./judge { Doubt, Mistake, is_required, judge }
 import ./session { Session }
-import ./verdict { Reason, Verdict, crew_time, is_mistake, reason, time_over_limit }
+import ./verdict { Reason, Verdict, crew_time, is_mistake, reason, time_over_limit, verdict }
 import ./words { seconds }
 
 // Something to say about one of the trainee's steps.
@@ -23,6 +23,27 @@ pub data Debrief {
 }
 
 pub fn debrief(session: Session, station: Station) -> Debrief {
+  spec own = session.drill.steps_of(station.id)
+  claim result.verdict == verdict(session.drill, session.record, station.id)
+
+  // Each of the trainee's own mistakes is listed once, and nothing else is.
+  claim result.mistakes.map(point => point.step)
+    == own.filter(step => judge(session.drill, session.record, step) is :mistake(_))
+
+  claim every point in result.caused {
+    point.step.station == station.id and is_answerable(session, point.step)
+  }
+
+  // A step that counts neither way is passed on by a colleague if one is named, and is otherwise a
+  // doubt.
+  claim every step in own {
+    match judge(session.drill, session.record, step) {
+      :doubt(:blocked(_)) => result.received.any(point => point.step == step)
+      :doubt(_) => result.doubts.any(point => point.step == step)
+      else => true
+    }
+  }
+
   why = reason(session.drill, session.record, station.id)
   var report = Debrief {
     station,
@@ -122,6 +143,10 @@ fn holdup_text(session: Session, holdup: Holdup) -> Text {
 }
 
 fn effects_on_colleagues(session: Session, station: Station) -> List<Point> {
+  claim every point in result {
+    point.step.station == station.id and is_answerable(session, point.step)
+  }
+
   var points = List<Point>()
   for colleague in session.drill.stations {
     for holdup in holdups(session.drill, session.record, colleague.id) {
@@ -147,6 +172,14 @@ fn effects_on_colleagues(session: Session, station: Station) -> List<Point> {
   }
 
   points
+}
+
+// Whether a step was late, or is the omission that another step's missing cue is put down to.
+spec fn is_answerable(session: Session, step: Step) -> Bool {
+  judge(session.drill, session.record, step) is :mistake(:late(_))
+    or any waiting in session.drill.steps {
+      judge(session.drill, session.record, waiting) is :doubt(:blocked(id)) and id == step.id
+    }
 }
 
 // What started a step's deadline.

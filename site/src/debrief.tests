@@ -1,5 +1,6 @@
 import ./fixtures { ana, ben, cat, drill_of, fire, record_of, step }
 import ./record { Mark, Record }
+import ./rehearsal { draw_scripts, play, record_of_play }
 import ./samples
 
 fn debriefs(steps: List<Step>, record: Record) -> List<Debrief> {
@@ -193,6 +194,36 @@ test "what waited for such an omission is cut short too, unless a colleague real
       expect outcome is :doubt(_)
     } else {
       expect outcome is :doubt(:cut_short)
+    }
+  }
+}
+
+// Whether there's a point about one step that mentions the other.
+fn names(points: [Point], about: Step, other: Step) -> Bool {
+  points.any(point => point.step == about and point.text.contains("“{other.title}”"))
+}
+
+test "whoever was kept waiting is told by whom, and that colleague is told too" (seed: u64) {
+  for script in draw_scripts(seed)[..100] {
+    (plan, record) = (script.plan, record_of_play(script, play(script)))
+    var pairs = List<(Step, Step)>()
+    for station in plan.stations {
+      for holdup in holdups(plan, record, station.id) {
+        pairs.extend(holdup.sources.map(source => (holdup.step, source.step)))
+      }
+    }
+
+    for waiting in plan.steps {
+      :doubt(:blocked(id)) = judge(plan, record, waiting) else continue
+      pairs.push((waiting, plan.step(id) else panic("a drill has the step that's named")))
+    }
+
+    session = Session { drill: plan, created: Clock.now(), record }
+    reports = plan.stations.map(station => debrief(session, station))
+    expect reports.sum(report => report.caused.size) == pairs.size
+    for (waiting, at_fault) in pairs {
+      expect names(reports[Int(waiting.station) - 1].received, waiting, at_fault)
+      expect names(reports[Int(at_fault.station) - 1].caused, at_fault, waiting)
     }
   }
 }

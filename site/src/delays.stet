@@ -28,6 +28,11 @@ pub fn time_lost(plan: Plan, record: Record, station: StationId) -> Map<StepId, 
 }
 
 pub fn holdups(plan: Drill, record: Record, station: StationId) -> List<Holdup> {
+  claim every holdup in result {
+    holdup.step.station == station
+      and every source in holdup.sources { is_colleagues_overrun(plan, record, station, source) }
+  }
+
   lost = time_lost(plan, record, station)
   var found = List<Holdup>()
   for step in plan.steps_of(station) {
@@ -43,9 +48,25 @@ pub fn holdups(plan: Drill, record: Record, station: StationId) -> List<Holdup> 
   found
 }
 
+// Nobody is said to have held a trainee up but a colleague, whose own finding is that they were
+// late by just that much.
+spec fn is_colleagues_overrun(
+  plan: Plan,
+  record: Record,
+  station: StationId,
+  source: Overrun,
+) -> Bool {
+  plan.steps.has(source.step)
+    and source.step.station != station
+    and judge(plan, record, source.step) is :mistake(:late(by))
+    and by == source.by
+}
+
 // The earlier step that was the last to be done, and so gave this one its cue. In a tie, it's a
 // colleague's.
 pub fn cue_giver(plan: Plan, record: Record, step: Step) -> Step? {
+  claim if result is some(giver) { plan.steps.has(giver) and step.after.has(giver.id) }
+
   cued = try cue(plan, record, step)
   givers = plan.prerequisites(step).filter(earlier => {
     record.done_at(earlier.id) == cued
@@ -77,9 +98,14 @@ fn soonest_cue(plan: Plan, record: Record, step: Step, could_be_sooner: Map<Step
 
 // Follows the cues back from a step, and collects the colleagues' steps that were late.
 fn overruns_before(plan: Drill, record: Record, step: Step) -> List<Overrun> {
+  claim every source in result { is_colleagues_overrun(plan, record, step.station, source) }
+
   var found = List<Overrun>()
   var giver = cue_giver(plan, record, step)
   while giver is some(link) {
+    invariant if giver is some(next) { plan.steps.has(next) }
+    invariant every source in found { is_colleagues_overrun(plan, record, step.station, source) }
+
     outcome = judge(plan, record, link)
     if not has_waited(outcome) { break }
     if link.station != step.station and overrun(outcome) > 0 {
