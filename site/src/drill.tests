@@ -39,3 +39,20 @@ test "a saved drill is read back only if it's sound" {
   expect json.try_decode<Drill>(json.encode(sound)) == Drill.of(sound)
   expect json.try_decode<Drill>(json.encode(plan([step(1, after: [1])]))) is none
 }
+
+fn stations(ids: [Int]) -> List<Station> {
+  ids.map(id => Station { id: StationId(id), name: "Door" })
+}
+
+test "a drill has at most six stations" {
+  expect is_sound(Plan { name: "Test", stations: stations([1, 2, 3, 4, 5, 6]) })
+  expect not is_sound(Plan { name: "Test", stations: stations([1, 2, 3, 4, 5, 6, 7]) })
+}
+
+test "no station, complication or prerequisite is listed twice" {
+  fire = Complication { id: ComplicationId(1), name: "Fire" }
+  expect is_sound(Plan { ..plan([]), complications: [fire] })
+  expect not is_sound(Plan { ..plan([]), complications: [fire, fire] })
+  expect not is_sound(Plan { name: "Test", stations: stations([1, 1]) })
+  expect not is_sound(plan([step(1), step(2, after: [1, 1])]))
+}

@@ -1,4 +1,5 @@
 import ./fixtures { ana, ben, cat, drill_of, fire, step }
+import ./rehearsal { draw_scripts }
 import ./samples
 
 fn ids(steps: [Step]) -> List<Int> { steps.map(it => Int(it.id)) }
@@ -64,4 +65,25 @@ test "any steps can be removed in any order" (removals: List<Number>) {
   var plan = samples.evacuation()
   for id in removals { plan = without_step(plan, StepId(id)) }
   expect plan.steps.size == 24 - Set.of(removals).size
+}
+
+// All that has to come before a step, directly or through others.
+fn ancestors(plan: Plan, later: Step) -> List<Int> {
+  direct = plan.prerequisites(later)
+  Set.of(ids(direct) + direct.flat_map(earlier => ancestors(plan, earlier))).keys().sorted()
+}
+
+test "removing a step or a station neither frees nor adds any order among the rest" (seed: u64) {
+  for script in draw_scripts(seed)[..50] {
+    plan = script.plan
+    shortened = plan.steps.map(gone => without_step(plan, gone.id))
+    for rest in shortened + [without_station(plan, ben) else panic("two stations remain")] {
+      for kept in rest.steps {
+        before = plan.step(kept.id) else panic("no step is added")
+        expect Step { ..kept, after: before.after } == before
+        expect ancestors(rest, kept)
+          == ancestors(plan, before).filter(id => ids(rest.steps).has(id))
+      }
+    }
+  }
 }
