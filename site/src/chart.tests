@@ -23,6 +23,16 @@ test "a step that wasn't needed has no row, and one that was forbidden has no ba
   expect only.done == 70 and only.taken is none and only.overrun is none
 }
 
+test "a step that can't be timed has no bar for the time that it took" {
+  steps: List<Step> = [
+    step(1, ana, condition: :unless_called(fire)),
+    step(2, ben, after: [1], within: 3),
+  ]
+  session = session_of(steps, record_of([:unseen, :done(60)], fire_at: 50))
+  untimed = rows(session, session.drill.stations[1])[0]
+  expect untimed.done == 60 and untimed.taken is none and untimed.overrun is none
+}
+
 test "the axis covers every action and call, with at most twelve labels after 0" (
   at: Time,
   call: Time,

@@ -73,6 +73,21 @@ test "a critical action that may have been late is said to be in order, and yiel
   ]
 }
 
+test "an incomplete result says what stands in the way of a pass" {
+  steps: List<Step> = [
+    step(1, ana),
+    step(2, ben),
+    step(3, ben, after: [1], is_critical: true),
+    step(4, cat),
+  ]
+  expect debriefs(steps, record_of([:unseen, :done(10), :done(20), none])).map(it => it.summary)
+    == [
+      "No action was seen to be done, so there can be no pass.",
+      "A critical action couldn't be judged, so there can be no pass.",
+      "Some actions have no mark yet. Finish the record on the tap sheet.",
+    ]
+}
+
 // With so few times, many marks and calls tie or come in the wrong order.
 type Beat = Int where 0 <= it <= 12
 type Sighting = done(Beat) | on_cue(Beat) | missed | unseen | unmarked

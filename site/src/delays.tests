@@ -63,6 +63,12 @@ test "a response that nobody called for gives no cue, even in a tie" {
   expect traced(steps, record, ben) == [(2, 30, [1])]
 }
 
+test "in a tie between a trainee's own step and a colleague's, the cue is the colleague's" {
+  steps: List<Step> = [step(1, ben), step(2, ana), step(3, ben, after: [1, 2])]
+  record = record_of([:done(50), :done(50), :done(60)])
+  expect cue_giver(drill_of(steps), record, steps[2]) == steps[1]
+}
+
 test "someone who didn't wait wasn't held up" {
   steps: List<Step> = [step(1, ana, within: 5), step(2, ben, after: [1])]
   expect traced(steps, record_of([:done(100), :done(90)]), ben) == []

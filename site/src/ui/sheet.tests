@@ -69,6 +69,21 @@ test "an action can be marked unseen, and the mark cleared" {
   expect note(tab, "Chloe: Check outside") == "After Amara: Order evacuation"
 }
 
+test "an unseen action that a call cancels leaves the next one to be judged" {
+  tab = start_drill()
+  for control in [
+    "Unseen Ben: Open door",
+    "Announce R1 blocked",
+    "Ben: Call exit blocked",
+    "Ben: Redirect to L1",
+    "Ben: Report front clear",
+  ] {
+    tab.click(control)
+  }
+
+  expect [note(tab, "Ben: Open door"), note(tab, "Ben: Report front clear")] == ["Unseen", "0.0 s"]
+}
+
 test "nothing can be tapped before the drill starts" {
   tab = open_sheet()
   expect tab.is_disabled("Amara: Order evacuation") and tab.is_disabled("Announce R1 blocked")
