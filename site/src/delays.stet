@@ -104,7 +104,6 @@ fn overruns_before(plan: Drill, record: Record, step: Step) -> List<Overrun> {
   var giver = cue_giver(plan, record, step)
   while giver is some(link) {
     invariant if giver is some(next) { plan.steps.has(next) }
-    invariant every source in found { is_colleagues_overrun(plan, record, step.station, source) }
 
     outcome = judge(plan, record, link)
     if not has_waited(outcome) { break }

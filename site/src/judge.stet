@@ -91,13 +91,10 @@ fn excuse(plan: Plan, record: Record, step: Step) -> Doubt? {
   theirs = causes.filter(cause => cause.station != step.station)
   omitted = theirs.filter(cause => is_shut(record, cause))
   if to_blame(plan, record, omitted) is some(cause) {
-    prove causes.has(cause) and cause.station != step.station
-    prove plan.steps.has(cause)
     prove every other: Step {
       omitted.has(other) == is_their_omission(plan, record, step, other)
     }
 
-    prove is_fair_to_name(plan, record, step, cause)
     return :blocked(cause.id)
   }
 

@@ -170,7 +170,6 @@ pub proof fn a_deadline_starts_when_the_colleague_acts(
 
   // This is a case of the general rule, in which the cue was seen.
   prove facts.released_at(record, last, at) == acted
-  prove was_cued_at(plan, record, step, acted, at)
   a_deadline_runs_from_the_cue(plan, record, step, at, acted, seconds)
 }
 

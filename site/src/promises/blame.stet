@@ -116,10 +116,7 @@ pub proof fn what_waited_for_an_excused_step_is_excused(
     judge(plan, record, step) is :doubt(:cut_short | :blocked(_))
   }
 
-  prove was_left_out(record, earlier)
-
   an_omission_is_judged_by_its_causes(plan, record, earlier)
-  an_omission_is_judged_by_its_causes(plan, record, step)
   causes_carry_over(plan, record, step, earlier)
 }
 
@@ -152,7 +149,6 @@ pub proof fn no_omission_is_excused_without_cause(plan: Drill, record: Record, s
     }
   }
 
-  an_omission_is_judged_by_its_causes(plan, record, step)
   prove every link: Step {
     if is_cause(plan, record, step, link) and had_time(plan, record, link) {
       had_time_left(plan, record, link)

@@ -66,9 +66,9 @@ proof fn waits_through(steps: [Step], record: Record, waiting: Step, between: St
 
   spec last = steps[steps.size - 1]
   spec rest = steps[..steps.size - 1]
-  prove waits_only_for_earlier(rest)
+
+  // Nothing waits for a drill's last step, so a chain that starts among the rest stays there.
   prove not between.after.has(last.id)
-  prove waited_for(rest, record, between, earlier)
   if waited_for(rest, record, waiting, between) {
     waits_through(rest, record, waiting, between, earlier)
   } else if last != between {
