@@ -26,12 +26,18 @@ saved only in this browser, so print any that you must keep.
 
 Serve site/dist at the top of a site, with index.html for any address that isn't a file.
 
-## Open question
+## Open questions
 
 **Should the clock excuse an omission whose cue went unseen?** The 15.0 s below need a cue with a time,
 so it does only if the unseen action's own deadline hadn't come. Otherwise, an omission that follows the
-trainee's own unseen action is their mistake. One that follows a colleague's can't be judged, but is
-still named as leaving others with no cue.
+trainee's own unseen action is their mistake, even if it also waited for a colleague who acted just before
+the stop. One that follows a colleague's unseen action can't be judged, but is still named as leaving
+others with no cue, unless there's a real omission to name. An omission that waited only for a response
+that was never called for has no cue either, and so is a mistake however soon the clock is stopped.
+
+**Should a canceled action need a mark if somebody went past it before the call?** It needs none, and is
+then taken not to have been done, so they're told that they went without it. Marking it unseen, or giving
+it a time, puts that right.
 
 ## The rules
 
@@ -54,9 +60,6 @@ still named as leaving others with no cue.
 - An action counts neither way if it went unseen, or can't be judged without one that did. Nor does
   one that's left out because a colleague never gave its cue, or because the clock was stopped before
   its deadline. If it's critical, there can be no pass.
-- A trainee's own omission excuses none of their later ones, even if it reaches them through a colleague.
-- A missing cue is put down to one omission. If there's a choice, it's one that was a colleague's own
-  mistake.
 - An action with no deadline that's marked not done is excused in the same way if the clock was
   stopped less than 15.0 s after its cue, whoever or whatever gave that. This isn't a deadline: there's
   no countdown, and doing the action is never late. An action that needs longer should have a deadline
@@ -64,6 +67,9 @@ still named as leaving others with no cue.
 - An omission that's excused by the clock is blamed on nobody, in any debrief. The undone actions that
   waited for it, directly or through others, are excused in the same way. If one also waited for a
   colleague's real omission, that one is named.
+- A trainee's own omission excuses none of their later ones, even if it reaches them through a colleague.
+- A missing cue is put down to one omission. If there's a choice, it's one that was a colleague's own
+  mistake.
 - The result is also incomplete while a required action has no mark, or if the trainee was seen to do
   nothing.
 - A complication that forbids an action also excuses it, even if it was overdue, and releases those
@@ -73,64 +79,80 @@ still named as leaving others with no cue.
   deadline that waits for it is missed if it's missed from the call, and met if it's met however early
   that was. In between, the action is in order but can't be timed, and counts neither way.
 - A delay that's passed on is the time by which a cue would have come sooner if colleagues had met
-  their deadlines. So a slow action with no deadline passes on no delay.
+  their deadlines. So a slow action with no deadline passes on no delay. It can be understated
+  where an action went unseen, or where hurrying would have put an action ahead of a call.
 - The crew's result says how many required actions are marked not done, whether excused or not.
 - A drill has one to six stations, and the clock stops by itself after an hour.
 
 ## What's proved
 
-These hold for every drill and every record. The claims are in
-[promises.stet](site/src/promises.stet).
+These hold for every drill and every record. They say what's answered, and not that the page never
+panics. The terms that they use, such as *cue*, are defined from the marks and calls alone, in
+[facts.stet](site/src/facts.stet).
+
+**Each action,** in [promises.stet](site/src/promises.stet):
 
 - An action that was done is accepted, apart from its deadline, exactly when all that it waits for
-  had been done, canceled or not yet called for, and the complications allowed it.
+  had been done, canceled or not yet called for, and the complications allowed it. A canceled action
+  counts even if it's marked unseen.
 - Any other action that was done is the trainee's mistake if it was forbidden, wasn't called for, or went
   ahead of an action that the record shows was still to do. Otherwise it can't be judged.
-- An action that's unseen, unmarked or not asked for is found to be just that, and is never a mistake
-  unless it's marked done.
+- An action that's unseen or has no mark is never a mistake, and never correct. Nor is one that wasn't
+  required and wasn't done.
 - An accepted action is late exactly when it takes longer than it's allowed from its cue, and by exactly
   the excess. That holds whether the cue was the start, a call, the trainee's own action or a
-  colleague's. It's correct only if it was in time however early an unseen action was done. One with no
-  deadline is correct, as is one that waits only for responses that hadn't been called for.
+  colleague's. Otherwise it's correct, unless it would be late had an unseen action been done early. One
+  with no deadline is correct, as is one that waits only for responses that hadn't been called for.
 - Whoever follows an action that they wait for within the time allowed is never called late, however
   late that action was. This leaves out an action that was itself forbidden or not called for.
 - Take a required action that's marked not done, and whose cue has a time in the record. It's excused if
   the clock was stopped before its deadline, or less than 15.0 s after the cue if it has none. Otherwise
   it's the trainee's own mistake.
-- An action that's left out while it waits for a colleague's, directly or through other undone ones, is
-  never the trainee's mistake, unless that colleague was in turn waiting for one that the trainee left out.
-- If it waited in that way for a colleague's own omission, then such an omission is named.
+
+**An omission that was still waiting,** directly or through other actions that aren't known to be done,
+mostly in [promises/blame.stet](site/src/promises/blame.stet):
+
+- If it waited for a colleague's action, it's never the trainee's mistake, unless that action was in turn
+  waiting for one that the trainee left out.
+- If it waited for a colleague's own omission, then one such omission is named.
 - Whatever is named is a colleague's action that it waited for, is marked not done, and isn't one that the
   clock excuses. It's that colleague's own mistake, unless it follows an unseen or unmarked action.
-- An omission that waited for one which the clock excuses is never a mistake. It's excused too, or put
+- If it waited for an omission that the clock excuses, it's never a mistake. It's excused too, or put
   down to a colleague, unless it also waited for an unseen or unmarked action.
-- An omission is let off only if there was time left for it or for an action that it waited for, or if it
-  waited for a colleague's. This takes it that nothing is timed after the clock stopped. Taps, calls and
-  Undo are proved to keep that, and the dialog for correcting a time is only tested.
-- An unseen critical action makes its trainee's result, and the crew's, incomplete.
+- It's let off only if it waited for a colleague, or there was time left for an action that it waited
+  for. This takes it that nothing is timed after the clock stopped. Taps, calls, Stop and Undo are proved
+  to keep that, and the dialog for correcting a time is only tested.
+
+**The results,** in [promises/results.stet](site/src/promises/results.stet):
+
+- An unseen critical action makes its trainee's result, and the crew's, incomplete. So does a required
+  action with no mark.
+- Apart from that, a trainee is *not passed* exactly when they made a critical mistake, or more minor ones
+  than the drill allows. Otherwise they pass if they were seen to do something and each critical action
+  is correct or wasn't needed, and are incomplete if not.
 - A required critical action that wasn't done never yields a pass, for its trainee or for the crew,
-  whatever the excuse.
-- A trainee who passes was seen to do each critical action that the complications required, and each
-  was judged correct.
-- A trainee is incomplete while a required action of theirs has no mark. Once all have one, and no
-  critical one is unseen, they're *not passed* exactly when they made a critical mistake, or more minor
-  ones than the drill allows. Otherwise they pass, if each critical action is correct or wasn't needed
-  and they were seen to do something.
+  whatever the excuse. A trainee who passes was seen to do each one, in order.
 - The crew passes exactly when every trainee does and no action came after the limit. It's incomplete
   exactly when a trainee is. The limit changes no trainee's own result.
 
-It's also proved, in [record.stet](site/src/record.stet), that a second tap or call doesn't move the
-first.
+**Elsewhere,** beside the code:
+
+- A debrief gives that result, and lists exactly the trainee's own mistakes as theirs. Each action that
+  counts neither way is listed as passed on if a colleague is named, and otherwise as not judged.
+- A delay is put down only to colleagues' actions that were found late, and by the time that was found.
+  A trainee is told of an effect on colleagues only for their own late action, or their named omission.
+- A second tap or call doesn't move the first.
 
 That a drill has no circle of dependencies and no missing parts is checked whenever one is edited,
-imported or loaded.
+imported or loaded. It's proved that a drill which passes has no circle.
 
 ## What's only tested
 
-- The count of actions that weren't done.
-- Which omissions are excused when their cue never came or went unseen, and how delays are traced.
-  Delays are also compared with random drills that are played twice, once with punctual
-  colleagues.
+- How long a delay is, that each one is listed, and that both sides are told. Thousands of drawn drills
+  are acted out with complications, omissions, unseen marks and an early stop, and again with punctual
+  colleagues. A delay has to equal the time saved, or be no more than it where it can be understated.
+- Which reason is given for an omission that waited for an unseen action, beyond what's said above.
+- The debrief's sentences, and the count of actions that weren't done.
 - Editing a drill, the stopwatch, saving, two tabs at once, and all that the page shows. Page tests read
   back the tiles, the debriefs, the tables and the chart.
 
