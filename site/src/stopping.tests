@@ -8,9 +8,11 @@ import ./session { Session }
 import ./verdict { Verdict, crew_verdict }
 
 const injury = ComplicationId(3)
+const open_rear_door = StepId(16)
 const call_for_help = StepId(17)
 const carry = StepId(18)
 const report_front = StepId(19)
+const check_flight_deck = StepId(20)
 const sweep = StepId(21)
 const report_rear = StepId(23)
 const order_out = StepId(24)
@@ -118,4 +120,40 @@ test "a colleague's real omission is still named, beside one that's excused" {
   expect said(debrief_of(session, "Amara").received)
     == ["Order crew out: The cue never came, since Ben's “Report front clear” wasn't done."]
   expect debrief_of(session, "Dev") == debrief_of(run(), "Dev")
+}
+
+// Chloe's report at 89.0 s is the last thing that Amara's order waits for, and that has 6 s.
+fn late_report() -> Session {
+  run(changes: [(carry, 540), (sweep, 600), (report_rear, 890)])
+}
+
+test "a trainee who was left one second isn't failed because an earlier action went unseen" {
+  var session = late_report()
+  session.record.set_mark(check_flight_deck, :unseen)
+
+  amara = debrief_of(session, "Amara")
+  expect amara.verdict == :incomplete and amara.mistakes.is_empty()
+  expect said(amara.doubts).has("Order crew out: {had_time}")
+}
+
+test "nor is one who left out a minor action, which is still their mistake" {
+  var session = late_report()
+  session.record.set_mark(check_flight_deck, :missed)
+
+  amara = debrief_of(session, "Amara")
+  expect amara.verdict == :incomplete
+  expect said(amara.mistakes) == ["Check flight deck: Not done."]
+  expect said(amara.doubts) == ["Order crew out: {had_time}"]
+
+  session.record.length = 950
+  expect debrief_of(session, "Amara").verdict == :not_passed
+}
+
+test "an unseen action doesn't take away the 15.0 s either" {
+  var session = run()
+  session.record.set_mark(open_rear_door, :unseen)
+
+  dev = debrief_of(session, "Dev")
+  expect dev.mistakes.is_empty() and dev.caused.is_empty()
+  expect said(dev.doubts).has("Sweep rear cabin: {had_time}")
 }
