@@ -139,6 +139,18 @@ pub spec fn had_time_left(plan: Plan, record: Record, step: Step) -> Bool {
   }
 }
 
+// Whether the clock was stopped too soon for a step's time to have run out, however early the
+// things that weren't seen were done. The 15 seconds aren't for a step that follows an omission.
+pub spec fn cannot_have_run_out(plan: Plan, record: Record, step: Step) -> Bool {
+  follows_an_omission = any earlier in plan.steps {
+    step.after.has(earlier.id) and was_left_out(record, earlier)
+  }
+
+  since = record.length - (step.within else 15) * 10 + 1
+  was_cued_since(plan, record, step, since, record.length)
+    and not (step.within is none and follows_an_omission)
+}
+
 // Whether nothing in a record is timed after the clock's last reading.
 pub spec fn fits_the_clock(record: Record) -> Bool {
   (every _, mark in record.marks {
