@@ -28,12 +28,14 @@ Serve site/dist at the top of a site, with index.html for any address that isn't
 
 ## Open questions
 
-**Should the clock excuse an omission whose cue went unseen?** The 15.0 s below need a cue with a time,
-so it does only if the unseen action's own deadline hadn't come. Otherwise, an omission that follows the
-trainee's own unseen action is their mistake, even if it also waited for a colleague who acted just before
-the stop. One that follows a colleague's unseen action can't be judged, but is still named as leaving
-others with no cue, unless there's a real omission to name. An omission that waited only for a response
-that was never called for has no cue either, and so is a mistake however soon the clock is stopped.
+**Should an omission count if its cue went unseen?** The clock excuses it only if what was seen shows
+that there was time left. Otherwise, one that follows the trainee's own unseen action is their mistake,
+though that action may have come just before the stop. One that follows a colleague's unseen action can't
+be judged, but is still named as leaving others with no cue, unless there's a real omission to name.
+
+**Should the 15.0 s cover an action that had no cue?** They don't. So an omission with no deadline is a
+mistake, however soon the clock is stopped, if it follows the trainee's own real omission, or waited only
+for a response that was never called for.
 
 **Should a canceled action need a mark if somebody went past it before the call?** It needs none, and is
 then taken not to have been done, so they're told that they went without it. Marking it unseen, or giving
@@ -64,6 +66,9 @@ it a time, puts that right.
   stopped less than 15.0 s after its cue, whoever or whatever gave that. This isn't a deadline: there's
   no countdown, and doing the action is never late. An action that needs longer should have a deadline
   of its own.
+- An action that was still waiting for something is excused if its time can't have run out, counting
+  from the last thing that it waits for that was seen, or else from the start. The 15.0 s don't apply
+  if it waited for an omission.
 - An omission that's excused by the clock is blamed on nobody, in any debrief. The undone actions that
   waited for it, directly or through others, are excused in the same way. If one also waited for a
   colleague's real omission, that one is named.
@@ -114,14 +119,17 @@ mostly in [promises/blame.stet](site/src/promises/blame.stet):
 
 - If it waited for a colleague's action, it's never the trainee's mistake, unless that action was in turn
   waiting for one that the trainee left out.
+- It's never a mistake if its time can't have run out, as the rules above count that.
 - If it waited for a colleague's own omission, then one such omission is named.
 - Whatever is named is a colleague's action that it waited for, is marked not done, and isn't one that the
   clock excuses. It's that colleague's own mistake, unless it follows an unseen or unmarked action.
 - If it waited for an omission that the clock excuses, it's never a mistake. It's excused too, or put
   down to a colleague, unless it also waited for an unseen or unmarked action.
-- It's let off only if it waited for a colleague, or there was time left for an action that it waited
-  for. This takes it that nothing is timed after the clock stopped. Taps, calls, Stop and Undo are proved
-  to keep that, and the dialog for correcting a time is only tested.
+- It's let off only if it waited for a colleague, or there was time left for it or for an action that
+  it waited for.
+
+What's said of time left takes it that nothing is timed after the clock stopped. Taps, calls, Stop and
+Undo are proved to keep that, and the dialog for correcting a time is only tested.
 
 **The results,** in [promises/results.stet](site/src/promises/results.stet):
 

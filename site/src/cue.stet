@@ -56,8 +56,8 @@ pub fn cue(plan: Plan, record: Record, step: Step) -> Time? {
   last_opening(gates, called_at(record, step))
 }
 
-// A canceled step that went unseen may have been done before the call. This is the earliest that a
-// cue can then have come, where `cue` gives the latest.
+// The earliest that a cue can have come, going only by what was seen. It's sooner than `cue` where
+// a canceled step went unseen, since that may have been done before the call.
 pub fn earliest_cue(plan: Plan, record: Record, step: Step) -> Time {
   seen = plan.prerequisites(step).filter(earlier => not record.is_unseen(earlier.id))
   gates = seen.map(earlier => gate(record, earlier, moment_of(record, step)))

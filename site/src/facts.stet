@@ -130,9 +130,13 @@ pub spec fn waited_for(steps: [Step], record: Record, waiting: Step, earlier: St
       and (last == earlier or waited_for(rest, record, last, earlier)))
 }
 
-// Whether a step had its cue, and the clock was stopped before its deadline, or within 15 seconds
-// if it has none.
+// Whether the clock was stopped before a step's deadline, or within 15 seconds of its cue if it has
+// none, or too soon for one that was still waiting.
 pub spec fn had_time_left(plan: Plan, record: Record, step: Step) -> Bool {
+  if plan.steps.any(earlier => step.after.has(earlier.id) and is_outstanding(record, earlier)) {
+    return cannot_have_run_out(plan, record, step)
+  }
+
   any cued: Time {
     was_cued_at(plan, record, step, cued, record.length)
       and record.length - cued < (step.within else 15) * 10

@@ -1,7 +1,8 @@
 // Judges one step of a record against the drill.
 import ./cue { Gate, canceled_at, cue, earliest_cue, gate, is_uncalled }
 import ./drill { Drill, Plan, Step, StepId, waits_only_for_earlier }
-import ./facts { fits_the_clock, had_time_left, is_outstanding, waited_for, was_left_out }
+import ./facts { cannot_have_run_out, fits_the_clock, had_time_left, is_outstanding, waited_for }
+import ./facts { was_left_out }
 import ./record { Record, Time, tenths_a_second }
 
 part promises/blame
@@ -87,8 +88,8 @@ fn excuse(plan: Plan, record: Record, step: Step) -> Doubt? {
     }
   }
 
-  causes = causes_of(plan, record, step)
-  theirs = causes.filter(cause => cause.station != step.station)
+  chain = undone_chain(plan, record, step)
+  theirs = causes_in(plan, record, chain).filter(cause => cause.station != step.station)
   omitted = theirs.filter(cause => is_shut(record, cause))
   if to_blame(plan, record, omitted) is some(cause) {
     prove every other: Step {
@@ -100,10 +101,10 @@ fn excuse(plan: Plan, record: Record, step: Step) -> Doubt? {
 
   // An omission that the clock excuses would have held this step back, whatever went unseen.
   is_held_back = not omitted.is_empty()
-    or causes.any(cause => is_shut(record, cause) and had_time(plan, record, cause))
+    or chain.any(link => is_shut(record, link) and had_time(plan, record, link))
   if not is_held_back and theirs.first() is some(cause) { return :cue_unseen(cause.id) }
 
-  if causes.any(cause => had_time(plan, record, cause)) { :cut_short } else { none }
+  if chain.any(link => had_time(plan, record, link)) { :cut_short } else { none }
 }
 
 // The omission to name. One that was its trainee's own mistake comes ahead of one that may have had
@@ -116,28 +117,38 @@ fn to_blame(plan: Plan, record: Record, omitted: [Step]) -> Step? {
     invariant is_best_to_blame(plan, record, omitted[..at], doubtful)
     invariant every other in omitted[..at] { not is_own_doing(plan, record, other) }
 
-    its_causes = causes_of(plan, record, cause)
-    if its_causes.any(link => had_time(plan, record, link)) { continue }
-    if its_causes.all(link => link.station == cause.station) { return cause }
+    chain = undone_chain(plan, record, cause)
+    if chain.any(link => had_time(plan, record, link)) { continue }
+    if causes_in(plan, record, chain).all(link => link.station == cause.station) { return cause }
     if doubtful is none { doubtful = cause }
   }
 
   doubtful
 }
 
-// Whether the clock was stopped before a step's deadline, or within the grace of one that has no
-// deadline and is marked not done.
+// Whether the clock was stopped before a step's deadline, or within the grace of one that has none
+// and may have had its cue. One that's still waiting can't be timed from any sooner than what was
+// seen.
 fn had_time(plan: Plan, record: Record, step: Step) -> Bool {
-  if due(plan, record, step) is some(last) { return last > record.length }
+  is_waiting = plan.prerequisites(step).any(earlier => is_undone(record, earlier))
+  start = if is_waiting {
+    earliest_cue(plan, record, step)
+  } else {
+    cue(plan, record, step) else return false
+  }
 
-  is_shut(record, step) and cue(plan, record, step) is some(cued) and cued + grace > record.length
+  if step.within is some(allowed) { return start + allowed * tenths_a_second > record.length }
+
+  was_free(plan, record, step) and start + grace > record.length
 }
 
-// The places where the chain that leads to an undone step may have broken.
-fn causes_of(plan: Plan, record: Record, step: Step) -> List<Step> {
-  claim every link: Step { result.has(link) == is_cause(plan, record, step, link) }
+// The places where a chain of undone steps may have broken.
+fn causes_in(plan: Plan, record: Record, chain: [Step]) -> List<Step> {
+  claim every link: Step {
+    result.has(link) == (chain.has(link) and is_free(plan, record, link))
+  }
 
-  undone_chain(plan, record, step).filter(link => was_free(plan, record, link))
+  chain.filter(link => was_free(plan, record, link))
 }
 
 // A step, and all that it waits for through steps that aren't known to be done.
@@ -159,8 +170,9 @@ fn undone_chain(plan: Plan, record: Record, step: Step) -> List<Step> {
           or any link in chain { waited_for(plan.steps[..at], record, link, found) })
     }
 
-    is_undone = gate(record, earlier, record.length) is :shut | :unknown
-    if is_undone and chain.any(link => link.after.has(earlier.id)) { chain.push(earlier) }
+    if is_undone(record, earlier) and chain.any(link => link.after.has(earlier.id)) {
+      chain.push(earlier)
+    }
   }
 
   chain
@@ -171,6 +183,12 @@ fn was_free(plan: Plan, record: Record, step: Step) -> Bool {
   claim result == is_free(plan, record, step)
 
   not plan.prerequisites(step).any(earlier => is_shut(record, earlier))
+}
+
+fn is_undone(record: Record, step: Step) -> Bool {
+  claim result == is_outstanding(record, step)
+
+  gate(record, step, record.length) is :shut | :unknown
 }
 
 fn is_shut(record: Record, step: Step) -> Bool {

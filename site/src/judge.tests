@@ -86,13 +86,26 @@ test "a step with no deadline has 15 seconds, whoever or whatever gave its cue" 
   }
 }
 
-test "the 15 seconds are only for a step that's marked not done, and has a cue" {
+test "the 15 seconds are only for a step that may have had its cue" {
   own: List<Step> = [step(1, ana), step(2, ana, after: [1])]
-  expect outcomes(own, record_of([:unseen, :missed], length: 10))
+  expect outcomes(own, record_of([:unseen, :missed], length: 149))
+    == [:doubt(:unseen), :doubt(:cut_short)]
+  expect outcomes(own, record_of([:unseen, :missed], length: 150))
     == [:doubt(:unseen), :mistake(:missed)]
+
+  after_an_omission: List<Step> = [step(1, ana, within: 1), step(2, ana, after: [1])]
+  expect last(after_an_omission, record_of([:missed, :missed], length: 10)) == :mistake(:missed)
 
   never_cued: List<Step> = [step(1, ben, condition: :if_called(fire)), step(2, ana, after: [1])]
   expect last(never_cued, record_of([none, :missed], length: 10)) == :mistake(:missed)
+}
+
+test "a deadline can't start before the colleague acts, whatever else it waited for" {
+  steps: List<Step> = [step(1, ana), step(2, ben), step(3, ana, after: [1, 2], within: 6)]
+  for own in [record.Mark.unseen, record.Mark.missed] {
+    expect last(steps, record_of([own, :done(841), :missed])) == :doubt(:cut_short)
+    expect last(steps, record_of([own, :done(840), :missed])) == :mistake(:missed)
+  }
 }
 
 test "what waits for an omission that had time is cut short, despite an unseen or own one" {

@@ -3,8 +3,7 @@
 import ./cue { cue, earliest_cue, moment_of }
 import ./drill { Plan, StationId, Step, StepId }
 import ./facts { was_allowed, was_called, was_cued_at, was_cued_since, was_in_order, was_required }
-import ./facts { cannot_have_run_out, fits_the_clock, is_outstanding, is_unseen, was_left_out }
-import ./facts { was_still_to_do }
+import ./facts { is_unseen, was_still_to_do }
 import ./judge { Mistake, Outcome, judge }
 import ./record { Mark, Record, Time }
 import ./verdict { crew_verdict, is_mistake, reason, verdict }
@@ -208,21 +207,6 @@ pub proof fn nobody_is_charged_while_they_had_time(
   claim if not had_time { judge(plan, record, step) is :mistake(:missed) }
 
   cue_is_found(plan, record, step, cued)
-}
-
-// Whatever else a step still waited for, its time can't have begun before something that it waits
-// for was seen to happen. Only the 15 seconds are lost where an earlier step was left out.
-pub proof fn nobody_is_charged_before_their_time_can_have_run_out(
-  plan: Plan,
-  record: Record,
-  step: Step,
-  pending: Step,
-) {
-  require was_left_out(record, step) and fits_the_clock(record)
-  require plan.steps.has(pending) and step.after.has(pending.id) and is_outstanding(record, pending)
-  require cannot_have_run_out(plan, record, step)
-
-  claim judge(plan, record, step) is :doubt(_)
 }
 
 // A debrief says that somebody left a colleague with no cue only where that step is judged blocked.

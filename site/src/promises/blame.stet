@@ -100,6 +100,24 @@ spec fn follows_a_gap(plan: Plan, record: Record, step: Step) -> Bool {
   }
 }
 
+// Whatever else a step still waited for, its time can't have begun before something that it waits
+// for was seen to happen. Only the 15 seconds are lost where an earlier step was left out.
+pub proof fn nobody_is_charged_before_their_time_can_have_run_out(
+  plan: Plan,
+  record: Record,
+  step: Step,
+  pending: Step,
+) {
+  require was_left_out(record, step) and fits_the_clock(record)
+  require plan.steps.has(pending) and step.after.has(pending.id) and is_outstanding(record, pending)
+  require cannot_have_run_out(plan, record, step)
+
+  claim judge(plan, record, step) is :doubt(_)
+
+  prove earliest_cue(plan, record, step) + (step.within else 15) * 10 > record.length
+  prove had_time(plan, record, step)
+}
+
 // The clock's excuse passes down a chain, unless a colleague's omission is named instead. Where the
 // record has gaps, the step may only be left in doubt.
 pub proof fn what_waited_for_an_excused_step_is_excused(
@@ -150,7 +168,8 @@ pub proof fn no_omission_is_excused_without_cause(plan: Drill, record: Record, s
   }
 
   prove every link: Step {
-    if is_cause(plan, record, step, link) and had_time(plan, record, link) {
+    if (link == step or waited_for(plan.steps, record, step, link))
+        and had_time(plan, record, link) {
       had_time_left(plan, record, link)
     }
   } by {

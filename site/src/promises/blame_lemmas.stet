@@ -15,7 +15,7 @@ spec fn is_free(plan: Plan, record: Record, step: Step) -> Bool {
 // Whether there was still time for a step, or for one that it was waiting for.
 spec fn was_cut_short(plan: Plan, record: Record, step: Step) -> Bool {
   any link: Step {
-    is_cause(plan, record, step, link) and had_time(plan, record, link)
+    (link == step or waited_for(plan.steps, record, step, link)) and had_time(plan, record, link)
   }
 }
 
@@ -106,9 +106,11 @@ proof fn causes_carry_over(plan: Plan, record: Record, waiting: Step, earlier: S
   claim if was_cut_short(plan, record, earlier) { was_cut_short(plan, record, waiting) }
 
   prove every link: Step {
-    if is_cause(plan, record, earlier, link) { is_cause(plan, record, waiting, link) }
+    if waited_for(plan.steps, record, earlier, link) {
+      waited_for(plan.steps, record, waiting, link)
+    }
   } by {
-    if link != earlier { waits_through(plan.steps, record, waiting, earlier, link) }
+    waits_through(plan.steps, record, waiting, earlier, link)
   }
 }
 
@@ -151,6 +153,7 @@ proof fn time_left_is_in_the_record(plan: Plan, record: Record, step: Step) {
 
   claim had_time_left(plan, record, step)
 
-  spec cued = cue(plan, record, step) else 0
-  prove facts.was_cued_at(plan, record, step, cued, record.length)
+  if cue(plan, record, step) is some(cued) {
+    prove facts.was_cued_at(plan, record, step, cued, record.length)
+  }
 }
