@@ -1,4 +1,4 @@
-import test_tabs { css, open_tab, role, wait }
+import test_tabs { BrowserTab, css, open_tab, role, wait }
 import ../steps { note, open_sheet, start_drill }
 
 with test_tabs
@@ -101,15 +101,27 @@ test "two tabs share a sheet, and neither undoes the other's taps" {
   expect first.is_disabled("Undo") and second.is_enabled("Undo")
 }
 
+fn tap_together(tab: BrowserTab, first: Str, second: Str) {
+  tab.finger_down(first, 20.0, 20.0, finger: 1)
+  tab.finger_down(second, 20.0, 20.0, finger: 2)
+  tab.finger_up(finger: 1)
+  tab.finger_up(finger: 2)
+}
+
 test "two fingers can tap two trainees at once" {
   tab = start_drill()
   tab.click("Amara: Order evacuation")
   wait(1s)
-  tab.finger_down("Ben: Shout commands", 20.0, 20.0, finger: 1)
-  tab.finger_down("Dev: Shout commands", 20.0, 20.0, finger: 2)
-  tab.finger_up(finger: 1)
-  tab.finger_up(finger: 2)
+  tap_together(tab, "Ben: Shout commands", "Dev: Shout commands")
   expect [note(tab, "Ben: Shout commands"), note(tab, "Dev: Shout commands")] == ["1.0 s", "1.0 s"]
+}
+
+test "a complication that's announced while another finger taps is recorded" {
+  tab = start_drill()
+  wait(1s)
+  tap_together(tab, "Amara: Order evacuation", "Announce R1 blocked")
+  expect note(tab, "Amara: Order evacuation") == "1.0 s"
+  expect tab.texts(css(".called b")) == ["R1 blocked at 1.0 s"]
 }
 
 test "a double tap on Start leaves the stopwatch running" {
