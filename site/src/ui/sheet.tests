@@ -124,6 +124,34 @@ test "a complication that's announced while another finger taps is recorded" {
   expect tab.texts(css(".called b")) == ["R1 blocked at 1.0 s"]
 }
 
+// All that the sheet shows of the record.
+fn noted(tab: BrowserTab) -> List<Text> { tab.texts(css(".tile small, .call b")) }
+
+test "any two observations are recorded alike with a mouse, one finger or two at once" {
+  set_time_limit(120s)
+  tab = start_drill()
+  blank = noted(tab)
+  for first in ["Amara: Open door", "Unseen Ben: Check outside", "Announce R1 blocked"] {
+    for second in ["Dev: Open door", "Unseen Chloe: Open door", "Announce L2 slide fails"] {
+      var results = List<List<Text>>()
+      for fingers in 0..=2 {
+        match fingers {
+          0 => for control in [first, second] { tab.click(control) }
+          1 => for control in [first, second] { tab.tap(control) }
+          else => tap_together(tab, first, second)
+        }
+
+        results.push(noted(tab))
+        for _ in 0..2 { tab.press("control+z") }
+        expect noted(tab) == blank and tab.is_disabled("Undo")
+      }
+
+      expect results[1] == results[0]
+      expect results[2] == results[0]
+    }
+  }
+}
+
 test "a double tap on Start leaves the stopwatch running" {
   tab = open_sheet()
   tab.double_click(css(".controls button:nth-of-type(2)"))
