@@ -11,7 +11,8 @@ sample drills are made up, and aren't any airline's procedures.
 
 1. Pick a drill, name the crew and open the tap sheet. Or choose **See an example debrief**.
 2. Press **Start drill**. Tap each action as it happens, or its crossed eye if you couldn't see. Tap
-   a complication as you announce it.
+   a complication as you announce it. These can be tapped with several fingers at once, but Clear, Undo
+   and Stop take just one, so that a resting thumb can't set them off.
 3. Press **Stop**. Mark what's left as not done or unseen, and tap anything whose time needs correcting.
 4. Open the **Debrief**. Each trainee has a tab, which can take a note and be printed.
 

@@ -3,6 +3,7 @@ import icons { Icon }
 import ../drill { Complication }
 import ../session { Session }
 import ../words { seconds }
+import ./fingers
 
 pub view CallBar(session: Session, on.call: Complication) {
   <div class="calls" role="group" aria-label="Complications">
@@ -14,6 +15,7 @@ pub view CallBar(session: Session, on.call: Complication) {
         aria-label="Announce {complication.name}"
         disabled={session.stopwatch is :ready}
         on.click={on.call(complication)}
+        on.pointerup={if session.is_running() and fingers.makes_no_click(event) { on.call(complication) }}
       >
         <Icon name={icons.megaphone}/>
         <span>

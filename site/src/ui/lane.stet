@@ -5,6 +5,7 @@ import ../drill { Station, Step, StepId }
 import ../record { Mark }
 import ../session { Session }
 import ../tiles { Look, tile }
+import ./fingers
 
 pub view Lane(session: Session, station: Station, on.tap: Step, on.mark: (StepId, Mark?)) {
   name = session.name_at(station.id)
@@ -33,7 +34,7 @@ view StepTile(session: Session, step: Step, on.tap, on.mark: Mark?) {
   label = "{session.name_at(step.station)}: {step.title}"
 
   <li class="tile" data-look={shown.look.name}>
-    // Two fingers that tap at once make no click, so each is heard as it lifts.
+    // A second tap changes nothing, so any finger is heard as it lifts, even if a click follows.
     <button
       class="plain face"
       aria-label={label}
@@ -63,6 +64,7 @@ view StepTile(session: Session, step: Step, on.tap, on.mark: Mark?) {
         data-tip="I didn't see"
         disabled={session.stopwatch is :ready}
         on.click={on.mark(:unseen)}
+        on.pointerup={if session.is_running() and fingers.makes_no_click(event) { on.mark(:unseen) }}
       >
         <Icon name={icons.eye_off}/>
       </button>

@@ -9,6 +9,7 @@ import ../session { Session }
 import ./archive
 import ./call_bar { CallBar }
 import ./correction { CallDialog, MarkDialog }
+import ./fingers
 import ./frame { NotFound }
 import ./hint { Hint }
 import ./lane { Lane }
@@ -90,7 +91,11 @@ view Sheet(id: Text, session: Session) {
   }
 
   <title>"Tap sheet: {session.drill.name}"</title>
-  <main class="sheet" on.keydown={if @keys.press(event, [undo_key]) is not none { undo_last() }}>
+  <main
+    class="sheet"
+    on.keydown={if @keys.press(event, [undo_key]) is not none { undo_last() }}
+    on.pointerdown={fingers.note_press(event)}
+  >
     <header class="dark">
       <div class="heading">
         <a class="button ghost icon" href="/" aria-label="Assessments">
