@@ -58,3 +58,19 @@ test "the actions left over can be marked singly or all at once" {
   tab.click("Not announced")
   expect note(tab, "Chloe: Inflate by hand") == "If L2 slide fails"
 }
+
+test "a canceled action needs a mark if somebody went past it before the call" {
+  tab = start_drill()
+  wait(10s)
+  tab.click("Ben: Report front clear")
+  wait(5s)
+  tab.click("Announce R1 blocked")
+  expect note(tab, "Ben: Report front clear") == "10.0 s · cue unknown"
+  expect note(tab, "Ben: Open door") == "Must not: R1 blocked"
+
+  tab.click("Stop")
+  expect note(tab, "Ben: Open door") == "Needs a mark"
+  tab.click("All not done")
+  expect note(tab, "Ben: Report front clear") == "10.0 s · out of order"
+  expect note(tab, "Ben: Open door") == "Must not: R1 blocked"
+}
