@@ -15,7 +15,9 @@ pub view CallBar(session: Session, on.call: Complication) {
         aria-label="Announce {complication.name}"
         disabled={session.stopwatch is :ready}
         on.click={on.call(complication)}
-        on.pointerup={if session.is_running() and fingers.makes_no_click(event) { on.call(complication) }}
+        on.pointerup={
+          if session.is_running() and fingers.makes_no_click(event) { on.call(complication) }
+        }
       >
         <Icon name={icons.megaphone}/>
         <span>

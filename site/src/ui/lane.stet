@@ -64,7 +64,9 @@ view StepTile(session: Session, step: Step, on.tap, on.mark: Mark?) {
         data-tip="I didn't see"
         disabled={session.stopwatch is :ready}
         on.click={on.mark(:unseen)}
-        on.pointerup={if session.is_running() and fingers.makes_no_click(event) { on.mark(:unseen) }}
+        on.pointerup={
+          if session.is_running() and fingers.makes_no_click(event) { on.mark(:unseen) }
+        }
       >
         <Icon name={icons.eye_off}/>
       </button>
