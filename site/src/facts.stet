@@ -93,14 +93,18 @@ pub spec fn was_cued_since(plan: Plan, record: Record, step: Step, since: Int, n
 // Whether the record shows that a step hadn't been done by this time, though it had to be waited
 // for.
 pub spec fn was_still_to_do(record: Record, step: Step, at: Int) -> Bool {
-  is_known = match record.marks.get(step.id) {
-    some(:done(_) | :missed) => true
-    some(:unseen) => false
-    // A canceled step needs no mark, and is then taken not to have been done.
-    none => step.condition is :unless_called(id) and record.calls.has(id)
-  }
+  record.marks.get(step.id) is some(:done(_) | :missed) and not was_cleared(record, step, at)
+}
 
-  is_known and not was_cleared(record, step, at)
+// Whether the assessor has to say what became of a step. She needn't for a canceled one, unless
+// somebody went past it while it still had to be waited for.
+pub spec fn needs_a_mark(plan: Plan, record: Record, step: Step) -> Bool {
+  was_required(record, step)
+    or (step.condition is :unless_called(id) and any later in plan.steps {
+      later.after.has(step.id)
+        and record.marks.get(later.id) is some(:done(at))
+        and not was_called(record, id, at)
+    })
 }
 
 // Whether the drill asked for a step, and it's marked not done.

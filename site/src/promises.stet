@@ -3,7 +3,7 @@
 import ./cue { cue, earliest_cue, moment_of }
 import ./drill { Plan, StationId, Step, StepId }
 import ./facts { was_allowed, was_called, was_cued_at, was_cued_since, was_in_order, was_required }
-import ./facts { is_unseen, was_still_to_do }
+import ./facts { is_unseen, needs_a_mark, was_still_to_do }
 import ./judge { Mistake, Outcome, judge }
 import ./record { Mark, Record, Time }
 import ./verdict { crew_verdict, is_mistake, reason, verdict }
@@ -60,10 +60,15 @@ pub proof fn a_step_that_breaks_the_order_or_a_call_is_a_mistake(
 pub proof fn nothing_is_found_without_a_mark(plan: Plan, record: Record, step: Step) {
   spec outcome = judge(plan, record, step)
   spec mark = record.marks.get(step.id)
-  spec is_required = was_required(record, step)
+  spec is_wanted = if mark is none {
+    needs_a_mark(plan, record, step)
+  } else {
+    was_required(record, step)
+  }
+
   claim (outcome is :doubt(:unseen)) == (mark is some(:unseen))
-  claim (outcome is :doubt(:unmarked)) == (mark is none and is_required)
-  claim (outcome is :not_needed) == (mark is none | some(:missed) and not is_required)
+  claim (outcome is :doubt(:unmarked)) == (mark is none and is_wanted)
+  claim (outcome is :not_needed) == (mark is none | some(:missed) and not is_wanted)
   claim if outcome is :correct { mark is some(:done(_)) }
   claim if outcome is :mistake(:missed) { mark is some(:missed) }
 }

@@ -62,11 +62,12 @@ pub proof fn a_faultless_trainee_passes(plan: Plan, record: Record, done: Step) 
   claim verdict(plan, record, done.station) is :pass
 }
 
-// Whether each of a trainee's required steps has a mark, and none that's critical went unseen.
+// Whether each of a trainee's steps has any mark that it needs, and none that's critical went
+// unseen.
 spec fn is_fully_marked(plan: Plan, record: Record, station: StationId) -> Bool {
   every step in plan.steps {
     if step.station == station {
-      (record.marks.has(step.id) or not was_required(record, step))
+      (record.marks.has(step.id) or not needs_a_mark(plan, record, step))
         and not (step.is_critical and is_unseen(record, step))
     }
   }
