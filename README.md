@@ -38,10 +38,6 @@ be judged, but is still named as leaving others with no cue, unless there's a re
 mistake, however soon the clock is stopped, if it follows the trainee's own real omission, or waited only
 for a response that was never called for.
 
-**Should a canceled action need a mark if somebody went past it before the call?** It needs none, and is
-then taken not to have been done, so they're told that they went without it. Marking it unseen, or giving
-it a time, puts that right.
-
 ## The rules
 
 - Any order that satisfies the drill's dependencies is accepted. Times are in tenths of a second, and
@@ -81,7 +77,9 @@ it a time, puts that right.
 - A complication that forbids an action also excuses it, even if it was overdue, and releases those
   that waited for it. Nobody has to wait for the response to a complication that hasn't been called,
   and an action that waits for nothing else then has no deadline.
-- The call releases them even if the forbidden action went unseen. It may have been done sooner, so a
+- A forbidden action needs no mark, unless somebody went past it before the call. Then it needs one
+  just as a required action does.
+- The call releases those that waited even if the forbidden action went unseen. It may have been done sooner, so a
   deadline that waits for it is missed if it's missed from the call, and met if it's met however early
   that was. In between, the action is in order but can't be timed, and counts neither way.
 - A delay that's passed on is the time by which a cue would have come sooner if colleagues had met
@@ -102,7 +100,7 @@ panics. The terms that they use, such as *cue*, are defined from the marks and c
   had been done, canceled or not yet called for, and the complications allowed it. A canceled action
   counts even if it's marked unseen.
 - Any other action that was done is the trainee's mistake if it was forbidden, wasn't called for, or went
-  ahead of an action that the record shows was still to do. Otherwise it can't be judged.
+  ahead of an action whose mark shows that it was still to do. Otherwise it can't be judged.
 - An action that's unseen or has no mark is never a mistake, and never correct. Nor is one that wasn't
   required and wasn't done.
 - An accepted action is late exactly when it takes longer than it's allowed from its cue, and by exactly
@@ -134,8 +132,8 @@ Undo are proved to keep that, and the dialog for correcting a time is only teste
 
 **The results,** in [promises/results.stet](site/src/promises/results.stet):
 
-- An unseen critical action makes its trainee's result, and the crew's, incomplete. So does a required
-  action with no mark.
+- An unseen critical action makes its trainee's result, and the crew's, incomplete. So does an action
+  that needs a mark and has none.
 - Apart from that, a trainee is *not passed* exactly when they made a critical mistake, or more minor ones
   than the drill allows. Otherwise they pass if they were seen to do something and each critical action
   is correct or wasn't needed, and are incomplete if not.

@@ -17,11 +17,9 @@ pub fn gate(record: Record, earlier: Step, now: Time) -> Gate {
   canceled = canceled_at(record, earlier)
   match record.marks.get(earlier.id) {
     some(:done(at)) => :open(min(at, canceled else at))
-    // An unseen step may have been done at any time, until a call makes that needless.
-    some(:unseen) => if canceled is some(at) and at <= now { :open(at) } else { :unknown }
-    _ if canceled is some(at) => :open(at)
-    some(:missed) => :shut
-    none => :unknown
+    some(:missed) => if canceled is some(at) { :open(at) } else { :shut }
+    // It may have been done at any time, until a call makes that needless.
+    some(:unseen) | none => if canceled is some(at) and at <= now { :open(at) } else { :unknown }
   }
 }
 

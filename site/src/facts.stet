@@ -116,8 +116,8 @@ pub spec fn was_left_out(record: Record, step: Step) -> Bool {
 pub spec fn is_outstanding(record: Record, step: Step) -> Bool {
   match record.marks.get(step.id) {
     some(:done(_)) => false
-    some(:unseen) => not was_cleared(record, step, record.length)
-    some(:missed) | none => was_required(record, step)
+    some(:missed) => was_required(record, step)
+    some(:unseen) | none => not was_cleared(record, step, record.length)
   }
 }
 

@@ -35,6 +35,7 @@ pub fn judge(plan: Plan, record: Record, step: Step) -> Outcome {
   mark = record.marks.get(step.id)
   if mark is some(:done(at)) { return judge_done(plan, record, step, at) }
   if mark is some(:unseen) { return :doubt(:unseen) }
+  if mark is none and was_passed_before_its_ban(plan, record, step) { return :doubt(:unmarked) }
   if not is_required(record, step) { return :not_needed }
   if mark is none { return :doubt(:unmarked) }
 
@@ -44,6 +45,14 @@ pub fn judge(plan: Plan, record: Record, step: Step) -> Outcome {
 // Whether the drill asks for a step, given the complications that were called.
 pub fn is_required(record: Record, step: Step) -> Bool {
   canceled_at(record, step) is none and not is_uncalled(record, step, record.length)
+}
+
+// Whoever went past a step before it was canceled can't be judged until that step has a mark.
+fn was_passed_before_its_ban(plan: Plan, record: Record, step: Step) -> Bool {
+  canceled = canceled_at(record, step) else return false
+  plan.steps.any(later => {
+    later.after.has(step.id) and record.done_at(later.id) is some(at) and at < canceled
+  })
 }
 
 // The last moment at which a step is on time, if it has a deadline and that has started.

@@ -155,6 +155,15 @@ test "a canceled step is a mistake only if it's done after the call" {
   expect last(steps, record_of([:missed])) == :mistake(:missed)
 }
 
+test "a canceled step needs a mark only if somebody went past it before the call" {
+  steps: List<Step> = [step(1, ana, condition: :unless_called(fire)), step(2, ben, after: [1])]
+  expect outcomes(steps, record_of([none, :done(50)], fire_at: 50)) == [:not_needed, :correct]
+  expect outcomes(steps, record_of([none, :done(49)], fire_at: 50))
+    == [:doubt(:unmarked), :doubt(:cue_unseen(StepId(1)))]
+  expect outcomes(steps, record_of([:missed, :done(49)], fire_at: 50))
+    == [:not_needed, :mistake(:out_of_order(StepId(1)))]
+}
+
 test "a response is needed, and timed, from its call" {
   steps: List<Step> = [step(1, ana, within: 4, condition: :if_called(fire))]
   expect last(steps, record_of([none])) == :not_needed

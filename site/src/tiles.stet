@@ -27,9 +27,12 @@ pub fn tile(session: Session, step: Step) -> Tile {
   match session.record.marks.get(step.id) {
     some(:done(at)) => done_tile(outcome, at)
     some(:unseen) => Tile { look: :unseen, note: "Unseen" }
+    none if session.stopwatch is :stopped and outcome is :doubt(:unmarked) => Tile {
+      look: :unmarked,
+      note: "Needs a mark",
+    }
     _ if not is_required(session.record, step) => spare_tile(session.drill, step.condition)
     some(:missed) => missed_tile(outcome)
-    none if session.stopwatch is :stopped => Tile { look: :unmarked, note: "Needs a mark" }
     none => pending_tile(session, step)
   }
 }

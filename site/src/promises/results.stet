@@ -89,6 +89,8 @@ pub proof fn a_critical_mistake_fails_a_trainee(plan: Plan, record: Record, step
   } else {
     given is :incomplete
   }
+
+  a_gap_in_the_record_leaves_the_result_incomplete(plan, record, step.station)
 }
 
 // Where there's no critical mistake, the drill's allowance alone decides who is Not passed.
