@@ -1,4 +1,5 @@
-import ./fixtures { ana, ben, cat, drill_of, fire, step }
+import ./fixtures { ana, ben, cat, drill_of, fire, record_of, step }
+import ./judge { judge }
 import ./rehearsal { draw_scripts }
 import ./samples
 
@@ -43,6 +44,15 @@ test "removing a complication removes its responses, and lifts its bans" {
     step(2, ana, condition: :if_called(fire)),
   ])
   expect without_complication(plan, fire).steps == [step(1, ana)]
+}
+
+test "removing a complication doesn't time what followed its response from the start" {
+  plan = drill_of([step(1, ana, condition: :if_called(fire)), step(2, ben, after: [1], within: 5)])
+  record = record_of([none, :done(300)])
+  expect judge(plan, record, plan.steps[1]) == :correct
+
+  rest = without_complication(plan, fire)
+  expect judge(rest, record, rest.steps[0]) == :correct
 }
 
 type Number = Int where 1 <= it <= 24
