@@ -1,6 +1,6 @@
 import ./fixtures { ana, ben, cat, drill_of, fire, record_of, step }
 import ./judge { judge }
-import ./rehearsal { draw_scripts }
+import ./rehearsal { Script, draw_scripts, full_length, play, record_of_play }
 import ./samples
 
 fn ids(steps: [Step]) -> List<Int> { steps.map(it => Int(it.id)) }
@@ -94,6 +94,20 @@ test "removing a step or a station neither frees nor adds any order among the re
         expect ancestors(rest, kept)
           == ancestors(plan, before).filter(id => ids(rest.steps).has(id))
       }
+    }
+  }
+}
+
+test "removing a complication changes no finding in a run where it wasn't called" (seed: u64) {
+  for drawn in draw_scripts(seed)[..100] {
+    var script = Script { ..drawn, stop: full_length }
+    _ = script.calls.swap_remove(fire)
+    record = record_of_play(script, play(script))
+    rest = without_complication(script.plan, fire)
+    before = script.plan.steps.filter(it => it.condition != :if_called(fire))
+    expect ids(rest.steps) == ids(before)
+    for at, kept in rest.steps {
+      expect judge(rest, record, kept) == judge(script.plan, record, before[at])
     }
   }
 }
