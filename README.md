@@ -86,6 +86,9 @@ for a response that was never called for.
   their deadlines. So a slow action with no deadline passes on no delay. It can be understated
   where an action went unseen, or where hurrying would have put an action ahead of a call.
 - The crew's result says how many required actions are marked not done, whether excused or not.
+- Deleting an action makes those that waited for it wait for what it did. Deleting a complication leaves
+  the drill as it ran when that wasn't called, so an action that waited only for its responses loses its
+  deadline.
 - A drill has one to six stations, and the clock stops by itself after an hour.
 
 ## What's proved

@@ -49,7 +49,9 @@ pub fn with_station(plan: Drill, station: Station) -> Drill? {
 }
 
 pub fn without_station(plan: Drill, id: StationId) -> Drill? {
-  rest = without_steps(plan, plan.steps_of(id))
+  var rest = plan
+  for step in plan.steps_of(id) { rest = without_step(rest, step.id) }
+
   Drill.of(Plan { ..rest, stations: rest.stations.filter(station => station.id != id) })
 }
 
@@ -64,21 +66,20 @@ pub fn with_complication(plan: Drill, complication: Complication) -> Drill {
   Plan { ..plan, complications }
 }
 
-// What's left is the drill as it ran when this complication wasn't called.
+// What's left is the drill as it ran when this complication wasn't called. Nobody waited for its
+// responses then, so they hand nothing on, and a step that waited only for them had no deadline.
 pub fn without_complication(plan: Drill, id: ComplicationId) -> Drill {
-  var rest: Plan = without_steps(plan, plan.steps.filter(step => step.condition == :if_called(id)))
+  responses = plan.steps.filter(step => step.condition == :if_called(id)).map(step => step.id)
+  var rest = Plan { ..plan, steps: plan.steps.filter(step => not responses.has(step.id)) }
   for edit step in rest.steps {
     if step.condition == :unless_called(id) { step.condition = :always }
+    if step.after.is_empty() { continue }
+
+    step.after.retain(earlier => not responses.has(earlier))
+    if step.after.is_empty() and step.condition is not :if_called(_) { step.within = none }
   }
 
   rest.complications.retain(complication => complication.id != id)
-  rest
-}
-
-fn without_steps(plan: Drill, steps: [Step]) -> Drill {
-  var rest = plan
-  for step in steps { rest = without_step(rest, step.id) }
-
   rest
 }
 
