@@ -59,3 +59,21 @@ test "Undo doesn't take back another tab's work" {
   expect first.is_visible("Delete Complication 3") and second.is_visible("Delete Station 4")
   expect first.is_disabled("Undo")
 }
+
+test "a form that was left open doesn't overwrite an action that another tab has added" {
+  (first, second) = (open_tab("/drills/oven-fire"), open_tab("/drills/oven-fire"))
+  first.click("Edit Backup: Move oxygen away")
+  for control in [
+    "Edit Backup: Move oxygen away",
+    "Delete action",
+    "Add an action to Firefighter",
+  ] {
+    second.click(control)
+  }
+
+  second.type("Action", "Fetch gloves")
+  second.click("Save")
+  first.click("Save")
+  expect second.is_visible("Edit Firefighter: Fetch gloves")
+  expect first.has_text(role(:alert), "changed in another tab")
+}
