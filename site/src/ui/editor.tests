@@ -77,3 +77,46 @@ test "a form that was left open doesn't overwrite an action that another tab has
   expect second.is_visible("Edit Firefighter: Fetch gloves")
   expect first.has_text(role(:alert), "changed in another tab")
 }
+
+// Each leaves a question open in one tab, while another deletes that part and adds a new one.
+data StaleQuestion { ask: Text, replace: List<Text>, answer: Text }
+
+const stale_questions: List<StaleQuestion> = [
+  StaleQuestion {
+    ask: "Edit Backup: Move oxygen away",
+    replace: ["Edit Backup: Move oxygen away", "Delete action", "Add an action to Backup"],
+    answer: "Save",
+  },
+  StaleQuestion {
+    ask: "Edit Backup: Move oxygen away",
+    replace: ["Edit Backup: Move oxygen away", "Delete action", "Add an action to Backup"],
+    answer: "Delete action",
+  },
+  StaleQuestion {
+    ask: "Delete Backup",
+    replace: ["Delete Backup", "Delete", "Add a station"],
+    answer: "Delete",
+  },
+  StaleQuestion {
+    ask: "Delete Interphone dead",
+    replace: ["Delete Interphone dead", "Delete", "Add a complication"],
+    answer: "Delete",
+  },
+]
+
+test "no answer is applied to a part that has been replaced since it was asked for" {
+  question = stale_questions[each(0..4)]
+  (first, second) = (open_tab("/drills/oven-fire"), open_tab("/drills/oven-fire"))
+  first.click(question.ask)
+  for control in question.replace { second.click(control) }
+  if second.is_visible(css("dialog")) {
+    second.type("Action", "Fetch gloves")
+    second.click("Save")
+  }
+
+  saved = second.stored(:unsent, "drills")
+  expect saved is not none
+  first.click(question.answer)
+  expect second.stored(:unsent, "drills") == saved
+  expect first.has_text(css("body"), "changed in another tab")
+}
