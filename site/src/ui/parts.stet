@@ -1,19 +1,31 @@
 // The fields for a drill's stations and complications.
 import icons { Icon }
 import widgets/dialog
+import widgets/toasts
 import ../drill { Complication, ComplicationId, Drill, Name, Station, StationId, max_stations }
 import ../editing {
   unused_id, with_complication, with_station, without_complication, without_station,
 }
+import ./library
 
 // Asks first if deleting a part would take some of the drill's actions with it.
 fn may_delete(name: Str, actions: Int) -> Bool {
-  actions == 0
-    or await dialog.confirm(
-      "Delete “{name}” and its {actions.with_noun("action", "actions")}?",
-      accept: "Delete",
-      is_destructive: true,
-    )
+  if actions == 0 { return true }
+
+  changes_before = library.outside_changes
+  is_agreed = await dialog.confirm(
+    "Delete “{name}” and its {actions.with_noun("action", "actions")}?",
+    accept: "Delete",
+    is_destructive: true,
+  )
+
+  // The caller has the drill as it was when the question was asked, and would save that.
+  if is_agreed and library.outside_changes != changes_before {
+    toasts.show("A drill has been changed in another tab, so nothing was deleted.")
+    return false
+  }
+
+  is_agreed
 }
 
 // A field that goes back to its old name if it's left blank.

@@ -34,8 +34,13 @@ pub view StepDialog(plan: Drill, station: StationId, original: Step?, on.save: D
       condition: @condition,
     }
 
-    if with_step(plan, step) is some(edited) {
-      on.save(edited)
+    submit(with_step(plan, step))
+  }
+
+  // Another tab may have changed this step since the form was opened, or given its id to a new one.
+  fn submit(edited: Drill?) {
+    if edited is some(sound) and plan.step(@id) == original {
+      on.save(sound)
     } else {
       @problem = "The drill has been changed in another tab, and this no longer fits it."
     }
@@ -63,11 +68,7 @@ pub view StepDialog(plan: Drill, station: StationId, original: Step?, on.save: D
       if @problem is some(message) { <p class="alert danger" role="alert">{message}</p> }
       <footer>
         if original is some(step) {
-          <button
-            type="button"
-            class="ghost danger"
-            on.click={on.save(without_step(plan, step.id))}
-          >
+          <button type="button" class="ghost danger" on.click={submit(without_step(plan, step.id))}>
             "Delete action"
           </button>
         }
