@@ -61,3 +61,21 @@ test "the limit is drawn at its time, once the axis reaches it" {
   expect tab.texts(css(".tick")).last() == "90 s"
   expect tab.attribute(css(".limit"), "d")?.starts_with("M970") == true
 }
+
+test "no words are cut off at the end of the chart" {
+  tab = open_example()
+  for control in ["Tap sheet", "Chloe: Report rear clear"] { tab.click(control) }
+  tab.type("Done at (seconds)", "79.9")
+  for control in ["Save time", "Amara: Order crew out", "Not done", "Announce Injured passenger"] {
+    tab.click(control)
+  }
+
+  tab.type("Announced at (seconds)", "79.9")
+  for control in ["Save time", "Debrief"] { tab.click(control) }
+  expect tab.texts(css("[data-step='24'] .note")) == ["Not done · had time left"]
+
+  chart = tab.bounding_box(css("figure svg"))
+  for words in tab.bounding_boxes(css("figure text")) {
+    expect words.x + words.width <= chart.x + chart.width
+  }
+}
