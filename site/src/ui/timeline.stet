@@ -6,7 +6,7 @@ import ../session { Session }
 import ../tiles { tile }
 import ../words { shortened }
 
-const width = 1100
+const width = 1160  // This leaves room for a note, or the name of a call, past the end of the plot.
 const left = 180
 const plot_width = 790
 const row_height = 22
