@@ -17,8 +17,9 @@ sample drills are made up, and aren't any airline's procedures.
 4. Open the **Debrief**. Each trainee has a tab, which can take a note and be printed.
 
 Under **Drills** you can edit the stations, actions, deadlines and complications, and export or
-import a drill. An assessment keeps the drill as it was when its sheet was opened. Assessments are
-saved only in this browser, so print any that you must keep.
+import a drill. A name or a limit is saved when you press Enter or leave its field, and not if you go
+Back first. An assessment keeps the drill as it was when its sheet was opened. Assessments are saved
+only in this browser, so print any that you must keep.
 
     stet run --watch    # serves it at http://127.0.0.1:8080
     stet prove          # proves the claims
@@ -37,6 +38,21 @@ be judged, but is still named as leaving others with no cue, unless there's a re
 **Should the 15.0 s cover an action that had no cue?** They don't. So an omission with no deadline is a
 mistake, however soon the clock is stopped, if it follows the trainee's own real omission, or waited only
 for a response that was never called for.
+
+**When does a deadline start if a colleague answered a complication before it was called?** Say that Ana
+does so at 10.0 s, the call comes at 50.0, and Ben has 5 s from her action. At 49.0 he has no deadline and
+is correct, but at 51.0 he's 36.0 s late. It could start at the call instead.
+
+**Should a call excuse an action that was already overdue?** It does. A trainee who never opens a door
+passes if it's blocked a minute later, while one who opened it a second late is *not passed*. Whoever
+waited for that door is told of no delay.
+
+**Should a crew pass with an action still undone after the limit?** It does if the action is minor and
+within the trainee's allowance, though doing it at 91 s would have failed the crew.
+
+**Should every colleague who held an action up be named?** If it waited for two who were both late, only
+the later is named, for the whole delay, even if the other was just 0.1 s sooner. Of two omissions, too,
+only one is named.
 
 ## The rules
 
@@ -79,12 +95,13 @@ for a response that was never called for.
   and an action that waits for nothing else then has no deadline.
 - A forbidden action needs no mark, unless somebody went past it before the call. Then it needs one
   just as a required action does.
-- The call releases those that waited even if the forbidden action went unseen. It may have been done sooner, so a
-  deadline that waits for it is missed if it's missed from the call, and met if it's met however early
-  that was. In between, the action is in order but can't be timed, and counts neither way.
+- The call releases those that waited even if the forbidden action went unseen. It may have been done
+  sooner, so a deadline that waits for it is missed if it's missed from the call, and met if it's met
+  however early that was. In between, the action is in order but can't be timed, and counts neither way.
 - A delay that's passed on is the time by which a cue would have come sooner if colleagues had met
   their deadlines. So a slow action with no deadline passes on no delay. It can be understated
-  where an action went unseen, or where hurrying would have put an action ahead of a call.
+  where an action went unseen, was out of order or was canceled, or where hurrying would have put an
+  action ahead of a call.
 - The crew's result says how many required actions are marked not done, whether excused or not.
 - Deleting an action makes those that waited for it wait for what it did. Deleting a complication leaves
   the drill as it ran when that wasn't called, so an action that waited only for its responses loses its
@@ -163,11 +180,11 @@ imported or loaded. It's proved that a drill which passes has no circle.
   colleagues. A delay has to equal the time saved, or be no more than it where it can be understated.
 - Which reason is given for an omission that waited for an unseen action, beyond what's said above.
 - The debrief's sentences, and the count of actions that weren't done.
-- Editing a drill, the stopwatch, saving, two tabs at once, and all that the page shows. Page tests read
-  back the tiles, the debriefs, the tables and the chart.
+- Editing a drill, the stopwatch, saving, two tabs or two fingers at once, and all that the page shows.
+  Page tests read back the tiles, the debriefs, the tables and the chart.
 
-Opening with no network was tried once by hand. Keeping the screen on during a drill, and printing on
-paper, haven't been tried on a real device.
+Opening with no network was tried once by hand. Touch, keeping the screen on during a drill, and
+printing on paper haven't been tried on a real device.
 
 ## The code
 
