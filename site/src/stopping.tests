@@ -36,20 +36,20 @@ fn run(changes: List<(StepId, Time)> = [], injured: Time = 400, stopped: Time = 
   session
 }
 
-fn debriefs(session: Session) -> List<Debrief> {
+pub fn debriefs(session: Session) -> List<Debrief> {
   session.drill.stations.map(station => debrief(session, station))
 }
 
-fn debrief_of(session: Session, name: Str) -> Debrief {
+pub fn debrief_of(session: Session, name: Str) -> Debrief {
   debriefs(session).first_where(report => report.name == name) else panic("no such trainee")
 }
 
 // The results of Amara, Ben, Chloe and Dev, and then the crew's.
-fn results(session: Session) -> List<Verdict> {
+pub fn results(session: Session) -> List<Verdict> {
   debriefs(session).map(report => report.verdict) + [crew_verdict(session.drill, session.record)]
 }
 
-fn said(points: [Point]) -> List<Text> { points.map(point => "{point.step.title}: {point.text}") }
+pub fn said(points: [Point]) -> List<Text> { points.map(point => "{point.step.title}: {point.text}") }
 
 const had_time = "The clock was stopped while there was still time."
 const two_incomplete: List<Verdict> = [:incomplete, :pass, :pass, :incomplete, :incomplete]
