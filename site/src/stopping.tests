@@ -49,7 +49,9 @@ pub fn results(session: Session) -> List<Verdict> {
   debriefs(session).map(report => report.verdict) + [crew_verdict(session.drill, session.record)]
 }
 
-pub fn said(points: [Point]) -> List<Text> { points.map(point => "{point.step.title}: {point.text}") }
+pub fn said(points: [Point]) -> List<Text> {
+  points.map(point => "{point.step.title}: {point.text}")
+}
 
 const had_time = "The clock was stopped while there was still time."
 const two_incomplete: List<Verdict> = [:incomplete, :pass, :pass, :incomplete, :incomplete]

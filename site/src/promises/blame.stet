@@ -25,6 +25,19 @@ pub proof fn nobody_is_charged_for_want_of_a_cue(
   prove is_cause(plan, record, step, first) and first.station != step.station
 }
 
+// A step that wasn't seen may have been done just before the stop, or never, whoever's it is.
+pub proof fn nobody_is_charged_over_what_was_not_seen(
+  plan: Plan,
+  record: Record,
+  step: Step,
+  gap: Step,
+) {
+  require was_left_out(record, step) and waited_for(plan.steps, record, step, gap)
+  require record.marks.get(gap.id) is none | some(:unseen)
+
+  claim judge(plan, record, step) is :doubt(_)
+}
+
 // If a step waited for any colleague's own omission, it's put down to just such an omission.
 pub proof fn a_colleagues_real_omission_is_named(
   plan: Drill,
