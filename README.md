@@ -30,9 +30,7 @@ Serve site/dist at the top of a site, with index.html for any address that isn't
 
 ## Open questions
 
-**Should an omission count if its cue went unseen?** The clock excuses it only if what was seen shows
-that there was time left. Otherwise, one that follows the trainee's own unseen action is their mistake,
-though that action may have come just before the stop. One that follows a colleague's unseen action can't
+**Should an omission be named if its cue went unseen?** One that follows an unseen action can't
 be judged, but is still named as leaving others with no cue, unless there's a real omission to name.
 
 **Should the 15.0 s cover an action that had no cue?** They don't. So an omission with no deadline is a
@@ -75,6 +73,8 @@ only one is named.
 - An action counts neither way if it went unseen, or can't be judged without one that did. Nor does
   one that's left out because a colleague never gave its cue, or because the clock was stopped before
   its deadline. If it's critical, there can be no pass.
+- An omission counts neither way if it waited for an action that's unseen or has no mark, whoever's that
+  is, directly or through other undone ones. If the clock excuses it too, either reason may be given.
 - An action with no deadline that's marked not done is excused in the same way if the clock was
   stopped less than 15.0 s after its cue, whoever or whatever gave that. This isn't a deadline: there's
   no countdown, and doing the action is never late. An action that needs longer should have a deadline
@@ -138,14 +138,15 @@ mostly in [promises/blame.stet](site/src/promises/blame.stet):
 
 - If it waited for a colleague's action, it's never the trainee's mistake, unless that action was in turn
   waiting for one that the trainee left out.
-- It's never a mistake if its time can't have run out, as the rules above count that.
+- It's never a mistake if it waited for an unseen or unmarked action, or if its time can't have run out,
+  as the rules above count that.
 - If it waited for a colleague's own omission, then one such omission is named.
 - Whatever is named is a colleague's action that it waited for, is marked not done, and isn't one that the
   clock excuses. It's that colleague's own mistake, unless it follows an unseen or unmarked action.
 - If it waited for an omission that the clock excuses, it's never a mistake. It's excused too, or put
   down to a colleague, unless it also waited for an unseen or unmarked action.
-- It's let off only if it waited for a colleague, or there was time left for it or for an action that
-  it waited for.
+- It's let off only if it waited for a colleague, or for an unseen or unmarked action, or there was time
+  left for it or for an action that it waited for.
 
 What's said of time left takes it that nothing is timed after the clock stopped. Taps, calls, Stop and
 Undo are proved to keep that, and the dialog for correcting a time is only tested.

@@ -227,12 +227,10 @@ test "slow colleagues put nobody at fault, and change no finding if the clock ru
       if script.stop == rehearsal.full_length { expect found == otherwise }
       if found is not :mistake(_) or otherwise is :mistake(_) { continue }
 
-      // The clock doesn't always excuse an omission after the trainee's own, or after their own
-      // unseen step, which is among README.md's open questions.
+      // The clock doesn't always excuse an omission that follows the trainee's own.
       expect found is :mistake(:missed)
       expect script.plan.steps_of(ben).any(earlier => {
-        earlier.id < own.id
-          and judge(script.plan, slow, earlier) is :mistake(:missed) | :doubt(:unseen)
+        earlier.id < own.id and judge(script.plan, slow, earlier) is :mistake(:missed)
       })
     }
   }

@@ -113,7 +113,10 @@ fn excuse(plan: Plan, record: Record, step: Step) -> Doubt? {
     or chain.any(link => is_shut(record, link) and had_time(plan, record, link))
   if not is_held_back and theirs.first() is some(cause) { return :cue_unseen(cause.id) }
 
-  if chain.any(link => had_time(plan, record, link)) { :cut_short } else { none }
+  if chain.any(link => had_time(plan, record, link)) { return :cut_short }
+
+  gap = try chain.first_where(link => not is_shut(record, link))
+  :cue_unseen(gap.id)
 }
 
 // The omission to name. One that was its trainee's own mistake comes ahead of one that may have had

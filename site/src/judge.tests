@@ -91,7 +91,7 @@ test "the 15 seconds are only for a step that may have had its cue" {
   expect outcomes(own, record_of([:unseen, :missed], length: 149))
     == [:doubt(:unseen), :doubt(:cut_short)]
   expect outcomes(own, record_of([:unseen, :missed], length: 150))
-    == [:doubt(:unseen), :mistake(:missed)]
+    == [:doubt(:unseen), :doubt(:cue_unseen(StepId(1)))]
 
   after_an_omission: List<Step> = [step(1, ana, within: 1), step(2, ana, after: [1])]
   expect last(after_an_omission, record_of([:missed, :missed], length: 10)) == :mistake(:missed)
@@ -104,7 +104,23 @@ test "a deadline can't start before the colleague acts, whatever else it waited 
   steps: List<Step> = [step(1, ana), step(2, ben), step(3, ana, after: [1, 2], within: 6)]
   for own in [record.Mark.unseen, record.Mark.missed] {
     expect last(steps, record_of([own, :done(841), :missed])) == :doubt(:cut_short)
-    expect last(steps, record_of([own, :done(840), :missed])) == :mistake(:missed)
+  }
+
+  expect last(steps, record_of([:missed, :done(840), :missed])) == :mistake(:missed)
+  expect last(steps, record_of([:unseen, :done(840), :missed])) == :doubt(:cue_unseen(StepId(1)))
+}
+
+test "an own step that's unseen or unmarked leaves all that waited for it in doubt" {
+  steps: List<Step> = [
+    step(1, ana),
+    step(2, ana, after: [1]),
+    step(3, ana, after: [2]),
+    step(4, ana, after: [1, 3]),
+  ]
+  unsure = Outcome.doubt(:cue_unseen(StepId(2)))
+  for gap in [some(record.Mark.unseen), none] {
+    expect outcomes(steps, record_of([:done(10), gap, :missed, :missed]))[2..] == [unsure, unsure]
+    expect outcomes(steps, record_of([:missed, gap, :missed, :missed]))[2..] == [unsure, unsure]
   }
 }
 

@@ -158,7 +158,7 @@ spec fn waited_for_a_gap(plan: Plan, record: Record, step: Step) -> Bool {
 }
 
 // An omission is let off only for a reason that's in the record: time was left, for this step or
-// one that it waited for, or it waited for a colleague.
+// one that it waited for, or it waited for a colleague, or for a step that wasn't seen.
 pub proof fn no_omission_is_excused_without_cause(plan: Drill, record: Record, step: Step) {
   require was_left_out(record, step) and fits_the_clock(record)
 
@@ -172,11 +172,8 @@ pub proof fn no_omission_is_excused_without_cause(plan: Drill, record: Record, s
   }
 
   claim if outcome is :doubt(:cue_unseen(id)) {
-    any theirs in plan.steps {
-      theirs.id == id
-        and theirs.station != step.station
-        and waited_for(plan.steps, record, step, theirs)
-        and not was_left_out(record, theirs)
+    any gap in plan.steps {
+      gap.id == id and waited_for(plan.steps, record, step, gap) and not was_left_out(record, gap)
     }
   }
 
