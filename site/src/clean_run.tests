@@ -1,11 +1,17 @@
 // A run of the evacuation drill in which all four pass, and what becomes of it with a few changes.
-import ./drill { StepId }
+import ./drill { ComplicationId, StepId }
 import ./record { Mark, Record, Time }
 import ./samples
 import ./session { Session }
-import ./stopping { debrief_of, results, said }
+import ./stopping { debrief_of, debriefs, results, said }
 
+const injury = ComplicationId(3)
+const call_for_help = StepId(17)
+const carry = StepId(18)
+const report_front = StepId(19)
 const check_flight_deck = StepId(20)
+const sweep = StepId(21)
+const report_rear = StepId(23)
 const order_out = StepId(24)
 
 fn run(changes: List<(StepId, Mark?)> = []) -> Session {
@@ -36,4 +42,37 @@ test "an omission after the trainee's own unseen action counts neither way" {
   ]
 
   expect debrief_of(run(changes: [(order_out, :missed)]), "Amara").verdict == :not_passed
+}
+
+// Nobody saw whether Chloe carried the passenger, and nothing that waited for that was done.
+fn unseen_carry() -> Session {
+  var session = run(changes: [(call_for_help, :done(440)), (carry, :unseen)])
+  session.record.call(injury, 400)
+  for id in [sweep, report_rear, order_out] { session.record.set_mark(id, :missed) }
+
+  session
+}
+
+test "an omission that can't be judged is blamed for nothing" {
+  session = unseen_carry()
+  expect debriefs(session).all(report => report.received.is_empty() and report.caused.is_empty())
+  expect results(session) == [:incomplete, :pass, :pass, :incomplete, :incomplete]
+
+  no_time = "This can't be judged, since the record has no time for"
+  expect debriefs(session).flat_map(report => said(report.doubts)) == [
+    "Order crew out: {no_time} Chloe's “Carry passenger”.",
+    "Carry passenger: The assessor didn't see this.",
+    "Report rear clear: {no_time} “Carry passenger”.",
+    "Sweep rear cabin: {no_time} Chloe's “Carry passenger”.",
+  ]
+}
+
+test "a colleague's real omission is still named, beside one that can't be judged" {
+  var session = unseen_carry()
+  session.record.set_mark(report_front, :missed)
+
+  ben = debrief_of(session, "Ben")
+  expect said(ben.mistakes) == ["Report front clear: Not done."]
+  expect said(ben.caused) == ["Report front clear: Left Amara's “Order crew out” with no cue."]
+  expect debrief_of(session, "Dev").caused.is_empty()
 }
