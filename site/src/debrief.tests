@@ -183,11 +183,11 @@ fn awaited(plan: drill.Plan, record: Record, waiting: Step) -> List<Step> {
   undone + undone.flat_map(earlier => awaited(plan, record, earlier))
 }
 
-test "no debrief blames an omission that the clock excuses" (parts: Parts) {
+test "a debrief blames a trainee only for their own mistakes" (parts: Parts) {
   (steps, record) = stopped_early(parts)
   for report in debriefs(steps, record) {
     for point in report.caused {
-      expect judge(drill_of(steps), record, point.step) is not :doubt(:cut_short)
+      expect judge(drill_of(steps), record, point.step) is :mistake(_)
     }
   }
 }

@@ -78,8 +78,7 @@ pub proof fn a_colleagues_real_omission_is_named(
   }
 }
 
-// What's named is a step that a colleague left out, and that this one waited for. It's that
-// colleague's own mistake, unless it waited in turn for a step that's unseen or has no mark.
+// What's named is a step that this one waited for, and that's a colleague's own omission.
 pub proof fn nobody_is_blamed_for_what_they_could_not_help(
   plan: Drill,
   record: Record,
@@ -90,27 +89,10 @@ pub proof fn nobody_is_blamed_for_what_they_could_not_help(
 
   claim waited_for(plan.steps, record, step, named) and named.station != step.station
   claim was_left_out(record, named)
-  claim if not follows_a_gap(plan, record, named) {
-    judge(plan, record, named) is :mistake(:missed)
-  }
+  claim judge(plan, record, named) is :mistake(:missed)
 
   what_is_named(plan, record, step, named)
   an_omission_is_judged_by_its_causes(plan, record, named)
-  prove if not follows_a_gap(plan, record, named) { is_own_doing(plan, record, named) } by {
-    prove every link: Step { not waited_for(plan.steps, record, named, link) } by {
-      if waited_for(plan.steps, record, named, link) {
-        waits_for_one_directly(plan.steps, record, named, link)
-      }
-    }
-  }
-}
-
-spec fn follows_a_gap(plan: Plan, record: Record, step: Step) -> Bool {
-  any earlier in plan.steps {
-    step.after.has(earlier.id)
-      and is_outstanding(record, earlier)
-      and not was_left_out(record, earlier)
-  }
 }
 
 // Whatever else a step still waited for, its time can't have begun before something that it waits
