@@ -30,9 +30,6 @@ Serve site/dist at the top of a site, with index.html for any address that isn't
 
 ## Open questions
 
-**Should an omission be named if its cue went unseen?** One that follows an unseen action can't
-be judged, but is still named as leaving others with no cue, unless there's a real omission to name.
-
 **Should the 15.0 s cover an action that had no cue?** They don't. So an omission with no deadline is a
 mistake, however soon the clock is stopped, if it follows the trainee's own real omission, or waited only
 for a response that was never called for.
@@ -86,8 +83,9 @@ only one is named.
   waited for it, directly or through others, are excused in the same way. If one also waited for a
   colleague's real omission, that one is named.
 - A trainee's own omission excuses none of their later ones, even if it reaches them through a colleague.
-- A missing cue is put down to one omission. If there's a choice, it's one that was a colleague's own
-  mistake.
+- A missing cue is put down only to an omission that's its trainee's own mistake. The undone actions that
+  waited for one that can't be judged can't be judged either, and name the action that has no time. If one
+  also waited for a colleague's real omission, that one is named.
 - The result is also incomplete while a required action has no mark, or if the trainee was seen to do
   nothing.
 - A complication that forbids an action also excuses it, even if it was overdue, and releases those
@@ -141,8 +139,8 @@ mostly in [promises/blame.stet](site/src/promises/blame.stet):
 - It's never a mistake if it waited for an unseen or unmarked action, or if its time can't have run out,
   as the rules above count that.
 - If it waited for a colleague's own omission, then one such omission is named.
-- Whatever is named is a colleague's action that it waited for, is marked not done, and isn't one that the
-  clock excuses. It's that colleague's own mistake, unless it follows an unseen or unmarked action.
+- Whatever is named is a colleague's action that it waited for, is marked not done, and is that
+  colleague's own mistake.
 - If it waited for an omission that the clock excuses, it's never a mistake. It's excused too, or put
   down to a colleague, unless it also waited for an unseen or unmarked action.
 - It's let off only if it waited for a colleague, or for an unseen or unmarked action, or there was time

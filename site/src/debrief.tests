@@ -205,8 +205,6 @@ test "what waited for such an omission is cut short too, unless a colleague real
     outcome = judge(plan, record, waiting)
     if theirs.any(it => judge(plan, record, it) is :mistake(:missed)) {
       expect outcome is :doubt(:blocked(_))
-    } else if earlier.any(it => record.marks.get(it.id) == some(Mark.unseen)) {
-      expect outcome is :doubt(_)
     } else {
       expect outcome is :doubt(:cut_short)
     }

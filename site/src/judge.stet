@@ -26,7 +26,7 @@ pub type Doubt =
   | unseen
   | cue_unseen(StepId)   // The record doesn't say when, or whether, this earlier step was done.
   | untimed(StepId)      // It was in order, but is late if this unseen step was done early.
-  | blocked(by: StepId)  // A colleague left out this earlier step, and not for lack of time.
+  | blocked(by: StepId)  // A colleague left out this earlier step, by their own mistake.
   | cut_short            // The clock was stopped with time left for this, or an earlier step.
 
 pub type Outcome = correct | not_needed | mistake(Mistake) | doubt(Doubt)
@@ -91,59 +91,30 @@ fn is_jumped(earlier: Gate, at: Time) -> Bool {
 
 // Why a step that was never done may not be the trainee's fault.
 fn excuse(plan: Plan, record: Record, step: Step) -> Doubt? {
-  claim if result is some(:blocked(id)) {
-    any cause in plan.steps {
-      cause.id == id and is_fair_to_name(plan, record, step, cause)
-    }
-  }
-
   chain = undone_chain(plan, record, step)
-  theirs = causes_in(plan, record, chain).filter(cause => cause.station != step.station)
-  omitted = theirs.filter(cause => is_shut(record, cause))
-  if to_blame(plan, record, omitted) is some(cause) {
-    prove every other: Step {
-      omitted.has(other) == is_their_omission(plan, record, step, other)
-    }
-
+  theirs = chain.filter(link => link.station != step.station)
+  if theirs.first_where(link => broke_the_chain(plan, record, link)) is some(cause) {
     return :blocked(cause.id)
   }
 
   // An omission that the clock excuses would have held this step back, whatever went unseen.
-  is_held_back = not omitted.is_empty()
-    or chain.any(link => is_shut(record, link) and had_time(plan, record, link))
-  if not is_held_back and theirs.first() is some(cause) { return :cue_unseen(cause.id) }
+  if chain.any(link => is_shut(record, link) and had_time(plan, record, link)) { return :cut_short }
 
-  if chain.any(link => had_time(plan, record, link)) { return :cut_short }
-
-  gap = try chain.first_where(link => not is_shut(record, link))
+  gaps = chain.filter(link => not is_shut(record, link))
+  gap = try gaps.min_by(link => link.station == step.station)
   :cue_unseen(gap.id)
 }
 
-// The omission to name. One that was its trainee's own mistake comes ahead of one that may have had
-// no cue itself, and one that the clock excuses is never named.
-fn to_blame(plan: Plan, record: Record, omitted: [Step]) -> Step? {
-  claim is_best_to_blame(plan, record, omitted, result)
-
-  var doubtful: Step? = none
-  for at, cause in omitted {
-    invariant is_best_to_blame(plan, record, omitted[..at], doubtful)
-    invariant every other in omitted[..at] { not is_own_doing(plan, record, other) }
-
-    chain = undone_chain(plan, record, cause)
-    if chain.any(link => had_time(plan, record, link)) { continue }
-    if causes_in(plan, record, chain).all(link => link.station == cause.station) { return cause }
-    if doubtful is none { doubtful = cause }
-  }
-
-  doubtful
+// Whether a step was left out though it had its cue and its time, which is its trainee's mistake.
+fn broke_the_chain(plan: Plan, record: Record, step: Step) -> Bool {
+  is_shut(record, step) and not is_waiting(plan, record, step) and not had_time(plan, record, step)
 }
 
 // Whether the clock was stopped before a step's deadline, or within the grace of one that has none
 // and may have had its cue. One that's still waiting can't be timed from any sooner than what was
 // seen.
 fn had_time(plan: Plan, record: Record, step: Step) -> Bool {
-  is_waiting = plan.prerequisites(step).any(earlier => is_undone(record, earlier))
-  start = if is_waiting {
+  start = if is_waiting(plan, record, step) {
     earliest_cue(plan, record, step)
   } else {
     cue(plan, record, step) else return false
@@ -152,15 +123,6 @@ fn had_time(plan: Plan, record: Record, step: Step) -> Bool {
   if step.within is some(allowed) { return start + allowed * tenths_a_second > record.length }
 
   was_free(plan, record, step) and start + grace > record.length
-}
-
-// The places where a chain of undone steps may have broken.
-fn causes_in(plan: Plan, record: Record, chain: [Step]) -> List<Step> {
-  claim every link: Step {
-    result.has(link) == (chain.has(link) and is_free(plan, record, link))
-  }
-
-  chain.filter(link => was_free(plan, record, link))
 }
 
 // A step, and all that it waits for through steps that aren't known to be done.
@@ -190,7 +152,11 @@ fn undone_chain(plan: Plan, record: Record, step: Step) -> List<Step> {
   chain
 }
 
-// Whether a step may have been free to go ahead, and so may be where a chain broke.
+fn is_waiting(plan: Plan, record: Record, step: Step) -> Bool {
+  plan.prerequisites(step).any(earlier => is_undone(record, earlier))
+}
+
+// Whether a step may have been free to go ahead.
 fn was_free(plan: Plan, record: Record, step: Step) -> Bool {
   claim result == is_free(plan, record, step)
 

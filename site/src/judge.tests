@@ -146,20 +146,18 @@ test "an omission that had time isn't blamed even where an unseen step comes bef
   cut_short = Outcome.doubt(:cut_short)
   expect outcomes(steps, record_of([:missed, :unseen, :missed, :missed]))[2..]
     == [cut_short, cut_short]
-  expect outcomes(steps, record_of([:unseen, :missed, :missed, :missed]))[1..]
-    == [cut_short, cut_short, cut_short]
 }
 
-test "a colleague's unseen step leaves a cue unknown, even if it had time" {
+test "an unseen step leaves a cue unknown all the way down, even if it had time" {
   steps: List<Step> = [
     step(1, ana, within: 99),
-    step(2, ben, after: [1]),
+    step(2, [ana, ben][each(0..2)], after: [1]),
     step(3, ben, after: [2]),
     step(4, cat, after: [3]),
   ]
   unsure = Outcome.doubt(:cue_unseen(StepId(1)))
   expect outcomes(steps, record_of([:unseen, :missed, :missed, :missed]))[1..]
-    == [unsure, unsure, :doubt(:cut_short)]
+    == [unsure, unsure, unsure]
 }
 
 test "a canceled step is a mistake only if it's done after the call" {

@@ -39,14 +39,6 @@ spec fn is_fair_to_name(plan: Plan, record: Record, step: Step, named: Step) -> 
     })
 }
 
-spec fn is_best_to_blame(plan: Plan, record: Record, omitted: [Step], named: Step?) -> Bool {
-  cause = named else return every other in omitted { was_cut_short(plan, record, other) }
-  omitted.has(cause)
-    and not was_cut_short(plan, record, cause)
-    and (is_own_doing(plan, record, cause)
-      or every other in omitted { not is_own_doing(plan, record, other) })
-}
-
 proof fn waits_directly(steps: [Step], record: Record, waiting: Step, earlier: Step) {
   require steps.has(earlier) and waiting.after.has(earlier.id) and is_outstanding(record, earlier)
 
@@ -128,13 +120,6 @@ proof fn an_omission_is_judged_by_its_causes(plan: Plan, record: Record, step: S
     }
   } by {
     if link != step { causes_carry_over(plan, record, step, link) }
-  }
-}
-
-proof fn waits_for_one_directly(steps: [Step], record: Record, waiting: Step, earlier: Step) {
-  require waited_for(steps, record, waiting, earlier)
-  claim any direct in steps {
-    waiting.after.has(direct.id) and waited_for(steps, record, waiting, direct)
   }
 }
 
