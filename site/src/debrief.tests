@@ -1,5 +1,5 @@
 import ./fixtures { ana, ben, cat, drill_of, fire, record_of, step }
-import ./record { Mark, Record }
+import ./record { Mark, Record, Time }
 import ./rehearsal { draw_scripts, play, record_of_play }
 import ./samples
 
@@ -86,6 +86,33 @@ test "an incomplete result says what stands in the way of a pass" {
       "A critical action couldn't be judged, so there can be no pass.",
       "Some actions have no mark yet. Finish the record on the tap sheet.",
     ]
+}
+
+// Ana answers the fire at 10.0 s, though it isn't called until 50.0 s. Ben waits for her.
+fn after_an_early_answer(mark: Mark, within: drill.Seconds?, length: Time = 900) -> List<Debrief> {
+  steps: List<Step> = [
+    step(1, ana, condition: :if_called(fire)),
+    step(2, ben, after: [1], within: within, is_critical: true),
+  ]
+  debriefs(steps, record_of([:done(100), mark], fire_at: 500, length: length))
+}
+
+test "whoever waited for an early answer is timed from the call" {
+  for at in [490, 510, 550] {
+    reports = after_an_early_answer(:done(at), 5)
+    expect reports[1].verdict == :pass and reports[1].mistakes.is_empty()
+    expect said(reports[0].mistakes) == ["Step 1: Done at 10.0 s, ahead of the call “Fire”."]
+  }
+
+  late = after_an_early_answer(:done(551), 5)[1]
+  expect late.verdict == :not_passed and late.received.is_empty()
+  expect said(late.mistakes)
+    == ["Step 2: 0.1 s late. It took 5.1 s from the call, and 5.0 s is allowed."]
+}
+
+test "the 15.0 s after an early answer run from the call too" {
+  expect after_an_early_answer(:missed, none, length: 649)[1].verdict == :incomplete
+  expect after_an_early_answer(:missed, none, length: 650)[1].verdict == :not_passed
 }
 
 // With so few times, many marks and calls tie or come in the wrong order.
