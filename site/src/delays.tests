@@ -247,6 +247,7 @@ test "whatever went unseen, a step is called late or correct only if it really w
       match judge(script.plan, record, part.step) {
         :correct => expect over <= 0
         :mistake(:late(by)) => expect by <= over
+        :mistake(:uncalled) => expect part.conduct is :answers_early and fates[at].cued is none
         :mistake(mistake) => expect mistake is :forbidden and part.conduct is :ignores_ban
         else => expect script.parts.any(
           other => other.is_unseen and (other == part or part.step.after.has(other.step.id))
@@ -289,6 +290,7 @@ test "the drawn drills often have a delay beside each kind of trouble" {
   counts = [
     troubles.count(it => it is :not_needed),
     troubles.count(it => it is :mistake(:forbidden)),
+    troubles.count(it => it is :mistake(:uncalled)),
     troubles.count(it => it is :mistake(:missed)),
     troubles.count(it => it is :doubt(:blocked(_))),
     troubles.count(it => it is :doubt(:cue_unseen(_))),

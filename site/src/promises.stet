@@ -147,6 +147,27 @@ pub proof fn an_uncalled_response_starts_no_deadline(
   claim judge(plan, record, step) is :correct
 }
 
+// Whatever became of a response, whoever waits for it has all their time after its call.
+pub proof fn a_response_starts_no_deadline_before_its_call(
+  plan: Plan,
+  record: Record,
+  step: Step,
+  response: Step,
+  called: Time,
+) {
+  require plan.steps.has(response) and step.after.has(response.id)
+  require response.condition is :if_called(id) and record.calls.get(id) == called
+
+  spec outcome = judge(plan, record, step)
+  claim if record.marks.get(step.id) is some(:done(at)) and step.within is some(seconds) {
+    if called <= at <= called + seconds * 10 { outcome is not :mistake(:late(_)) }
+  }
+
+  claim if step.within is some(seconds) and called <= record.length < called + seconds * 10 {
+    outcome is not :mistake(:missed)
+  }
+}
+
 // Where `last` is the last to be done of the steps that this one waits for, the deadline runs from
 // exactly then, unless a complication is called between the two.
 pub proof fn a_deadline_starts_when_the_colleague_acts(

@@ -13,8 +13,9 @@ pub const full_length = 80 * beat
 
 const smoke = ComplicationId(2)
 
-// What a trainee does about one step. One who ignores a ban still waits for their cue.
-pub type Conduct = follows | omits | ignores_ban
+// What a trainee does about one step. One who ignores a ban still waits for their cue, and one who
+// answers early does so after their usual time, if there has been no call by then.
+pub type Conduct = follows | omits | ignores_ban | answers_early
 
 pub data Part { step: Step, beats: Int, conduct: Conduct, is_unseen: Bool }
 pub data Script { plan: Drill, parts: List<Part>, calls: Map<ComplicationId, Time>, stop: Time }
@@ -54,6 +55,7 @@ fn draw_script(edit rng: random.Rng) -> Script {
     conduct: Conduct = match rng.below(10) {
       0 => :omits
       1..=3 => :ignores_ban
+      4..=6 if condition is :if_called(_) => :answers_early
       else => :follows
     }
 
@@ -94,8 +96,11 @@ pub fn play(script: Script, punctual_but: StationId? = none) -> List<Fate> {
       beats = if hurries { min(part.beats, part.step.within else part.beats) } else { part.beats }
       is_due = fates[at].cued is some(cued) and now >= cued + beats * beat
       is_banned = banned_at(script, part.step) is some(banned) and banned < now
-      is_willing = part.conduct is :ignores_ban or (part.conduct is :follows and not is_banned)
-      if is_due and is_willing { fates[at].done = now }
+      is_willing = part.conduct is :ignores_ban or (part.conduct is not :omits and not is_banned)
+      is_early = part.conduct is :answers_early
+        and now == part.beats * beat
+        and not is_asked_by(script, part.step, now)
+      if (is_due and is_willing) or is_early { fates[at].done = now }
     }
   }
 
@@ -129,6 +134,8 @@ fn cue_by(script: Script, fates: [Fate], own: Step, now: Int) -> Int? {
   for at, part in script.parts {
     if not own.after.has(part.step.id) or not is_asked_by(script, part.step, now) { continue }
 
+    // A response is no cue until it's called for, however early it came.
+    cued = max(cued, asked_at(script, part.step) else 0)
     never_yet = now + 1
     cued =
       max(cued, min(fates[at].done else never_yet, banned_at(script, part.step) else never_yet))
