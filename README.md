@@ -34,10 +34,6 @@ Serve site/dist at the top of a site, with index.html for any address that isn't
 mistake, however soon the clock is stopped, if it follows the trainee's own real omission, or waited only
 for a response that was never called for.
 
-**When does a deadline start if a colleague answered a complication before it was called?** Say that Ana
-does so at 10.0 s, the call comes at 50.0, and Ben has 5 s from her action. At 49.0 he has no deadline and
-is correct, but at 51.0 he's 36.0 s late. It could start at the call instead.
-
 **Should a call excuse an action that was already overdue?** It does. A trainee who never opens a door
 passes if it's blocked a minute later, while one who opened it a second late is *not passed*. Whoever
 waited for that door is told of no delay.
@@ -56,6 +52,8 @@ only one is named.
 - A deadline that depends on a colleague starts when that colleague acts. If an action waits for several
   things, it starts at the last of them, even if that's the trainee's own earlier action, or the call of
   a complication.
+- A response never starts a deadline, or the 15.0 s below, before its call. Whoever waited for one that
+  came early is timed from the call, unless they acted before it. The early answer is still a mistake.
 - A critical action that's marked unseen makes the result incomplete, and never a pass. That's the
   trainee's result and the crew's, even if there were also mistakes enough to fail, or a complication
   made the action needless. A colleague's is incomplete too if a critical action of theirs can't be
@@ -77,8 +75,8 @@ only one is named.
   no countdown, and doing the action is never late. An action that needs longer should have a deadline
   of its own.
 - An action that was still waiting for something is excused if its time can't have run out, counting
-  from the last thing that it waits for that was seen, or else from the start. The 15.0 s don't apply
-  if it waited for an omission.
+  from the last thing that it waits for that was seen, or else from the start. The call for a response
+  is such a thing. The 15.0 s don't apply if it waited for an omission.
 - An omission that's excused by the clock is blamed on nobody, in any debrief. The undone actions that
   waited for it, directly or through others, are excused in the same way. If one also waited for a
   colleague's real omission, that one is named.
@@ -127,6 +125,8 @@ panics. The terms that they use, such as *cue*, are defined from the marks and c
   with no deadline is correct, as is one that waits only for responses that hadn't been called for.
 - Whoever follows an action that they wait for within the time allowed is never called late, however
   late that action was. This leaves out an action that was itself forbidden or not called for.
+- An action that waits for a response, and has a deadline, isn't late if it's done within that time of the
+  response's call. Nor is leaving it out a mistake if the clock is stopped sooner.
 - Take a required action that's marked not done, and whose cue has a time in the record. It's excused if
   the clock was stopped before its deadline, or less than 15.0 s after the cue if it has none. Otherwise
   it's the trainee's own mistake.

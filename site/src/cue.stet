@@ -16,7 +16,8 @@ pub fn gate(record: Record, earlier: Step, now: Time) -> Gate {
 
   canceled = canceled_at(record, earlier)
   match record.marks.get(earlier.id) {
-    some(:done(at)) => :open(min(at, canceled else at))
+    // A response that came early is no cue until it's called for.
+    some(:done(at)) => :open(max(min(at, canceled else at), called_at(record, earlier) else 0))
     some(:missed) => if canceled is some(at) { :open(at) } else { :shut }
     // It may have been done at any time, until a call makes that needless.
     some(:unseen) | none => if canceled is some(at) and at <= now { :open(at) } else { :unknown }
@@ -57,9 +58,16 @@ pub fn cue(plan: Plan, record: Record, step: Step) -> Time? {
 // The earliest that a cue can have come, going only by what was seen. It's sooner than `cue` where
 // a canceled step went unseen, since that may have been done before the call.
 pub fn earliest_cue(plan: Plan, record: Record, step: Step) -> Time {
-  seen = plan.prerequisites(step).filter(earlier => not record.is_unseen(earlier.id))
-  gates = seen.map(earlier => gate(record, earlier, moment_of(record, step)))
+  now = moment_of(record, step)
+  gates = plan.prerequisites(step).map(earlier => earliest_gate(record, earlier, now))
   last_opening(gates, called_at(record, step)) else 0
+}
+
+// A gate as it would be if a step that wasn't seen to be done had been done as soon as it counts.
+fn earliest_gate(record: Record, earlier: Step, now: Time) -> Gate {
+  found = gate(record, earlier, now)
+  is_known = found is :absent or (found is :open(_) and not record.is_unseen(earlier.id))
+  if is_known { found } else { :open(called_at(record, earlier) else 0) }
 }
 
 // The latest time at which one of these gates opened, or `earliest` if that's later.

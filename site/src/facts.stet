@@ -41,13 +41,17 @@ pub spec fn was_required(record: Record, step: Step) -> Bool {
   }
 }
 
-// When a step was done or canceled, whichever came first. A response that hadn't been called for by
-// `now` releases nobody.
+// When a step was done or canceled, whichever came first. A response releases nobody before its
+// call, nor at all if that hadn't come by `now`.
 pub spec fn released_at(record: Record, step: Step, now: Time) -> Time? {
   done: Time? = if record.marks.get(step.id) is some(:done(at)) { at } else { none }
   match step.condition {
     :always => done
-    :if_called(id) => if was_called(record, id, now) { done } else { none }
+    :if_called(id) => if record.calls.get(id) is some(called) and called <= now {
+      max(called, try done)
+    } else {
+      none
+    }
     :unless_called(id) => if record.calls.get(id) is some(called) {
       min(called, done else called)
     } else {
@@ -87,6 +91,12 @@ pub spec fn was_cued_since(plan: Plan, record: Record, step: Step, since: Int, n
       step.after.has(earlier.id)
         and not is_unseen(record, earlier)
         and (released_at(record, earlier, now) else 0) >= since
+    })
+    or (any response in plan.steps {
+      step.after.has(response.id)
+        and response.condition is :if_called(id)
+        and was_called(record, id, now)
+        and not was_called(record, id, since - 1)
     })
 }
 

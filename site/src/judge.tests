@@ -188,6 +188,16 @@ test "a response is needed, and timed, from its call" {
   expect last(steps, record_of([:missed], fire_at: 50)) == :mistake(:missed)
 }
 
+test "a deadline that waits for an undone response can't have started before its call" {
+  steps: List<Step> = [
+    step(1, ana, within: 1, condition: :if_called(fire)),
+    step(2, ana, after: [1], within: 5),
+  ]
+  expect outcomes(steps, record_of([:missed, :missed], fire_at: 851))
+    == [:mistake(:missed), :doubt(:cut_short)]
+  expect last(steps, record_of([:missed, :missed], fire_at: 850)) == :mistake(:missed)
+}
+
 // Step 1 goes unseen, and is canceled at 5.0 s.
 fn after_an_unseen_ban(mark: record.Mark, within: drill.Seconds?, length: Time = 900) -> Outcome {
   steps: List<Step> = [
