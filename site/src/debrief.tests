@@ -115,6 +115,17 @@ test "the 15.0 s after an early answer run from the call too" {
   expect after_an_early_answer(:missed, none, length: 650)[1].verdict == :not_passed
 }
 
+test "an omission that waited only for an uncalled response has 15.0 s, whatever its deadline" {
+  steps: List<Step> = [
+    step(1, ana, condition: :if_called(fire)),
+    step(2, ben, after: [1], within: drill.Seconds.of(each(0, 5, 60)), is_critical: true),
+  ]
+  early = debriefs(steps, record_of([:done(100), :missed], length: 149))[1]
+  expect early.verdict == :incomplete
+  expect said(early.doubts) == ["Step 2: The clock was stopped while there was still time."]
+  expect debriefs(steps, record_of([:done(100), :missed], length: 150))[1].verdict == :not_passed
+}
+
 // With so few times, many marks and calls tie or come in the wrong order.
 type Beat = Int where 0 <= it <= 12
 type Sighting = done(Beat) | on_cue(Beat) | missed | unseen | unmarked
