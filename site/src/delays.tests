@@ -268,14 +268,7 @@ test "a trainee who does everything right makes no mistake, whatever colleagues 
 
     fates = rehearsal.play(script)
     record = record_of_play(script, fates)
-    own = script.plan.steps_of(ben)
-
-    // The clock excuses only an omission that has a cue, as README.md's open question says.
-    if own.any(it => record.done_at(it.id) is none and not has_signal(script, it, script.stop)) {
-      continue
-    }
-
-    expect own.all(it => judge(script.plan, record, it) is not :mistake(_))
+    expect script.plan.steps_of(ben).all(own => judge(script.plan, record, own) is not :mistake(_))
   }
 }
 

@@ -1,6 +1,6 @@
 import ./fixtures { ana, ben, cat, drill_of, fire, record_of, step }
 import ./judge { judge }
-import ./rehearsal { Script, draw_scripts, full_length, play, record_of_play }
+import ./rehearsal { draw_scripts, play, record_of_play }
 import ./samples
 
 fn ids(steps: [Step]) -> List<Int> { steps.map(it => Int(it.id)) }
@@ -100,7 +100,7 @@ test "removing a step or a station neither frees nor adds any order among the re
 
 test "removing a complication changes no finding in a run where it wasn't called" (seed: u64) {
   for drawn in draw_scripts(seed)[..100] {
-    var script = Script { ..drawn, stop: full_length }
+    var script = copy drawn
     _ = script.calls.swap_remove(fire)
     record = record_of_play(script, play(script))
     rest = without_complication(script.plan, fire)

@@ -79,6 +79,17 @@ pub spec fn was_cued_at(plan: Plan, record: Record, step: Step, cued: Time, now:
       }))
 }
 
+// Whether all that a step waits for are responses that hadn't been called for by this time.
+pub spec fn waited_only_for_uncalled(plan: Plan, record: Record, step: Step, at: Int) -> Bool {
+  not step.after.is_empty()
+    and step.condition is not :if_called(_)
+    and (every earlier in plan.steps {
+      if step.after.has(earlier.id) {
+        earlier.condition is :if_called(id) and not was_called(record, id, at)
+      }
+    })
+}
+
 pub spec fn is_unseen(record: Record, step: Step) -> Bool {
   record.marks.get(step.id) == some(Mark.unseen)
 }

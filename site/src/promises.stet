@@ -3,7 +3,7 @@
 import ./cue { cue, earliest_cue, moment_of }
 import ./drill { Plan, StationId, Step, StepId }
 import ./facts { was_allowed, was_called, was_cued_at, was_cued_since, was_in_order, was_required }
-import ./facts { is_unseen, needs_a_mark, was_still_to_do }
+import ./facts { is_unseen, needs_a_mark, waited_only_for_uncalled, was_still_to_do }
 import ./judge { Mistake, Outcome, judge }
 import ./record { Mark, Record, Time }
 import ./verdict { crew_verdict, is_mistake, reason, verdict }
@@ -137,12 +137,7 @@ pub proof fn an_uncalled_response_starts_no_deadline(
   at: Time,
 ) {
   require record.marks.get(step.id) == some(Mark.done(at)) and was_allowed(record, step, at)
-  require not step.after.is_empty() and step.condition is not :if_called(_)
-  require every earlier in plan.steps {
-    if step.after.has(earlier.id) {
-      earlier.condition is :if_called(id) and not was_called(record, id, at)
-    }
-  }
+  require waited_only_for_uncalled(plan, record, step, at)
 
   claim judge(plan, record, step) is :correct
 }
@@ -233,6 +228,19 @@ pub proof fn nobody_is_charged_while_they_had_time(
   claim if not had_time { judge(plan, record, step) is :mistake(:missed) }
 
   cue_is_found(plan, record, step, cued)
+}
+
+// A step that never had anything to wait for has no deadline, and so has 15 seconds from the start.
+pub proof fn a_step_with_no_cue_to_come_is_timed_from_the_start(
+  plan: Plan,
+  record: Record,
+  step: Step,
+) {
+  require record.marks.get(step.id) == some(Mark.missed) and was_required(record, step)
+  require waited_only_for_uncalled(plan, record, step, record.length)
+
+  spec outcome = judge(plan, record, step)
+  claim if record.length < 150 { outcome is :doubt(:cut_short) } else { outcome is :mistake(:missed) }
 }
 
 // A debrief says that somebody left a colleague with no cue only where that step is judged blocked.
