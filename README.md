@@ -30,10 +30,6 @@ Serve site/dist at the top of a site, with index.html for any address that isn't
 
 ## Open questions
 
-**Should the 15.0 s cover an action that had no cue?** They don't. So an omission with no deadline is a
-mistake, however soon the clock is stopped, if it follows the trainee's own real omission, or waited only
-for a response that was never called for.
-
 **Should a call excuse an action that was already overdue?** It does. A trainee who never opens a door
 passes if it's blocked a minute later, while one who opened it a second late is *not passed*. Whoever
 waited for that door is told of no delay.
@@ -73,7 +69,7 @@ only one is named.
 - An action with no deadline that's marked not done is excused in the same way if the clock was
   stopped less than 15.0 s after its cue, whoever or whatever gave that. This isn't a deadline: there's
   no countdown, and doing the action is never late. An action that needs longer should have a deadline
-  of its own.
+  of its own. One that waited only for responses that were never called for has its 15.0 s from the start.
 - An action that was still waiting for something is excused if its time can't have run out, counting
   from the last thing that it waits for that was seen, or else from the start. The call for a response
   is such a thing. The 15.0 s don't apply if it waited for an omission.
@@ -129,7 +125,8 @@ panics. The terms that they use, such as *cue*, are defined from the marks and c
   response's call. Nor is leaving it out a mistake if the clock is stopped sooner.
 - Take a required action that's marked not done, and whose cue has a time in the record. It's excused if
   the clock was stopped before its deadline, or less than 15.0 s after the cue if it has none. Otherwise
-  it's the trainee's own mistake.
+  it's the trainee's own mistake. The same goes for one that waited only for responses that were never
+  called for, with 15.0 s from the start.
 
 **An omission that was still waiting,** directly or through other actions that aren't known to be done,
 mostly in [promises/blame.stet](site/src/promises/blame.stet):

@@ -156,11 +156,13 @@ pub spec fn waited_for(steps: [Step], record: Record, waiting: Step, earlier: St
 }
 
 // Whether the clock was stopped before a step's deadline, or within 15 seconds of its cue if it has
-// none, or too soon for one that was still waiting.
+// none, or too soon for one that was still waiting or had no cue to come.
 pub spec fn had_time_left(plan: Plan, record: Record, step: Step) -> Bool {
   if plan.steps.any(earlier => step.after.has(earlier.id) and is_outstanding(record, earlier)) {
     return cannot_have_run_out(plan, record, step)
   }
+
+  if waited_only_for_uncalled(plan, record, step, record.length) { return record.length < 150 }
 
   any cued: Time {
     was_cued_at(plan, record, step, cued, record.length)

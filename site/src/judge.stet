@@ -117,7 +117,8 @@ fn had_time(plan: Plan, record: Record, step: Step) -> Bool {
   start = if is_waiting(plan, record, step) {
     earliest_cue(plan, record, step)
   } else {
-    cue(plan, record, step) else return false
+    // One that waited only for responses that were never called for has no deadline.
+    cue(plan, record, step) else return grace > record.length
   }
 
   if step.within is some(allowed) { return start + allowed * tenths_a_second > record.length }

@@ -86,7 +86,7 @@ test "a step with no deadline has 15 seconds, whoever or whatever gave its cue" 
   }
 }
 
-test "the 15 seconds are only for a step that may have had its cue" {
+test "the 15 seconds aren't for a step that follows the trainee's own omission" {
   own: List<Step> = [step(1, ana), step(2, ana, after: [1])]
   expect outcomes(own, record_of([:unseen, :missed], length: 149))
     == [:doubt(:unseen), :doubt(:cut_short)]
@@ -97,7 +97,7 @@ test "the 15 seconds are only for a step that may have had its cue" {
   expect last(after_an_omission, record_of([:missed, :missed], length: 10)) == :mistake(:missed)
 
   never_cued: List<Step> = [step(1, ben, condition: :if_called(fire)), step(2, ana, after: [1])]
-  expect last(never_cued, record_of([none, :missed], length: 10)) == :mistake(:missed)
+  expect last(never_cued, record_of([none, :missed], length: 10)) == :doubt(:cut_short)
 }
 
 test "a deadline can't start before the colleague acts, whatever else it waited for" {
