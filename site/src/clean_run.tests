@@ -1,11 +1,17 @@
 // A run of the evacuation drill in which all four pass, and what becomes of it with a few changes.
+import ./debrief { crew_line }
 import ./drill { ComplicationId, StepId }
 import ./record { Mark, Record, Time }
 import ./samples
 import ./session { Session }
 import ./stopping { debrief_of, debriefs, results, said }
 
+const r1_blocked = ComplicationId(1)
 const injury = ComplicationId(3)
+const bens_door = StepId(6)
+const call_blocked = StepId(7)
+const redirect = StepId(8)
+const dual_lane = StepId(9)
 const call_for_help = StepId(17)
 const carry = StepId(18)
 const report_front = StepId(19)
@@ -75,4 +81,40 @@ test "a colleague's real omission is still named, beside one that can't be judge
   expect said(ben.mistakes) == ["Report front clear: Not done."]
   expect said(ben.caused) == ["Report front clear: Left Amara's “Order crew out” with no cue."]
   expect debrief_of(session, "Dev").caused.is_empty()
+}
+
+// Ben's door is due at 15.0 s. Everyone answers the call in good time.
+fn blocked_at(called: Time, door: Mark?) -> Session {
+  var session = run(changes: [
+    (bens_door, door),
+    (call_blocked, :done(called + 20)),
+    (redirect, :done(called + 40)),
+    (dual_lane, :done(called + 60)),
+    (report_front, :done(called + 60)),
+  ])
+  session.record.call(r1_blocked, called)
+  session
+}
+
+test "a call doesn't excuse an action that was already overdue" {
+  var session = blocked_at(700, none)
+  expect session.unmarked().map(step => step.id) == [bens_door]
+  expect results(session) == [:pass, :incomplete, :pass, :pass, :incomplete]
+  expect results(blocked_at(700, :unseen)) == results(session)
+
+  session.mark_rest(:missed)
+  expect results(session) == [:pass, :not_passed, :pass, :pass, :not_passed]
+  expect said(debrief_of(session, "Ben").mistakes)
+    == ["Open door: Not done. It was due at 15.0 s, before the call “R1 blocked” at 70.0 s."]
+  expect debriefs(session).all(report => report.received.is_empty() and report.caused.is_empty())
+  expect crew_line(session) == "Last action at 84.0 s, within the 90 s limit. 1 action wasn't done."
+}
+
+test "a call right on the deadline still excuses it" {
+  for door in [some(Mark.missed), none] {
+    expect results(blocked_at(150, door)) == [:pass, :pass, :pass, :pass, :pass]
+    expect crew_line(blocked_at(150, door)) == "Last action at 84.0 s, within the 90 s limit."
+  }
+
+  expect debrief_of(blocked_at(151, :missed), "Ben").verdict == :not_passed
 }

@@ -90,12 +90,15 @@ fn run_to_the_injury() -> BrowserTab {
     (10s, ["Announce Injured passenger"]),
     (4s, ["Dev: Call for help"]),
   ]
+  tap_in_turn(tab, taps)
+  tab
+}
+
+fn tap_in_turn(tab: BrowserTab, taps: [(Duration, List<Text>)]) {
   for (pause, tiles) in taps {
     wait(pause)
     for tile in tiles { tab.click(tile) }
   }
-
-  tab
 }
 
 fn tap_after(tab: BrowserTab, pause: Duration, control: Str) {
@@ -165,4 +168,43 @@ test "the crew's line counts down what wasn't done, and says nothing once all is
     for control in ["Stop", "Debrief"] { tab.click(control) }
     expect tab.texts(css(".timing")) == ["Last action at {line}"]
   }
+}
+
+test "a door that was overdue when it was blocked needs a mark, and is shown as a mistake" {
+  set_time_limit(120s)
+  tab = start_drill()
+  everyone = ["Amara", "Ben", "Chloe", "Dev"]
+  taps: List<(Duration, List<Text>)> = [
+    (3s, ["Amara: Order evacuation"]),
+    (2s, everyone[1..].map(name => "{name}: Shout commands")),
+    (2s, everyone.map(name => "{name}: Check outside")),
+    (5s, ["Amara: Open door", "Chloe: Open door", "Dev: Open door"]),
+    (18s, ["Amara: Check flight deck", "Dev: Take survival kit"]),
+    (40s, ["Announce R1 blocked"]),
+    (2s, ["Ben: Call exit blocked"]),
+    (2s, ["Ben: Redirect to L1"]),
+    (2s, ["Amara: Start dual lane", "Ben: Report front clear"]),
+    (2s, ["Dev: Sweep rear cabin"]),
+    (3s, ["Chloe: Report rear clear"]),
+    (3s, ["Amara: Order crew out"]),
+  ]
+  tap_in_turn(tab, taps)
+  expect note(tab, "Ben: Open door") == "Must not: R1 blocked"
+  tap_after(tab, 6s, "Stop")
+  expect note(tab, "Ben: Open door") == "Needs a mark"
+  tab.click("All not done")
+  expect note(tab, "Ben: Open door") == "Not done"
+  expect tab.count(css(".tile[data-look=faulty]")) == 1
+
+  tab.click("Debrief")
+  expect tab.texts(css(".verdict")) == ["Not passed", "Pass", "Not passed", "Pass", "Pass"]
+  expect tab.texts(css(".timing"))
+    == ["Last action at 84.0 s, within the 90 s limit. 1 action wasn't done."]
+  expect tab.texts(css("[data-step='6'][data-look=faulty] .note")) == ["Not done"]
+
+  tab.click(role(:tab, "Ben"))
+  expect tab.texts(css(".own p"))
+    == ["Not done. It was due at 15.0 s, before the call “R1 blocked” at 70.0 s."]
+  expect tab.texts(css("tbody tr"))[2].words().list()
+    == "Open door (critical) 7.0 8 Mistake: not done".words().list()
 }
