@@ -79,6 +79,14 @@ pub spec fn was_cued_at(plan: Plan, record: Record, step: Step, cued: Time, now:
       }))
 }
 
+// Whether a step's time was up, as things stood at `now`, and the calls still allowed it.
+pub spec fn was_due_by(plan: Plan, record: Record, step: Step, now: Time) -> Bool {
+  seconds = step.within else return false
+  was_allowed(record, step, now + 1) and any cued: Time {
+    was_cued_at(plan, record, step, cued, now) and cued + seconds * 10 <= now
+  }
+}
+
 // Whether all that a step waits for are responses that hadn't been called for by this time.
 pub spec fn waited_only_for_uncalled(plan: Plan, record: Record, step: Step, at: Int) -> Bool {
   not step.after.is_empty()

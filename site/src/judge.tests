@@ -1,4 +1,5 @@
 import ./fixtures { ana, ben, cat, drill_of, fire, record_of, step }
+import ./rehearsal { banned_at, beat, draw_scripts, is_out_of_time, play, record_of_play }
 
 fn outcomes(steps: List<Step>, record: Record) -> List<Outcome> {
   plan = drill_of(steps)
@@ -261,4 +262,24 @@ test "an omission is traced to its source through an unseen step" {
   ]
   blocked = Outcome.doubt(:blocked(StepId(1)))
   expect outcomes(steps, record_of([:missed, :unseen, :missed, :missed]))[2..] == [blocked, blocked]
+}
+
+test "an omission is a mistake if its time was ever up, and a ban excuses any other" (seed: u64) {
+  for drawn in draw_scripts(seed) {
+    var script = copy drawn
+    for edit part in script.parts { part.is_unseen = false }
+
+    fates = play(script)
+    record = record_of_play(script, fates)
+    beats = List.filled_by(script.stop / beat + 1, count => count * beat)
+    for at, own in script.plan.steps {
+      if fates[at].done is not none { continue }
+
+      if beats.any(now => is_out_of_time(script, fates, own, now)) {
+        expect judge(script.plan, record, own) == :mistake(:missed)
+      } else if banned_at(script, own) is not none {
+        expect judge(script.plan, record, own) == :not_needed
+      }
+    }
+  }
 }

@@ -3,7 +3,7 @@
 import ./cue { cue, earliest_cue, moment_of }
 import ./drill { Plan, StationId, Step, StepId }
 import ./facts { was_allowed, was_called, was_cued_at, was_cued_since, was_in_order, was_required }
-import ./facts { is_unseen, needs_a_mark, waited_only_for_uncalled, was_still_to_do }
+import ./facts { is_unseen, needs_a_mark, waited_only_for_uncalled, was_due_by, was_still_to_do }
 import ./judge { Mistake, Outcome, judge }
 import ./record { Mark, Record, Time }
 import ./verdict { crew_verdict, is_mistake, reason, verdict }
@@ -230,6 +230,21 @@ pub proof fn nobody_is_charged_while_they_had_time(
   cue_is_found(plan, record, step, cued)
 }
 
+// Once a step's time has been up, it needs a mark, and leaving it out is the trainee's mistake,
+// whatever is called afterward.
+pub proof fn a_call_never_excuses_an_overdue_omission(
+  plan: Plan,
+  record: Record,
+  step: Step,
+  now: Time,
+) {
+  require now <= record.length and was_due_by(plan, record, step, now)
+
+  spec mark = record.marks.get(step.id)
+  claim if mark is none { judge(plan, record, step) is :doubt(:unmarked) }
+  claim if mark is some(:missed) { judge(plan, record, step) is :mistake(:missed) }
+}
+
 // A step that never had anything to wait for has no deadline, and so has 15 seconds from the start.
 pub proof fn a_step_with_no_cue_to_come_is_timed_from_the_start(
   plan: Plan,
@@ -240,7 +255,11 @@ pub proof fn a_step_with_no_cue_to_come_is_timed_from_the_start(
   require waited_only_for_uncalled(plan, record, step, record.length)
 
   spec outcome = judge(plan, record, step)
-  claim if record.length < 150 { outcome is :doubt(:cut_short) } else { outcome is :mistake(:missed) }
+  claim if record.length < 150 {
+    outcome is :doubt(:cut_short)
+  } else {
+    outcome is :mistake(:missed)
+  }
 }
 
 // A debrief says that somebody left a colleague with no cue only where that step is judged blocked.

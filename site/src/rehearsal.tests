@@ -129,6 +129,16 @@ pub fn has_signal(script: Script, own: Step, now: Int) -> Bool {
     )
 }
 
+// Whether a step's time was up at this beat, and no call had forbidden it yet.
+pub fn is_out_of_time(script: Script, fates: [Fate], own: Step, now: Int) -> Bool {
+  if banned_at(script, own) is some(banned) and banned <= now { return false }
+
+  has_signal(script, own, now)
+    and own.within is some(allowed)
+    and cue_by(script, fates, own, now) is some(cued)
+    and cued + allowed * 10 <= now
+}
+
 fn cue_by(script: Script, fates: [Fate], own: Step, now: Int) -> Int? {
   var cued: Int = try asked_at(script, own)
   for at, part in script.parts {
