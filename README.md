@@ -30,10 +30,6 @@ Serve site/dist at the top of a site, with index.html for any address that isn't
 
 ## Open questions
 
-**Should a call excuse an action that was already overdue?** It does. A trainee who never opens a door
-passes if it's blocked a minute later, while one who opened it a second late is *not passed*. Whoever
-waited for that door is told of no delay.
-
 **Should a crew pass with an action still undone after the limit?** It does if the action is minor and
 within the trainee's allowance, though doing it at 91 s would have failed the crew.
 
@@ -82,11 +78,13 @@ only one is named.
   also waited for a colleague's real omission, that one is named.
 - The result is also incomplete while a required action has no mark, or if the trainee was seen to do
   nothing.
-- A complication that forbids an action also excuses it, even if it was overdue, and releases those
-  that waited for it. Nobody has to wait for the response to a complication that hasn't been called,
-  and an action that waits for nothing else then has no deadline.
-- A forbidden action needs no mark, unless somebody went past it before the call. Then it needs one
-  just as a required action does.
+- A complication that forbids an action releases those that waited for it. It also excuses the action,
+  unless its deadline had already passed: marked not done, that's the trainee's own mistake. A call right
+  on the deadline excuses it, as does any call if it has no deadline or its cue has no time.
+- Nobody has to wait for the response to a complication that hasn't been called, and an action that waits
+  for nothing else then has no deadline.
+- A forbidden action needs no mark, unless it was overdue or somebody went past it before the call. Then
+  it needs one just as a required action does.
 - The call releases those that waited even if the forbidden action went unseen. It may have been done
   sooner, so a deadline that waits for it is missed if it's missed from the call, and met if it's met
   however early that was. In between, the action is in order but can't be timed, and counts neither way.
@@ -94,7 +92,8 @@ only one is named.
   their deadlines. So a slow action with no deadline passes on no delay. It can be understated
   where an action went unseen, was out of order or was canceled, or where hurrying would have put an
   action ahead of a call.
-- The crew's result says how many required actions are marked not done, whether excused or not.
+- The crew's result says how many required actions are marked not done, whether excused or not. That
+  includes one that was overdue when it was forbidden.
 - Deleting an action makes those that waited for it wait for what it did. Deleting a complication leaves
   the drill as it ran when that wasn't called, so an action that waited only for its responses loses its
   deadline.

@@ -1,8 +1,8 @@
 // Lays a record out along a line of time. Everything here is in tenths of a second, and in rows.
-import ./cue { cue }
+import ./cue { cue, due, moment_of }
 import ./delays { cue_giver, time_lost }
 import ./drill { Station, Step }
-import ./judge { Outcome, due, judge }
+import ./judge { Outcome, judge }
 import ./record { Time, tenths_a_second }
 import ./session { Session }
 import ./verdict { crew_time }
@@ -33,7 +33,7 @@ fn row(session: Session, step: Step, lost: Int) -> Row {
   outcome = judge(session.drill, session.record, step)
   cued = cue(session.drill, session.record, step)
   done = session.record.done_at(step.id)
-  last = due(session.drill, session.record, step)
+  last = due(session.drill, session.record, step, moment_of(session.drill, session.record, step))
   is_timed = outcome is :correct | :mistake(:late(_))
   Row {
     step,

@@ -23,6 +23,18 @@ test "a step that wasn't needed has no row, and one that was forbidden has no ba
   expect only.done == 70 and only.taken is none and only.overrun is none
 }
 
+test "an overdue step's row has the deadline that it missed, whatever came after the call" {
+  steps: List<Step> = [
+    step(1, ben),
+    step(2, ben, condition: :if_called(fire)),
+    step(3, ana, after: [1, 2], within: 8, condition: :unless_called(fire)),
+  ]
+  session = session_of(steps, record_of([:done(70), :done(720), :missed], fire_at: 700))
+  [door] = rows(session, session.drill.stations[0]) else panic("expected one row")
+  expect door.outcome == :mistake(:missed) and door.allowed == Span { from: 70, to: 150 }
+  expect handed_over_by(session, steps[2]) == steps[0]
+}
+
 test "a step that can't be timed has no bar for the time that it took" {
   steps: List<Step> = [
     step(1, ana, condition: :unless_called(fire)),

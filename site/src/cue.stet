@@ -1,6 +1,6 @@
 // Works out when a trainee was first free to take a step, which is when its deadline starts.
-import ./drill { Plan, Step }
-import ./record { Record, Time }
+import ./drill { ComplicationId, Plan, Step }
+import ./record { Record, Time, tenths_a_second }
 
 // How an earlier step stands, for those that wait on it.
 pub type Gate =
@@ -39,13 +39,45 @@ pub fn is_uncalled(record: Record, step: Step, now: Time) -> Bool {
   step.condition is :if_called(_) and not (called_at(record, step) is some(at) and at <= now)
 }
 
-// The moment to judge a step at: when it was done, or else the end of the record.
-pub fn moment_of(record: Record, step: Step) -> Time { record.done_at(step.id) else record.length }
+pub data LateCall { complication: ComplicationId, at: Time, due: Int }
+
+// The call that forbade a step, if that came only after its deadline.
+pub fn late_call(plan: Plan, record: Record, step: Step) -> LateCall? {
+  :unless_called(id) = step.condition else return none
+  call_if_late(plan, record, step, id)
+}
+
+fn call_if_late(plan: Plan, record: Record, step: Step, id: ComplicationId) -> LateCall? {
+  at = try record.calls.get(id)
+
+  // Neither this call nor a later one can move the deadline.
+  last = try due(plan, record, step, try Time.of(at - 1))
+  if last < at { LateCall { complication: id, at, due: last } } else { none }
+}
+
+// The moment to judge a step at: when it was done, or just before a call that came too late to
+// excuse it, or else the end of the record.
+pub fn moment_of(plan: Plan, record: Record, step: Step) -> Time {
+  match record.marks.get(step.id) {
+    some(:done(at)) => at
+    some(:missed) if late_call(plan, record, step) is some(call) => call.at - 1
+    else => record.length
+  }
+}
+
+// The last moment at which a step is on time, if it has a deadline and that has started.
+pub fn due(plan: Plan, record: Record, step: Step, now: Time) -> Int? {
+  allowed = try step.within
+  (try cue_as_of(plan, record, step, now)) + allowed * tenths_a_second
+}
 
 // When the last thing that a step waits for happened. That's the start of the drill if it waits for
 // nothing, and none if it waits for something that isn't known to have happened.
 pub fn cue(plan: Plan, record: Record, step: Step) -> Time? {
-  now = moment_of(record, step)
+  cue_as_of(plan, record, step, moment_of(plan, record, step))
+}
+
+pub fn cue_as_of(plan: Plan, record: Record, step: Step, now: Time) -> Time? {
   if step.after.is_empty() and step.condition is not :if_called(_) { return 0 }
   if is_uncalled(record, step, now) { return none }
 
@@ -57,8 +89,7 @@ pub fn cue(plan: Plan, record: Record, step: Step) -> Time? {
 
 // The earliest that a cue can have come, going only by what was seen. It's sooner than `cue` where
 // a canceled step went unseen, since that may have been done before the call.
-pub fn earliest_cue(plan: Plan, record: Record, step: Step) -> Time {
-  now = moment_of(record, step)
+pub fn earliest_cue(plan: Plan, record: Record, step: Step, now: Time) -> Time {
   gates = plan.prerequisites(step).map(earlier => earliest_gate(record, earlier, now))
   last_opening(gates, called_at(record, step)) else 0
 }

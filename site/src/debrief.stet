@@ -1,8 +1,8 @@
 // Puts the findings into sentences, with each trainee's own mistakes kept apart from the rest.
-import ./cue { called_at, canceled_at, cue }
+import ./cue { cue, late_call }
 import ./delays { Holdup, cue_giver, holdups }
 import ./drill { Station, Step, StepId }
-import ./judge { Doubt, Mistake, is_required, judge }
+import ./judge { Doubt, Mistake, judge }
 import ./session { Session }
 import ./verdict { Reason, Verdict, crew_time, is_mistake, reason, time_over_limit, verdict }
 import ./words { seconds }
@@ -79,7 +79,7 @@ pub fn crew_line(session: Session) -> Text {
   margin = if over > 0 { "{seconds(over)} over" } else { "within" }
   timing = "Last action at {seconds(crew_time(plan, record))}, {margin} the {plan.limit} s limit."
   undone = plan.steps.count(step => {
-    record.marks.get(step.id) is some(:missed) and is_required(record, step)
+    record.marks.get(step.id) is some(:missed) and judge(plan, record, step) is not :not_needed
   })
 
   if undone == 0 { return timing }
@@ -106,7 +106,11 @@ fn mistake_text(session: Session, step: Step, mistake: Mistake) -> Text {
   record = session.record
   at = record.done_at(step.id) else 0
   match mistake {
-    :missed => "Not done."
+    :missed => {
+      call = late_call(session.drill, record, step) else return "Not done."
+      name = session.drill.complication_name(call.complication)
+      "Not done. It was due at {seconds(call.due)}, before the call “{name}” at {seconds(call.at)}."
+    }
     :late(by) => {
       took = at - (cue(session.drill, record, step) else panic("a late step has a cue"))
       "{seconds(by)} late. It took {seconds(took)} from {cue_text(session, step)}, and {seconds(took - by)} is allowed."

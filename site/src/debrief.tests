@@ -169,7 +169,7 @@ test "any record's debrief has just own mistakes, and a colleague behind each de
   }
 }
 
-test "the crew's line counts every required action that's marked not done, and no other" (
+test "the crew's line counts every required or overdue action that's marked not done, and no other" (
   sightings: List<Sighting>,
   calls: [Beat?; 3],
 ) {
@@ -178,7 +178,12 @@ test "the crew's line counts every required action that's marked not done, and n
   undone = marked.count(it => match it.condition {
     :always => true
     :if_called(id) => session.record.calls.has(id)
-    :unless_called(id) => not session.record.calls.has(id)
+    :unless_called(id) => if session.record.calls.get(id) is some(called) {
+      // The one such action is Ben's door, which has 8 s from his check.
+      session.record.done_at(it.after[0]) is some(checked) and checked + 80 < called
+    } else {
+      true
+    }
   })
 
   expect crew_line(session).cut_text("s limit.").1 == match undone {

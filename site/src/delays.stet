@@ -21,6 +21,10 @@ pub fn time_lost(plan: Plan, record: Record, station: StationId) -> Map<StepId, 
 
     wait = cued - soonest_cue(plan, record, step, could_be_sooner)
     lost[step.id] = wait
+
+    // Only a call can release those that waited for an omission, and that would have come no
+    // sooner.
+    if record.done_at(step.id) is none { continue }
     could_be_sooner[step.id] = wait + (if step.station == station { 0 } else { overrun(outcome) })
   }
 
@@ -70,7 +74,7 @@ pub fn cue_giver(plan: Plan, record: Record, step: Step) -> Step? {
   cued = try cue(plan, record, step)
   givers = plan.prerequisites(step).filter(earlier => {
     record.done_at(earlier.id) == cued
-      and gate(record, earlier, moment_of(record, step)) == :open(cued)
+      and gate(record, earlier, moment_of(plan, record, step)) == :open(cued)
   })
 
   givers.min_by(giver => giver.station == step.station)
@@ -88,7 +92,7 @@ fn overrun(outcome: Outcome) -> Int {
 fn soonest_cue(plan: Plan, record: Record, step: Step, could_be_sooner: Map<StepId, Int>) -> Int {
   var soonest: Int = called_at(record, step) else 0
   for earlier in plan.prerequisites(step) {
-    if gate(record, earlier, moment_of(record, step)) is :open(at) {
+    if gate(record, earlier, moment_of(plan, record, step)) is :open(at) {
       soonest = max(soonest, at - (could_be_sooner.get(earlier.id) else 0))
     }
   }

@@ -1,5 +1,6 @@
 import ./fixtures { ana, ben, cat, drill_of, fire, record_of, step }
 import ./rehearsal { Fate, Script, banned_at, beat, draw_scripts, has_signal, record_of_play }
+import ./rehearsal { cue_by, last_chance }
 import ./verdict { verdict }
 
 // Each holdup as its step, its length and its sources' steps.
@@ -67,6 +68,17 @@ test "in a tie between a trainee's own step and a colleague's, the cue is the co
   steps: List<Step> = [step(1, ben), step(2, ana), step(3, ben, after: [1, 2])]
   record = record_of([:done(50), :done(50), :done(60)])
   expect cue_giver(drill_of(steps), record, steps[2]) == steps[1]
+}
+
+test "an overdue step was held up like any other, but the call that releases the next one wasn't" {
+  steps: List<Step> = [
+    step(1, ana, within: 5),
+    step(2, ben, after: [1], within: 5, condition: :unless_called(fire)),
+    step(3, cat, after: [2]),
+  ]
+  record = record_of([:done(80), :missed, :done(710)], fire_at: 700)
+  expect traced(steps, record, ben) == [(2, 30, [1])]
+  expect traced(steps, record, cat) == []
 }
 
 test "someone who didn't wait wasn't held up" {
@@ -171,14 +183,20 @@ test "no more time is said to be lost than punctual colleagues would have saved"
       not script.parts.any(part => part.is_unseen) and not crosses_a_call(script, actual, punctual)
     for at, part in script.parts {
       said = lost.get(part.step.id) else 0
-      saved = (actual[at].cued else 0) - (punctual[at].cued else 0)
+      overdue = last_chance(script, actual, at)
+      [cued, sooner] = [actual, punctual].map(fates => {
+        if overdue is some(now) { cue_by(script, fates, part.step, now) } else { fates[at].cued }
+      }) else panic("there are two plays")
+
+      saved = (cued else 0) - (sooner else 0)
       expect 0 <= said <= max(saved, 0)
 
       // Whoever never had a cue, or shouldn't have acted on it, lost nothing by waiting.
       banned = banned_at(script, part.step)
-      was_needless = banned is some(call) and call < (actual[at].done else call + 1)
+      was_needless =
+        overdue is none and banned is some(call) and call < (actual[at].done else call + 1)
       if is_plain {
-        expect said == if actual[at].cued is none or was_needless { 0 } else { saved }
+        expect said == if cued is none or was_needless { 0 } else { saved }
       }
     }
   }
@@ -224,7 +242,12 @@ test "slow colleagues put nobody at fault, and change no finding if the clock ru
     (slow, brisk) = (record_of_play(script, actual), record_of_play(script, punctual))
     for own in script.plan.steps_of(ben).filter(it => not follows_an_unseen_ban(script, it)) {
       (found, otherwise) = (judge(script.plan, slow, own), judge(script.plan, brisk, own))
-      if script.stop == rehearsal.full_length { expect found == otherwise }
+
+      // A sooner cue can bring a deadline ahead of the call that would have excused the step.
+      at = Int(own.id) - 1
+      is_caught_out =
+        last_chance(script, punctual, at) is not none and last_chance(script, actual, at) is none
+      if script.stop == rehearsal.full_length and not is_caught_out { expect found == otherwise }
       if found is not :mistake(_) or otherwise is :mistake(_) { continue }
 
       // The clock doesn't always excuse an omission that follows the trainee's own.

@@ -87,6 +87,15 @@ pub spec fn was_due_by(plan: Plan, record: Record, step: Step, now: Time) -> Boo
   }
 }
 
+// Whether a step's time was already up when a call forbade it.
+pub spec fn was_overdue_at_a_call(plan: Plan, record: Record, step: Step) -> Bool {
+  step.condition is :unless_called(id) and came_too_late(plan, record, step, id)
+}
+
+pub spec fn came_too_late(plan: Plan, record: Record, step: Step, id: ComplicationId) -> Bool {
+  record.calls.get(id) is some(called) and called > 0 and was_due_by(plan, record, step, called - 1)
+}
+
 // Whether all that a step waits for are responses that hadn't been called for by this time.
 pub spec fn waited_only_for_uncalled(plan: Plan, record: Record, step: Step, at: Int) -> Bool {
   not step.after.is_empty()
@@ -126,9 +135,10 @@ pub spec fn was_still_to_do(record: Record, step: Step, at: Int) -> Bool {
 }
 
 // Whether the assessor has to say what became of a step. She needn't for a canceled one, unless
-// somebody went past it while it still had to be waited for.
+// it was overdue, or somebody went past it while it still had to be waited for.
 pub spec fn needs_a_mark(plan: Plan, record: Record, step: Step) -> Bool {
   was_required(record, step)
+    or was_overdue_at_a_call(plan, record, step)
     or (step.condition is :unless_called(id) and any later in plan.steps {
       later.after.has(step.id)
         and record.marks.get(later.id) is some(:done(at))

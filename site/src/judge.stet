@@ -1,5 +1,5 @@
 // Judges one step of a record against the drill.
-import ./cue { Gate, canceled_at, cue, earliest_cue, gate, is_uncalled }
+import ./cue { Gate, canceled_at, cue_as_of, due, earliest_cue, gate, is_uncalled, late_call }
 import ./drill { Drill, Plan, Step, StepId, waits_only_for_earlier }
 import ./facts { cannot_have_run_out, fits_the_clock, had_time_left, is_outstanding, waited_for }
 import ./facts { was_left_out }
@@ -35,6 +35,10 @@ pub fn judge(plan: Plan, record: Record, step: Step) -> Outcome {
   mark = record.marks.get(step.id)
   if mark is some(:done(at)) { return judge_done(plan, record, step, at) }
   if mark is some(:unseen) { return :doubt(:unseen) }
+  if late_call(plan, record, step) is not none {
+    return if mark is none { :doubt(:unmarked) } else { :mistake(:missed) }
+  }
+
   if mark is none and was_passed_before_its_ban(plan, record, step) { return :doubt(:unmarked) }
   if not is_required(record, step) { return :not_needed }
   if mark is none { return :doubt(:unmarked) }
@@ -55,11 +59,6 @@ fn was_passed_before_its_ban(plan: Plan, record: Record, step: Step) -> Bool {
   })
 }
 
-// The last moment at which a step is on time, if it has a deadline and that has started.
-pub fn due(plan: Plan, record: Record, step: Step) -> Int? {
-  (try cue(plan, record, step)) + (try step.within) * tenths_a_second
-}
-
 fn judge_done(plan: Plan, record: Record, step: Step, at: Time) -> Outcome {
   if canceled_at(record, step) is some(canceled) and canceled < at { return :mistake(:forbidden) }
   if is_uncalled(record, step, at) { return :mistake(:uncalled) }
@@ -73,14 +72,14 @@ fn judge_done(plan: Plan, record: Record, step: Step, at: Time) -> Outcome {
     return :doubt(:cue_unseen(unknown.id))
   }
 
-  if due(plan, record, step) is some(last) and at > last { return :mistake(:late(at - last)) }
+  if due(plan, record, step, at) is some(last) and at > last { return :mistake(:late(at - last)) }
 
   allowed = step.within else return :correct
   unseen = earlier.first_where(other => {
     record.is_unseen(other.id) and gate(record, other, at) is :open(_)
   }) else return :correct
 
-  may_be_late = at > earliest_cue(plan, record, step) + allowed * tenths_a_second
+  may_be_late = at > earliest_cue(plan, record, step, at) + allowed * tenths_a_second
   if may_be_late { :doubt(:untimed(unseen.id)) } else { :correct }
 }
 
@@ -115,10 +114,10 @@ fn broke_the_chain(plan: Plan, record: Record, step: Step) -> Bool {
 // seen.
 fn had_time(plan: Plan, record: Record, step: Step) -> Bool {
   start = if is_waiting(plan, record, step) {
-    earliest_cue(plan, record, step)
+    earliest_cue(plan, record, step, record.length)
   } else {
     // One that waited only for responses that were never called for has no deadline.
-    cue(plan, record, step) else return grace > record.length
+    cue_as_of(plan, record, step, record.length) else return grace > record.length
   }
 
   if step.within is some(allowed) { return start + allowed * tenths_a_second > record.length }

@@ -170,7 +170,37 @@ test "a canceled step is a mistake only if it's done after the call" {
   expect last(steps, record_of([:missed])) == :mistake(:missed)
 }
 
-test "a canceled step needs a mark only if somebody went past it before the call" {
+test "a ban excuses a step that has no deadline, or whose cue has no time" {
+  steps: List<Step> = [
+    step(1, ben),
+    step(2, ana, after: [1], within: 5, condition: :unless_called(fire)),
+  ]
+  for mark in [some(record.Mark.missed), none] {
+    for earlier in [some(record.Mark.unseen), some(record.Mark.missed), none] {
+      expect last(steps, record_of([earlier, mark], fire_at: 700)) == :not_needed
+    }
+  }
+
+  expect last(steps, record_of([:done(10), none], fire_at: 700)) == :doubt(:unmarked)
+  expect last(steps, record_of([:done(10), :missed], fire_at: 700)) == :mistake(:missed)
+
+  untimed: List<Step> = [steps[0], Step { ..steps[1], within: none }]
+  expect last(untimed, record_of([:done(10), :missed], fire_at: 700)) == :not_needed
+}
+
+test "those that waited for an overdue step are released by its ban, and timed from it" {
+  steps: List<Step> = [
+    step(1, ana, within: 5, condition: :unless_called(fire)),
+    step(2, ben, after: [1], within: 3),
+  ]
+  for mark in [some(record.Mark.missed), none] {
+    expect last(steps, record_of([mark, :done(730)], fire_at: 700)) == :correct
+    expect last(steps, record_of([mark, :done(731)], fire_at: 700)) == :mistake(:late(1))
+    expect last(steps, record_of([mark, :missed], fire_at: 700)) == :mistake(:missed)
+  }
+}
+
+test "a canceled step that wasn't overdue needs a mark only if somebody went past it" {
   steps: List<Step> = [step(1, ana, condition: :unless_called(fire)), step(2, ben, after: [1])]
   expect outcomes(steps, record_of([none, :done(50)], fire_at: 50)) == [:not_needed, :correct]
   expect outcomes(steps, record_of([none, :done(49)], fire_at: 50))

@@ -1,9 +1,10 @@
 // The rules that an assessor and her trainees rely on. Each is proved for every drill and record,
 // and is worded in terms of the marks themselves, so that it doesn't share a slip with the judge.
-import ./cue { cue, earliest_cue, moment_of }
+import ./cue { cue_as_of, earliest_cue }
 import ./drill { Plan, StationId, Step, StepId }
 import ./facts { was_allowed, was_called, was_cued_at, was_cued_since, was_in_order, was_required }
-import ./facts { is_unseen, needs_a_mark, waited_only_for_uncalled, was_due_by, was_still_to_do }
+import ./facts { is_unseen, needs_a_mark, waited_only_for_uncalled, was_due_by }
+import ./facts { was_overdue_at_a_call, was_still_to_do }
 import ./judge { Mistake, Outcome, judge }
 import ./record { Mark, Record, Time }
 import ./verdict { crew_verdict, is_mistake, reason, verdict }
@@ -63,7 +64,7 @@ pub proof fn nothing_is_found_without_a_mark(plan: Plan, record: Record, step: S
   spec is_wanted = if mark is none {
     needs_a_mark(plan, record, step)
   } else {
-    was_required(record, step)
+    was_required(record, step) or was_overdue_at_a_call(plan, record, step)
   }
 
   claim (outcome is :doubt(:unseen)) == (mark is some(:unseen))
@@ -97,8 +98,8 @@ pub proof fn a_deadline_runs_from_the_cue(
   }
 
   any_order_that_satisfies_the_drill_is_accepted(plan, record, step, at)
-  cue_is_found(plan, record, step, cued)
-  earliest_cue_is_found(plan, record, step, at - seconds * 10)
+  cue_is_found(plan, record, step, cued, at)
+  earliest_cue_is_found(plan, record, step, at - seconds * 10, at)
   prove if overrun <= 0 and not was_cued_since(plan, record, step, at - seconds * 10, at) {
     any earlier in plan.steps {
       step.after.has(earlier.id)
@@ -227,7 +228,7 @@ pub proof fn nobody_is_charged_while_they_had_time(
   claim if had_time { judge(plan, record, step) is :doubt(:cut_short) }
   claim if not had_time { judge(plan, record, step) is :mistake(:missed) }
 
-  cue_is_found(plan, record, step, cued)
+  cue_is_found(plan, record, step, cued, record.length)
 }
 
 // Once a step's time has been up, it needs a mark, and leaving it out is the trainee's mistake,

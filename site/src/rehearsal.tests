@@ -139,7 +139,16 @@ pub fn is_out_of_time(script: Script, fates: [Fate], own: Step, now: Int) -> Boo
     and cued + allowed * 10 <= now
 }
 
-fn cue_by(script: Script, fates: [Fate], own: Step, now: Int) -> Int? {
+// If a step was never done, the beat before a call that forbade it when its time was already up.
+pub fn last_chance(script: Script, fates: [Fate], at: Int) -> Int? {
+  if fates[at].done is not none { return none }
+
+  own = script.plan.steps[at]
+  now = (try banned_at(script, own)) - beat
+  if is_out_of_time(script, fates, own, now) { now } else { none }
+}
+
+pub fn cue_by(script: Script, fates: [Fate], own: Step, now: Int) -> Int? {
   var cued: Int = try asked_at(script, own)
   for at, part in script.parts {
     if not own.after.has(part.step.id) or not is_asked_by(script, part.step, now) { continue }

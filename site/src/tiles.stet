@@ -1,7 +1,7 @@
 // What each step's tile on the tap sheet says, in as few words as can be read at a glance.
-import ./cue { gate }
+import ./cue { due, gate }
 import ./drill { Condition, Plan, Step }
-import ./judge { Mistake, Outcome, due, is_required, judge }
+import ./judge { Mistake, Outcome, is_required, judge }
 import ./record { Time, tenths_a_second }
 import ./session { Session }
 import ./words { seconds }
@@ -31,9 +31,9 @@ pub fn tile(session: Session, step: Step) -> Tile {
       look: :unmarked,
       note: "Needs a mark",
     }
-    _ if not is_required(session.record, step) => spare_tile(session.drill, step.condition)
-    some(:missed) => missed_tile(outcome)
-    none => pending_tile(session, step)
+    some(:missed) if outcome is not :not_needed => missed_tile(outcome)
+    none if is_required(session.record, step) => pending_tile(session, step)
+    else => spare_tile(session.drill, step.condition)
   }
 }
 
@@ -83,8 +83,9 @@ fn pending_tile(session: Session, step: Step) -> Tile {
     return Tile { look: :waiting, note: "After {whose}{earlier.title}" }
   }
 
-  left = (due(session.drill, session.record, step) else return Tile { look: :ready, note: "Ready" })
-    - now
+  last = due(session.drill, session.record, step, now)
+    else return Tile { look: :ready, note: "Ready" }
+  left = last - now
   if left < 0 {
     return Tile { look: :overdue, note: "{seconds(-left)} over" }
   }

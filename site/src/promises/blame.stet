@@ -109,7 +109,7 @@ pub proof fn nobody_is_charged_before_their_time_can_have_run_out(
 
   claim judge(plan, record, step) is :doubt(_)
 
-  prove earliest_cue(plan, record, step) + (step.within else 15) * 10 > record.length
+  prove earliest_cue(plan, record, step, record.length) + (step.within else 15) * 10 > record.length
   prove had_time(plan, record, step)
 }
 

@@ -138,7 +138,7 @@ proof fn time_left_is_in_the_record(plan: Plan, record: Record, step: Step) {
 
   claim had_time_left(plan, record, step)
 
-  if cue(plan, record, step) is some(cued) {
+  if cue_as_of(plan, record, step, record.length) is some(cued) {
     prove facts.was_cued_at(plan, record, step, cued, record.length)
   }
 }

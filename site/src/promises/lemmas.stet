@@ -1,17 +1,17 @@
 // Lemmas that tie the judge's cues to the marks. Nothing here is a rule of its own.
 part of promises
 
-proof fn cue_is_found(plan: Plan, record: Record, step: Step, cued: Time) {
-  require was_cued_at(plan, record, step, cued, moment_of(record, step))
-  require step.condition is not :if_called(_) or was_allowed(record, step, moment_of(record, step))
+proof fn cue_is_found(plan: Plan, record: Record, step: Step, cued: Time, now: Time) {
+  require was_cued_at(plan, record, step, cued, now)
+  require step.condition is not :if_called(_) or was_allowed(record, step, now)
 
-  claim cue(plan, record, step) == cued
+  claim cue_as_of(plan, record, step, now) == cued
 }
 
-proof fn earliest_cue_is_found(plan: Plan, record: Record, step: Step, since: Int) {
-  require was_in_order(plan, record, step, moment_of(record, step))
-  require was_allowed(record, step, moment_of(record, step))
+proof fn earliest_cue_is_found(plan: Plan, record: Record, step: Step, since: Int, now: Time) {
+  require was_in_order(plan, record, step, now)
+  require was_allowed(record, step, now)
 
-  claim (earliest_cue(plan, record, step) >= since)
-    == was_cued_since(plan, record, step, since, moment_of(record, step))
+  claim (earliest_cue(plan, record, step, now) >= since)
+    == was_cued_since(plan, record, step, since, now)
 }
