@@ -28,14 +28,12 @@ only in this browser, so print any that you must keep.
 
 Serve site/dist at the top of a site, with index.html for any address that isn't a file.
 
-## Open questions
+## An open question
 
-**Should a crew pass with an action still undone after the limit?** It does if the action is minor and
-within the trainee's allowance, though doing it at 91 s would have failed the crew.
-
-**Should every colleague who held an action up be named?** If it waited for two who were both late, only
-the later is named, for the whole delay, even if the other was just 0.1 s sooner. Of two omissions, too,
-only one is named.
+**Should an overdue action be late if it's done after a call gave it a response to wait for?** Say that
+Ben's action is due at 15.0 s, and a call at 70.0 s makes it wait for Ana's response too. If he never does
+it, that's his mistake, since a call excuses no overdue omission. But if he does it in time after Ana, it's
+correct, since a deadline starts when the colleague acts. Neither sample drill has such an action.
 
 ## The rules
 
@@ -51,7 +49,8 @@ only one is named.
   made the action needless. A colleague's is incomplete too if a critical action of theirs can't be
   judged without it.
 - The crew answers for the ninety seconds together. The clock runs on past the limit, and an action
-  after it fails the crew, but no one trainee.
+  after it fails the crew, but no one trainee. A crew can pass with a minor action left undone, if it's
+  within the trainee's allowance.
 - A trainee's own mistakes are being late, going ahead of or without an earlier action, leaving an
   action out, doing one that a complication has forbidden, and answering one that hasn't been called.
 - One mistake in a critical action means *not passed*. So do more minor ones than the drill allows. Only
@@ -76,13 +75,18 @@ only one is named.
 - A missing cue is put down only to an omission that's its trainee's own mistake. The undone actions that
   waited for one that can't be judged can't be judged either, and name the action that has no time. If one
   also waited for a colleague's real omission, that one is named.
+- Of two omissions that an action waited for, only one is named. Of two late colleagues, only the later
+  is named, for the whole delay.
 - The result is also incomplete while a required action has no mark, or if the trainee was seen to do
-  nothing.
+  nothing. So a station with nothing to do leaves the crew incomplete.
 - A complication that forbids an action releases those that waited for it. It also excuses the action,
   unless its deadline had already passed: marked not done, that's the trainee's own mistake. A call right
   on the deadline excuses it, as does any call if it has no deadline or its cue has no time.
 - Nobody has to wait for the response to a complication that hasn't been called, and an action that waits
   for nothing else then has no deadline.
+- A call never excuses an omission that was already overdue. So one that a late call gave a response to
+  wait for is the trainee's own mistake too, whatever became of the response. None of the excuses above
+  applies to it.
 - A forbidden action needs no mark, unless it was overdue or somebody went past it before the call. Then
   it needs one just as a required action does.
 - The call releases those that waited even if the forbidden action went unseen. It may have been done

@@ -41,14 +41,24 @@ pub fn is_uncalled(record: Record, step: Step, now: Time) -> Bool {
 
 pub data LateCall { complication: ComplicationId, at: Time, due: Int }
 
-// The call that forbade a step, if that came only after its deadline.
+// A call that changed what was asked of a step only after its deadline, by forbidding it or by
+// giving it a response to wait for.
 pub fn late_call(plan: Plan, record: Record, step: Step) -> LateCall? {
-  :unless_called(id) = step.condition else return none
-  call_if_late(plan, record, step, id)
+  if step.condition is :unless_called(id) and call_if_late(plan, record, step, id) is some(ban) {
+    return ban
+  }
+
+  for earlier in plan.prerequisites(step) {
+    :if_called(id) = earlier.condition else continue
+    if call_if_late(plan, record, step, id) is some(call) { return call }
+  }
+
+  none
 }
 
 fn call_if_late(plan: Plan, record: Record, step: Step, id: ComplicationId) -> LateCall? {
   at = try record.calls.get(id)
+  if canceled_at(record, step) is some(canceled) and canceled < at { return none }
 
   // Neither this call nor a later one can move the deadline.
   last = try due(plan, record, step, try Time.of(at - 1))

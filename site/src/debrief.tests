@@ -126,6 +126,28 @@ test "an omission that waited only for an uncalled response has 15.0 s, whatever
   expect debriefs(steps, record_of([:done(100), :missed], length: 150))[1].verdict == :not_passed
 }
 
+// Ben has 8 s from Cat's step, and from Ana's response too once the fire is called.
+fn with_a_response_to_wait_for(answer: Mark, called: Time) -> List<Debrief> {
+  steps: List<Step> = [
+    step(1, cat),
+    step(2, ana, condition: :if_called(fire)),
+    step(3, ben, after: [1, 2], within: 8),
+    step(4, cat, after: [3]),
+  ]
+  debriefs(steps, record_of([:done(70), answer, :missed, :missed], fire_at: called))
+}
+
+test "a call that gives an overdue action a response to wait for doesn't excuse it" {
+  answer = each(Mark.missed, Mark.unseen, Mark.done(890))
+  expect with_a_response_to_wait_for(answer, 150)[1].mistakes.is_empty()
+
+  reports = with_a_response_to_wait_for(answer, 151)
+  expect said(reports[1].mistakes)
+    == ["Step 3: Not done. It was due at 15.0 s, before the call “Fire” at 15.1 s."]
+  expect said(reports[1].caused) == ["Step 3: Left Door 3's “Step 4” with no cue."]
+  expect reports[0].caused.is_empty() and reports[1].received.is_empty()
+}
+
 // With so few times, many marks and calls tie or come in the wrong order.
 type Beat = Int where 0 <= it <= 12
 type Sighting = done(Beat) | on_cue(Beat) | missed | unseen | unmarked

@@ -234,10 +234,22 @@ fn follows_an_unseen_ban(script: Script, own: Step) -> Bool {
   })
 }
 
+// Whether a step that waits for a response was left undone, and overdue at a call, in just one of
+// the plays. One that's done after the response is timed from that, as README.md's open question
+// says.
+fn is_overdue_in_just_one(script: Script, actual: [Fate], punctual: [Fate]) -> Bool {
+  script.plan.steps.any(own => {
+    at = Int(own.id) - 1
+    script.plan.prerequisites(own).any(earlier => earlier.condition is :if_called(_))
+      and (last_chance(script, actual, at) is none) != (last_chance(script, punctual, at) is none)
+  })
+}
+
 test "slow colleagues put nobody at fault, and change no finding if the clock runs on" (seed: u64) {
   for script in draw_scripts(seed) {
     (actual, punctual) = (rehearsal.play(script), rehearsal.play(script, punctual_but: ben))
     if crosses_a_call(script, actual, punctual) { continue }
+    if is_overdue_in_just_one(script, actual, punctual) { continue }
 
     (slow, brisk) = (record_of_play(script, actual), record_of_play(script, punctual))
     for own in script.plan.steps_of(ben).filter(it => not follows_an_unseen_ban(script, it)) {

@@ -87,9 +87,14 @@ pub spec fn was_due_by(plan: Plan, record: Record, step: Step, now: Time) -> Boo
   }
 }
 
-// Whether a step's time was already up when a call forbade it.
+// Whether a step's time was already up when a call forbade it, or gave it a response to wait for.
 pub spec fn was_overdue_at_a_call(plan: Plan, record: Record, step: Step) -> Bool {
-  step.condition is :unless_called(id) and came_too_late(plan, record, step, id)
+  (step.condition is :unless_called(id) and came_too_late(plan, record, step, id))
+    or any response in plan.steps {
+      step.after.has(response.id)
+        and response.condition is :if_called(id)
+        and came_too_late(plan, record, step, id)
+    }
 }
 
 pub spec fn came_too_late(plan: Plan, record: Record, step: Step, id: ComplicationId) -> Bool {

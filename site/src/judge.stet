@@ -2,7 +2,7 @@
 import ./cue { Gate, canceled_at, cue_as_of, due, earliest_cue, gate, is_uncalled, late_call }
 import ./drill { Drill, Plan, Step, StepId, waits_only_for_earlier }
 import ./facts { cannot_have_run_out, fits_the_clock, had_time_left, is_outstanding, waited_for }
-import ./facts { was_left_out }
+import ./facts { was_left_out, was_overdue_at_a_call }
 import ./record { Record, Time, tenths_a_second }
 
 part promises/blame
@@ -106,7 +106,10 @@ fn excuse(plan: Plan, record: Record, step: Step) -> Doubt? {
 
 // Whether a step was left out though it had its cue and its time, which is its trainee's mistake.
 fn broke_the_chain(plan: Plan, record: Record, step: Step) -> Bool {
-  is_shut(record, step) and not is_waiting(plan, record, step) and not had_time(plan, record, step)
+  if not is_shut(record, step) { return false }
+  if late_call(plan, record, step) is not none { return true }
+
+  not is_waiting(plan, record, step) and not had_time(plan, record, step)
 }
 
 // Whether the clock was stopped before a step's deadline, or within the grace of one that has none

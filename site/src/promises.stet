@@ -4,7 +4,7 @@ import ./cue { cue_as_of, earliest_cue }
 import ./drill { Plan, StationId, Step, StepId }
 import ./facts { was_allowed, was_called, was_cued_at, was_cued_since, was_in_order, was_required }
 import ./facts { is_unseen, needs_a_mark, waited_only_for_uncalled, was_due_by }
-import ./facts { was_overdue_at_a_call, was_still_to_do }
+import ./facts { fits_the_clock, was_overdue_at_a_call, was_still_to_do }
 import ./judge { Mistake, Outcome, judge }
 import ./record { Mark, Record, Time }
 import ./verdict { crew_verdict, is_mistake, reason, verdict }
@@ -143,7 +143,8 @@ pub proof fn an_uncalled_response_starts_no_deadline(
   claim judge(plan, record, step) is :correct
 }
 
-// Whatever became of a response, whoever waits for it has all their time after its call.
+// Whatever became of a response, whoever waits for it has all their time after its call. Only an
+// omission that was overdue without it is a mistake sooner.
 pub proof fn a_response_starts_no_deadline_before_its_call(
   plan: Plan,
   record: Record,
@@ -160,7 +161,7 @@ pub proof fn a_response_starts_no_deadline_before_its_call(
   }
 
   claim if step.within is some(seconds) and called <= record.length < called + seconds * 10 {
-    outcome is not :mistake(:missed)
+    outcome is not :mistake(:missed) or was_overdue_at_a_call(plan, record, step)
   }
 }
 
@@ -214,7 +215,8 @@ pub proof fn nobody_is_late_for_waiting(
 }
 
 // Whoever or whatever gave the cue, a step that wasn't done is excused if the clock was stopped
-// before its deadline, or within 15 seconds if it has none. Otherwise it's the trainee's mistake.
+// before its deadline, or within 15 seconds if it has none, unless it was overdue before a call put
+// that off. Otherwise it's the trainee's mistake.
 pub proof fn nobody_is_charged_while_they_had_time(
   plan: Plan,
   record: Record,
@@ -225,6 +227,7 @@ pub proof fn nobody_is_charged_while_they_had_time(
   require was_cued_at(plan, record, step, cued, record.length)
 
   spec had_time = record.length - cued < (step.within else 15) * 10
+    and not was_overdue_at_a_call(plan, record, step)
   claim if had_time { judge(plan, record, step) is :doubt(:cut_short) }
   claim if not had_time { judge(plan, record, step) is :mistake(:missed) }
 
@@ -253,7 +256,7 @@ pub proof fn a_step_with_no_cue_to_come_is_timed_from_the_start(
   step: Step,
 ) {
   require record.marks.get(step.id) == some(Mark.missed) and was_required(record, step)
-  require waited_only_for_uncalled(plan, record, step, record.length)
+  require waited_only_for_uncalled(plan, record, step, record.length) and fits_the_clock(record)
 
   spec outcome = judge(plan, record, step)
   claim if record.length < 150 {

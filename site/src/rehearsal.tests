@@ -139,13 +139,17 @@ pub fn is_out_of_time(script: Script, fates: [Fate], own: Step, now: Int) -> Boo
     and cued + allowed * 10 <= now
 }
 
-// If a step was never done, the beat before a call that forbade it when its time was already up.
+// If a step was never done, the beat before a call that came when its time was seen to be up, and
+// forbade it or gave it a response to wait for.
 pub fn last_chance(script: Script, fates: [Fate], at: Int) -> Int? {
   if fates[at].done is not none { return none }
 
   own = script.plan.steps[at]
-  now = (try banned_at(script, own)) - beat
-  if is_out_of_time(script, fates, own, now) { now } else { none }
+  seen = List.filled_by(fates.size, it => if script.parts[it].is_unseen { Fate {} } else { fates[it] })
+  asked = script.plan.prerequisites(own).map(earlier => asked_at(script, earlier))
+  ([banned_at(script, own)] + asked)
+    .filter_map(called => called.map(time => time - beat))
+    .first_where(now => is_out_of_time(script, seen, own, now))
 }
 
 pub fn cue_by(script: Script, fates: [Fate], own: Step, now: Int) -> Int? {

@@ -1,6 +1,12 @@
 // Whose fault it is that a step wasn't done.
 part of judge
 
+// Whether a step was left out, and isn't one that had its cue and ran out of time before a call
+// gave it something more to wait for.
+spec fn is_open_to_excuse(plan: Plan, record: Record, step: Step) -> Bool {
+  was_left_out(record, step) and not was_overdue_at_a_call(plan, record, step)
+}
+
 // Whoever is left waiting by a colleague makes no mistake by not acting, however long the chain is.
 // That stops only where the colleague was in turn waiting for a step that this trainee left out.
 pub proof fn nobody_is_charged_for_want_of_a_cue(
@@ -9,7 +15,7 @@ pub proof fn nobody_is_charged_for_want_of_a_cue(
   step: Step,
   theirs: Step,
 ) {
-  require was_left_out(record, step)
+  require is_open_to_excuse(plan, record, step)
   require waited_for(plan.steps, record, step, theirs) and theirs.station != step.station
   require every own in plan.steps {
     if own.station == step.station and was_left_out(record, own) {
@@ -32,7 +38,7 @@ pub proof fn nobody_is_charged_over_what_was_not_seen(
   step: Step,
   gap: Step,
 ) {
-  require was_left_out(record, step) and waited_for(plan.steps, record, step, gap)
+  require is_open_to_excuse(plan, record, step) and waited_for(plan.steps, record, step, gap)
   require record.marks.get(gap.id) is none | some(:unseen)
 
   claim judge(plan, record, step) is :doubt(_)
@@ -45,7 +51,7 @@ pub proof fn a_colleagues_real_omission_is_named(
   step: Step,
   theirs: Step,
 ) {
-  require was_left_out(record, step)
+  require is_open_to_excuse(plan, record, step)
   require waited_for(plan.steps, record, step, theirs) and theirs.station != step.station
   require judge(plan, record, theirs) is :mistake(:missed)
 
@@ -103,7 +109,7 @@ pub proof fn nobody_is_charged_before_their_time_can_have_run_out(
   step: Step,
   pending: Step,
 ) {
-  require was_left_out(record, step) and fits_the_clock(record)
+  require is_open_to_excuse(plan, record, step) and fits_the_clock(record)
   require plan.steps.has(pending) and step.after.has(pending.id) and is_outstanding(record, pending)
   require cannot_have_run_out(plan, record, step)
 
@@ -121,7 +127,7 @@ pub proof fn what_waited_for_an_excused_step_is_excused(
   step: Step,
   earlier: Step,
 ) {
-  require was_left_out(record, step) and waited_for(plan.steps, record, step, earlier)
+  require is_open_to_excuse(plan, record, step) and waited_for(plan.steps, record, step, earlier)
   require judge(plan, record, earlier) is :doubt(:cut_short)
 
   claim judge(plan, record, step) is :doubt(_)
