@@ -1,0 +1,37 @@
+import test_tabs { BrowserTab, css, open_tab, role, wait }
+
+with test_tabs
+
+const warning = "Your saved drills couldn't be read. These are the samples."
+
+// Renames a drill, and returns the text that's saved.
+fn rename(tab: BrowserTab) -> Text {
+  tab.type("Name", "Ditching")
+  tab.press("enter")
+  tab.stored(:unsent, "drills") else panic("a change is saved at once")
+}
+
+test "the samples don't pass for saved drills that can't be read" {
+  tab = open_tab("/drills/evacuation")
+  tab.store(:unsent, "drills", "{rename(tab)}x")
+  tab.reload()
+  wait(2s)
+  for address in ["/", "/drills"] {
+    tab.visit(address)
+    expect tab.texts(role(:alert)) == [warning]
+  }
+
+  expect tab.texts(css("h2")) == ["Land evacuation", "Galley oven fire"]
+}
+
+test "there's no warning if no drill was ever saved, or if they can be read" {
+  tab = open_tab("/drills/evacuation")
+  for _ in 0..2 {
+    for address in ["/", "/drills", "/drills/evacuation"] {
+      tab.visit(address)
+      expect not tab.has_text(css("body"), warning)
+    }
+
+    _ = rename(tab)
+  }
+}
