@@ -35,3 +35,28 @@ test "there's no warning if no drill was ever saved, or if they can be read" {
     _ = rename(tab)
   }
 }
+
+test "wherever a drill is shown, it's the saved one or there's a warning" {
+  tab = open_tab("/drills/evacuation")
+  saved = rename(tab)
+  damaged = [
+    saved.first_bytes(200),
+    "[]",
+    saved.replace("Ditching", " "),
+    saved.replace(`"after":[1]`, `"after":[99]`),
+  ][each(0..4)]
+  for (address, names) in [("/", "option"), ("/drills", "h2"), ("/drills/evacuation", "h1")] {
+    tab.visit(address)
+
+    // A tab that's open keeps the drills that it has read.
+    tab.store(:unsent, "drills", damaged)
+    expect tab.texts(css(names))[0] == "Ditching" and tab.count(role(:alert)) == 0
+
+    tab.reload()
+    expect tab.texts(css(names))[0] == "Land evacuation"
+    expect tab.texts(role(:alert)) == [warning]
+
+    tab.store(:unsent, "drills", saved)
+    expect tab.texts(css(names))[0] == "Ditching" and tab.count(role(:alert)) == 0
+  }
+}
