@@ -19,7 +19,8 @@ sample drills are made up, and aren't any airline's procedures.
 Under **Drills** you can edit the stations, actions, deadlines and complications, and export or
 import a drill. A name or a limit is saved when you press Enter or leave its field, and not if you go
 Back first. An assessment keeps the drill as it was when its sheet was opened. Assessments are saved
-only in this browser, so print any that you must keep.
+only in this browser, so print any that you must keep. If the saved drills can't be read, the samples are
+shown with a warning, until you next change a drill and so save them in their place.
 
     stet run --watch    # serves it at http://127.0.0.1:8080
     stet prove          # proves the claims

@@ -40,6 +40,7 @@ view Drills() at "/drills" in Frame {
         </menus.Menu>
       </div>
     </header>
+    <library.UnreadableWarning/>
     if library.drills.is_empty() {
       <p class="empty">"There are no drills. Choose New drill to make one."</p>
     }

@@ -50,6 +50,7 @@ view Editor(id: Text, plan: Drill) {
         <a class="button primary" href="/?drill={id}">"Assess a crew"</a>
       </div>
     </header>
+    <library.UnreadableWarning/>
     <Settings plan={plan} on.save={save(value)}/>
     <section>
       <hgroup>

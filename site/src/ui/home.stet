@@ -18,6 +18,7 @@ view Home(edit drill: Text = "") at "/" in Frame {
 
   <title>"Cabin Drill Assessor"</title>
   <main class="flow">
+    <library.UnreadableWarning/>
     <div class="hero">
       <div class="pitch">
         <h1>"Watch the whole crew. Debrief each one fairly."</h1>

@@ -16,6 +16,16 @@ live store =
 
 pub live drills = @store.value.drills
 
+// Goes on each screen that shows the drills, so that the samples aren't taken for the saved ones.
+pub view UnreadableWarning() {
+  // A tab that was already open keeps the drills that it had found.
+  if @store.is_unreadable and @store.found is none {
+    <p class="alert warning" role="alert">
+      "Your saved drills couldn't be read. These are the samples."
+    </p>
+  }
+}
+
 fn sample_library() -> Library {
   var samples_by_id = Map<Text, Drill>()
   samples_by_id["evacuation"] = samples.evacuation()
