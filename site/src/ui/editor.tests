@@ -26,6 +26,18 @@ test "a change can be undone, and the drill can be taken straight to a crew" {
   expect tab.texts(css("h1")) == ["Lavatory fire"]
 }
 
+test "a name that's being typed is saved on going Back, unless it's blank" {
+  (typed, listed) = each(("Ditching", "Ditching"), (" ", "New drill"))
+  tab = open_tab("/drills")
+  tab.click("New drill")
+  tab.click("Blank")
+  tab.type("Name", typed)
+  tab.back()
+  expect tab.texts(css("h2")) == ["Land evacuation", "Galley oven fire", listed]
+  tab.reload()
+  expect tab.texts(css("h2")) == ["Land evacuation", "Galley oven fire", listed]
+}
+
 // Makes a drill with one action, and returns what's said of a trainee who leaves it out.
 fn summary_of_an_omission(tab: BrowserTab, is_critical: Bool, allowed: Int) -> List<Text> {
   tab.visit("/drills")
