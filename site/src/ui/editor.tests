@@ -38,6 +38,39 @@ test "a name that's being typed is saved on going Back, unless it's blank" {
   expect tab.texts(css("h2")) == ["Land evacuation", "Galley oven fire", listed]
 }
 
+const fields: List<Text> = [
+  "Name",
+  "Crew's time limit (seconds)",
+  "Minor mistakes allowed each",
+  "Name of station 2",
+  "Name of complication 1",
+  "What you say for Extinguisher empty",
+]
+
+test "Back and Forward save just what leaving any field would" {
+  set_time_limit(120s)
+  field = fields[each(0..6)]
+  typed = each("7", " 7x ", " ")
+  saved = ["leave", "back", "forward"].map(way => {
+    tab = open_tab("/drills", browser: way)
+    for control in ["Edit Galley oven fire", "Add a station", "Assess a crew"] {
+      tab.click(control)
+    }
+
+    tab.back()
+    tab.type(field, typed)
+    match way {
+      "back" => tab.back()
+      "forward" => tab.forward()
+      else => tab.press("tab")
+    }
+
+    tab.stored(:unsent, "drills")
+  })
+
+  expect saved[0] is not none and saved.all(it => it == saved[0])
+}
+
 // Makes a drill with one action, and returns what's said of a trainee who leaves it out.
 fn summary_of_an_omission(tab: BrowserTab, is_critical: Bool, allowed: Int) -> List<Text> {
   tab.visit("/drills")
