@@ -17,8 +17,8 @@ sample drills are made up, and aren't any airline's procedures.
 4. Open the **Debrief**. Each trainee has a tab, which can take a note and be printed.
 
 Under **Drills** you can edit the stations, actions, deadlines and complications, and export or
-import a drill. A name or a limit is saved when you press Enter or leave its field, and not if you go
-Back first. An assessment keeps the drill as it was when its sheet was opened. Assessments are saved
+import a drill. A name or a limit is saved when you press Enter, leave its field or go Back.
+A reload in the middle of typing saves it too, though the browser asks first. An assessment keeps the drill as it was when its sheet was opened. Assessments are saved
 only in this browser, so print any that you must keep. If the saved drills can't be read, the samples are
 shown with a warning, until you next change a drill and so save them in their place.
 

@@ -1,5 +1,7 @@
 // The screen for editing a drill. Each change is saved at once, and can be undone.
+import browser
 import icons { Icon }
+import router
 import extra/undo
 import ../drill { Drill, Plan, max_stations, Seconds }
 import ./board { Board }
@@ -59,7 +61,7 @@ view Editor(id: Text, plan: Drill) {
       </hgroup>
       <Board plan={plan} on.save={save(value)}/>
     </section>
-    <div class="columns">
+    <Fields class="columns">
       <section>
         <hgroup><h2>"Stations"</h2><p>"One for each trainee, up to {max_stations}."</p></hgroup>
         <Stations plan={plan} on.save={save(value)}/>
@@ -71,12 +73,12 @@ view Editor(id: Text, plan: Drill) {
         </hgroup>
         <Complications plan={plan} on.save={save(value)}/>
       </section>
-    </div>
+    </Fields>
   </main>
 }
 
 view Settings(plan: Drill, on.save: Drill) {
-  <div class="settings">
+  <Fields class="settings">
     <label>
       "Name" <NameField name={plan.name} on.rename={on.save(Plan { ..plan, name: value })}/>
     </label>
@@ -96,5 +98,34 @@ view Settings(plan: Drill, on.save: Drill) {
         on.change={on.save(Plan { ..plan, allowed_slips: value })}
       />
     </label>
+  </Fields>
+}
+
+// Holds fields that save when they're left. Back would remove one without leaving it, so the move
+// waits until that has been done. One that loads the page afresh can't wait, but gives notice.
+view Fields(children: view(), ...div) {
+  var is_typing = false
+  live leaving = router.hold_before_leaving(@is_typing, "Leave without saving what you typed?")
+
+  task leave_first {
+    run while @leaving.is_held
+
+    leave_field()
+    await next_draw()
+    @leaving.go_on()
+  }
+
+  <div
+    on.mount={window.on_beforeunload(_ => leave_field())}
+    on.input={@is_typing = true}
+    on.change={@is_typing = false}
+    on.focusout={@is_typing = false}
+    ...
+  >
+    children()
   </div>
+}
+
+fn leave_field() {
+  if document.active_element?.as<HTMLElement>() is some(field) { field.blur() }
 }

@@ -38,6 +38,16 @@ test "a name that's being typed is saved on going Back, unless it's blank" {
   expect tab.texts(css("h2")) == ["Land evacuation", "Galley oven fire", listed]
 }
 
+test "Back saves a name even if the editor was opened by its address, and Forward still works" {
+  tab = open_tab("/drills")
+  tab.visit("/drills/oven-fire")
+  tab.type("Name", "Ditching")
+  tab.back()
+  expect tab.texts(css("h2")) == ["Land evacuation", "Ditching"]
+  tab.forward()
+  expect tab.value("Name") == "Ditching"
+}
+
 const fields: List<Text> = [
   "Name",
   "Crew's time limit (seconds)",
