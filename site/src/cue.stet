@@ -1,5 +1,6 @@
 // Works out when a trainee was first free to take a step, which is when its deadline starts.
 import ./drill { ComplicationId, Plan, Step }
+import ./facts { came_too_late, was_cued_at, was_overdue_at_a_call }
 import ./record { Record, Time, tenths_a_second }
 
 // How an earlier step stands, for those that wait on it.
@@ -44,19 +45,23 @@ pub data LateCall { complication: ComplicationId, at: Time, due: Int }
 // A call that changed what was asked of a step only after its deadline, by forbidding it or by
 // giving it a response to wait for.
 pub fn late_call(plan: Plan, record: Record, step: Step) -> LateCall? {
+  claim (result is not none) == was_overdue_at_a_call(plan, record, step)
+
   if step.condition is :unless_called(id) and call_if_late(plan, record, step, id) is some(ban) {
     return ban
   }
 
-  for earlier in plan.prerequisites(step) {
-    :if_called(id) = earlier.condition else continue
-    if call_if_late(plan, record, step, id) is some(call) { return call }
-  }
-
-  none
+  plan.prerequisites(step)
+    .filter_map(earlier => {
+      :if_called(id) = earlier.condition else return none
+      call_if_late(plan, record, step, id)
+    })
+    .first()
 }
 
 fn call_if_late(plan: Plan, record: Record, step: Step, id: ComplicationId) -> LateCall? {
+  claim (result is not none) == came_too_late(plan, record, step, id)
+
   at = try record.calls.get(id)
   if canceled_at(record, step) is some(canceled) and canceled < at { return none }
 

@@ -90,6 +90,15 @@ fn is_jumped(earlier: Gate, at: Time) -> Bool {
 
 // Why a step that was never done may not be the trainee's fault.
 fn excuse(plan: Plan, record: Record, step: Step) -> Doubt? {
+  claim if result is some(:blocked(id)) {
+    any cause in plan.steps {
+      cause.id == id
+        and cause.station != step.station
+        and waited_for(plan.steps, record, step, cause)
+        and broke_the_chain(plan, record, cause)
+    }
+  }
+
   chain = undone_chain(plan, record, step)
   theirs = chain.filter(link => link.station != step.station)
   if theirs.first_where(link => broke_the_chain(plan, record, link)) is some(cause) {
@@ -125,7 +134,8 @@ fn had_time(plan: Plan, record: Record, step: Step) -> Bool {
 
   if step.within is some(allowed) { return start + allowed * tenths_a_second > record.length }
 
-  was_free(plan, record, step) and start + grace > record.length
+  follows_an_omission = plan.prerequisites(step).any(earlier => is_shut(record, earlier))
+  not follows_an_omission and start + grace > record.length
 }
 
 // A step, and all that it waits for through steps that aren't known to be done.
@@ -157,13 +167,6 @@ fn undone_chain(plan: Plan, record: Record, step: Step) -> List<Step> {
 
 fn is_waiting(plan: Plan, record: Record, step: Step) -> Bool {
   plan.prerequisites(step).any(earlier => is_undone(record, earlier))
-}
-
-// Whether a step may have been free to go ahead.
-fn was_free(plan: Plan, record: Record, step: Step) -> Bool {
-  claim result == is_free(plan, record, step)
-
-  not plan.prerequisites(step).any(earlier => is_shut(record, earlier))
 }
 
 fn is_undone(record: Record, step: Step) -> Bool {

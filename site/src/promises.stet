@@ -163,6 +163,15 @@ pub proof fn a_response_starts_no_deadline_before_its_call(
   claim if step.within is some(seconds) and called <= record.length < called + seconds * 10 {
     outcome is not :mistake(:missed) or was_overdue_at_a_call(plan, record, step)
   }
+
+  prove if called <= record.length { earliest_cue(plan, record, step, record.length) >= called }
+  prove if called <= record.length
+      and not plan.steps.any(
+        earlier => step.after.has(earlier.id) and facts.is_outstanding(record, earlier)
+      )
+      and was_required(record, step) {
+    cue_as_of(plan, record, step, record.length) is some(cued) and cued >= called
+  }
 }
 
 // Where `last` is the last to be done of the steps that this one waits for, the deadline runs from
@@ -247,6 +256,23 @@ pub proof fn a_call_never_excuses_an_overdue_omission(
   spec mark = record.marks.get(step.id)
   claim if mark is none { judge(plan, record, step) is :doubt(:unmarked) }
   claim if mark is some(:missed) { judge(plan, record, step) is :mistake(:missed) }
+
+  if step.condition is :unless_called(id) and record.calls.get(id) is some(called) {
+    stays_due(plan, record, step, now, called - 1)
+    prove was_overdue_at_a_call(plan, record, step)
+  } else {
+    stays_due(plan, record, step, now, record.length)
+    prove was_required(record, step)
+    prove every cued: Time {
+      if mark is some(:missed)
+          and was_cued_at(plan, record, step, cued, record.length)
+          and cued + (step.within else 15) * 10 <= record.length {
+        judge(plan, record, step) is :mistake(:missed)
+      }
+    } by {
+      nobody_is_charged_while_they_had_time(plan, record, step, cued)
+    }
+  }
 }
 
 // A step that never had anything to wait for has no deadline, and so has 15 seconds from the start.
@@ -264,6 +290,13 @@ pub proof fn a_step_with_no_cue_to_come_is_timed_from_the_start(
   } else {
     outcome is :mistake(:missed)
   }
+
+  prove not was_overdue_at_a_call(plan, record, step)
+  prove every earlier in plan.steps {
+    if step.after.has(earlier.id) { cue.gate(record, earlier, record.length) is :absent }
+  }
+
+  prove cue_as_of(plan, record, step, record.length) is none
 }
 
 // A debrief says that somebody left a colleague with no cue only where that step is judged blocked.

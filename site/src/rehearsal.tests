@@ -145,7 +145,8 @@ pub fn last_chance(script: Script, fates: [Fate], at: Int) -> Int? {
   if fates[at].done is not none { return none }
 
   own = script.plan.steps[at]
-  seen = List.filled_by(fates.size, it => if script.parts[it].is_unseen { Fate {} } else { fates[it] })
+  seen =
+    List.filled_by(fates.size, it => if script.parts[it].is_unseen { Fate {} } else { fates[it] })
   asked = script.plan.prerequisites(own).map(earlier => asked_at(script, earlier))
   ([banned_at(script, own)] + asked)
     .filter_map(called => called.map(time => time - beat))

@@ -25,10 +25,11 @@ pub proof fn nobody_is_charged_for_want_of_a_cue(
 
   claim judge(plan, record, step) is :doubt(_)
 
-  an_omission_is_judged_by_its_causes(plan, record, step)
-  causes_carry_over(plan, record, step, theirs)
-  spec first = first_omission(plan, record, plan.steps.find(theirs) else 0)
-  prove is_cause(plan, record, step, first) and first.station != step.station
+  an_omission_is_judged_by_its_chain(plan, record, step)
+  waits_carry_over(plan, record, step, theirs)
+  spec first = start_of_chain(plan, record, plan.steps.find(theirs) else 0)
+  prove waited_for(plan.steps, record, step, first)
+  prove if was_left_out(record, first) { first.station != step.station }
 }
 
 // A step that wasn't seen may have been done just before the stop, or never, whoever's it is.
@@ -42,9 +43,12 @@ pub proof fn nobody_is_charged_over_what_was_not_seen(
   require record.marks.get(gap.id) is none | some(:unseen)
 
   claim judge(plan, record, step) is :doubt(_)
+
+  an_omission_is_judged_by_its_chain(plan, record, step)
 }
 
-// If a step waited for any colleague's own omission, it's put down to just such an omission.
+// If a step waited for any colleague's own omission, it's put down to a colleague. The next claim
+// says that what's named is such an omission too.
 pub proof fn a_colleagues_real_omission_is_named(
   plan: Drill,
   record: Record,
@@ -56,32 +60,22 @@ pub proof fn a_colleagues_real_omission_is_named(
   require judge(plan, record, theirs) is :mistake(:missed)
 
   claim judge(plan, record, step) is :doubt(:blocked(_))
-  claim every named in plan.steps {
-    if judge(plan, record, step) == Outcome.doubt(:blocked(named.id)) {
-      judge(plan, record, named) is :mistake(:missed)
-    }
-  }
 
   prove was_left_out(record, theirs)
 
-  an_omission_is_judged_by_its_causes(plan, record, theirs)
-  causes_carry_over(plan, record, step, theirs)
-  spec first = first_omission(plan, record, plan.steps.find(theirs) else 0)
-  if first != theirs { causes_carry_over(plan, record, theirs, first) }
-  prove is_own_doing(plan, record, first)
-  prove is_cause(plan, record, step, first)
-    and first.station != step.station
-    and was_left_out(record, first)
-  prove judge(plan, record, step) is :doubt(:blocked(_))
-  prove every named in plan.steps {
-    if judge(plan, record, step) == Outcome.doubt(:blocked(named.id)) {
-      judge(plan, record, named) is :mistake(:missed)
-    }
-  } by {
-    what_is_named(plan, record, step, named)
-    prove is_own_doing(plan, record, named)
-    an_omission_is_judged_by_its_causes(plan, record, named)
+  an_omission_is_judged_by_its_chain(plan, record, theirs)
+  an_omission_is_judged_by_its_chain(plan, record, step)
+  waits_carry_over(plan, record, step, theirs)
+  spec first = start_of_chain(plan, record, plan.steps.find(theirs) else 0)
+  if was_overdue_at_a_call(plan, record, theirs) {
+    prove broke_the_chain(plan, record, theirs)
+  } else {
+    prove waited_for(plan.steps, record, step, first)
+    prove broke_the_chain(plan, record, first)
+    prove first.station == theirs.station
   }
+
+  prove was_blocked(plan, record, step)
 }
 
 // What's named is a step that this one waited for, and that's a colleague's own omission.
@@ -97,8 +91,11 @@ pub proof fn nobody_is_blamed_for_what_they_could_not_help(
   claim was_left_out(record, named)
   claim judge(plan, record, named) is :mistake(:missed)
 
-  what_is_named(plan, record, step, named)
-  an_omission_is_judged_by_its_causes(plan, record, named)
+  prove every other in plan.steps {
+    if other.id == named.id { other == named }
+  }
+
+  a_break_is_a_mistake(plan, record, named)
 }
 
 // Whatever else a step still waited for, its time can't have begun before something that it waits
@@ -117,10 +114,11 @@ pub proof fn nobody_is_charged_before_their_time_can_have_run_out(
 
   prove earliest_cue(plan, record, step, record.length) + (step.within else 15) * 10 > record.length
   prove had_time(plan, record, step)
+
+  an_omission_is_judged_by_its_chain(plan, record, step)
 }
 
-// The clock's excuse passes down a chain, unless a colleague's omission is named instead. Where the
-// record has gaps, the step may only be left in doubt.
+// The clock's excuse passes down a chain, unless a colleague's omission is named instead.
 pub proof fn what_waited_for_an_excused_step_is_excused(
   plan: Drill,
   record: Record,
@@ -130,19 +128,14 @@ pub proof fn what_waited_for_an_excused_step_is_excused(
   require is_open_to_excuse(plan, record, step) and waited_for(plan.steps, record, step, earlier)
   require judge(plan, record, earlier) is :doubt(:cut_short)
 
-  claim judge(plan, record, step) is :doubt(_)
-  claim if not waited_for_a_gap(plan, record, step) {
-    judge(plan, record, step) is :doubt(:cut_short | :blocked(_))
-  }
+  claim judge(plan, record, step) is :doubt(:cut_short | :blocked(_))
 
-  an_omission_is_judged_by_its_causes(plan, record, earlier)
-  causes_carry_over(plan, record, step, earlier)
-}
+  prove was_left_out(record, earlier)
 
-spec fn waited_for_a_gap(plan: Plan, record: Record, step: Step) -> Bool {
-  any earlier in plan.steps {
-    waited_for(plan.steps, record, step, earlier) and not was_left_out(record, earlier)
-  }
+  an_omission_is_judged_by_its_chain(plan, record, earlier)
+  an_omission_is_judged_by_its_chain(plan, record, step)
+  waits_carry_over(plan, record, step, earlier)
+  prove was_cut_short(plan, record, step)
 }
 
 // An omission is let off only for a reason that's in the record: time was left, for this step or
@@ -155,6 +148,7 @@ pub proof fn no_omission_is_excused_without_cause(plan: Drill, record: Record, s
   claim if outcome is :doubt(:cut_short) {
     any link: Step {
       (link == step or waited_for(plan.steps, record, step, link))
+        and was_left_out(record, link)
         and had_time_left(plan, record, link)
     }
   }

@@ -15,3 +15,28 @@ proof fn earliest_cue_is_found(plan: Plan, record: Record, step: Step, since: In
   claim (earliest_cue(plan, record, step, now) >= since)
     == was_cued_since(plan, record, step, since, now)
 }
+
+// Only a call that forbids a step, or gives it a response to wait for, can take its deadline away.
+proof fn stays_due(plan: Plan, record: Record, step: Step, now: Time, later: Time) {
+  require now <= later and was_due_by(plan, record, step, now)
+  decreases later - now
+
+  claim was_due_by(plan, record, step, later) or was_overdue_at_a_call(plan, record, step)
+
+  if now < later and not was_overdue_at_a_call(plan, record, step) {
+    prove was_allowed(record, step, now + 2)
+    prove every earlier in plan.steps {
+      if step.after.has(earlier.id) {
+        facts.released_at(record, earlier, now + 1) == facts.released_at(record, earlier, now)
+      }
+    }
+
+    prove every cued: Time {
+      if was_cued_at(plan, record, step, cued, now) {
+        was_cued_at(plan, record, step, cued, now + 1)
+      }
+    }
+
+    stays_due(plan, record, step, now + 1, later)
+  }
+}
