@@ -2,7 +2,7 @@
 import ./cue { cue, late_call }
 import ./delays { Holdup, cue_giver, holdups }
 import ./drill { Station, Step, StepId }
-import ./judge { Doubt, Mistake, judge }
+import ./judge { Doubt, Mistake, judge, nobody_is_blamed_for_what_they_could_not_help }
 import ./session { Session }
 import ./verdict { Reason, Verdict, crew_time, is_mistake, reason, time_over_limit, verdict }
 import ./words { seconds }
@@ -181,9 +181,29 @@ fn effects_on_colleagues(session: Session, station: Station) -> List<Point> {
 // Whether a step was late, or is the omission that another step's missing cue is put down to.
 spec fn is_answerable(session: Session, step: Step) -> Bool {
   judge(session.drill, session.record, step) is :mistake(:late(_))
-    or any waiting in session.drill.steps {
+    or (session.drill.steps.has(step) and any waiting in session.drill.steps {
       judge(session.drill, session.record, waiting) is :doubt(:blocked(id)) and id == step.id
+    })
+}
+
+// Nobody is told of an effect on colleagues except through a mistake of their own.
+pub proof fn only_own_mistakes_are_blamed(session: Session, station: Station, point: Point) {
+  require debrief(session, station).caused.has(point)
+
+  claim if judge(session.drill, session.record, point.step) returns outcome {
+    outcome is :mistake(_)
+  }
+
+  prove every waiting in session.drill.steps {
+    if judge(session.drill, session.record, waiting) is :doubt(:blocked(id))
+        and id == point.step.id {
+      judge(session.drill, session.record, point.step) is :mistake(_)
     }
+  } by {
+    nobody_is_blamed_for_what_they_could_not_help(
+      session.drill, session.record, waiting, point.step,
+    )
+  }
 }
 
 // What started a step's deadline.
