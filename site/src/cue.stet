@@ -1,6 +1,6 @@
 // Works out when a trainee was first free to take a step, which is when its deadline starts.
 import ./drill { ComplicationId, Plan, Step }
-import ./facts { came_too_late, was_cued_at, was_overdue_at_a_call }
+import ./facts { came_too_late, was_overdue_at_a_call }
 import ./record { Record, Time, tenths_a_second }
 
 // How an earlier step stands, for those that wait on it.

@@ -100,13 +100,6 @@ pub proof fn a_deadline_runs_from_the_cue(
   any_order_that_satisfies_the_drill_is_accepted(plan, record, step, at)
   cue_is_found(plan, record, step, cued, at)
   earliest_cue_is_found(plan, record, step, at - seconds * 10, at)
-  prove if overrun <= 0 and not was_cued_since(plan, record, step, at - seconds * 10, at) {
-    any earlier in plan.steps {
-      step.after.has(earlier.id)
-        and facts.is_unseen(record, earlier)
-        and facts.released_at(record, earlier, at) == cued
-    }
-  }
 }
 
 // A step that waits for no other is timed from the start, or from the call that asks for it.
@@ -258,11 +251,10 @@ pub proof fn a_call_never_excuses_an_overdue_omission(
   claim if mark is some(:missed) { judge(plan, record, step) is :mistake(:missed) }
 
   if step.condition is :unless_called(id) and record.calls.get(id) is some(called) {
+    // It was still due just before its ban, unless an earlier call had already come too late.
     stays_due(plan, record, step, now, called - 1)
-    prove was_overdue_at_a_call(plan, record, step)
   } else {
     stays_due(plan, record, step, now, record.length)
-    prove was_required(record, step)
     prove every cued: Time {
       if mark is some(:missed)
           and was_cued_at(plan, record, step, cued, record.length)

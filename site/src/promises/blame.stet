@@ -26,10 +26,11 @@ pub proof fn nobody_is_charged_for_want_of_a_cue(
   claim judge(plan, record, step) is :doubt(_)
 
   an_omission_is_judged_by_its_chain(plan, record, step)
+
+  // The colleague's chain starts with a gap, or with an omission that isn't this trainee's.
   waits_carry_over(plan, record, step, theirs)
   spec first = start_of_chain(plan, record, plan.steps.find(theirs) else 0)
   prove waited_for(plan.steps, record, step, first)
-  prove if was_left_out(record, first) { first.station != step.station }
 }
 
 // A step that wasn't seen may have been done just before the stop, or never, whoever's it is.
@@ -43,8 +44,6 @@ pub proof fn nobody_is_charged_over_what_was_not_seen(
   require record.marks.get(gap.id) is none | some(:unseen)
 
   claim judge(plan, record, step) is :doubt(_)
-
-  an_omission_is_judged_by_its_chain(plan, record, step)
 }
 
 // If a step waited for any colleague's own omission, it's put down to a colleague. The next claim
@@ -114,8 +113,6 @@ pub proof fn nobody_is_charged_before_their_time_can_have_run_out(
 
   prove earliest_cue(plan, record, step, record.length) + (step.within else 15) * 10 > record.length
   prove had_time(plan, record, step)
-
-  an_omission_is_judged_by_its_chain(plan, record, step)
 }
 
 // The clock's excuse passes down a chain, unless a colleague's omission is named instead.
@@ -130,12 +127,9 @@ pub proof fn what_waited_for_an_excused_step_is_excused(
 
   claim judge(plan, record, step) is :doubt(:cut_short | :blocked(_))
 
-  prove was_left_out(record, earlier)
-
   an_omission_is_judged_by_its_chain(plan, record, earlier)
   an_omission_is_judged_by_its_chain(plan, record, step)
   waits_carry_over(plan, record, step, earlier)
-  prove was_cut_short(plan, record, step)
 }
 
 // An omission is let off only for a reason that's in the record: time was left, for this step or

@@ -24,19 +24,6 @@ proof fn stays_due(plan: Plan, record: Record, step: Step, now: Time, later: Tim
   claim was_due_by(plan, record, step, later) or was_overdue_at_a_call(plan, record, step)
 
   if now < later and not was_overdue_at_a_call(plan, record, step) {
-    prove was_allowed(record, step, now + 2)
-    prove every earlier in plan.steps {
-      if step.after.has(earlier.id) {
-        facts.released_at(record, earlier, now + 1) == facts.released_at(record, earlier, now)
-      }
-    }
-
-    prove every cued: Time {
-      if was_cued_at(plan, record, step, cued, now) {
-        was_cued_at(plan, record, step, cued, now + 1)
-      }
-    }
-
     stays_due(plan, record, step, now + 1, later)
   }
 }

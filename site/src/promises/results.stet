@@ -160,6 +160,12 @@ pub proof fn a_gap_in_the_record_leaves_the_result_incomplete(
   claim if not is_fully_marked(plan, record, station) {
     verdict(plan, record, station) is :incomplete
   }
+
+  // This spares the prover a long search.
+  prove every step in plan.steps {
+    (judge(plan, record, step) is :doubt(:unmarked))
+      == (not record.marks.has(step.id) and needs_a_mark(plan, record, step))
+  }
 }
 
 // An action right on the limit is in time.
