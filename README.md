@@ -17,10 +17,12 @@ sample drills are made up, and aren't any airline's procedures.
 4. Open the **Debrief**. Each trainee has a tab, which can take a note and be printed.
 
 Under **Drills** you can edit the stations, actions, deadlines and complications, and export or
-import a drill. A name or a limit is saved when you press Enter, leave its field or go Back.
-A reload in the middle of typing saves it too, though the browser asks first. An assessment keeps the drill as it was when its sheet was opened. Assessments are saved
-only in this browser, so print any that you must keep. If the saved drills can't be read, the samples are
-shown with a warning, until you next change a drill and so save them in their place.
+import a drill. A name or a limit is saved when you press Enter, leave its field or go Back. A reload in
+the middle of typing saves it too, though the browser asks first. If the saved drills can't be read, the
+samples are shown with a warning, until you next change a drill and so save them in their place.
+
+An assessment keeps the drill as it was when its sheet was opened. Assessments are saved only in this
+browser, so print any that you must keep.
 
     stet run --watch    # serves it at http://127.0.0.1:8080
     stet prove          # proves the claims
@@ -60,18 +62,19 @@ correct, since a deadline starts when the colleague acts. Neither sample drill h
 - An action counts neither way if it went unseen, or can't be judged without one that did. Nor does
   one that's left out because a colleague never gave its cue, or because the clock was stopped before
   its deadline. If it's critical, there can be no pass.
-- An omission counts neither way if it waited for an action that's unseen or has no mark, whoever's that
-  is, directly or through other undone ones. If the clock excuses it too, either reason may be given.
 - An action with no deadline that's marked not done is excused in the same way if the clock was
   stopped less than 15.0 s after its cue, whoever or whatever gave that. This isn't a deadline: there's
   no countdown, and doing the action is never late. An action that needs longer should have a deadline
-  of its own. One that waited only for responses that were never called for has its 15.0 s from the start.
+  of its own. One that waited only for responses that were never called for has its 15.0 s from the
+  start.
 - An action that was still waiting for something is excused if its time can't have run out, counting
   from the last thing that it waits for that was seen, or else from the start. The call for a response
   is such a thing. The 15.0 s don't apply if it waited for an omission.
 - An omission that's excused by the clock is blamed on nobody, in any debrief. The undone actions that
   waited for it, directly or through others, are excused in the same way. If one also waited for a
   colleague's real omission, that one is named.
+- An omission counts neither way if it waited for an action that's unseen or has no mark, whoever's that
+  is, directly or through other undone ones. If the clock excuses it too, either reason may be given.
 - A trainee's own omission excuses none of their later ones, even if it reaches them through a colleague.
 - A missing cue is put down only to an omission that's its trainee's own mistake. The undone actions that
   waited for one that can't be judged can't be judged either, and name the action that has no time. If one
@@ -83,16 +86,16 @@ correct, since a deadline starts when the colleague acts. Neither sample drill h
 - A complication that forbids an action releases those that waited for it. It also excuses the action,
   unless its deadline had already passed: marked not done, that's the trainee's own mistake. A call right
   on the deadline excuses it, as does any call if it has no deadline or its cue has no time.
-- Nobody has to wait for the response to a complication that hasn't been called, and an action that waits
-  for nothing else then has no deadline.
-- A call never excuses an omission that was already overdue. So one that a late call gave a response to
-  wait for is the trainee's own mistake too, whatever became of the response. None of the excuses above
-  applies to it.
 - A forbidden action needs no mark, unless it was overdue or somebody went past it before the call. Then
   it needs one just as a required action does.
 - The call releases those that waited even if the forbidden action went unseen. It may have been done
   sooner, so a deadline that waits for it is missed if it's missed from the call, and met if it's met
   however early that was. In between, the action is in order but can't be timed, and counts neither way.
+- Nobody has to wait for the response to a complication that hasn't been called, and an action that waits
+  for nothing else then has no deadline.
+- A call never excuses an omission that was already overdue. So one that a late call gave a response to
+  wait for is the trainee's own mistake too, whatever became of the response. None of the excuses above
+  applies to it.
 - A delay that's passed on is the time by which a cue would have come sooner if colleagues had met
   their deadlines. So a slow action with no deadline passes on no delay. It can be understated
   where an action went unseen, was out of order or was canceled, or where hurrying would have put an
@@ -118,7 +121,10 @@ panics. The terms that they use, such as *cue*, are defined from the marks and c
 - Any other action that was done is the trainee's mistake if it was forbidden, wasn't called for, or went
   ahead of an action whose mark shows that it was still to do. Otherwise it can't be judged.
 - An action that's unseen or has no mark is never a mistake, and never correct. Nor is one that wasn't
-  required and wasn't done.
+  required and wasn't done, unless it was overdue when it was forbidden.
+- Once an action's time has been up while the calls allowed it, it needs a mark, and marked not done it's
+  the trainee's own mistake, whatever is called afterward. Nothing below excuses one that was overdue at a
+  call.
 - An accepted action is late exactly when it takes longer than it's allowed from its cue, and by exactly
   the excess. That holds whether the cue was the start, a call, the trainee's own action or a
   colleague's. Otherwise it's correct, unless it would be late had an unseen action been done early. One
@@ -143,9 +149,10 @@ mostly in [promises/blame.stet](site/src/promises/blame.stet):
 - Whatever is named is a colleague's action that it waited for, is marked not done, and is that
   colleague's own mistake.
 - If it waited for an omission that the clock excuses, it's never a mistake. It's excused too, or put
-  down to a colleague, unless it also waited for an unseen or unmarked action.
+  down to a colleague.
 - It's let off only if it waited for a colleague, or for an unseen or unmarked action, or there was time
-  left for it or for an action that it waited for.
+  left for it or for an omission that it waited for. An action that's said to have no time is an unseen or
+  unmarked one that it waited for.
 
 What's said of time left takes it that nothing is timed after the clock stopped. Taps, calls, Stop and
 Undo are proved to keep that, and the dialog for correcting a time is only tested.
@@ -167,7 +174,8 @@ Undo are proved to keep that, and the dialog for correcting a time is only teste
 - A debrief gives that result, and lists exactly the trainee's own mistakes as theirs. Each action that
   counts neither way is listed as passed on if a colleague is named, and otherwise as not judged.
 - A delay is put down only to colleagues' actions that were found late, and by the time that was found.
-  A trainee is told of an effect on colleagues only for their own late action, or their named omission.
+  A trainee is told of an effect on colleagues only for a mistake of their own: a late action, or a named
+  omission.
 - A second tap or call doesn't move the first.
 
 That a drill has no circle of dependencies and no missing parts is checked whenever one is edited,
@@ -176,12 +184,14 @@ imported or loaded. It's proved that a drill which passes has no circle.
 ## What's only tested
 
 - How long a delay is, that each one is listed, and that both sides are told. Thousands of drawn drills
-  are acted out with complications, omissions, unseen marks and an early stop, and again with punctual
-  colleagues. A delay has to equal the time saved, or be no more than it where it can be understated.
-- Which reason is given for an omission that waited for an unseen action, beyond what's said above.
-- The debrief's sentences, and the count of actions that weren't done.
-- Editing a drill, the stopwatch, saving, two tabs or two fingers at once, and all that the page shows.
-  Page tests read back the tiles, the debriefs, the tables and the chart.
+  are acted out with complications, early answers, omissions, unseen marks and an early stop, and again
+  with punctual colleagues. A delay has to equal the time saved, or be no more than it where it can be
+  understated.
+- Which action is named when an omission waited for several that have no time.
+- The debrief's sentences and the times in them, and the count of actions that weren't done.
+- Editing a drill, going Back, the stopwatch, saving, saved drills that can't be read, two tabs or two
+  fingers at once, and all that the page shows. Page tests read back the tiles, the debriefs, the tables
+  and the chart.
 
 Opening with no network was tried once by hand. Touch, keeping the screen on during a drill, and
 printing on paper haven't been tried on a real device.

@@ -111,6 +111,11 @@ test "a deadline can't start before the colleague acts, whatever else it waited 
   expect last(steps, record_of([:unseen, :done(840), :missed])) == :doubt(:cue_unseen(StepId(1)))
 }
 
+test "of several steps that have no time, a colleague's is named first" {
+  steps: List<Step> = [step(1, ben), step(2, ana), step(3, ana, after: [1, 2])]
+  expect last(steps, record_of([:unseen, :unseen, :missed])) == :doubt(:cue_unseen(StepId(1)))
+}
+
 test "an own step that's unseen or unmarked leaves all that waited for it in doubt" {
   steps: List<Step> = [
     step(1, ana),
