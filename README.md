@@ -31,13 +31,6 @@ browser, so print any that you must keep.
 
 Serve site/dist at the top of a site, with index.html for any address that isn't a file.
 
-## An open question
-
-**Should an overdue action be late if it's done after a call gave it a response to wait for?** Say that
-Ben's action is due at 15.0 s, and a call at 70.0 s makes it wait for Ana's response too. If he never does
-it, that's his mistake, since a call excuses no overdue omission. But if he does it in time after Ana, it's
-correct, since a deadline starts when the colleague acts. Neither sample drill has such an action.
-
 ## The rules
 
 - Any order that satisfies the drill's dependencies is accepted. Times are in tenths of a second, and
@@ -95,7 +88,8 @@ correct, since a deadline starts when the colleague acts. Neither sample drill h
   for nothing else then has no deadline.
 - A call never excuses an omission that was already overdue. So one that a late call gave a response to
   wait for is the trainee's own mistake too, whatever became of the response. None of the excuses above
-  applies to it.
+  applies to it. But if it's done in time after that response, it's correct, since a deadline starts when
+  the colleague acts.
 - A delay that's passed on is the time by which a cue would have come sooner if colleagues had met
   their deadlines. So a slow action with no deadline passes on no delay. It can be understated
   where an action went unseen, was out of order or was canceled, or where hurrying would have put an
@@ -106,6 +100,33 @@ correct, since a deadline starts when the colleague acts. Neither sample drill h
   the drill as it ran when that wasn't called, so an action that waited only for its responses loses its
   deadline.
 - A drill has one to six stations, and the clock stops by itself after an hour.
+
+### Close calls
+
+These come ahead of the rules above, which say what an action is at its recorded time.
+
+- A drill's tap margin is a whole number of seconds from 0 to 5. The samples and a blank drill have 3.
+  Drills, files and assessments from before there was a margin have 0, which makes no close calls.
+- A close call is an action that was done, and is a mistake at its recorded time, but wouldn't be at some
+  other time within the margin, earlier or later, with every other mark and call as it is. The margin's
+  ends count. An omission is never one, and the crew's limit gets no margin.
+- Until it's ruled on, it's no mistake, and leaves its trainee and the crew incomplete, as a missing mark
+  does, even if there were also mistakes enough to fail.
+- **My tap was off** makes it correct, if it would be correct at any of those other times. If it could be
+  judged at none of them, it can't be judged, for the reason that it would have at the earliest.
+- **Trainee's mistake** makes it the mistake that it is at its recorded time, with all its effects.
+- **Can't say** makes it count neither way, so if it's critical there can be no pass.
+- A ruling changes no recorded time, and no other trainee's result. Colleagues' deadlines run from the
+  recorded time.
+- A close call's lateness passes on a delay only once it's ruled the trainee's mistake. A delay that
+  reached it is shown and passed on whatever is ruled. One that's recorded out of order or against a call
+  didn't wait for its cue, so no delay reaches it, whatever is ruled.
+- A ruling is dropped when a mark, call or correction changes the action's time, what its fault is or by
+  how much, or makes it no close call. Only Undo brings it back. How much is measured from the deadline,
+  from the call, or from each action that it went ahead of. If that action wasn't done, it's from the call
+  that asked for it or canceled it.
+- A debrief lists each close call with its ruling. One that's ruled a mistake is an own mistake too, and
+  one that has no ruling or counts neither way is also listed as not judged.
 
 ## What's proved
 
