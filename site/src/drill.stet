@@ -10,6 +10,7 @@ pub type StepId = distinct Int
 
 pub type Name = Text where not it.is_blank(), "can't be blank"
 pub type Seconds = Int where 1 <= it <= max_seconds, "must be from 1 to 1800 seconds"
+pub type Margin = Int where 0 <= it <= 5, "must be from 0 to 5 seconds"
 
 // The post that one trainee takes, such as a door.
 pub data Station { key id: StationId, name: Name }
@@ -38,6 +39,8 @@ pub data Plan {
   limit: Seconds = 90,
   // How many mistakes in steps that aren't critical a trainee may make, and still pass.
   allowed_slips: u8 = 1,
+  // How many seconds the assessor's taps may be off by. Drills from before there was one have 0.
+  tap_margin: Margin = 0,
   stations: List<Station>,
   complications: List<Complication> = [],
   steps: List<Step> = [],

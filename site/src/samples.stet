@@ -7,6 +7,7 @@ import ./session { Session }
 
 const critical = true
 const minor = false
+const tap_margin = 3
 
 fn step(
   id: Int,
@@ -36,7 +37,11 @@ fn complication(id: Int, name: Str, script: Str) -> Complication {
 }
 
 pub fn blank() -> Drill {
-  Plan { name: "New drill", stations: [station(1, "Station 1"), station(2, "Station 2")] }
+  Plan {
+    name: "New drill",
+    tap_margin,
+    stations: [station(1, "Station 1"), station(2, "Station 2")],
+  }
 }
 
 pub fn evacuation() -> Drill {
@@ -48,6 +53,7 @@ pub fn evacuation() -> Drill {
 
   Plan {
     name: "Land evacuation",
+    tap_margin,
     stations: [l1, r1, l2, r2],
     complications: [fire, slide, injury],
     steps: [
@@ -88,6 +94,7 @@ pub fn oven_fire() -> Drill {
   Plan {
     name: "Galley oven fire",
     limit: 60,
+    tap_margin,
     stations: [fighter, caller, backup],
     complications: [empty, phone],
     steps: [

@@ -26,9 +26,25 @@ test "a file that isn't a sound drill is refused" {
   text = exported(tab)
   circular = text.replace(`"after": []`, `"after": [12]`)
   misspelled = text.replace("is_critical", "is_critcal")
-  for wrong in ["Dear all,", circular, misspelled, text + " ".repeat(max_file_bytes)] {
+  too_wide = text.replace(`"tap_margin": 3`, `"tap_margin": 6`)
+  for wrong in ["Dear all,", circular, misspelled, too_wide, text + " ".repeat(max_file_bytes)] {
     import_text(tab, wrong)
     expect tab.texts(css(".toast")).last()?.contains("drill.json isn't a drill") == true
     expect tab.count(css("h2")) == 2
+  }
+}
+
+test "a margin goes through export and import, and a file from before there was one has 0" {
+  tab = open_tab("/drills/oven-fire")
+  tab.type("Tap margin (seconds)", "5")
+  tab.click("Drills")
+  text = exported(tab)
+  older = text.replace(`"tap_margin": 5,`, "")
+  for (file, margin) in [(text, "5"), (older, "0")] {
+    tab.visit("/drills")
+    tab.click("Delete Galley oven fire")
+    import_text(tab, file)
+    tab.click("Edit Galley oven fire")
+    expect tab.value("Tap margin (seconds)") == margin
   }
 }

@@ -98,6 +98,14 @@ view Settings(plan: Drill, on.save: Drill) {
         on.change={on.save(Plan { ..plan, allowed_slips: value })}
       />
     </label>
+    <label>
+      "Tap margin (seconds)"
+      <input
+        inputmode="numeric"
+        value={plan.tap_margin}
+        on.change={on.save(Plan { ..plan, tap_margin: value })}
+      />
+    </label>
   </Fields>
 }
 

@@ -13,6 +13,28 @@ test "a blank name or an impossible limit isn't saved" {
   expect tab.value("Name") == "Land evacuation" and tab.value("Crew's time limit (seconds)") == "90"
 }
 
+const margin = "Tap margin (seconds)"
+
+test "the samples and a blank drill have a margin of 3" {
+  for address in ["/drills/evacuation", "/drills/oven-fire"] {
+    expect open_tab(address).value(margin) == "3"
+  }
+
+  tab = open_tab("/drills")
+  for control in ["New drill", "Blank"] { tab.click(control) }
+  expect tab.value(margin) == "3"
+}
+
+test "a margin is saved only if it's a whole number from 0 to 5" {
+  tab = open_tab("/drills/evacuation")
+  for (typed, kept) in [("6", "3"), ("-1", "3"), ("2.5", "3"), ("", "3"), ("0", "0"), ("5", "5")] {
+    tab.type(margin, typed)
+    tab.press("enter")
+    tab.reload()
+    expect tab.value(margin) == kept
+  }
+}
+
 test "a change can be undone, and the drill can be taken straight to a crew" {
   tab = open_tab("/drills/oven-fire")
   for name in ["Lavatory fire", "Mistake"] {
@@ -52,6 +74,7 @@ const fields: List<Text> = [
   "Name",
   "Crew's time limit (seconds)",
   "Minor mistakes allowed each",
+  "Tap margin (seconds)",
   "Name of station 2",
   "Name of complication 1",
   "What you say for Extinguisher empty",
@@ -59,8 +82,8 @@ const fields: List<Text> = [
 
 test "Back and Forward save just what leaving any field would" {
   set_time_limit(120s)
-  field = fields[each(0..6)]
-  typed = each("7", " 7x ", " ")
+  field = fields[each(0..7)]
+  typed = each("4", " 7x ", " ")
   saved = ["leave", "back", "forward"].map(way => {
     tab = open_tab("/drills", browser: way)
     for control in ["Edit Galley oven fire", "Add a station", "Assess a crew"] {
