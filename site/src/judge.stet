@@ -59,7 +59,8 @@ fn was_passed_before_its_ban(plan: Plan, record: Record, step: Step) -> Bool {
   })
 }
 
-fn judge_done(plan: Plan, record: Record, step: Step, at: Time) -> Outcome {
+// What a step is if it's done at this time, whatever its own mark says.
+pub fn judge_done(plan: Plan, record: Record, step: Step, at: Time) -> Outcome {
   if canceled_at(record, step) is some(canceled) and canceled < at { return :mistake(:forbidden) }
   if is_uncalled(record, step, at) { return :mistake(:uncalled) }
 

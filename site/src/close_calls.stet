@@ -1,0 +1,26 @@
+// Finds the mistakes that may only be the assessor's taps, which can be off by the drill's margin.
+import ./drill { Plan, Step }
+import ./judge { Mistake, Outcome, judge, judge_done }
+import ./record { Record, Time, tenths_a_second }
+
+// A step that's a mistake at its recorded time, but wouldn't be at another within the margin.
+// `otherwise` is the best that it would then be, which is correct or else a doubt.
+pub data CloseCall { at: Time, mistake: Mistake, otherwise: Outcome }
+
+pub fn close_call(plan: Plan, record: Record, step: Step) -> CloseCall? {
+  at = try record.done_at(step.id)
+  :mistake(mistake) = judge(plan, record, step) else return none
+  nearby = times_to_try(plan, record, step, at).map(time => judge_done(plan, record, step, time))
+  if nearby.has(:correct) { return CloseCall { at, mistake, otherwise: :correct } }
+
+  CloseCall { at, mistake, otherwise: try nearby.first_where(outcome => outcome is :doubt(_)) }
+}
+
+// A step gains by coming later only where that takes it to a call, or to a step that it waits for.
+// So those moments, and the start of the margin, stand for all of it. They're given in order.
+fn times_to_try(plan: Plan, record: Record, step: Step, at: Time) -> List<Time> {
+  margin = plan.tap_margin * tenths_a_second
+  start: Time = max(0, at - margin)
+  events = record.calls.values() + step.after.filter_map(id => record.done_at(id))
+  [start] + events.filter(time => start < time <= at + margin).sorted()
+}
