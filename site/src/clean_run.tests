@@ -20,7 +20,7 @@ const sweep = StepId(21)
 const report_rear = StepId(23)
 const order_out = StepId(24)
 
-fn run(changes: List<(StepId, Mark?)> = []) -> Session {
+pub fn run(changes: List<(StepId, Mark?)> = []) -> Session {
   times: List<(List<Int>, Time)> = [
     ([1], 30), ([4, 10, 14], 50), ([2, 5, 11, 15], 70), ([3, 6, 12, 16], 120), ([19, 20, 22], 300),
     ([21], 780), ([23], 810), ([24], 840),

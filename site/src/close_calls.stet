@@ -1,4 +1,5 @@
-// Finds the mistakes that may only be the assessor's taps, which can be off by the drill's margin.
+// Finds the mistakes that may only be the assessor's taps, which can be off by the drill's margin,
+// and applies her rulings on them.
 import ./drill { Plan, Step }
 import ./judge { Mistake, Outcome, judge, judge_done }
 import ./record { Record, Time, tenths_a_second }
@@ -7,13 +8,29 @@ import ./record { Record, Time, tenths_a_second }
 // `otherwise` is the best that it would then be, which is correct or else a doubt.
 pub data CloseCall { at: Time, mistake: Mistake, otherwise: Outcome }
 
+// What a step counts as in results and debriefs.
+pub fn finding(plan: Plan, record: Record, step: Step) -> Outcome {
+  outcome = judge(plan, record, step)
+  close = close_call_given(plan, record, step, outcome) else return outcome
+  match record.rulings.get(step.id) {
+    none => :doubt(:unruled)
+    some(:tap_was_off) => close.otherwise
+    some(:trainees_mistake) => outcome
+    some(:cant_say) => :doubt(:undecided)
+  }
+}
+
 pub fn close_call(plan: Plan, record: Record, step: Step) -> CloseCall? {
+  close_call_given(plan, record, step, judge(plan, record, step))
+}
+
+fn close_call_given(plan: Plan, record: Record, step: Step, outcome: Outcome) -> CloseCall? {
+  :mistake(mistake) = outcome else return none
   at = try record.done_at(step.id)
-  :mistake(mistake) = judge(plan, record, step) else return none
   nearby = times_to_try(plan, record, step, at).map(time => judge_done(plan, record, step, time))
   if nearby.has(:correct) { return CloseCall { at, mistake, otherwise: :correct } }
 
-  CloseCall { at, mistake, otherwise: try nearby.first_where(outcome => outcome is :doubt(_)) }
+  CloseCall { at, mistake, otherwise: try nearby.first_where(other => other is :doubt(_)) }
 }
 
 // A step gains by coming later only where that takes it to a call, or to a step that it waits for.

@@ -1,4 +1,5 @@
 // Puts the findings into sentences, with each trainee's own mistakes kept apart from the rest.
+import ./close_calls { finding }
 import ./cue { cue, late_call }
 import ./delays { Holdup, cue_giver, holdups }
 import ./drill { Station, Step, StepId }
@@ -28,7 +29,7 @@ pub fn debrief(session: Session, station: Station) -> Debrief {
 
   // Each of the trainee's own mistakes is listed once, and nothing else is.
   claim result.mistakes.map(point => point.step)
-    == own.filter(step => judge(session.drill, session.record, step) is :mistake(_))
+    == own.filter(step => finding(session.drill, session.record, step) is :mistake(_))
 
   claim every point in result.caused {
     point.step.station == station.id and is_answerable(session, point.step)
@@ -37,7 +38,7 @@ pub fn debrief(session: Session, station: Station) -> Debrief {
   // A step that counts neither way is passed on by a colleague if one is named, and is otherwise a
   // doubt.
   claim every step in own {
-    match judge(session.drill, session.record, step) {
+    match finding(session.drill, session.record, step) {
       :doubt(:blocked(_)) => result.received.any(point => point.step == step)
       :doubt(_) => result.doubts.any(point => point.step == step)
       else => true
@@ -58,7 +59,7 @@ pub fn debrief(session: Session, station: Station) -> Debrief {
   }
 
   for step in session.drill.steps_of(station.id) {
-    match judge(session.drill, session.record, step) {
+    match finding(session.drill, session.record, step) {
       :mistake(mistake) =>
         report.mistakes.push(Point { step, text: mistake_text(session, step, mistake) })
       :doubt(doubt) => {
@@ -94,6 +95,7 @@ fn summary(session: Session, station: Station, why: Reason) -> Text {
   match why {
     :critical_unseen => "A critical action went unseen, so there can be no pass."
     :record_unfinished => "Some actions have no mark yet. Finish the record on the tap sheet."
+    :needs_a_ruling => "A close call needs a ruling on the tap sheet."
     :critical_mistake => "There was a mistake in a critical action."
     :too_many_slips => slips
     :critical_in_doubt => "A critical action couldn't be judged, so there can be no pass."
@@ -135,6 +137,8 @@ fn doubt_text(session: Session, step: Step, doubt: Doubt) -> Text {
     :untimed(earlier) => "This was in order, but can't be timed, since the record has no time for {mention(session, step, earlier)}."
     :blocked(earlier) => "The cue never came, since {mention(session, step, earlier)} wasn't done."
     :cut_short => "The clock was stopped while there was still time."
+    :unruled => "This is a close call, and has no ruling yet."
+    :undecided => "This is a close call, and the assessor can't say whether it was a mistake."
   }
 }
 

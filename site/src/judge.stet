@@ -1,4 +1,4 @@
-// Judges one step of a record against the drill.
+// Judges one step of a record against the drill, taking its times as they were recorded.
 import ./cue { Gate, canceled_at, cue_as_of, due, earliest_cue, gate, is_uncalled, late_call }
 import ./drill { Drill, Plan, Step, StepId, waits_only_for_earlier }
 import ./facts { cannot_have_run_out, fits_the_clock, had_time_left, is_outstanding, waited_for }
@@ -28,6 +28,8 @@ pub type Doubt =
   | untimed(StepId)      // It was in order, but is late if this unseen step was done early.
   | blocked(by: StepId)  // A colleague left out this earlier step, by their own mistake.
   | cut_short            // The clock was stopped with time left for this, or an earlier step.
+  | unruled              // It's a close call, and the assessor has yet to rule on it.
+  | undecided            // It's a close call, and she can't say whether her tap was off.
 
 pub type Outcome = correct | not_needed | mistake(Mistake) | doubt(Doubt)
 

@@ -1,4 +1,4 @@
-// What the assessor saw and said in one run of a drill. A record holds no judgments.
+// What the assessor saw, said and ruled in one run of a drill. A record holds no findings.
 import json { Json }
 import ./drill { ComplicationId, StepId }
 
@@ -13,10 +13,18 @@ pub type Time = Int where 0 <= it <= max_time
 // say. A step that she hasn't dealt with has no mark.
 pub type Mark = done(Time) | missed | unseen
 
+// What the assessor makes of a close call.
+pub table Ruling   | label: Str {
+  tap_was_off      | "My tap was off"
+  trainees_mistake | "Trainee's mistake"
+  cant_say         | "Can't say"
+}
+
 pub data Record {
   marks: Map<StepId, Mark> = Map(),
   // When each complication was announced.
   calls: Map<ComplicationId, Time> = Map(),
+  rulings: Map<StepId, Ruling> = Map(),
   // How long the crew has been watched.
   length: Time = 0,
 }

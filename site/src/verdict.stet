@@ -1,6 +1,6 @@
 // Adds up the steps into a result for each trainee, and one for the crew.
+import ./close_calls { finding }
 import ./drill { Plan, StationId, Step }
-import ./judge { judge }
 import ./record { Record, Time, tenths_a_second }
 
 pub table Verdict | label: Str {
@@ -13,6 +13,7 @@ pub table Verdict | label: Str {
 pub table Reason    | verdict: Verdict {
   critical_unseen   | :incomplete
   record_unfinished | :incomplete
+  needs_a_ruling    | :incomplete
   critical_mistake  | :not_passed
   too_many_slips    | :not_passed
   critical_in_doubt | :incomplete
@@ -23,14 +24,18 @@ pub table Reason    | verdict: Verdict {
 pub fn reason(plan: Plan, record: Record, station: StationId) -> Reason {
   own = plan.steps_of(station)
   critical = own.filter(step => step.is_critical)
-  if critical.any(step => judge(plan, record, step) is :doubt(:unseen)) { return :critical_unseen }
-  if own.any(step => judge(plan, record, step) is :doubt(:unmarked)) { return :record_unfinished }
+  if critical.any(step => finding(plan, record, step) is :doubt(:unseen)) {
+    return :critical_unseen
+  }
+
+  if own.any(step => finding(plan, record, step) is :doubt(:unmarked)) { return :record_unfinished }
+  if own.any(step => finding(plan, record, step) is :doubt(:unruled)) { return :needs_a_ruling }
   if critical.any(step => is_mistake(plan, record, step)) { return :critical_mistake }
   if own.count(step => is_mistake(plan, record, step)) > plan.allowed_slips {
     return :too_many_slips
   }
 
-  if critical.any(step => judge(plan, record, step) is :doubt(_)) { return :critical_in_doubt }
+  if critical.any(step => finding(plan, record, step) is :doubt(_)) { return :critical_in_doubt }
   if own.all(step => record.done_at(step.id) is none) { return :nothing_seen }
 
   :met_the_standard
@@ -41,7 +46,7 @@ pub fn verdict(plan: Plan, record: Record, station: StationId) -> Verdict {
 }
 
 pub fn is_mistake(plan: Plan, record: Record, step: Step) -> Bool {
-  judge(plan, record, step) is :mistake(_)
+  finding(plan, record, step) is :mistake(_)
 }
 
 // The drill's overall limit is the crew's to meet together, so it's in nobody's own result.

@@ -43,6 +43,8 @@ table finding(outcome: Outcome) -> Text {
   :doubt(:untimed(_))    => "Cue unknown"
   :doubt(:blocked(_))    => "Never cued"
   :doubt(:cut_short)     => "Clock stopped early"
+  :doubt(:unruled)       => "Needs a ruling"
+  :doubt(:undecided)     => "Can't say"
 }
 
 pub view StepTable(session: Session, station: Station) {

@@ -1,0 +1,143 @@
+// The clean run of the evacuation drill, with a tap that may have been off, and the rulings on it.
+import json
+import ./clean_run { run }
+import ./close_calls { close_call }
+import ./drill { StepId }
+import ./record { Ruling }
+import ./session { Session }
+import ./stopping { debrief_of, results, said }
+import ./verdict { Verdict }
+
+const order = StepId(1)
+const bens_shout = StepId(4)
+const bens_door = StepId(6)
+const chloes_shout = StepId(10)
+const chloes_check = StepId(11)
+const chloes_door = StepId(12)
+const report_front = StepId(19)
+const sweep = StepId(21)
+const report_rear = StepId(23)
+const order_out = StepId(24)
+
+const all_pass: List<Verdict> = [:pass, :pass, :pass, :pass, :pass]
+const needs_a_ruling = "A close call needs a ruling on the tap sheet."
+
+fn close_calls(session: Session) -> List<StepId> {
+  session.drill.steps
+    .filter(step => close_call(session.drill, session.record, step) is not none)
+    .map(step => step.id)
+}
+
+fn ruled(take session: Session, step: StepId, ruling: Ruling) -> Session {
+  session.record.rulings[step] = ruling
+  session
+}
+
+// Chloe's check is 0.4 s late.
+pub fn late_check() -> Session { run(changes: [(chloes_check, :done(94))]) }
+
+test "a close call is no mistake until it's ruled on, and leaves the result incomplete" {
+  expect close_calls(late_check()) == [chloes_check]
+  expect results(late_check()) == [:pass, :pass, :incomplete, :pass, :incomplete]
+  chloe = debrief_of(late_check(), "Chloe")
+  expect chloe.summary == needs_a_ruling and chloe.mistakes.is_empty()
+}
+
+test "each ruling on a critical action gives its own result" {
+  expect results(ruled(late_check(), chloes_check, :tap_was_off)) == all_pass
+
+  mistake = ruled(late_check(), chloes_check, :trainees_mistake)
+  expect results(mistake) == [:pass, :pass, :not_passed, :pass, :not_passed]
+  expect said(debrief_of(mistake, "Chloe").mistakes) == [
+    "Check outside: 0.4 s late. It took 6.4 s from Amara's “Order evacuation”, and 6.0 s is allowed.",
+  ]
+
+  unsure = ruled(late_check(), chloes_check, :cant_say)
+  expect results(unsure) == [:pass, :pass, :incomplete, :pass, :incomplete]
+  expect debrief_of(unsure, "Chloe").summary
+    == "A critical action couldn't be judged, so there can be no pass."
+}
+
+test "only an unseen critical action or a missing mark comes ahead of a missing ruling" {
+  summaries = [some(record.Mark.unseen), none, some(:missed)].map(door => {
+    debrief_of(run(changes: [(chloes_shout, :done(71)), (chloes_door, door)]), "Chloe").summary
+  })
+
+  expect summaries == [
+    "A critical action went unseen, so there can be no pass.",
+    "Some actions have no mark yet. Finish the record on the tap sheet.",
+    needs_a_ruling,
+  ]
+}
+
+test "the margin's end counts, and no ruling lifts a mistake that's beyond it" {
+  expect close_calls(run(changes: [(chloes_door, :done(140)), (chloes_check, :done(120))]))
+    == [chloes_check]
+
+  beyond = run(changes: [(chloes_door, :done(140)), (chloes_check, :done(121))])
+  expect close_calls(beyond).is_empty()
+  for session in [beyond] + Ruling.all.map(ruling => ruled(beyond, chloes_check, ruling)) {
+    expect results(session) == [:pass, :pass, :not_passed, :pass, :not_passed]
+  }
+}
+
+test "the crew's limit gets no margin" {
+  var session =
+    run(changes: [(sweep, :done(850)), (report_rear, :done(880)), (order_out, :done(904))])
+  session.record.length = 910
+  expect close_calls(session).is_empty()
+  expect results(session) == [:pass, :pass, :pass, :pass, :not_passed]
+}
+
+test "a minor close call needs a ruling too, and is a slip only if it's ruled one" {
+  early = run(changes: [(bens_shout, :done(25))])
+  expect results(early) == [:pass, :incomplete, :pass, :pass, :incomplete]
+  for ruling in Ruling.all {
+    session = ruled(early, bens_shout, ruling)
+    expect results(session) == all_pass
+    expect said(debrief_of(session, "Ben").mistakes)
+      == if ruling is :trainees_mistake {
+        ["Shout commands: Done at 2.5 s, before Amara's “Order evacuation” at 3.0 s."]
+      } else {
+        []
+      }
+  }
+}
+
+test "neither an omission nor going past one is a close call" {
+  session = run(changes: [(sweep, :missed)])
+  expect close_calls(session).is_empty()
+  expect results(session) == [:pass, :pass, :pass, :not_passed, :not_passed]
+  expect debrief_of(session, "Chloe").summary == "1 minor mistake, where the drill allows 1."
+}
+
+// Ben calls his exit blocked at `answered`, and the other two responses follow 2 s apart.
+fn door_after_the_call(called: record.Time, door: record.Time, answered: record.Time) -> Session {
+  var session = run(changes: [
+    (bens_door, :done(door)),
+    (StepId(7), :done(answered)),
+    (StepId(8), :done(answered + 20)),
+    (StepId(9), :done(answered + 40)),
+  ])
+  session.record.call(drill.ComplicationId(1), called)
+  session
+}
+
+test "a door that's opened just after its ban is a close call, unless it was late before it" {
+  just_after = door_after_the_call(115, 120, 130)
+  expect close_calls(just_after) == [bens_door]
+  expect results(ruled(just_after, bens_door, :tap_was_off)) == all_pass
+
+  late_anyway = door_after_the_call(200, 205, 220)
+  expect close_calls(late_anyway).is_empty()
+  expect results(late_anyway) == [:pass, :not_passed, :pass, :pass, :not_passed]
+}
+
+const saved_before_margins: [u8] = embed "golden/assessment_before_margins.json"
+
+test "an assessment from before there was a margin is judged as it was" {
+  session = json.decode<Session>(saved_before_margins.utf8_lossy())
+  expect session.record == late_check().record and session.drill.tap_margin == 0
+  expect close_calls(session).is_empty()
+  expect results(session) == [:pass, :pass, :not_passed, :pass, :not_passed]
+}
