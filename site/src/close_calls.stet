@@ -10,7 +10,11 @@ pub data CloseCall { at: Time, mistake: Mistake, otherwise: Outcome }
 
 // What a step counts as in results and debriefs.
 pub fn finding(plan: Plan, record: Record, step: Step) -> Outcome {
-  outcome = judge(plan, record, step)
+  finding_given(plan, record, step, judge(plan, record, step))
+}
+
+// The same, for a caller that has already judged the step.
+pub fn finding_given(plan: Plan, record: Record, step: Step, outcome: Outcome) -> Outcome {
   close = close_call_given(plan, record, step, outcome) else return outcome
   match record.rulings.get(step.id) {
     none => :doubt(:unruled)

@@ -184,7 +184,7 @@ fn effects_on_colleagues(session: Session, station: Station) -> List<Point> {
 
 // Whether a step was late, or is the omission that another step's missing cue is put down to.
 spec fn is_answerable(session: Session, step: Step) -> Bool {
-  judge(session.drill, session.record, step) is :mistake(:late(_))
+  finding(session.drill, session.record, step) is :mistake(:late(_))
     or (session.drill.steps.has(step) and any waiting in session.drill.steps {
       judge(session.drill, session.record, waiting) is :doubt(:blocked(id)) and id == step.id
     })
@@ -194,14 +194,14 @@ spec fn is_answerable(session: Session, step: Step) -> Bool {
 pub proof fn only_own_mistakes_are_blamed(session: Session, station: Station, point: Point) {
   require debrief(session, station).caused.has(point)
 
-  claim if judge(session.drill, session.record, point.step) returns outcome {
+  claim if finding(session.drill, session.record, point.step) returns outcome {
     outcome is :mistake(_)
   }
 
   prove every waiting in session.drill.steps {
     if judge(session.drill, session.record, waiting) is :doubt(:blocked(id))
         and id == point.step.id {
-      judge(session.drill, session.record, point.step) is :mistake(_)
+      finding(session.drill, session.record, point.step) is :mistake(_)
     }
   } by {
     nobody_is_blamed_for_what_they_could_not_help(

@@ -1,4 +1,5 @@
 // Traces the time that a trainee lost because colleagues overran their deadlines.
+import ./close_calls { finding_given, finding }
 import ./cue { called_at, cue, gate, moment_of }
 import ./drill { Drill, Plan, StationId, Step, StepId }
 import ./judge { Outcome, judge }
@@ -25,7 +26,8 @@ pub fn time_lost(plan: Plan, record: Record, station: StationId) -> Map<StepId, 
     // Only a call can release those that waited for an omission, and that would have come no
     // sooner.
     if record.done_at(step.id) is none { continue }
-    could_be_sooner[step.id] = wait + (if step.station == station { 0 } else { overrun(outcome) })
+    passed_on = if step.station == station { 0 } else { overrun(plan, record, step, outcome) }
+    could_be_sooner[step.id] = wait + passed_on
   }
 
   lost
@@ -62,7 +64,7 @@ spec fn is_colleagues_overrun(
 ) -> Bool {
   plan.steps.has(source.step)
     and source.step.station != station
-    and judge(plan, record, source.step) is :mistake(:late(by))
+    and finding(plan, record, source.step) is :mistake(:late(by))
     and by == source.by
 }
 
@@ -80,13 +82,15 @@ pub fn cue_giver(plan: Plan, record: Record, step: Step) -> Step? {
   givers.min_by(giver => giver.station == step.station)
 }
 
-// Someone who went ahead without their cue, or had no need of it, lost no time by it.
+// Someone who went ahead without their cue, or had no need of it, lost no time by it. That goes by
+// the recorded time, whatever is ruled.
 fn has_waited(outcome: Outcome) -> Bool {
   outcome is :correct | :mistake(:late(_) | :missed) | :doubt(:cut_short)
 }
 
-fn overrun(outcome: Outcome) -> Int {
-  if outcome is :mistake(:late(by)) { by } else { 0 }
+// A close call's lateness counts only once it's ruled the trainee's mistake.
+fn overrun(plan: Plan, record: Record, step: Step, outcome: Outcome) -> Int {
+  if finding_given(plan, record, step, outcome) is :mistake(:late(by)) { by } else { 0 }
 }
 
 fn soonest_cue(plan: Plan, record: Record, step: Step, could_be_sooner: Map<StepId, Int>) -> Int {
@@ -111,9 +115,8 @@ fn overruns_before(plan: Drill, record: Record, step: Step) -> List<Overrun> {
 
     outcome = judge(plan, record, link)
     if not has_waited(outcome) { break }
-    if link.station != step.station and overrun(outcome) > 0 {
-      found.push(Overrun { step: link, by: overrun(outcome) })
-    }
+    by = if link.station == step.station { 0 } else { overrun(plan, record, link, outcome) }
+    if by > 0 { found.push(Overrun { step: link, by }) }
 
     giver = cue_giver(plan, record, link)
   }

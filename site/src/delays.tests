@@ -1,4 +1,5 @@
 import ./fixtures { ana, ben, cat, drill_of, fire, record_of, step }
+import ./record { Ruling }
 import ./rehearsal { Fate, Script, banned_at, beat, draw_scripts, has_signal, record_of_play }
 import ./rehearsal { cue_by, last_chance }
 import ./verdict { verdict }
@@ -86,6 +87,25 @@ test "someone who didn't wait wasn't held up" {
   expect traced(steps, record_of([:done(100), :done(90)]), ben) == []
 }
 
+test "a delay that reaches a close call is shown and passed on, whatever is ruled" {
+  steps: List<Step> = [
+    step(1, ana, within: 5),
+    step(2, ben, after: [1], within: 3),
+    step(3, cat, after: [2]),
+  ]
+  plan = Plan { ..drill_of(steps), tap_margin: 3 }
+  var record = record_of([:done(90), :done(125), :done(130)])
+  ruling = each(none, some(Ruling.tap_was_off), some(:cant_say), some(:trainees_mistake))
+  if ruling is some(given) { record.rulings[StepId(2)] = given }
+
+  lengths = [ben, cat].flat_map(who => {
+    holdups(plan, record, who).map(it => (it.length, it.sources.map(source => source.by)))
+  })
+
+  expect lengths[0] == (40, [40]) and lengths.size == 2
+  expect lengths[1] == if ruling == Ruling.trainees_mistake { (45, [40, 5]) } else { (40, [40]) }
+}
+
 // The tests below play out random drills, in which each step is done some time after its cue.
 type Small = Int where 0 <= it <= 5
 type Reaction = Int where 0 <= it <= 90
@@ -138,6 +158,31 @@ test "the time lost is what punctual colleagues would have saved" (parts: Parts)
   for at, each_step in plan.steps { expect lost.get(each_step.id) == cues[at] - sooner_cues[at] }
   for holdup in holdups(plan, actual, ben) {
     expect holdup.sources.all(source => source.step.station != ben)
+    expect holdup.sources.sum(source => source.by) >= holdup.length
+  }
+}
+
+test "colleagues save no time by a close call unless it's ruled their mistake" (
+  parts: Parts,
+  margin: drill.Margin,
+  rulings: List<Ruling?>,
+) {
+  plan = Plan { ..random_drill(parts), tap_margin: margin }
+  (cues, played) = play(plan, parts, none)
+  var actual = copy played, hurried = copy parts
+  for at, part in parts {
+    ruling = rulings.get(at) else none
+    if ruling is some(given) { actual.rulings[plan.steps[at].id] = given }
+
+    over = if part.allowed > 0 { part.takes - part.allowed * 10 } else { 0 }
+    is_own_lateness = over > margin * 10 or (over > 0 and ruling == Ruling.trainees_mistake)
+    if is_own_lateness and plan.steps[at].station != ben { hurried[at].takes = part.allowed * 10 }
+  }
+
+  (sooner_cues, _) = play(plan, hurried, none)
+  lost = time_lost(plan, actual, ben)
+  for at, each_step in plan.steps { expect lost.get(each_step.id) == cues[at] - sooner_cues[at] }
+  for holdup in holdups(plan, actual, ben) {
     expect holdup.sources.sum(source => source.by) >= holdup.length
   }
 }

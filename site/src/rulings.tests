@@ -5,7 +5,7 @@ import ./close_calls { close_call }
 import ./drill { StepId }
 import ./record { Ruling }
 import ./session { Session }
-import ./stopping { debrief_of, results, said }
+import ./stopping { debrief_of, debriefs, results, said }
 import ./verdict { Verdict }
 
 const order = StepId(1)
@@ -131,6 +131,35 @@ test "a door that's opened just after its ban is a close call, unless it was lat
   late_anyway = door_after_the_call(200, 205, 220)
   expect close_calls(late_anyway).is_empty()
   expect results(late_anyway) == [:pass, :not_passed, :pass, :pass, :not_passed]
+}
+
+// The order is given at this time, and the shouts and checks follow it in good time.
+pub fn order_at(at: record.Time) -> Session {
+  var session = run(changes: [(order, :done(at))])
+  for id in [4, 10, 14] { session.record.set_mark(StepId(id), :done(at + 20)) }
+  for id in [2, 5, 11, 15] { session.record.set_mark(StepId(id), :done(at + 40)) }
+  for id in [3, 6, 12, 16] {
+    session.record.set_mark(StepId(id), :done(max(120, at + 50)))
+  }
+
+  session
+}
+
+test "a close call holds colleagues up only once it's ruled the trainee's mistake" {
+  late = order_at(70)
+  expect close_calls(late) == [order]
+  for session in [late, ruled(late, order, :tap_was_off), ruled(late, order, :cant_say)] {
+    expect results(session)[1..4] == [:pass, :pass, :pass]
+    expect debriefs(session).all(report => report.received.is_empty() and report.caused.is_empty())
+  }
+
+  mistake = ruled(late, order, :trainees_mistake)
+  expect results(mistake) == [:not_passed, :pass, :pass, :pass, :not_passed]
+  expect debrief_of(mistake, "Amara").caused.size == 3
+  for report in debriefs(mistake)[1..] {
+    expect said(report.received)
+      == ["Shout commands: Held up by 1.0 s. Amara's “Order evacuation” was 1.0 s late."]
+  }
 }
 
 const saved_before_margins: [u8] = embed "golden/assessment_before_margins.json"
