@@ -1,8 +1,9 @@
 // Finds the mistakes that may only be the assessor's taps, which can be off by the drill's margin,
 // and applies her rulings on them.
-import ./drill { Plan, Step }
-import ./judge { Mistake, Outcome, judge, judge_done }
-import ./record { Record, Time, tenths_a_second }
+import ./cue { gate }
+import ./drill { Plan, Step, StepId }
+import ./judge { Mistake, Outcome, is_jumped, judge, judge_done }
+import ./record { Record, Ruling, Time, tenths_a_second }
 
 // A step that's a mistake at its recorded time, but wouldn't be at another within the margin.
 // `otherwise` is the best that it would then be, which is correct or else a doubt.
@@ -44,4 +45,37 @@ fn times_to_try(plan: Plan, record: Record, step: Step, at: Time) -> List<Time> 
   start: Time = max(0, at - margin)
   events = record.calls.values() + step.after.filter_map(id => record.done_at(id))
   [start] + events.filter(time => start < time <= at + margin).sorted()
+}
+
+// The rulings that still stand once the marks or the calls have changed.
+pub fn standing_rulings(plan: Plan, before: Record, after: Record) -> Map<StepId, Ruling> {
+  var rulings = copy before.rulings
+  rulings.retain((id, _) => {
+    plan.step(id) is some(step)
+      and question(plan, before, step) is some(asked)
+      and question(plan, after, step) == asked
+  })
+
+  rulings
+}
+
+// What a ruling answers: a close call's time, its fault, and by how much. A late step's mistake says
+// that, and any other's is measured `against` the times that it's on the wrong side of.
+pub data Question { at: Time, mistake: Mistake, against: List<Time?> }
+
+pub fn question(plan: Plan, record: Record, step: Step) -> Question? {
+  CloseCall { at, mistake, .. } = try close_call(plan, record, step)
+  against: List<Time?> = match mistake {
+    :late(_) | :missed => []
+    :forbidden | :uncalled => [call_time(record, step)]
+    :out_of_order(_) => plan.prerequisites(step)
+      .filter(earlier => is_jumped(gate(record, earlier, at), at))
+      .map(earlier => if record.done_at(earlier.id) is some(done) { some(done) } else { call_time(record, earlier) })
+  }
+
+  Question { at, mistake, against }
+}
+
+fn call_time(record: Record, step: Step) -> Time? {
+  record.calls.get(try step.condition.complication())
 }

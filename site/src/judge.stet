@@ -87,7 +87,7 @@ pub fn judge_done(plan: Plan, record: Record, step: Step, at: Time) -> Outcome {
 }
 
 // Two steps in the same tenth of a second may have come in either order, so a tie is accepted.
-fn is_jumped(earlier: Gate, at: Time) -> Bool {
+pub fn is_jumped(earlier: Gate, at: Time) -> Bool {
   earlier is :shut or (earlier is :open(opened) and opened > at)
 }
 

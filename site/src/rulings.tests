@@ -162,6 +162,86 @@ test "a close call holds colleagues up only once it's ruled the trainee's mistak
   }
 }
 
+test "a ruling stays through a mark that leaves its fault alone, but passes nothing unseen" {
+  var session = ruled(run(changes: [(order_out, :done(805))]), order_out, :tap_was_off)
+  expect results(session) == all_pass
+
+  session.set_mark(report_front, :unseen)
+  amara = debrief_of(session, "Amara")
+  expect session.record.rulings.get(order_out) == Ruling.tap_was_off
+  expect amara.verdict == :incomplete
+    and said(amara.doubts) == [
+      "Order crew out: This can't be judged, since the record has no time for Ben's “Report front clear”.",
+    ]
+}
+
+// Whether a ruling on a step outlasts a change. Either way, the step has to remain a close call.
+fn outlasts(before: Session, step: StepId, change: fn(edit Session)) -> Bool {
+  var session = ruled(before, step, :tap_was_off)
+  change(edit session)
+  expect close_calls(before).has(step) and close_calls(session).has(step)
+  session.record.rulings.has(step)
+}
+
+test "a ruling on lateness is dropped if the time or the lateness changes" {
+  expect outlasts(late_check(), chloes_check, it => it.set_mark(StepId(22), :done(310)))
+  expect outlasts(late_check(), chloes_check, it => it.set_mark(chloes_check, :done(94)))
+  expect not outlasts(late_check(), chloes_check, it => it.set_mark(chloes_check, :done(93)))
+  expect not outlasts(late_check(), chloes_check, it => it.set_mark(order, :done(29)))
+  expect not outlasts(late_check(), chloes_check, it => it.set_mark(order, :done(100)))
+}
+
+test "a ruling on order is dropped if the action is ahead of another, or by another amount" {
+  early = run(changes: [(order_out, :done(805))])
+  expect outlasts(early, order_out, it => it.set_mark(report_front, :done(805)))
+  expect not outlasts(early, order_out, it => it.set_mark(report_front, :done(810)))
+  expect not outlasts(early, order_out, it => it.set_mark(report_rear, :done(811)))
+
+  ahead_of_both = run(changes: [(order_out, :done(805)), (report_front, :done(810))])
+  expect not outlasts(ahead_of_both, order_out, it => it.set_mark(report_rear, :done(830)))
+}
+
+test "a ruling against a call is dropped if that call moves" {
+  (blocked, other) = (drill.ComplicationId(1), drill.ComplicationId(2))
+  for (session, step) in [
+    (door_after_the_call(115, 120, 130), bens_door),
+    (door_after_the_call(115, 110, 110), StepId(7)),
+  ] {
+    expect outlasts(session, step, it => it.set_call(other, 120))
+    expect not outlasts(session, step, it => it.set_call(blocked, 116))
+  }
+}
+
+test "a ruling that was dropped doesn't come back with its close call" {
+  var session = ruled(late_check(), chloes_check, :tap_was_off)
+  session.set_mark(order, :done(34))
+  expect close_calls(session).is_empty() and results(session) == all_pass
+  session.set_mark(order, :done(30))
+  expect debrief_of(session, "Chloe").summary == needs_a_ruling
+}
+
+test "marking the rest, or tapping after Resume, drops just the rulings that it bears on" {
+  var session = run(changes: [(chloes_check, :done(94)), (order_out, :done(805))])
+  session = ruled(ruled(session, chloes_check, :cant_say), order_out, :cant_say)
+  session.set_mark(report_front, none)
+  expect session.record.rulings.size == 2
+
+  var resumed = copy session
+  resumed.start(Clock.now())
+  resumed.call(drill.ComplicationId(3), Clock.now())
+  expect resumed.record.rulings.size == 2
+  resumed.tap(report_front, Clock.now())
+  session.mark_rest(:missed)
+  expect [resumed, session].all(it => it.record.rulings.keys() == [chloes_check])
+}
+
+test "only a close call takes a ruling" {
+  var session = late_check()
+  for step in session.drill.steps_of(drill.StationId(3)) { session.rule(step, :cant_say) }
+
+  expect session.record == ruled(late_check(), chloes_check, :cant_say).record
+}
+
 const saved_before_margins: [u8] = embed "golden/assessment_before_margins.json"
 
 test "an assessment from before there was a margin is judged as it was" {

@@ -1,9 +1,10 @@
 // One assessment: a drill, the crew that took it, the stopwatch and the record.
 import json { Json }
+import ./close_calls { close_call, standing_rulings }
 import ./drill { ComplicationId, Drill, Station, StationId, Step, StepId }
 import ./facts { fits_the_clock }
 import ./judge { judge }
-import ./record { Mark, Mark, Record, Time, max_time }
+import ./record { Mark, Record, Ruling, Time, max_time }
 
 const ms_a_tenth = 100
 
@@ -57,16 +58,39 @@ pub fn Session.tap(edit self, step: StepId, now: Moment) {
   claim if fits_the_clock(old @record) { fits_the_clock(@record) }
 
   if not @is_running() { return }
-  @record.length = @elapsed(now)
-  @record.tap(step, @record.length)
+  var record = Record { ..@record, length: @elapsed(now) }
+  record.tap(step, record.length)
+  @amend(record)
 }
 
 pub fn Session.call(edit self, complication: ComplicationId, now: Moment) {
   claim if fits_the_clock(old @record) { fits_the_clock(@record) }
 
   if not @is_running() { return }
-  @record.length = @elapsed(now)
-  @record.call(complication, @record.length)
+  var record = Record { ..@record, length: @elapsed(now) }
+  record.call(complication, record.length)
+  @amend(record)
+}
+
+pub fn Session.set_mark(edit self, step: StepId, mark: Mark?) {
+  var record = copy @record
+  record.set_mark(step, mark)
+  @amend(record)
+}
+
+pub fn Session.set_call(edit self, complication: ComplicationId, at: Time?) {
+  var record = copy @record
+  record.set_call(complication, at)
+  @amend(record)
+}
+
+// Every new mark or call comes in here, so that no ruling outlives the close call that it was for.
+fn Session.amend(edit self, record: Record) {
+  @record = Record { ..record, rulings: standing_rulings(@drill, @record, record) }
+}
+
+pub fn Session.rule(edit self, step: Step, ruling: Ruling) {
+  if close_call(@drill, @record, step) is not none { @record.rulings[step.id] = ruling }
 }
 
 // The steps that the drill asks for, and that the assessor has yet to mark.
@@ -75,10 +99,14 @@ pub fn Session.unmarked(self) -> List<Step> {
 }
 
 pub fn Session.mark_rest(edit self, mark: Mark) {
-  for step in @unmarked() { @record.set_mark(step.id, mark) }
+  var record = copy @record
+  for step in @unmarked() { record.set_mark(step.id, mark) }
+
+  @amend(record)
 }
 
-// Puts back the marks and calls of an earlier record. The time that has passed stays passed.
+// Puts back the marks, calls and rulings of an earlier record. The time that has passed stays
+// passed.
 pub fn Session.restore(edit self, earlier: Record) {
   claim if fits_the_clock(earlier) { fits_the_clock(@record) }
 

@@ -121,7 +121,7 @@ view Sheet(id: Text, session: Session) {
           session={@shown}
           station={station}
           on.tap={tap(value)}
-          on.mark={note(it => it.record.set_mark(value.0, value.1))}
+          on.mark={note(it => it.set_mark(value.0, value.1))}
         />
       }
     </div>
@@ -131,13 +131,13 @@ view Sheet(id: Text, session: Session) {
       :mark(step) => <MarkDialog
         session={session}
         step={step}
-        on.mark={note(it => it.record.set_mark(step.id, value))}
+        on.mark={note(it => it.set_mark(step.id, value))}
         on.close={@correcting = :nothing}
       />
       :call(complication) => <CallDialog
         session={session}
         complication={complication}
-        on.call={note(it => it.record.set_call(complication.id, value))}
+        on.call={note(it => it.set_call(complication.id, value))}
         on.close={@correcting = :nothing}
       />
     }
