@@ -59,8 +59,8 @@ pub fn standing_rulings(plan: Plan, before: Record, after: Record) -> Map<StepId
   rulings
 }
 
-// What a ruling answers: a close call's time, its fault, and by how much. A late step's mistake says
-// that, and any other's is measured `against` the times that it's on the wrong side of.
+// What a ruling answers: a close call's time, its fault, and by how much. A late step's mistake
+// says that, and any other's is measured `against` the times that it's on the wrong side of.
 pub data Question { at: Time, mistake: Mistake, against: List<Time?> }
 
 pub fn question(plan: Plan, record: Record, step: Step) -> Question? {
@@ -70,7 +70,11 @@ pub fn question(plan: Plan, record: Record, step: Step) -> Question? {
     :forbidden | :uncalled => [call_time(record, step)]
     :out_of_order(_) => plan.prerequisites(step)
       .filter(earlier => is_jumped(gate(record, earlier, at), at))
-      .map(earlier => if record.done_at(earlier.id) is some(done) { some(done) } else { call_time(record, earlier) })
+      .map(earlier => if record.done_at(earlier.id) is some(done) {
+        some(done)
+      } else {
+        call_time(record, earlier)
+      })
   }
 
   Question { at, mistake, against }

@@ -1,6 +1,6 @@
 // One assessment: a drill, the crew that took it, the stopwatch and the record.
 import json { Json }
-import ./close_calls { close_call, standing_rulings }
+import ./close_calls { close_call, finding, standing_rulings }
 import ./drill { ComplicationId, Drill, Station, StationId, Step, StepId }
 import ./facts { fits_the_clock }
 import ./judge { judge }
@@ -96,6 +96,11 @@ pub fn Session.rule(edit self, step: Step, ruling: Ruling) {
 // The steps that the drill asks for, and that the assessor has yet to mark.
 pub fn Session.unmarked(self) -> List<Step> {
   @drill.steps.filter(step => judge(@drill, @record, step) is :doubt(:unmarked))
+}
+
+// The close calls that the assessor has yet to rule on.
+pub fn Session.unruled(self) -> List<Step> {
+  @drill.steps.filter(step => finding(@drill, @record, step) is :doubt(:unruled))
 }
 
 pub fn Session.mark_rest(edit self, mark: Mark) {

@@ -1,4 +1,5 @@
 // What each step's tile on the tap sheet says, in as few words as can be read at a glance.
+import ./close_calls { finding_given }
 import ./cue { due, gate }
 import ./drill { Condition, Plan, Step }
 import ./judge { Mistake, Outcome, is_required, judge }
@@ -16,6 +17,7 @@ pub type Look =
   | unseen
   | unsure
   | unmarked
+  | unruled
   | ruled_out
 
 // `percent_left` is how much of a running deadline remains.
@@ -23,8 +25,10 @@ pub data Tile { look: Look, note: Text, percent_left: Int? = none }
 
 // The record's length is taken as the present moment.
 pub fn tile(session: Session, step: Step) -> Tile {
-  outcome = judge(session.drill, session.record, step)
+  as_recorded = judge(session.drill, session.record, step)
+  outcome = finding_given(session.drill, session.record, step, as_recorded)
   match session.record.marks.get(step.id) {
+    some(:done(at)) if outcome != as_recorded => close_call_tile(outcome, at)
     some(:done(at)) => done_tile(outcome, at)
     some(:unseen) => Tile { look: :unseen, note: "Unseen" }
     none if session.stopwatch is :stopped and outcome is :doubt(:unmarked) => Tile {
@@ -42,6 +46,17 @@ fn done_tile(outcome: Outcome, at: Time) -> Tile {
     :mistake(mistake) => Tile { look: :faulty, note: "{seconds(at)} · {fault(mistake)}" }
     :doubt(_) => Tile { look: :unsure, note: "{seconds(at)} · cue unknown" }
     :correct | :not_needed => Tile { look: :done, note: seconds(at) }
+  }
+}
+
+// A close call that's ruled the trainee's mistake looks like any other mistake, and isn't one of
+// these.
+fn close_call_tile(outcome: Outcome, at: Time) -> Tile {
+  note = "{seconds(at)} · close call"
+  match outcome {
+    :doubt(:unruled) => Tile { look: :unruled, note }
+    :doubt(:undecided) => Tile { look: :unsure, note: "{note}, can't say" }
+    else => Tile { look: if outcome is :correct { :done } else { :unsure }, note: "{note}, my tap" }
   }
 }
 

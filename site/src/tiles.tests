@@ -36,3 +36,20 @@ test "a call starts the countdown for whoever waited for an unseen step that it 
   expect bens_tile([:unseen, none], length: 60) == (:ready, "Ready")
   expect bens_tile([:unseen, none], length: 60, fire_at: 50) == (:ready, "2.0 s left")
 }
+
+test "a close call's tile says so, and looks faulty only once it's ruled a mistake" {
+  plan = Plan { ..drill_of([step(1, ana, within: 6)]), tap_margin: 3 }
+  var session = Session { drill: plan, created: Clock.now(), record: record_of([:done(64)]) }
+  var shown: List<Tile> = [tile(session, plan.steps[0])]
+  for ruling in record.Ruling.all {
+    session.rule(plan.steps[0], ruling)
+    shown.push(tile(session, plan.steps[0]))
+  }
+
+  expect shown.map(it => (it.look, it.note)) == [
+    (:unruled, "6.4 s · close call"),
+    (:done, "6.4 s · close call, my tap"),
+    (:faulty, "6.4 s · 0.4 s late"),
+    (:unsure, "6.4 s · close call, can't say"),
+  ]
+}

@@ -133,6 +133,12 @@ ul {
 
 [data-look=unmarked] { --ink: var(--warning); border-color: var(--warning-mark); }
 
+[data-look=unruled] {
+  --ink: var(--warning);
+  border-color: transparent;
+  background: var(--warning-soft);
+}
+
 /* A phone still shows every trainee at once, so a tile's side button goes under its words. */
 @media (width < 44rem) {
   h2 { display: grid; gap: 0; align-content: start; height: 2.1rem; margin: 0; font-size: 0.9rem; }

@@ -83,7 +83,7 @@ view LookIcon(look: Look) {
     :unsure => <Icon name={icons.circle_dashed}/>
     :ruled_out => <Icon name={icons.ban}/>
     :overdue => <Icon name={icons.alarm_clock}/>
-    :idle | :waiting | :ready | :unmarked => {}
+    :idle | :waiting | :ready | :unmarked | :unruled => {}
   }
 }
 

@@ -21,15 +21,15 @@ test "the stopwatch runs through a reload, and not while it's stopped" {
 
 test "a deadline counts down from the colleague's action" {
   tab = start_drill()
-  wait(9s)
-  expect note(tab, "Amara: Order evacuation") == "3.0 s over"
+  wait(10s)
+  expect note(tab, "Amara: Order evacuation") == "4.0 s over"
   expect note(tab, "Ben: Shout commands") == "After Amara: Order evacuation"
   tab.click("Amara: Order evacuation")
   wait(1s)
-  expect note(tab, "Amara: Order evacuation") == "9.0 s · 3.0 s late"
+  expect note(tab, "Amara: Order evacuation") == "10.0 s · 4.0 s late"
   expect note(tab, "Ben: Shout commands") == "3.0 s left"
   tab.click("Ben: Shout commands")
-  expect note(tab, "Ben: Shout commands") == "10.0 s"
+  expect note(tab, "Ben: Shout commands") == "11.0 s"
   expect note(tab, "Ben: Open door") == "After Check outside"
 }
 
@@ -43,8 +43,9 @@ test "a complication rules out one action and starts the clock on another" {
   expect tab.texts(css(".called b")) == ["R1 blocked at 2.0 s"]
   expect note(tab, "Ben: Call exit blocked") == "4.0 s left"
   expect note(tab, "Ben: Open door") == "Must not: R1 blocked"
+  wait(3s)
   tab.click("Ben: Open door")
-  expect note(tab, "Ben: Open door") == "3.0 s · ruled out"
+  expect note(tab, "Ben: Open door") == "6.0 s · ruled out"
 }
 
 test "a second tap changes nothing, and one Undo takes the first back" {

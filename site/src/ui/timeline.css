@@ -37,7 +37,7 @@ circle { fill: var(--card); stroke: var(--ink, var(--ring)); stroke-width: 2.5; 
 
 [data-look=faulty] { --ink: var(--destructive); }
 [data-look=unseen], [data-look=unsure] { --ink: var(--unsure); }
-[data-look=unmarked] { --ink: var(--warning); }
+[data-look=unmarked], [data-look=unruled] { --ink: var(--warning); }
 
 figcaption {
   display: flex;
