@@ -104,7 +104,7 @@ fn summary(session: Session, station: Station, why: Reason) -> Text {
   }
 }
 
-fn mistake_text(session: Session, step: Step, mistake: Mistake) -> Text {
+pub fn mistake_text(session: Session, step: Step, mistake: Mistake) -> Text {
   record = session.record
   at = record.done_at(step.id) else 0
   match mistake {

@@ -242,7 +242,7 @@ test "only a close call takes a ruling" {
   expect session.record == ruled(late_check(), chloes_check, :cant_say).record
 }
 
-const saved_before_margins: [u8] = embed "golden/assessment_before_margins.json"
+pub const saved_before_margins: [u8] = embed "golden/assessment_before_margins.json"
 
 test "an assessment from before there was a margin is judged as it was" {
   session = json.decode<Session>(saved_before_margins.utf8_lossy())

@@ -1,13 +1,15 @@
 // The dialogs for correcting the record once the stopwatch has been stopped.
 import widgets/dialog
+import ../close_calls { close_call }
+import ../debrief { mistake_text }
 import ../drill { Complication, Step }
-import ../record { Mark, Time }
+import ../record { Mark, Ruling, Time }
 import ../session { Session }
 import ../words
 
 type TypedSeconds = Decimal(1)
 
-pub view MarkDialog(session: Session, step: Step, on.mark: Mark?, on.close) {
+pub view MarkDialog(session: Session, step: Step, on.mark: Mark?, on.rule: Ruling, on.close) {
   <TimeDialog
     title="{session.name_at(step.station)}: {step.title}"
     label="Done at"
@@ -16,9 +18,32 @@ pub view MarkDialog(session: Session, step: Step, on.mark: Mark?, on.close) {
     on.save={on.mark(:done(value))}
     on.close={on.close()}
   >
+    view lead() {
+      <Rulings session={session} step={step} on.rule={on.rule(value)}/>
+    }
     <button type="button" on.click={on.mark(:missed)}>"Not done"</button>
     <button type="button" on.click={on.mark(:unseen)}>"Unseen"</button>
   </TimeDialog>
+}
+
+view Rulings(session: Session, step: Step, on.rule: Ruling) {
+  close = close_call(session.drill, session.record, step) else return
+
+  <div class="close-call" role="group" aria-label="Close call">
+    <h3>"Close call"</h3>
+    <p>{mistake_text(session, step, close.mistake)}</p>
+    <div class="row">
+      for ruling in Ruling.all {
+        <button
+          type="button"
+          aria-pressed={session.record.rulings.get(step.id) == ruling}
+          on.click={on.rule(ruling)}
+        >
+          {ruling.label}
+        </button>
+      }
+    </div>
+  </div>
 }
 
 pub view CallDialog(session: Session, complication: Complication, on.call: Time?, on.close) {
@@ -34,7 +59,7 @@ pub view CallDialog(session: Session, complication: Complication, on.call: Time?
   </TimeDialog>
 }
 
-// The children are the answers other than a time.
+// The children are the answers other than a time, and `lead` goes above them all.
 view TimeDialog(
   title: Str,
   label: Str,
@@ -43,6 +68,7 @@ view TimeDialog(
   on.save: Time,
   on.close,
   children: view(),
+  lead: view() = view() {},
 ) {
   var typed: TypedSeconds? = time.map(at => TypedSeconds.units(at))
   var is_refused = false
@@ -57,10 +83,11 @@ view TimeDialog(
 
   <dialog.Dialog aria-label={title} on.close={on.close()}>
     <h2>{title}</h2>
+    lead()
     <form on.submit={save()}>
       <label>
         "{label} (seconds)"
-        <input inputmode="decimal" autocomplete="off" value={edit @typed}/>
+        <input inputmode="decimal" autocomplete="off" autofocus value={edit @typed}/>
       </label>
       if @is_refused {
         <p class="alert danger" role="alert">

@@ -67,13 +67,13 @@ view Sheet(id: Text, session: Session) {
     }
   }
 
-  // Makes a change to the marks or the calls, as one step for Undo.
+  // Makes a change to the marks, the calls or the rulings, as one step for Undo.
   fn note(make_change: fn(edit Session)) {
     before = copy (archive.sessions.get(id) else return).record
     archive.change(id, it => make_change(edit it))
     @correcting = :nothing
     after = (archive.sessions.get(id) else return).record
-    if after.marks != before.marks or after.calls != before.calls { @history.record(before) }
+    if Record { ..after, length: before.length } != before { @history.record(before) }
   }
 
   fn undo_last() {
@@ -132,6 +132,7 @@ view Sheet(id: Text, session: Session) {
         session={session}
         step={step}
         on.mark={note(it => it.set_mark(step.id, value))}
+        on.rule={note(it => it.rule(step, value))}
         on.close={@correcting = :nothing}
       />
       :call(complication) => <CallDialog

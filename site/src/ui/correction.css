@@ -1,0 +1,19 @@
+.close-call {
+  display: grid;
+  gap: 0.5rem;
+  margin-block: 1rem;
+  padding: 0.75rem 1rem 1rem;
+  border-radius: var(--radius);
+  background: var(--warning-soft);
+  overflow-wrap: anywhere;
+}
+
+h3 { margin: 0; color: var(--warning); font-size: 1rem; }
+.close-call p { margin: 0; }
+.close-call button { flex: 1 1 auto; min-height: 2.75rem; }
+
+[aria-pressed=true] {
+  border-color: var(--primary);
+  background: var(--primary);
+  color: var(--primary-foreground);
+}
