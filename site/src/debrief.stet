@@ -1,5 +1,5 @@
 // Puts the findings into sentences, with each trainee's own mistakes kept apart from the rest.
-import ./close_calls { finding }
+import ./close_calls { close_call, finding }
 import ./cue { cue, late_call }
 import ./delays { Holdup, cue_giver, holdups }
 import ./drill { Station, Step, StepId }
@@ -21,6 +21,7 @@ pub data Debrief {
   received: List<Point> = [],
   caused: List<Point> = [],
   doubts: List<Point> = [],
+  close_calls: List<Point> = [],
 }
 
 pub fn debrief(session: Session, station: Station) -> Debrief {
@@ -30,6 +31,10 @@ pub fn debrief(session: Session, station: Station) -> Debrief {
   // Each of the trainee's own mistakes is listed once, and nothing else is.
   claim result.mistakes.map(point => point.step)
     == own.filter(step => finding(session.drill, session.record, step) is :mistake(_))
+
+  // So is each of their close calls, whatever was ruled.
+  claim result.close_calls.map(point => point.step)
+    == own.filter(step => close_call(session.drill, session.record, step) is not none)
 
   claim every point in result.caused {
     point.step.station == station.id and is_answerable(session, point.step)
@@ -68,24 +73,37 @@ pub fn debrief(session: Session, station: Station) -> Debrief {
       }
       :correct | :not_needed => {}
     }
+
+    if close_call(session.drill, session.record, step) is some(close) {
+      report.close_calls.push(Point { step, text: close_call_text(session, step, close.mistake) })
+    }
   }
 
   report
 }
 
-// How the crew did against the drill's limit, and what they left undone, whether excused or not.
+// How the crew did against the drill's limit, what they left undone, whether excused or not, and
+// how often the assessor put a close call down to herself.
 pub fn crew_line(session: Session) -> Text {
   (plan, record) = (session.drill, session.record)
   over = time_over_limit(plan, record)
   margin = if over > 0 { "{seconds(over)} over" } else { "within" }
-  timing = "Last action at {seconds(crew_time(plan, record))}, {margin} the {plan.limit} s limit."
+  var line = "Last action at {seconds(crew_time(plan, record))}, {margin} the {plan.limit} s limit."
   undone = plan.steps.count(step => {
     record.marks.get(step.id) is some(:missed) and judge(plan, record, step) is not :not_needed
   })
 
-  if undone == 0 { return timing }
+  if undone > 0 {
+    line.add(" {undone.with_noun("action wasn't", "actions weren't")} done.")
+  }
 
-  "{timing} {undone.with_noun("action wasn't", "actions weren't")} done."
+  taps = plan.steps.count(step => {
+    record.rulings.get(step.id) is some(:tap_was_off) and close_call(plan, record, step) is not none
+  })
+
+  if taps == 0 { return line }
+
+  "{line} {taps.with_noun("close call was", "close calls were")} put down to the assessor's taps."
 }
 
 fn summary(session: Session, station: Station, why: Reason) -> Text {
@@ -126,6 +144,12 @@ pub fn mistake_text(session: Session, step: Step, mistake: Mistake) -> Text {
     :forbidden => "Done at {seconds(at)}, after {call_text(session, step)} had ruled it out."
     :uncalled => "Done at {seconds(at)}, ahead of {call_text(session, step)}."
   }
+}
+
+fn close_call_text(session: Session, step: Step, mistake: Mistake) -> Text {
+  sentence = mistake_text(session, step, mistake)
+  ruling = session.record.rulings.get(step.id) else return "{sentence} Needs a ruling."
+  "{sentence} Assessor's ruling: {ruling.label}."
 }
 
 fn doubt_text(session: Session, step: Step, doubt: Doubt) -> Text {

@@ -2,6 +2,7 @@
 import json
 import ./clean_run { run }
 import ./close_calls { close_call }
+import ./debrief { crew_line }
 import ./drill { StepId }
 import ./record { Ruling }
 import ./session { Session }
@@ -240,6 +241,44 @@ test "only a close call takes a ruling" {
   for step in session.drill.steps_of(drill.StationId(3)) { session.rule(step, :cant_say) }
 
   expect session.record == ruled(late_check(), chloes_check, :cant_say).record
+}
+
+test "a debrief gives each close call's sentence, and then its ruling" {
+  sentence = "Check outside: 0.4 s late. It took 6.4 s from Amara's “Order evacuation”, and 6.0 s is allowed."
+  sessions = [late_check()] + Ruling.all.map(ruling => ruled(late_check(), chloes_check, ruling))
+  expect sessions.flat_map(session => debriefs(session).flat_map(it => said(it.close_calls))) == [
+    "{sentence} Needs a ruling.",
+    "{sentence} Assessor's ruling: My tap was off.",
+    "{sentence} Assessor's ruling: Trainee's mistake.",
+    "{sentence} Assessor's ruling: Can't say.",
+  ]
+
+  expect sessions.map(session => said(debrief_of(session, "Chloe").doubts)) == [
+    ["Check outside: This is a close call, and has no ruling yet."],
+    [],
+    [],
+    ["Check outside: This is a close call, and the assessor can't say whether it was a mistake."],
+  ]
+}
+
+test "the crew's line ends by counting the close calls that were put down to the taps" {
+  timing = "Last action at 84.0 s, within the 90 s limit."
+  expect crew_line(late_check()) == timing
+  for ruling in [Ruling.trainees_mistake, :cant_say] {
+    expect crew_line(ruled(late_check(), chloes_check, ruling)) == timing
+  }
+
+  var session = ruled(late_check(), chloes_check, :tap_was_off)
+  expect crew_line(session) == "{timing} 1 close call was put down to the assessor's taps."
+
+  var corrected = copy session
+  corrected.set_mark(order, :done(34))
+  expect crew_line(corrected) == timing and debrief_of(corrected, "Chloe").close_calls.is_empty()
+
+  session.set_mark(StepId(22), :missed)
+  session.set_mark(bens_shout, :done(25))
+  expect crew_line(ruled(session, bens_shout, :tap_was_off))
+    == "{timing} 1 action wasn't done. 2 close calls were put down to the assessor's taps."
 }
 
 pub const saved_before_margins: [u8] = embed "golden/assessment_before_margins.json"

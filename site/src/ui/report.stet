@@ -27,6 +27,9 @@ pub view Report(report: Debrief, children: view()) {
         icon={icons.hourglass}
         points={report.received}
       />
+      if not report.close_calls.is_empty() {
+        <Points kind="close-calls" title="Close calls" icon={icons.scale} points={report.close_calls}/>
+      }
       if not report.doubts.is_empty() {
         <Points
           kind="doubts"

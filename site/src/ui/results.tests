@@ -1,5 +1,6 @@
 import test_tabs { BrowserTab, css, open_tab, role, wait }
-import ../steps { note, open_example, start_drill }
+import ../rulings { late_check }
+import ../steps { click_all, note, open_example, open_session, start_drill }
 
 with test_tabs
 
@@ -207,4 +208,24 @@ test "a door that was overdue when it was blocked needs a mark, and is shown as 
     == ["Not done. It was due at 15.0 s, before the call “R1 blocked” at 70.0 s."]
   expect tab.texts(css("tbody tr"))[2].words().list()
     == "Open door (critical) 7.0 8 Mistake: not done".words().list()
+}
+
+test "the debrief shows that the assessor stepped in, on the screen and on paper" {
+  tab = open_session(late_check())
+  click_all(tab, ["Chloe: Check outside", "My tap was off", "Debrief"])
+  for is_printing in [false, true] {
+    tab.set_printing(is_printing)
+    tab.visit("/debrief/saved")
+    expect tab.texts(css(".timing")) == [
+      "Last action at 84.0 s, within the 90 s limit. 1 close call was put down to the assessor's taps.",
+    ]
+
+    tab.visit("/debrief/saved?trainee=2")
+    expect tab.texts(css("h3")) == ["Own mistakes", "Passed on by colleagues"]
+    tab.visit("/debrief/saved?trainee=3")
+    expect tab.is_visible("Close calls") and tab.texts(css(".own p")) == ["None."]
+    expect tab.texts(css(".close-calls p")) == [
+      "0.4 s late. It took 6.4 s from Amara's “Order evacuation”, and 6.0 s is allowed. Assessor's ruling: My tap was off.",
+    ]
+  }
 }
