@@ -10,7 +10,8 @@
 
 h3 { margin: 0; color: var(--warning); font-size: 1rem; }
 .close-call p { margin: 0; }
-.close-call button { flex: 1 1 auto; min-height: 2.75rem; }
+.rulings { display: grid; grid-template-columns: repeat(3, 1fr); gap: 0.5rem; }
+.rulings button { min-height: 3.25rem; padding-inline: 0.4rem; white-space: normal; }
 
 [aria-pressed=true] {
   border-color: var(--primary);

@@ -32,7 +32,7 @@ view Rulings(session: Session, step: Step, on.rule: Ruling) {
   <div class="close-call" role="group" aria-label="Close call">
     <h3>"Close call"</h3>
     <p>{mistake_text(session, step, close.mistake)}</p>
-    <div class="row">
+    <div class="rulings">
       for ruling in Ruling.all {
         <button
           type="button"

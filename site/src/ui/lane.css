@@ -149,6 +149,7 @@ ul {
   .face { padding: 0.25rem 0.3rem 0; }
   .face b { font-size: 0.8rem; }
   .face small { gap: 0.1rem; font-size: 0.68rem; }
+  [data-look=unruled] small { letter-spacing: -0.04em; }
 
   .side {
     width: auto;
