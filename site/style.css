@@ -14,6 +14,9 @@
 /* Six long names are wider than a phone. */
 [role=tablist] { overflow-x: auto; }
 
+/* A close call's finding is longer than its column in a debrief's table. */
+td.finding { white-space: normal; }
+
 @media print {
   :root { color-scheme: light; }
   * { print-color-adjust: exact; }

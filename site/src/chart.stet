@@ -1,9 +1,10 @@
 // Lays a record out along a line of time. Everything here is in tenths of a second, and in rows.
+import ./close_calls { close_call, finding_given }
 import ./cue { cue, due, moment_of }
 import ./delays { cue_giver, time_lost }
 import ./drill { Station, Step }
 import ./judge { Outcome, judge }
-import ./record { Time, tenths_a_second }
+import ./record { Ruling, Time, tenths_a_second }
 import ./session { Session }
 import ./verdict { crew_time }
 
@@ -12,11 +13,14 @@ pub data Span { from: Int, to: Int }
 pub data Row {
   step: Step,
   outcome: Outcome,
+  // What was ruled, if it's a close call.
+  ruling: Ruling?,
   cued: Time?,
   done: Time?,
   // The wait that colleagues caused, which ends at the cue.
   held_up: Span?,
-  // These begin at the cue, and `taken` stops at the deadline, where `overrun` begins.
+  // These begin at the cue, and `taken` stops at the deadline, where `overrun` begins. Only a
+  // mistake has an overrun, so a late close call that isn't one runs on past the deadline.
   allowed: Span?,
   taken: Span?,
   overrun: Span?,
@@ -30,20 +34,28 @@ pub fn rows(session: Session, station: Station) -> List<Row> {
 }
 
 fn row(session: Session, step: Step, lost: Int) -> Row {
-  outcome = judge(session.drill, session.record, step)
+  as_recorded = judge(session.drill, session.record, step)
+  outcome = finding_given(session.drill, session.record, step, as_recorded)
+  is_close = close_call(session.drill, session.record, step) is not none
   cued = cue(session.drill, session.record, step)
   done = session.record.done_at(step.id)
   last = due(session.drill, session.record, step, moment_of(session.drill, session.record, step))
-  is_timed = outcome is :correct | :mistake(:late(_))
+  is_timed = as_recorded is :correct | :mistake(:late(_))
+  is_late = outcome is :mistake(:late(_))
   Row {
     step,
     outcome,
+    ruling: if is_close { session.record.rulings.get(step.id) } else { none },
     cued,
     done,
     held_up: span(cued.map(at => at - lost), cued),
     allowed: span(cued, last),
-    taken: if is_timed { span(cued, done.map(at => min(at, last else at))) } else { none },
-    overrun: if is_timed { span(last, done) } else { none },
+    taken: if is_timed {
+      span(cued, if is_late { last } else { done })
+    } else {
+      none
+    },
+    overrun: if is_late { span(last, done) } else { none },
   }
 }
 

@@ -52,3 +52,24 @@ test "the axis covers every action and call, with at most twelve labels after 0"
   found = axis(session_of([step(1, ana)], record_of([:done(at)], fire_at: call)))
   expect found.end > max(at, call) and found.end / found.interval <= 12
 }
+
+test "a close call has an overrun only if it's late, and ruled a mistake" {
+  steps: List<Step> = [
+    step(1, ana, within: 5),
+    step(2, ana, within: 5, condition: :unless_called(fire)),
+  ]
+  var session = session_of(steps, record_of([:done(60), :done(60)], fire_at: 45))
+  session.drill.tap_margin = 3
+  ruling = each(none, some(Ruling.tap_was_off), some(:cant_say), some(:trainees_mistake))
+  if ruling is some(given) {
+    for own in steps { session.rule(own, given) }
+  }
+
+  [late, forbidden] = rows(session, session.drill.stations[0]) else panic("expected two rows")
+  expect late.ruling == ruling and forbidden.ruling == ruling and forbidden.overrun is none
+  if ruling == Ruling.trainees_mistake {
+    expect late.taken == Span { from: 0, to: 50 } and late.overrun == Span { from: 50, to: 60 }
+  } else {
+    expect late.taken == Span { from: 0, to: 60 } and late.overrun is none
+  }
+}

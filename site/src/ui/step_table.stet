@@ -4,6 +4,7 @@ import extra/data_table { column }
 import ../chart { Row }
 import ../drill { Station }
 import ../judge { Outcome }
+import ../record { Ruling }
 import ../session { Session }
 import ../tiles { fault }
 
@@ -29,7 +30,11 @@ fn line(row: Row) -> Line {
     done: row.done.map(at => Tenths.units(at)),
     allowed: row.step.within,
     held_up: row.held_up.map(span => Tenths.units(span.to - span.from)),
-    finding: finding(row.outcome),
+    finding: if row.ruling is some(ruling) {
+      ruled(ruling, row.outcome)
+    } else {
+      finding(row.outcome)
+    },
   }
 }
 
@@ -43,8 +48,17 @@ table finding(outcome: Outcome) -> Text {
   :doubt(:untimed(_))    => "Cue unknown"
   :doubt(:blocked(_))    => "Never cued"
   :doubt(:cut_short)     => "Clock stopped early"
-  :doubt(:unruled)       => "Needs a ruling"
-  :doubt(:undecided)     => "Can't say"
+  :doubt(:unruled)       => "Close call: Needs a ruling"
+  :doubt(:undecided)     => "Close call: Can't say"
+}
+
+fn ruled(ruling: Ruling, outcome: Outcome) -> Text {
+  text = "Close call: {ruling.label}"
+  match outcome {
+    :mistake(mistake) => "{text}, {fault(mistake)}"
+    :doubt(:cue_unseen(_) | :untimed(_)) => "{text}, cue unknown"
+    else => text
+  }
 }
 
 pub view StepTable(session: Session, station: Station) {
@@ -55,7 +69,7 @@ pub view StepTable(session: Session, station: Station) {
     column("done", "Done at (s)", numeric: true),
     column("allowed", "Allowed (s)", numeric: true),
     column("held_up", "Held up (s)", numeric: true),
-    column("finding", "Finding", width: 200),
+    column("finding", "Finding", width: 200, cell_class: "finding"),
   ]
   live table = data_table.table(@lines, it => "{it.id}", @columns, is_paged: false)
 

@@ -12,4 +12,12 @@ test finding {
   :doubt(:untimed(StepId(1)))        => "Cue unknown"
   :doubt(:blocked(StepId(1)))        => "Never cued"
   :doubt(:cut_short)                 => "Clock stopped early"
+  :doubt(:unruled)                   => "Close call: Needs a ruling"
+}
+
+test ruled {
+  :tap_was_off, :correct                       => "Close call: My tap was off"
+  :tap_was_off, :doubt(:cue_unseen(StepId(1))) => "Close call: My tap was off, cue unknown"
+  :trainees_mistake, :mistake(:late(4))        => "Close call: Trainee's mistake, 0.4 s late"
+  :cant_say, :doubt(:undecided)                => "Close call: Can't say"
 }

@@ -1,5 +1,6 @@
 import test_tabs { BrowserTab, css, role }
-import ../steps { open_example }
+import ../rulings { late_check }
+import ../steps { click_all, open_example, open_session }
 
 with test_tabs
 
@@ -77,5 +78,33 @@ test "no words are cut off at the end of the chart" {
   chart = tab.bounding_box(css("figure svg"))
   for words in tab.bounding_boxes(css("figure text")) {
     expect words.x + words.width <= chart.x + chart.width
+  }
+}
+
+test "the table names a close call and its ruling, and the chart shows only a mistake as one" {
+  tab = open_session(late_check())
+  for (ruling, finding, mistakes) in [
+    ("Cancel", "Needs a ruling", 0),
+    ("My tap was off", "My tap was off", 0),
+    ("Can't say", "Can't say", 0),
+    ("Trainee's mistake", "Trainee's mistake, 0.4 s late", 1),
+  ] {
+    click_all(tab, ["Chloe: Check outside", ruling, "Debrief", role(:tab, "Chloe")])
+    expect tab.texts(css("tbody tr"))[1].words().list()
+      == "Check outside (critical) 3.0 9.4 6 Close call: {finding}".words().list()
+    expect tab.count(css("svg .overrun")) == mistakes
+    expect tab.count(css("svg [data-look=faulty]")) == mistakes
+    tab.click("Tap sheet")
+  }
+}
+
+test "a close call's finding isn't cut off in the table" {
+  tab = open_session(late_check())
+  click_all(tab, ["Chloe: Check outside", "Trainee's mistake", "Debrief", role(:tab, "Chloe")])
+  cell = css("td", showing: "Close call")
+  for window in [1024, 390] {
+    tab.resize(window, 900)
+    box = tab.bounding_box(cell)
+    expect not tab.overflows_horizontally(cell) and box.x + box.width <= F64(window)
   }
 }
