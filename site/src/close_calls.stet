@@ -30,6 +30,8 @@ pub fn close_call(plan: Plan, record: Record, step: Step) -> CloseCall? {
 }
 
 fn close_call_given(plan: Plan, record: Record, step: Step, outcome: Outcome) -> CloseCall? {
+  if plan.tap_margin == 0 { return none }
+
   :mistake(mistake) = outcome else return none
   at = try record.done_at(step.id)
   nearby = times_to_try(plan, record, step, at).map(time => judge_done(plan, record, step, time))
