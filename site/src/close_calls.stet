@@ -1,9 +1,11 @@
 // Finds the mistakes that may only be the assessor's taps, which can be off by the drill's margin,
 // and applies her rulings on them.
 import ./cue { gate }
-import ./drill { Plan, Step, StepId }
+import ./drill { Drill, Plan, Step, StepId }
 import ./judge { Mistake, Outcome, is_jumped, judge, judge_done }
-import ./record { Record, Ruling, Time, tenths_a_second }
+import ./record { Mark, Record, Ruling, Time, tenths_a_second }
+
+part promises/rulings
 
 // A step that's a mistake at its recorded time, but wouldn't be at another within the margin.
 // `otherwise` is the best that it would then be, which is correct or else a doubt.

@@ -1,7 +1,7 @@
 // Puts the findings into sentences, with each trainee's own mistakes kept apart from the rest.
 import ./close_calls { close_call, finding }
 import ./cue { cue, late_call }
-import ./delays { Holdup, cue_giver, holdups }
+import ./delays { Holdup, cue_giver, holdups, own_lateness }
 import ./drill { Station, Step, StepId }
 import ./judge { Doubt, Mistake, judge, nobody_is_blamed_for_what_they_could_not_help }
 import ./session { Session }
@@ -57,13 +57,17 @@ pub fn debrief(session: Session, station: Station) -> Debrief {
     verdict: why.verdict,
     summary: summary(session, station, why),
     caused: effects_on_colleagues(session, station),
+    close_calls: close_call_points(session, station),
   }
 
   for holdup in holdups(session.drill, session.record, station.id) {
     report.received.push(Point { step: holdup.step, text: holdup_text(session, holdup) })
   }
 
-  for step in session.drill.steps_of(station.id) {
+  for at, step in session.drill.steps_of(station.id) {
+    invariant report.mistakes.map(point => point.step)
+      == own[..at].filter(it => finding(session.drill, session.record, it) is :mistake(_))
+
     match finding(session.drill, session.record, step) {
       :mistake(mistake) =>
         report.mistakes.push(Point { step, text: mistake_text(session, step, mistake) })
@@ -72,10 +76,6 @@ pub fn debrief(session: Session, station: Station) -> Debrief {
         if doubt is :blocked(_) { report.received.push(point) } else { report.doubts.push(point) }
       }
       :correct | :not_needed => {}
-    }
-
-    if close_call(session.drill, session.record, step) is some(close) {
-      report.close_calls.push(Point { step, text: close_call_text(session, step, close.mistake) })
     }
   }
 
@@ -146,6 +146,19 @@ pub fn mistake_text(session: Session, step: Step, mistake: Mistake) -> Text {
   }
 }
 
+fn close_call_points(session: Session, station: Station) -> List<Point> {
+  claim result.map(point => point.step) == session.drill.steps_of(station.id)
+    .filter(step => close_call(session.drill, session.record, step) is not none)
+
+  var points = List<Point>()
+  for step in session.drill.steps_of(station.id) {
+    close = close_call(session.drill, session.record, step) else continue
+    points.push(Point { step, text: close_call_text(session, step, close.mistake) })
+  }
+
+  points
+}
+
 fn close_call_text(session: Session, step: Step, mistake: Mistake) -> Text {
   sentence = mistake_text(session, step, mistake)
   ruling = session.record.rulings.get(step.id) else return "{sentence} Needs a ruling."
@@ -208,7 +221,7 @@ fn effects_on_colleagues(session: Session, station: Station) -> List<Point> {
 
 // Whether a step was late, or is the omission that another step's missing cue is put down to.
 spec fn is_answerable(session: Session, step: Step) -> Bool {
-  finding(session.drill, session.record, step) is :mistake(:late(_))
+  own_lateness(session.drill, session.record, step) is not none
     or (session.drill.steps.has(step) and any waiting in session.drill.steps {
       judge(session.drill, session.record, waiting) is :doubt(:blocked(id)) and id == step.id
     })

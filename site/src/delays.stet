@@ -64,8 +64,14 @@ spec fn is_colleagues_overrun(
 ) -> Bool {
   plan.steps.has(source.step)
     and source.step.station != station
-    and finding(plan, record, source.step) is :mistake(:late(by))
-    and by == source.by
+    and own_lateness(plan, record, source.step) == source.by
+}
+
+// By how much a step is found late, if that's its trainee's mistake.
+pub spec fn own_lateness(plan: Plan, record: Record, step: Step) -> Int? {
+  opaque
+
+  if finding(plan, record, step) is :mistake(:late(by)) { by } else { none }
 }
 
 // The earlier step that was the last to be done, and so gave this one its cue. In a tie, it's a
@@ -116,7 +122,10 @@ fn overruns_before(plan: Drill, record: Record, step: Step) -> List<Overrun> {
     outcome = judge(plan, record, link)
     if not has_waited(outcome) { break }
     by = if link.station == step.station { 0 } else { overrun(plan, record, link, outcome) }
-    if by > 0 { found.push(Overrun { step: link, by }) }
+    if by > 0 {
+      prove own_lateness(plan, record, link) == by
+      found.push(Overrun { step: link, by })
+    }
 
     giver = cue_giver(plan, record, link)
   }

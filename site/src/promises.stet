@@ -1,12 +1,13 @@
 // The rules that an assessor and her trainees rely on. Each is proved for every drill and record,
 // and is worded in terms of the marks themselves, so that it doesn't share a slip with the judge.
+import ./close_calls { finding, is_close }
 import ./cue { cue_as_of, earliest_cue }
 import ./drill { Plan, StationId, Step, StepId }
 import ./facts { was_allowed, was_called, was_cued_at, was_cued_since, was_in_order, was_required }
 import ./facts { is_unseen, needs_a_mark, waited_only_for_uncalled, was_due_by }
 import ./facts { fits_the_clock, was_overdue_at_a_call, was_still_to_do }
 import ./judge { Mistake, Outcome, judge }
-import ./record { Mark, Record, Time }
+import ./record { Mark, Record, Ruling, Time }
 import ./verdict { crew_verdict, is_mistake, reason, verdict }
 
 part promises/lemmas

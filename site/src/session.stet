@@ -90,6 +90,16 @@ fn Session.amend(edit self, record: Record) {
 }
 
 pub fn Session.rule(edit self, step: Step, ruling: Ruling) {
+  // A ruling changes no recorded time, nor anything else but this step's ruling.
+  claim identical(self, Session {
+    ..old self,
+    record: Record { ..old @record, rulings: @record.rulings },
+  })
+
+  claim every other: StepId {
+    other == step.id or @record.rulings.get(other) == (old @record.rulings).get(other)
+  }
+
   if close_call(@drill, @record, step) is not none { @record.rulings[step.id] = ruling }
 }
 

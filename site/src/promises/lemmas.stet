@@ -27,3 +27,18 @@ proof fn stays_due(plan: Plan, record: Record, step: Step, now: Time, later: Tim
     stays_due(plan, record, step, now + 1, later)
   }
 }
+
+proof fn a_finding_takes_only_its_own_ruling(
+  plan: Plan,
+  record: Record,
+  rulings: Map<StepId, Ruling>,
+  step: Step,
+) {
+  require rulings.get(step.id) == record.rulings.get(step.id)
+
+  spec other = Record { ..record, rulings }
+  claim finding(plan, other, step) == finding(plan, record, step)
+
+  prove judge(plan, other, step) == judge(plan, record, step)
+  prove close_calls.close_call(plan, other, step) == close_calls.close_call(plan, record, step)
+}

@@ -22,13 +22,20 @@ pub proof fn an_undone_critical_step_never_passes(plan: Plan, record: Record, st
   }
 }
 
-// A trainee who passes was seen to do each of their critical steps, in order.
+// A trainee who passes was seen to do each of their critical steps, in order. That's at its
+// recorded time, unless the assessor has ruled that her tap was off, and then it's within the
+// margin.
 pub proof fn a_pass_rests_on_what_was_seen(plan: Plan, record: Record, step: Step) {
   require plan.steps.has(step) and step.is_critical
   require verdict(plan, record, step.station) is :pass
 
   claim match record.marks.get(step.id) {
-    some(:done(at)) => was_in_order(plan, record, step, at) and was_allowed(record, step, at)
+    some(:done(at)) => any time: Time {
+      (time == at or record.rulings.get(step.id) is some(:tap_was_off))
+        and (time - at).abs() <= plan.tap_margin * 10
+        and was_in_order(plan, record, step, time)
+        and was_allowed(record, step, time)
+    }
     else => match step.condition {
       :always => false
       :if_called(id) => not was_called(record, id, record.length)
@@ -36,12 +43,18 @@ pub proof fn a_pass_rests_on_what_was_seen(plan: Plan, record: Record, step: Ste
     }
   }
 
-  claim judge(plan, record, step) is :correct | :not_needed
+  claim finding(plan, record, step) is :correct | :not_needed
 
-  prove judge(plan, record, step) is :correct | :not_needed
+  prove finding(plan, record, step) is :correct | :not_needed
 
   if record.done_at(step.id) is some(at) {
     any_order_that_satisfies_the_drill_is_accepted(plan, record, step, at)
+    close_calls.every_close_call_is_found(plan, record, step)
+    prove every time: Time {
+      if judge.judge_done(plan, record, step, time) is :correct {
+        was_in_order(plan, record, step, time) and was_allowed(record, step, time)
+      }
+    }
   }
 }
 
@@ -49,25 +62,26 @@ pub proof fn only_own_mistakes_fail_a_trainee(plan: Plan, record: Record, statio
   require verdict(plan, record, station) is :not_passed
 
   claim any step in plan.steps {
-    step.station == station and judge(plan, record, step) is :mistake(_)
+    step.station == station and finding(plan, record, step) is :mistake(_)
   }
 }
 
 pub proof fn a_faultless_trainee_passes(plan: Plan, record: Record, done: Step) {
-  require plan.steps.has(done) and judge(plan, record, done) is :correct
+  require plan.steps.has(done) and finding(plan, record, done) is :correct
   require every step in plan.steps {
-    step.station != done.station or judge(plan, record, step) is :correct | :not_needed
+    step.station != done.station or finding(plan, record, step) is :correct | :not_needed
   }
 
   claim verdict(plan, record, done.station) is :pass
 }
 
-// Whether each of a trainee's steps has any mark that it needs, and none that's critical went
-// unseen.
-spec fn is_fully_marked(plan: Plan, record: Record, station: StationId) -> Bool {
+// Whether each of a trainee's steps has any mark or ruling that it needs, and none that's critical
+// went unseen.
+spec fn is_finished(plan: Plan, record: Record, station: StationId) -> Bool {
   every step in plan.steps {
     if step.station == station {
       (record.marks.has(step.id) or not needs_a_mark(plan, record, step))
+        and (record.rulings.has(step.id) or not is_close(plan, record, step))
         and not (step.is_critical and is_unseen(record, step))
     }
   }
@@ -76,15 +90,15 @@ spec fn is_fully_marked(plan: Plan, record: Record, station: StationId) -> Bool 
 spec fn minor_mistakes(plan: Plan, record: Record, station: StationId) -> Int {
   plan.steps
     .filter(step => step.station == station)
-    .count(step => not step.is_critical and judge(plan, record, step) is :mistake(_))
+    .count(step => not step.is_critical and finding(plan, record, step) is :mistake(_))
 }
 
 // A critical mistake means Not passed, unless a gap in the record makes the result incomplete.
 pub proof fn a_critical_mistake_fails_a_trainee(plan: Plan, record: Record, step: Step) {
-  require plan.steps.has(step) and step.is_critical and judge(plan, record, step) is :mistake(_)
+  require plan.steps.has(step) and step.is_critical and finding(plan, record, step) is :mistake(_)
 
   spec given = verdict(plan, record, step.station)
-  claim if is_fully_marked(plan, record, step.station) {
+  claim if is_finished(plan, record, step.station) {
     given is :not_passed
   } else {
     given is :incomplete
@@ -99,26 +113,31 @@ pub proof fn too_many_minor_mistakes_fail_a_trainee(
   record: Record,
   station: StationId,
 ) {
-  require is_fully_marked(plan, record, station)
+  require is_finished(plan, record, station)
   require every step in plan.steps {
-    if step.station == station and step.is_critical { judge(plan, record, step) is not :mistake(_) }
+    if step.station == station and step.is_critical {
+      finding(plan, record, step) is not :mistake(_)
+    }
   }
 
   claim (verdict(plan, record, station) is :not_passed)
     == (minor_mistakes(plan, record, station) > plan.allowed_slips)
 
   spec own = plan.steps.filter(step => step.station == station)
-  prove every step in own { judge(plan, record, step) is not :doubt(:unmarked) }
   prove every step in own {
-    not step.is_critical or judge(plan, record, step) is not :doubt(:unseen)
+    finding(plan, record, step) is not :doubt(:unmarked | :unruled)
   }
 
-  prove reason(plan, record, station) is not :critical_unseen | :record_unfinished
+  prove every step in own {
+    not step.is_critical or finding(plan, record, step) is not :doubt(:unseen)
+  }
+
+  prove reason(plan, record, station) is not :critical_unseen | :record_unfinished | :needs_a_ruling
     | :critical_mistake
   count_same(
     own,
     step => is_mistake(plan, record, step),
-    step => not step.is_critical and judge(plan, record, step) is :mistake(_),
+    step => not step.is_critical and finding(plan, record, step) is :mistake(_),
   )
   prove own.count(step => is_mistake(plan, record, step)) == minor_mistakes(plan, record, station)
 }
@@ -130,7 +149,7 @@ pub proof fn a_trainee_passes_exactly_when_they_meet_the_standard(
 ) {
   spec did_what_is_critical = every step in plan.steps {
     if step.station == station and step.is_critical {
-      judge(plan, record, step) is :correct | :not_needed
+      finding(plan, record, step) is :correct | :not_needed
     }
   }
 
@@ -139,13 +158,13 @@ pub proof fn a_trainee_passes_exactly_when_they_meet_the_standard(
   }
 
   claim (verdict(plan, record, station) is :pass)
-    == (is_fully_marked(plan, record, station)
+    == (is_finished(plan, record, station)
       and did_what_is_critical
       and was_seen_to_act
       and minor_mistakes(plan, record, station) <= plan.allowed_slips)
 
   a_gap_in_the_record_leaves_the_result_incomplete(plan, record, station)
-  if is_fully_marked(plan, record, station) and did_what_is_critical {
+  if is_finished(plan, record, station) and did_what_is_critical {
     too_many_minor_mistakes_fail_a_trainee(plan, record, station)
   }
 }
@@ -155,17 +174,64 @@ pub proof fn a_gap_in_the_record_leaves_the_result_incomplete(
   record: Record,
   station: StationId,
 ) {
-  claim (reason(plan, record, station) is :critical_unseen | :record_unfinished)
-    == not is_fully_marked(plan, record, station)
-  claim if not is_fully_marked(plan, record, station) {
-    verdict(plan, record, station) is :incomplete
-  }
+  claim (reason(plan, record, station) is :critical_unseen | :record_unfinished | :needs_a_ruling)
+    == not is_finished(plan, record, station)
+  claim if not is_finished(plan, record, station) { verdict(plan, record, station) is :incomplete }
 
   // This spares the prover a long search.
   prove every step in plan.steps {
-    (judge(plan, record, step) is :doubt(:unmarked))
+    (finding(plan, record, step) is :doubt(:unmarked))
       == (not record.marks.has(step.id) and needs_a_mark(plan, record, step))
   }
+
+  prove every step in plan.steps {
+    (finding(plan, record, step) is :doubt(:unruled))
+      == (is_close(plan, record, step) and not record.rulings.has(step.id))
+  } by {
+    close_calls.a_close_call_counts_by_its_ruling(plan, record, step)
+  }
+
+  prove every step in plan.steps {
+    (finding(plan, record, step) is :doubt(:unseen)) == is_unseen(record, step)
+  }
+}
+
+pub proof fn nobody_passes_while_a_close_call_has_no_ruling(
+  plan: Plan,
+  record: Record,
+  step: Step,
+) {
+  require plan.steps.has(step) and is_close(plan, record, step) and not record.rulings.has(step.id)
+
+  claim verdict(plan, record, step.station) is :incomplete
+  claim if plan.stations.any(station => station.id == step.station) {
+    crew_verdict(plan, record) is :incomplete
+  }
+
+  close_calls.a_close_call_counts_by_its_ruling(plan, record, step)
+}
+
+// A trainee's result is the same under any rulings that agree on their own steps.
+pub proof fn a_ruling_changes_no_other_trainees_result(
+  plan: Plan,
+  record: Record,
+  rulings: Map<StepId, Ruling>,
+  station: StationId,
+) {
+  require every step in plan.steps {
+    if step.station == station { rulings.get(step.id) == record.rulings.get(step.id) }
+  }
+
+  claim reason(plan, Record { ..record, rulings }, station) == reason(plan, record, station)
+  claim verdict(plan, Record { ..record, rulings }, station) == verdict(plan, record, station)
+
+  spec other = Record { ..record, rulings }
+  spec own = plan.steps_of(station)
+  prove every step in own { finding(plan, other, step) == finding(plan, record, step) } by {
+    a_finding_takes_only_its_own_ruling(plan, record, rulings, step)
+  }
+
+  count_same(own, step => is_mistake(plan, other, step), step => is_mistake(plan, record, step))
 }
 
 // An action right on the limit is in time.

@@ -28,7 +28,12 @@ pub view Report(report: Debrief, children: view()) {
         points={report.received}
       />
       if not report.close_calls.is_empty() {
-        <Points kind="close-calls" title="Close calls" icon={icons.scale} points={report.close_calls}/>
+        <Points
+          kind="close-calls"
+          title="Close calls"
+          icon={icons.scale}
+          points={report.close_calls}
+        />
       }
       if not report.doubts.is_empty() {
         <Points
