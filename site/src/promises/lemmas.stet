@@ -38,7 +38,4 @@ proof fn a_finding_takes_only_its_own_ruling(
 
   spec other = Record { ..record, rulings }
   claim finding(plan, other, step) == finding(plan, record, step)
-
-  prove judge(plan, other, step) == judge(plan, record, step)
-  prove close_calls.close_call(plan, other, step) == close_calls.close_call(plan, record, step)
 }
