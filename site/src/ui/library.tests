@@ -36,6 +36,13 @@ test "there's no warning if no drill was ever saved, or if they can be read" {
   }
 }
 
+test "drills that were saved before there was a margin open with 0" {
+  tab = open_tab("/drills/evacuation")
+  tab.store(:unsent, "drills", rename(tab).replace(`"tap_margin":3,`, ""))
+  tab.reload()
+  expect tab.value("Name") == "Ditching" and tab.value("Tap margin (seconds)") == "0"
+}
+
 test "wherever a drill is shown, it's the saved one or there's a warning" {
   tab = open_tab("/drills/evacuation")
   saved = rename(tab)
