@@ -14,10 +14,11 @@ sample drills are made up, and aren't any airline's procedures.
    a complication as you announce it. These can be tapped with several fingers at once, but Clear, Undo
    and Stop take just one, so that a resting thumb can't set them off.
 3. Press **Stop**. Mark what's left as not done or unseen, and tap anything whose time needs correcting.
+   Tap each close call, which is a mistake that may only be your tap, and rule on it.
 4. Open the **Debrief**. Each trainee has a tab, which can take a note and be printed.
 
-Under **Drills** you can edit the stations, actions, deadlines and complications, and export or
-import a drill. A name or a limit is saved when you press Enter, leave its field or go Back. A reload in
+Under **Drills** you can edit the stations, actions, deadlines, complications and tap margin, and export
+or import a drill. A name or a limit is saved when you press Enter, leave its field or go Back. A reload in
 the middle of typing saves it too, though the browser asks first. If the saved drills can't be read, the
 samples are shown with a warning, until you next change a drill and so save them in their place.
 
@@ -50,8 +51,8 @@ Serve site/dist at the top of a site, with index.html for any address that isn't
 - A trainee's own mistakes are being late, going ahead of or without an earlier action, leaving an
   action out, doing one that a complication has forbidden, and answering one that hasn't been called.
 - One mistake in a critical action means *not passed*. So do more minor ones than the drill allows. Only
-  a gap in the trainee's own marks comes ahead of that: an unseen critical action, or a required one
-  with no mark.
+  a gap in the trainee's own marks comes ahead of that: an unseen critical action, a required one with
+  no mark, or a close call with no ruling.
 - An action counts neither way if it went unseen, or can't be judged without one that did. Nor does
   one that's left out because a colleague never gave its cue, or because the clock was stopped before
   its deadline. If it's critical, there can be no pass.
@@ -125,6 +126,8 @@ These come ahead of the rules above, which say what an action is at its recorded
   how much, or makes it no close call. Only Undo brings it back. How much is measured from the deadline,
   from the call, or from each action that it went ahead of. If that action wasn't done, it's from the call
   that asked for it or canceled it.
+- A close call's tile says so, unless it's ruled a mistake. Then it shows that mistake, and tapping it
+  still offers the rulings.
 - A debrief lists each close call with its ruling. One that's ruled a mistake is an own mistake too, and
   one that has no ruling or counts neither way is also listed as not judged.
 
@@ -134,7 +137,7 @@ These hold for every drill and every record. They say what's answered, and not t
 panics. The terms that they use, such as *cue*, are defined from the marks and calls alone, in
 [facts.stet](site/src/facts.stet).
 
-**Each action,** in [promises.stet](site/src/promises.stet):
+**Each action, at its recorded time,** in [promises.stet](site/src/promises.stet):
 
 - An action that was done is accepted, apart from its deadline, exactly when all that it waits for
   had been done, canceled or not yet called for, and the complications allowed it. A canceled action
@@ -178,26 +181,45 @@ mostly in [promises/blame.stet](site/src/promises/blame.stet):
 What's said of time left takes it that nothing is timed after the clock stopped. Taps, calls, Stop and
 Undo are proved to keep that, and the dialog for correcting a time is only tested.
 
-**The results,** in [promises/results.stet](site/src/promises/results.stet):
+**Close calls,** in [promises/rulings.stet](site/src/promises/rulings.stet). These are in terms of the
+judgments above:
 
-- An unseen critical action makes its trainee's result, and the crew's, incomplete. So does an action
-  that needs a mark and has none.
+- An action is a close call exactly when it was done, and is a mistake, but wouldn't be with its mark moved
+  to some other time within the margin.
+- With no ruling, or *Can't say*, it counts neither way, and with *Trainee's mistake* it's that mistake.
+  With *My tap was off* it's correct if it would be at any time in the margin. Otherwise it can't be
+  judged, for a reason that it would have at one of them.
+- Any other action counts just as it's judged, whatever is ruled. So no ruling lifts an omission or a
+  mistake that's beyond the margin, and a margin of 0 changes nothing. Nor does a ruling ever make a
+  mistake that the recorded times don't show.
+- A ruling is kept through a change only if the action is still a close call, with the same time, the same
+  kind of mistake and the same lateness. The rest of when it's kept or dropped is only tested.
+
+**The results,** which count each close call by its ruling, in
+[promises/results.stet](site/src/promises/results.stet):
+
+- An unseen critical action makes its trainee's result, and the crew's, incomplete, whatever is ruled. So
+  does an action that needs a mark and has none, and so does a close call that has no ruling.
 - Apart from that, a trainee is *not passed* exactly when they made a critical mistake, or more minor ones
   than the drill allows. Otherwise they pass if they were seen to do something and each critical action
   is correct or wasn't needed, and are incomplete if not.
 - A required critical action that wasn't done never yields a pass, for its trainee or for the crew,
-  whatever the excuse. A trainee who passes was seen to do each one, in order.
+  whatever the excuse. A trainee who passes was seen to do each one, in order. That's at its recorded
+  time, or at one within the margin if the tap was ruled to be off.
 - The crew passes exactly when every trainee does and no action came after the limit. It's incomplete
   exactly when a trainee is. The limit changes no trainee's own result.
+- A ruling changes no other trainee's result.
 
 **Elsewhere,** beside the code:
 
-- A debrief gives that result, and lists exactly the trainee's own mistakes as theirs. Each action that
-  counts neither way is listed as passed on if a colleague is named, and otherwise as not judged.
-- A delay is put down only to colleagues' actions that were found late, and by the time that was found.
-  A trainee is told of an effect on colleagues only for a mistake of their own: a late action, or a named
+- A debrief gives that result, and lists exactly the trainee's own mistakes as theirs, and exactly their
+  close calls as such. Each action that counts neither way is listed as passed on if a colleague is named,
+  and otherwise as not judged.
+- A delay is put down only to colleagues' actions that were found late, and by the time that was found. A
+  close call is found late only if it's ruled a mistake.
+- A trainee is told of an effect on colleagues only for a mistake of their own: a late action, or a named
   omission.
-- A second tap or call doesn't move the first.
+- A second tap or call doesn't move the first, and giving a ruling changes no mark, call or other ruling.
 
 That a drill has no circle of dependencies and no missing parts is checked whenever one is edited,
 imported or loaded. It's proved that a drill which passes has no circle.
@@ -207,9 +229,13 @@ imported or loaded. It's proved that a drill which passes has no circle.
 - How long a delay is, that each one is listed, and that both sides are told. Thousands of drawn drills
   are acted out with complications, early answers, omissions, unseen marks and an early stop, and again
   with punctual colleagues. A delay has to equal the time saved, or be no more than it where it can be
-  understated.
-- Which action is named when an omission waited for several that have no time.
-- The debrief's sentences and the times in them, and the count of actions that weren't done.
+  understated. Delays beside close calls are tested on drawn drills with no complications or omissions.
+- Which action is named when an omission waited for several that have no time, or when a close call can't
+  be judged.
+- That every tap, call and correction drops just the rulings that it should, and that Undo brings them back.
+- The debrief's sentences and the times in them, and the counts of actions that weren't done and of close
+  calls that were put down to the taps.
+- That drills, files and assessments from before there was a margin still open.
 - Editing a drill, going Back, the stopwatch, saving, saved drills that can't be read, two tabs or two
   fingers at once, and all that the page shows. Page tests read back the tiles, the debriefs, the tables
   and the chart.
@@ -220,7 +246,8 @@ printing on paper haven't been tried on a real device.
 ## The code
 
 The rules are in site/src/, in files with no vars or views. Start with `drill`, `record`, `cue`,
-`judge`, `verdict` and `delays`. The code calls an action a *step*. The screens and what they save are
+`judge`, `close_calls`, `verdict` and `delays`. The code calls an action a *step*. `judge` takes a step at
+its recorded time, and `finding` is what it counts as after any ruling. The screens and what they save are
 in site/src/ui/.
 
 The page uses Stet's look, data tables, sortable board, tabs, menus, dialogs, toasts, tooltips,
