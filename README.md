@@ -131,6 +131,30 @@ These come ahead of the rules above, which say what an action is at its recorded
 - A debrief lists each close call with its ruling. One that's ruled a mistake is an own mistake too, and
   one that has no ruling or counts neither way is also listed as not judged.
 
+### Stand-ins
+
+These come ahead of all the rules above, in which a stand-in is otherwise treated as a trainee.
+
+- Anybody can be ticked as a stand-in, for one assessment, so long as a station is left with a trainee.
+  Nobody is ticked at first, nor in an assessment from before there were stand-ins. Unticking brings back
+  the results as they would have been.
+- Under **New assessment**, ticks stay with the names if the drill is changed. If that would leave no
+  trainee, the last to be ticked is a trainee.
+- A stand-in gets no result, and is never shown as having passed or not passed. Their summary is "Not
+  assessed.", and the rest of their debrief stays. The saved assessments count only trainees under *Passed*.
+- Making somebody a stand-in changes no other trainee's result or debrief. Deadlines still run from a
+  stand-in's actions, and a delay that they pass on is shown with their name.
+- The crew needs no pass from a stand-in. So nothing that they did fails it, be that late, out of order or
+  against a call, unless it came after the crew's limit. Nor do the minor actions that they left out.
+- The crew is still incomplete if a stand-in's critical action went unseen, or while an action of theirs
+  needs a mark.
+- The crew still can't pass if a stand-in's required critical action wasn't done. If it would otherwise have
+  passed, it's *not passed* if such an omission is the stand-in's own mistake, and incomplete if not. One
+  that a call has forbidden isn't required, even if it was overdue.
+- Where one of those two rules applies, the crew's result says so.
+- A stand-in's close call needs no ruling, and no ruling on it changes any result. It can still be given
+  one, and its lateness passes on a delay only once it's ruled their mistake.
+
 ## What's proved
 
 These hold for every drill and every record. They say what's answered, and not that the page never
