@@ -16,6 +16,8 @@ pub data Session {
   drill: Drill,
   created: Moment,
   trainees: Map<StationId, Text> = Map(),
+  // The stations that are taken by somebody who isn't being assessed.
+  stand_ins: Set<StationId> = Set(),
   notes: Map<StationId, Text> = Map(),
   stopwatch: Stopwatch = :ready,
   record: Record = Record {},
@@ -27,6 +29,19 @@ pub Session is Json
 pub fn Session.name_at(self, station: StationId) -> Text {
   name = (@trainees.get(station) else "").trim()
   if name.is_empty() { @drill.station_name(station) } else { name }
+}
+
+// Whether another station has a trainee, since one of them must.
+pub fn can_stand_in(stations: [Station], stand_ins: Set<StationId>, station: StationId) -> Bool {
+  stations.any(other => other.id != station and not stand_ins.has(other.id))
+}
+
+pub fn Session.set_stand_in(edit self, station: StationId, is_stand_in: Bool) {
+  if not is_stand_in {
+    @stand_ins.swap_remove(station)
+  } else if can_stand_in(@drill.stations, @stand_ins, station) {
+    @stand_ins.add(station)
+  }
 }
 
 pub fn Session.is_running(self) -> Bool { @stopwatch is :running(_) }
