@@ -5,10 +5,10 @@ import ./cue { cue_as_of, earliest_cue }
 import ./drill { Plan, StationId, Step, StepId }
 import ./facts { was_allowed, was_called, was_cued_at, was_cued_since, was_in_order, was_required }
 import ./facts { is_unseen, needs_a_mark, waited_only_for_uncalled, was_due_by }
-import ./facts { fits_the_clock, was_overdue_at_a_call, was_still_to_do }
+import ./facts { fits_the_clock, was_left_out, was_overdue_at_a_call, was_still_to_do }
 import ./judge { Mistake, Outcome, judge }
 import ./record { Mark, Record, Ruling, Time }
-import ./verdict { crew_verdict, is_mistake, reason, verdict }
+import ./verdict { Verdict, crew_verdict, is_mistake, reason, verdict }
 
 part promises/lemmas
 part promises/results

@@ -13,6 +13,6 @@ test "a crew that works down either drill briskly passes" {
       if each_step.condition is not :if_called(_) { record.tap(each_step.id, at) }
     }
 
-    expect crew_verdict(plan, record) == :pass
+    expect crew_verdict(plan, record, Set()) == :pass
   }
 }

@@ -5,6 +5,7 @@ import ./drill { ComplicationId, Drill, Station, StationId, Step, StepId }
 import ./facts { fits_the_clock }
 import ./judge { judge }
 import ./record { Mark, Record, Ruling, Time, max_time }
+import ./verdict { Verdict, crew_verdict }
 
 const ms_a_tenth = 100
 
@@ -43,6 +44,8 @@ pub fn Session.set_stand_in(edit self, station: StationId, is_stand_in: Bool) {
     @stand_ins.add(station)
   }
 }
+
+pub fn Session.crew_verdict(self) -> Verdict { crew_verdict(@drill, @record, @stand_ins) }
 
 pub fn Session.is_running(self) -> Bool { @stopwatch is :running(_) }
 

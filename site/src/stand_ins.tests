@@ -1,16 +1,26 @@
 // The clean run of the evacuation drill, with somebody standing in at a station.
 import json
 import ./clean_run { run }
-import ./drill { StationId, StepId }
+import ./drill { ComplicationId, StationId, StepId }
 import ./record { Mark }
 import ./session { Session }
 import ./stopping { results }
+import ./verdict { Verdict }
 
 const amara = StationId(1)
 const ben = StationId(2)
 const chloe = StationId(3)
 const dev = StationId(4)
+const bens_door = StepId(6)
+const chloes_check = StepId(11)
+const chloes_door = StepId(12)
+const devs_shout = StepId(14)
+const devs_check = StepId(15)
 const devs_door = StepId(16)
+const sweep = StepId(21)
+const survival_kit = StepId(22)
+const report_rear = StepId(23)
+const order_out = StepId(24)
 
 // Dev stands in, unless others are named.
 pub fn stood_in(changes: List<(StepId, Mark?)> = [], by: List<StationId> = [dev]) -> Session {
@@ -39,4 +49,64 @@ test "an assessment from before there were stand-ins has none, and is judged as 
   expect session.record == run(changes: [(devs_door, :done(190))]).record
   expect session.stand_ins.is_empty()
   expect results(session) == [:pass, :pass, :pass, :not_passed, :not_passed]
+}
+
+fn crew(changes: List<(StepId, Mark?)>, by: StationId = dev) -> Verdict {
+  stood_in(changes: changes, by: [by]).crew_verdict()
+}
+
+test "a stand-in's late or out-of-order action doesn't fail the crew, but a trainee's does" {
+  door: Mark = each(Mark.done(190), Mark.done(30))
+  expect crew([(devs_door, door)]) == :pass
+  expect crew([(devs_door, door)], by: ben) == :not_passed
+}
+
+test "nor do a stand-in's minor actions, whether they're left out or unseen" {
+  mark = each(Mark.missed, Mark.unseen)
+  expect crew([(devs_shout, mark), (survival_kit, mark)]) == :pass
+}
+
+test "nor does a stand-in's door that was forbidden, whether it's opened anyway or was overdue" {
+  door = each(Mark.done(290), Mark.missed)
+  var session = stood_in(changes: [(bens_door, door)], by: [ben])
+  session.record.call(ComplicationId(1), 200)
+  for id in [7, 8, 9] { session.record.tap(StepId(id), 220) }
+
+  expect session.crew_verdict() == :pass
+  session.set_stand_in(ben, false)
+  expect session.crew_verdict() == :not_passed
+}
+
+// Amara's last action is 0.4 s past the crew's limit.
+pub fn over_the_limit() -> Session {
+  var session = stood_in(
+    changes: [(sweep, :done(850)), (report_rear, :done(880)), (order_out, :done(904))],
+    by: [amara],
+  )
+  session.record.length = 910
+  session
+}
+
+test "the crew's limit covers a stand-in's actions" {
+  expect over_the_limit().crew_verdict() == :not_passed
+}
+
+test "a stand-in's unseen critical action, or missing mark, leaves the crew incomplete" {
+  gap: (StepId, Mark?) = each((devs_check, some(Mark.unseen)), (survival_kit, none))
+  expect crew([gap]) == :incomplete
+  expect crew([gap, (chloes_door, :missed)]) == :incomplete
+}
+
+test "a crew can't pass without a stand-in's critical action, whatever the excuse" {
+  expect crew([(order_out, :missed)], by: amara) == :not_passed
+
+  // Chloe reports too late to leave Amara her six seconds, or else never, which is her one slip.
+  expect crew([(sweep, :done(850)), (report_rear, :done(880)), (order_out, :missed)], by: amara)
+    == :incomplete
+  expect crew([(report_rear, :missed), (order_out, :missed)], by: amara) == :incomplete
+}
+
+test "a stand-in's excused omission doesn't hide that a trainee has failed" {
+  expect crew([(chloes_door, :missed), (report_rear, :missed), (order_out, :missed)], by: amara)
+    == :not_passed
 }

@@ -5,7 +5,7 @@ import ./judge { judge }
 import ./record { Record, Time }
 import ./samples
 import ./session { Session }
-import ./verdict { Verdict, crew_verdict }
+import ./verdict { Verdict }
 
 const injury = ComplicationId(3)
 const open_rear_door = StepId(16)
@@ -46,7 +46,7 @@ pub fn debrief_of(session: Session, name: Str) -> Debrief {
 
 // The results of Amara, Ben, Chloe and Dev, and then the crew's.
 pub fn results(session: Session) -> List<Verdict> {
-  debriefs(session).map(report => report.verdict) + [crew_verdict(session.drill, session.record)]
+  debriefs(session).map(report => report.verdict) + [session.crew_verdict()]
 }
 
 pub fn said(points: [Point]) -> List<Text> {

@@ -1,6 +1,7 @@
 // Adds up the steps into a result for each trainee, and one for the crew.
 import ./close_calls { finding }
 import ./drill { Plan, StationId, Step }
+import ./judge { is_required }
 import ./record { Record, Time, tenths_a_second }
 
 pub table Verdict | label: Str {
@@ -50,13 +51,45 @@ pub fn is_mistake(plan: Plan, record: Record, step: Step) -> Bool {
 }
 
 // The drill's overall limit is the crew's to meet together, so it's in nobody's own result.
-pub fn crew_verdict(plan: Plan, record: Record) -> Verdict {
-  if plan.stations.any(station => verdict(plan, record, station.id) is :incomplete) {
+pub fn crew_verdict(plan: Plan, record: Record, stand_ins: Set<StationId>) -> Verdict {
+  assessed = plan.stations.filter(station => not stand_ins.has(station.id))
+  gap = stand_in_gap(plan, record, stand_ins)
+  if gap is some(:critical_unseen | :record_unfinished)
+      or assessed.any(station => verdict(plan, record, station.id) is :incomplete) {
     return :incomplete
   }
 
-  all_passed = plan.stations.all(station => verdict(plan, record, station.id) is :pass)
-  if all_passed and time_over_limit(plan, record) == 0 { :pass } else { :not_passed }
+  all_passed = assessed.all(station => verdict(plan, record, station.id) is :pass)
+  if not all_passed or time_over_limit(plan, record) > 0 { return :not_passed }
+
+  match gap {
+    none => :pass
+    some(:critical_left_out) => :not_passed
+    else => :incomplete
+  }
+}
+
+// A crew needs no pass from a stand-in, but it can't pass with one of these among their steps. The
+// first that applies is the one that's given.
+pub type Gap =
+  | critical_unseen
+  | record_unfinished
+  | critical_left_out  // It wasn't done, by the stand-in's own mistake.
+  | critical_excused   // It wasn't done, and counts neither way.
+
+pub fn stand_in_gap(plan: Plan, record: Record, stand_ins: Set<StationId>) -> Gap? {
+  theirs = plan.steps.filter(step => stand_ins.has(step.station))
+  if theirs.any(step => step.is_critical and record.is_unseen(step.id)) { return :critical_unseen }
+  if theirs.any(step => finding(plan, record, step) is :doubt(:unmarked)) {
+    return :record_unfinished
+  }
+
+  undone = theirs.filter(step => {
+    step.is_critical and is_required(record, step) and record.done_at(step.id) is none
+  })
+
+  if undone.any(step => is_mistake(plan, record, step)) { return :critical_left_out }
+  if undone.is_empty() { none } else { :critical_excused }
 }
 
 // When the crew's last step was done.

@@ -42,11 +42,11 @@ test "nobody passes without being seen to do something" {
 
 test "the crew passes if everyone does, within the limit" {
   plan = drill_of([step(1, ana), step(2, ben, is_critical: true), step(3, cat, is_critical: true)])
-  expect crew_verdict(plan, record_of([:done(900), :done(20), :done(30)])) == :pass
-  expect crew_verdict(plan, record_of([:done(900), :done(20), :missed])) == :not_passed
-  expect crew_verdict(plan, record_of([:done(900), :unseen, :missed])) == :incomplete
+  expect crew_verdict(plan, record_of([:done(900), :done(20), :done(30)]), Set()) == :pass
+  expect crew_verdict(plan, record_of([:done(900), :done(20), :missed]), Set()) == :not_passed
+  expect crew_verdict(plan, record_of([:done(900), :unseen, :missed]), Set()) == :incomplete
 
   slow = record_of([:done(901), :done(20), :done(30)], length: 950)
-  expect crew_verdict(plan, slow) == :not_passed
+  expect crew_verdict(plan, slow, Set()) == :not_passed
   expect verdict(plan, slow, ana) == :pass
 }

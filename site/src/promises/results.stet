@@ -1,24 +1,36 @@
 // How the findings add up to each trainee's result, and the crew's.
 part of promises
 
-pub proof fn an_unseen_critical_step_never_passes(plan: Plan, record: Record, step: Step) {
+// That goes for the crew even if the step is a stand-in's.
+pub proof fn an_unseen_critical_step_never_passes(
+  plan: Plan,
+  record: Record,
+  stand_ins: Set<StationId>,
+  step: Step,
+) {
   require plan.steps.has(step) and step.is_critical
   require record.marks.get(step.id) == some(Mark.unseen)
 
   claim verdict(plan, record, step.station) is :incomplete
   claim if plan.stations.any(station => station.id == step.station) {
-    crew_verdict(plan, record) is :incomplete
+    crew_verdict(plan, record, stand_ins) is :incomplete
   }
 }
 
 // No excuse turns a critical step that wasn't done into a pass, for its trainee or for the crew.
-pub proof fn an_undone_critical_step_never_passes(plan: Plan, record: Record, step: Step) {
+// Nor does its being a stand-in's.
+pub proof fn an_undone_critical_step_never_passes(
+  plan: Plan,
+  record: Record,
+  stand_ins: Set<StationId>,
+  step: Step,
+) {
   require plan.steps.has(step) and step.is_critical and was_required(record, step)
   require record.marks.get(step.id) is not some(:done(_))
 
   claim verdict(plan, record, step.station) is not :pass
   claim if plan.stations.any(station => station.id == step.station) {
-    crew_verdict(plan, record) is not :pass
+    crew_verdict(plan, record, stand_ins) is not :pass
   }
 }
 
@@ -199,13 +211,15 @@ pub proof fn a_gap_in_the_record_leaves_the_result_incomplete(
 pub proof fn nobody_passes_while_a_close_call_has_no_ruling(
   plan: Plan,
   record: Record,
+  stand_ins: Set<StationId>,
   step: Step,
 ) {
   require plan.steps.has(step) and is_close(plan, record, step) and not record.rulings.has(step.id)
 
   claim verdict(plan, record, step.station) is :incomplete
-  claim if plan.stations.any(station => station.id == step.station) {
-    crew_verdict(plan, record) is :incomplete
+  claim if plan.stations.any(station => station.id == step.station)
+      and not stand_ins.has(step.station) {
+    crew_verdict(plan, record, stand_ins) is :incomplete
   }
 
   close_calls.a_close_call_counts_by_its_ruling(plan, record, step)
@@ -234,18 +248,48 @@ pub proof fn a_ruling_changes_no_other_trainees_result(
   count_same(own, step => is_mistake(plan, other, step), step => is_mistake(plan, record, step))
 }
 
-// An action right on the limit is in time.
-pub proof fn the_crew_passes_if_everyone_does_within_the_limit(plan: Plan, record: Record) {
+// The limit covers everybody's actions, and one right on it is in time. With no stand-ins, only the
+// trainees' results and the limit are left in this.
+pub proof fn the_crew_passes_if_every_trainee_does_within_the_limit(
+  plan: Plan,
+  record: Record,
+  stand_ins: Set<StationId>,
+) {
   spec is_in_time = every step in plan.steps {
     if record.marks.get(step.id) is some(:done(at)) { at <= plan.limit * 10 }
   }
 
-  spec given = crew_verdict(plan, record)
-  claim (given is :pass)
-    == (is_in_time
-      and every station in plan.stations { verdict(plan, record, station.id) is :pass })
-  claim (given is :incomplete)
-    == (any station in plan.stations { verdict(plan, record, station.id) is :incomplete })
+  spec trainees_pass = every station in plan.stations {
+    stand_ins.has(station.id) or verdict(plan, record, station.id) is :pass
+  }
+
+  spec a_trainee_is_incomplete = any station in plan.stations {
+    not stand_ins.has(station.id) and verdict(plan, record, station.id) is :incomplete
+  }
+
+  spec stand_ins_are_marked = every step in plan.steps {
+    if stand_ins.has(step.station) {
+      (record.marks.has(step.id) or not needs_a_mark(plan, record, step))
+        and not (step.is_critical and is_unseen(record, step))
+    }
+  }
+
+  spec undone = plan.steps.filter(step => {
+    stand_ins.has(step.station) and step.is_critical and was_left_out(record, step)
+  })
+
+  claim crew_verdict(plan, record, stand_ins)
+    == if a_trainee_is_incomplete or not stand_ins_are_marked {
+      Verdict.incomplete
+    } else if not trainees_pass or not is_in_time {
+      Verdict.not_passed
+    } else if undone.is_empty() {
+      Verdict.pass
+    } else if undone.any(step => judge(plan, record, step) is :mistake(_)) {
+      Verdict.not_passed
+    } else {
+      Verdict.incomplete
+    }
 }
 
 pub proof fn the_crews_limit_fails_no_one_trainee(

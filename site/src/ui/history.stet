@@ -5,7 +5,7 @@ import locale
 import extra/data_table { column }
 import widgets/toasts
 import ../session { Session }
-import ../verdict { crew_verdict, verdict }
+import ../verdict { verdict }
 import ./archive
 import ./report { VerdictBadge }
 
@@ -24,7 +24,7 @@ fn entry(id: Str, session: Session) -> Entry {
     status: match session.stopwatch {
       :ready => "Not started"
       :running(_) => "Running"
-      :stopped => crew_verdict(session.drill, session.record).label
+      :stopped => session.crew_verdict().label
     },
   }
 }
@@ -74,7 +74,7 @@ view Cell(row: Entry, field: Str, text: Str) {
     "drill" if is_over => <a class="row-link" href="/debrief/{row.id}">{text}</a>
     "drill" => <a class="row-link" href="/sheet/{row.id}">{text}</a>
     "created" => "{locale.date_time(row.created)}"
-    "status" if is_over => <VerdictBadge verdict={crew_verdict(session.drill, session.record)}/>
+    "status" if is_over => <VerdictBadge verdict={session.crew_verdict()}/>
     "crew" | "passes" | "status" => "{text}"
     else => <button
       class="ghost icon"

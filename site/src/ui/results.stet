@@ -6,7 +6,7 @@ import widgets/tabs
 import ../debrief { Debrief, crew_line, debrief }
 import ../drill { StationId }
 import ../session { Session }
-import ../verdict { crew_verdict, time_over_limit }
+import ../verdict { time_over_limit }
 import ../words { shortened }
 import ./archive
 import ./frame { Frame, NotFound }
@@ -101,7 +101,7 @@ view CrewResult(session: Session) {
 
   <p class="crew-result">
     <b>"Crew result"</b>
-    <VerdictBadge verdict={crew_verdict(session.drill, session.record)}/>
+    <VerdictBadge verdict={session.crew_verdict()}/>
     <span class="timing" class.danger={over > 0}>{crew_line(session)}</span>
   </p>
 }
