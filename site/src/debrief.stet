@@ -5,6 +5,7 @@ import ./delays { Holdup, cue_giver, holdups, own_lateness }
 import ./drill { Station, Step, StepId }
 import ./judge { Doubt, Mistake, judge, nobody_is_blamed_for_what_they_could_not_help }
 import ./session { Session }
+import ./verdict { Gap }
 import ./verdict { Reason, Verdict, crew_time, is_mistake, reason, time_over_limit, verdict }
 import ./words { seconds }
 
@@ -14,7 +15,8 @@ pub data Point { step: Step, text: Text }
 pub data Debrief {
   station: Station,
   name: Text,
-  verdict: Verdict,
+  // A stand-in has none.
+  verdict: Verdict?,
   summary: Text,
   mistakes: List<Point> = [],
   // What colleagues' mistakes cost this trainee, and what this trainee's cost them.
@@ -26,7 +28,11 @@ pub data Debrief {
 
 pub fn debrief(session: Session, station: Station) -> Debrief {
   spec own = session.drill.steps_of(station.id)
-  claim result.verdict == verdict(session.drill, session.record, station.id)
+  claim if session.stand_ins.has(station.id) {
+    result.verdict is none and result.summary == "Not assessed."
+  } else {
+    result.verdict == verdict(session.drill, session.record, station.id)
+  }
 
   // Each of the trainee's own mistakes is listed once, and nothing else is.
   claim result.mistakes.map(point => point.step)
@@ -50,12 +56,17 @@ pub fn debrief(session: Session, station: Station) -> Debrief {
     }
   }
 
-  why = reason(session.drill, session.record, station.id)
+  why: Reason? = if session.stand_ins.has(station.id) {
+    none
+  } else {
+    reason(session.drill, session.record, station.id)
+  }
+
   var report = Debrief {
     station,
     name: session.name_at(station.id),
-    verdict: why.verdict,
-    summary: summary(session, station, why),
+    verdict: why?.verdict,
+    summary: why.map(it => summary(session, station, it)) else "Not assessed.",
     caused: effects_on_colleagues(session, station),
     close_calls: close_call_points(session, station),
   }
@@ -104,6 +115,13 @@ pub fn crew_line(session: Session) -> Text {
   if taps == 0 { return line }
 
   "{line} {taps.with_noun("close call was", "close calls were")} put down to the assessor's taps."
+}
+
+// A stand-in has no summary to say why the crew can't pass, so the crew's result says it.
+pub table gap_text(gap: Gap) -> Text {
+  :critical_unseen                        => "A stand-in's critical action went unseen, so the crew can't pass."
+  :record_unfinished                      => "A stand-in's action has no mark yet. Finish the record on the tap sheet."
+  :critical_left_out or :critical_excused => "A stand-in's critical action wasn't done, so the crew can't pass."
 }
 
 fn summary(session: Session, station: Station, why: Reason) -> Text {

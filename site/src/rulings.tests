@@ -20,7 +20,7 @@ const sweep = StepId(21)
 const report_rear = StepId(23)
 const order_out = StepId(24)
 
-const all_pass: List<Verdict> = [:pass, :pass, :pass, :pass, :pass]
+const all_pass: List<Verdict?> = [:pass, :pass, :pass, :pass, :pass]
 const needs_a_ruling = "A close call needs a ruling on the tap sheet."
 
 fn close_calls(session: Session) -> List<StepId> {

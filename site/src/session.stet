@@ -5,7 +5,7 @@ import ./drill { ComplicationId, Drill, Station, StationId, Step, StepId }
 import ./facts { fits_the_clock }
 import ./judge { judge }
 import ./record { Mark, Record, Ruling, Time, max_time }
-import ./verdict { Verdict, crew_verdict }
+import ./verdict { Verdict, crew_verdict, verdict }
 
 const ms_a_tenth = 100
 
@@ -43,6 +43,11 @@ pub fn Session.set_stand_in(edit self, station: StationId, is_stand_in: Bool) {
   } else if can_stand_in(@drill.stations, @stand_ins, station) {
     @stand_ins.add(station)
   }
+}
+
+// A stand-in gets no result.
+pub fn Session.verdict_at(self, station: StationId) -> Verdict? {
+  if @stand_ins.has(station) { none } else { verdict(@drill, @record, station) }
 }
 
 pub fn Session.crew_verdict(self) -> Verdict { crew_verdict(@drill, @record, @stand_ins) }

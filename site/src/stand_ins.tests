@@ -1,10 +1,11 @@
 // The clean run of the evacuation drill, with somebody standing in at a station.
 import json
 import ./clean_run { run }
+import ./debrief { Debrief }
 import ./drill { ComplicationId, StationId, StepId }
 import ./record { Mark }
 import ./session { Session }
-import ./stopping { results }
+import ./stopping { debrief_of, results, said }
 import ./verdict { Verdict }
 
 const amara = StationId(1)
@@ -109,4 +110,19 @@ test "a crew can't pass without a stand-in's critical action, whatever the excus
 test "a stand-in's excused omission doesn't hide that a trainee has failed" {
   expect crew([(chloes_door, :missed), (report_rear, :missed), (order_out, :missed)], by: amara)
     == :not_passed
+}
+
+pub fn slow_door() -> Session { stood_in(changes: [(devs_door, :done(190))]) }
+
+test "a stand-in gets no result, and the rest of their debrief stays" {
+  as_trainee = debrief_of(run(changes: [(devs_door, :done(190))]), "Dev")
+  expect as_trainee.mistakes.size == 1 and as_trainee.caused.size == 2
+  expect debrief_of(slow_door(), "Dev")
+    == Debrief { ..as_trainee, verdict: none, summary: "Not assessed." }
+}
+
+test "a delay that a stand-in passes on is shown with their name" {
+  expect results(slow_door()) == [:pass, :pass, :pass, none, :pass]
+  expect said(debrief_of(slow_door(), "Chloe").received)
+    == ["Report rear clear: Held up by 4.0 s. Dev's “Open door” was 4.0 s late."]
 }

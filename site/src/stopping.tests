@@ -45,8 +45,8 @@ pub fn debrief_of(session: Session, name: Str) -> Debrief {
 }
 
 // The results of Amara, Ben, Chloe and Dev, and then the crew's.
-pub fn results(session: Session) -> List<Verdict> {
-  debriefs(session).map(report => report.verdict) + [session.crew_verdict()]
+pub fn results(session: Session) -> List<Verdict?> {
+  debriefs(session).map(report => report.verdict) + [some(session.crew_verdict())]
 }
 
 pub fn said(points: [Point]) -> List<Text> {
@@ -54,7 +54,7 @@ pub fn said(points: [Point]) -> List<Text> {
 }
 
 const had_time = "The clock was stopped while there was still time."
-const two_incomplete: List<Verdict> = [:incomplete, :pass, :pass, :incomplete, :incomplete]
+const two_incomplete: List<Verdict?> = [:incomplete, :pass, :pass, :incomplete, :incomplete]
 
 test "a trainee who was left one second isn't failed, and is still told of the delay" {
   expect results(run()) == two_incomplete

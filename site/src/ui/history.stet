@@ -5,7 +5,6 @@ import locale
 import extra/data_table { column }
 import widgets/toasts
 import ../session { Session }
-import ../verdict { verdict }
 import ./archive
 import ./report { VerdictBadge }
 
@@ -14,13 +13,14 @@ Entry is fields.Fields
 
 fn entry(id: Str, session: Session) -> Entry {
   stations = session.drill.stations
-  passed = stations.count(station => verdict(session.drill, session.record, station.id) is :pass)
+  verdicts = stations.filter_map(station => session.verdict_at(station.id))
+  passed = verdicts.count(verdict => verdict is :pass)
   Entry {
     id,
     drill: session.drill.name,
     crew: stations.map(station => session.name_at(station.id)).join(", "),
     created: session.created,
-    passes: if session.stopwatch is :stopped { "{passed} of {stations.size}" } else { "" },
+    passes: if session.stopwatch is :stopped { "{passed} of {verdicts.size}" } else { "" },
     status: match session.stopwatch {
       :ready => "Not started"
       :running(_) => "Running"

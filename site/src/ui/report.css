@@ -49,3 +49,4 @@ h2 small {
 [data-verdict=pass] { background: var(--success-soft); color: var(--success); }
 [data-verdict=not_passed] { background: var(--destructive-soft); color: var(--destructive); }
 [data-verdict=incomplete] { background: var(--unsure-soft); color: var(--unsure); }
+[data-verdict=stand_in] { background: var(--muted); color: var(--muted-foreground); }

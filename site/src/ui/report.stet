@@ -76,13 +76,15 @@ view Points(kind: Literal, title: Str, icon: icons.Drawing, points: [Point]) {
   </div>
 }
 
-pub view VerdictBadge(verdict: Verdict) {
-  <span class="verdict" data-verdict={verdict.name}>
+// Only a stand-in has no verdict.
+pub view VerdictBadge(verdict: Verdict?) {
+  <span class="verdict" data-verdict={verdict?.name else "stand_in"}>
     match verdict {
-      :pass => <Icon name={icons.circle_check}/>
-      :not_passed => <Icon name={icons.circle_x}/>
-      :incomplete => <Icon name={icons.circle_dashed}/>
+      some(:pass) => <Icon name={icons.circle_check}/>
+      some(:not_passed) => <Icon name={icons.circle_x}/>
+      some(:incomplete) => <Icon name={icons.circle_dashed}/>
+      none => <Icon name={icons.user}/>
     }
-    {verdict.label}
+    {verdict?.label else "Stand-in"}
   </span>
 }

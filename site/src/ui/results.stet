@@ -3,10 +3,10 @@ import avatar { Avatar }
 import icons { Icon }
 import locale
 import widgets/tabs
-import ../debrief { Debrief, crew_line, debrief }
+import ../debrief { Debrief, crew_line, debrief, gap_text }
 import ../drill { StationId }
 import ../session { Session }
-import ../verdict { time_over_limit }
+import ../verdict { stand_in_gap, time_over_limit }
 import ../words { shortened }
 import ./archive
 import ./frame { Frame, NotFound }
@@ -103,6 +103,9 @@ view CrewResult(session: Session) {
     <b>"Crew result"</b>
     <VerdictBadge verdict={session.crew_verdict()}/>
     <span class="timing" class.danger={over > 0}>{crew_line(session)}</span>
+    if stand_in_gap(session.drill, session.record, session.stand_ins) is some(gap) {
+      <span class="gap">{gap_text(gap)}</span>
+    }
   </p>
 }
 
