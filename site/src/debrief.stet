@@ -179,8 +179,11 @@ fn close_call_points(session: Session, station: Station) -> List<Point> {
 
 fn close_call_text(session: Session, step: Step, mistake: Mistake) -> Text {
   sentence = mistake_text(session, step, mistake)
-  ruling = session.record.rulings.get(step.id) else return "{sentence} Needs a ruling."
-  "{sentence} Assessor's ruling: {ruling.label}."
+  match session.record.rulings.get(step.id) {
+    some(ruling) => "{sentence} Assessor's ruling: {ruling.label}."
+    none if session.stand_ins.has(step.station) => "{sentence} Needs no ruling."
+    none => "{sentence} Needs a ruling."
+  }
 }
 
 fn doubt_text(session: Session, step: Step, doubt: Doubt) -> Text {

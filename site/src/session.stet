@@ -131,9 +131,11 @@ pub fn Session.unmarked(self) -> List<Step> {
   @drill.steps.filter(step => judge(@drill, @record, step) is :doubt(:unmarked))
 }
 
-// The close calls that the assessor has yet to rule on.
+// The close calls that the assessor has yet to rule on. A stand-in's need no ruling.
 pub fn Session.unruled(self) -> List<Step> {
-  @drill.steps.filter(step => finding(@drill, @record, step) is :doubt(:unruled))
+  @drill.steps.filter(step => {
+    not @stand_ins.has(step.station) and finding(@drill, @record, step) is :doubt(:unruled)
+  })
 }
 
 pub fn Session.mark_rest(edit self, mark: Mark) {

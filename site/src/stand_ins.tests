@@ -126,3 +126,12 @@ test "a delay that a stand-in passes on is shown with their name" {
   expect said(debrief_of(slow_door(), "Chloe").received)
     == ["Report rear clear: Held up by 4.0 s. Dev's “Open door” was 4.0 s late."]
 }
+
+test "a stand-in's close call holds colleagues up only once it's ruled their mistake" {
+  var session = stood_in(changes: [(devs_door, :done(160))])
+  expect debrief_of(session, "Chloe").received.is_empty()
+  session.record.rulings[devs_door] = :trainees_mistake
+  expect said(debrief_of(session, "Chloe").received)
+    == ["Report rear clear: Held up by 1.0 s. Dev's “Open door” was 1.0 s late."]
+  expect results(session) == [:pass, :pass, :pass, none, :pass]
+}

@@ -2,7 +2,7 @@
 import test_tabs { BrowserTab, css, open_tab, role }
 import ../drill { StationId, StepId }
 import ../stand_ins { over_the_limit, saved_before_stand_ins, slow_door, stood_in }
-import ../steps { click_all, open_saved, open_session }
+import ../steps { click_all, note, open_saved, open_session }
 
 with test_tabs
 
@@ -74,4 +74,28 @@ test "the crew's result says when it's a stand-in's action that keeps it from pa
 
 test "an assessment from before there were stand-ins opens with none" {
   expect results(open_saved(saved_before_stand_ins)) == dev_fails
+}
+
+test "a stand-in's close call needs no ruling, and none that it's given changes a result" {
+  tab = open_session(stood_in(changes: [(StepId(15), :done(94))]))
+  expect note(tab, "Dev: Check outside") == "9.4 s · close call"
+  expect tab.has_text(css(".hint"), "The record is finished.") and results(tab) == three_pass
+
+  sentence = "0.4 s late. It took 6.4 s from Amara's “Order evacuation”, and 6.0 s is allowed."
+  dev = open_tab("/debrief/saved?trainee=4")
+  expect dev.texts(css(".close-calls p")) == ["{sentence} Needs no ruling."]
+  expect dev.texts(css("td.finding"))[1] == "Close call: Needs no ruling"
+
+  for ruling in ["My tap was off", "Trainee's mistake", "Can't say"] {
+    click_all(tab, ["Dev: Check outside", ruling])
+    expect dev.texts(css(".close-calls p")) == ["{sentence} Assessor's ruling: {ruling}."]
+    expect results(tab) == three_pass
+  }
+}
+
+test "the hint counts a trainee's close call, and not a stand-in's" {
+  tab = open_session(stood_in(changes: [(StepId(15), :done(94)), (StepId(11), :done(94))]))
+  expect tab.texts(css(".hint b")) == ["1 close call needs a ruling."]
+  expect results(tab)
+    == ["Incomplete", "Pass", "Pass", "Incomplete", "Stand-in", "2 of 3", "Incomplete"]
 }

@@ -22,7 +22,7 @@ data Line {
 
 Line is fields.Fields
 
-fn line(row: Row) -> Line {
+fn line(row: Row, is_stand_in: Bool) -> Line {
   Line {
     id: Int(row.step.id),
     title: if row.step.is_critical { "{row.step.title} (critical)" } else { row.step.title },
@@ -32,6 +32,8 @@ fn line(row: Row) -> Line {
     held_up: row.held_up.map(span => Tenths.units(span.to - span.from)),
     finding: if row.ruling is some(ruling) {
       ruled(ruling, row.outcome)
+    } else if is_stand_in and row.outcome is :doubt(:unruled) {
+      "Close call: Needs no ruling"
     } else {
       finding(row.outcome)
     },
@@ -62,7 +64,7 @@ fn ruled(ruling: Ruling, outcome: Outcome) -> Text {
 }
 
 pub view StepTable(session: Session, station: Station) {
-  live lines = chart.rows(session, station).map(line)
+  live lines = chart.rows(session, station).map(row => line(row, session.stand_ins.has(station.id)))
   live columns = [
     column("title", "Action", width: 240),
     column("cued", "Cued at (s)", numeric: true),
