@@ -37,6 +37,19 @@ pub fn can_stand_in(stations: [Station], stand_ins: Set<StationId>, station: Sta
   stations.any(other => other.id != station and not stand_ins.has(other.id))
 }
 
+// The ticks that hold for these stations, though they may have been made for another drill's. If
+// all are ticked, the last to be is a trainee.
+pub fn stand_ins_among(stations: [Station], ticked: Set<StationId>) -> Set<StationId> {
+  var stand_ins = Set<StationId>()
+  for id in ticked {
+    if stations.any(station => station.id == id) and can_stand_in(stations, stand_ins, id) {
+      stand_ins.add(id)
+    }
+  }
+
+  stand_ins
+}
+
 pub fn Session.set_stand_in(edit self, station: StationId, is_stand_in: Bool) {
   if not is_stand_in {
     @stand_ins.swap_remove(station)

@@ -15,7 +15,7 @@
 .plan { grid-area: plan; align-self: center; }
 
 form, .no-drills { grid-area: form; align-self: center; display: grid; gap: 1rem; padding: 1.5rem; }
-.crew { display: grid; grid-template-columns: 1fr 1fr; gap: 0.75rem; }
+.crew { display: grid; grid-template-columns: 1fr auto; align-items: end; gap: 0.6rem 0.75rem; }
 .crew label { overflow-wrap: anywhere; align-content: end; }
 .crew input { width: 100%; min-width: 0; }
 form > button { width: 100%; min-height: 2.9rem; font-size: 1rem; }

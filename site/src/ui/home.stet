@@ -2,12 +2,13 @@
 import icons { Icon }
 import router
 import ../drill { Drill, StationId }
-import ../session { Session }
+import ../session { Session, stand_ins_among }
 import ./archive
 import ./cabin { Cabin }
 import ./frame { Frame }
 import ./history { History }
 import ./library
+import ./stand_in_box { StandInBox }
 
 view Home(edit drill: Text = "") at "/" in Frame {
   live drill_id = if library.drills.has(@drill) {
@@ -52,9 +53,22 @@ view Home(edit drill: Text = "") at "/" in Frame {
 
 view CrewForm(drill: Drill, children: view()) {
   var trainees = Map<StationId, Text>()
+  var ticked = Set<StationId>()
+  live stand_ins = stand_ins_among(drill.stations, @ticked)
+
+  fn tick(station: StationId, is_stand_in: Bool) {
+    @ticked = copy @stand_ins
+    if is_stand_in { @ticked.add(station) } else { @ticked.swap_remove(station) }
+  }
 
   fn open_sheet() {
-    id = archive.add(Session { drill, created: Clock.now(), trainees: @trainees })
+    id = archive.add(Session {
+      drill,
+      created: Clock.now(),
+      trainees: @trainees,
+      stand_ins: @stand_ins,
+    })
+
     router.push("/sheet/{id}")
   }
 
@@ -74,6 +88,12 @@ view CrewForm(drill: Drill, children: view()) {
             on.input={@trainees[station.id] = value}
           />
         </label>
+        <StandInBox
+          stations={drill.stations}
+          stand_ins={@stand_ins}
+          station={station}
+          on.tick={tick(station.id, value)}
+        />
       }
     </div>
     <button class="primary">"Open the tap sheet" <Icon name={icons.arrow_right}/></button>

@@ -11,6 +11,7 @@ h2 {
 
 h2 > span:not(:first-child), h2 small { overflow: hidden; text-overflow: ellipsis; }
 h2 small { color: var(--muted-foreground); font-size: 0.8rem; font-weight: 500; }
+h2 .stand-in { flex: none; color: var(--foreground); font-weight: 650; }
 
 ul {
   display: flex;
@@ -141,7 +142,17 @@ ul {
 
 /* A phone still shows every trainee at once, so a tile's side button goes under its words. */
 @media (width < 44rem) {
-  h2 { display: grid; gap: 0; align-content: start; height: 2.1rem; margin: 0; font-size: 0.9rem; }
+  h2 {
+    display: grid;
+    grid-template-columns: auto minmax(0, 1fr);
+    gap: 0 0.25rem;
+    align-content: start;
+    height: 2.1rem;
+    margin: 0;
+    font-size: 0.9rem;
+  }
+
+  h2 > span { grid-column: 1 / -1; }
   h2 > :global(:first-child) { display: none; }
   h2 small { margin: 0; font-size: 0.7rem; }
   ul { gap: 0.25rem; }

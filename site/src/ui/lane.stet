@@ -14,6 +14,7 @@ pub view Lane(session: Session, station: Station, on.tap: Step, on.mark: (StepId
     <h2>
       <Avatar name={name} aria-hidden="true"/>
       <span>{name}</span>
+      if session.stand_ins.has(station.id) { <small class="stand-in">"Stand-in"</small> }
       if name != station.name { <small>{station.name}</small> }
     </h2>
     <ul>

@@ -1,5 +1,6 @@
 // What the page shows when somebody stands in at a station.
-import test_tabs { BrowserTab, css, open_tab, role }
+import test_tabs { BrowserTab, css, open_tab, role, wait }
+import ../clean_run { run }
 import ../drill { StationId, StepId }
 import ../stand_ins { over_the_limit, saved_before_stand_ins, slow_door, stood_in }
 import ../steps { click_all, note, open_saved, open_session }
@@ -98,4 +99,73 @@ test "the hint counts a trainee's close call, and not a stand-in's" {
   expect tab.texts(css(".hint b")) == ["1 close call needs a ruling."]
   expect results(tab)
     == ["Incomplete", "Pass", "Pass", "Incomplete", "Stand-in", "2 of 3", "Incomplete"]
+}
+
+fn ticked(tab: BrowserTab, stations: [Str]) -> List<Bool> {
+  stations.map(station => tab.is_checked("Stand-in at {station}"))
+}
+
+const doors = ["Door L1", "Door R1", "Door L2", "Door R2"]
+const galley = ["Firefighter", "Communicator", "Backup"]
+
+fn name_the_crew(tab: BrowserTab, stand_ins: [Str]) {
+  for at, name in ["Amara", "Ben", "Chloe", "Dev"] { tab.type(doors[at], name) }
+  for station in stand_ins { tab.click("Stand-in at {station}") }
+}
+
+fn tap_the_clean_run(tab: BrowserTab) {
+  session = run()
+  click_all(tab, ["Open the tap sheet", "Start drill"])
+  var now = 0
+  for id, mark in session.record.marks {
+    :done(at) = mark else panic("the clean run has only times")
+    step = session.drill.step(id) else panic("the drill has each step that's marked")
+    wait(100ms * (at - now))
+    now = at
+    tab.click("{session.name_at(step.station)}: {step.title}")
+  }
+
+  wait(6s)
+  tab.click("Stop")
+}
+
+test "a stand-in who's ticked for a new assessment stays one, and the next has nobody ticked" {
+  set_time_limit(120s)
+  tab = open_tab("/")
+  expect ticked(tab, doors) == [false, false, false, false]
+  name_the_crew(tab, ["Door R2"])
+  tap_the_clean_run(tab)
+  for _ in 0..2 {
+    expect tab.texts(css("h2 .stand-in")) == ["Stand-in"]
+    expect tab.has_text(css("section[aria-label=Dev] h2"), "Stand-in")
+    expect results(tab) == three_pass
+    tab.reload()
+  }
+
+  tab.click("Assessments")
+  expect ticked(tab, doors) == [false, false, false, false]
+}
+
+test "the last trainee can't be ticked for a new assessment" {
+  set_time_limit(120s)
+  tab = open_tab("/")
+  name_the_crew(tab, ["Door L1", "Door R1", "Door R2"])
+  expect doors.map(door => tab.is_disabled("Stand-in at {door}")) == [false, false, true, false]
+  tab.click("Stand-in at Door R1")
+  expect not tab.is_disabled("Stand-in at Door L2")
+  tab.click("Stand-in at Door R1")
+  tap_the_clean_run(tab)
+  expect results(tab) == ["Pass", "Stand-in", "Stand-in", "Pass", "Stand-in", "1 of 1", "Pass"]
+}
+
+test "changing to a drill with fewer stations still leaves a trainee" {
+  tab = open_tab("/")
+  name_the_crew(tab, ["Door L2", "Door L1", "Door R1"])
+  tab.type("Drill", "Galley oven fire")
+  expect ticked(tab, galley) == [true, false, true] and tab.is_disabled("Stand-in at Communicator")
+  tab.click("Stand-in at Backup")
+  expect ticked(tab, galley) == [true, false, false]
+  tab.click("Open the tap sheet")
+  expect tab.count(css(".stand-in")) == 1
+  expect tab.has_text(css("section[aria-label=Amara] h2"), "Stand-in")
 }
