@@ -39,6 +39,7 @@
 
 .remarks { display: flex; flex-wrap: wrap; align-items: start; gap: 1rem; break-inside: avoid; }
 .remarks label { flex: 1 1 12rem; max-width: none; margin: 0; }
+@media screen { .name { display: flex; flex: 1 1 18rem; align-items: end; gap: 0.75rem; } }
 .remarks .note { flex: 4 1 20rem; }
 .remarks :is(input, textarea) { width: 100%; max-width: none; }
 

@@ -4,13 +4,14 @@ import icons { Icon }
 import locale
 import widgets/tabs
 import ../debrief { Debrief, crew_line, debrief, gap_text }
-import ../drill { StationId }
+import ../drill { Station }
 import ../session { Session }
 import ../verdict { stand_in_gap, time_over_limit }
 import ../words { shortened }
 import ./archive
 import ./frame { Frame, NotFound }
 import ./report { Report, VerdictBadge }
+import ./stand_in_box { StandInBox }
 import ./step_table { StepTable }
 import ./timeline { Timeline }
 
@@ -60,7 +61,7 @@ view Results(id: Text, session: Session, edit trainee: Int) {
       <Report key={report.station.id} report={report}>
         <Timeline session={session} stations={[report.station]}/>
         <StepTable session={session} station={report.station}/>
-        <Remarks id={id} session={session} station={report.station.id}/>
+        <Remarks id={id} session={session} station={report.station}/>
       </Report>
     } else {
       <div class="crew">
@@ -76,21 +77,29 @@ view Results(id: Text, session: Session, edit trainee: Int) {
   </tabs.Panel>
 }
 
-view Remarks(id: Text, session: Session, station: StationId) {
+view Remarks(id: Text, session: Session, station: Station) {
   <div class="remarks">
-    <label class="screen-only">
-      "Trainee's name"
-      <input
-        maxlength="40"
-        value={session.trainees.get(station) else ""}
-        on.input={archive.change(id, it => it.trainees[station] = copy value)}
+    <div class="name screen-only">
+      <label>
+        "Trainee's name"
+        <input
+          maxlength="40"
+          value={session.trainees.get(station.id) else ""}
+          on.input={archive.change(id, it => it.trainees[station.id] = copy value)}
+        />
+      </label>
+      <StandInBox
+        stations={session.drill.stations}
+        stand_ins={session.stand_ins}
+        station={station}
+        on.tick={archive.change(id, it => it.set_stand_in(station.id, value))}
       />
-    </label>
+    </div>
     <label class="note">
       "Assessor's note"
       <textarea
-        value={session.notes.get(station) else ""}
-        on.input={archive.change(id, it => it.notes[station] = copy value)}
+        value={session.notes.get(station.id) else ""}
+        on.input={archive.change(id, it => it.notes[station.id] = copy value)}
       ></textarea>
     </label>
   </div>

@@ -6,7 +6,7 @@ pub view StandInBox(stations: [Station], stand_ins: Set<StationId>, station: Sta
   is_ticked = stand_ins.has(station.id)
   is_last_trainee = not is_ticked and not can_stand_in(stations, stand_ins, station.id)
 
-  <label class="screen-only" title={if is_last_trainee { "At least one station must have a trainee." }}>
+  <label title={if is_last_trainee { "At least one station must have a trainee." }}>
     <input
       type="checkbox"
       aria-label="Stand-in at {station.name}"

@@ -1,5 +1,5 @@
 // What the page shows when somebody stands in at a station.
-import test_tabs { BrowserTab, css, open_tab, role, wait }
+import test_tabs { BrowserTab, css, open_tab, wait }
 import ../clean_run { run }
 import ../drill { StationId, StepId }
 import ../stand_ins { over_the_limit, saved_before_stand_ins, slow_door, stood_in }
@@ -7,8 +7,9 @@ import ../steps { click_all, note, open_saved, open_session }
 
 with test_tabs
 
-// The crew's result and the four cards', and then the row in the saved assessments.
-fn results(tab: BrowserTab) -> List<Text> {
+// The crew's result and the four cards', and then the row in the saved assessments, as another
+// window shows them.
+fn results() -> List<Text> {
   other = open_tab("/")
   row = other.texts(css("tbody td:nth-child(4), tbody td:nth-child(5)"))
   other.click(css(".row-link"))
@@ -25,7 +26,7 @@ const dev_fails: List<Text> = [
 
 test "a stand-in's card and tab say so in place of a result, on the screen and on paper" {
   tab = open_session(slow_door())
-  expect results(tab) == three_pass
+  expect results() == three_pass
   for is_printing in [false, true] {
     tab.set_printing(is_printing)
     tab.visit("/debrief/saved")
@@ -40,18 +41,19 @@ test "a stand-in's card and tab say so in place of a result, on the screen and o
 }
 
 test "a stand-in's door that's ahead of their check fails nobody" {
-  expect results(open_session(stood_in(changes: [(StepId(16), :done(30))]))) == three_pass
+  _ = open_session(stood_in(changes: [(StepId(16), :done(30))]))
+  expect results() == three_pass
 }
 
 test "a trainee's mistake still fails her and the crew" {
-  tab = open_session(stood_in(changes: [(StepId(11), :done(121)), (StepId(12), :done(140))]))
-  expect results(tab)
+  _ = open_session(stood_in(changes: [(StepId(11), :done(121)), (StepId(12), :done(140))]))
+  expect results()
     == ["Not passed", "Pass", "Pass", "Not passed", "Stand-in", "2 of 3", "Not passed"]
 }
 
 test "a stand-in's action after the limit fails the crew, and no trainee" {
-  expect results(open_session(over_the_limit()))
-    == ["Not passed", "Stand-in", "Pass", "Pass", "Pass", "3 of 3", "Not passed"]
+  _ = open_session(over_the_limit())
+  expect results() == ["Not passed", "Stand-in", "Pass", "Pass", "Pass", "3 of 3", "Not passed"]
 }
 
 test "the crew's result says when it's a stand-in's action that keeps it from passing" {
@@ -74,13 +76,14 @@ test "the crew's result says when it's a stand-in's action that keeps it from pa
 }
 
 test "an assessment from before there were stand-ins opens with none" {
-  expect results(open_saved(saved_before_stand_ins)) == dev_fails
+  _ = open_saved(saved_before_stand_ins)
+  expect results() == dev_fails
 }
 
 test "a stand-in's close call needs no ruling, and none that it's given changes a result" {
   tab = open_session(stood_in(changes: [(StepId(15), :done(94))]))
   expect note(tab, "Dev: Check outside") == "9.4 s · close call"
-  expect tab.has_text(css(".hint"), "The record is finished.") and results(tab) == three_pass
+  expect tab.has_text(css(".hint"), "The record is finished.") and results() == three_pass
 
   sentence = "0.4 s late. It took 6.4 s from Amara's “Order evacuation”, and 6.0 s is allowed."
   dev = open_tab("/debrief/saved?trainee=4")
@@ -90,14 +93,14 @@ test "a stand-in's close call needs no ruling, and none that it's given changes 
   for ruling in ["My tap was off", "Trainee's mistake", "Can't say"] {
     click_all(tab, ["Dev: Check outside", ruling])
     expect dev.texts(css(".close-calls p")) == ["{sentence} Assessor's ruling: {ruling}."]
-    expect results(tab) == three_pass
+    expect results() == three_pass
   }
 }
 
 test "the hint counts a trainee's close call, and not a stand-in's" {
   tab = open_session(stood_in(changes: [(StepId(15), :done(94)), (StepId(11), :done(94))]))
   expect tab.texts(css(".hint b")) == ["1 close call needs a ruling."]
-  expect results(tab)
+  expect results()
     == ["Incomplete", "Pass", "Pass", "Incomplete", "Stand-in", "2 of 3", "Incomplete"]
 }
 
@@ -138,7 +141,7 @@ test "a stand-in who's ticked for a new assessment stays one, and the next has n
   for _ in 0..2 {
     expect tab.texts(css("h2 .stand-in")) == ["Stand-in"]
     expect tab.has_text(css("section[aria-label=Dev] h2"), "Stand-in")
-    expect results(tab) == three_pass
+    expect results() == three_pass
     tab.reload()
   }
 
@@ -155,7 +158,7 @@ test "the last trainee can't be ticked for a new assessment" {
   expect not tab.is_disabled("Stand-in at Door L2")
   tab.click("Stand-in at Door R1")
   tap_the_clean_run(tab)
-  expect results(tab) == ["Pass", "Stand-in", "Stand-in", "Pass", "Stand-in", "1 of 1", "Pass"]
+  expect results() == ["Pass", "Stand-in", "Stand-in", "Pass", "Stand-in", "1 of 1", "Pass"]
 }
 
 test "changing to a drill with fewer stations still leaves a trainee" {
@@ -168,4 +171,40 @@ test "changing to a drill with fewer stations still leaves a trainee" {
   tab.click("Open the tap sheet")
   expect tab.count(css(".stand-in")) == 1
   expect tab.has_text(css("section[aria-label=Amara] h2"), "Stand-in")
+}
+
+test "unticking a stand-in on their tab brings back the results, and changes no colleague's tab" {
+  tab = open_session(slow_door())
+  tab.visit("/debrief/saved?trainee=4")
+  chloe = open_tab("/debrief/saved?trainee=3")
+  before = chloe.texts(css("article"))
+  expect chloe.texts(css(".received p")) == ["Held up by 4.0 s. Dev's “Open door” was 4.0 s late."]
+  expect tab.is_checked("Stand-in at Door R2")
+
+  tab.click("Stand-in at Door R2")
+  expect tab.texts(css(".summary, .verdict"))
+    == ["There was a mistake in a critical action.", "Not passed"]
+  expect results() == dev_fails and chloe.texts(css("article")) == before
+
+  tab.click("Stand-in at Door R2")
+  tab.reload()
+  expect tab.is_checked("Stand-in at Door R2") and results() == three_pass
+}
+
+test "the last trainee can't be ticked on her tab, once another window has ticked the rest" {
+  first = open_session(stood_in(by: [StationId(1), StationId(2)]))
+  first.visit("/debrief/saved?trainee=3")
+  second = open_tab("/debrief/saved?trainee=4")
+  expect not first.is_disabled("Stand-in at Door L2")
+  second.click("Stand-in at Door R2")
+  expect first.is_disabled("Stand-in at Door L2") and not first.is_checked("Stand-in at Door L2")
+  expect results() == ["Pass", "Stand-in", "Stand-in", "Pass", "Stand-in", "1 of 1", "Pass"]
+}
+
+test "a trainee's printed debrief doesn't say Stand-in" {
+  tab = open_session(stood_in())
+  tab.visit("/debrief/saved?trainee=3")
+  expect tab.is_visible("Stand-in")
+  tab.set_printing(true)
+  expect not tab.is_visible("Stand-in")
 }
