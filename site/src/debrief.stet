@@ -2,7 +2,7 @@
 import ./close_calls { close_call, finding }
 import ./cue { cue, late_call }
 import ./delays { Holdup, cue_giver, holdups, own_lateness }
-import ./drill { Station, Step, StepId }
+import ./drill { Station, StationId, Step, StepId }
 import ./judge { Doubt, Mistake, judge, nobody_is_blamed_for_what_they_could_not_help }
 import ./session { Session }
 import ./verdict { Gap }
@@ -27,8 +27,19 @@ pub data Debrief {
 }
 
 pub fn debrief(session: Session, station: Station) -> Debrief {
-  spec own = session.drill.steps_of(station.id)
   claim if session.stand_ins.has(station.id) {
+    result.verdict is none
+  } else {
+    result.verdict == verdict(session.drill, session.record, station.id)
+  }
+
+  debrief_given(session, station, session.stand_ins.has(station.id))
+}
+
+// Nothing from here on reads who else stands in, so that can't change a debrief.
+fn debrief_given(session: Session, station: Station, is_stand_in: Bool) -> Debrief {
+  spec own = session.drill.steps_of(station.id)
+  claim if is_stand_in {
     result.verdict is none and result.summary == "Not assessed."
   } else {
     result.verdict == verdict(session.drill, session.record, station.id)
@@ -56,19 +67,14 @@ pub fn debrief(session: Session, station: Station) -> Debrief {
     }
   }
 
-  why: Reason? = if session.stand_ins.has(station.id) {
-    none
-  } else {
-    reason(session.drill, session.record, station.id)
-  }
-
+  why: Reason? = if is_stand_in { none } else { reason(session.drill, session.record, station.id) }
   var report = Debrief {
     station,
     name: session.name_at(station.id),
     verdict: why?.verdict,
     summary: why.map(it => summary(session, station, it)) else "Not assessed.",
     caused: effects_on_colleagues(session, station),
-    close_calls: close_call_points(session, station),
+    close_calls: close_call_points(session, station, is_stand_in),
   }
 
   for holdup in holdups(session.drill, session.record, station.id) {
@@ -164,24 +170,24 @@ pub fn mistake_text(session: Session, step: Step, mistake: Mistake) -> Text {
   }
 }
 
-fn close_call_points(session: Session, station: Station) -> List<Point> {
+fn close_call_points(session: Session, station: Station, is_stand_in: Bool) -> List<Point> {
   claim result.map(point => point.step) == session.drill.steps_of(station.id)
     .filter(step => close_call(session.drill, session.record, step) is not none)
 
   var points = List<Point>()
   for step in session.drill.steps_of(station.id) {
     close = close_call(session.drill, session.record, step) else continue
-    points.push(Point { step, text: close_call_text(session, step, close.mistake) })
+    points.push(Point { step, text: close_call_text(session, step, close.mistake, is_stand_in) })
   }
 
   points
 }
 
-fn close_call_text(session: Session, step: Step, mistake: Mistake) -> Text {
+fn close_call_text(session: Session, step: Step, mistake: Mistake, is_stand_in: Bool) -> Text {
   sentence = mistake_text(session, step, mistake)
   match session.record.rulings.get(step.id) {
     some(ruling) => "{sentence} Assessor's ruling: {ruling.label}."
-    none if session.stand_ins.has(step.station) => "{sentence} Needs no ruling."
+    none if is_stand_in => "{sentence} Needs no ruling."
     none => "{sentence} Needs a ruling."
   }
 }
@@ -265,6 +271,19 @@ pub proof fn only_own_mistakes_are_blamed(session: Session, station: Station, po
     nobody_is_blamed_for_what_they_could_not_help(
       session.drill, session.record, waiting, point.step,
     )
+  }
+}
+
+// A trainee's result and debrief are the same whoever else stands in.
+pub proof fn a_stand_in_changes_no_trainees_debrief(
+  session: Session,
+  stand_ins: Set<StationId>,
+  station: Station,
+) {
+  require not session.stand_ins.has(station.id) and not stand_ins.has(station.id)
+
+  claim if debrief(session, station) returns report {
+    debrief(Session { ..session, stand_ins }, station) == report
   }
 }
 

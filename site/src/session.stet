@@ -32,6 +32,10 @@ pub fn Session.name_at(self, station: StationId) -> Text {
   if name.is_empty() { @drill.station_name(station) } else { name }
 }
 
+spec fn has_a_trainee(stations: [Station], stand_ins: Set<StationId>) -> Bool {
+  any station in stations { not stand_ins.has(station.id) }
+}
+
 // Whether another station has a trainee, since one of them must.
 pub fn can_stand_in(stations: [Station], stand_ins: Set<StationId>, station: StationId) -> Bool {
   stations.any(other => other.id != station and not stand_ins.has(other.id))
@@ -40,6 +44,8 @@ pub fn can_stand_in(stations: [Station], stand_ins: Set<StationId>, station: Sta
 // The ticks that hold for these stations, though they may have been made for another drill's. If
 // all are ticked, the last to be is a trainee.
 pub fn stand_ins_among(stations: [Station], ticked: Set<StationId>) -> Set<StationId> {
+  claim stations.is_empty() or has_a_trainee(stations, result)
+
   var stand_ins = Set<StationId>()
   for id in ticked {
     if stations.any(station => station.id == id) and can_stand_in(stations, stand_ins, id) {
@@ -51,6 +57,22 @@ pub fn stand_ins_among(stations: [Station], ticked: Set<StationId>) -> Set<Stati
 }
 
 pub fn Session.set_stand_in(edit self, station: StationId, is_stand_in: Bool) {
+  // Nothing changes but this station's tick, so unticking it leaves no trace.
+  claim identical(self, Session { ..old self, stand_ins: @stand_ins })
+  claim every other: StationId {
+    other == station or @stand_ins.has(other) == (old @stand_ins).has(other)
+  }
+
+  // A tick is refused only for the last trainee.
+  spec is_last = every other in (old @drill).stations {
+    other.id == station or (old @stand_ins).has(other.id)
+  }
+
+  claim if has_a_trainee(@drill.stations, old @stand_ins) {
+    has_a_trainee(@drill.stations, @stand_ins)
+      and @stand_ins.has(station) == (is_stand_in and not is_last)
+  }
+
   if not is_stand_in {
     @stand_ins.swap_remove(station)
   } else if can_stand_in(@drill.stations, @stand_ins, station) {
@@ -60,6 +82,8 @@ pub fn Session.set_stand_in(edit self, station: StationId, is_stand_in: Bool) {
 
 // A stand-in gets no result.
 pub fn Session.verdict_at(self, station: StationId) -> Verdict? {
+  claim (result is none) == @stand_ins.has(station)
+
   if @stand_ins.has(station) { none } else { verdict(@drill, @record, station) }
 }
 

@@ -248,6 +248,51 @@ pub proof fn a_ruling_changes_no_other_trainees_result(
   count_same(own, step => is_mistake(plan, other, step), step => is_mistake(plan, record, step))
 }
 
+// Whether a step is a stand-in's, and has no mark though it needs one, or is critical and unseen.
+spec fn is_stand_ins_gap(
+  plan: Plan,
+  record: Record,
+  stand_ins: Set<StationId>,
+  step: Step,
+) -> Bool {
+  stand_ins.has(step.station)
+    and ((not record.marks.has(step.id) and needs_a_mark(plan, record, step))
+      or (step.is_critical and is_unseen(record, step)))
+}
+
+spec fn is_stand_ins_critical_omission(
+  record: Record,
+  stand_ins: Set<StationId>,
+  step: Step,
+) -> Bool {
+  stand_ins.has(step.station) and step.is_critical and was_left_out(record, step)
+}
+
+// Nothing that a stand-in was seen to do keeps the crew from passing, whatever is ruled on it.
+pub proof fn a_stand_in_holds_the_crew_back_only_by_a_gap_or_an_omission(
+  plan: Plan,
+  record: Record,
+  stand_ins: Set<StationId>,
+) {
+  spec gap = stand_in_gap(plan, record, stand_ins)
+  spec is_unfinished = any step in plan.steps { is_stand_ins_gap(plan, record, stand_ins, step) }
+  claim (gap is some(:critical_unseen | :record_unfinished)) == is_unfinished
+  claim is_unfinished
+    or (gap is none)
+      == (every step in plan.steps { not is_stand_ins_critical_omission(record, stand_ins, step) })
+
+  claim is_unfinished
+    or (gap is some(:critical_left_out)) == (any step in plan.steps {
+      is_stand_ins_critical_omission(record, stand_ins, step)
+        and finding(plan, record, step) is :mistake(_)
+    })
+
+  prove every step in plan.steps {
+    (finding(plan, record, step) is :doubt(:unmarked))
+      == (not record.marks.has(step.id) and needs_a_mark(plan, record, step))
+  }
+}
+
 // The limit covers everybody's actions, and one right on it is in time. With no stand-ins, only the
 // trainees' results and the limit are left in this.
 pub proof fn the_crew_passes_if_every_trainee_does_within_the_limit(
@@ -267,29 +312,42 @@ pub proof fn the_crew_passes_if_every_trainee_does_within_the_limit(
     not stand_ins.has(station.id) and verdict(plan, record, station.id) is :incomplete
   }
 
-  spec stand_ins_are_marked = every step in plan.steps {
-    if stand_ins.has(step.station) {
-      (record.marks.has(step.id) or not needs_a_mark(plan, record, step))
-        and not (step.is_critical and is_unseen(record, step))
+  spec gap = stand_in_gap(plan, record, stand_ins)
+  spec given = crew_verdict(plan, record, stand_ins)
+  claim (given is :pass) == (is_in_time and trainees_pass and gap is none)
+  claim (given is :incomplete)
+    == (a_trainee_is_incomplete
+      or gap is some(:critical_unseen | :record_unfinished)
+      or (is_in_time and trainees_pass and gap is some(:critical_excused)))
+}
+
+// Ticking somebody can't cost a crew its pass.
+pub proof fn a_crew_that_passes_still_does_with_stand_ins(
+  plan: Plan,
+  record: Record,
+  stand_ins: Set<StationId>,
+) {
+  require every step in plan.steps { plan.stations.any(station => station.id == step.station) }
+  require crew_verdict(plan, record, Set()) is :pass
+
+  claim crew_verdict(plan, record, stand_ins) is :pass
+
+  the_crew_passes_if_every_trainee_does_within_the_limit(plan, record, Set())
+  prove every step in plan.steps { verdict(plan, record, step.station) is :pass }
+  prove every step in plan.steps { not is_stand_ins_gap(plan, record, stand_ins, step) } by {
+    a_gap_in_the_record_leaves_the_result_incomplete(plan, record, step.station)
+  }
+
+  prove every step in plan.steps {
+    not is_stand_ins_critical_omission(record, stand_ins, step)
+  } by {
+    if is_stand_ins_critical_omission(record, stand_ins, step) {
+      an_undone_critical_step_never_passes(plan, record, stand_ins, step)
     }
   }
 
-  spec undone = plan.steps.filter(step => {
-    stand_ins.has(step.station) and step.is_critical and was_left_out(record, step)
-  })
-
-  claim crew_verdict(plan, record, stand_ins)
-    == if a_trainee_is_incomplete or not stand_ins_are_marked {
-      Verdict.incomplete
-    } else if not trainees_pass or not is_in_time {
-      Verdict.not_passed
-    } else if undone.is_empty() {
-      Verdict.pass
-    } else if undone.any(step => judge(plan, record, step) is :mistake(_)) {
-      Verdict.not_passed
-    } else {
-      Verdict.incomplete
-    }
+  a_stand_in_holds_the_crew_back_only_by_a_gap_or_an_omission(plan, record, stand_ins)
+  the_crew_passes_if_every_trainee_does_within_the_limit(plan, record, stand_ins)
 }
 
 pub proof fn the_crews_limit_fails_no_one_trainee(

@@ -2,7 +2,12 @@
 import ../drill { Station, StationId }
 import ../session { can_stand_in }
 
-pub view StandInBox(stations: [Station], stand_ins: Set<StationId>, station: Station, on.tick: Bool) {
+pub view StandInBox(
+  stations: [Station],
+  stand_ins: Set<StationId>,
+  station: Station,
+  on.tick: Bool,
+) {
   is_ticked = stand_ins.has(station.id)
   is_last_trainee = not is_ticked and not can_stand_in(stations, stand_ins, station.id)
 
