@@ -333,7 +333,6 @@ pub proof fn a_crew_that_passes_still_does_with_stand_ins(
   claim crew_verdict(plan, record, stand_ins) is :pass
 
   the_crew_passes_if_every_trainee_does_within_the_limit(plan, record, Set())
-  prove every step in plan.steps { verdict(plan, record, step.station) is :pass }
   prove every step in plan.steps { not is_stand_ins_gap(plan, record, stand_ins, step) } by {
     a_gap_in_the_record_leaves_the_result_incomplete(plan, record, step.station)
   }
