@@ -9,13 +9,15 @@ sample drills are made up, and aren't any airline's procedures.
 
 ## Using it
 
-1. Pick a drill, name the crew and open the tap sheet. Or choose **See an example debrief**.
+1. Pick a drill, name the crew and open the tap sheet. Tick **Stand-in** for anybody who isn't being
+   assessed. Or choose **See an example debrief**.
 2. Press **Start drill**. Tap each action as it happens, or its crossed eye if you couldn't see. Tap
    a complication as you announce it. These can be tapped with several fingers at once, but Clear, Undo
    and Stop take just one, so that a resting thumb can't set them off.
 3. Press **Stop**. Mark what's left as not done or unseen, and tap anything whose time needs correcting.
    Tap each close call, which is a mistake that may only be your tap, and rule on it.
-4. Open the **Debrief**. Each trainee has a tab, which can take a note and be printed.
+4. Open the **Debrief**. Each trainee has a tab, which can take a note and be printed. The name and
+   **Stand-in** can be changed there too.
 
 Under **Drills** you can edit the stations, actions, deadlines, complications and tap margin, and export
 or import a drill. A name or a limit is saved when you press Enter, leave its field or go Back. A reload in
@@ -152,8 +154,9 @@ These come ahead of all the rules above, in which a stand-in is otherwise treate
   passed, it's *not passed* if such an omission is the stand-in's own mistake, and incomplete if not. One
   that a call has forbidden isn't required, even if it was overdue.
 - Where one of those two rules applies, the crew's result says so.
-- A stand-in's close call needs no ruling, and no ruling on it changes any result. It can still be given
-  one, and its lateness passes on a delay only once it's ruled their mistake.
+- A stand-in's close call needs no ruling, and no ruling on it changes any result. Their debrief says "Needs
+  no ruling". It can still be given one, and its lateness passes on a delay only once it's ruled their
+  mistake.
 
 ## What's proved
 
@@ -220,25 +223,34 @@ judgments above:
   kind of mistake and the same lateness. The rest of when it's kept or dropped is only tested.
 
 **The results,** which count each close call by its ruling, in
-[promises/results.stet](site/src/promises/results.stet):
+[promises/results.stet](site/src/promises/results.stet). A trainee here is anybody but a stand-in:
 
 - An unseen critical action makes its trainee's result, and the crew's, incomplete, whatever is ruled. So
-  does an action that needs a mark and has none, and so does a close call that has no ruling.
+  does an action that needs a mark and has none, and so does a trainee's close call that has no ruling.
+  The first two leave the crew incomplete even if the action is a stand-in's.
 - Apart from that, a trainee is *not passed* exactly when they made a critical mistake, or more minor ones
   than the drill allows. Otherwise they pass if they were seen to do something and each critical action
   is correct or wasn't needed, and are incomplete if not.
 - A required critical action that wasn't done never yields a pass, for its trainee or for the crew,
-  whatever the excuse. A trainee who passes was seen to do each one, in order. That's at its recorded
-  time, or at one within the margin if the tap was ruled to be off.
-- The crew passes exactly when every trainee does and no action came after the limit. It's incomplete
-  exactly when a trainee is. The limit changes no trainee's own result.
+  whatever the excuse, and even if it's a stand-in's. A trainee who passes was seen to do each one, in
+  order. That's at its recorded time, or at one within the margin if the tap was ruled to be off.
+- The crew passes exactly when every trainee does, nobody's action came after the limit, and no stand-in
+  has an unseen critical action, a missing mark or a required critical action that wasn't done. The limit
+  changes no trainee's own result.
+- The crew is incomplete exactly when a trainee is, or a stand-in has an unseen critical action or a missing
+  mark, or all that keeps it from passing is a stand-in's omissions, none of them their own mistake.
+- A crew that passes with no stand-ins still passes whoever is ticked.
 - A ruling changes no other trainee's result.
 
 **Elsewhere,** beside the code:
 
-- A debrief gives that result, and lists exactly the trainee's own mistakes as theirs, and exactly their
-  close calls as such. Each action that counts neither way is listed as passed on if a colleague is named,
-  and otherwise as not judged.
+- A stand-in's debrief has no result, and its summary is "Not assessed." A trainee's whole debrief, with its
+  result and its sentences, is the same whoever else stands in. The chart and the table aren't part of that.
+- Ticking or unticking a stand-in on their tab changes nothing else that's saved, and is refused exactly
+  when it would leave no trainee. The ticks under **New assessment** always leave one too.
+- A trainee's debrief gives their result. Any debrief lists exactly their own mistakes as theirs, and
+  exactly their close calls as such. Each action that counts neither way is listed as passed on if a
+  colleague is named, and otherwise as not judged.
 - A delay is put down only to colleagues' actions that were found late, and by the time that was found. A
   close call is found late only if it's ruled a mistake.
 - A trainee is told of an effect on colleagues only for a mistake of their own: a late action, or a named
@@ -259,7 +271,9 @@ imported or loaded. It's proved that a drill which passes has no circle.
 - That every tap, call and correction drops just the rulings that it should, and that Undo brings them back.
 - The debrief's sentences and the times in them, and the counts of actions that weren't done and of close
   calls that were put down to the taps.
-- That drills, files and assessments from before there was a margin still open.
+- That drills, files and assessments from before there was a margin, or stand-ins, still open.
+- That the page shows "Stand-in" in place of a result, and leaves stand-ins out of *Passed* and of the
+  hint's count of close calls, and which ticks are kept when the drill is changed.
 - Editing a drill, going Back, the stopwatch, saving, saved drills that can't be read, two tabs or two
   fingers at once, and all that the page shows. Page tests read back the tiles, the debriefs, the tables
   and the chart.
