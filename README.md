@@ -238,7 +238,7 @@ judgments above:
   has an unseen critical action, a missing mark or a required critical action that wasn't done. The limit
   changes no trainee's own result.
 - The crew is incomplete exactly when a trainee is, or a stand-in has an unseen critical action or a missing
-  mark, or all that keeps it from passing is a stand-in's omissions, none of them their own mistake.
+  mark, or all that keeps it from passing is stand-ins' critical omissions, none of them an own mistake.
 - A crew that passes with no stand-ins still passes whoever is ticked.
 - A ruling changes no other trainee's result.
 
