@@ -160,9 +160,13 @@ These come ahead of all the rules above, in which a stand-in is otherwise treate
 
 ## What's proved
 
-These hold for every drill and every record. They say what's answered, and not that the page never
-panics. The terms that they use, such as *cue*, are defined from the marks and calls alone, in
-[facts.stet](site/src/facts.stet).
+These hold for every drill and every record, which is an assessment's marks, calls and rulings. They're
+about the rules' answers. That your taps and ticks reach the rules, and that the page shows what they
+answer, is only tested. Nor is it proved that the page never panics.
+
+An action's *cue* is the last thing that it waits for, or else the start. An *omission* is a required
+action that's marked not done. [facts.stet](site/src/facts.stet) defines such terms from the marks and
+calls alone.
 
 **Each action, at its recorded time,** in [promises.stet](site/src/promises.stet):
 
@@ -173,9 +177,8 @@ panics. The terms that they use, such as *cue*, are defined from the marks and c
   ahead of an action whose mark shows that it was still to do. Otherwise it can't be judged.
 - An action that's unseen or has no mark is never a mistake, and never correct. Nor is one that wasn't
   required and wasn't done, unless it was overdue when it was forbidden.
-- Once an action's time has been up while the calls allowed it, it needs a mark, and marked not done it's
-  the trainee's own mistake, whatever is called afterward. Nothing below excuses one that was overdue at a
-  call.
+- If an action's deadline passes before any call forbids it, it needs a mark. Marked not done, it's the
+  trainee's own mistake, whatever is called afterward.
 - An accepted action is late exactly when it takes longer than it's allowed from its cue, and by exactly
   the excess. That holds whether the cue was the start, a call, the trainee's own action or a
   colleague's. Otherwise it's correct, unless it would be late had an unseen action been done early. One
@@ -184,10 +187,9 @@ panics. The terms that they use, such as *cue*, are defined from the marks and c
   late that action was. This leaves out an action that was itself forbidden or not called for.
 - An action that waits for a response, and has a deadline, isn't late if it's done within that time of the
   response's call. Nor is leaving it out a mistake if the clock is stopped sooner.
-- Take a required action that's marked not done, and whose cue has a time in the record. It's excused if
-  the clock was stopped before its deadline, or less than 15.0 s after the cue if it has none. Otherwise
-  it's the trainee's own mistake. The same goes for one that waited only for responses that were never
-  called for, with 15.0 s from the start.
+- An omission whose cue has a time is excused if the clock was stopped before its deadline, or less than
+  15.0 s after the cue if it has none. Otherwise it's the trainee's own mistake. The same goes for one that
+  waited only for responses that were never called for, with 15.0 s from the start.
 
 **An omission that was still waiting,** directly or through other actions that aren't known to be done,
 mostly in [promises/blame.stet](site/src/promises/blame.stet):
@@ -205,8 +207,9 @@ mostly in [promises/blame.stet](site/src/promises/blame.stet):
   left for it or for an omission that it waited for. An action that's said to have no time is an unseen or
   unmarked one that it waited for.
 
-What's said of time left takes it that nothing is timed after the clock stopped. Taps, calls, Stop and
-Undo are proved to keep that, and the dialog for correcting a time is only tested.
+No excuse in these two lists applies to an action that was already overdue when a call forbade it, or gave
+it a response to wait for. The excuses for time left also assume that nothing is timed after the stop.
+That's proved of taps, calls, Stop and Undo, and only tested of a corrected time.
 
 **Close calls,** in [promises/rulings.stet](site/src/promises/rulings.stet). These are in terms of the
 judgments above:
@@ -214,13 +217,14 @@ judgments above:
 - An action is a close call exactly when it was done, and is a mistake, but wouldn't be with its mark moved
   to some other time within the margin.
 - With no ruling, or *Can't say*, it counts neither way, and with *Trainee's mistake* it's that mistake.
-  With *My tap was off* it's correct if it would be at any time in the margin. Otherwise it can't be
+  With *My tap was off* it's correct if it would be at some time in the margin. Otherwise it can't be
   judged, for a reason that it would have at one of them.
 - Any other action counts just as it's judged, whatever is ruled. So no ruling lifts an omission or a
   mistake that's beyond the margin, and a margin of 0 changes nothing. Nor does a ruling ever make a
   mistake that the recorded times don't show.
-- A ruling is kept through a change only if the action is still a close call, with the same time, the same
-  kind of mistake and the same lateness. The rest of when it's kept or dropped is only tested.
+- The check that follows a change keeps a ruling only if the action is still a close call, with the same
+  time, kind of mistake and lateness. That every change is checked, and the rest of when a ruling is
+  dropped, is only tested.
 
 **The results,** which count each close call by its ruling, in
 [promises/results.stet](site/src/promises/results.stet). A trainee here is anybody but a stand-in:
@@ -237,8 +241,8 @@ judgments above:
 - The crew passes exactly when every trainee does, nobody's action came after the limit, and no stand-in
   has an unseen critical action, a missing mark or a required critical action that wasn't done. The limit
   changes no trainee's own result.
-- The crew is incomplete exactly when a trainee is, or a stand-in has an unseen critical action or a missing
-  mark, or all that keeps it from passing is stand-ins' critical omissions, none of them an own mistake.
+- The crew is incomplete in just three cases. A trainee is incomplete. Or a stand-in has an unseen critical
+  action or a missing mark. Or it would pass but for stand-ins' critical omissions, and all are excused.
 - A crew that passes with no stand-ins still passes whoever is ticked.
 - A ruling changes no other trainee's result.
 
@@ -247,18 +251,20 @@ judgments above:
 - A stand-in's debrief has no result, and its summary is "Not assessed." A trainee's whole debrief, with its
   result and its sentences, is the same whoever else stands in. The chart and the table aren't part of that.
 - Ticking or unticking a stand-in on their tab changes nothing else that's saved, and is refused exactly
-  when it would leave no trainee. The ticks under **New assessment** always leave one too.
+  when it would leave no trainee.
+- The ticks under **New assessment** always leave a trainee. It isn't proved that they're the ones you made.
 - A trainee's debrief gives their result. Any debrief lists exactly their own mistakes as theirs, and
   exactly their close calls as such. Each action that counts neither way is listed as passed on if a
   colleague is named, and otherwise as not judged.
-- A delay is put down only to colleagues' actions that were found late, and by the time that was found. A
-  close call is found late only if it's ruled a mistake.
+- An action that's named for a delay is a colleague's, and was late by the amount given. A close call
+  counts as late only if it's ruled a mistake. It isn't proved that the action is what held anybody up, or
+  for how long.
 - A trainee is told of an effect on colleagues only for a mistake of their own: a late action, or a named
   omission.
 - A second tap or call doesn't move the first, and giving a ruling changes no mark, call or other ruling.
 
-That a drill has no circle of dependencies and no missing parts is checked whenever one is edited,
-imported or loaded. It's proved that a drill which passes has no circle.
+Whenever a drill is edited, imported or loaded, it's checked for missing parts, and for actions that wait
+for each other in a circle. It's proved that this check lets no circle through.
 
 ## What's only tested
 
