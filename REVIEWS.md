@@ -75,3 +75,60 @@ run of Land evacuation.
   the next trainee by 15.1 s, and the first is told of no effect.
 - **A saved assessment that can't be read just vanishes.** I cut one short by hand. There's no warning, as there
   is for drills, and its address says "There's no such assessment".
+
+## 2027-01-09, at 6b55ae8
+
+The code hasn't changed since the review above, so its three bugs are still open. I left the rules' results
+to it, and tried what happens around the released page in Chromium: a frozen tab, switching away in mid-drill,
+Resume, a changed clock, a killed browser, a real storage limit, no network, plain HTTP, decimal commas, an
+input method, a long note printed to PDF, odd addresses, drill files with odd encodings and ids, controls that
+move under a double tap, a resting thumb and fourteen screen sizes. Touch was emulated, and time was skipped by
+moving the page's clock. I found two bugs.
+
+### Bugs, worst first
+
+**1. Looking at an old tab wipes a finished assessment.**
+
+- *Input:* Start Land evacuation, and tap "Order evacuation" at 3.0. Leave that tab, open the page in a new one,
+  and pick the running assessment from the list. Let the browser freeze the first tab, as it may to save power.
+  In the second, finish TICKET.md's run with no stand-in, and write a note for Ben. The list says "4 of 4" and
+  Pass. More than an hour after the start, switch to the first tab, and touch nothing. I froze it with DevTools'
+  `Page.setWebLifecycleState`, and woke it with `Target.activateTarget`, which brings it to the front.
+- *Right answer:* The first tab shows the finished record, and nothing saved changes. That's what happens if it
+  wasn't frozen, or is woken within the hour.
+- *What it did:* It showed "3600.0 of 90 s" and "17 actions need a mark.", and saved that. The 17 later taps and
+  the note are gone from both tabs, also after a reload, and the list says "0 of 4" and Incomplete. There's no
+  warning, and Undo is disabled. This happened all six times that I tried it. If the assessment was deleted in
+  between, it comes back in that state.
+
+**2. The screen is no longer kept on once you've switched away from a drill.**
+
+- *Input:* Start a drill, minimize the window, and bring it back while the clock is still running.
+- *Right answer:* The screen is kept on until Stop. README.md speaks of "keeping the screen on during a drill",
+  and the ticket's run has 48 s with no tap, in which a tablet could lock.
+- *What it did:* The browser released the page's wake lock when it was hidden, and the page didn't ask for
+  another. I saw this by logging its requests, and not on a real device.
+
+### For the owner to decide
+
+I saw each of these, and none is in the list above.
+
+- **Resume can change a finished result for good.** It's beside Debrief, asks nothing, and isn't in README.md.
+  In Galley oven fire, do all in time but Ben's "Move passengers" and "Update flight deck", with "Declare fire
+  out" at 55.0. Stop at 60.0 and choose *All not done*: everybody passes. Press Resume, and Stop 2 s later. Ben
+  and the crew are Not passed. Undo doesn't take it back, and the stop's time can't be corrected, which also
+  matters if you forget to press Stop.
+- **A pause leaves no trace.** Stop Land evacuation at 70.0, and resume 20 s later while the crew carries on. They
+  finish after 104 s, and Pass with "Last action at 84.2 s, within the 90 s limit."
+- **If the device's clock is set back in mid-drill, anything passes.** I set it back two minutes at 3.0, and tapped
+  the rest in reverse order, 6 s apart. The stopwatch stood still, every tap was recorded at 3.0, and everybody
+  passed with no warning.
+- **Two close calls can add up to more than the margin.** With the order at 3.0, Chloe's "Check outside" is at 12.0
+  and her "Open door" at 23.0. Rule *My tap was off* on both, and she passes. But a check that was on time makes
+  the door due by 17.0, which is 6.0 s before its tap.
+- **A thumb that's holding the tablet can announce a complication.** One that rested on the edge of "R1 blocked"
+  for 5 s called it on lifting, which forbade Ben's door.
+- **On a short screen, the names scroll away.** At 844 by 390, scrolling down to "Open door" leaves four columns of
+  like tiles, with nothing to say whose each is.
+- **An imported drill looks just like one of the same name.** After importing a Land evacuation with a limit of
+  60, "New assessment" offers "Land evacuation" twice.
