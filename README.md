@@ -103,6 +103,8 @@ Serve site/dist at the top of a site, with index.html for any address that isn't
   the drill as it ran when that wasn't called, so an action that waited only for its responses loses its
   deadline.
 - A drill has one to six stations, and the clock stops by itself after an hour.
+- Looking at an assessment saves nothing, in any tab. So the stop at an hour is worked out from the time,
+  and is saved only with your next change.
 
 ### Close calls
 

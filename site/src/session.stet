@@ -114,6 +114,15 @@ pub fn Session.stop(edit self, now: Moment) {
   @stopwatch = :stopped
 }
 
+// Whether the stopwatch has been left running for its whole hour.
+pub fn Session.is_forgotten(self, now: Moment) -> Bool {
+  @is_running() and @elapsed(now) == max_time
+}
+
+pub fn Session.stop_if_forgotten(edit self, now: Moment) {
+  if @is_forgotten(now) { @stop(now) }
+}
+
 pub fn Session.tap(edit self, step: StepId, now: Moment) {
   claim if fits_the_clock(old @record) { fits_the_clock(@record) }
 

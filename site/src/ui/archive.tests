@@ -2,8 +2,10 @@ import json
 import test_tabs { BrowserTab, css, open_tab, role, wait }
 import time
 import ../clean_run { run }
+import ../drill { StationId, StepId }
+import ../record { Record }
 import ../session { Stopwatch }
-import ../steps { note, open_saved, start_drill }
+import ../steps { click_all, note, open_saved, open_session, start_drill }
 
 with test_tabs
 
@@ -26,9 +28,6 @@ test "a tab that finds its stopwatch past the hour shows it stopped, and saves n
   expect before is not none and saved(tab, id) == before
 }
 
-type Look = at_sheet | at_debrief | at_list | reload | switch_away | linger
-type Looks = List<Look> where it.size <= 5
-
 // How long the stopwatch has been running, if it is.
 type Age = not_started | seconds | nearly_an_hour | hours | stopped
 
@@ -44,28 +43,61 @@ fn stopwatch_of(age: Age) -> Stopwatch {
   }
 }
 
-// Any tab's copy may be old, so only the assessor's own changes may be saved.
-test "looking at an assessment saves nothing, on any screen and at any time" (
-  age: Age,
-  looks: Looks,
-) {
-  // The page would save it without the space.
-  text = json.encode(Session { ..run(), stopwatch: stopwatch_of(age) }) + " "
-  tab = open_saved(text.bytes)
-  for look in looks + [Look.linger] {
-    match look {
-      :at_sheet => tab.visit("/sheet/saved")
-      :at_debrief => tab.visit("/debrief/saved")
-      :at_list => tab.visit("/")
-      :reload => tab.reload()
-      :switch_away => {
-        tab.hide()
-        wait(2s)
-        tab.show()
-      }
-      :linger => wait(2s)
-    }
+fn aged(age: Age) -> Session { Session { ..run(), stopwatch: stopwatch_of(age) } }
 
-    expect saved(tab, "saved") == text
-  }
+test "the hour stops a stopwatch on every screen, and the record can then be corrected" {
+  sheet = open_session(aged(:nearly_an_hour))
+  (list, debrief) = (open_tab("/"), open_tab("/debrief/saved"))
+  expect sheet.is_visible("Stop") and list.is_visible("Running")
+
+  wait(2s)
+  expect sheet.is_visible("Resume") and list.is_visible("4 of 4")
+  expect debrief.texts(css(".crew-result .verdict")) == ["Pass"]
+
+  click_all(sheet, ["Resume", "Amara: Order crew out", "Not done"])
+  sheet.reload()
+  expect sheet.texts(role(:timer)) == ["3600.0 of 90 s"]
+  expect note(sheet, "Amara: Order crew out") == "Not done"
+}
+
+test "an old tab shows what became of its assessment, once it hears" {
+  tab = open_session(Session { ..aged(:hours), record: Record {} })
+  expect tab.texts(role(:timer)) == ["3600.0 of 90 s"]
+
+  var finished =
+    run(changes: [(StepId(21), :done(700)), (StepId(23), :done(720)), (StepId(24), :done(740))])
+  finished.record.length = 750
+  finished.notes[StationId(2)] = "Good voice."
+  tab.store_file("sessions/saved", json.encode(finished).bytes)
+  wait(1s)
+  expect tab.texts(role(:timer)) == ["75.0 of 90 s"]
+  expect tab.has_text(css(".hint"), "The record is finished.")
+  tab.visit("/")
+  expect tab.is_visible("4 of 4") and tab.texts(css(".verdict")) == ["Pass"]
+  tab.visit("/debrief/saved?trainee=2")
+  expect tab.value("Assessor's note") == "Good voice."
+
+  tab.store_file("sessions/saved", json.encode(aged(:hours)).bytes)
+  tab.visit("/sheet/saved")
+  tab.store_file("sessions/saved", none)
+  wait(1s)
+  expect tab.texts(css("h1")) == ["There's no such assessment"] and saved(tab, "saved") is none
+}
+
+// Any tab's copy may be old, so only the assessor's own changes may be saved.
+test "looking at an assessment saves nothing, on any screen and at any time" {
+  set_time_limit(120s)
+
+  // The page would save it without the space.
+  text = json.encode(aged(Age.all[each(0..Age.all.size)])) + " "
+  tab = open_saved(text.bytes)
+  tab.visit(each("/sheet/saved", "/debrief/saved", "/debrief/saved?trainee=2", "/"))
+  wait(2s)
+  tab.hide()
+  wait(2s)
+  tab.show()
+  tab.reload()
+  tab.back()
+  wait(2s)
+  expect saved(tab, "saved") == text
 }

@@ -27,7 +27,7 @@ view Home(edit drill: Text = "") at "/" in Frame {
           "Tap each action as it happens, and call complications as you please. "
           "The debrief tells a trainee's own mistakes from delays that a colleague passed on."
         </p>
-        <button class="example" on.click={router.push("/debrief/{archive.add_example()}")}>
+        <button class="example" on.click={router.push("/debrief/{await archive.add_example()}")}>
           <Icon name={icons.chart_gantt}/>"See an example debrief"
         </button>
       </div>

@@ -4,7 +4,7 @@ import extra/undo
 import widgets/shortcuts
 import widgets/tooltips
 import ../drill { Complication, Step }
-import ../record { Record, max_time }
+import ../record { Record }
 import ../session { Session }
 import ./archive
 import ./call_bar { CallBar }
@@ -39,7 +39,6 @@ view Sheet(id: Text, session: Session) {
 
     loop {
       @now = Clock.now()
-      if @shown.record.length == max_time { stop() }
       await sleep(100ms)
     }
   }
