@@ -1,5 +1,6 @@
 import ./fixtures { ana, ben, cat, drill_of, fire, record_of, step }
 import ./rehearsal { banned_at, beat, draw_scripts, is_out_of_time, play, record_of_play }
+import ./verdict { crew_verdict, verdict }
 
 fn outcomes(steps: List<Step>, record: Record) -> List<Outcome> {
   plan = drill_of(steps)
@@ -53,6 +54,27 @@ test "a trainee's own omission excuses nothing, even by way of a colleague" {
   steps: List<Step> = [step(1, ana), step(2, ben, after: [1]), step(3, ana, after: [2])]
   expect outcomes(steps, record_of([:missed, :missed, :missed]))
     == [:mistake(:missed), :doubt(:blocked(StepId(1))), :mistake(:missed)]
+}
+
+// Ben's report was due at 6.0 s, unless the call comes by then and gives it an answer to wait for.
+test "nor does one that was overdue before a call" {
+  steps: List<Step> = [
+    step(1, ana, condition: :if_called(fire)),
+    step(2, ben),
+    step(3, ben, after: [1, 2], within: 5),
+    step(4, ben, after: [3], is_critical: true),
+  ]
+  var plan = drill_of(steps)
+  plan.stations.retain(station => station.id != cat)
+
+  overdue = record_of([:done(720), :done(10), :missed, :missed], fire_at: 700, length: 750)
+  expect outcomes(steps, overdue)[2..] == [:mistake(:missed), :mistake(:missed)]
+  expect [ana, ben].map(who => verdict(plan, overdue, who)) == [:pass, :not_passed]
+  expect crew_verdict(plan, overdue, Set()) == :not_passed
+
+  in_time = record_of([:done(80), :done(10), :missed, :missed], fire_at: 60, length: 110)
+  expect outcomes(steps, in_time)[2..] == [:doubt(:cut_short), :doubt(:cut_short)]
+  expect verdict(plan, in_time, ben) == :incomplete
 }
 
 test "an omission that somebody went past no longer excuses the next step" {
