@@ -133,7 +133,8 @@ pub proof fn what_waited_for_an_excused_step_is_excused(
 }
 
 // An omission is let off only for a reason that's in the record: time was left, for this step or
-// one that it waited for, or it waited for a colleague, or for a step that wasn't seen.
+// one that it waited for and that wasn't overdue, or it waited for a colleague, or for a step that
+// wasn't seen.
 pub proof fn no_omission_is_excused_without_cause(plan: Drill, record: Record, step: Step) {
   require was_left_out(record, step) and fits_the_clock(record)
 
@@ -142,7 +143,7 @@ pub proof fn no_omission_is_excused_without_cause(plan: Drill, record: Record, s
   claim if outcome is :doubt(:cut_short) {
     any link: Step {
       (link == step or waited_for(plan.steps, record, step, link))
-        and was_left_out(record, link)
+        and is_open_to_excuse(plan, record, link)
         and had_time_left(plan, record, link)
     }
   }
@@ -161,4 +162,20 @@ pub proof fn no_omission_is_excused_without_cause(plan: Drill, record: Record, s
   } by {
     time_left_is_in_the_record(plan, record, link)
   }
+}
+
+// An omission that had no time left is a mistake, if all that it waited for are its trainee's own.
+pub proof fn a_trainees_own_omissions_excuse_nothing(plan: Drill, record: Record, step: Step) {
+  require was_left_out(record, step) and fits_the_clock(record)
+  require not had_time_left(plan, record, step)
+  require every own in plan.steps {
+    if waited_for(plan.steps, record, step, own) {
+      own.station == step.station and judge(plan, record, own) is :mistake(:missed)
+    }
+  }
+
+  claim judge(plan, record, step) is :mistake(:missed)
+
+  an_omission_is_judged_by_its_chain(plan, record, step)
+  if had_time(plan, record, step) { time_left_is_in_the_record(plan, record, step) }
 }
