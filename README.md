@@ -206,8 +206,10 @@ mostly in [promises/blame.stet](site/src/promises/blame.stet):
 - If it waited for an omission that the clock excuses, it's never a mistake. It's excused too, or put
   down to a colleague.
 - It's let off only if it waited for a colleague, or for an unseen or unmarked action, or there was time
-  left for it or for an omission that it waited for. An action that's said to have no time is an unseen or
-  unmarked one that it waited for.
+  left for it or for an omission that it waited for and that wasn't overdue. An action that's said to have
+  no time is an unseen or unmarked one that it waited for.
+- If all that it was waiting for are omissions that are its trainee's own mistakes, it's one too, unless
+  there was time left for it.
 
 No excuse in these two lists applies to an action that was already overdue when a call forbade it, or gave
 it a response to wait for. The excuses for time left also assume that nothing is timed after the stop.

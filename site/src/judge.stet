@@ -126,8 +126,10 @@ fn broke_the_chain(plan: Plan, record: Record, step: Step) -> Bool {
 
 // Whether the clock was stopped before a step's deadline, or within the grace of one that has none
 // and may have had its cue. One that's still waiting can't be timed from any sooner than what was
-// seen.
+// seen. One that was overdue at a call gets no more time from it.
 fn had_time(plan: Plan, record: Record, step: Step) -> Bool {
+  if late_call(plan, record, step) is not none { return false }
+
   start = if is_waiting(plan, record, step) {
     earliest_cue(plan, record, step, record.length)
   } else {

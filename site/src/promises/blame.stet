@@ -178,4 +178,12 @@ pub proof fn a_trainees_own_omissions_excuse_nothing(plan: Drill, record: Record
 
   an_omission_is_judged_by_its_chain(plan, record, step)
   if had_time(plan, record, step) { time_left_is_in_the_record(plan, record, step) }
+  prove every own in plan.steps {
+    if waited_for(plan.steps, record, step, own) {
+      was_left_out(record, own) and not had_time(plan, record, own)
+    }
+  } by {
+    prove was_left_out(record, own)
+    an_omission_is_judged_by_its_chain(plan, record, own)
+  }
 }
