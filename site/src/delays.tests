@@ -271,6 +271,40 @@ test "each delay is listed, and put down to colleagues who really were that late
   }
 }
 
+// Whether some step had its cue from `late` and from nothing that was on time, and would have had
+// it sooner in the `punctual` play.
+fn kept_somebody_waiting(script: Script, actual: [Fate], punctual: [Fate], late: Step) -> Bool {
+  done = actual[Int(late.id) - 1].done else return false
+  record = record_of_play(script, actual)
+  script.plan.steps.filter(it => it.after.has(late.id)).any(waiting => {
+    at = Int(waiting.id) - 1
+    now = actual[at].done else last_chance(script, actual, at) else script.stop
+    ties_with_one_on_time = script.plan.prerequisites(waiting).any(other => {
+      record.done_at(other.id) == done and judge(script.plan, record, other) is :correct
+    })
+
+    cue_by(script, actual, waiting, now) == done
+      and not ties_with_one_on_time
+      and cue_by(script, punctual, waiting, now) is some(sooner)
+      and sooner < done
+  })
+}
+
+test "a late step is named only if somebody waited the longer for it" (seed: u64) {
+  nobody = StationId(0)
+  for script in draw_scripts(seed) {
+    actual = rehearsal.play(script)
+    record = record_of_play(script, actual)
+    listed = [ana, ben, cat].flat_map(who => holdups(script.plan, record, who))
+    if listed.is_empty() { continue }
+
+    punctual = rehearsal.play(script, punctual_but: nobody)
+    for source in listed.flat_map(holdup => holdup.sources) {
+      expect kept_somebody_waiting(script, actual, punctual, source.step)
+    }
+  }
+}
+
 // How much the record shows after such a step depends on how soon the call came, so what follows
 // one is checked against what really happened instead.
 fn follows_an_unseen_ban(script: Script, own: Step) -> Bool {
