@@ -76,7 +76,9 @@ Serve site/dist at the top of a site, with index.html for any address that isn't
   waited for one that can't be judged can't be judged either, and name the action that has no time. If one
   also waited for a colleague's real omission, that one is named.
 - Of two omissions that an action waited for, only one is named. Of two late colleagues, only the later
-  is named, for the whole delay.
+  is named, for the whole delay, or one of them if they tie.
+- Lateness that kept nobody waiting is named for no delay. That's so if whoever waited for the action would
+  have waited just as long with nobody late, or had their cue at the same moment from one that was on time.
 - The result is also incomplete while a required action has no mark, or if the trainee was seen to do
   nothing. So a station with nothing to do leaves the crew incomplete.
 - A complication that forbids an action releases those that waited for it. It also excuses the action,
@@ -276,6 +278,7 @@ for each other in a circle. It's proved that this check lets no circle through.
   are acted out with complications, early answers, omissions, unseen marks and an early stop, and again
   with punctual colleagues. A delay has to equal the time saved, or be no more than it where it can be
   understated. Delays beside close calls are tested on drawn drills with no complications or omissions.
+- That a late action is named only if somebody waited the longer for it, on those same drawn drills.
 - Which action is named when an omission waited for several that have no time, or when a close call can't
   be judged.
 - That every tap, call and correction drops just the rulings that it should, and that Undo brings them back.

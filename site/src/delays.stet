@@ -42,11 +42,12 @@ pub fn holdups(plan: Drill, record: Record, station: StationId) -> List<Holdup> 
   lost = time_lost(plan, record, station)
   var found = List<Holdup>()
   for step in plan.steps_of(station) {
-    length = lost.get(step.id) else 0
-    if length == 0 or cue_giver(plan, record, step)?.station == station { continue }
+    giver = delay_giver(plan, record, station, lost, step) else continue
+    if giver.station == station { continue }
 
     // One delay can reach a trainee at several steps, and listing each would make it look longer.
-    sources = overruns_before(plan, record, step)
+    length = lost[step.id]
+    sources = overruns_before(plan, record, lost, step)
     if found.any(listed => listed.sources == sources and listed.length >= length) { continue }
     found.push(Holdup { step, length, sources })
   }
@@ -79,13 +80,36 @@ pub spec fn own_lateness(plan: Plan, record: Record, step: Step) -> Int? {
 pub fn cue_giver(plan: Plan, record: Record, step: Step) -> Step? {
   claim if result is some(giver) { plan.steps.has(giver) and step.after.has(giver.id) }
 
-  cued = try cue(plan, record, step)
-  givers = plan.prerequisites(step).filter(earlier => {
+  cue_givers(plan, record, step).min_by(giver => giver.station == step.station)
+}
+
+// The earlier step that passed a delay on to this one, given the station's `time_lost`. In a tie,
+// nobody waited the longer for a late step if another was on time, nor for more than the least that
+// one was held up.
+fn delay_giver(
+  plan: Plan,
+  record: Record,
+  station: StationId,
+  lost: Map<StepId, Int>,
+  step: Step,
+) -> Step? {
+  claim if result is some(giver) { plan.steps.has(giver) }
+
+  if (lost.get(step.id) else 0) == 0 { return none }
+
+  cue_givers(plan, record, step).min_by(giver => {
+    is_late = colleagues_overrun(plan, record, station, giver) > 0
+    (is_late, lost[giver.id], giver.station == step.station)
+  })
+}
+
+// The earlier steps that were done at the moment of this one's cue.
+fn cue_givers(plan: Plan, record: Record, step: Step) -> List<Step> {
+  cued = cue(plan, record, step) else return []
+  plan.prerequisites(step).filter(earlier => {
     record.done_at(earlier.id) == cued
       and gate(record, earlier, moment_of(plan, record, step)) == :open(cued)
   })
-
-  givers.min_by(giver => giver.station == step.station)
 }
 
 // Someone who went ahead without their cue, or had no need of it, lost no time by it. That goes by
@@ -99,6 +123,10 @@ fn overrun(plan: Plan, record: Record, step: Step, outcome: Outcome) -> Int {
   if finding_given(plan, record, step, outcome) is :mistake(:late(by)) { by } else { 0 }
 }
 
+fn colleagues_overrun(plan: Plan, record: Record, station: StationId, step: Step) -> Int {
+  if step.station == station { 0 } else { overrun(plan, record, step, judge(plan, record, step)) }
+}
+
 fn soonest_cue(plan: Plan, record: Record, step: Step, could_be_sooner: Map<StepId, Int>) -> Int {
   var soonest: Int = called_at(record, step) else 0
   for earlier in plan.prerequisites(step) {
@@ -110,24 +138,27 @@ fn soonest_cue(plan: Plan, record: Record, step: Step, could_be_sooner: Map<Step
   soonest
 }
 
-// Follows the cues back from a step, and collects the colleagues' steps that were late.
-fn overruns_before(plan: Drill, record: Record, step: Step) -> List<Overrun> {
+// Follows a delay back from a step to where it began, and collects the colleagues' late steps.
+fn overruns_before(
+  plan: Drill,
+  record: Record,
+  lost: Map<StepId, Int>,
+  step: Step,
+) -> List<Overrun> {
   claim every source in result { is_colleagues_overrun(plan, record, step.station, source) }
 
   var found = List<Overrun>()
-  var giver = cue_giver(plan, record, step)
+  var giver = delay_giver(plan, record, step.station, lost, step)
   while giver is some(link) {
     invariant if giver is some(next) { plan.steps.has(next) }
 
-    outcome = judge(plan, record, link)
-    if not has_waited(outcome) { break }
-    by = if link.station == step.station { 0 } else { overrun(plan, record, link, outcome) }
+    by = colleagues_overrun(plan, record, step.station, link)
     if by > 0 {
       prove own_lateness(plan, record, link) == by
       found.push(Overrun { step: link, by })
     }
 
-    giver = cue_giver(plan, record, link)
+    giver = delay_giver(plan, record, step.station, lost, link)
   }
 
   found.reversed()

@@ -71,6 +71,39 @@ test "in a tie between a trainee's own step and a colleague's, the cue is the co
   expect cue_giver(drill_of(steps), record, steps[2]) == steps[1]
 }
 
+test "a delay is traced through the punctual step of a tie, and not the late one" {
+  steps: List<Step> = [
+    step(1, ana, within: 5),
+    step(2, cat, after: [1], within: 10),
+    step(3, ana, after: [1], within: 15),
+    step(4, ana, after: [2, 3]),
+    step(5, ben, after: [4]),
+  ]
+  record = record_of([:done(90), :done(240), :done(240), :done(250), :done(260)])
+  expect traced(steps, record, ben) == [(5, 40, [1])]
+}
+
+test "nor is lateness named if it only brought a later step into a tie" {
+  steps: List<Step> = [
+    step(1, ana, within: 5),
+    step(2, cat, after: [1], within: 5),
+    step(3, cat, after: [2]),
+    step(4, ana, after: [1]),
+    step(5, ben, after: [3, 4]),
+  ]
+  record = record_of([:done(90), :done(200), :done(240), :done(240), :done(260)])
+  expect traced(steps, record, ben) == [(5, 40, [1])]
+}
+
+test "of two late colleagues who tie, one is named" {
+  steps: List<Step> = [
+    step(1, ana, within: 5),
+    step(2, cat, within: 8),
+    step(3, ben, after: [1, 2]),
+  ]
+  expect traced(steps, record_of([:done(100), :done(100), :done(110)]), ben) == [(3, 20, [1])]
+}
+
 test "an overdue step was held up like any other, but the call that releases the next one wasn't" {
   steps: List<Step> = [
     step(1, ana, within: 5),
