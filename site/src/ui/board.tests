@@ -7,8 +7,12 @@ fn timing(tab: BrowserTab, step: Str) -> List<Text> {
   tab.texts(css("[aria-label='Edit {step}'] small"))
 }
 
+fn titles_in(tab: BrowserTab, cards: Str) -> List<Text> {
+  tab.texts(css("{cards} b")).map(title => title.replace("◆", "").trim())
+}
+
 fn titles(tab: BrowserTab, column: Int) -> List<Text> {
-  tab.texts(css(".station:nth-child({column}) .step b")).map(title => title.replace("◆", "").trim())
+  titles_in(tab, ".station:nth-child({column}) .step")
 }
 
 test "each card says what its action waits for" {
@@ -76,9 +80,9 @@ test "editing a drill leaves an earlier assessment as it was" {
   expect note(tab, "Firefighter: Raise the alarm") == "5.0 s left"
 }
 
-fn move(tab: BrowserTab, title: Str, key: Str) {
+fn move(tab: BrowserTab, title: Str, key: Str, places: Int = 1) {
   tab.press_in("Move {title}", "space")
-  tab.press(key)
+  for _ in 0..places { tab.press(key) }
   tab.press("space")
 }
 
@@ -91,4 +95,43 @@ test "an action can be moved, but not above one that it waits for" {
   expect tab.is_visible("An action stays below those that it waits for.")
   move(tab, "Cut oven power", "right")
   expect titles(tab, 2).has("Cut oven power") and not titles(tab, 1).has("Cut oven power")
+}
+
+fn columns(tab: BrowserTab) -> List<List<Text>> { [1, 2, 3, 4].map(column => titles(tab, column)) }
+
+fn make_wait(tab: BrowserTab, step: Str, earlier: Str) {
+  tab.click("Edit {step}")
+  tab.type("Must come after", earlier)
+  tab.click(role(:option, earlier))
+  tab.click("Save")
+}
+
+test "an edit at one station leaves the others in their order, also on a new sheet" {
+  tab = open_tab("/drills/evacuation")
+  var expected = columns(tab)
+  expected[0].insert(0, "Call the captain")
+
+  tab.click("Add an action to Door L1")
+  tab.type("Action", "Call the captain")
+  tab.click("Save")
+  make_wait(tab, "Door L1: Order evacuation", "Door L1: Call the captain")
+  expect columns(tab) == expected
+  tab.reload()
+  expect columns(tab) == expected
+
+  tab.click("Assess a crew")
+  tab.click("Open the tap sheet")
+  expect titles_in(tab, ".tile") == expected.flat_map(column => column)
+}
+
+test "a refused move changes nothing, and another station gives way only as it must" {
+  tab = open_tab("/drills/evacuation")
+  var expected = columns(tab)
+  move(tab, "Order evacuation", "down", places: 4)
+  expect tab.is_visible("An action stays below those that it waits for.")
+  expect columns(tab) == expected and tab.is_disabled("Undo")
+
+  make_wait(tab, "Door L2: Carry passenger", "Door R2: Take survival kit")
+  expected[3].swap(4, 5)
+  expect expected[3][4..] == ["Take survival kit", "Sweep rear cabin"] and columns(tab) == expected
 }
