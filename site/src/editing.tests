@@ -111,3 +111,68 @@ test "removing a complication changes no finding in a run where it wasn't called
     }
   }
 }
+
+fn listed(plan: Plan, station: StationId) -> List<Int> { ids(plan.steps_of(station)) }
+
+// Whether the steps can be done with each of these columns taken from top to bottom.
+fn can_work_down(steps: [Step], columns: [List<Int>]) -> Bool {
+  var waits = steps.flat_map(later => later.after.map(earlier => (Int(earlier), Int(later.id))))
+  for column in columns {
+    for at in 1..column.size { waits.push((column[at - 1], column[at])) }
+  }
+
+  // Only a circle outlasts this.
+  for _ in steps {
+    waits = waits.filter(wait => waits.any(other => other.1 == wait.0))
+  }
+
+  waits.is_empty()
+}
+
+test "an edit reorders a station only if it must, and its own before any other" (seed: u64) {
+  for script in draw_scripts(seed)[..10] {
+    plan = script.plan
+    for original in plan.steps {
+      expect with_step(plan, original) == plan
+      for earlier in possible_prerequisites(plan, original.id) {
+        after = original.after.filter(id => id != earlier.id) + [earlier.id]
+        edited = with_step(plan, Step { ..original, after }) else panic("it was offered")
+        kept = [ana, ben, cat].filter(who => listed(edited, who) == listed(plan, who))
+        others = kept.filter(who => who != original.station).map(who => listed(plan, who))
+        for who in [ana, ben, cat] {
+          expect kept.has(who) or not can_work_down(edited.steps, others + [listed(plan, who)])
+        }
+      }
+    }
+  }
+}
+
+fn check_move(plan: Drill, original: Step, station: StationId, place: Int) {
+  id = Int(original.id)
+  rest = without_step(plan, original.id)
+  above = rest.steps_of(station).get(place)?.id
+  moved = with_step_moved(plan, original.id, station, above) else panic("a move makes no circle")
+  expect moved.step(original.id) == Step { ..original, station }
+
+  for who in [ana, ben, cat] {
+    is_within = who == station and who == original.station
+    expect is_within or listed(moved, who).filter(other => other != id) == listed(rest, who)
+  }
+
+  var wanted = listed(rest, station)
+  wanted.insert(place, id)
+  others = [ana, ben, cat].filter(who => who != station).map(who => listed(rest, who))
+  expect (listed(moved, station) == wanted) == can_work_down(plan.steps, others + [wanted])
+  if listed(moved, station).find(id) == listed(plan, station).find(id) { expect moved == plan }
+}
+
+test "a move lands wherever it fits, reorders no other station, or changes nothing" (seed: u64) {
+  for script in draw_scripts(seed)[..5] {
+    for original in script.plan.steps {
+      for station in [ana, ben, cat] {
+        places = script.plan.steps_of(station).count(other => other != original)
+        for place in 0..=places { check_move(script.plan, original, station, place) }
+      }
+    }
+  }
+}
