@@ -101,6 +101,10 @@ Serve site/dist at the top of a site, with index.html for any address that isn't
   action ahead of a call.
 - The crew's result says how many required actions are marked not done, whether excused or not. That
   includes one that was overdue when it was forbidden.
+- After an edit or a move, the other stations keep their order whenever it still fits the dependencies.
+  Orders fit if the crew could all work down their columns, so the edited station gives way first, and a
+  move stops short if it would need another station's order to change. One that leaves the action where it
+  was changes nothing.
 - Deleting an action makes those that waited for it wait for what it did. Deleting a complication leaves
   the drill as it ran when that wasn't called, so an action that waited only for its responses loses its
   deadline.
@@ -287,6 +291,9 @@ for each other in a circle. It's proved that this check lets no circle through.
 - That drills, files and assessments from before there was a margin, or stand-ins, still open.
 - That the page shows "Stand-in" in place of a result, and leaves stand-ins out of *Passed* and of the
   hint's count of close calls, and which ticks are kept when the drill is changed.
+- The order that an edit or a move leaves, for every move and new dependency of drawn drills.
+- That looking at an assessment saves nothing. A tab that's really frozen was tried only by hand, as was
+  opening the example before the saved assessments have loaded.
 - Editing a drill, going Back, the stopwatch, saving, saved drills that can't be read, two tabs or two
   fingers at once, and all that the page shows. Page tests read back the tiles, the debriefs, the tables
   and the chart.

@@ -101,7 +101,7 @@ fn is_in_order(steps: [Step]) -> Bool {
 }
 
 // Whether all that a step waits for is among `earlier`.
-pub fn can_follow(step: Step, earlier: [Step]) -> Bool {
+fn can_follow(step: Step, earlier: [Step]) -> Bool {
   step.after.all(id => earlier.any(other => other.id == id))
 }
 

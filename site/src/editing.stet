@@ -1,6 +1,6 @@
 // The changes that can be made to a drill. Each leaves it sound, or is refused by giving none.
 import ./drill { Complication, ComplicationId, Drill, Name, Plan, Station, StationId }
-import ./drill { Step, StepId, can_follow }
+import ./drill { Step, StepId }
 
 // Adds a step, or replaces the one with its id.
 pub fn with_step(plan: Drill, step: Step) -> Drill? {
@@ -11,16 +11,29 @@ pub fn with_step(plan: Drill, step: Step) -> Drill? {
     steps.push(step)
   }
 
-  Drill.of(Plan { ..plan, steps: try in_working_order(steps) })
+  // If some station's order has to give way, it's this step's own where that's enough.
+  stations = plan.stations.sorted_by(station => station.id == step.station)
+  columns = stations.map(station => column_of(steps, station.id))
+  Drill.of(Plan { ..plan, steps: try in_working_order(steps, columns) })
 }
 
-// Moves a step to a station, above another step or else to the end. It goes no higher than the
-// steps that it waits for allow.
+// Moves a step to a station, above another step or else to the end. It goes only as far as the
+// dependencies allow while the other stations keep their order.
 pub fn with_step_moved(plan: Drill, id: StepId, station: StationId, above: StepId?) -> Drill? {
-  moved = Step { ..(try plan.step(id)), station }
+  original = try plan.step(id)
   var steps = plan.steps.filter(step => step.id != id)
-  steps.insert(steps.find_where(step => step.id == above) else steps.size, moved)
-  Drill.of(Plan { ..plan, steps: try in_working_order(steps) })
+
+  // Only within its own station can a step take those that wait for it along.
+  unmoved = plan.stations
+    .filter(other => other.id != station or station != original.station)
+    .map(other => column_of(steps, other.id))
+
+  place = steps.find_where(step => step.id == above) else steps.size
+  steps.insert(place, Step { ..original, station })
+  ordered = try in_working_order(steps, unmoved + [column_of(steps, station)])
+  if column_of(ordered, station) == column_of(plan.steps, station) { return plan }
+
+  Drill.of(Plan { ..plan, steps: ordered })
 }
 
 // Those that waited for the step wait for its prerequisites instead. Otherwise their deadlines
@@ -103,20 +116,44 @@ pub fn unused_id(ids: [Int]) -> Int {
   id
 }
 
-// Puts each step after those that it waits for, and keeps each station's own order wherever it can.
-// It's none if some steps wait for each other.
-fn in_working_order(steps: [Step]) -> List<Step>? {
-  var waiting: List<Step> = copy steps, placed = List<Step>()
-  while not waiting.is_empty() {
-    free = waiting.filter(step => can_follow(step, placed))
-    next = free.first_where(step => is_first_at_its_station(step, waiting)) else try free.first()
-    waiting.retain(step => step.id != next.id)
-    placed.push(next)
-  }
-
-  placed
+// A station's steps, from top to bottom.
+fn column_of(steps: [Step], station: StationId) -> List<StepId> {
+  steps.filter(step => step.station == station).map(step => step.id)
 }
 
-fn is_first_at_its_station(step: Step, steps: [Step]) -> Bool {
-  steps.first_where(other => other.station == step.station)?.id == step.id
+// Puts each step after those that it waits for, and keeps each column's order if it can, with the
+// earlier columns coming first where they clash. It's none if some steps wait for each other.
+fn in_working_order(steps: [Step], columns: [List<StepId>]) -> List<Step>? {
+  var bound: List<Step> = copy steps, giving_way = List<List<StepId>>()
+  for column in columns {
+    if nearest_order(bound, column) == column {
+      bind(edit bound, column)
+    } else {
+      giving_way.push(column)
+    }
+  }
+
+  for column in giving_way { bind(edit bound, try nearest_order(bound, column)) }
+
+  order = try nearest_order(bound, steps.map(step => step.id))
+  order.filter_map(id => steps.first_where(step => step.id == id))
+}
+
+// Settles a column's order, by making each of its steps wait for the one above.
+fn bind(edit steps: [Step], column: [StepId]) {
+  for edit step in steps {
+    if column.find(step.id) is some(at) and at > 0 { step.after.push(column[at - 1]) }
+  }
+}
+
+// The wanted order, but with each step held back until all that it waits for has had its turn,
+// directly or through steps that aren't among the wanted.
+fn nearest_order(steps: [Step], wanted: [StepId]) -> List<StepId>? {
+  var waiting = steps.sorted_by(step => wanted.find(step.id) else -1), placed = Set<StepId>()
+  while not waiting.is_empty() {
+    next = try waiting.find_where(step => step.after.all(id => placed.has(id)))
+    placed.add(waiting.remove(next).id)
+  }
+
+  placed.keys().filter(id => wanted.has(id))
 }
