@@ -1,7 +1,7 @@
 // Correcting the time of the stop.
 import test_tabs { BrowserTab, css, open_tab, role, wait }
 import ../oven_fire
-import ../steps { open_session }
+import ../steps { click_all, open_session }
 
 with test_tabs
 
@@ -56,4 +56,16 @@ test "a slip on Resume is put right by correcting the stop, which is saved and c
   correct_stop(tab, "60.0")
   tab.reload()
   expect reading(tab) == "60.0" and verdicts(tab) == all_pass
+}
+
+test "whatever follows a slip on Resume, the assessment can be put back exactly" {
+  tab = stopped_at_a_minute()
+  before = tab.stored_file("sessions/saved")?.text()
+
+  tab.click("Resume")
+  wait(each(100ms, 20s))
+  tab.click(each("Ben: Move passengers", "Announce Interphone dead", "Clear Ana: Declare fire out"))
+  click_all(tab, each(["Stop", "Undo"], ["Undo", "Stop"]))
+  correct_stop(tab, "60")
+  expect before is not none and tab.stored_file("sessions/saved")?.text() == before
 }
