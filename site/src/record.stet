@@ -41,6 +41,18 @@ pub fn Record.done_at(self, step: StepId) -> Time? {
 
 pub fn Record.is_unseen(self, step: StepId) -> Bool { @marks.get(step) is some(:unseen) }
 
+// When the last action or call came, or 0 if there was none.
+pub fn Record.last_event(self) -> Time {
+  var last: Time = 0
+  for _, mark in @marks {
+    if mark is :done(at) { last = max(last, at) }
+  }
+
+  for _, at in @calls { last = max(last, at) }
+
+  last
+}
+
 // Notes that a step was done just now. A second tap is a slip of the finger, so the first stands.
 pub fn Record.tap(edit self, step: StepId, now: Time) {
   claim @done_at(step) == some((old @done_at(step)) else now)

@@ -123,6 +123,18 @@ pub fn Session.stop_if_forgotten(edit self, now: Moment) {
   if @is_forgotten(now) { @stop(now) }
 }
 
+pub fn Session.correct_stop(edit self, at: Time) {
+  // It takes just the times that leave nothing after the stop, and changes nothing else.
+  spec corrected = Record { ..old @record, length: at }
+  claim if (old @stopwatch) is :stopped and fits_the_clock(corrected) {
+    identical(self, Session { ..old self, record: corrected })
+  } else {
+    identical(self, old self)
+  }
+
+  if @stopwatch is :stopped and at >= @record.last_event() { @record.length = at }
+}
+
 pub fn Session.tap(edit self, step: StepId, now: Moment) {
   claim if fits_the_clock(old @record) { fits_the_clock(@record) }
 
@@ -191,12 +203,18 @@ pub fn Session.mark_rest(edit self, mark: Mark) {
   @amend(record)
 }
 
-// Puts back the marks, calls and rulings of an earlier record. The time that has passed stays
-// passed.
-pub fn Session.restore(edit self, earlier: Record) {
+// Puts back the marks, calls and rulings of an earlier record, and takes back the time by which
+// the stop has been corrected since. The time that has passed stays passed.
+pub fn Session.restore(edit self, earlier: Record, stop_moved_by: Int = 0) {
   claim if fits_the_clock(earlier) { fits_the_clock(@record) }
+  claim if (old @record.length) == earlier.length + stop_moved_by { identical(@record, earlier) }
 
-  @record = Record { ..earlier, length: max(earlier.length, @record.length) }
+  // As ever, the clock goes no further than an hour.
+  length = (@record.length - stop_moved_by).clamp(earlier.length, max_time)
+  @record = Record { ..earlier, length }
+  if @stopwatch is :running(zero) {
+    @stopwatch = :running(zero + Duration.from_ms(stop_moved_by * ms_a_tenth))
+  }
 }
 
 // The session as it stands at this moment, for showing the deadlines that are running.

@@ -50,6 +50,37 @@ test "restoring an earlier record doesn't turn the stopwatch back" {
   expect session.record == Record { length: 50 }
 }
 
+test "the stop can be corrected back to the last action or call, or to 0 if there's none" {
+  var session = new_session()
+  session.start(at(0))
+  session.tap(StepId(1), at(3000))
+  session.call(fire, at(5000))
+  session.stop(at(9000))
+  expect session.record.last_event() == 50
+  session.set_call(fire, none)
+  expect session.record.last_event() == 30
+  session.set_mark(StepId(1), :unseen)
+  session.correct_stop(0)
+  expect session.record.length == 0
+}
+
+test "a correction that's undone after Resume leaves the clock as if it hadn't been made" (
+  corrected: Time,
+  stops_again: Bool,
+) {
+  var session = new_session()
+  session.start(at(0))
+  session.stop(at(62_000))
+  before = copy session.record
+  session.correct_stop(corrected)
+  session.start(at(100_000))
+  if stops_again { session.stop(at(102_000)) }
+
+  session.restore(before, stop_moved_by: corrected - 620)
+  ran = if stops_again { min(20, max_time - corrected) } else { 20 }
+  expect session.elapsed(at(102_000)) == 620 + ran
+}
+
 test "a trainee with no name goes by their station's" {
   var session = new_session()
   session.trainees[ana] = " Ana "
