@@ -209,7 +209,6 @@ pub fn Session.restore(edit self, earlier: Record, stop_moved_by: Int = 0) {
   claim if fits_the_clock(earlier) { fits_the_clock(@record) }
   claim if (old @record.length) == earlier.length + stop_moved_by { identical(@record, earlier) }
 
-  // As ever, the clock goes no further than an hour.
   length = (@record.length - stop_moved_by).clamp(earlier.length, max_time)
   @record = Record { ..earlier, length }
   if @stopwatch is :running(zero) {

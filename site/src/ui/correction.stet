@@ -3,7 +3,7 @@ import widgets/dialog
 import ../close_calls { close_call }
 import ../debrief { mistake_text }
 import ../drill { Complication, Step }
-import ../record { Mark, Ruling, Time }
+import ../record { Mark, Ruling, Time, max_time }
 import ../session { Session }
 import ../words
 
@@ -14,7 +14,8 @@ pub view MarkDialog(session: Session, step: Step, on.mark: Mark?, on.rule: Rulin
     title="{session.name_at(step.station)}: {step.title}"
     label="Done at"
     time={session.record.done_at(step.id)}
-    length={session.record.length}
+    latest={session.record.length}
+    refusal={not_after_the_stop(session)}
     on.save={on.mark(:done(value))}
     on.close={on.close()}
   >
@@ -51,7 +52,8 @@ pub view CallDialog(session: Session, complication: Complication, on.call: Time?
     title={complication.name}
     label="Announced at"
     time={session.record.calls.get(complication.id)}
-    length={session.record.length}
+    latest={session.record.length}
+    refusal={not_after_the_stop(session)}
     on.save={on.call(value)}
     on.close={on.close()}
   >
@@ -59,22 +61,43 @@ pub view CallDialog(session: Session, complication: Complication, on.call: Time?
   </TimeDialog>
 }
 
+fn not_after_the_stop(session: Session) -> Text {
+  "Give a time from 0 to {words.seconds(session.record.length)}, when the clock was stopped."
+}
+
+pub view StopDialog(session: Session, on.save: Time, on.close) {
+  earliest = session.record.last_event()
+
+  <TimeDialog
+    title="Correct the stop"
+    label="Stopped at"
+    time={session.record.length}
+    earliest={earliest}
+    latest={max_time}
+    refusal="Give a time from {words.tenths(earliest)} to {words.seconds(max_time)}."
+    on.save={on.save(value)}
+    on.close={on.close()}
+  />
+}
+
 // The children are the answers other than a time, and `lead` goes above them all.
 view TimeDialog(
   title: Str,
   label: Str,
   time: Time?,
-  length: Time,
+  earliest: Time = 0,
+  latest: Time,
+  refusal: Str,
   on.save: Time,
   on.close,
-  children: view(),
+  children: view() = view() {},
   lead: view() = view() {},
 ) {
   var typed: TypedSeconds? = time.map(at => TypedSeconds.units(at))
   var is_refused = false
 
   fn save() {
-    if @typed is some(entered) and Time.of(entered.units) is some(at) and at <= length {
+    if @typed is some(entered) and Time.of(entered.units) is some(at) and earliest <= at <= latest {
       on.save(at)
     } else {
       @is_refused = true
@@ -90,9 +113,7 @@ view TimeDialog(
         <input inputmode="decimal" autocomplete="off" autofocus value={edit @typed}/>
       </label>
       if @is_refused {
-        <p class="alert danger" role="alert">
-          "Give a time from 0 to {words.seconds(length)}, when the clock was stopped."
-        </p>
+        <p class="alert danger" role="alert">{refusal}</p>
       }
       <footer>
         children()

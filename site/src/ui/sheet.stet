@@ -8,7 +8,7 @@ import ../record { Record }
 import ../session { Session }
 import ./archive
 import ./call_bar { CallBar }
-import ./correction { CallDialog, MarkDialog }
+import ./correction { CallDialog, MarkDialog, StopDialog }
 import ./fingers
 import ./frame { NotFound }
 import ./hint { Hint }
@@ -17,7 +17,10 @@ import ./stopwatch { Reading, StartStop }
 
 const undo_key = shortcuts.Command { id: "undo", label: "Undo", keys: "mod+z" }
 
-type Correcting = nothing | mark(Step) | call(Complication)
+type Correcting = nothing | mark(Step) | call(Complication) | stop
+
+// One step for Undo.
+data Change { before: Record, stop_moved_by: Int = 0 }
 
 view SheetScreen(id: Text) at "/sheet/{id}" {
   if archive.sessions.get(id) is some(found) {
@@ -29,7 +32,7 @@ view SheetScreen(id: Text) at "/sheet/{id}" {
 
 view Sheet(id: Text, session: Session) {
   var now = Clock.now()
-  var history = undo.History<Record>.new()
+  var history = undo.History<Change>.new()
   var correcting = Correcting.nothing
   var keys = shortcuts.Listener()
   live shown = session.as_of(@now)
@@ -66,19 +69,22 @@ view Sheet(id: Text, session: Session) {
     }
   }
 
-  // Makes a change to the marks, the calls or the rulings, as one step for Undo.
+  // Makes a change to the marks, the calls, the rulings or the stop, as one step for Undo.
   fn note(make_change: fn(edit Session)) {
-    before = copy (archive.sessions.get(id) else return).record
+    Session { record: before, stopwatch, .. } = copy (archive.sessions.get(id) else return)
     archive.change(id, it => make_change(edit it))
     @correcting = :nothing
     after = (archive.sessions.get(id) else return).record
-    if Record { ..after, length: before.length } != before { @history.record(before) }
+    stop_moved_by = if stopwatch is :stopped { after.length - before.length } else { 0 }
+    if stop_moved_by != 0 or Record { ..after, length: before.length } != before {
+      @history.record(Change { before, stop_moved_by })
+    }
   }
 
   fn undo_last() {
     archive.change(id, it => {
-      var earlier = copy it.record
-      if @history.undo(edit earlier) { it.restore(earlier) }
+      var last = Change { before: it.record }
+      if @history.undo(edit last) { it.restore(last.before, stop_moved_by: last.stop_moved_by) }
     })
   }
 
@@ -102,7 +108,12 @@ view Sheet(id: Text, session: Session) {
         </a>
         <h1>{session.drill.name}</h1>
       </div>
-      <Reading elapsed={@shown.record.length} limit={session.drill.limit}/>
+      <Reading
+        elapsed={@shown.record.length}
+        limit={session.drill.limit}
+        is_stopped={session.stopwatch is :stopped}
+        on.correct={@correcting = :stop}
+      />
       <div class="controls">
         <button aria-label="Undo" disabled={not @history.can_undo()} on.click={undo_last()}>
           <Icon name={icons.undo_2}/><span class="wide-only">"Undo"</span>
@@ -138,6 +149,11 @@ view Sheet(id: Text, session: Session) {
         session={session}
         complication={complication}
         on.call={note(it => it.set_call(complication.id, value))}
+        on.close={@correcting = :nothing}
+      />
+      :stop => <StopDialog
+        session={session}
+        on.save={note(it => it.correct_stop(value))}
         on.close={@correcting = :nothing}
       />
     }

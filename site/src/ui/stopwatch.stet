@@ -6,13 +6,29 @@ import ../record { Time, tenths_a_second }
 import ../session { Stopwatch }
 import ../words
 
-pub view Reading(elapsed: Time, limit: Seconds) {
+pub view Reading(elapsed: Time, limit: Seconds, is_stopped: Bool, on.correct) {
   allowed = limit * tenths_a_second
 
   <div class="reading" class.over={elapsed > allowed}>
-    <p role="timer"><b>{words.tenths(elapsed)}</b>" of {limit} s"</p>
+    <p role="timer">
+      if is_stopped {
+        <button
+          class="plain"
+          aria-label="Correct the stop at {words.seconds(elapsed)}"
+          on.click={on.correct()}
+        >
+          <Digits elapsed={elapsed} limit={limit}/>
+        </button>
+      } else {
+        <Digits elapsed={elapsed} limit={limit}/>
+      }
+    </p>
     <div class="gauge" style.width="{min(100.0, F64(elapsed) * 100.0 / F64(allowed))}%"></div>
   </div>
+}
+
+view Digits(elapsed: Time, limit: Seconds) {
+  <span class="digits"><b>{words.tenths(elapsed)}</b>" of {limit} s"</span>
 }
 
 pub view StartStop(stopwatch: Stopwatch, on.start, on.stop) {

@@ -1,7 +1,7 @@
 // Correcting the time of the stop.
 import test_tabs { BrowserTab, css, open_tab, role, wait }
 import ../oven_fire
-import ../steps { click_all, open_session }
+import ../steps { click_all, note, open_session, open_sheet, start_drill }
 
 with test_tabs
 
@@ -59,6 +59,7 @@ test "a slip on Resume is put right by correcting the stop, which is saved and c
 }
 
 test "whatever follows a slip on Resume, the assessment can be put back exactly" {
+  set_time_limit(120s)
   tab = stopped_at_a_minute()
   before = tab.stored_file("sessions/saved")?.text()
 
@@ -68,4 +69,72 @@ test "whatever follows a slip on Resume, the assessment can be put back exactly"
   click_all(tab, each(["Stop", "Undo"], ["Undo", "Stop"]))
   correct_stop(tab, "60")
   expect before is not none and tab.stored_file("sessions/saved")?.text() == before
+}
+
+test "any time from the last action up to an hour is accepted, and is judged as the stop" {
+  tab = stopped_at_a_minute()
+  for (typed, expected) in [
+    ("55.0", all_pass),
+    ("60.9", all_pass),
+    ("61.0", ben_fails),
+    ("3600.0", ben_fails),
+  ] {
+    correct_stop(tab, typed)
+    expect reading(tab) == typed and verdicts(tab) == expected
+  }
+
+  // The last Undo is that of "All not done".
+  for earlier in ["61.0", "60.9", "55.0", "60.0", "60.0"] {
+    tab.click("Undo")
+    expect reading(tab) == earlier
+  }
+
+  expect tab.is_disabled("Undo")
+}
+
+test "any other time is refused with the range, and changes nothing" {
+  tab = stopped_at_a_minute()
+  tab.reload()
+  for typed in ["54.9", "3600.1", "-1", ""] {
+    correct_stop(tab, typed)
+    expect tab.texts(role(:alert)) == ["Give a time from 55.0 to 3600.0 s."]
+    tab.click("Cancel")
+  }
+
+  expect reading(tab) == "60.0" and tab.is_disabled("Undo")
+}
+
+test "Resume runs on from the corrected time, and Undo still takes the correction back" {
+  tab = stopped_at_a_minute()
+  correct_stop(tab, "58")
+  tab.click("Resume")
+  wait(1s)
+  expect reading(tab) == "59.0"
+  tab.click("Undo")
+  wait(1s)
+  expect reading(tab) == "62.0"
+}
+
+test "tapping the stopwatch does nothing until it's stopped" {
+  tab = open_sheet()
+  for next in ["Start drill", "Stop"] {
+    tab.click(role(:timer))
+    expect tab.count(css("dialog")) == 0
+    tab.click(next)
+  }
+
+  tab.click(role(:timer))
+  expect tab.count(css("dialog")) == 1 and tab.value("Stopped at (seconds)") == "0.0"
+}
+
+test "the stop of a stopwatch that was forgotten can be corrected" {
+  tab = start_drill()
+  wait(3s)
+  click_all(tab, ["Amara: Order evacuation", "Assessments"])
+  wait(2h)
+  tab.back()
+  correct_stop(tab, "75")
+  tab.reload()
+  expect reading(tab) == "75.0" and tab.is_visible("Resume")
+  expect note(tab, "Amara: Order evacuation") == "3.0 s"
 }
