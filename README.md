@@ -19,6 +19,10 @@ sample drills are made up, and aren't any airline's procedures.
 4. Open the **Debrief**. Each trainee has a tab, which can take a note and be printed. The name and
    **Stand-in** can be changed there too.
 
+**Resume** runs the clock on from where it was stopped, and the time spent stopped isn't counted. A later stop
+can turn an excused omission into a mistake. So if you pressed Resume by accident, or forgot to press Stop,
+stop the clock and tap the stopwatch to correct the stop's time.
+
 Under **Drills** you can edit the stations, actions, deadlines, complications and tap margin, and export
 or import a drill. A name or a limit is saved when you press Enter, leave its field or go Back. A reload in
 the middle of typing saves it too, though the browser asks first. If the saved drills can't be read, the
@@ -109,6 +113,10 @@ Serve site/dist at the top of a site, with index.html for any address that isn't
   the drill as it ran when that wasn't called, so an action that waited only for its responses loses its
   deadline.
 - A drill has one to six stations, and the clock stops by itself after an hour.
+- The stop can be corrected to any time from the last action or call, or 0 if there's none, up to 3600.0.
+  Everything is then judged as if the clock had been stopped at that time, and Resume runs on from it.
+- Undo takes back a correction of the stop, but never time that the clock has run. So if 60.0 is corrected to
+  58.0 and resumed for a second, Undo gives 61.0.
 - Looking at an assessment saves nothing, in any tab. So the stop at an hour is worked out from the time,
   and is saved only with your next change.
 
@@ -219,7 +227,8 @@ mostly in [promises/blame.stet](site/src/promises/blame.stet):
 
 No excuse in these two lists applies to an action that was already overdue when a call forbade it, or gave
 it a response to wait for. The excuses for time left also assume that nothing is timed after the stop.
-That's proved of taps, calls, Stop and Undo, and only tested of a corrected time.
+That's proved of taps, calls, Stop, a corrected stop and Undo, and only tested of an action's or a call's
+corrected time.
 
 **Close calls,** in [promises/rulings.stet](site/src/promises/rulings.stet). These are in terms of the
 judgments above:
@@ -271,6 +280,8 @@ judgments above:
   for how long.
 - A trainee is told of an effect on colleagues only for a mistake of their own: a late action, or a named
   omission.
+- A correction of the stop is taken exactly when the clock is stopped and it would leave no action or call
+  after the stop. It changes nothing else that's saved.
 - A second tap or call doesn't move the first, and giving a ruling changes no mark, call or other ruling.
 
 Whenever a drill is edited, imported or loaded, it's checked for missing parts, and for actions that wait
