@@ -183,7 +183,6 @@ pub proof fn a_trainees_own_omissions_excuse_nothing(plan: Drill, record: Record
       was_left_out(record, own) and not had_time(plan, record, own)
     }
   } by {
-    prove was_left_out(record, own)
     an_omission_is_judged_by_its_chain(plan, record, own)
   }
 }
