@@ -1,5 +1,5 @@
 import test_tabs { BrowserTab, css, open_tab, role, wait }
-import ./steps { open_example, start_drill }
+import ./helpers/browsing { open_example, start_drill }
 
 with test_tabs
 

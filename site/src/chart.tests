@@ -1,8 +1,4 @@
-import ./fixtures { ana, ben, drill_of, fire, record_of, step }
-
-fn session_of(steps: List<Step>, record: record.Record) -> Session {
-  Session { drill: drill_of(steps), created: Clock.now(), record }
-}
+import ./helpers/fixtures { ana, ben, fire, record_of, session_of, step }
 
 test "a late step's row has the wait, the time allowed and the overrun, end to end" {
   steps: List<Step> = [step(1, ana, within: 5), step(2, ben, after: [1], within: 3)]

@@ -4,7 +4,7 @@ import ./drill { ComplicationId, StepId }
 import ./record { Mark, Record, Time }
 import ./samples
 import ./session { Session }
-import ./stopping { debrief_of, debriefs, results, said }
+import ./helpers/debriefs { debrief_of, debriefs, results, said }
 
 const r1_blocked = ComplicationId(1)
 const injury = ComplicationId(3)

@@ -1,7 +1,7 @@
 import random
 import ./drill { Margin, StepId }
-import ./fixtures { ana, ben, cat, drill_of, fire, record_of, step }
-import ./rehearsal { draw_scripts }
+import ./helpers/fixtures { ana, ben, cat, drill_of, fire, record_of, step }
+import ./helpers/rehearsal { draw_scripts }
 
 // What the last of these steps would be with its tap put right, if it's a close call.
 fn otherwise(steps: List<Step>, record: Record, margin: Margin = 3) -> Outcome? {

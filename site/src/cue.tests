@@ -1,4 +1,4 @@
-import ./fixtures { ana, ben, cat, drill_of, fire, record_of, step }
+import ./helpers/fixtures { ana, ben, cat, drill_of, fire, record_of, step }
 
 fn last_cue(steps: List<Step>, record: Record) -> Time? {
   cue(drill_of(steps), record, steps[steps.size - 1])

@@ -1,14 +1,12 @@
-import ./fixtures { ana, ben, cat, drill_of, fire, record_of, step }
+import ./helpers/debriefs { debriefs, said }
+import ./helpers/fixtures { ana, ben, cat, drill_of, fire, record_of, session_of, step }
 import ./record { Mark, Record, Time }
-import ./rehearsal { draw_scripts, play, record_of_play }
+import ./helpers/rehearsal { draw_scripts, play, record_of_play }
 import ./samples
 
-fn debriefs(steps: List<Step>, record: Record) -> List<Debrief> {
-  session = Session { drill: drill_of(steps), created: Clock.now(), record }
-  session.drill.stations.map(station => debrief(session, station))
+fn reports_on(steps: List<Step>, record: Record) -> List<Debrief> {
+  debriefs(session_of(steps, record))
 }
-
-fn said(points: [Point]) -> List<Text> { points.map(point => "{point.step.title}: {point.text}") }
 
 test "a trainee who was held up and then late is told of each separately" {
   steps: List<Step> = [
@@ -16,7 +14,7 @@ test "a trainee who was held up and then late is told of each separately" {
     step(2, ben, after: [1], within: 3),
     step(3, cat, after: [2]),
   ]
-  reports = debriefs(steps, record_of([:done(90), :done(135), :done(140)]))
+  reports = reports_on(steps, record_of([:done(90), :done(135), :done(140)]))
   expect said(reports[0].mistakes)
     == ["Step 1: 4.0 s late. It took 9.0 s from the start, and 5.0 s is allowed."]
   expect said(reports[1].mistakes)
@@ -35,7 +33,7 @@ test "a trainee who was held up and then late is told of each separately" {
 
 test "an omission is one trainee's mistake, and is passed on to the one who waited" {
   steps: List<Step> = [step(1, ana), step(2, ben, after: [1]), step(3, cat, after: [1])]
-  reports = debriefs(steps, record_of([:missed, :missed, :done(40)]))
+  reports = reports_on(steps, record_of([:missed, :missed, :done(40)]))
   expect said(reports[0].mistakes) == ["Step 1: Not done."]
   expect said(reports[0].caused) == ["Step 1: Left Door 2's “Step 2” with no cue."]
   expect reports[1].mistakes.is_empty()
@@ -52,7 +50,8 @@ test "mistakes of order, and against a call, give their times" {
     step(3, ana),
     step(4, ana, after: [3]),
   ]
-  report = debriefs(steps, record_of([:done(60), :done(40), :done(30), :done(20)], fire_at: 50))[0]
+  report =
+    reports_on(steps, record_of([:done(60), :done(40), :done(30), :done(20)], fire_at: 50))[0]
   expect said(report.mistakes) == [
     "Step 1: Done at 6.0 s, after the call “Fire” had ruled it out.",
     "Step 2: Done at 4.0 s, ahead of the call “Fire”.",
@@ -66,7 +65,7 @@ test "a critical action that may have been late is said to be in order, and yiel
     step(1, ana, condition: :unless_called(fire)),
     step(2, ben, after: [1], within: 3, is_critical: true),
   ]
-  report = debriefs(steps, record_of([:unseen, :done(60)], fire_at: 50))[1]
+  report = reports_on(steps, record_of([:unseen, :done(60)], fire_at: 50))[1]
   expect report.verdict == :incomplete and report.mistakes.is_empty()
   expect said(report.doubts) == [
     "Step 2: This was in order, but can't be timed, since the record has no time for Door 1's “Step 1”.",
@@ -80,7 +79,7 @@ test "an incomplete result says what stands in the way of a pass" {
     step(3, ben, after: [1], is_critical: true),
     step(4, cat),
   ]
-  expect debriefs(steps, record_of([:unseen, :done(10), :done(20), none])).map(it => it.summary)
+  expect reports_on(steps, record_of([:unseen, :done(10), :done(20), none])).map(it => it.summary)
     == [
       "No action was seen to be done, so there can be no pass.",
       "A critical action couldn't be judged, so there can be no pass.",
@@ -94,7 +93,7 @@ fn after_an_early_answer(mark: Mark, within: drill.Seconds?, length: Time = 900)
     step(1, ana, condition: :if_called(fire)),
     step(2, ben, after: [1], within: within, is_critical: true),
   ]
-  debriefs(steps, record_of([:done(100), mark], fire_at: 500, length: length))
+  reports_on(steps, record_of([:done(100), mark], fire_at: 500, length: length))
 }
 
 test "whoever waited for an early answer is timed from the call" {
@@ -120,10 +119,10 @@ test "an omission that waited only for an uncalled response has 15.0 s, whatever
     step(1, ana, condition: :if_called(fire)),
     step(2, ben, after: [1], within: drill.Seconds.of(each(0, 5, 60)), is_critical: true),
   ]
-  early = debriefs(steps, record_of([:done(100), :missed], length: 149))[1]
+  early = reports_on(steps, record_of([:done(100), :missed], length: 149))[1]
   expect early.verdict == :incomplete
   expect said(early.doubts) == ["Step 2: The clock was stopped while there was still time."]
-  expect debriefs(steps, record_of([:done(100), :missed], length: 150))[1].verdict == :not_passed
+  expect reports_on(steps, record_of([:done(100), :missed], length: 150))[1].verdict == :not_passed
 }
 
 // Ben has 8 s from Cat's step, and from Ana's response too once the fire is called.
@@ -134,7 +133,7 @@ fn with_a_response_to_wait_for(answer: Mark, called: Time) -> List<Debrief> {
     step(3, ben, after: [1, 2], within: 8),
     step(4, cat, after: [3]),
   ]
-  debriefs(steps, record_of([:done(70), answer, :missed, :missed], fire_at: called))
+  reports_on(steps, record_of([:done(70), answer, :missed, :missed], fire_at: called))
 }
 
 test "a call that gives an overdue action a response to wait for doesn't excuse it" {
@@ -250,7 +249,7 @@ fn awaited(plan: drill.Plan, record: Record, waiting: Step) -> List<Step> {
 
 test "a debrief blames a trainee only for their own mistakes" (parts: Parts) {
   (steps, record) = stopped_early(parts)
-  for report in debriefs(steps, record) {
+  for report in reports_on(steps, record) {
     for point in report.caused {
       expect judge(drill_of(steps), record, point.step) is :mistake(_)
     }
@@ -296,8 +295,7 @@ test "whoever was kept waiting is told by whom, and that colleague is told too" 
       pairs.push((waiting, plan.step(id) else panic("a drill has the step that's named")))
     }
 
-    session = Session { drill: plan, created: Clock.now(), record }
-    reports = plan.stations.map(station => debrief(session, station))
+    reports = debriefs(Session { drill: plan, created: Clock.now(), record })
     expect reports.sum(report => report.caused.size) == pairs.size
     for (waiting, at_fault) in pairs {
       expect names(reports[Int(waiting.station) - 1].received, waiting, at_fault)

@@ -1,7 +1,9 @@
-import ./fixtures { ana, ben, cat, drill_of, fire, record_of, step }
+import ./helpers/fixtures { ana, ben, cat, drill_of, fire, record_of, step }
 import ./record { Ruling }
-import ./rehearsal { Fate, Script, banned_at, beat, draw_scripts, has_signal, record_of_play }
-import ./rehearsal { cue_by, last_chance }
+import ./helpers/rehearsal {
+  Fate, Script, banned_at, beat, draw_scripts, has_signal, record_of_play,
+}
+import ./helpers/rehearsal { cue_by, last_chance }
 import ./verdict { verdict }
 
 // Each holdup as its step, its length and its sources' steps.

@@ -1,6 +1,6 @@
-import ./fixtures { ana, ben, cat, drill_of, fire, record_of, step }
+import ./helpers/fixtures { ana, ben, cat, drill_of, fire, record_of, step }
 import ./judge { judge }
-import ./rehearsal { draw_scripts, play, record_of_play }
+import ./helpers/rehearsal { draw_scripts, play, record_of_play }
 import ./samples
 
 fn ids(steps: [Step]) -> List<Int> { steps.map(it => Int(it.id)) }

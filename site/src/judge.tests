@@ -1,5 +1,5 @@
-import ./fixtures { ana, ben, cat, drill_of, fire, record_of, step }
-import ./rehearsal { banned_at, beat, draw_scripts, is_out_of_time, play, record_of_play }
+import ./helpers/fixtures { ana, ben, cat, drill_of, fire, record_of, step }
+import ./helpers/rehearsal { banned_at, beat, draw_scripts, is_out_of_time, play, record_of_play }
 import ./verdict { crew_verdict, verdict }
 
 fn outcomes(steps: List<Step>, record: Record) -> List<Outcome> {

@@ -1,10 +1,10 @@
 // Runs of the oven fire drill, with Ana as Firefighter, Ben as Communicator and Cat as Backup.
 import ./drill { StepId }
-import ./fixtures { ana, ben, cat }
+import ./helpers/fixtures { ana, ben, cat }
 import ./record { Record, Time }
 import ./samples
 import ./session { Session }
-import ./stopping { debrief_of, said }
+import ./helpers/debriefs { debrief_of, said }
 
 pub fn run(times: List<(Int, Time)>, stopped: Time) -> Session {
   var record = Record { length: stopped }

@@ -6,7 +6,7 @@ import ./debrief { crew_line }
 import ./drill { StepId }
 import ./record { Ruling }
 import ./session { Session }
-import ./stopping { debrief_of, debriefs, results, said }
+import ./helpers/debriefs { debrief_of, debriefs, results, said }
 import ./verdict { Verdict }
 
 const order = StepId(1)

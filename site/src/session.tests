@@ -1,4 +1,4 @@
-import ./fixtures { ana, ben, drill_of, fire, step }
+import ./helpers/fixtures { ana, ben, drill_of, fire, step }
 
 fn at(ms: Int) -> Moment {
   Moment.checked_from_ms(1_800_000_000_000 + ms) else panic("in range")

@@ -5,7 +5,7 @@ import ./debrief { Debrief }
 import ./drill { ComplicationId, StationId, StepId }
 import ./record { Mark }
 import ./session { Session }
-import ./stopping { debrief_of, results, said }
+import ./helpers/debriefs { debrief_of, results, said }
 import ./verdict { Verdict }
 
 const amara = StationId(1)

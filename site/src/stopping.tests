@@ -1,6 +1,6 @@
 // A run of the evacuation drill that is stopped at ninety seconds, and its variations.
-import ./debrief { Debrief, Point, debrief }
 import ./drill { ComplicationId, StepId }
+import ./helpers/debriefs { debrief_of, debriefs, results, said }
 import ./judge { judge }
 import ./record { Record, Time }
 import ./samples
@@ -34,23 +34,6 @@ fn run(changes: List<(StepId, Time)> = [], injured: Time = 400, stopped: Time = 
   var session = Session { ..samples.example(Clock.now()), record }
   session.mark_rest(:missed)
   session
-}
-
-pub fn debriefs(session: Session) -> List<Debrief> {
-  session.drill.stations.map(station => debrief(session, station))
-}
-
-pub fn debrief_of(session: Session, name: Str) -> Debrief {
-  debriefs(session).first_where(report => report.name == name) else panic("no such trainee")
-}
-
-// The results of Amara, Ben, Chloe and Dev, and then the crew's.
-pub fn results(session: Session) -> List<Verdict?> {
-  debriefs(session).map(report => report.verdict) + [some(session.crew_verdict())]
-}
-
-pub fn said(points: [Point]) -> List<Text> {
-  points.map(point => "{point.step.title}: {point.text}")
 }
 
 const had_time = "The clock was stopped while there was still time."

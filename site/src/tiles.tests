@@ -1,4 +1,4 @@
-import ./fixtures { ana, ben, drill_of, fire, record_of, step }
+import ./helpers/fixtures { ana, ben, drill_of, fire, record_of, session_of, step }
 import ./record { Mark }
 
 // The tile of Ben's step, which has 3 s from Ana's.
@@ -8,7 +8,7 @@ fn bens_tile(marks: List<Mark?>, length: Time = 900, fire_at: Time? = none) -> (
     step(2, ben, after: [1], within: 3),
   ]
   record = record_of(marks, fire_at: fire_at, length: length)
-  shown = tile(Session { drill: drill_of(steps), created: Clock.now(), record }, steps[1])
+  shown = tile(session_of(steps, record), steps[1])
   (shown.look, shown.note)
 }
 

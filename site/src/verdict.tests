@@ -1,4 +1,4 @@
-import ./fixtures { ana, ben, cat, drill_of, fire, record_of, step }
+import ./helpers/fixtures { ana, ben, cat, drill_of, fire, record_of, step }
 import ./record { Mark }
 
 // Ana has one critical step and two others, and the drill allows one slip.

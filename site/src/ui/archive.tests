@@ -5,7 +5,7 @@ import ../clean_run { run }
 import ../drill { StationId, StepId }
 import ../record { Record }
 import ../session { Stopwatch }
-import ../steps { click_all, note, open_saved, open_session, start_drill }
+import ../helpers/browsing { click_all, note, open_saved, open_session, start_drill }
 
 with test_tabs
 

@@ -1,5 +1,5 @@
 import test_tabs { BrowserTab, css, open_tab, role, wait }
-import ../steps { note }
+import ../helpers/browsing { note }
 
 with test_tabs
 

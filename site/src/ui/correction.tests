@@ -1,5 +1,5 @@
 import test_tabs { BrowserTab, css, role, wait }
-import ../steps { note, start_drill }
+import ../helpers/browsing { note, start_drill }
 
 with test_tabs
 

@@ -1,5 +1,5 @@
 import test_tabs { css, role, wait }
-import ../steps { open_example }
+import ../helpers/browsing { open_example }
 
 with test_tabs
 

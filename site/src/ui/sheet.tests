@@ -1,5 +1,5 @@
 import test_tabs { BrowserTab, css, open_tab, role, wait }
-import ../steps { note, open_sheet, start_drill }
+import ../helpers/browsing { note, open_sheet, start_drill }
 
 with test_tabs
 

@@ -3,7 +3,7 @@ import test_tabs { BrowserTab, css, open_tab, wait }
 import ../clean_run { run }
 import ../drill { StationId, StepId }
 import ../stand_ins { over_the_limit, saved_before_stand_ins, slow_door, stood_in }
-import ../steps { click_all, note, open_saved, open_session }
+import ../helpers/browsing { click_all, note, open_saved, open_session }
 
 with test_tabs
 

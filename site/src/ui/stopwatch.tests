@@ -1,7 +1,7 @@
 // Correcting the time of the stop.
 import test_tabs { BrowserTab, css, open_tab, role, wait }
 import ../oven_fire
-import ../steps { click_all, note, open_session, open_sheet, start_drill }
+import ../helpers/browsing { click_all, note, open_session, open_sheet, start_drill }
 
 with test_tabs
 

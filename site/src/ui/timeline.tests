@@ -1,6 +1,6 @@
 import test_tabs { BrowserTab, css, role }
 import ../rulings { late_check }
-import ../steps { click_all, open_example, open_session }
+import ../helpers/browsing { click_all, open_example, open_session }
 
 with test_tabs
 

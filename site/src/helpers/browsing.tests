@@ -1,7 +1,7 @@
 // What the page tests do again and again.
 import json
 import test_tabs { BrowserTab, css, open_tab }
-import ./session { Session }
+import ../session { Session }
 
 // Opens the evacuation drill's tap sheet for a crew of four.
 pub fn open_sheet() -> BrowserTab {

@@ -1,9 +1,9 @@
 // Plays out drawn drills beat by beat, with complications, omissions, unseen marks and a clock that
 // may stop at any time. The crew acts on what really happens, and none of the judge's code is used.
 import random
-import ./drill { Complication, ComplicationId, Condition, Drill, Plan, Seconds, StationId, Step }
+import ../drill { Complication, ComplicationId, Condition, Drill, Plan, Seconds, StationId, Step }
 import ./fixtures { ana, ben, cat, drill_of, fire, step }
-import ./record { Mark, Record, Time }
+import ../record { Mark, Record, Time }
 
 // In tenths of a second. It's coarse, so that actions and calls often tie.
 pub const beat = 10

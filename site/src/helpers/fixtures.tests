@@ -1,7 +1,10 @@
 // Short ways to write drills and records in tests.
-import ./drill { ComplicationId, Condition, Drill, Plan, Seconds, Station, StationId, Step, StepId }
-import ./drill { Complication }
-import ./record { Mark, Record, Time }
+import ../drill {
+  ComplicationId, Condition, Drill, Plan, Seconds, Station, StationId, Step, StepId,
+}
+import ../drill { Complication }
+import ../record { Mark, Record, Time }
+import ../session { Session }
 
 pub const ana = StationId(1)
 pub const ben = StationId(2)
@@ -35,4 +38,8 @@ pub fn record_of(marks: List<Mark?>, fire_at: Time? = none, length: Time = 900) 
   for at, mark in marks { record.set_mark(StepId(at + 1), mark) }
   record.set_call(fire, fire_at)
   record
+}
+
+pub fn session_of(steps: List<Step>, record: Record) -> Session {
+  Session { drill: drill_of(steps), created: Clock.now(), record }
 }
