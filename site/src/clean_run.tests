@@ -1,58 +1,30 @@
 // A run of the evacuation drill in which all four pass, and what becomes of it with a few changes.
 import ./debrief { crew_line }
-import ./drill { ComplicationId, StepId }
-import ./record { Mark, Record, Time }
-import ./samples
+import ./helpers/evacuation { bens_door, blocked_at, call_for_help, carry, check_flight_deck }
+import ./helpers/evacuation { clean_run, injury, order_out, report_front, report_rear, sweep }
+import ./record { Mark }
 import ./session { Session }
 import ./helpers/debriefs { debrief_of, debriefs, results, said }
 
-const r1_blocked = ComplicationId(1)
-const injury = ComplicationId(3)
-const bens_door = StepId(6)
-const call_blocked = StepId(7)
-const redirect = StepId(8)
-const dual_lane = StepId(9)
-const call_for_help = StepId(17)
-const carry = StepId(18)
-const report_front = StepId(19)
-const check_flight_deck = StepId(20)
-const sweep = StepId(21)
-const report_rear = StepId(23)
-const order_out = StepId(24)
-
-pub fn run(changes: List<(StepId, Mark?)> = []) -> Session {
-  times: List<(List<Int>, Time)> = [
-    ([1], 30), ([4, 10, 14], 50), ([2, 5, 11, 15], 70), ([3, 6, 12, 16], 120), ([19, 20, 22], 300),
-    ([21], 780), ([23], 810), ([24], 840),
-  ]
-  var record = Record { length: 900 }
-  for (ids, at) in times {
-    for id in ids { record.tap(StepId(id), at) }
-  }
-
-  for (id, mark) in changes { record.set_mark(id, mark) }
-
-  Session { ..samples.example(Clock.now()), record }
-}
-
 test "unchanged, all four pass, and so does the crew" {
-  expect results(run()) == [:pass, :pass, :pass, :pass, :pass]
+  expect results(clean_run()) == [:pass, :pass, :pass, :pass, :pass]
 }
 
 test "an omission after the trainee's own unseen action counts neither way" {
-  amara = debrief_of(run(changes: [(check_flight_deck, :unseen), (order_out, :missed)]), "Amara")
+  session = clean_run(changes: [(check_flight_deck, :unseen), (order_out, :missed)])
+  amara = debrief_of(session, "Amara")
   expect amara.verdict == :incomplete and amara.mistakes.is_empty()
   expect said(amara.doubts) == [
     "Check flight deck: The assessor didn't see this.",
     "Order crew out: This can't be judged, since the record has no time for “Check flight deck”.",
   ]
 
-  expect debrief_of(run(changes: [(order_out, :missed)]), "Amara").verdict == :not_passed
+  expect debrief_of(clean_run(changes: [(order_out, :missed)]), "Amara").verdict == :not_passed
 }
 
 // Nobody saw whether Chloe carried the passenger, and nothing that waited for that was done.
 fn unseen_carry() -> Session {
-  var session = run(changes: [(call_for_help, :done(440)), (carry, :unseen)])
+  var session = clean_run(changes: [(call_for_help, :done(440)), (carry, :unseen)])
   session.record.call(injury, 400)
   for id in [sweep, report_rear, order_out] { session.record.set_mark(id, :missed) }
 
@@ -81,19 +53,6 @@ test "a colleague's real omission is still named, beside one that can't be judge
   expect said(ben.mistakes) == ["Report front clear: Not done."]
   expect said(ben.caused) == ["Report front clear: Left Amara's “Order crew out” with no cue."]
   expect debrief_of(session, "Dev").caused.is_empty()
-}
-
-// Ben's door is due at 15.0 s. Everyone answers the call in good time.
-fn blocked_at(called: Time, door: Mark?) -> Session {
-  var session = run(changes: [
-    (bens_door, door),
-    (call_blocked, :done(called + 20)),
-    (redirect, :done(called + 40)),
-    (dual_lane, :done(called + 60)),
-    (report_front, :done(called + 60)),
-  ])
-  session.record.call(r1_blocked, called)
-  session
 }
 
 test "a call doesn't excuse an action that was already overdue" {

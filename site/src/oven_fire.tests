@@ -1,43 +1,22 @@
-// Runs of the oven fire drill, with Ana as Firefighter, Ben as Communicator and Cat as Backup.
+// Who is named for a delay in runs of Galley oven fire.
 import ./drill { StepId }
-import ./helpers/fixtures { ana, ben, cat }
-import ./record { Record, Time }
-import ./samples
-import ./session { Session }
 import ./helpers/debriefs { debrief_of, said }
-
-pub fn run(times: List<(Int, Time)>, stopped: Time) -> Session {
-  var record = Record { length: stopped }
-  for (id, at) in times { record.tap(StepId(id), at) }
-
-  Session {
-    drill: samples.oven_fire(),
-    created: Clock.now(),
-    trainees: Map.of_pairs([(ana, "Ana"), (ben, "Ben"), (cat, "Cat")]),
-    stopwatch: :stopped,
-    record,
-  }
-}
+import ./helpers/oven_fire { declare_out, extinguisher, fight, hood, move_oxygen, move_passengers }
+import ./helpers/oven_fire { oven_fire_run, update_flight_deck }
+import ./record { Time }
+import ./session { Session }
 
 // Ana has her hood on just in time, at 18.0 s, and is then late to fight the fire.
-fn late_extinguisher(at: Time) -> Session {
-  times: List<(Int, Time)> = [
-    (1, 30),
-    (2, 60),
-    (3, 80),
-    (5, at),
-    (6, 180),
-    (10, 200),
-    (9, 220),
-    (7, 280),
-    (11, 350),
-    (12, 380),
+fn late_to_fight(extinguisher_at: Time) -> Session {
+  times: List<(StepId, Time)> = [
+    (extinguisher, extinguisher_at), (hood, 180), (move_passengers, 200), (move_oxygen, 220),
+    (fight, 280), (declare_out, 350), (update_flight_deck, 380),
   ]
-  run(times, 410)
+  oven_fire_run(times, 410)
 }
 
 test "lateness that kept nobody waiting isn't named for a delay further on" {
-  session = late_extinguisher(180)
+  session = late_to_fight(180)
   expect said(debrief_of(session, "Ben").received)
     == ["Update flight deck: Held up by 4.0 s. Ana's “Fight the fire” was 4.0 s late."]
   expect said(debrief_of(session, "Ana").caused)
@@ -51,7 +30,7 @@ test "lateness that kept nobody waiting isn't named for a delay further on" {
 }
 
 test "lateness that kept somebody waiting for 0.1 s is named" {
-  expect said(debrief_of(late_extinguisher(181), "Ben").received) == [
+  expect said(debrief_of(late_to_fight(181), "Ben").received) == [
     "Update flight deck: Held up by 4.0 s. Cat's “Bring extinguisher” was 5.1 s late. Ana's “Fight the fire” was 3.9 s late.",
   ]
 }

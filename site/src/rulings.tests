@@ -1,24 +1,17 @@
 // The clean run of the evacuation drill, with a tap that may have been off, and the rulings on it.
 import json
-import ./clean_run { run }
 import ./close_calls { close_call }
 import ./debrief { crew_line }
 import ./drill { StepId }
-import ./record { Ruling }
+import ./helpers/evacuation { bens_door, bens_shout, call_blocked, checks, chloe, chloes_check }
+import ./helpers/evacuation { chloes_door, chloes_shout, clean_run, doors, dual_lane, injury }
+import ./helpers/evacuation { late_check, order, order_out, r1_blocked, redirect, report_front }
+import ./helpers/evacuation { report_rear, saved_before_margins, shouts, slide_fails, survival_kit }
+import ./helpers/evacuation { sweep }
+import ./record { Mark, Ruling, Time }
 import ./session { Session }
 import ./helpers/debriefs { debrief_of, debriefs, results, said }
 import ./verdict { Verdict }
-
-const order = StepId(1)
-const bens_shout = StepId(4)
-const bens_door = StepId(6)
-const chloes_shout = StepId(10)
-const chloes_check = StepId(11)
-const chloes_door = StepId(12)
-const report_front = StepId(19)
-const sweep = StepId(21)
-const report_rear = StepId(23)
-const order_out = StepId(24)
 
 const all_pass: List<Verdict?> = [:pass, :pass, :pass, :pass, :pass]
 const needs_a_ruling = "A close call needs a ruling on the tap sheet."
@@ -34,14 +27,11 @@ fn ruled(take session: Session, step: StepId, ruling: Ruling) -> Session {
   session
 }
 
-// Chloe's check is 0.4 s late.
-pub fn late_check() -> Session { run(changes: [(chloes_check, :done(94))]) }
-
 test "a close call is no mistake until it's ruled on, and leaves the result incomplete" {
   expect close_calls(late_check()) == [chloes_check]
   expect results(late_check()) == [:pass, :pass, :incomplete, :pass, :incomplete]
-  chloe = debrief_of(late_check(), "Chloe")
-  expect chloe.summary == needs_a_ruling and chloe.mistakes.is_empty()
+  report = debrief_of(late_check(), "Chloe")
+  expect report.summary == needs_a_ruling and report.mistakes.is_empty()
 }
 
 test "each ruling on a critical action gives its own result" {
@@ -60,8 +50,9 @@ test "each ruling on a critical action gives its own result" {
 }
 
 test "only an unseen critical action or a missing mark comes ahead of a missing ruling" {
-  summaries = [some(record.Mark.unseen), none, some(:missed)].map(door => {
-    debrief_of(run(changes: [(chloes_shout, :done(71)), (chloes_door, door)]), "Chloe").summary
+  summaries = [some(Mark.unseen), none, some(:missed)].map(door => {
+    session = clean_run(changes: [(chloes_shout, :done(71)), (chloes_door, door)])
+    debrief_of(session, "Chloe").summary
   })
 
   expect summaries == [
@@ -72,10 +63,10 @@ test "only an unseen critical action or a missing mark comes ahead of a missing 
 }
 
 test "the margin's end counts, and no ruling lifts a mistake that's beyond it" {
-  expect close_calls(run(changes: [(chloes_door, :done(140)), (chloes_check, :done(120))]))
+  expect close_calls(clean_run(changes: [(chloes_door, :done(140)), (chloes_check, :done(120))]))
     == [chloes_check]
 
-  beyond = run(changes: [(chloes_door, :done(140)), (chloes_check, :done(121))])
+  beyond = clean_run(changes: [(chloes_door, :done(140)), (chloes_check, :done(121))])
   expect close_calls(beyond).is_empty()
   for session in [beyond] + Ruling.all.map(ruling => ruled(beyond, chloes_check, ruling)) {
     expect results(session) == [:pass, :pass, :not_passed, :pass, :not_passed]
@@ -84,14 +75,14 @@ test "the margin's end counts, and no ruling lifts a mistake that's beyond it" {
 
 test "the crew's limit gets no margin" {
   var session =
-    run(changes: [(sweep, :done(850)), (report_rear, :done(880)), (order_out, :done(904))])
+    clean_run(changes: [(sweep, :done(850)), (report_rear, :done(880)), (order_out, :done(904))])
   session.record.length = 910
   expect close_calls(session).is_empty()
   expect results(session) == [:pass, :pass, :pass, :pass, :not_passed]
 }
 
 test "a minor close call needs a ruling too, and is a slip only if it's ruled one" {
-  early = run(changes: [(bens_shout, :done(25))])
+  early = clean_run(changes: [(bens_shout, :done(25))])
   expect results(early) == [:pass, :incomplete, :pass, :pass, :incomplete]
   for ruling in Ruling.all {
     session = ruled(early, bens_shout, ruling)
@@ -106,21 +97,21 @@ test "a minor close call needs a ruling too, and is a slip only if it's ruled on
 }
 
 test "neither an omission nor going past one is a close call" {
-  session = run(changes: [(sweep, :missed)])
+  session = clean_run(changes: [(sweep, :missed)])
   expect close_calls(session).is_empty()
   expect results(session) == [:pass, :pass, :pass, :not_passed, :not_passed]
   expect debrief_of(session, "Chloe").summary == "1 minor mistake, where the drill allows 1."
 }
 
 // Ben calls his exit blocked at `answered`, and the other two responses follow 2 s apart.
-fn door_after_the_call(called: record.Time, door: record.Time, answered: record.Time) -> Session {
-  var session = run(changes: [
+fn door_after_the_call(called: Time, door: Time, answered: Time) -> Session {
+  var session = clean_run(changes: [
     (bens_door, :done(door)),
-    (StepId(7), :done(answered)),
-    (StepId(8), :done(answered + 20)),
-    (StepId(9), :done(answered + 40)),
+    (call_blocked, :done(answered)),
+    (redirect, :done(answered + 20)),
+    (dual_lane, :done(answered + 40)),
   ])
-  session.record.call(drill.ComplicationId(1), called)
+  session.record.call(r1_blocked, called)
   session
 }
 
@@ -135,13 +126,11 @@ test "a door that's opened just after its ban is a close call, unless it was lat
 }
 
 // The order is given at this time, and the shouts and checks follow it in good time.
-pub fn order_at(at: record.Time) -> Session {
-  var session = run(changes: [(order, :done(at))])
-  for id in [4, 10, 14] { session.record.set_mark(StepId(id), :done(at + 20)) }
-  for id in [2, 5, 11, 15] { session.record.set_mark(StepId(id), :done(at + 40)) }
-  for id in [3, 6, 12, 16] {
-    session.record.set_mark(StepId(id), :done(max(120, at + 50)))
-  }
+fn order_at(at: Time) -> Session {
+  var session = clean_run(changes: [(order, :done(at))])
+  for id in shouts { session.record.set_mark(id, :done(at + 20)) }
+  for id in checks { session.record.set_mark(id, :done(at + 40)) }
+  for id in doors { session.record.set_mark(id, :done(max(120, at + 50))) }
 
   session
 }
@@ -164,7 +153,7 @@ test "a close call holds colleagues up only once it's ruled the trainee's mistak
 }
 
 test "a ruling stays through a mark that leaves its fault alone, but passes nothing unseen" {
-  var session = ruled(run(changes: [(order_out, :done(805))]), order_out, :tap_was_off)
+  var session = ruled(clean_run(changes: [(order_out, :done(805))]), order_out, :tap_was_off)
   expect results(session) == all_pass
 
   session.set_mark(report_front, :unseen)
@@ -185,7 +174,7 @@ fn outlasts(before: Session, step: StepId, change: fn(edit Session)) -> Bool {
 }
 
 test "a ruling on lateness is dropped if the time or the lateness changes" {
-  expect outlasts(late_check(), chloes_check, it => it.set_mark(StepId(22), :done(310)))
+  expect outlasts(late_check(), chloes_check, it => it.set_mark(survival_kit, :done(310)))
   expect outlasts(late_check(), chloes_check, it => it.set_mark(chloes_check, :done(94)))
   expect not outlasts(late_check(), chloes_check, it => it.set_mark(chloes_check, :done(93)))
   expect not outlasts(late_check(), chloes_check, it => it.set_mark(order, :done(29)))
@@ -193,23 +182,22 @@ test "a ruling on lateness is dropped if the time or the lateness changes" {
 }
 
 test "a ruling on order is dropped if the action is ahead of another, or by another amount" {
-  early = run(changes: [(order_out, :done(805))])
+  early = clean_run(changes: [(order_out, :done(805))])
   expect outlasts(early, order_out, it => it.set_mark(report_front, :done(805)))
   expect not outlasts(early, order_out, it => it.set_mark(report_front, :done(810)))
   expect not outlasts(early, order_out, it => it.set_mark(report_rear, :done(811)))
 
-  ahead_of_both = run(changes: [(order_out, :done(805)), (report_front, :done(810))])
+  ahead_of_both = clean_run(changes: [(order_out, :done(805)), (report_front, :done(810))])
   expect not outlasts(ahead_of_both, order_out, it => it.set_mark(report_rear, :done(830)))
 }
 
 test "a ruling against a call is dropped if that call moves" {
-  (blocked, other) = (drill.ComplicationId(1), drill.ComplicationId(2))
   for (session, step) in [
     (door_after_the_call(115, 120, 130), bens_door),
-    (door_after_the_call(115, 110, 110), StepId(7)),
+    (door_after_the_call(115, 110, 110), call_blocked),
   ] {
-    expect outlasts(session, step, it => it.set_call(other, 120))
-    expect not outlasts(session, step, it => it.set_call(blocked, 116))
+    expect outlasts(session, step, it => it.set_call(slide_fails, 120))
+    expect not outlasts(session, step, it => it.set_call(r1_blocked, 116))
   }
 }
 
@@ -222,14 +210,14 @@ test "a ruling that was dropped doesn't come back with its close call" {
 }
 
 test "marking the rest, or tapping after Resume, drops just the rulings that it bears on" {
-  var session = run(changes: [(chloes_check, :done(94)), (order_out, :done(805))])
+  var session = clean_run(changes: [(chloes_check, :done(94)), (order_out, :done(805))])
   session = ruled(ruled(session, chloes_check, :cant_say), order_out, :cant_say)
   session.set_mark(report_front, none)
   expect session.record.rulings.size == 2
 
   var resumed = copy session
   resumed.start(Clock.now())
-  resumed.call(drill.ComplicationId(3), Clock.now())
+  resumed.call(injury, Clock.now())
   expect resumed.record.rulings.size == 2
   resumed.tap(report_front, Clock.now())
   session.mark_rest(:missed)
@@ -238,7 +226,7 @@ test "marking the rest, or tapping after Resume, drops just the rulings that it 
 
 test "only a close call takes a ruling" {
   var session = late_check()
-  for step in session.drill.steps_of(drill.StationId(3)) { session.rule(step, :cant_say) }
+  for step in session.drill.steps_of(chloe) { session.rule(step, :cant_say) }
 
   expect session.record == ruled(late_check(), chloes_check, :cant_say).record
 }
@@ -275,13 +263,11 @@ test "the crew's line ends by counting the close calls that were put down to the
   corrected.set_mark(order, :done(34))
   expect crew_line(corrected) == timing and debrief_of(corrected, "Chloe").close_calls.is_empty()
 
-  session.set_mark(StepId(22), :missed)
+  session.set_mark(survival_kit, :missed)
   session.set_mark(bens_shout, :done(25))
   expect crew_line(ruled(session, bens_shout, :tap_was_off))
     == "{timing} 1 action wasn't done. 2 close calls were put down to the assessor's taps."
 }
-
-pub const saved_before_margins: [u8] = embed "golden/assessment_before_margins.json"
 
 test "an assessment from before there was a margin is judged as it was" {
   session = json.decode<Session>(saved_before_margins.utf8_lossy())

@@ -1,35 +1,15 @@
 // The clean run of the evacuation drill, with somebody standing in at a station.
 import json
-import ./clean_run { run }
 import ./debrief { Debrief }
-import ./drill { ComplicationId, StationId, StepId }
+import ./drill { StationId, StepId }
+import ./helpers/evacuation { amara, ben, bens_door, call_blocked, chloe, chloes_door, clean_run }
+import ./helpers/evacuation { dev, devs_check, devs_door, devs_shout, dual_lane, order_out }
+import ./helpers/evacuation { over_the_limit, r1_blocked, redirect, report_rear }
+import ./helpers/evacuation { saved_before_stand_ins, slow_door, stood_in, survival_kit, sweep }
 import ./record { Mark }
 import ./session { Session }
 import ./helpers/debriefs { debrief_of, results, said }
 import ./verdict { Verdict }
-
-const amara = StationId(1)
-const ben = StationId(2)
-const chloe = StationId(3)
-const dev = StationId(4)
-const bens_door = StepId(6)
-const chloes_check = StepId(11)
-const chloes_door = StepId(12)
-const devs_shout = StepId(14)
-const devs_check = StepId(15)
-const devs_door = StepId(16)
-const sweep = StepId(21)
-const survival_kit = StepId(22)
-const report_rear = StepId(23)
-const order_out = StepId(24)
-
-// Dev stands in, unless others are named.
-pub fn stood_in(changes: List<(StepId, Mark?)> = [], by: List<StationId> = [dev]) -> Session {
-  var session = run(changes: changes)
-  for station in by { session.set_stand_in(station, true) }
-
-  session
-}
 
 test "the last trainee can't be made a stand-in, until another is a trainee again" {
   var session = stood_in(by: [amara, ben, dev, chloe])
@@ -43,11 +23,9 @@ test "stand-ins are saved with their assessment" {
   expect json.decode<Session>(json.encode(stood_in())).stand_ins.keys() == [dev]
 }
 
-pub const saved_before_stand_ins: [u8] = embed "golden/assessment_before_stand_ins.json"
-
 test "an assessment from before there were stand-ins has none, and is judged as it was" {
   session = json.decode<Session>(saved_before_stand_ins.utf8_lossy())
-  expect session.record == run(changes: [(devs_door, :done(190))]).record
+  expect session.record == clean_run(changes: [(devs_door, :done(190))]).record
   expect session.stand_ins.is_empty()
   expect results(session) == [:pass, :pass, :pass, :not_passed, :not_passed]
 }
@@ -70,22 +48,12 @@ test "nor do a stand-in's minor actions, whether they're left out or unseen" {
 test "nor does a stand-in's door that was forbidden, whether it's opened anyway or was overdue" {
   door = each(Mark.done(290), Mark.missed)
   var session = stood_in(changes: [(bens_door, door)], by: [ben])
-  session.record.call(ComplicationId(1), 200)
-  for id in [7, 8, 9] { session.record.tap(StepId(id), 220) }
+  session.record.call(r1_blocked, 200)
+  for id in [call_blocked, redirect, dual_lane] { session.record.tap(id, 220) }
 
   expect session.crew_verdict() == :pass
   session.set_stand_in(ben, false)
   expect session.crew_verdict() == :not_passed
-}
-
-// Amara's last action is 0.4 s past the crew's limit.
-pub fn over_the_limit() -> Session {
-  var session = stood_in(
-    changes: [(sweep, :done(850)), (report_rear, :done(880)), (order_out, :done(904))],
-    by: [amara],
-  )
-  session.record.length = 910
-  session
 }
 
 test "the crew's limit covers a stand-in's actions" {
@@ -112,10 +80,8 @@ test "a stand-in's excused omission doesn't hide that a trainee has failed" {
     == :not_passed
 }
 
-pub fn slow_door() -> Session { stood_in(changes: [(devs_door, :done(190))]) }
-
 test "a stand-in gets no result, and the rest of their debrief stays" {
-  as_trainee = debrief_of(run(changes: [(devs_door, :done(190))]), "Dev")
+  as_trainee = debrief_of(clean_run(changes: [(devs_door, :done(190))]), "Dev")
   expect as_trainee.mistakes.size == 1 and as_trainee.caused.size == 2
   expect debrief_of(slow_door(), "Dev")
     == Debrief { ..as_trainee, verdict: none, summary: "Not assessed." }

@@ -1,48 +1,18 @@
 // A run of the evacuation drill that is stopped at ninety seconds, and its variations.
-import ./drill { ComplicationId, StepId }
 import ./helpers/debriefs { debrief_of, debriefs, results, said }
+import ./helpers/evacuation { call_for_help, carry, check_flight_deck, devs_door, injury_run }
+import ./helpers/evacuation { order_out, report_front, report_rear, sweep }
 import ./judge { judge }
-import ./record { Record, Time }
-import ./samples
 import ./session { Session }
 import ./verdict { Verdict }
-
-const injury = ComplicationId(3)
-const open_rear_door = StepId(16)
-const call_for_help = StepId(17)
-const carry = StepId(18)
-const report_front = StepId(19)
-const check_flight_deck = StepId(20)
-const sweep = StepId(21)
-const report_rear = StepId(23)
-const order_out = StepId(24)
-
-// Chloe carries the passenger at 89.0 s, which is 33 s late, and the rest is marked not done.
-fn run(changes: List<(StepId, Time)> = [], injured: Time = 400, stopped: Time = 900) -> Session {
-  times: List<(List<Int>, Time)> = [
-    ([1], 30), ([4, 10, 14], 50), ([2, 5, 11, 15], 70), ([3, 6, 12, 16], 120), ([19, 20, 22], 300),
-    ([17], 440), ([18], 890),
-  ]
-  var record = Record { length: stopped }
-  record.call(injury, injured)
-  for (ids, at) in times {
-    for id in ids { record.tap(StepId(id), at) }
-  }
-
-  for (id, at) in changes { record.set_mark(id, :done(at)) }
-
-  var session = Session { ..samples.example(Clock.now()), record }
-  session.mark_rest(:missed)
-  session
-}
 
 const had_time = "The clock was stopped while there was still time."
 const two_incomplete: List<Verdict?> = [:incomplete, :pass, :pass, :incomplete, :incomplete]
 
 test "a trainee who was left one second isn't failed, and is still told of the delay" {
-  expect results(run()) == two_incomplete
+  expect results(injury_run()) == two_incomplete
 
-  dev = debrief_of(run(), "Dev")
+  dev = debrief_of(injury_run(), "Dev")
   expect dev.mistakes.is_empty()
   expect said(dev.doubts) == ["Sweep rear cabin: {had_time}"]
   expect said(dev.received)
@@ -50,13 +20,13 @@ test "a trainee who was left one second isn't failed, and is still told of the d
 }
 
 test "14.9 s is too little for an action with no deadline" {
-  session = run(changes: [(carry, 751)])
+  session = injury_run(changes: [(carry, :done(751))])
   expect results(session) == two_incomplete
   expect debrief_of(session, "Dev").caused.is_empty()
 }
 
 test "after 15.0 s, an action with no deadline is the trainee's own omission" {
-  dev = debrief_of(run(changes: [(carry, 750)]), "Dev")
+  dev = debrief_of(injury_run(changes: [(carry, :done(750))]), "Dev")
   expect dev.verdict == :not_passed
   expect said(dev.mistakes) == ["Sweep rear cabin: Not done."]
   expect said(dev.caused) == [
@@ -66,22 +36,25 @@ test "after 15.0 s, an action with no deadline is the trainee's own omission" {
 }
 
 test "a late cue excuses an omission even if nobody was late" {
-  session = run(changes: [(call_for_help, 770), (carry, 880)], injured: 720)
+  session = injury_run(changes: [(call_for_help, :done(770)), (carry, :done(880))], injured: 720)
   expect results(session) == two_incomplete
   expect debriefs(session).all(report => report.mistakes.is_empty())
   expect debriefs(session).all(report => report.received.is_empty() and report.caused.is_empty())
 }
 
 test "if the clock runs on, an action with no deadline is never late" {
-  session = run(changes: [(sweep, 1100), (report_rear, 1130), (order_out, 1160)], stopped: 1180)
+  session = injury_run(
+    changes: [(sweep, :done(1100)), (report_rear, :done(1130)), (order_out, :done(1160))],
+    stopped: 1180,
+  )
   expect session.drill.step(sweep).map(it => judge(session.drill, session.record, it)) == :correct
   expect results(session) == [:pass, :pass, :pass, :pass, :not_passed]
 }
 
 test "an omission that the clock excuses is laid at nobody's door" {
-  expect debrief_of(run(), "Dev").caused.is_empty()
+  expect debrief_of(injury_run(), "Dev").caused.is_empty()
 
-  (amara, chloe) = (debrief_of(run(), "Amara"), debrief_of(run(), "Chloe"))
+  (amara, chloe) = (debrief_of(injury_run(), "Amara"), debrief_of(injury_run(), "Chloe"))
   expect said(amara.doubts) == ["Order crew out: {had_time}"]
   expect said(chloe.doubts) == ["Report rear clear: {had_time}"]
   expect amara.received.is_empty() and chloe.received.is_empty()
@@ -89,14 +62,14 @@ test "an omission that the clock excuses is laid at nobody's door" {
 }
 
 test "nor is one whose deadline hadn't come" {
-  session = run(changes: [(carry, 540), (sweep, 870)])
+  session = injury_run(changes: [(carry, :done(540)), (sweep, :done(870))])
   expect results(session) == [:incomplete, :pass, :pass, :pass, :incomplete]
   expect debrief_of(session, "Chloe").caused.is_empty()
   expect debrief_of(session, "Amara").received.is_empty()
 }
 
 test "a colleague's real omission is still named, beside one that's excused" {
-  var session = run()
+  var session = injury_run()
   session.record.set_mark(report_front, :missed)
 
   ben = debrief_of(session, "Ben")
@@ -104,12 +77,12 @@ test "a colleague's real omission is still named, beside one that's excused" {
   expect said(ben.caused) == ["Report front clear: Left Amara's “Order crew out” with no cue."]
   expect said(debrief_of(session, "Amara").received)
     == ["Order crew out: The cue never came, since Ben's “Report front clear” wasn't done."]
-  expect debrief_of(session, "Dev") == debrief_of(run(), "Dev")
+  expect debrief_of(session, "Dev") == debrief_of(injury_run(), "Dev")
 }
 
 // Chloe's report at 89.0 s is the last thing that Amara's order waits for, and that has 6 s.
 fn late_report() -> Session {
-  run(changes: [(carry, 540), (sweep, 600), (report_rear, 890)])
+  injury_run(changes: [(carry, :done(540)), (sweep, :done(600)), (report_rear, :done(890))])
 }
 
 test "a trainee who was left one second isn't failed because an earlier action went unseen" {
@@ -135,8 +108,8 @@ test "nor is one who left out a minor action, which is still their mistake" {
 }
 
 test "an unseen action doesn't take away the 15.0 s either" {
-  var session = run()
-  session.record.set_mark(open_rear_door, :unseen)
+  var session = injury_run()
+  session.record.set_mark(devs_door, :unseen)
 
   dev = debrief_of(session, "Dev")
   expect dev.mistakes.is_empty() and dev.caused.is_empty()

@@ -1,8 +1,7 @@
 import json
 import test_tabs { BrowserTab, css, open_tab, role, wait }
 import time
-import ../clean_run { run }
-import ../drill { StationId, StepId }
+import ../helpers/evacuation { ben, clean_run, order_out, report_rear, sweep }
 import ../record { Record }
 import ../session { Stopwatch }
 import ../helpers/browsing { click_all, note, open_saved, open_session, start_drill }
@@ -43,7 +42,7 @@ fn stopwatch_of(age: Age) -> Stopwatch {
   }
 }
 
-fn aged(age: Age) -> Session { Session { ..run(), stopwatch: stopwatch_of(age) } }
+fn aged(age: Age) -> Session { Session { ..clean_run(), stopwatch: stopwatch_of(age) } }
 
 test "the hour stops a stopwatch on every screen, and the record can then be corrected" {
   sheet = open_session(aged(:nearly_an_hour))
@@ -65,9 +64,9 @@ test "an old tab shows what became of its assessment, once it hears" {
   expect tab.texts(role(:timer)) == ["3600.0 of 90 s"]
 
   var finished =
-    run(changes: [(StepId(21), :done(700)), (StepId(23), :done(720)), (StepId(24), :done(740))])
+    clean_run(changes: [(sweep, :done(700)), (report_rear, :done(720)), (order_out, :done(740))])
   finished.record.length = 750
-  finished.notes[StationId(2)] = "Good voice."
+  finished.notes[ben] = "Good voice."
   tab.store_file("sessions/saved", json.encode(finished).bytes)
   wait(1s)
   expect tab.texts(role(:timer)) == ["75.0 of 90 s"]

@@ -1,6 +1,6 @@
 import test_tabs { BrowserTab, css, open_tab, role, wait }
-import ../rulings { late_check }
 import ../helpers/browsing { click_all, note, open_example, open_session, start_drill }
+import ../helpers/evacuation { late_check }
 
 with test_tabs
 

@@ -1,7 +1,7 @@
 // Ruling on close calls at the tap sheet.
 import test_tabs { BrowserTab, css, open_tab, wait }
-import ../rulings { late_check, saved_before_margins }
 import ../helpers/browsing { click_all, note, open_saved, open_session, start_drill }
+import ../helpers/evacuation { late_check, saved_before_margins }
 
 with test_tabs
 

@@ -1,9 +1,9 @@
 // What the page shows when somebody stands in at a station.
 import test_tabs { BrowserTab, css, open_tab, wait }
-import ../clean_run { run }
-import ../drill { StationId, StepId }
-import ../stand_ins { over_the_limit, saved_before_stand_ins, slow_door, stood_in }
 import ../helpers/browsing { click_all, note, open_saved, open_session }
+import ../helpers/evacuation { amara, ben, chloes_check, chloes_door, clean_run, devs_check }
+import ../helpers/evacuation { devs_door, over_the_limit, saved_before_stand_ins, slow_door }
+import ../helpers/evacuation { stood_in }
 
 with test_tabs
 
@@ -41,12 +41,12 @@ test "a stand-in's card and tab say so in place of a result, on the screen and o
 }
 
 test "a stand-in's door that's ahead of their check fails nobody" {
-  _ = open_session(stood_in(changes: [(StepId(16), :done(30))]))
+  _ = open_session(stood_in(changes: [(devs_door, :done(30))]))
   expect results() == three_pass
 }
 
 test "a trainee's mistake still fails her and the crew" {
-  _ = open_session(stood_in(changes: [(StepId(11), :done(121)), (StepId(12), :done(140))]))
+  _ = open_session(stood_in(changes: [(chloes_check, :done(121)), (chloes_door, :done(140))]))
   expect results()
     == ["Not passed", "Pass", "Pass", "Not passed", "Stand-in", "2 of 3", "Not passed"]
 }
@@ -58,7 +58,7 @@ test "a stand-in's action after the limit fails the crew, and no trainee" {
 
 test "the crew's result says when it's a stand-in's action that keeps it from passing" {
   not_done = "A stand-in's critical action wasn't done, so the crew can't pass."
-  tab = open_session(stood_in(by: [StationId(1)]))
+  tab = open_session(stood_in(by: [amara]))
   debrief = open_tab("/debrief/saved")
   shown = css(".crew-result .verdict, .gap")
   expect debrief.texts(shown) == ["Pass"]
@@ -81,7 +81,7 @@ test "an assessment from before there were stand-ins opens with none" {
 }
 
 test "a stand-in's close call needs no ruling, and none that it's given changes a result" {
-  tab = open_session(stood_in(changes: [(StepId(15), :done(94))]))
+  tab = open_session(stood_in(changes: [(devs_check, :done(94))]))
   expect note(tab, "Dev: Check outside") == "9.4 s · close call"
   expect tab.has_text(css(".hint"), "The record is finished.") and results() == three_pass
 
@@ -98,7 +98,7 @@ test "a stand-in's close call needs no ruling, and none that it's given changes 
 }
 
 test "the hint counts a trainee's close call, and not a stand-in's" {
-  tab = open_session(stood_in(changes: [(StepId(15), :done(94)), (StepId(11), :done(94))]))
+  tab = open_session(stood_in(changes: [(devs_check, :done(94)), (chloes_check, :done(94))]))
   expect tab.texts(css(".hint b")) == ["1 close call needs a ruling."]
   expect results()
     == ["Incomplete", "Pass", "Pass", "Incomplete", "Stand-in", "2 of 3", "Incomplete"]
@@ -117,7 +117,7 @@ fn name_the_crew(tab: BrowserTab, stand_ins: [Str]) {
 }
 
 fn tap_the_clean_run(tab: BrowserTab) {
-  session = run()
+  session = clean_run()
   click_all(tab, ["Open the tap sheet", "Start drill"])
   var now = 0
   for id, mark in session.record.marks {
@@ -192,7 +192,7 @@ test "unticking a stand-in on their tab brings back the results, and changes no 
 }
 
 test "the last trainee can't be ticked on her tab, once another window has ticked the rest" {
-  first = open_session(stood_in(by: [StationId(1), StationId(2)]))
+  first = open_session(stood_in(by: [amara, ben]))
   first.visit("/debrief/saved?trainee=3")
   second = open_tab("/debrief/saved?trainee=4")
   expect not first.is_disabled("Stand-in at Door L2")

@@ -1,7 +1,9 @@
 // Correcting the time of the stop.
 import test_tabs { BrowserTab, css, open_tab, role, wait }
-import ../oven_fire
+import ../drill { StepId }
 import ../helpers/browsing { click_all, note, open_session, open_sheet, start_drill }
+import ../helpers/oven_fire { declare_out, extinguisher, fight, hood, move_oxygen, oven_fire_run }
+import ../record { Time }
 
 with test_tabs
 
@@ -10,12 +12,14 @@ const ben_fails: List<Text> = ["Not passed", "Pass", "Not passed", "Pass"]
 
 // Ben leaves out two minor actions, and the second is due at 61.0 s.
 fn stopped_at_a_minute() -> BrowserTab {
-  tab = open_session(
-    oven_fire.run(
-      [(1, 30), (2, 60), (3, 80), (5, 100), (6, 120), (7, 150), (9, 220), (11, 550)],
-      600,
-    )
-  )
+  times: List<(StepId, Time)> = [
+    (extinguisher, 100),
+    (hood, 120),
+    (fight, 150),
+    (move_oxygen, 220),
+    (declare_out, 550),
+  ]
+  tab = open_session(oven_fire_run(times, 600))
   tab.click("All not done")
   tab
 }

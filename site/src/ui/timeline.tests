@@ -1,6 +1,6 @@
 import test_tabs { BrowserTab, css, role }
-import ../rulings { late_check }
 import ../helpers/browsing { click_all, open_example, open_session }
+import ../helpers/evacuation { late_check }
 
 with test_tabs
 
