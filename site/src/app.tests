@@ -1,5 +1,5 @@
-import test_tabs { BrowserTab, css, open_tab, role, wait }
-import ./helpers/browsing { open_example, start_drill }
+import test_tabs { css, open_tab, wait }
+import ./helpers/browsing { open_example, start_drill, tap_after }
 
 with test_tabs
 
@@ -10,25 +10,20 @@ test "an address that leads nowhere says so" {
   expect open_tab("/drills/gone").texts(css("h1")) == ["There's no such drill"]
 }
 
-fn tap_all(tab: BrowserTab, tiles: [Str]) {
-  wait(2s)
-  for tile in tiles { tab.click(tile) }
-}
-
 // Ben and Dev check outside before they shout, which the drill leaves up to them.
 test "a whole drill, in which a late order fails only the one who gave it" {
   set_time_limit(120s)
   tab = start_drill()
   wait(18s)
-  tap_all(tab, ["Amara: Order evacuation"])
-  tap_all(tab, ["Dev: Check outside", "Ben: Check outside", "Chloe: Shout commands"])
-  tap_all(tab, ["Ben: Shout commands", "Dev: Shout commands", "Chloe: Check outside"])
-  tap_all(tab, ["Amara: Check outside", "Announce R1 blocked", "Dev: Open door"])
-  tap_all(tab, ["Ben: Call exit blocked", "Chloe: Open door", "Amara: Open door"])
-  tap_all(tab, ["Ben: Redirect to L1", "Dev: Take survival kit", "Amara: Check flight deck"])
-  tap_all(tab, ["Amara: Start dual lane", "Dev: Sweep rear cabin", "Ben: Report front clear"])
-  tap_all(tab, ["Chloe: Report rear clear"])
-  tap_all(tab, ["Amara: Order crew out", "Stop", "Debrief"])
+  tap_after(tab, 2s, ["Amara: Order evacuation"])
+  tap_after(tab, 2s, ["Dev: Check outside", "Ben: Check outside", "Chloe: Shout commands"])
+  tap_after(tab, 2s, ["Ben: Shout commands", "Dev: Shout commands", "Chloe: Check outside"])
+  tap_after(tab, 2s, ["Amara: Check outside", "Announce R1 blocked", "Dev: Open door"])
+  tap_after(tab, 2s, ["Ben: Call exit blocked", "Chloe: Open door", "Amara: Open door"])
+  tap_after(tab, 2s, ["Ben: Redirect to L1", "Dev: Take survival kit", "Amara: Check flight deck"])
+  tap_after(tab, 2s, ["Amara: Start dual lane", "Dev: Sweep rear cabin", "Ben: Report front clear"])
+  tap_after(tab, 2s, ["Chloe: Report rear clear"])
+  tap_after(tab, 2s, ["Amara: Order crew out", "Stop", "Debrief"])
 
   expect tab.texts(css(".trainee .verdict")) == ["Not passed", "Pass", "Pass", "Pass"]
   expect tab.texts(css(".timing")) == ["Last action at 36.0 s, within the 90 s limit."]
@@ -58,7 +53,7 @@ test "no tile moves when a complication is called or an action is marked" {
   tab = start_drill()
   tab.resize(1024, 700)
   before = tab.bounding_boxes(css(".tile"))
-  tap_all(tab, ["Announce R1 blocked", "Ben: Open door", "Unseen Dev: Open door"])
+  tap_after(tab, 2s, ["Announce R1 blocked", "Ben: Open door", "Unseen Dev: Open door"])
   expect tab.bounding_boxes(css(".tile")) == before
 }
 

@@ -1,5 +1,5 @@
 import test_tabs { BrowserTab, css, role, wait }
-import ../helpers/browsing { note, start_drill }
+import ../helpers/browsing { correct_time, note, start_drill }
 
 with test_tabs
 
@@ -28,9 +28,7 @@ test "a tap that came late can be given its real time, and that can be undone" {
 test "a time outside the drill is refused, and canceling keeps the old one" {
   tab = stopped_sheet()
   for typed in ["", "-1", "20.1", "99999"] {
-    tab.click("Amara: Order evacuation")
-    tab.type("Done at (seconds)", typed)
-    tab.click("Save time")
+    correct_time(tab, "Amara: Order evacuation", typed)
     expect tab.texts(role(:alert)) == ["Give a time from 0 to 20.0 s, when the clock was stopped."]
     tab.click("Cancel")
   }

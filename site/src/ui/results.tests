@@ -1,6 +1,8 @@
-import test_tabs { BrowserTab, css, open_tab, role, wait }
-import ../helpers/browsing { click_all, note, open_example, open_session, start_drill }
-import ../helpers/evacuation { late_check }
+import test_tabs { css, open_tab, role, wait }
+import ../helpers/browsing { click_all, correct_time, note, open_example, open_session }
+import ../helpers/browsing { start_drill, tap_after, tap_through }
+import ../helpers/evacuation { blocked_at, carry, injury_run, late_check, order_out, report_rear }
+import ../helpers/evacuation { sweep }
 
 with test_tabs
 
@@ -41,9 +43,7 @@ test "an unseen critical action keeps a trainee from passing until it's given a 
   ]
 
   tab.click("Tap sheet")
-  tab.click("Chloe: Check outside")
-  tab.type("Done at (seconds)", "8")
-  tab.click("Save time")
+  correct_time(tab, "Chloe: Check outside", "8")
   tab.click("Debrief")
   expect tab.texts(css(".verdict")) == ["Not passed", "Pass", "Not passed", "Pass", "Pass"]
 }
@@ -78,42 +78,12 @@ test "a misspelled name can be put right, in colleagues' debriefs too" {
   expect tab.has_text(css(".received"), "Benoît's “Call exit blocked” was 6.3 s late.")
 }
 
-// Taps the evacuation up to Dev's call for help with the injured passenger, at 44 s.
-fn run_to_the_injury() -> BrowserTab {
-  tab = start_drill()
-  everyone = ["Amara", "Ben", "Chloe", "Dev"]
-  taps: List<(Duration, List<Text>)> = [
-    (3s, ["Amara: Order evacuation"]),
-    (2s, everyone[1..].map(name => "{name}: Shout commands")),
-    (2s, everyone.map(name => "{name}: Check outside")),
-    (5s, everyone.map(name => "{name}: Open door")),
-    (18s, ["Amara: Check flight deck", "Ben: Report front clear", "Dev: Take survival kit"]),
-    (10s, ["Announce Injured passenger"]),
-    (4s, ["Dev: Call for help"]),
-  ]
-  tap_in_turn(tab, taps)
-  tab
-}
-
-fn tap_in_turn(tab: BrowserTab, taps: [(Duration, List<Text>)]) {
-  for (pause, tiles) in taps {
-    wait(pause)
-    for tile in tiles { tab.click(tile) }
-  }
-}
-
-fn tap_after(tab: BrowserTab, pause: Duration, control: Str) {
-  wait(pause)
-  tab.click(control)
-}
-
 test "stopping at ninety seconds blames nobody who had time, and says what wasn't done" {
   set_time_limit(120s)
-  tab = run_to_the_injury()
-  tap_after(tab, 45s, "Chloe: Carry passenger")
+  tab = start_drill()
+  tap_through(tab, injury_run())
   expect note(tab, "Dev: Sweep rear cabin") == "Ready"
-  tap_after(tab, 1s, "Stop")
-  tab.click("All not done")
+  tap_after(tab, 1s, ["Stop", "All not done"])
   expect note(tab, "Dev: Sweep rear cabin") == "Not done · had time left"
 
   tab.click("Debrief")
@@ -129,34 +99,29 @@ test "stopping at ninety seconds blames nobody who had time, and says what wasn'
   expect tab.texts(css(".received p"))
     == ["Held up by 33.0 s. Chloe's “Carry passenger” was 33.0 s late."]
 
-  for control in ["Tap sheet", "Ben: Report front clear", "Not done", "Debrief"] {
-    tab.click(control)
-  }
-
+  click_all(tab, ["Tap sheet", "Ben: Report front clear", "Not done", "Debrief"])
   expect tab.texts(css(".timing"))
     == ["Last action at 89.0 s, within the 90 s limit. 4 actions weren't done."]
 }
 
 test "a crew that finishes after the limit is told only by how much" {
   set_time_limit(120s)
-  tab = run_to_the_injury()
-  tap_after(tab, 45s, "Chloe: Carry passenger")
-  tap_after(tab, 21s, "Dev: Sweep rear cabin")
-  tap_after(tab, 3s, "Chloe: Report rear clear")
-  tap_after(tab, 3s, "Amara: Order crew out")
-  tap_after(tab, 2s, "Stop")
-  tab.click("Debrief")
+  tab = start_drill()
+  session = injury_run(
+    changes: [(sweep, :done(1100)), (report_rear, :done(1130)), (order_out, :done(1160))],
+    stopped: 1180,
+  )
+  tap_through(tab, session)
+  tap_after(tab, 2s, ["Stop", "Debrief"])
   expect tab.texts(css(".verdict")) == ["Not passed", "Pass", "Pass", "Pass", "Pass"]
   expect tab.texts(css(".timing")) == ["Last action at 116.0 s, 26.0 s over the 90 s limit."]
 }
 
 test "the crew's line counts down what wasn't done, and says nothing once all is done" {
   set_time_limit(120s)
-  tab = run_to_the_injury()
-  tap_after(tab, 10s, "Chloe: Carry passenger")
-  tap_after(tab, 33s, "Dev: Sweep rear cabin")
-  tap_after(tab, 3s, "Stop")
-  for control in ["All not done", "Debrief"] { tab.click(control) }
+  tab = start_drill()
+  tap_through(tab, injury_run(changes: [(carry, :done(540)), (sweep, :done(870))]))
+  tap_after(tab, 3s, ["Stop", "All not done", "Debrief"])
   expect tab.texts(css(".timing"))
     == ["Last action at 87.0 s, within the 90 s limit. 2 actions weren't done."]
 
@@ -164,9 +129,8 @@ test "the crew's line counts down what wasn't done, and says nothing once all is
     ("Chloe: Report rear clear", "93.0 s, 3.0 s over the 90 s limit. 1 action wasn't done."),
     ("Amara: Order crew out", "96.0 s, 6.0 s over the 90 s limit."),
   ] {
-    for control in ["Tap sheet", "Resume"] { tab.click(control) }
-    tap_after(tab, 3s, tile)
-    for control in ["Stop", "Debrief"] { tab.click(control) }
+    click_all(tab, ["Tap sheet", "Resume"])
+    tap_after(tab, 3s, [tile, "Stop", "Debrief"])
     expect tab.texts(css(".timing")) == ["Last action at {line}"]
   }
 }
@@ -174,24 +138,9 @@ test "the crew's line counts down what wasn't done, and says nothing once all is
 test "a door that was overdue when it was blocked needs a mark, and is shown as a mistake" {
   set_time_limit(120s)
   tab = start_drill()
-  everyone = ["Amara", "Ben", "Chloe", "Dev"]
-  taps: List<(Duration, List<Text>)> = [
-    (3s, ["Amara: Order evacuation"]),
-    (2s, everyone[1..].map(name => "{name}: Shout commands")),
-    (2s, everyone.map(name => "{name}: Check outside")),
-    (5s, ["Amara: Open door", "Chloe: Open door", "Dev: Open door"]),
-    (18s, ["Amara: Check flight deck", "Dev: Take survival kit"]),
-    (40s, ["Announce R1 blocked"]),
-    (2s, ["Ben: Call exit blocked"]),
-    (2s, ["Ben: Redirect to L1"]),
-    (2s, ["Amara: Start dual lane", "Ben: Report front clear"]),
-    (2s, ["Dev: Sweep rear cabin"]),
-    (3s, ["Chloe: Report rear clear"]),
-    (3s, ["Amara: Order crew out"]),
-  ]
-  tap_in_turn(tab, taps)
+  tap_through(tab, blocked_at(700, none))
   expect note(tab, "Ben: Open door") == "Must not: R1 blocked"
-  tap_after(tab, 6s, "Stop")
+  tap_after(tab, 6s, ["Stop"])
   expect note(tab, "Ben: Open door") == "Needs a mark"
   tab.click("All not done")
   expect note(tab, "Ben: Open door") == "Not done"

@@ -1,24 +1,17 @@
 // Ruling on close calls at the tap sheet.
 import test_tabs { BrowserTab, css, open_tab, wait }
-import ../helpers/browsing { click_all, note, open_saved, open_session, start_drill }
+import ../helpers/browsing { click_all, correct_time, note, open_saved, open_session }
+import ../helpers/browsing { shown_results, start_drill }
 import ../helpers/evacuation { late_check, saved_before_margins }
 
 with test_tabs
 
 const check = "Chloe: Check outside"
 
-// The crew's result, and then Chloe's. It leaves the sheet open, with all that it can undo.
-fn verdicts(tab: BrowserTab) -> List<Text> {
-  other = open_tab(tab.address().replace("/sheet/", "/debrief/"))
-  all = other.texts(css(".verdict"))
-  other.close()
-  [all[0], all[3]]
-}
-
-fn correct(tab: BrowserTab, tile: Str, typed: Str) {
-  tab.click(tile)
-  tab.type("Done at (seconds)", typed)
-  tab.click("Save time")
+// What `shown_results` gives when the other three pass.
+fn with_chloe(verdict: Text) -> List<Text> {
+  passed = if verdict == "Pass" { "4 of 4" } else { "3 of 4" }
+  [verdict, "Pass", "Pass", verdict, "Pass", passed, verdict]
 }
 
 fn question(tab: BrowserTab, tile: Str) -> List<Text> {
@@ -41,21 +34,21 @@ test "a close call offers its sentence, the corrections and three rulings" {
   expect tab.is_focused("Done at (seconds)") and tab.count(css("[aria-pressed=true]")) == 0
 
   tab.click("Cancel")
-  correct(tab, check, "12.1")
+  correct_time(tab, check, "12.1")
   tab.click(check)
   expect tab.texts(css("dialog button")) == corrections
 }
 
 test "a ruling can be changed, and Undo takes each one back" {
   tab = open_session(late_check())
-  expect verdicts(tab) == ["Incomplete", "Incomplete"]
+  expect shown_results() == with_chloe("Incomplete")
   for (ruling, verdict) in [
     ("My tap was off", "Pass"),
     ("Trainee's mistake", "Not passed"),
     ("Can't say", "Incomplete"),
   ] {
     click_all(tab, [check, ruling])
-    expect verdicts(tab) == [verdict, verdict]
+    expect shown_results() == with_chloe(verdict)
     expect tab.has_text(css(".hint"), "The record is finished.")
 
     // Giving the same ruling again isn't a step for Undo.
@@ -79,28 +72,29 @@ test "a ruling lasts until a correction changes what was ruled on" {
   tab.click("Resume")
   wait(1s)
   tab.click("Stop")
-  correct(tab, "Dev: Take survival kit", "31.0")
-  expect verdicts(tab) == ["Pass", "Pass"]
+  correct_time(tab, "Dev: Take survival kit", "31.0")
+  expect shown_results() == with_chloe("Pass")
 
-  correct(tab, "Amara: Order evacuation", "2.9")
-  expect verdicts(tab) == ["Incomplete", "Incomplete"]
+  correct_time(tab, "Amara: Order evacuation", "2.9")
+  expect shown_results() == with_chloe("Incomplete")
   expect question(tab, check)[0].starts_with("0.5 s late.")
   tab.click("Undo")
-  expect note(tab, "Amara: Order evacuation") == "3.0 s" and verdicts(tab) == ["Pass", "Pass"]
+  expect note(tab, "Amara: Order evacuation") == "3.0 s"
+  expect shown_results() == with_chloe("Pass")
 
-  correct(tab, "Amara: Order evacuation", "3.4")
-  expect note(tab, check) == "9.4 s" and verdicts(tab) == ["Pass", "Pass"]
-  correct(tab, "Amara: Order evacuation", "3.0")
+  correct_time(tab, "Amara: Order evacuation", "3.4")
+  expect note(tab, check) == "9.4 s" and shown_results() == with_chloe("Pass")
+  correct_time(tab, "Amara: Order evacuation", "3.0")
   expect tab.texts(css(".hint b")) == ["1 close call needs a ruling."]
 }
 
 test "clearing a mark or adding a call drops a ruling too" {
   tab = open_session(late_check())
   click_all(tab, [check, "My tap was off", "Clear {check}"])
-  correct(tab, check, "9.4")
+  correct_time(tab, check, "9.4")
   expect note(tab, check) == "9.4 s · close call"
 
-  correct(tab, "Ben: Open door", "15.5")
+  correct_time(tab, "Ben: Open door", "15.5")
   click_all(tab, ["Ben: Open door", "My tap was off", "Announce R1 blocked"])
   tab.type("Announced at (seconds)", "15")
   tab.click("Save time")
@@ -111,7 +105,7 @@ test "a dialog that's open asks about the record as another tab has left it" {
   first = open_session(late_check())
   second = open_tab(first.address())
   first.click(check)
-  correct(second, "Amara: Order evacuation", "2.9")
+  correct_time(second, "Amara: Order evacuation", "2.9")
   expect first.has_text(css(".close-call"), "0.5 s late.")
   first.click("Can't say")
   expect note(second, check) == "9.4 s · close call, can't say" and second.is_disabled("Undo")
@@ -120,7 +114,7 @@ test "a dialog that's open asks about the record as another tab has left it" {
 test "an assessment from before there was a margin opens, with no close call" {
   tab = open_saved(saved_before_margins)
   expect note(tab, check) == "9.4 s · 0.4 s late" and question(tab, check).is_empty()
-  expect verdicts(tab) == ["Not passed", "Not passed"]
+  expect shown_results() == with_chloe("Not passed")
 }
 
 test "changing a drill's margin changes only the assessments that come after" {

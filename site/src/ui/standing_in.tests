@@ -1,22 +1,12 @@
 // What the page shows when somebody stands in at a station.
-import test_tabs { BrowserTab, css, open_tab, wait }
-import ../helpers/browsing { click_all, note, open_saved, open_session }
+import test_tabs { BrowserTab, css, open_tab }
+import ../helpers/browsing { click_all, note, open_saved, open_session, shown_results, tap_after }
+import ../helpers/browsing { tap_through }
 import ../helpers/evacuation { amara, ben, chloes_check, chloes_door, clean_run, devs_check }
 import ../helpers/evacuation { devs_door, over_the_limit, saved_before_stand_ins, slow_door }
 import ../helpers/evacuation { stood_in }
 
 with test_tabs
-
-// The crew's result and the four cards', and then the row in the saved assessments, as another
-// window shows them.
-fn results() -> List<Text> {
-  other = open_tab("/")
-  row = other.texts(css("tbody td:nth-child(4), tbody td:nth-child(5)"))
-  other.click(css(".row-link"))
-  all = other.texts(css(".verdict")) + row
-  other.close()
-  all
-}
 
 const three_pass: List<Text> = ["Pass", "Pass", "Pass", "Pass", "Stand-in", "3 of 3", "Pass"]
 
@@ -26,7 +16,7 @@ const dev_fails: List<Text> = [
 
 test "a stand-in's card and tab say so in place of a result, on the screen and on paper" {
   tab = open_session(slow_door())
-  expect results() == three_pass
+  expect shown_results() == three_pass
   for is_printing in [false, true] {
     tab.set_printing(is_printing)
     tab.visit("/debrief/saved")
@@ -42,18 +32,19 @@ test "a stand-in's card and tab say so in place of a result, on the screen and o
 
 test "a stand-in's door that's ahead of their check fails nobody" {
   _ = open_session(stood_in(changes: [(devs_door, :done(30))]))
-  expect results() == three_pass
+  expect shown_results() == three_pass
 }
 
 test "a trainee's mistake still fails her and the crew" {
   _ = open_session(stood_in(changes: [(chloes_check, :done(121)), (chloes_door, :done(140))]))
-  expect results()
+  expect shown_results()
     == ["Not passed", "Pass", "Pass", "Not passed", "Stand-in", "2 of 3", "Not passed"]
 }
 
 test "a stand-in's action after the limit fails the crew, and no trainee" {
   _ = open_session(over_the_limit())
-  expect results() == ["Not passed", "Stand-in", "Pass", "Pass", "Pass", "3 of 3", "Not passed"]
+  expect shown_results()
+    == ["Not passed", "Stand-in", "Pass", "Pass", "Pass", "3 of 3", "Not passed"]
 }
 
 test "the crew's result says when it's a stand-in's action that keeps it from passing" {
@@ -77,13 +68,13 @@ test "the crew's result says when it's a stand-in's action that keeps it from pa
 
 test "an assessment from before there were stand-ins opens with none" {
   _ = open_saved(saved_before_stand_ins)
-  expect results() == dev_fails
+  expect shown_results() == dev_fails
 }
 
 test "a stand-in's close call needs no ruling, and none that it's given changes a result" {
   tab = open_session(stood_in(changes: [(devs_check, :done(94))]))
   expect note(tab, "Dev: Check outside") == "9.4 s · close call"
-  expect tab.has_text(css(".hint"), "The record is finished.") and results() == three_pass
+  expect tab.has_text(css(".hint"), "The record is finished.") and shown_results() == three_pass
 
   sentence = "0.4 s late. It took 6.4 s from Amara's “Order evacuation”, and 6.0 s is allowed."
   dev = open_tab("/debrief/saved?trainee=4")
@@ -93,14 +84,14 @@ test "a stand-in's close call needs no ruling, and none that it's given changes 
   for ruling in ["My tap was off", "Trainee's mistake", "Can't say"] {
     click_all(tab, ["Dev: Check outside", ruling])
     expect dev.texts(css(".close-calls p")) == ["{sentence} Assessor's ruling: {ruling}."]
-    expect results() == three_pass
+    expect shown_results() == three_pass
   }
 }
 
 test "the hint counts a trainee's close call, and not a stand-in's" {
   tab = open_session(stood_in(changes: [(devs_check, :done(94)), (chloes_check, :done(94))]))
   expect tab.texts(css(".hint b")) == ["1 close call needs a ruling."]
-  expect results()
+  expect shown_results()
     == ["Incomplete", "Pass", "Pass", "Incomplete", "Stand-in", "2 of 3", "Incomplete"]
 }
 
@@ -116,20 +107,10 @@ fn name_the_crew(tab: BrowserTab, stand_ins: [Str]) {
   for station in stand_ins { tab.click("Stand-in at {station}") }
 }
 
-fn tap_the_clean_run(tab: BrowserTab) {
-  session = clean_run()
+fn assess_the_clean_run(tab: BrowserTab) {
   click_all(tab, ["Open the tap sheet", "Start drill"])
-  var now = 0
-  for id, mark in session.record.marks {
-    :done(at) = mark else panic("the clean run has only times")
-    step = session.drill.step(id) else panic("the drill has each step that's marked")
-    wait(100ms * (at - now))
-    now = at
-    tab.click("{session.name_at(step.station)}: {step.title}")
-  }
-
-  wait(6s)
-  tab.click("Stop")
+  tap_through(tab, clean_run())
+  tap_after(tab, 6s, ["Stop"])
 }
 
 test "a stand-in who's ticked for a new assessment stays one, and the next has nobody ticked" {
@@ -137,11 +118,11 @@ test "a stand-in who's ticked for a new assessment stays one, and the next has n
   tab = open_tab("/")
   expect ticked(tab, doors) == [false, false, false, false]
   name_the_crew(tab, ["Door R2"])
-  tap_the_clean_run(tab)
+  assess_the_clean_run(tab)
   for _ in 0..2 {
     expect tab.texts(css("h2 .stand-in")) == ["Stand-in"]
     expect tab.has_text(css("section[aria-label=Dev] h2"), "Stand-in")
-    expect results() == three_pass
+    expect shown_results() == three_pass
     tab.reload()
   }
 
@@ -157,8 +138,8 @@ test "the last trainee can't be ticked for a new assessment" {
   tab.click("Stand-in at Door R1")
   expect not tab.is_disabled("Stand-in at Door L2")
   tab.click("Stand-in at Door R1")
-  tap_the_clean_run(tab)
-  expect results() == ["Pass", "Stand-in", "Stand-in", "Pass", "Stand-in", "1 of 1", "Pass"]
+  assess_the_clean_run(tab)
+  expect shown_results() == ["Pass", "Stand-in", "Stand-in", "Pass", "Stand-in", "1 of 1", "Pass"]
 }
 
 test "changing to a drill with fewer stations still leaves a trainee" {
@@ -184,11 +165,11 @@ test "unticking a stand-in on their tab brings back the results, and changes no 
   tab.click("Stand-in at Door R2")
   expect tab.texts(css(".summary, .verdict"))
     == ["There was a mistake in a critical action.", "Not passed"]
-  expect results() == dev_fails and chloe.texts(css("article")) == before
+  expect shown_results() == dev_fails and chloe.texts(css("article")) == before
 
   tab.click("Stand-in at Door R2")
   tab.reload()
-  expect tab.is_checked("Stand-in at Door R2") and results() == three_pass
+  expect tab.is_checked("Stand-in at Door R2") and shown_results() == three_pass
 }
 
 test "the last trainee can't be ticked on her tab, once another window has ticked the rest" {
@@ -198,7 +179,7 @@ test "the last trainee can't be ticked on her tab, once another window has ticke
   expect not first.is_disabled("Stand-in at Door L2")
   second.click("Stand-in at Door R2")
   expect first.is_disabled("Stand-in at Door L2") and not first.is_checked("Stand-in at Door L2")
-  expect results() == ["Pass", "Stand-in", "Stand-in", "Pass", "Stand-in", "1 of 1", "Pass"]
+  expect shown_results() == ["Pass", "Stand-in", "Stand-in", "Pass", "Stand-in", "1 of 1", "Pass"]
 }
 
 test "a trainee's printed debrief doesn't say Stand-in" {

@@ -1,14 +1,15 @@
 // Correcting the time of the stop.
-import test_tabs { BrowserTab, css, open_tab, role, wait }
+import test_tabs { BrowserTab, css, role, wait }
 import ../drill { StepId }
-import ../helpers/browsing { click_all, note, open_session, open_sheet, start_drill }
+import ../helpers/browsing { click_all, correct_stop, note, open_session, open_sheet }
+import ../helpers/browsing { shown_results, start_drill, tap_after }
 import ../helpers/oven_fire { declare_out, extinguisher, fight, hood, move_oxygen, oven_fire_run }
 import ../record { Time }
 
 with test_tabs
 
-const all_pass: List<Text> = ["Pass", "Pass", "Pass", "Pass"]
-const ben_fails: List<Text> = ["Not passed", "Pass", "Not passed", "Pass"]
+const all_pass: List<Text> = ["Pass", "Pass", "Pass", "Pass", "3 of 3", "Pass"]
+const ben_fails: List<Text> = ["Not passed", "Pass", "Not passed", "Pass", "2 of 3", "Not passed"]
 
 // Ben leaves out two minor actions, and the second is due at 61.0 s.
 fn stopped_at_a_minute() -> BrowserTab {
@@ -24,42 +25,23 @@ fn stopped_at_a_minute() -> BrowserTab {
   tab
 }
 
-// The crew's result, and then each trainee's. It leaves the sheet open, with all that it can undo.
-fn verdicts(tab: BrowserTab) -> List<Text> {
-  other = open_tab("/debrief/saved")
-  all = other.texts(css(".verdict"))
-  other.close()
-  all
-}
-
 fn reading(tab: BrowserTab) -> Text { tab.texts(css("[role=timer] b")).join("") }
-
-fn run_on(tab: BrowserTab, time: Duration) {
-  tab.click("Resume")
-  wait(time)
-  tab.click("Stop")
-}
-
-fn correct_stop(tab: BrowserTab, typed: Str) {
-  tab.click(role(:timer))
-  tab.type("Stopped at (seconds)", typed)
-  tab.click("Save time")
-}
 
 test "a slip on Resume is put right by correcting the stop, which is saved and can be undone" {
   tab = stopped_at_a_minute()
-  expect verdicts(tab) == all_pass
-  run_on(tab, 2s)
-  expect verdicts(tab) == ben_fails
+  expect shown_results() == all_pass
+  tab.click("Resume")
+  tap_after(tab, 2s, ["Stop"])
+  expect shown_results() == ben_fails
 
   correct_stop(tab, "60")
-  expect tab.texts(role(:timer)) == ["60.0 of 60 s"] and verdicts(tab) == all_pass
+  expect tab.texts(role(:timer)) == ["60.0 of 60 s"] and shown_results() == all_pass
   tab.click("Undo")
-  expect reading(tab) == "62.0" and verdicts(tab) == ben_fails
+  expect reading(tab) == "62.0" and shown_results() == ben_fails
 
   correct_stop(tab, "60.0")
   tab.reload()
-  expect reading(tab) == "60.0" and verdicts(tab) == all_pass
+  expect reading(tab) == "60.0" and shown_results() == all_pass
 }
 
 test "whatever follows a slip on Resume, the assessment can be put back exactly" {
@@ -84,7 +66,7 @@ test "any time from the last action up to an hour is accepted, and is judged as 
     ("3600.0", ben_fails),
   ] {
     correct_stop(tab, typed)
-    expect reading(tab) == typed and verdicts(tab) == expected
+    expect reading(tab) == typed and shown_results() == expected
   }
 
   // The last Undo is that of "All not done".

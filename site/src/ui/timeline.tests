@@ -1,5 +1,5 @@
 import test_tabs { BrowserTab, css, role }
-import ../helpers/browsing { click_all, open_example, open_session }
+import ../helpers/browsing { click_all, correct_time, open_example, open_session }
 import ../helpers/evacuation { late_check }
 
 with test_tabs
@@ -55,9 +55,7 @@ test "the limit is drawn at its time, once the axis reaches it" {
   tab = open_example()
   expect tab.count(css(".limit")) == 0
   tab.click("Tap sheet")
-  tab.click("Amara: Order crew out")
-  tab.type("Done at (seconds)", "82")
-  tab.click("Save time")
+  correct_time(tab, "Amara: Order crew out", "82")
   tab.click("Debrief")
   expect tab.texts(css(".tick")).last() == "90 s"
   expect tab.attribute(css(".limit"), "d")?.starts_with("M970") == true
