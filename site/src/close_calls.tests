@@ -65,7 +65,7 @@ test "the margin stops at the start of the drill and at the end of the clock" {
 }
 
 // Drills with any margin, whose marks and calls are scattered over the first twelve seconds.
-pub fn draw_records(seed: u64) -> List<(drill.Drill, Record)> {
+fn draw_records(seed: u64) -> List<(drill.Drill, Record)> {
   var rng = random.new(seed), drawn = List<(drill.Drill, Record)>()
   for script in draw_scripts(seed)[..100] {
     var record = Record { length: 120 }
@@ -85,7 +85,7 @@ pub fn draw_records(seed: u64) -> List<(drill.Drill, Record)> {
   drawn
 }
 
-// The ticket's own words: move the mark to each tenth of the margin, and judge it there.
+// A slow model, which moves the mark to each tenth of the margin and judges it there.
 fn slow_close_call(plan: Plan, record: Record, own: Step) -> CloseCall? {
   some(:done(at)) = record.marks.get(own.id) else return none
   :mistake(mistake) = judge(plan, record, own) else return none

@@ -168,6 +168,17 @@ pub fn cue_by(script: Script, fates: [Fate], own: Step, now: Int) -> Int? {
   if cued <= now { cued } else { none }
 }
 
+// Whether hurrying put a step on the other side of a call, which changes who waits for what.
+pub fn crosses_a_call(script: Script, actual: [Fate], punctual: [Fate]) -> Bool {
+  for at, fate in actual {
+    sooner = punctual[at].done else continue
+    done = fate.done else script.stop + 1
+    if sooner < done and script.calls.any((_, called) => sooner <= called <= done) { return true }
+  }
+
+  false
+}
+
 // What the assessor hands in, once she has marked the rest as not done.
 pub fn record_of_play(script: Script, fates: [Fate]) -> Record {
   var record = Record { calls: script.calls, length: script.stop }
