@@ -1,8 +1,9 @@
 // Who is named for a delay in runs of Galley oven fire.
 import ./drill { StepId }
-import ./helpers/debriefs { debrief_of, said }
-import ./helpers/oven_fire { declare_out, extinguisher, fight, hood, move_oxygen, move_passengers }
-import ./helpers/oven_fire { oven_fire_run, update_flight_deck }
+import ./helpers/debriefs { debrief_of, results, said }
+import ./helpers/oven_fire { declare_out, extinguisher, extinguisher_empty, fight, hood }
+import ./helpers/oven_fire { late_extinguisher, move_oxygen, move_passengers, oven_fire_run, spare }
+import ./helpers/oven_fire { update_flight_deck }
 import ./record { Time }
 import ./session { Session }
 
@@ -33,4 +34,26 @@ test "lateness that kept somebody waiting for 0.1 s is named" {
   expect said(debrief_of(late_to_fight(181), "Ben").received) == [
     "Update flight deck: Held up by 4.0 s. Cat's “Bring extinguisher” was 5.1 s late. Ana's “Fight the fire” was 3.9 s late.",
   ]
+}
+
+test "a trainee who is late twice is named for each delay that got through" {
+  var session = late_extinguisher(changes: [
+    (spare, :done(390)),
+    (declare_out, :done(420)),
+    (update_flight_deck, :done(450)),
+  ])
+  session.record.call(extinguisher_empty, 250)
+  session.record.length = 480
+
+  by_the_spare = "Held up by 4.0 s. Cat's “Bring a spare” was 4.0 s late."
+  expect said(debrief_of(session, "Ana").received) == [
+    "Fight the fire: Held up by 7.0 s. Cat's “Bring extinguisher” was 7.0 s late.",
+    "Declare fire out: {by_the_spare}",
+  ]
+  expect said(debrief_of(session, "Ben").received) == ["Update flight deck: {by_the_spare}"]
+  expect said(debrief_of(session, "Cat").mistakes) == [
+    "Bring extinguisher: 7.0 s late. It took 17.0 s from Ana's “Raise the alarm”, and 10.0 s is allowed.",
+    "Bring a spare: 4.0 s late. It took 14.0 s from the call, and 10.0 s is allowed.",
+  ]
+  expect results(session) == [:pass, :pass, :not_passed, :not_passed]
 }

@@ -25,6 +25,9 @@ pub fn note(tab: BrowserTab, tile: Str) -> Text {
   tab.texts(css("button[aria-label='{tile}'] small")).join("")
 }
 
+// What the stopwatch shows.
+pub fn reading(tab: BrowserTab) -> Text { tab.texts(css("[role=timer] b")).join("") }
+
 pub fn open_example() -> BrowserTab {
   tab = open_tab("/")
   tab.click("See an example debrief")

@@ -1,5 +1,5 @@
 import test_tabs { css, role, wait }
-import ../helpers/browsing { open_example }
+import ../helpers/browsing { click_all, open_example }
 
 with test_tabs
 
@@ -33,4 +33,19 @@ test "a deleted assessment can be brought back" {
   tab.click("Undo")
   tab.reload()
   expect tab.texts(css(".row-link")) == ["Land evacuation (example)"]
+}
+
+test "the example is added just once, and starts afresh only after it's deleted" {
+  to_bens_tab = ["Assessments", "See an example debrief", role(:tab, "Ben")]
+  tab = open_example()
+  tab.click(role(:tab, "Ben"))
+  tab.type("Assessor's note", "Call it at once.")
+  click_all(tab, to_bens_tab)
+  expect tab.value("Assessor's note") == "Call it at once."
+
+  tab.click("Assessments")
+  expect tab.texts(css(".row-link")) == ["Land evacuation (example)"]
+  tab.click("Delete the assessment of Amara, Ben, Chloe, Dev")
+  click_all(tab, to_bens_tab)
+  expect tab.value("Assessor's note") == ""
 }

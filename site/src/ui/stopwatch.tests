@@ -1,7 +1,7 @@
 // Correcting the time of the stop.
 import test_tabs { BrowserTab, css, role, wait }
 import ../drill { StepId }
-import ../helpers/browsing { click_all, correct_stop, note, open_session, open_sheet }
+import ../helpers/browsing { click_all, correct_stop, note, open_session, open_sheet, reading }
 import ../helpers/browsing { shown_results, start_drill, tap_after }
 import ../helpers/oven_fire { declare_out, extinguisher, fight, hood, move_oxygen, oven_fire_run }
 import ../record { Time }
@@ -24,8 +24,6 @@ fn stopped_at_a_minute() -> BrowserTab {
   tab.click("All not done")
   tab
 }
-
-fn reading(tab: BrowserTab) -> Text { tab.texts(css("[role=timer] b")).join("") }
 
 test "a slip on Resume is put right by correcting the stop, which is saved and can be undone" {
   tab = stopped_at_a_minute()
