@@ -9,6 +9,8 @@ import ./verdict { Gap }
 import ./verdict { Reason, Verdict, crew_time, is_mistake, reason, time_over_limit, verdict }
 import ./words { seconds }
 
+part promises/debriefs
+
 // Something to say about one of the trainee's steps.
 pub data Point { step: Step, text: Text }
 
@@ -244,47 +246,6 @@ fn effects_on_colleagues(session: Session, station: Station) -> List<Point> {
   }
 
   points
-}
-
-// Whether a step was late, or is the omission that another step's missing cue is put down to.
-spec fn is_answerable(session: Session, step: Step) -> Bool {
-  own_lateness(session.drill, session.record, step) is not none
-    or (session.drill.steps.has(step) and any waiting in session.drill.steps {
-      judge(session.drill, session.record, waiting) is :doubt(:blocked(id)) and id == step.id
-    })
-}
-
-// Nobody is told of an effect on colleagues except through a mistake of their own.
-pub proof fn only_own_mistakes_are_blamed(session: Session, station: Station, point: Point) {
-  require debrief(session, station).caused.has(point)
-
-  claim if finding(session.drill, session.record, point.step) returns outcome {
-    outcome is :mistake(_)
-  }
-
-  prove every waiting in session.drill.steps {
-    if judge(session.drill, session.record, waiting) is :doubt(:blocked(id))
-        and id == point.step.id {
-      finding(session.drill, session.record, point.step) is :mistake(_)
-    }
-  } by {
-    nobody_is_blamed_for_what_they_could_not_help(
-      session.drill, session.record, waiting, point.step,
-    )
-  }
-}
-
-// A trainee's result and debrief are the same whoever else stands in.
-pub proof fn a_stand_in_changes_no_trainees_debrief(
-  session: Session,
-  stand_ins: Set<StationId>,
-  station: Station,
-) {
-  require not session.stand_ins.has(station.id) and not stand_ins.has(station.id)
-
-  claim if debrief(session, station) returns report {
-    debrief(Session { ..session, stand_ins }, station) == report
-  }
 }
 
 // What started a step's deadline.

@@ -1,22 +1,6 @@
 // How the findings add up to each trainee's result, and the crew's.
 part of promises
 
-// That goes for the crew even if the step is a stand-in's.
-pub proof fn an_unseen_critical_step_never_passes(
-  plan: Plan,
-  record: Record,
-  stand_ins: Set<StationId>,
-  step: Step,
-) {
-  require plan.steps.has(step) and step.is_critical
-  require record.marks.get(step.id) == some(Mark.unseen)
-
-  claim verdict(plan, record, step.station) is :incomplete
-  claim if plan.stations.any(station => station.id == step.station) {
-    crew_verdict(plan, record, stand_ins) is :incomplete
-  }
-}
-
 // No excuse turns a critical step that wasn't done into a pass, for its trainee or for the crew.
 // Nor does its being a stand-in's.
 pub proof fn an_undone_critical_step_never_passes(
