@@ -77,24 +77,28 @@ pub proof fn a_colleagues_real_omission_is_named(
   prove was_blocked(plan, record, step)
 }
 
-// What's named is a step that this one waited for, and that's a colleague's own omission.
+// What's named is a step of the drill that this one waited for, and a colleague's own omission.
 pub proof fn nobody_is_blamed_for_what_they_could_not_help(
-  plan: Drill,
+  plan: Plan,
   record: Record,
   step: Step,
-  named: Step,
+  blamed: StepId,
 ) {
-  require plan.steps.has(named) and judge(plan, record, step) == Outcome.doubt(:blocked(named.id))
+  require judge(plan, record, step) == Outcome.doubt(:blocked(blamed))
 
-  claim waited_for(plan.steps, record, step, named) and named.station != step.station
-  claim was_left_out(record, named)
-  claim judge(plan, record, named) is :mistake(:missed)
-
-  prove every other in plan.steps {
-    if other.id == named.id { other == named }
+  claim any named in plan.steps {
+    named.id == blamed
+      and waited_for(plan.steps, record, step, named)
+      and named.station != step.station
+      and was_left_out(record, named)
+      and (if judge(plan, record, named) returns outcome { outcome is :mistake(:missed) })
   }
 
-  a_break_is_a_mistake(plan, record, named)
+  prove every named in plan.steps {
+    if broke_the_chain(plan, record, named) { judge(plan, record, named) is :mistake(:missed) }
+  } by {
+    a_break_is_a_mistake(plan, record, named)
+  }
 }
 
 // Whatever else a step still waited for, its time can't have begun before something that it waits

@@ -9,6 +9,10 @@ pub proof fn only_own_mistakes_are_blamed(session: Session, station: Station, po
     outcome is :mistake(_)
   }
 
+  prove every other in session.drill.steps {
+    if other.id == point.step.id and session.drill.steps.has(point.step) { other == point.step }
+  }
+
   prove every waiting in session.drill.steps {
     if judge(session.drill, session.record, waiting) is :doubt(:blocked(id))
         and id == point.step.id {
@@ -16,7 +20,7 @@ pub proof fn only_own_mistakes_are_blamed(session: Session, station: Station, po
     }
   } by {
     nobody_is_blamed_for_what_they_could_not_help(
-      session.drill, session.record, waiting, point.step,
+      session.drill, session.record, waiting, point.step.id,
     )
   }
 }

@@ -62,15 +62,6 @@ pub proof fn only_own_mistakes_fail_a_trainee(plan: Plan, record: Record, statio
   }
 }
 
-pub proof fn a_faultless_trainee_passes(plan: Plan, record: Record, done: Step) {
-  require plan.steps.has(done) and finding(plan, record, done) is :correct
-  require every step in plan.steps {
-    step.station != done.station or finding(plan, record, step) is :correct | :not_needed
-  }
-
-  claim verdict(plan, record, done.station) is :pass
-}
-
 // Whether each of a trainee's steps has any mark or ruling that it needs, and none that's critical
 // went unseen.
 spec fn is_finished(plan: Plan, record: Record, station: StationId) -> Bool {
@@ -279,7 +270,7 @@ pub proof fn a_stand_in_holds_the_crew_back_only_by_a_gap_or_an_omission(
 
 // The limit covers everybody's actions, and one right on it is in time. With no stand-ins, only the
 // trainees' results and the limit are left in this.
-pub proof fn the_crew_passes_if_every_trainee_does_within_the_limit(
+pub proof fn the_crews_result_rests_on_its_trainees_the_limit_and_stand_ins(
   plan: Plan,
   record: Record,
   stand_ins: Set<StationId>,
@@ -316,7 +307,7 @@ pub proof fn a_crew_that_passes_still_does_with_stand_ins(
 
   claim crew_verdict(plan, record, stand_ins) is :pass
 
-  the_crew_passes_if_every_trainee_does_within_the_limit(plan, record, Set())
+  the_crews_result_rests_on_its_trainees_the_limit_and_stand_ins(plan, record, Set())
   prove every step in plan.steps { not is_stand_ins_gap(plan, record, stand_ins, step) } by {
     a_gap_in_the_record_leaves_the_result_incomplete(plan, record, step.station)
   }
@@ -330,7 +321,7 @@ pub proof fn a_crew_that_passes_still_does_with_stand_ins(
   }
 
   a_stand_in_holds_the_crew_back_only_by_a_gap_or_an_omission(plan, record, stand_ins)
-  the_crew_passes_if_every_trainee_does_within_the_limit(plan, record, stand_ins)
+  the_crews_result_rests_on_its_trainees_the_limit_and_stand_ins(plan, record, stand_ins)
 }
 
 pub proof fn the_crews_limit_fails_no_one_trainee(

@@ -72,6 +72,7 @@ pub proof fn every_close_call_is_found(plan: Plan, record: Record, step: Step) {
 }
 
 // A step that's no close call is found as it's judged, whatever ruling the record holds for it.
+// So no ruling lifts an omission, or a mistake that's beyond the margin.
 pub proof fn a_close_call_counts_by_its_ruling(plan: Plan, record: Record, step: Step) {
   spec found = finding(plan, record, step)
   claim if not is_close(plan, record, step) {
@@ -89,18 +90,6 @@ pub proof fn a_close_call_counts_by_its_ruling(plan: Plan, record: Record, step:
     == (is_close(plan, record, step) and not record.rulings.has(step.id))
 
   every_close_call_is_found(plan, record, step)
-}
-
-// That includes any omission, and any mistake in a drill whose margin is 0.
-pub proof fn no_ruling_lifts_a_mistake_beyond_the_margin(plan: Plan, record: Record, step: Step) {
-  require judge(plan, record, step) is :mistake(_)
-  require every time: Time {
-    if record.marks.get(step.id) is some(:done(at)) and is_within_margin(plan, at, time) {
-      judge_done(plan, record, step, time) is :mistake(_)
-    }
-  }
-
-  claim finding(plan, record, step) == judge(plan, record, step)
 }
 
 pub proof fn without_a_margin_nothing_changes(plan: Plan, record: Record, step: Step) {

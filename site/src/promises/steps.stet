@@ -47,8 +47,9 @@ pub proof fn nothing_is_found_without_a_mark(plan: Plan, record: Record, step: S
   claim if outcome is :mistake(:missed) { mark is some(:missed) }
 }
 
-// Whoever or whatever gave the cue, a step is late exactly when it takes longer than it's allowed,
-// and by the excess. It's correct only if it was in time whenever an unseen step was done.
+// Whether the start, a call or another step gave the cue, a step is late exactly when it takes
+// longer than it's allowed, and by the excess. It's correct only if it was in time whenever an
+// unseen step was done.
 pub proof fn a_deadline_runs_from_the_cue(
   plan: Plan,
   record: Record,
@@ -73,27 +74,6 @@ pub proof fn a_deadline_runs_from_the_cue(
   any_order_that_satisfies_the_drill_is_accepted(plan, record, step, at)
   cue_is_found(plan, record, step, cued, at)
   earliest_cue_is_found(plan, record, step, at - seconds * 10, at)
-}
-
-// A step that waits for no other is timed from the start, or from the call that asks for it.
-pub proof fn a_first_step_is_timed_from_the_start_or_its_call(
-  plan: Plan,
-  record: Record,
-  step: Step,
-  at: Time,
-  seconds: drill.Seconds,
-) {
-  require step.after.is_empty() and step.within == some(seconds)
-  require record.marks.get(step.id) == some(Mark.done(at)) and was_allowed(record, step, at)
-
-  spec outcome = judge(plan, record, step)
-  spec start = if step.condition is :if_called(id) { record.calls.get(id) else 0 } else { 0 }
-  spec overrun = at - start - seconds * 10
-  claim if overrun <= 0 {
-    outcome is :correct
-  } else {
-    outcome is :mistake(:late(by)) and by == overrun
-  }
 }
 
 // A step has no deadline while all that it waits for are responses that haven't been called for.
@@ -231,22 +211,4 @@ pub proof fn a_step_with_no_cue_to_come_is_timed_from_the_start(
   }
 
   prove cue_as_of(plan, record, step, record.length) is none
-}
-
-// A debrief says that somebody left a colleague with no cue only where that step is judged blocked.
-// What it then names is that trainee's omission, and never one that the clock excuses.
-pub proof fn nobody_is_blamed_while_they_had_time(
-  plan: Plan,
-  record: Record,
-  step: Step,
-  blamed: StepId,
-) {
-  require judge(plan, record, step) == Outcome.doubt(:blocked(blamed))
-
-  claim any cause in plan.steps {
-    cause.id == blamed
-      and cause.station != step.station
-      and record.marks.get(blamed) == some(Mark.missed)
-      and (if judge(plan, record, cause) returns outcome { outcome is not :doubt(:cut_short) })
-  }
 }
