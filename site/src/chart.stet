@@ -1,10 +1,9 @@
 // Lays a record out along a line of time. Everything here is in tenths of a second, and in rows.
-import ./close_calls { close_call, finding_given }
+import ./close_calls { Finding, finding }
 import ./cue { cue, due, moment_of }
 import ./delays { cue_giver, time_lost }
 import ./drill { Station, Step }
-import ./judge { Outcome, judge }
-import ./record { Ruling, Time, tenths_a_second }
+import ./record { Time, tenths_a_second }
 import ./session { Session }
 import ./verdict { crew_time }
 
@@ -12,9 +11,7 @@ pub data Span { from: Int, to: Int }
 
 pub data Row {
   step: Step,
-  outcome: Outcome,
-  // What was ruled, if it's a close call.
-  ruling: Ruling?,
+  finding: Finding,
   cued: Time?,
   done: Time?,
   // The wait that colleagues caused, which ends at the cue.
@@ -30,22 +27,19 @@ pub data Row {
 pub fn rows(session: Session, station: Station) -> List<Row> {
   lost = time_lost(session.drill, session.record, station.id)
   all = session.drill.steps_of(station.id).map(step => row(session, step, lost.get(step.id) else 0))
-  all.filter(it => it.outcome is not :not_needed)
+  all.filter(it => it.finding.outcome is not :not_needed)
 }
 
 fn row(session: Session, step: Step, lost: Int) -> Row {
-  as_recorded = judge(session.drill, session.record, step)
-  outcome = finding_given(session.drill, session.record, step, as_recorded)
-  is_close = close_call(session.drill, session.record, step) is not none
+  found = finding(session.drill, session.record, step)
   cued = cue(session.drill, session.record, step)
   done = session.record.done_at(step.id)
   last = due(session.drill, session.record, step, moment_of(session.drill, session.record, step))
-  is_timed = as_recorded is :correct | :mistake(:late(_))
-  is_late = outcome is :mistake(:late(_))
+  is_timed = found.as_recorded is :correct | :mistake(:late(_))
+  is_late = found.outcome is :mistake(:late(_))
   Row {
     step,
-    outcome,
-    ruling: if is_close { session.record.rulings.get(step.id) } else { none },
+    finding: found,
     cued,
     done,
     held_up: span(cued.map(at => at - lost), cued),

@@ -1,4 +1,5 @@
 import ./helpers/fixtures { ana, ben, fire, record_of, session_of, step }
+import ./record { Ruling }
 
 test "a late step's row has the wait, the time allowed and the overrun, end to end" {
   steps: List<Step> = [step(1, ana, within: 5), step(2, ben, after: [1], within: 3)]
@@ -27,7 +28,7 @@ test "an overdue step's row has the deadline that it missed, whatever came after
   ]
   session = session_of(steps, record_of([:done(70), :done(720), :missed], fire_at: 700))
   [door] = rows(session, session.drill.stations[0]) else panic("expected one row")
-  expect door.outcome == :mistake(:missed) and door.allowed == Span { from: 70, to: 150 }
+  expect door.finding.outcome == :mistake(:missed) and door.allowed == Span { from: 70, to: 150 }
   expect handed_over_by(session, steps[2]) == steps[0]
 }
 
@@ -62,7 +63,9 @@ test "a close call has an overrun only if it's late, and ruled a mistake" {
   }
 
   [late, forbidden] = rows(session, session.drill.stations[0]) else panic("expected two rows")
-  expect late.ruling == ruling and forbidden.ruling == ruling and forbidden.overrun is none
+  for it in [late, forbidden] { expect it.finding.close_call?.ruling == ruling }
+
+  expect forbidden.overrun is none
   if ruling == Ruling.trainees_mistake {
     expect late.taken == Span { from: 0, to: 50 } and late.overrun == Span { from: 50, to: 60 }
   } else {

@@ -7,39 +7,53 @@ import ./record { Mark, Record, Ruling, Time, tenths_a_second }
 
 part promises/rulings
 
+// All that's found of one step. Results, debriefs and every display read it from here.
+pub data Finding {
+  // What it is at its recorded time.
+  as_recorded: Outcome,
+  close_call: CloseCall?,
+  // What it counts as, which differs from that only for a close call.
+  outcome: Outcome,
+}
+
 // A step that's a mistake at its recorded time, but wouldn't be at another within the margin.
 // `otherwise` is the best that it would then be, which is correct or else a doubt.
-pub data CloseCall { at: Time, mistake: Mistake, otherwise: Outcome }
+pub data CloseCall { at: Time, mistake: Mistake, otherwise: Outcome, ruling: Ruling? }
 
-// What a step counts as in results and debriefs.
-pub fn finding(plan: Plan, record: Record, step: Step) -> Outcome {
-  finding_given(plan, record, step, judge(plan, record, step))
-}
+pub fn finding(plan: Plan, record: Record, step: Step) -> Finding {
+  as_recorded = judge(plan, record, step)
+  close = close_call(plan, record, step, as_recorded)
+    else return Finding { as_recorded, close_call: none, outcome: as_recorded }
 
-// The same, for a caller that has already judged the step.
-pub fn finding_given(plan: Plan, record: Record, step: Step, outcome: Outcome) -> Outcome {
-  close = close_call_given(plan, record, step, outcome) else return outcome
-  match record.rulings.get(step.id) {
+  outcome: Outcome = match close.ruling {
     none => :doubt(:unruled)
     some(:tap_was_off) => close.otherwise
-    some(:trainees_mistake) => outcome
+    some(:trainees_mistake) => as_recorded
     some(:cant_say) => :doubt(:undecided)
   }
+
+  Finding { as_recorded, close_call: close, outcome }
 }
 
-pub fn close_call(plan: Plan, record: Record, step: Step) -> CloseCall? {
-  close_call_given(plan, record, step, judge(plan, record, step))
-}
-
-fn close_call_given(plan: Plan, record: Record, step: Step, outcome: Outcome) -> CloseCall? {
+fn close_call(plan: Plan, record: Record, step: Step, as_recorded: Outcome) -> CloseCall? {
   if plan.tap_margin == 0 { return none }
 
-  :mistake(mistake) = outcome else return none
+  :mistake(mistake) = as_recorded else return none
   at = try record.done_at(step.id)
+  ruling = record.rulings.get(step.id)
   nearby = times_to_try(plan, record, step, at).map(time => judge_done(plan, record, step, time))
-  if nearby.has(:correct) { return CloseCall { at, mistake, otherwise: :correct } }
+  if nearby.has(:correct) {
+    return CloseCall { at, mistake, otherwise: :correct, ruling }
+  }
 
-  CloseCall { at, mistake, otherwise: try nearby.first_where(other => other is :doubt(_)) }
+  CloseCall { at, mistake, otherwise: try nearby.first_where(other => other is :doubt(_)), ruling }
+}
+
+// What a debrief and its table say of a close call's ruling.
+pub table ruling_text(ruling: Ruling?, is_stand_in: Bool) -> Text {
+  some(given) | _     => given.label
+  none        | true  => "Needs no ruling"
+  none        | false => "Needs a ruling"
 }
 
 // A step gains by coming later only where that takes it to a call, or to a step that it waits for.
@@ -68,7 +82,7 @@ pub fn standing_rulings(plan: Plan, before: Record, after: Record) -> Map<StepId
 pub data Question { at: Time, mistake: Mistake, against: List<Time?> }
 
 pub fn question(plan: Plan, record: Record, step: Step) -> Question? {
-  CloseCall { at, mistake, .. } = try close_call(plan, record, step)
+  CloseCall { at, mistake, .. } = try finding(plan, record, step).close_call
   against: List<Time?> = match mistake {
     :late(_) | :missed => []
     :forbidden | :uncalled => [call_time(record, step)]

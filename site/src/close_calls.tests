@@ -6,7 +6,7 @@ import ./helpers/rehearsal { draw_scripts }
 // What the last of these steps would be with its tap put right, if it's a close call.
 fn otherwise(steps: List<Step>, record: Record, margin: Margin = 3) -> Outcome? {
   plan = Plan { ..drill_of(steps), tap_margin: margin }
-  close_call(plan, record, steps[steps.size - 1])?.otherwise
+  finding(plan, record, steps[steps.size - 1]).close_call?.otherwise
 }
 
 const correct: Outcome? = :correct
@@ -97,20 +97,22 @@ fn slow_close_call(plan: Plan, record: Record, own: Step) -> CloseCall? {
     if outcome is :correct or (outcome is :doubt(_) and best is none) { best = outcome }
   }
 
-  CloseCall { at, mistake, otherwise: try best }
+  CloseCall { at, mistake, otherwise: try best, ruling: record.rulings.get(own.id) }
 }
 
 test "the close calls are those that trying every tenth of the margin finds" (seed: u64) {
   for (plan, record) in draw_records(seed) {
     for own in plan.steps {
-      expect close_call(plan, record, own) == slow_close_call(plan, record, own)
+      expect finding(plan, record, own).close_call == slow_close_call(plan, record, own)
     }
   }
 }
 
 test "the drawn records have each kind of close call" {
-  found = draw_records(0)
-    .flat_map(((plan, record)) => plan.steps.filter_map(own => close_call(plan, record, own)))
+  found = draw_records(0).flat_map(((plan, record)) => {
+    plan.steps.filter_map(own => finding(plan, record, own).close_call)
+  })
+
   counts = [
     found.count(it => it.mistake is :late(_)),
     found.count(it => it.mistake is :out_of_order(_)),

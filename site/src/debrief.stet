@@ -1,5 +1,5 @@
 // Puts the findings into sentences, with each trainee's own mistakes kept apart from the rest.
-import ./close_calls { close_call, finding }
+import ./close_calls { CloseCall, finding, ruling_text }
 import ./cue { cue, late_call }
 import ./delays { Holdup, cue_giver, holdups, own_lateness }
 import ./drill { Station, StationId, Step, StepId }
@@ -49,11 +49,11 @@ fn debrief_given(session: Session, station: Station, is_stand_in: Bool) -> Debri
 
   // Each of the trainee's own mistakes is listed once, and nothing else is.
   claim result.mistakes.map(point => point.step)
-    == own.filter(step => finding(session.drill, session.record, step) is :mistake(_))
+    == own.filter(step => finding(session.drill, session.record, step).outcome is :mistake(_))
 
   // So is each of their close calls, whatever was ruled.
   claim result.close_calls.map(point => point.step)
-    == own.filter(step => close_call(session.drill, session.record, step) is not none)
+    == own.filter(step => finding(session.drill, session.record, step).close_call is not none)
 
   claim every point in result.caused {
     point.step.station == station.id and is_answerable(session, point.step)
@@ -62,7 +62,7 @@ fn debrief_given(session: Session, station: Station, is_stand_in: Bool) -> Debri
   // A step that counts neither way is passed on by a colleague if one is named, and is otherwise a
   // doubt.
   claim every step in own {
-    match finding(session.drill, session.record, step) {
+    match finding(session.drill, session.record, step).outcome {
       :doubt(:blocked(_)) => result.received.any(point => point.step == step)
       :doubt(_) => result.doubts.any(point => point.step == step)
       else => true
@@ -85,9 +85,9 @@ fn debrief_given(session: Session, station: Station, is_stand_in: Bool) -> Debri
 
   for at, step in session.drill.steps_of(station.id) {
     invariant report.mistakes.map(point => point.step)
-      == own[..at].filter(it => finding(session.drill, session.record, it) is :mistake(_))
+      == own[..at].filter(it => finding(session.drill, session.record, it).outcome is :mistake(_))
 
-    match finding(session.drill, session.record, step) {
+    match finding(session.drill, session.record, step).outcome {
       :mistake(mistake) =>
         report.mistakes.push(Point { step, text: mistake_text(session, step, mistake) })
       :doubt(doubt) => {
@@ -109,7 +109,8 @@ pub fn crew_line(session: Session) -> Text {
   margin = if over > 0 { "{seconds(over)} over" } else { "within" }
   var line = "Last action at {seconds(crew_time(plan, record))}, {margin} the {plan.limit} s limit."
   undone = plan.steps.count(step => {
-    record.marks.get(step.id) is some(:missed) and judge(plan, record, step) is not :not_needed
+    record.marks.get(step.id) is some(:missed)
+      and finding(plan, record, step).outcome is not :not_needed
   })
 
   if undone > 0 {
@@ -117,7 +118,8 @@ pub fn crew_line(session: Session) -> Text {
   }
 
   taps = plan.steps.count(step => {
-    record.rulings.get(step.id) is some(:tap_was_off) and close_call(plan, record, step) is not none
+    record.rulings.has(step.id)
+      and finding(plan, record, step).close_call?.ruling is some(:tap_was_off)
   })
 
   if taps == 0 { return line }
@@ -174,24 +176,20 @@ pub fn mistake_text(session: Session, step: Step, mistake: Mistake) -> Text {
 
 fn close_call_points(session: Session, station: Station, is_stand_in: Bool) -> List<Point> {
   claim result.map(point => point.step) == session.drill.steps_of(station.id)
-    .filter(step => close_call(session.drill, session.record, step) is not none)
+    .filter(step => finding(session.drill, session.record, step).close_call is not none)
 
   var points = List<Point>()
   for step in session.drill.steps_of(station.id) {
-    close = close_call(session.drill, session.record, step) else continue
-    points.push(Point { step, text: close_call_text(session, step, close.mistake, is_stand_in) })
+    close = finding(session.drill, session.record, step).close_call else continue
+    points.push(Point { step, text: close_call_text(session, step, close, is_stand_in) })
   }
 
   points
 }
 
-fn close_call_text(session: Session, step: Step, mistake: Mistake, is_stand_in: Bool) -> Text {
-  sentence = mistake_text(session, step, mistake)
-  match session.record.rulings.get(step.id) {
-    some(ruling) => "{sentence} Assessor's ruling: {ruling.label}."
-    none if is_stand_in => "{sentence} Needs no ruling."
-    none => "{sentence} Needs a ruling."
-  }
+fn close_call_text(session: Session, step: Step, close: CloseCall, is_stand_in: Bool) -> Text {
+  lead = if close.ruling is none { "" } else { "Assessor's ruling: " }
+  "{mistake_text(session, step, close.mistake)} {lead}{ruling_text(close.ruling, is_stand_in)}."
 }
 
 fn doubt_text(session: Session, step: Step, doubt: Doubt) -> Text {

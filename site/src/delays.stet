@@ -1,8 +1,8 @@
 // Traces the time that a trainee lost because colleagues overran their deadlines.
-import ./close_calls { finding_given, finding }
+import ./close_calls { finding }
 import ./cue { called_at, cue, gate, moment_of }
 import ./drill { Drill, Plan, StationId, Step, StepId }
-import ./judge { Outcome, judge }
+import ./judge { Outcome }
 import ./record { Record }
 
 // A delay, at the step where a colleague passed it on. Its sources are the colleagues' late steps
@@ -16,9 +16,12 @@ pub fn time_lost(plan: Plan, record: Record, station: StationId) -> Map<StepId, 
   var lost = Map<StepId, Int>()
   var could_be_sooner = Map<StepId, Int>()
   for step in plan.steps {
-    outcome = judge(plan, record, step)
+    // Whoever had no cue, or went ahead of it, lost no time by waiting.
     cued = cue(plan, record, step) else continue
-    if not has_waited(outcome) { continue }
+    if record.done_at(step.id) is some(at) and at < cued { continue }
+
+    found = finding(plan, record, step)
+    if not has_waited(found.as_recorded) { continue }
 
     wait = cued - soonest_cue(plan, record, step, could_be_sooner)
     lost[step.id] = wait
@@ -26,7 +29,7 @@ pub fn time_lost(plan: Plan, record: Record, station: StationId) -> Map<StepId, 
     // Only a call can release those that waited for an omission, and that would have come no
     // sooner.
     if record.done_at(step.id) is none { continue }
-    passed_on = if step.station == station { 0 } else { overrun(plan, record, step, outcome) }
+    passed_on = if step.station == station { 0 } else { overrun(found.outcome) }
     could_be_sooner[step.id] = wait + passed_on
   }
 
@@ -72,7 +75,7 @@ spec fn is_colleagues_overrun(
 pub spec fn own_lateness(plan: Plan, record: Record, step: Step) -> Int? {
   opaque
 
-  if finding(plan, record, step) is :mistake(:late(by)) { by } else { none }
+  if finding(plan, record, step).outcome is :mistake(:late(by)) { by } else { none }
 }
 
 // The earlier step that was the last to be done, and so gave this one its cue. In a tie, it's a
@@ -112,19 +115,19 @@ fn cue_givers(plan: Plan, record: Record, step: Step) -> List<Step> {
   })
 }
 
-// Someone who went ahead without their cue, or had no need of it, lost no time by it. That goes by
-// the recorded time, whatever is ruled.
+// A step that was needless or against a call, or that the record says too little of, wasn't held
+// up. That goes by the recorded time, whatever is ruled.
 fn has_waited(outcome: Outcome) -> Bool {
   outcome is :correct | :mistake(:late(_) | :missed) | :doubt(:cut_short)
 }
 
 // A close call's lateness counts only once it's ruled the trainee's mistake.
-fn overrun(plan: Plan, record: Record, step: Step, outcome: Outcome) -> Int {
-  if finding_given(plan, record, step, outcome) is :mistake(:late(by)) { by } else { 0 }
+fn overrun(outcome: Outcome) -> Int {
+  if outcome is :mistake(:late(by)) { by } else { 0 }
 }
 
 fn colleagues_overrun(plan: Plan, record: Record, station: StationId, step: Step) -> Int {
-  if step.station == station { 0 } else { overrun(plan, record, step, judge(plan, record, step)) }
+  if step.station == station { 0 } else { overrun(finding(plan, record, step).outcome) }
 }
 
 fn soonest_cue(plan: Plan, record: Record, step: Step, could_be_sooner: Map<StepId, Int>) -> Int {

@@ -2,6 +2,7 @@ import ./helpers/fixtures { ana, ben, cat, drill_of, fire, record_of, step }
 import ./helpers/plain_drills { PlainParts, plain_drill, play_plain }
 import ./helpers/rehearsal { Fate, Script, banned_at, beat, crosses_a_call, cue_by, draw_scripts }
 import ./helpers/rehearsal { last_chance, play, record_of_play }
+import ./judge { judge }
 import ./record { Ruling }
 
 // Each holdup as its step, its length and its sources' steps.

@@ -1,6 +1,6 @@
 // The clean run of the evacuation drill, with a tap that may have been off, and the rulings on it.
 import json
-import ./close_calls { close_call }
+import ./close_calls { finding }
 import ./debrief { crew_line }
 import ./drill { StepId }
 import ./helpers/evacuation { bens_door, bens_shout, call_blocked, checks, chloe, chloes_check }
@@ -18,7 +18,7 @@ const needs_a_ruling = "A close call needs a ruling on the tap sheet."
 
 fn close_calls(session: Session) -> List<StepId> {
   session.drill.steps
-    .filter(step => close_call(session.drill, session.record, step) is not none)
+    .filter(step => finding(session.drill, session.record, step).close_call is not none)
     .map(step => step.id)
 }
 

@@ -1,6 +1,6 @@
 // One assessment: a drill, the crew that took it, the stopwatch and the record.
 import json { Json }
-import ./close_calls { close_call, finding, standing_rulings }
+import ./close_calls { finding, standing_rulings }
 import ./drill { ComplicationId, Drill, Station, StationId, Step, StepId }
 import ./facts { fits_the_clock }
 import ./judge { judge }
@@ -181,7 +181,7 @@ pub fn Session.rule(edit self, step: Step, ruling: Ruling) {
     other == step.id or @record.rulings.get(other) == (old @record.rulings).get(other)
   }
 
-  if close_call(@drill, @record, step) is not none { @record.rulings[step.id] = ruling }
+  if finding(@drill, @record, step).close_call is not none { @record.rulings[step.id] = ruling }
 }
 
 // The steps that the drill asks for, and that the assessor has yet to mark.
@@ -192,7 +192,7 @@ pub fn Session.unmarked(self) -> List<Step> {
 // The close calls that the assessor has yet to rule on. A stand-in's need no ruling.
 pub fn Session.unruled(self) -> List<Step> {
   @drill.steps.filter(step => {
-    not @stand_ins.has(step.station) and finding(@drill, @record, step) is :doubt(:unruled)
+    not @stand_ins.has(step.station) and finding(@drill, @record, step).outcome is :doubt(:unruled)
   })
 }
 

@@ -1,8 +1,8 @@
 // What each step's tile on the tap sheet says, in as few words as can be read at a glance.
-import ./close_calls { finding_given }
+import ./close_calls { CloseCall, Finding, finding }
 import ./cue { due, gate }
 import ./drill { Condition, Plan, Step }
-import ./judge { Mistake, Outcome, is_required, judge }
+import ./judge { Mistake, Outcome, is_required }
 import ./record { Time, tenths_a_second }
 import ./session { Session }
 import ./words { seconds }
@@ -25,10 +25,10 @@ pub data Tile { look: Look, note: Text, percent_left: Int? = none }
 
 // The record's length is taken as the present moment.
 pub fn tile(session: Session, step: Step) -> Tile {
-  as_recorded = judge(session.drill, session.record, step)
-  outcome = finding_given(session.drill, session.record, step, as_recorded)
+  Finding { close_call, outcome, .. } = finding(session.drill, session.record, step)
+  if close_call is some(close) { return close_call_tile(close) }
+
   match session.record.marks.get(step.id) {
-    some(:done(at)) if outcome != as_recorded => close_call_tile(outcome, at)
     some(:done(at)) => done_tile(outcome, at)
     some(:unseen) => Tile { look: :unseen, note: "Unseen" }
     none if session.stopwatch is :stopped and outcome is :doubt(:unmarked) => Tile {
@@ -49,14 +49,16 @@ fn done_tile(outcome: Outcome, at: Time) -> Tile {
   }
 }
 
-// A close call that's ruled the trainee's mistake looks like any other mistake, and isn't one of
-// these.
-fn close_call_tile(outcome: Outcome, at: Time) -> Tile {
-  note = "{seconds(at)} · close call"
-  match outcome {
-    :doubt(:unruled) => Tile { look: :unruled, note }
-    :doubt(:undecided) => Tile { look: :unsure, note: "{note}, can't say" }
-    else => Tile { look: if outcome is :correct { :done } else { :unsure }, note: "{note}, my tap" }
+fn close_call_tile(close: CloseCall) -> Tile {
+  note = "{seconds(close.at)} · close call"
+  match close.ruling {
+    none => Tile { look: :unruled, note }
+    some(:tap_was_off) => Tile {
+      look: if close.otherwise is :correct { :done } else { :unsure },
+      note: "{note}, my tap",
+    }
+    some(:trainees_mistake) => done_tile(:mistake(close.mistake), close.at)
+    some(:cant_say) => Tile { look: :unsure, note: "{note}, can't say" }
   }
 }
 

@@ -25,18 +25,27 @@ pub table Reason    | verdict: Verdict {
 pub fn reason(plan: Plan, record: Record, station: StationId) -> Reason {
   own = plan.steps_of(station)
   critical = own.filter(step => step.is_critical)
-  if critical.any(step => finding(plan, record, step) is :doubt(:unseen)) {
+  if critical.any(step => finding(plan, record, step).outcome is :doubt(:unseen)) {
     return :critical_unseen
   }
 
-  if own.any(step => finding(plan, record, step) is :doubt(:unmarked)) { return :record_unfinished }
-  if own.any(step => finding(plan, record, step) is :doubt(:unruled)) { return :needs_a_ruling }
+  if own.any(step => finding(plan, record, step).outcome is :doubt(:unmarked)) {
+    return :record_unfinished
+  }
+
+  if own.any(step => finding(plan, record, step).outcome is :doubt(:unruled)) {
+    return :needs_a_ruling
+  }
+
   if critical.any(step => is_mistake(plan, record, step)) { return :critical_mistake }
   if own.count(step => is_mistake(plan, record, step)) > plan.allowed_slips {
     return :too_many_slips
   }
 
-  if critical.any(step => finding(plan, record, step) is :doubt(_)) { return :critical_in_doubt }
+  if critical.any(step => finding(plan, record, step).outcome is :doubt(_)) {
+    return :critical_in_doubt
+  }
+
   if own.all(step => record.done_at(step.id) is none) { return :nothing_seen }
 
   :met_the_standard
@@ -47,7 +56,7 @@ pub fn verdict(plan: Plan, record: Record, station: StationId) -> Verdict {
 }
 
 pub fn is_mistake(plan: Plan, record: Record, step: Step) -> Bool {
-  finding(plan, record, step) is :mistake(_)
+  finding(plan, record, step).outcome is :mistake(_)
 }
 
 // The drill's overall limit is the crew's to meet together, so it's in nobody's own result.
@@ -80,7 +89,7 @@ pub type Gap =
 pub fn stand_in_gap(plan: Plan, record: Record, stand_ins: Set<StationId>) -> Gap? {
   theirs = plan.steps.filter(step => stand_ins.has(step.station))
   if theirs.any(step => step.is_critical and record.is_unseen(step.id)) { return :critical_unseen }
-  if theirs.any(step => finding(plan, record, step) is :doubt(:unmarked)) {
+  if theirs.any(step => finding(plan, record, step).outcome is :doubt(:unmarked)) {
     return :record_unfinished
   }
 

@@ -5,8 +5,8 @@ part of debrief
 pub proof fn only_own_mistakes_are_blamed(session: Session, station: Station, point: Point) {
   require debrief(session, station).caused.has(point)
 
-  claim if finding(session.drill, session.record, point.step) returns outcome {
-    outcome is :mistake(_)
+  claim if finding(session.drill, session.record, point.step) returns found {
+    found.outcome is :mistake(_)
   }
 
   prove every other in session.drill.steps {
@@ -16,7 +16,7 @@ pub proof fn only_own_mistakes_are_blamed(session: Session, station: Station, po
   prove every waiting in session.drill.steps {
     if judge(session.drill, session.record, waiting) is :doubt(:blocked(id))
         and id == point.step.id {
-      finding(session.drill, session.record, point.step) is :mistake(_)
+      finding(session.drill, session.record, point.step).outcome is :mistake(_)
     }
   } by {
     nobody_is_blamed_for_what_they_could_not_help(

@@ -39,9 +39,9 @@ pub proof fn a_pass_rests_on_what_was_seen(plan: Plan, record: Record, step: Ste
     }
   }
 
-  claim finding(plan, record, step) is :correct | :not_needed
+  claim finding(plan, record, step).outcome is :correct | :not_needed
 
-  prove finding(plan, record, step) is :correct | :not_needed
+  prove finding(plan, record, step).outcome is :correct | :not_needed
 
   if record.done_at(step.id) is some(at) {
     any_order_that_satisfies_the_drill_is_accepted(plan, record, step, at)
@@ -58,7 +58,7 @@ pub proof fn only_own_mistakes_fail_a_trainee(plan: Plan, record: Record, statio
   require verdict(plan, record, station) is :not_passed
 
   claim any step in plan.steps {
-    step.station == station and finding(plan, record, step) is :mistake(_)
+    step.station == station and finding(plan, record, step).outcome is :mistake(_)
   }
 }
 
@@ -77,12 +77,13 @@ spec fn is_finished(plan: Plan, record: Record, station: StationId) -> Bool {
 spec fn minor_mistakes(plan: Plan, record: Record, station: StationId) -> Int {
   plan.steps
     .filter(step => step.station == station)
-    .count(step => not step.is_critical and finding(plan, record, step) is :mistake(_))
+    .count(step => not step.is_critical and finding(plan, record, step).outcome is :mistake(_))
 }
 
 // A critical mistake means Not passed, unless a gap in the record makes the result incomplete.
 pub proof fn a_critical_mistake_fails_a_trainee(plan: Plan, record: Record, step: Step) {
-  require plan.steps.has(step) and step.is_critical and finding(plan, record, step) is :mistake(_)
+  require plan.steps.has(step) and step.is_critical
+  require finding(plan, record, step).outcome is :mistake(_)
 
   spec given = verdict(plan, record, step.station)
   claim if is_finished(plan, record, step.station) {
@@ -103,7 +104,7 @@ pub proof fn too_many_minor_mistakes_fail_a_trainee(
   require is_finished(plan, record, station)
   require every step in plan.steps {
     if step.station == station and step.is_critical {
-      finding(plan, record, step) is not :mistake(_)
+      finding(plan, record, step).outcome is not :mistake(_)
     }
   }
 
@@ -112,11 +113,11 @@ pub proof fn too_many_minor_mistakes_fail_a_trainee(
 
   spec own = plan.steps.filter(step => step.station == station)
   prove every step in own {
-    finding(plan, record, step) is not :doubt(:unmarked | :unruled)
+    finding(plan, record, step).outcome is not :doubt(:unmarked | :unruled)
   }
 
   prove every step in own {
-    not step.is_critical or finding(plan, record, step) is not :doubt(:unseen)
+    not step.is_critical or finding(plan, record, step).outcome is not :doubt(:unseen)
   }
 
   prove reason(plan, record, station) is not :critical_unseen | :record_unfinished | :needs_a_ruling
@@ -124,7 +125,7 @@ pub proof fn too_many_minor_mistakes_fail_a_trainee(
   count_same(
     own,
     step => is_mistake(plan, record, step),
-    step => not step.is_critical and finding(plan, record, step) is :mistake(_),
+    step => not step.is_critical and finding(plan, record, step).outcome is :mistake(_),
   )
   prove own.count(step => is_mistake(plan, record, step)) == minor_mistakes(plan, record, station)
 }
@@ -136,7 +137,7 @@ pub proof fn a_trainee_passes_exactly_when_they_meet_the_standard(
 ) {
   spec did_what_is_critical = every step in plan.steps {
     if step.station == station and step.is_critical {
-      finding(plan, record, step) is :correct | :not_needed
+      finding(plan, record, step).outcome is :correct | :not_needed
     }
   }
 
@@ -167,19 +168,19 @@ pub proof fn a_gap_in_the_record_leaves_the_result_incomplete(
 
   // This spares the prover a long search.
   prove every step in plan.steps {
-    (finding(plan, record, step) is :doubt(:unmarked))
+    (finding(plan, record, step).outcome is :doubt(:unmarked))
       == (not record.marks.has(step.id) and needs_a_mark(plan, record, step))
   }
 
   prove every step in plan.steps {
-    (finding(plan, record, step) is :doubt(:unruled))
+    (finding(plan, record, step).outcome is :doubt(:unruled))
       == (is_close(plan, record, step) and not record.rulings.has(step.id))
   } by {
     close_calls.a_close_call_counts_by_its_ruling(plan, record, step)
   }
 
   prove every step in plan.steps {
-    (finding(plan, record, step) is :doubt(:unseen)) == is_unseen(record, step)
+    (finding(plan, record, step).outcome is :doubt(:unseen)) == is_unseen(record, step)
   }
 }
 
@@ -259,11 +260,11 @@ pub proof fn a_stand_in_holds_the_crew_back_only_by_a_gap_or_an_omission(
   claim is_unfinished
     or (gap is some(:critical_left_out)) == (any step in plan.steps {
       is_stand_ins_critical_omission(record, stand_ins, step)
-        and finding(plan, record, step) is :mistake(_)
+        and finding(plan, record, step).outcome is :mistake(_)
     })
 
   prove every step in plan.steps {
-    (finding(plan, record, step) is :doubt(:unmarked))
+    (finding(plan, record, step).outcome is :doubt(:unmarked))
       == (not record.marks.has(step.id) and needs_a_mark(plan, record, step))
   }
 }

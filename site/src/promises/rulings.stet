@@ -33,11 +33,12 @@ pub proof fn another_time_is_judged_as_if_recorded(
 // Trying a few times finds the same close calls as trying them all, and the best that each could
 // be.
 pub proof fn every_close_call_is_found(plan: Plan, record: Record, step: Step) {
-  spec found = close_call(plan, record, step)
+  spec found = finding(plan, record, step).close_call
   claim (found is not none) == is_close(plan, record, step)
   claim if found is some(close) {
     record.marks.get(step.id) == some(Mark.done(close.at))
       and judge(plan, record, step) == Outcome.mistake(close.mistake)
+      and close.ruling == record.rulings.get(step.id)
       and close.otherwise is :correct | :doubt(:cue_unseen(_) | :untimed(_))
       and (any time: Time {
         is_within_margin(plan, close.at, time)
@@ -74,13 +75,13 @@ pub proof fn every_close_call_is_found(plan: Plan, record: Record, step: Step) {
 // A step that's no close call is found as it's judged, whatever ruling the record holds for it.
 // So no ruling lifts an omission, or a mistake that's beyond the margin.
 pub proof fn a_close_call_counts_by_its_ruling(plan: Plan, record: Record, step: Step) {
-  spec found = finding(plan, record, step)
+  spec found = finding(plan, record, step).outcome
   claim if not is_close(plan, record, step) {
     found == judge(plan, record, step)
   } else {
     match record.rulings.get(step.id) {
       none => found is :doubt(:unruled)
-      some(:tap_was_off) => found == close_call(plan, record, step)?.otherwise
+      some(:tap_was_off) => found == finding(plan, record, step).close_call?.otherwise
       some(:trainees_mistake) => found == judge(plan, record, step)
       some(:cant_say) => found is :doubt(:undecided)
     }
@@ -95,14 +96,14 @@ pub proof fn a_close_call_counts_by_its_ruling(plan: Plan, record: Record, step:
 pub proof fn without_a_margin_nothing_changes(plan: Plan, record: Record, step: Step) {
   require plan.tap_margin == 0
 
-  claim finding(plan, record, step) == judge(plan, record, step)
+  claim finding(plan, record, step).outcome == judge(plan, record, step)
 }
 
 // Neither the margin nor a ruling makes a mistake that the record's own times don't show.
 pub proof fn no_ruling_makes_a_mistake(plan: Plan, record: Record, step: Step) {
-  claim if finding(plan, record, step) is :mistake(_)
+  claim if finding(plan, record, step).outcome is :mistake(_)
       or judge(plan, record, step) is not :mistake(_) {
-    finding(plan, record, step) == judge(plan, record, step)
+    finding(plan, record, step).outcome == judge(plan, record, step)
   }
 }
 

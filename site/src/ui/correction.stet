@@ -1,6 +1,6 @@
 // The dialogs for correcting the record once the stopwatch has been stopped.
 import widgets/dialog
-import ../close_calls { close_call }
+import ../close_calls { finding }
 import ../debrief { mistake_text }
 import ../drill { Complication, Step }
 import ../record { Mark, Ruling, Time, max_time }
@@ -28,7 +28,7 @@ pub view MarkDialog(session: Session, step: Step, on.mark: Mark?, on.rule: Rulin
 }
 
 view Rulings(session: Session, step: Step, on.rule: Ruling) {
-  close = close_call(session.drill, session.record, step) else return
+  close = finding(session.drill, session.record, step).close_call else return
 
   <div class="close-call" role="group" aria-label="Close call">
     <h3>"Close call"</h3>

@@ -2,9 +2,9 @@
 import fields
 import extra/data_table { column }
 import ../chart { Row }
+import ../close_calls { Finding, ruling_text }
 import ../drill { Station }
 import ../judge { Outcome }
-import ../record { Ruling }
 import ../session { Session }
 import ../tiles { fault }
 
@@ -30,17 +30,21 @@ fn line(row: Row, is_stand_in: Bool) -> Line {
     done: row.done.map(at => Tenths.units(at)),
     allowed: row.step.within,
     held_up: row.held_up.map(span => Tenths.units(span.to - span.from)),
-    finding: if row.ruling is some(ruling) {
-      ruled(ruling, row.outcome)
-    } else if is_stand_in and row.outcome is :doubt(:unruled) {
-      "Close call: Needs no ruling"
-    } else {
-      finding(row.outcome)
-    },
+    finding: finding_text(row.finding, is_stand_in),
   }
 }
 
-table finding(outcome: Outcome) -> Text {
+fn finding_text(found: Finding, is_stand_in: Bool) -> Text {
+  close = found.close_call else return outcome_text(found.outcome)
+  text = "Close call: {ruling_text(close.ruling, is_stand_in)}"
+  match found.outcome {
+    :mistake(mistake) => "{text}, {fault(mistake)}"
+    :doubt(:cue_unseen(_) | :untimed(_)) => "{text}, cue unknown"
+    else => text
+  }
+}
+
+table outcome_text(outcome: Outcome) -> Text {
   :correct               => "Correct"
   :not_needed            => "Not needed"
   :mistake(mistake)      => "Mistake: {fault(mistake)}"
@@ -50,17 +54,8 @@ table finding(outcome: Outcome) -> Text {
   :doubt(:untimed(_))    => "Cue unknown"
   :doubt(:blocked(_))    => "Never cued"
   :doubt(:cut_short)     => "Clock stopped early"
-  :doubt(:unruled)       => "Close call: Needs a ruling"
-  :doubt(:undecided)     => "Close call: Can't say"
-}
-
-fn ruled(ruling: Ruling, outcome: Outcome) -> Text {
-  text = "Close call: {ruling.label}"
-  match outcome {
-    :mistake(mistake) => "{text}, {fault(mistake)}"
-    :doubt(:cue_unseen(_) | :untimed(_)) => "{text}, cue unknown"
-    else => text
-  }
+  :doubt(:unruled)       => "Close call"
+  :doubt(:undecided)     => "Close call"
 }
 
 pub view StepTable(session: Session, station: Station) {
