@@ -10,6 +10,9 @@ pub type Gate =
   | unknown     // The record doesn't say.
   | absent      // It belongs to a complication that hadn't been called.
 
+// Whether those that wait on the step are still waiting, so far as the record shows.
+pub fn Gate.is_awaited(self) -> Bool { self is :shut | :unknown }
+
 // `now` is when the waiting step was taken. A complication that's called later can't add to what
 // that step had to wait for.
 pub fn gate(record: Record, earlier: Step, now: Time) -> Gate {
@@ -93,11 +96,11 @@ pub fn cue(plan: Plan, record: Record, step: Step) -> Time? {
 }
 
 pub fn cue_as_of(plan: Plan, record: Record, step: Step, now: Time) -> Time? {
-  if step.after.is_empty() and step.condition is not :if_called(_) { return 0 }
+  if step.is_timed_from_the_start() { return 0 }
   if is_uncalled(record, step, now) { return none }
 
   gates = plan.prerequisites(step).map(earlier => gate(record, earlier, now))
-  if gates.any(each_gate => each_gate is :shut | :unknown) { return none }
+  if gates.any(each_gate => each_gate.is_awaited()) { return none }
 
   last_opening(gates, called_at(record, step))
 }

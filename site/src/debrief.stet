@@ -252,11 +252,7 @@ fn cue_text(session: Session, step: Step) -> Text {
     return mention(session, step, giver.id)
   }
 
-  if step.after.is_empty() and step.condition is not :if_called(_) {
-    "the start"
-  } else {
-    "the call"
-  }
+  if step.is_timed_from_the_start() { "the start" } else { "the call" }
 }
 
 fn call_text(session: Session, step: Step) -> Text {

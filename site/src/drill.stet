@@ -112,6 +112,11 @@ pub fn Condition.complication(self) -> ComplicationId? {
   }
 }
 
+// Whether a step waits for no other step, and for no call.
+pub fn Step.is_timed_from_the_start(self) -> Bool {
+  @after.is_empty() and @condition is not :if_called(_)
+}
+
 pub fn Plan.step(self, id: StepId) -> Step? { @steps.first_where(step => step.id == id) }
 
 pub fn Plan.steps_of(self, station: StationId) -> List<Step> {

@@ -89,7 +89,7 @@ pub fn without_complication(plan: Drill, id: ComplicationId) -> Drill {
     if step.after.is_empty() { continue }
 
     step.after.retain(earlier => not responses.has(earlier))
-    if step.after.is_empty() and step.condition is not :if_called(_) { step.within = none }
+    if step.is_timed_from_the_start() { step.within = none }
   }
 
   rest.complications.retain(complication => complication.id != id)

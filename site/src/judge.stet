@@ -33,24 +33,33 @@ pub type Doubt =
 
 pub type Outcome = correct | not_needed | mistake(Mistake) | doubt(Doubt)
 
+// Where a step that wasn't done stood when the clock was stopped. The first that applies is the one
+// that's given, so no excuse reaches an overdue step, and it has no time left to excuse another.
+type Standing =
+  | overdue      // Its deadline had passed before a call changed what was asked of it.
+  | needless     // A call forbade it, or none asked for it.
+  | waiting      // It was still waiting for an earlier step.
+  | in_time      // It was free to go, and had time left.
+  | out_of_time  // It was free to go, and its time had run out.
+
 pub fn judge(plan: Plan, record: Record, step: Step) -> Outcome {
-  mark = record.marks.get(step.id)
-  if mark is some(:done(at)) { return judge_done(plan, record, step, at) }
-  if mark is some(:unseen) { return :doubt(:unseen) }
-  if late_call(plan, record, step) is not none {
-    return if mark is none { :doubt(:unmarked) } else { :mistake(:missed) }
+  match record.marks.get(step.id) {
+    some(:done(at)) => judge_done(plan, record, step, at)
+    some(:missed) => judge_not_done(plan, record, step)
+    some(:unseen) => :doubt(:unseen)
+    none => if must_be_marked(plan, record, step) { :doubt(:unmarked) } else { :not_needed }
   }
-
-  if mark is none and was_passed_before_its_ban(plan, record, step) { return :doubt(:unmarked) }
-  if not is_required(record, step) { return :not_needed }
-  if mark is none { return :doubt(:unmarked) }
-
-  if excuse(plan, record, step) is some(doubt) { :doubt(doubt) } else { :mistake(:missed) }
 }
 
 // Whether the drill asks for a step, given the complications that were called.
 pub fn is_required(record: Record, step: Step) -> Bool {
   canceled_at(record, step) is none and not is_uncalled(record, step, record.length)
+}
+
+fn must_be_marked(plan: Plan, record: Record, step: Step) -> Bool {
+  is_required(record, step)
+    or standing(plan, record, step) is :overdue
+    or was_passed_before_its_ban(plan, record, step)
 }
 
 // Whoever went past a step before it was canceled can't be judged until that step has a mark.
@@ -91,7 +100,37 @@ pub fn is_jumped(earlier: Gate, at: Time) -> Bool {
   earlier is :shut or (earlier is :open(opened) and opened > at)
 }
 
-// Why a step that was never done may not be the trainee's fault.
+fn judge_not_done(plan: Plan, record: Record, step: Step) -> Outcome {
+  match standing(plan, record, step) {
+    :overdue | :out_of_time => :mistake(:missed)
+    :needless => :not_needed
+    :in_time => :doubt(:cut_short)
+    :waiting => {
+      doubt = excuse(plan, record, step) else return :mistake(:missed)
+      :doubt(doubt)
+    }
+  }
+}
+
+fn standing(plan: Plan, record: Record, step: Step) -> Standing {
+  if late_call(plan, record, step) is not none { return :overdue }
+  if not is_required(record, step) { return :needless }
+  if plan.prerequisites(step).any(earlier => is_awaited(record, earlier)) { return :waiting }
+
+  time_is_up = match cue_as_of(plan, record, step, record.length) {
+    some(cued) => cued + time_allowed(step)
+    // One that waited only for responses that were never called for has no deadline.
+    none => grace
+  }
+
+  if record.length < time_is_up { :in_time } else { :out_of_time }
+}
+
+fn time_allowed(step: Step) -> Int {
+  if step.within is some(allowed) { allowed * tenths_a_second } else { grace }
+}
+
+// Why a step that was left waiting may not be the trainee's fault.
 fn excuse(plan: Plan, record: Record, step: Step) -> Doubt? {
   claim if result is some(:blocked(id)) {
     any cause in plan.steps {
@@ -109,38 +148,37 @@ fn excuse(plan: Plan, record: Record, step: Step) -> Doubt? {
   }
 
   // An omission that the clock excuses would have held this step back, whatever went unseen.
-  if chain.any(link => is_shut(record, link) and had_time(plan, record, link)) { return :cut_short }
+  if chain.any(link => is_omission(record, link) and had_time(plan, record, link)) {
+    return :cut_short
+  }
 
-  gaps = chain.filter(link => not is_shut(record, link))
+  gaps = chain.filter(link => not is_omission(record, link))
   gap = try gaps.min_by(link => link.station == step.station)
   :cue_unseen(gap.id)
 }
 
 // Whether a step was left out though it had its cue and its time, which is its trainee's mistake.
 fn broke_the_chain(plan: Plan, record: Record, step: Step) -> Bool {
-  if not is_shut(record, step) { return false }
-  if late_call(plan, record, step) is not none { return true }
-
-  not is_waiting(plan, record, step) and not had_time(plan, record, step)
+  is_omission(record, step) and standing(plan, record, step) is :overdue | :out_of_time
 }
 
-// Whether the clock was stopped before a step's deadline, or within the grace of one that has none
-// and may have had its cue. One that's still waiting can't be timed from any sooner than what was
-// seen. One that was overdue at a call gets no more time from it.
+// Whether the clock was stopped before a step's time can have run out.
 fn had_time(plan: Plan, record: Record, step: Step) -> Bool {
-  if late_call(plan, record, step) is not none { return false }
+  match standing(plan, record, step) {
+    :in_time => true
+    :waiting => had_time_while_waiting(plan, record, step)
+    :overdue | :needless | :out_of_time => false
+  }
+}
 
-  start = if is_waiting(plan, record, step) {
-    earliest_cue(plan, record, step, record.length)
-  } else {
-    // One that waited only for responses that were never called for has no deadline.
-    cue_as_of(plan, record, step, record.length) else return grace > record.length
+// A step that's still waiting can't be timed from any sooner than what was seen. The grace is only
+// for one that may have had its cue, which one that follows an omission can't.
+fn had_time_while_waiting(plan: Plan, record: Record, step: Step) -> Bool {
+  if step.within is none and plan.prerequisites(step).any(earlier => is_omission(record, earlier)) {
+    return false
   }
 
-  if step.within is some(allowed) { return start + allowed * tenths_a_second > record.length }
-
-  follows_an_omission = plan.prerequisites(step).any(earlier => is_shut(record, earlier))
-  not follows_an_omission and start + grace > record.length
+  record.length < earliest_cue(plan, record, step, record.length) + time_allowed(step)
 }
 
 // A step, and all that it waits for through steps that aren't known to be done.
@@ -162,7 +200,7 @@ fn undone_chain(plan: Plan, record: Record, step: Step) -> List<Step> {
           or any link in chain { waited_for(plan.steps[..at], record, link, found) })
     }
 
-    if is_undone(record, earlier) and chain.any(link => link.after.has(earlier.id)) {
+    if is_awaited(record, earlier) and chain.any(link => link.after.has(earlier.id)) {
       chain.push(earlier)
     }
   }
@@ -170,17 +208,16 @@ fn undone_chain(plan: Plan, record: Record, step: Step) -> List<Step> {
   chain
 }
 
-fn is_waiting(plan: Plan, record: Record, step: Step) -> Bool {
-  plan.prerequisites(step).any(earlier => is_undone(record, earlier))
-}
-
-fn is_undone(record: Record, step: Step) -> Bool {
+// Whether those that wait for a step were still waiting at the stop. It may be an omission, or else
+// be unseen or have no mark.
+fn is_awaited(record: Record, step: Step) -> Bool {
   claim result == is_outstanding(record, step)
 
-  gate(record, step, record.length) is :shut | :unknown
+  gate(record, step, record.length).is_awaited()
 }
 
-fn is_shut(record: Record, step: Step) -> Bool {
+// Whether a step is required and marked not done, and so is awaited for certain.
+fn is_omission(record: Record, step: Step) -> Bool {
   claim result == was_left_out(record, step)
 
   gate(record, step, record.length) is :shut

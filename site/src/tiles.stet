@@ -114,7 +114,7 @@ fn pending_tile(session: Session, step: Step) -> Tile {
 // The first step that this one is still waiting for. One that went unseen may well be done.
 fn awaited(session: Session, step: Step) -> Step? {
   session.drill.prerequisites(step).first_where(earlier => {
-    gate(session.record, earlier, session.record.length) is :shut | :unknown
-      and session.record.marks.get(earlier.id) is not some(:unseen)
+    gate(session.record, earlier, session.record.length).is_awaited()
+      and not session.record.is_unseen(earlier.id)
   })
 }

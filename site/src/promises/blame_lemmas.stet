@@ -59,7 +59,9 @@ spec fn start_of_chain(plan: Plan, record: Record, at: Int) -> Step {
   require waits_only_for_earlier(plan.steps) and 0 <= at < plan.steps.size
   decreases at
   claim result == plan.steps[at] or waited_for(plan.steps, record, plan.steps[at], result)
-  claim not is_waiting(plan, record, result)
+  claim every earlier in plan.steps {
+    not (result.after.has(earlier.id) and is_outstanding(record, earlier))
+  }
 
   step = plan.steps[at]
   before = plan.steps.find_where(
