@@ -1,7 +1,7 @@
 // Lays a record out along a line of time. Everything here is in tenths of a second, and in rows.
 import ./close_calls { Finding, finding }
-import ./cue { cue, due, moment_of }
-import ./delays { cue_giver, time_lost }
+import ./cue { cue, cue_givers, due, moment_of }
+import ./delays { delays }
 import ./drill { Station, Step }
 import ./record { Time, tenths_a_second }
 import ./session { Session }
@@ -25,8 +25,9 @@ pub data Row {
 
 // A station's steps, leaving out those that weren't needed.
 pub fn rows(session: Session, station: Station) -> List<Row> {
-  lost = time_lost(session.drill, session.record, station.id)
-  all = session.drill.steps_of(station.id).map(step => row(session, step, lost.get(step.id) else 0))
+  found = delays(session.drill, session.record, station.id)
+  all = session.drill.steps_of(station.id)
+    .map(step => row(session, step, found.get(step.id)?.lost else 0))
   all.filter(it => it.finding.outcome is not :not_needed)
 }
 
@@ -60,8 +61,7 @@ fn span(from: Int?, to: Int?) -> Span? {
 
 // The colleague's step that gave this one its cue, if it was a colleague's.
 pub fn handed_over_by(session: Session, step: Step) -> Step? {
-  giver = try cue_giver(session.drill, session.record, step)
-  if giver.station == step.station { none } else { giver }
+  cue_givers(session.drill, session.record, step).first_where(it => it.station != step.station)
 }
 
 // The axis runs from 0 to `end`, with a label every `interval`.

@@ -105,6 +105,21 @@ pub fn cue_as_of(plan: Plan, record: Record, step: Step, now: Time) -> Time? {
   last_opening(gates, called_at(record, step))
 }
 
+// The earlier steps that gave this one its cue, by being the last to be done. There are several
+// only in a tie, and then colleagues' come first.
+pub fn cue_givers(plan: Plan, record: Record, step: Step) -> List<Step> {
+  claim every giver in result { plan.steps.has(giver) and step.after.has(giver.id) }
+
+  now = moment_of(plan, record, step)
+  cued = cue_as_of(plan, record, step, now) else return []
+  var givers = plan.prerequisites(step).filter(earlier => {
+    record.done_at(earlier.id) == cued and gate(record, earlier, now) == :open(cued)
+  })
+
+  givers.sort_by(giver => giver.station == step.station)
+  givers
+}
+
 // The earliest that a cue can have come, going only by what was seen. It's sooner than `cue` where
 // a canceled step went unseen, since that may have been done before the call.
 pub fn earliest_cue(plan: Plan, record: Record, step: Step, now: Time) -> Time {

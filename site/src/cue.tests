@@ -47,3 +47,9 @@ test "a step that waits only for an uncalled response is never cued" {
   steps: List<Step> = [step(1, ana, condition: :if_called(fire)), step(2, ben, after: [1])]
   expect last_cue(steps, record_of([none, :done(60)])) is none
 }
+
+test "in a tie between a trainee's own step and a colleague's, the cue is the colleague's" {
+  steps: List<Step> = [step(1, ben), step(2, ana), step(3, ben, after: [1, 2])]
+  record = record_of([:done(50), :done(50), :done(60)])
+  expect cue_givers(drill_of(steps), record, steps[2]) == [steps[1], steps[0]]
+}

@@ -1,7 +1,7 @@
 // Puts the findings into sentences, with each trainee's own mistakes kept apart from the rest.
 import ./close_calls { CloseCall, finding, ruling_text }
-import ./cue { cue, late_call }
-import ./delays { Holdup, cue_giver, holdups, own_lateness }
+import ./cue { cue, cue_givers, late_call }
+import ./delays { Holdup, holdups, own_lateness }
 import ./drill { Station, StationId, Step, StepId }
 import ./judge { Doubt, Mistake, judge, nobody_is_blamed_for_what_they_could_not_help }
 import ./session { Session }
@@ -220,7 +220,7 @@ fn effects_on_colleagues(session: Session, station: Station) -> List<Point> {
   }
 
   var points = List<Point>()
-  for colleague in session.drill.stations {
+  for colleague in session.drill.stations.filter(other => other.id != station.id) {
     for holdup in holdups(session.drill, session.record, colleague.id) {
       for source in holdup.sources.filter(source => source.step.station == station.id) {
         waiting = mention(session, source.step, holdup.step.id)
@@ -248,7 +248,7 @@ fn effects_on_colleagues(session: Session, station: Station) -> List<Point> {
 
 // What started a step's deadline.
 fn cue_text(session: Session, step: Step) -> Text {
-  if cue_giver(session.drill, session.record, step) is some(giver) {
+  if cue_givers(session.drill, session.record, step).first() is some(giver) {
     return mention(session, step, giver.id)
   }
 

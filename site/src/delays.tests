@@ -12,6 +12,10 @@ fn traced(steps: List<Step>, record: Record, station: StationId) -> List<(Int, I
   })
 }
 
+fn time_lost(plan: Plan, record: Record, station: StationId) -> Map<StepId, Int> {
+  Map.of_pairs(delays(plan, record, station).map((id, delay) => (id, delay.lost)))
+}
+
 test "a delay is traced through a colleague who was on time" {
   steps: List<Step> = [
     step(1, ana, within: 5),
@@ -74,12 +78,6 @@ test "a forbidden step gives no cue, even if it's done at the same moment as the
   ]
   record = record_of([:done(80), :done(80), :done(90)], fire_at: 20)
   expect traced(steps, record, ben) == [(3, 30, [2])]
-}
-
-test "in a tie between a trainee's own step and a colleague's, the cue is the colleague's" {
-  steps: List<Step> = [step(1, ben), step(2, ana), step(3, ben, after: [1, 2])]
-  record = record_of([:done(50), :done(50), :done(60)])
-  expect cue_giver(drill_of(steps), record, steps[2]) == steps[1]
 }
 
 test "a delay is traced through the punctual step of a tie, and not the late one" {
