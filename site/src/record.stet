@@ -41,6 +41,11 @@ pub fn Record.done_at(self, step: StepId) -> Time? {
 
 pub fn Record.is_unseen(self, step: StepId) -> Bool { @marks.get(step) is some(:unseen) }
 
+// Whether two records have the same marks, calls and rulings, however long each is.
+pub fn Record.has_same_entries(self, other: Record) -> Bool {
+  Record { ..self, length: other.length } == other
+}
+
 // When the last action or call came, or 0 if there was none.
 pub fn Record.last_event(self) -> Time {
   var last: Time = 0

@@ -91,6 +91,10 @@ pub fn Session.crew_verdict(self) -> Verdict { crew_verdict(@drill, @record, @st
 
 pub fn Session.is_running(self) -> Bool { @stopwatch is :running(_) }
 
+pub fn Session.stopped_at(self) -> Time? {
+  if @stopwatch is :stopped { @record.length } else { none }
+}
+
 // What the stopwatch reads. It's never less than at the last tap, even if the device's clock is
 // set back, so a later tap is never recorded as an earlier one.
 pub fn Session.elapsed(self, now: Moment) -> Time {
@@ -123,16 +127,21 @@ pub fn Session.stop_if_forgotten(edit self, now: Moment) {
   if @is_forgotten(now) { @stop(now) }
 }
 
-pub fn Session.correct_stop(edit self, at: Time) {
+// Returns false if the correction is refused.
+pub fn Session.correct_stop(edit self, at: Time) -> ignorable Bool {
   // It takes just the times that leave nothing after the stop, and changes nothing else.
   spec corrected = Record { ..old @record, length: at }
-  claim if (old @stopwatch) is :stopped and fits_the_clock(corrected) {
+  claim result == ((old @stopwatch) is :stopped and fits_the_clock(corrected))
+  claim if result {
     identical(self, Session { ..old self, record: corrected })
   } else {
     identical(self, old self)
   }
 
-  if @stopwatch is :stopped and at >= @record.last_event() { @record.length = at }
+  if @stopwatch is not :stopped or at < @record.last_event() { return false }
+
+  @record.length = at
+  true
 }
 
 pub fn Session.tap(edit self, step: StepId, now: Moment) {
@@ -203,16 +212,26 @@ pub fn Session.mark_rest(edit self, mark: Mark) {
   @amend(record)
 }
 
-// Puts back the marks, calls and rulings of an earlier record, and takes back the time by which
-// the stop has been corrected since. The time that has passed stays passed.
-pub fn Session.restore(edit self, earlier: Record, stop_moved_by: Int = 0) {
+// Puts back the marks, calls and rulings of an earlier record. The clock keeps the later of the two
+// times, so that time that has passed stays passed, and nothing that's put back is after the stop.
+pub fn Session.restore(edit self, earlier: Record) {
   claim if fits_the_clock(earlier) { fits_the_clock(@record) }
-  claim if (old @record.length) == earlier.length + stop_moved_by { identical(@record, earlier) }
+  claim if (old @record.length) == earlier.length { identical(@record, earlier) }
 
-  length = (@record.length - stop_moved_by).clamp(earlier.length, max_time)
-  @record = Record { ..earlier, length }
+  @record = Record { ..earlier, length: max(@record.length, earlier.length) }
+}
+
+// Takes back a correction that moved the stop between these times. Any time that the clock has run
+// since is added to the old stop, as far as the hour at which every clock stops.
+pub fn Session.restore_stop(edit self, from: Time, to: Time) {
+  spec uncorrected = Record { ..old @record, length: from }
+  claim if fits_the_clock(uncorrected) { fits_the_clock(@record) }
+  claim if (old @record.length) == to { identical(@record, uncorrected) }
+
+  run_since = max(0, @record.length - to)
+  @record.length = min(from + run_since, max_time)
   if @stopwatch is :running(zero) {
-    @stopwatch = :running(zero + Duration.from_ms(stop_moved_by * ms_a_tenth))
+    @stopwatch = :running(zero + Duration.from_ms((to - from) * ms_a_tenth))
   }
 }
 

@@ -71,14 +71,24 @@ test "a correction that's undone after Resume leaves the clock as if it hadn't b
   var session = new_session()
   session.start(at(0))
   session.stop(at(62_000))
-  before = copy session.record
   session.correct_stop(corrected)
   session.start(at(100_000))
   if stops_again { session.stop(at(102_000)) }
 
-  session.restore(before, stop_moved_by: corrected - 620)
+  session.restore_stop(620, corrected)
   ran = if stops_again { min(20, max_time - corrected) } else { 20 }
   expect session.elapsed(at(102_000)) == 620 + ran
+}
+
+test "undoing a correction never takes the clock past its hour" {
+  var session = new_session()
+  session.start(at(0))
+  session.stop(at(3_600_000))
+  session.correct_stop(100)
+  session.start(at(4_000_000))
+  session.stop(at(4_001_000))
+  session.restore_stop(max_time, 100)
+  expect session.stopped_at() == max_time
 }
 
 test "a trainee with no name goes by their station's" {

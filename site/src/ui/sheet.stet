@@ -1,10 +1,9 @@
 // The tap sheet, which fills the window while a drill is being watched.
 import icons { Icon }
-import extra/undo
 import widgets/shortcuts
 import widgets/tooltips
 import ../drill { Complication, Step }
-import ../record { Record }
+import ../record { Record, Time }
 import ../session { Session }
 import ./archive
 import ./call_bar { CallBar }
@@ -16,11 +15,14 @@ import ./lane { Lane }
 import ./stopwatch { Reading, StartStop }
 
 const undo_key = shortcuts.Command { id: "undo", label: "Undo", keys: "mod+z" }
+const max_undo_steps = 1000
 
 type Correcting = nothing | mark(Step) | call(Complication) | stop
 
-// One step for Undo.
-data Change { before: Record, stop_moved_by: Int = 0 }
+// One step for Undo. The clock's own running is never one.
+type Change =
+  | entry(before: Record)  // A mark, a call or a ruling was made, changed or cleared.
+  | stop(from: Time, to: Time)
 
 view SheetScreen(id: Text) at "/sheet/{id}" {
   if archive.sessions.get(id) is some(found) {
@@ -32,7 +34,7 @@ view SheetScreen(id: Text) at "/sheet/{id}" {
 
 view Sheet(id: Text, session: Session) {
   var now = Clock.now()
-  var history = undo.History<Change>.new()
+  var history = List<Change>()
   var correcting = Correcting.nothing
   var keys = shortcuts.Listener()
   live shown = session.as_of(@now)
@@ -55,7 +57,7 @@ view Sheet(id: Text, session: Session) {
 
   fn tap(step: Step) {
     if session.is_running() {
-      note(it => it.tap(step.id, Clock.now()))
+      make_entry(it => it.tap(step.id, Clock.now()))
     } else {
       @correcting = :mark(step)
     }
@@ -63,28 +65,40 @@ view Sheet(id: Text, session: Session) {
 
   fn announce(complication: Complication) {
     if session.is_running() {
-      note(it => it.call(complication.id, Clock.now()))
+      make_entry(it => it.call(complication.id, Clock.now()))
     } else {
       @correcting = :call(complication)
     }
   }
 
-  // Makes a change to the marks, the calls, the rulings or the stop, as one step for Undo.
-  fn note(make_change: fn(edit Session)) {
-    Session { record: before, stopwatch, .. } = copy (archive.sessions.get(id) else return)
-    archive.change(id, it => make_change(edit it))
+  // Changes the marks, the calls or the rulings.
+  fn make_entry(make_change: fn(edit Session)) {
     @correcting = :nothing
-    after = (archive.sessions.get(id) else return).record
-    stop_moved_by = if stopwatch is :stopped { after.length - before.length } else { 0 }
-    if stop_moved_by != 0 or Record { ..after, length: before.length } != before {
-      @history.record(Change { before, stop_moved_by })
-    }
+    archive.change(id, it => {
+      before = copy it.record
+      make_change(edit it)
+      if not it.record.has_same_entries(before) { remember(:entry(before)) }
+    })
+  }
+
+  fn correct_stop(to: Time) {
+    @correcting = :nothing
+    archive.change(id, it => {
+      from = it.stopped_at() else return
+      if it.correct_stop(to) and to != from { remember(:stop(from, to)) }
+    })
+  }
+
+  fn remember(change: Change) {
+    if @history.size == max_undo_steps { _ = @history.remove(0) }
+    @history.push(change)
   }
 
   fn undo_last() {
-    archive.change(id, it => {
-      var last = Change { before: it.record }
-      if @history.undo(edit last) { it.restore(last.before, stop_moved_by: last.stop_moved_by) }
+    archive.change(id, it => match @history.pop() {
+      some(:entry(before)) => it.restore(before)
+      some(:stop(from, to)) => it.restore_stop(from, to)
+      none => {}
     })
   }
 
@@ -115,7 +129,7 @@ view Sheet(id: Text, session: Session) {
         on.correct={@correcting = :stop}
       />
       <div class="controls">
-        <button aria-label="Undo" disabled={not @history.can_undo()} on.click={undo_last()}>
+        <button aria-label="Undo" disabled={@history.is_empty()} on.click={undo_last()}>
           <Icon name={icons.undo_2}/><span class="wide-only">"Undo"</span>
         </button>
         <StartStop stopwatch={session.stopwatch} on.start={start()} on.stop={stop()}/>
@@ -124,14 +138,14 @@ view Sheet(id: Text, session: Session) {
         }
       </div>
     </header>
-    <Hint session={session} on.mark_rest={note(it => it.mark_rest(value))}/>
+    <Hint session={session} on.mark_rest={make_entry(it => it.mark_rest(value))}/>
     <div class="lanes">
       for station in session.drill.stations {
         <Lane
           session={@shown}
           station={station}
           on.tap={tap(value)}
-          on.mark={note(it => it.set_mark(value.0, value.1))}
+          on.mark={make_entry(it => it.set_mark(value.0, value.1))}
         />
       }
     </div>
@@ -141,19 +155,19 @@ view Sheet(id: Text, session: Session) {
       :mark(step) => <MarkDialog
         session={session}
         step={step}
-        on.mark={note(it => it.set_mark(step.id, value))}
-        on.rule={note(it => it.rule(step, value))}
+        on.mark={make_entry(it => it.set_mark(step.id, value))}
+        on.rule={make_entry(it => it.rule(step, value))}
         on.close={@correcting = :nothing}
       />
       :call(complication) => <CallDialog
         session={session}
         complication={complication}
-        on.call={note(it => it.set_call(complication.id, value))}
+        on.call={make_entry(it => it.set_call(complication.id, value))}
         on.close={@correcting = :nothing}
       />
       :stop => <StopDialog
         session={session}
-        on.save={note(it => it.correct_stop(value))}
+        on.save={correct_stop(value)}
         on.close={@correcting = :nothing}
       />
     }

@@ -88,6 +88,13 @@ test "any other time is refused with the range, and changes nothing" {
   expect reading(tab) == "60.0" and tab.is_disabled("Undo")
 }
 
+test "saving the stop's own time is no step for Undo" {
+  tab = stopped_at_a_minute()
+  tab.reload()
+  correct_stop(tab, "60")
+  expect tab.count(css("dialog")) == 0 and tab.is_disabled("Undo")
+}
+
 test "Resume runs on from the corrected time, and Undo still takes the correction back" {
   tab = stopped_at_a_minute()
   correct_stop(tab, "58")
