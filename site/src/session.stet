@@ -91,6 +91,7 @@ pub fn Session.crew_verdict(self) -> Verdict { crew_verdict(@drill, @record, @st
 
 pub fn Session.is_running(self) -> Bool { @stopwatch is :running(_) }
 
+// The time of the stop, if the stopwatch is stopped.
 pub fn Session.stopped_at(self) -> Time? {
   if @stopwatch is :stopped { @record.length } else { none }
 }
@@ -104,6 +105,13 @@ pub fn Session.elapsed(self, now: Moment) -> Time {
   ((now - zero).ms() / ms_a_tenth).clamp(@record.length, max_time)
 }
 
+// The record, run on up to this moment. While the clock runs, the saved one lags behind, since it's
+// brought up to date only by a tap, a call or the stop.
+fn Session.record_at(self, now: Moment) -> Record { Record { ..@record, length: @elapsed(now) } }
+
+// The session as it stands at this moment, for showing the deadlines that are running.
+pub fn Session.as_of(self, now: Moment) -> Session { Session { ..self, record: @record_at(now) } }
+
 // Starts the stopwatch, or resumes it from where it was stopped.
 pub fn Session.start(edit self, now: Moment) {
   if @is_running() { return }
@@ -114,17 +122,13 @@ pub fn Session.stop(edit self, now: Moment) {
   claim if fits_the_clock(old @record) { fits_the_clock(@record) }
 
   if not @is_running() { return }
-  @record.length = @elapsed(now)
+  @record = @record_at(now)
   @stopwatch = :stopped
 }
 
 // Whether the stopwatch has been left running for its whole hour.
 pub fn Session.is_forgotten(self, now: Moment) -> Bool {
   @is_running() and @elapsed(now) == max_time
-}
-
-pub fn Session.stop_if_forgotten(edit self, now: Moment) {
-  if @is_forgotten(now) { @stop(now) }
 }
 
 // Returns false if the correction is refused.
@@ -148,7 +152,7 @@ pub fn Session.tap(edit self, step: StepId, now: Moment) {
   claim if fits_the_clock(old @record) { fits_the_clock(@record) }
 
   if not @is_running() { return }
-  var record = Record { ..@record, length: @elapsed(now) }
+  var record = @record_at(now)
   record.tap(step, record.length)
   @amend(record)
 }
@@ -157,7 +161,7 @@ pub fn Session.call(edit self, complication: ComplicationId, now: Moment) {
   claim if fits_the_clock(old @record) { fits_the_clock(@record) }
 
   if not @is_running() { return }
-  var record = Record { ..@record, length: @elapsed(now) }
+  var record = @record_at(now)
   record.call(complication, record.length)
   @amend(record)
 }
@@ -233,9 +237,4 @@ pub fn Session.restore_stop(edit self, from: Time, to: Time) {
   if @stopwatch is :running(zero) {
     @stopwatch = :running(zero + Duration.from_ms((to - from) * ms_a_tenth))
   }
-}
-
-// The session as it stands at this moment, for showing the deadlines that are running.
-pub fn Session.as_of(self, now: Moment) -> Session {
-  Session { ..self, record: Record { ..@record, length: @elapsed(now) } }
 }

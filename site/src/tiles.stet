@@ -23,7 +23,8 @@ pub type Look =
 // `percent_left` is how much of a running deadline remains.
 pub data Tile { look: Look, note: Text, percent_left: Int? = none }
 
-// The record's length is taken as the present moment.
+// A tile shows a step as it stands at the end of the record. So while the clock runs, give this the
+// session `as_of` the present moment.
 pub fn tile(session: Session, step: Step) -> Tile {
   Finding { close_call, outcome, .. } = finding(session.drill, session.record, step)
   if close_call is some(close) { return close_call_tile(close) }
@@ -89,7 +90,7 @@ fn spare_tile(plan: Plan, condition: Condition) -> Tile {
 }
 
 fn pending_tile(session: Session, step: Step) -> Tile {
-  now = session.record.length
+  end = session.record.length
   if awaited(session, step) is some(earlier) {
     whose = if earlier.station == step.station {
       ""
@@ -100,9 +101,9 @@ fn pending_tile(session: Session, step: Step) -> Tile {
     return Tile { look: :waiting, note: "After {whose}{earlier.title}" }
   }
 
-  last = due(session.drill, session.record, step, now)
+  last = due(session.drill, session.record, step, end)
     else return Tile { look: :ready, note: "Ready" }
-  left = last - now
+  left = last - end
   if left < 0 {
     return Tile { look: :overdue, note: "{seconds(-left)} over" }
   }

@@ -10,29 +10,31 @@ const example_id = "example"
 // Counts the times that another tab has changed an assessment.
 pub var outside_changes = 0
 
-// A recent time, which moves on only when that could stop a stopwatch.
-var checked = Clock.now()
-
 live store = storage.records<Session>("sessions", on.outside_change: @outside_changes += 1)
 
-// A forgotten stopwatch is stopped here, though it's still saved as running.
-pub live sessions = with_forgotten_stopped(@store.all, @checked)
 pub live is_loading = @store.is_loading
 
-fn with_forgotten_stopped(take all: Map<Text, Session>, now: Moment) -> Map<Text, Session> {
-  for id in all.keys().filter(key => all[key].is_forgotten(now)) { all[id].stop(now) }
+// A stopwatch that's forgotten stops by itself after an hour. That isn't the assessor's change, so
+// it's only shown as stopped here, until `change` saves the stop along with her next one.
+pub live sessions = {
+  var all = copy @store.all
+  forgotten = all.keys().filter(id => all[id].is_forgotten(@shown_as_of))
+  for id in forgotten { all[id].stop(@shown_as_of) }
 
   all
 }
 
-task watch_the_hour {
+// Moving this on redraws every screen, so the task does that only when it could stop a stopwatch.
+var shown_as_of = Clock.now()
+
+task watch_for_forgotten {
   restart on @store.all
 
-  @checked = Clock.now()
+  @shown_as_of = Clock.now()
   while @sessions.any((_, session) => session.is_running()) {
     await sleep(100ms)
     now = Clock.now()
-    if @sessions.any((_, session) => session.is_forgotten(now)) { @checked = now }
+    if @sessions.any((_, session) => session.is_forgotten(now)) { @shown_as_of = now }
   }
 }
 
@@ -60,7 +62,8 @@ pub fn put_back(id: Str, session: Session) { @store.set(id, session) }
 
 pub fn change(id: Str, make_change: fn(edit Session)) {
   @store.change(id, session => {
-    session.stop_if_forgotten(Clock.now())
+    now = Clock.now()
+    if session.is_forgotten(now) { session.stop(now) }
     make_change(edit session)
   })
 }

@@ -71,7 +71,7 @@ pub view StopDialog(session: Session, on.save: Time, on.close) {
   <TimeDialog
     title="Correct the stop"
     label="Stopped at"
-    time={session.record.length}
+    time={session.stopped_at()}
     earliest={earliest}
     latest={max_time}
     refusal="Give a time from {words.tenths(earliest)} to {words.seconds(max_time)}."

@@ -123,7 +123,7 @@ view Sheet(id: Text, session: Session) {
         <h1>{session.drill.name}</h1>
       </div>
       <Reading
-        elapsed={@shown.record.length}
+        elapsed={session.elapsed(@now)}
         limit={session.drill.limit}
         is_stopped={session.stopwatch is :stopped}
         on.correct={@correcting = :stop}
