@@ -183,11 +183,6 @@ fn had_time_while_waiting(plan: Plan, record: Record, step: Step) -> Bool {
 
 // A step, and all that it waits for through steps that aren't known to be done.
 fn undone_chain(plan: Plan, record: Record, step: Step) -> List<Step> {
-  spec is_cued = every earlier in plan.steps {
-    if step.after.has(earlier.id) { gate(record, earlier, record.length) is :open(_) | :absent }
-  }
-
-  claim if is_cued { result == [step] }
   claim every link: Step {
     result.has(link) == (link == step or waited_for(plan.steps, record, step, link))
   }

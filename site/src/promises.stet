@@ -17,7 +17,7 @@ import ./facts { is_unseen, needs_a_mark, waited_only_for_uncalled, was_due_by }
 import ./facts { fits_the_clock, was_left_out, was_overdue_at_a_call, was_still_to_do }
 import ./judge { Mistake, Outcome, judge }
 import ./record { Mark, Record, Ruling, Time }
-import ./verdict { crew_verdict, is_mistake, reason, stand_in_gap, verdict }
+import ./verdict { counts_as, crew_verdict, is_mistake, reason, stand_in_gap, verdict }
 
 part promises/lemmas
 part promises/results

@@ -25,8 +25,8 @@ pub data Record {
   // When each complication was announced.
   calls: Map<ComplicationId, Time> = Map(),
   rulings: Map<StepId, Ruling> = Map(),
-  // The time that the record runs up to. The rules always judge it as if the clock was stopped then.
-  // For the stop itself, or what a running stopwatch reads, ask its Session.
+  // The time that the record runs up to. The rules always judge it as if the clock was stopped
+  // then. For the stop itself, or what a running stopwatch reads, ask its Session.
   length: Time = 0,
 }
 

@@ -1,7 +1,7 @@
 // Adds up the steps into a result for each trainee, and one for the crew.
 import ./close_calls { finding }
 import ./drill { Plan, StationId, Step }
-import ./judge { is_required }
+import ./judge { Outcome, is_required }
 import ./record { Record, Time, tenths_a_second }
 
 pub table Verdict | label: Str {
@@ -25,26 +25,22 @@ pub table Reason    | verdict: Verdict {
 pub fn reason(plan: Plan, record: Record, station: StationId) -> Reason {
   own = plan.steps_of(station)
   critical = own.filter(step => step.is_critical)
-  if critical.any(step => finding(plan, record, step).outcome is :doubt(:unseen)) {
+  if critical.any(step => counts_as(plan, record, step) is :doubt(:unseen)) {
     return :critical_unseen
   }
 
-  if own.any(step => finding(plan, record, step).outcome is :doubt(:unmarked)) {
+  if own.any(step => counts_as(plan, record, step) is :doubt(:unmarked)) {
     return :record_unfinished
   }
 
-  if own.any(step => finding(plan, record, step).outcome is :doubt(:unruled)) {
-    return :needs_a_ruling
-  }
+  if own.any(step => counts_as(plan, record, step) is :doubt(:unruled)) { return :needs_a_ruling }
 
   if critical.any(step => is_mistake(plan, record, step)) { return :critical_mistake }
   if own.count(step => is_mistake(plan, record, step)) > plan.allowed_slips {
     return :too_many_slips
   }
 
-  if critical.any(step => finding(plan, record, step).outcome is :doubt(_)) {
-    return :critical_in_doubt
-  }
+  if critical.any(step => counts_as(plan, record, step) is :doubt(_)) { return :critical_in_doubt }
 
   if own.all(step => record.done_at(step.id) is none) { return :nothing_seen }
 
@@ -55,8 +51,13 @@ pub fn verdict(plan: Plan, record: Record, station: StationId) -> Verdict {
   reason(plan, record, station).verdict
 }
 
+// A result takes nothing else from a finding.
+pub fn counts_as(plan: Plan, record: Record, step: Step) -> Outcome {
+  finding(plan, record, step).outcome
+}
+
 pub fn is_mistake(plan: Plan, record: Record, step: Step) -> Bool {
-  finding(plan, record, step).outcome is :mistake(_)
+  counts_as(plan, record, step) is :mistake(_)
 }
 
 // The drill's overall limit is the crew's to meet together, so it's in nobody's own result.
@@ -89,7 +90,7 @@ pub type Gap =
 pub fn stand_in_gap(plan: Plan, record: Record, stand_ins: Set<StationId>) -> Gap? {
   theirs = plan.steps.filter(step => stand_ins.has(step.station))
   if theirs.any(step => step.is_critical and record.is_unseen(step.id)) { return :critical_unseen }
-  if theirs.any(step => finding(plan, record, step).outcome is :doubt(:unmarked)) {
+  if theirs.any(step => counts_as(plan, record, step) is :doubt(:unmarked)) {
     return :record_unfinished
   }
 

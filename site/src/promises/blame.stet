@@ -31,6 +31,11 @@ pub proof fn nobody_is_charged_for_want_of_a_cue(
   waits_carry_over(plan, record, step, theirs)
   spec first = start_of_chain(plan, record, plan.steps.find(theirs) else 0)
   prove waited_for(plan.steps, record, step, first)
+  if was_left_out(record, first) {
+    prove first.station != step.station
+    prove standing(plan, record, first) is :overdue | :in_time | :out_of_time
+    prove was_blocked(plan, record, step) or was_cut_short(plan, record, step)
+  }
 }
 
 // A step that wasn't seen may have been done just before the stop, or never, whoever's it is.
@@ -44,6 +49,8 @@ pub proof fn nobody_is_charged_over_what_was_not_seen(
   require record.marks.get(gap.id) is none | some(:unseen)
 
   claim judge(plan, record, step) is :doubt(_)
+
+  an_omission_is_judged_by_its_chain(plan, record, step)
 }
 
 // If a step waited for any colleague's own omission, it's put down to a colleague. The next claim

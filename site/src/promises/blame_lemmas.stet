@@ -35,6 +35,19 @@ proof fn waits_directly(steps: [Step], record: Record, waiting: Step, earlier: S
   }
 }
 
+// A step that had all that it waits for directly was left waiting for nothing at all.
+proof fn a_cued_step_has_no_chain(steps: [Step], record: Record, step: Step) {
+  require every earlier in steps {
+    not (step.after.has(earlier.id) and is_outstanding(record, earlier))
+  }
+
+  claim every link: Step { not waited_for(steps, record, step, link) }
+
+  if not steps.is_empty() {
+    a_cued_step_has_no_chain(steps[..steps.size - 1], record, step)
+  }
+}
+
 proof fn waits_through(steps: [Step], record: Record, waiting: Step, between: Step, earlier: Step) {
   require waits_only_for_earlier(steps)
   require waited_for(steps, record, waiting, between)
@@ -102,6 +115,17 @@ proof fn an_omission_is_judged_by_its_chain(plan: Plan, record: Record, step: St
     outcome is :doubt(:cue_unseen(_))
   } else {
     outcome is :mistake(:missed)
+  }
+
+  if standing(plan, record, step) is :in_time | :out_of_time {
+    a_cued_step_has_no_chain(plan.steps, record, step)
+  } else if standing(plan, record, step) is :waiting {
+    prove is_omission(record, step)
+    prove if not was_blocked(plan, record, step)
+        and not was_cut_short(plan, record, step)
+        and not waited_for_a_gap(plan, record, step) {
+      excuse(plan, record, step) is none
+    }
   }
 }
 

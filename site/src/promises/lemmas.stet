@@ -37,5 +37,5 @@ proof fn a_finding_takes_only_its_own_ruling(
   require rulings.get(step.id) == record.rulings.get(step.id)
 
   spec other = Record { ..record, rulings }
-  claim finding(plan, other, step) == finding(plan, record, step)
+  claim counts_as(plan, other, step) == counts_as(plan, record, step)
 }

@@ -217,7 +217,9 @@ pub proof fn a_ruling_changes_no_other_trainees_result(
 
   spec other = Record { ..record, rulings }
   spec own = plan.steps_of(station)
-  prove every step in own { finding(plan, other, step) == finding(plan, record, step) } by {
+  prove every step in own {
+    counts_as(plan, other, step) == counts_as(plan, record, step)
+  } by {
     a_finding_takes_only_its_own_ruling(plan, record, rulings, step)
   }
 
@@ -266,6 +268,13 @@ pub proof fn a_stand_in_holds_the_crew_back_only_by_a_gap_or_an_omission(
   prove every step in plan.steps {
     (finding(plan, record, step).outcome is :doubt(:unmarked))
       == (not record.marks.has(step.id) and needs_a_mark(plan, record, step))
+  }
+
+  // This spares the prover a long search.
+  prove every step in plan.steps {
+    if is_mistake(plan, record, step) and record.done_at(step.id) is none {
+      record.marks.get(step.id) == some(Mark.missed)
+    }
   }
 }
 
