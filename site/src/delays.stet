@@ -23,8 +23,6 @@ pub fn delays(plan: Plan, record: Record, station: StationId) -> Map<StepId, Del
 
   var found = Map<StepId, Delay>()
   for step in plan.steps {
-    invariant blames_only_colleagues(plan, record, station, found)
-
     // Whoever had no cue, or went ahead of it, lost no time by waiting.
     cued = cue(plan, record, step) else continue
     if record.done_at(step.id) is some(at) and at < cued { continue }

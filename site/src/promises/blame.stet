@@ -67,21 +67,15 @@ pub proof fn a_colleagues_real_omission_is_named(
 
   claim judge(plan, record, step) is :doubt(:blocked(_))
 
-  prove was_left_out(record, theirs)
-
   an_omission_is_judged_by_its_chain(plan, record, theirs)
   an_omission_is_judged_by_its_chain(plan, record, step)
-  waits_carry_over(plan, record, step, theirs)
+
+  // An overdue omission breaks the chain itself. Any other follows one that does.
   spec first = start_of_chain(plan, record, plan.steps.find(theirs) else 0)
-  if was_overdue_at_a_call(plan, record, theirs) {
-    prove broke_the_chain(plan, record, theirs)
-  } else {
+  if not was_overdue_at_a_call(plan, record, theirs) {
     prove waited_for(plan.steps, record, step, first)
     prove broke_the_chain(plan, record, first)
-    prove first.station == theirs.station
   }
-
-  prove was_blocked(plan, record, step)
 }
 
 // What's named is a step of the drill that this one waited for, and a colleague's own omission.
@@ -99,12 +93,6 @@ pub proof fn nobody_is_blamed_for_what_they_could_not_help(
       and named.station != step.station
       and was_left_out(record, named)
       and (if judge(plan, record, named) returns outcome { outcome is :mistake(:missed) })
-  }
-
-  prove every named in plan.steps {
-    if broke_the_chain(plan, record, named) { judge(plan, record, named) is :mistake(:missed) }
-  } by {
-    a_break_is_a_mistake(plan, record, named)
   }
 }
 

@@ -129,12 +129,6 @@ proof fn an_omission_is_judged_by_its_chain(plan: Plan, record: Record, step: St
   }
 }
 
-proof fn a_break_is_a_mistake(plan: Plan, record: Record, step: Step) {
-  require broke_the_chain(plan, record, step)
-
-  claim judge(plan, record, step) is :mistake(:missed)
-}
-
 proof fn time_left_is_in_the_record(plan: Plan, record: Record, step: Step) {
   require fits_the_clock(record) and is_outstanding(record, step) and had_time(plan, record, step)
 

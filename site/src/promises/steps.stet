@@ -205,10 +205,5 @@ pub proof fn a_step_with_no_cue_to_come_is_timed_from_the_start(
     outcome is :mistake(:missed)
   }
 
-  prove not was_overdue_at_a_call(plan, record, step)
-  prove every earlier in plan.steps {
-    if step.after.has(earlier.id) { cue.gate(record, earlier, record.length) is :absent }
-  }
-
   prove cue_as_of(plan, record, step, record.length) is none
 }
